@@ -1,0 +1,113 @@
+// Names as they come on checks and bank statements, and how alike two of them are.
+import text_search
+import unicode
+
+// Titles and the words that many organizations share. They say nothing about who is paying.
+const common_words: List<Text> = [
+  "mr", "mrs", "ms", "miss", "mx", "dr", "prof", "rev", "sir", "jr", "sr", "the", "and", "of",
+  "for", "inc", "llc", "llp", "ltd", "plc", "co", "corp", "company", "family", "foundation", "fund",
+  "trust", "charitable", "estate", "giving", "gift", "gifts", "matching", "program",
+]
+
+// `key` is the same however the name is capitalized, accented or punctuated. `words` are those that
+// tell it from other names.
+pub type Name { pub readonly text: Text, pub readonly key: Text, pub readonly words: List<Text> }
+
+// Returns none for a blank.
+pub fn Name.of(written: Str) -> Name? {
+  text = unicode.words(written).join(" ")
+  if text.is_empty() { return none }
+
+  all_words = words_in(text)
+  key: Text = if all_words.is_empty() { text } else { all_words.join(" ") }
+  Name { text, key, words: all_words.filter(word => not common_words.has(word)) }
+}
+
+pub Name is StandIn {
+  fn stand_in(self) -> Text { @text }
+
+  fn from_stand_in(take text: Text) -> Name? { Name.of(text) }
+}
+
+// The words of any text, in lower case and without accents. "O'Neil" is one word.
+pub fn words_in(text: Str) -> List<Text> {
+  folded = text_search.fold(text).replace("'", "").replace("’", "")
+  parts = unicode.split_where(folded, c => not unicode.is_word_char(c) or c == '_')
+  parts.filter(part => not part.is_empty()).map(part => "{part}")
+}
+
+// From the least alike to the most.
+pub type Likeness = unlike | shared_word | shared_surname | variant | same
+
+pub fn Name.likeness(self, other: Name) -> Likeness {
+  claim (result == :same) == (@key == other.key)
+
+  if @key == other.key { return :same }
+  if not @words.any(word => has_word(other.words, word)) { return :unlike }
+  if is_variant(@words, other.words) or is_variant(other.words, @words) { return :variant }
+  if @has_surname_in(other.words) or other.has_surname_in(@words) { return :shared_surname }
+  :shared_word
+}
+
+// Whether the two are very likely one donor, as "Dr. E. Whitfield" and "Eleanor Whitfield" are.
+pub fn Name.is_like(self, other: Name) -> Bool { @likeness(other) is :same | :variant }
+
+pub fn Name.has_surname_in(self, words: [Text]) -> Bool {
+  has_word(words, @words.last() else return false)
+}
+
+// Whether some text, such as a memo, has the whole of this name among its words.
+pub fn Name.is_spelled_out_in(self, words: [Text]) -> Bool {
+  @words.size > 0
+    and @words.all(word => word.size == 1 or has_word(words, word))
+    and @has_surname_in(words)
+}
+
+pub fn Name.is_anonymous(self) -> Bool {
+  @words.is_empty() or @words.any(word => word is "anonymous" | "anon" | "unknown")
+}
+
+// The names without repeats, in the order that they first come.
+pub fn without_repeats(names: [Name]) -> List<Name> {
+  var seen = Set<Text>(), kept = List<Name>()
+  for name in names {
+    if seen.has(name.key) { continue }
+    seen.add(name.key)
+    kept.push(name)
+  }
+
+  kept
+}
+
+// Every word of the shorter name is in the longer, perhaps as an initial. A surname alone isn't
+// enough, since a whole family shares it.
+fn is_variant(shorter: [Text], longer: [Text]) -> Bool {
+  if shorter.size == 1 { return shorter == longer }
+  shorter.all(word => longer.any(other => is_same_word(word, other) or is_initial(word, other)))
+}
+
+fn is_initial(a: Str, b: Str) -> Bool { (a.size == 1 or b.size == 1) and a[0] == b[0] }
+
+fn has_word(words: [Text], word: Str) -> Bool {
+  word.size > 1 and words.any(other => is_same_word(word, other))
+}
+
+// Short words have to match exactly, or "Chen" would be taken for "Chan".
+fn is_same_word(a: Str, b: Str) -> Bool {
+  a == b or (min(a.size, b.size) >= 5 and is_one_slip_apart(a, b))
+}
+
+// A slip is one letter that's added, dropped or changed, or two that are swapped.
+fn is_one_slip_apart(a: [u8], b: [u8]) -> Bool {
+  shortest = min(a.size, b.size)
+  var start = 0, end = 0
+  while start < shortest and a[start] == b[start] { start += 1 }
+  while start + end < shortest and a[a.size - 1 - end] == b[b.size - 1 - end] { end += 1 }
+
+  (left_in_a, left_in_b) = (a.size - start - end, b.size - start - end)
+  if left_in_a == 2 and left_in_b == 2 {
+    return a[start] == b[start + 1] and a[start + 1] == b[start]
+  }
+
+  left_in_a <= 1 and left_in_b <= 1
+}
