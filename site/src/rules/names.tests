@@ -1,4 +1,4 @@
-fn name(text: Str) -> Name { Name.of(text) else panic("a test's name is blank") }
+import ./helpers { name }
 
 fn likeness(a: Str, b: Str) -> Likeness { name(a).likeness(name(b)) }
 

@@ -1,0 +1,80 @@
+// A promise to give, and the installments that it falls due in.
+import time { Date }
+import ./money { Amount, Balance, Money }
+import ./names { Name }
+
+// The range catches a year that's typed as "27", and leaves room for the longest schedule.
+pub type Day = Date where 1900 <= it.year <= 2999, "Enter a date with a four-digit year."
+pub type InstallmentCount = Int where 1 <= it <= 120, "Enter from 1 to 120 installments."
+
+pub table Cadence | months: Int | label: Str {
+  monthly         | 1           | "monthly"
+  quarterly       | 3           | "quarterly"
+  half_yearly     | 6           | "twice a year"
+  yearly          | 12          | "yearly"
+}
+
+// What was promised. If an employer has promised to match someone's gift, then the employer is the
+// donor, and `matching` is the employee.
+pub data Terms {
+  donor: Name,
+  amount: Amount,
+  first_due: Day,
+  installments: InstallmentCount = 1,
+  cadence: Cadence = :monthly,
+  matching: Name? = none,
+}
+
+// A pledge is never paid or written off for more than was promised.
+pub data Pledge { terms: Terms, paid: Balance = 0, written_off: Balance = 0 }
+  where paid + written_off <= terms.amount
+
+// `unpaid` leaves out what was written off.
+pub data Installment { key number: Int, due: Date, amount: Money, paid: Money, unpaid: Money }
+
+// What the pledge adds to the appeal, whether or not it has arrived.
+pub fn Pledge.counted(self) -> Money { @terms.amount - @written_off }
+
+pub fn Pledge.outstanding(self) -> Money { @terms.amount - @written_off - @paid }
+
+// The installments are equal, except that the last takes any odd cents.
+pub fn Terms.usual_installment(self) -> Money { Money.units(@amount.units / @installments) }
+
+// What the first `count` installments come to.
+fn Terms.sum_of_first(self, count: Int) -> Money {
+  if count >= @installments { @amount } else { @usual_installment() * count }
+}
+
+// Each date is counted from the first, so that a short February doesn't move the later ones.
+fn Terms.due_date(self, index: Int) -> Date {
+  @first_due.plus_months(index * @cadence.months) else panic("a schedule ends before the year 9999")
+}
+
+// Payments fill the oldest installment first, and a write-off cancels the latest.
+pub fn Pledge.schedule(self) -> List<Installment> {
+  List.filled_by(@terms.installments, index => {
+    (start, end) = (@terms.sum_of_first(index), @terms.sum_of_first(index + 1))
+    paid_to = Money(@paid).clamp(start, end)
+    Installment {
+      number: index + 1,
+      due: @terms.due_date(index),
+      amount: end - start,
+      paid: paid_to - start,
+      unpaid: @counted().clamp(start, end) - paid_to,
+    }
+  })
+}
+
+pub fn Pledge.next_installment(self) -> Installment? {
+  @schedule().first_where(installment => installment.unpaid > 0)
+}
+
+// What should have arrived before `day`, and hasn't. An installment isn't late on its own date.
+pub fn Pledge.overdue(self, day: Date) -> Money {
+  // Nobody is asked for more than they still owe.
+  claim 0 <= result <= @outstanding()
+
+  var count = 0
+  while count < @terms.installments and @terms.due_date(count) < day { count += 1 }
+  max(0, min(@terms.sum_of_first(count), @counted()) - @paid)
+}
