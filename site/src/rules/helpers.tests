@@ -3,6 +3,7 @@ import time { Date }
 import ./money { Amount }
 import ./names { Name }
 import ./pledge { Cadence, InstallmentCount, Terms }
+import ./receipt { Payment, PledgeId, Receipt, Verdict }
 
 pub fn name(text: Str) -> Name { Name.of(text) else panic("a test's name is blank") }
 
@@ -16,4 +17,12 @@ pub fn terms(
   cadence: Cadence = :quarterly,
 ) -> Terms {
   Terms { donor: name(donor), amount, first_due: day(first_due), installments, cadence }
+}
+
+pub fn check_from(payer: Str, amount: Amount, date: Str = "2026-01-15", memo: Str = "") -> Receipt {
+  Receipt { payer: name(payer), amount, date: day(date), memo }
+}
+
+pub fn paying(parts: [(PledgeId, Amount)]) -> Verdict {
+  Verdict { payments: parts.map(((pledge, amount)) => Payment { pledge, amount }) }
 }
