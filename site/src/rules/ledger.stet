@@ -1,6 +1,9 @@
 // The appeal's pledges and receipts. Other files can change them only through the methods here,
 // each of which has to keep the ledger's claims true.
-import ./money { Money }
+import time { Date }
+import ./balances { is_within_receipt, paid_on, payments_of, sum_of, sum_splits, sum_toward }
+import ./money { Balance, Money }
+import ./names { Name }
 import ./pledge { Pledge, Terms }
 import ./receipt { Entry, Payment, PledgeId, Receipt, ReceiptId, Verdict }
 
@@ -20,26 +23,13 @@ pub type Ledger {
   claim every id, _ in @pledges { Int(id) < @next_id }
   claim every id, _ in @entries { Int(id) < @next_id }
 
-spec fn paid_on(pledges: Map<PledgeId, Pledge>, id: PledgeId) -> Money {
-  if pledges.get(id) is some(pledge) { pledge.paid } else { 0 }
-}
-
-spec fn payments_of(entry: Entry) -> [Payment] {
-  if entry.verdict is some(verdict) { verdict.payments } else { [] }
-}
-
-spec fn sum_of(payments: [Payment]) -> Money { payments.sum(payment => payment.amount) }
-
-spec fn sum_toward(payments: [Payment], id: PledgeId) -> Money {
-  payments.sum(payment => if payment.pledge == id { Money(payment.amount) } else { 0 })
-}
-
-spec fn is_within_receipt(entry: Entry) -> Bool {
-  verdict = entry.verdict else return true
-  sum_of(verdict.payments) + verdict.matches.sum(part => part.amount) <= entry.receipt.amount
-}
-
-pub type Refusal = gone | already_decided | more_than_received | more_than_owed
+pub type Refusal =
+  | gone
+  | already_decided
+  | more_than_received
+  | more_than_owed
+  | less_than_settled
+  | has_payments
 
 pub fn Ledger.new() -> Ledger { Ledger {} }
 
@@ -109,7 +99,7 @@ pub fn Ledger.decide(edit self, id: ReceiptId, verdict: Verdict) {
   }
 
   if @objection(id, verdict) is some(refusal) { fail refusal }
-  pay(edit @pledges, verdict.payments)
+  balances.pay(edit @pledges, verdict.payments)
   @entries[id].verdict = verdict
 }
 
@@ -118,52 +108,126 @@ pub fn Ledger.reopen(edit self, id: ReceiptId) {
   claim if succeeds { @entries[id].is_waiting() }
 
   verdict = copy (@entries.get(id)?.verdict else fail Refusal.gone)
-  take_back(edit @pledges, verdict.payments)
+  balances.take_back(edit @pledges, verdict.payments)
   @entries[id].verdict = none
 }
 
-fn pay(edit pledges: Map<PledgeId, Pledge>, payments: [Payment]) {
-  claim differ_by(old pledges, pledges, payments)
+// Corrects a receipt that's still waiting.
+pub fn Ledger.revise_receipt(edit self, id: ReceiptId, receipt: Receipt) {
+  claim @raised() == old @raised()
 
-  for at, payment in payments {
-    invariant differ_by(old pledges, pledges, payments[..at])
-
-    pledges[payment.pledge].paid += payment.amount
-  }
+  @expect_waiting(id)
+  @entries[id].receipt = receipt
 }
 
-fn take_back(edit pledges: Map<PledgeId, Pledge>, payments: [Payment]) {
-  claim differ_by(pledges, old pledges, payments)
+pub fn Ledger.remove_receipt(edit self, id: ReceiptId) {
+  claim @raised() == old @raised()
 
-  for at, payment in payments {
-    invariant differ_by(pledges, old pledges, payments[..at])
-
-    pledges[payment.pledge].paid -= payment.amount
-  }
+  @expect_waiting(id)
+  @entries.retain((other, _) => other != id)
 }
 
-// The same pledges, counting for the same amount, but with these payments made on them.
-spec fn differ_by(
-  before: Map<PledgeId, Pledge>,
-  after: Map<PledgeId, Pledge>,
-  payments: [Payment],
-) -> Bool {
-  (every id: PledgeId { after.has(id) == before.has(id) })
-    and (every id: PledgeId {
-      paid_on(after, id) == paid_on(before, id) + sum_toward(payments, id)
+fn Ledger.expect_waiting(self, id: ReceiptId) {
+  entry = @entries.get(id) else fail Refusal.gone
+  if not entry.is_waiting() { fail Refusal.already_decided }
+}
+
+pub fn Ledger.revise_pledge(edit self, id: PledgeId, terms: Terms) {
+  edit pledge = @pledges.get(id) else fail Refusal.gone
+  if terms.amount < pledge.paid + pledge.written_off { fail Refusal.less_than_settled }
+  pledge.terms = terms
+}
+
+pub fn Ledger.remove_pledge(edit self, id: PledgeId) {
+  pledge = @pledges.get(id) else fail Refusal.gone
+  if pledge.paid > 0 { fail Refusal.has_payments }
+  @pledges.retain((other, _) => other != id)
+}
+
+// Gives up on the rest of a pledge, which takes it out of the total.
+pub fn Ledger.write_off(edit self, id: PledgeId) {
+  claim if succeeds {
+    @raised() == old @raised() - (old @pledges)[id].outstanding()
+  }
+
+  edit pledge = @pledges.get(id) else fail Refusal.gone
+  pledge.written_off = pledge.terms.amount - pledge.paid
+}
+
+pub fn Ledger.reinstate(edit self, id: PledgeId) {
+  edit pledge = @pledges.get(id) else fail Refusal.gone
+  pledge.written_off = 0
+}
+
+pub fn Ledger.note_reminder(edit self, id: PledgeId, day: Date) {
+  edit pledge = @pledges.get(id) else fail Refusal.gone
+  pledge.reminded_on = day
+}
+
+pub fn Ledger.set_thanked(edit self, id: ReceiptId, name: Name, is_thanked: Bool) {
+  // Thanking someone never changes the total.
+  claim @raised() == old @raised()
+
+  edit entry = @entries.get(id) else fail Refusal.gone
+  entry.thanked.retain(other => other.key != name.key)
+  if is_thanked { entry.thanked.push(name) }
+}
+
+// What's paid on each pledge isn't saved. Loading works it out by giving each verdict again, so a
+// file that breaks the ledger's rules is turned away.
+pub data Saved { pledges: List<SavedPledge>, entries: List<SavedEntry>, next_id: Int }
+pub data SavedPledge { id: PledgeId, terms: Terms, written_off: Balance, reminded_on: Date? }
+pub data SavedEntry { id: ReceiptId, entry: Entry }
+
+pub Ledger is StandIn {
+  fn stand_in(self) -> Saved {
+    pledges = @pledges.map((id, it) => SavedPledge {
+      id,
+      terms: it.terms,
+      written_off: it.written_off,
+      reminded_on: it.reminded_on,
     })
-    and after.values().sum(it => it.paid) == before.values().sum(it => it.paid) + sum_of(payments)
-    and after.values().sum(it => it.counted()) == before.values().sum(it => it.counted())
+
+    Saved {
+      pledges,
+      entries: @entries.map((id, entry) => SavedEntry { id, entry }),
+      next_id: @next_id,
+    }
+  }
+
+  fn from_stand_in(take saved: Saved) -> Ledger? {
+    var ledger = Ledger { next_id: saved.next_id }
+    for pledge in saved.pledges {
+      if not ledger.load_pledge(pledge) { return none }
+    }
+
+    for it in saved.entries {
+      if not ledger.load_receipt(it.id, Entry { ..it.entry, verdict: none }) { return none }
+      if it.entry.verdict is some(verdict) {
+        ledger.decide(it.id, verdict) catch _ { return none }
+      }
+    }
+
+    ledger
+  }
 }
 
-proof fn sum_splits<T: Exact>(
-  items: [T],
-  whole: fn(T) -> Money,
-  part: fn(T) -> Money,
-  rest: fn(T) -> Money,
-) {
-  require every item in items { whole(item) == part(item) + rest(item) }
-  claim items.sum(whole) == items.sum(part) + items.sum(rest)
+fn Ledger.load_pledge(edit self, saved: SavedPledge) -> Bool {
+  if Int(saved.id) >= @next_id or @pledges.has(saved.id) { return false }
+  if saved.written_off > saved.terms.amount { return false }
+  @pledges[saved.id] = Pledge {
+    terms: saved.terms,
+    written_off: saved.written_off,
+    reminded_on: saved.reminded_on,
+  }
 
-  if items.size > 0 { sum_splits(items[..items.size - 1], whole, part, rest) }
+  true
+}
+
+fn Ledger.load_receipt(edit self, id: ReceiptId, entry: Entry) -> Bool {
+  proved require entry.is_waiting()
+
+  if Int(id) >= @next_id or @entries.has(id) { return false }
+  @entries[id] = entry
+  true
 }

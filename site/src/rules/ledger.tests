@@ -1,3 +1,4 @@
+import json { Json }
 import ./helpers { name, check_from, paying, terms }
 
 fn Ledger.figures(self) -> (Money, Money, Money) { (@raised(), @received(), @outstanding()) }
@@ -34,4 +35,95 @@ test "a verdict can't spend more than arrived, overpay a pledge or be given twic
   ledger.decide(id, paying([(pledge, 100)]))
   expect ledger.decide(id, Verdict {}) fails :already_decided
   expect ledger.figures() == (150, 150, 0)
+}
+
+test "a pledge can't shrink below what's paid, or go while receipts are linked to it" {
+  var ledger = Ledger()
+  pledge = ledger.add_pledge(terms("Ann Lee", 100))
+  id = ledger.add_receipt(check_from("Ann Lee", 60))
+  ledger.decide(id, paying([(pledge, 60)]))
+  expect ledger.revise_pledge(pledge, terms("Ann Lee", 59.99)) fails :less_than_settled
+  expect ledger.remove_pledge(pledge) fails :has_payments
+  expect ledger.remove_receipt(id) fails :already_decided
+  ledger.write_off(pledge)
+  expect ledger.figures() == (60, 60, 0)
+  ledger.reinstate(pledge)
+  expect ledger.figures() == (100, 60, 40)
+}
+
+data Document { ledger: Ledger }
+Document is Json
+
+test "a saved ledger that overpays a pledge or repeats an id isn't loaded" {
+  var ledger = Ledger()
+  pledge = ledger.add_pledge(terms("Ann Lee", 100))
+  id = ledger.add_receipt(check_from("Ann Lee", 60))
+  ledger.decide(id, paying([(pledge, 60)]))
+  _ = ledger.add_receipt(check_from("Ann Lee", 5))
+  saved = json.encode(Document { ledger })
+  expect json.try_decode<Document>(saved)?.ledger == ledger
+  expect json.try_decode<Document>(saved.replace("100.00", "59.00")) is none
+  expect json.try_decode<Document>(saved.replace(`"id":3`, `"id":2`)) is none
+}
+
+// Few ids and small amounts make the steps run into each other.
+type Slot = Int where 1 <= it <= 6
+type Dollars = Int where 1 <= it <= 9
+
+type Step =
+  | promise(Dollars)
+  | arrive(Dollars)
+  | decide(Slot, List<(Slot, Dollars)>)
+  | reopen(Slot)
+  | revise(Slot, Dollars)
+  | remove(Slot)
+  | write_off(Slot)
+  | reinstate(Slot)
+  | thank(Slot)
+
+fn dollars(count: Dollars) -> money.Amount { Money.units(count * 100) }
+
+fn Ledger.take_step(edit self, step: Step) {
+  match step {
+    :promise(count) => @add_pledge(terms("Ann Lee", dollars(count)))
+    :arrive(count) => @add_receipt(check_from("Bo Lee", dollars(count)))
+    :decide(id, parts) => {
+      payments =
+        parts[..min(parts.size, 2)].map(((slot, count)) => (PledgeId(slot), dollars(count)))
+      @decide(ReceiptId(id), paying(payments))
+    }
+    :reopen(id) => @reopen(ReceiptId(id))
+    :revise(id, count) if @pledges.has(PledgeId(id)) =>
+      @revise_pledge(PledgeId(id), terms("Cy Wu", dollars(count)))
+    :revise(id, count) => @revise_receipt(ReceiptId(id), check_from("Cy Wu", dollars(count)))
+    :remove(id) if @pledges.has(PledgeId(id)) => @remove_pledge(PledgeId(id))
+    :remove(id) => @remove_receipt(ReceiptId(id))
+    :write_off(id) => @write_off(PledgeId(id))
+    :reinstate(id) => @reinstate(PledgeId(id))
+    :thank(id) => @set_thanked(ReceiptId(id), name("Ann Lee"), true)
+  }
+}
+
+// Works out the figures from the receipts alone, without the ledger's running balances.
+fn recount(ledger: Ledger) -> (Money, Money, Money) {
+  var received: Money = 0, outstanding: Money = 0
+  for _, pledge in ledger.pledges { outstanding += pledge.terms.amount - pledge.written_off }
+  for _, entry in ledger.entries {
+    verdict = entry.verdict else continue
+    received += entry.receipt.amount
+    for payment in verdict.payments { outstanding -= payment.amount }
+  }
+
+  (received + outstanding, received, outstanding)
+}
+
+test "after any steps, the figures match a recount and the ledger reads back" (steps: List<Step>) {
+  var ledger = Ledger()
+  for step in [Step.promise(9), :promise(5), :arrive(9), :arrive(4)] + steps {
+    before = copy ledger
+    ledger.take_step(step) catch _ { expect ledger == before }
+    expect ledger.figures() == recount(ledger)
+  }
+
+  expect json.try_decode<Document>(json.encode(Document { ledger }))?.ledger == ledger
 }

@@ -26,8 +26,12 @@ pub data Terms {
 }
 
 // A pledge is never paid or written off for more than was promised.
-pub data Pledge { terms: Terms, paid: Balance = 0, written_off: Balance = 0 }
-  where paid + written_off <= terms.amount
+pub data Pledge {
+  terms: Terms,
+  paid: Balance = 0,
+  written_off: Balance = 0,
+  reminded_on: Date? = none,
+} where paid + written_off <= terms.amount
 
 // `unpaid` leaves out what was written off.
 pub data Installment { key number: Int, due: Date, amount: Money, paid: Money, unpaid: Money }

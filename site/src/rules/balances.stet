@@ -1,0 +1,70 @@
+// Moves payments on and off pledges, and defines the sums that the ledger's claims are stated in.
+// Those are written apart from the code's own sums, so that one slip can't change both.
+import ./money { Money }
+import ./pledge { Pledge }
+import ./receipt { Entry, Payment, PledgeId }
+
+pub fn pay(edit pledges: Map<PledgeId, Pledge>, payments: [Payment]) {
+  claim differ_by(old pledges, pledges, payments)
+
+  for at, payment in payments {
+    invariant differ_by(old pledges, pledges, payments[..at])
+
+    pledges[payment.pledge].paid += payment.amount
+  }
+}
+
+pub fn take_back(edit pledges: Map<PledgeId, Pledge>, payments: [Payment]) {
+  claim differ_by(pledges, old pledges, payments)
+
+  for at, payment in payments {
+    invariant differ_by(pledges, old pledges, payments[..at])
+
+    pledges[payment.pledge].paid -= payment.amount
+  }
+}
+
+// The same pledges, counting for the same amount, but with these payments made on them.
+pub spec fn differ_by(
+  before: Map<PledgeId, Pledge>,
+  after: Map<PledgeId, Pledge>,
+  payments: [Payment],
+) -> Bool {
+  (every id: PledgeId { after.has(id) == before.has(id) })
+    and (every id: PledgeId {
+      paid_on(after, id) == paid_on(before, id) + sum_toward(payments, id)
+    })
+    and after.values().sum(it => it.paid) == before.values().sum(it => it.paid) + sum_of(payments)
+    and after.values().sum(it => it.counted()) == before.values().sum(it => it.counted())
+}
+
+pub proof fn sum_splits<T: Exact>(
+  items: [T],
+  whole: fn(T) -> Money,
+  part: fn(T) -> Money,
+  rest: fn(T) -> Money,
+) {
+  require every item in items { whole(item) == part(item) + rest(item) }
+  claim items.sum(whole) == items.sum(part) + items.sum(rest)
+
+  if items.size > 0 { sum_splits(items[..items.size - 1], whole, part, rest) }
+}
+
+pub spec fn paid_on(pledges: Map<PledgeId, Pledge>, id: PledgeId) -> Money {
+  if pledges.get(id) is some(pledge) { pledge.paid } else { 0 }
+}
+
+pub spec fn payments_of(entry: Entry) -> [Payment] {
+  if entry.verdict is some(verdict) { verdict.payments } else { [] }
+}
+
+pub spec fn sum_of(payments: [Payment]) -> Money { payments.sum(payment => payment.amount) }
+
+pub spec fn sum_toward(payments: [Payment], id: PledgeId) -> Money {
+  payments.sum(payment => if payment.pledge == id { Money(payment.amount) } else { 0 })
+}
+
+pub spec fn is_within_receipt(entry: Entry) -> Bool {
+  verdict = entry.verdict else return true
+  sum_of(verdict.payments) + verdict.matches.sum(part => part.amount) <= entry.receipt.amount
+}
