@@ -3,7 +3,8 @@ import time { Date }
 import ./money { Amount }
 import ./names { Name }
 import ./pledge { Cadence, InstallmentCount, Terms }
-import ./receipt { Payment, PledgeId, Receipt, Verdict }
+import ./receipt { Memo, Payment, PledgeId, Receipt, Verdict }
+import ./ties { Kind, Tie }
 
 pub fn name(text: Str) -> Name { Name.of(text) else panic("a test's name is blank") }
 
@@ -20,9 +21,13 @@ pub fn terms(
 }
 
 pub fn check_from(payer: Str, amount: Amount, date: Str = "2026-01-15", memo: Str = "") -> Receipt {
-  Receipt { payer: name(payer), amount, date: day(date), memo }
+  Receipt { payer: name(payer), amount, date: day(date), memo: Memo.of(memo) }
 }
 
 pub fn paying(parts: [(PledgeId, Amount)]) -> Verdict {
   Verdict { payments: parts.map(((pledge, amount)) => Payment { pledge, amount }) }
+}
+
+pub fn tie(payer: Str, kind: Kind, donor: Str) -> Tie {
+  Tie { payer: name(payer), kind, donor: name(donor) }
 }

@@ -86,7 +86,9 @@ fn is_variant(shorter: [Text], longer: [Text]) -> Bool {
   shorter.all(word => longer.any(other => is_same_word(word, other) or is_initial(word, other)))
 }
 
-fn is_initial(a: Str, b: Str) -> Bool { (a.size == 1 or b.size == 1) and a[0] == b[0] }
+fn is_initial(a: Str, b: Str) -> Bool {
+  (a.size == 1 or b.size == 1) and a.bytes.first() == b.bytes.first()
+}
 
 fn has_word(words: [Text], word: Str) -> Bool {
   word.size > 1 and words.any(other => is_same_word(word, other))

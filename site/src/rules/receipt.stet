@@ -6,7 +6,20 @@ import ./pledge { Day }
 pub type PledgeId = distinct Int
 pub type ReceiptId = distinct Int
 
-pub data Receipt { payer: Name, amount: Amount, date: Day, memo: Text = "" }
+pub data Receipt { payer: Name, amount: Amount, date: Day, memo: Memo }
+
+// What the payer wrote. Its words are kept, since they're compared with every donor's name.
+pub type Memo { pub readonly text: Text, pub readonly words: List<Text> }
+
+pub fn Memo.of(written: Str) -> Memo {
+  Memo { text: written.trim(), words: names.words_in(written) }
+}
+
+pub Memo is StandIn {
+  fn stand_in(self) -> Text { @text }
+
+  fn from_stand_in(take text: Text) -> Memo? { Memo.of(text) }
+}
 
 // A part of a receipt that keeps a promise. It was counted when the promise was made.
 pub data Payment { pledge: PledgeId, amount: Amount }

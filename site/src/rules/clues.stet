@@ -1,0 +1,82 @@
+// The reasons to think that a receipt is a donor's, or is meant for one of their pledges. The queue
+// and the reminders both go by these, so they can't disagree about what might be whose.
+import time
+import ./money { Money }
+import ./names { Likeness, Name }
+import ./pledge { Pledge }
+import ./receipt { Receipt }
+import ./ties { Connection }
+
+// A payment counts as on schedule if it's within this many days of the installment's date.
+pub const days_either_side = 21
+
+// Which of the amounts that a pledge expects a receipt is exactly equal to.
+pub type Fit = next_installment | usual_installment | all_that_is_due | whole_balance
+
+pub type Clue =
+  | payer_is(Likeness)
+  | payer_is_tied(Connection)
+  | payer_resembles(Connection)
+  | payer_is_anonymous
+  | memo_names(Name)
+  | memo_has_surname
+  | amount_is(Fit)
+  | on_schedule(days_late: Int)
+
+// The clues to whose money it is.
+pub fn about_payer(receipt: Receipt, donor: Name, connections: [Connection]) -> List<Clue> {
+  claim if receipt.payer.key == donor.key { result.size > 0 }
+  claim if connections.any(it => it.name.key == receipt.payer.key) { result.size > 0 }
+  claim if receipt.payer.is_anonymous() { result.size > 0 }
+
+  var found = List<Clue>()
+  if from_name(receipt.payer, donor, connections) is some(clue) { found.push(clue) }
+  if from_memo(receipt.memo.words, donor, connections) is some(clue) { found.push(clue) }
+  found
+}
+
+// The strongest thing that the payer's name says.
+fn from_name(payer: Name, donor: Name, connections: [Connection]) -> Clue? {
+  likeness = payer.likeness(donor)
+  if likeness is :same | :variant { return :payer_is(likeness) }
+  if connections.first_where(it => payer.is_like(it.name)) is some(connection) {
+    return :payer_is_tied(connection)
+  }
+
+  if likeness == :shared_surname { return :payer_is(likeness) }
+  if connections.first_where(it => payer.likeness(it.name) == :shared_surname) is some(connection) {
+    return :payer_resembles(connection)
+  }
+
+  if likeness == :shared_word { return :payer_is(likeness) }
+  if payer.is_anonymous() { :payer_is_anonymous } else { none }
+}
+
+fn from_memo(words: [Text], donor: Name, connections: [Connection]) -> Clue? {
+  if donor.is_spelled_out_in(words) { return :memo_names(donor) }
+  for it in connections {
+    if it.tie.kind != :employer and it.name.is_spelled_out_in(words) { return :memo_names(it.name) }
+  }
+
+  if donor.has_surname_in(words) { :memo_has_surname } else { none }
+}
+
+pub fn amount_fit(receipt: Receipt, pledge: Pledge) -> Fit? {
+  claim if receipt.amount == pledge.outstanding() { result is not none }
+
+  if receipt.amount == pledge.outstanding() { return :whole_balance }
+  if receipt.amount > pledge.outstanding() { return none }
+  if receipt.amount == pledge.next_installment()?.unpaid { return :next_installment }
+  if receipt.amount == pledge.terms.usual_installment() { return :usual_installment }
+  if receipt.amount == due_around(receipt, pledge) { :all_that_is_due } else { none }
+}
+
+// What was overdue or about to fall due when the receipt arrived.
+pub fn due_around(receipt: Receipt, pledge: Pledge) -> Money {
+  pledge.overdue(receipt.date.plus_days(days_either_side + 1) else panic("a Day is far from 9999"))
+}
+
+pub fn timing(receipt: Receipt, pledge: Pledge) -> Clue? {
+  days_late = time.days_between((try pledge.next_installment()).due, receipt.date)
+  if days_late.abs() <= days_either_side { :on_schedule(days_late) } else { none }
+}

@@ -1,0 +1,64 @@
+import ./helpers { check_from, day, terms, tie }
+
+fn known_ties() -> List<Tie> {
+  [
+    tie("Tom Reyes", :spouse, "Ann Whitfield"),
+    tie("Bluebird Foundation", :foundation, "Tom Reyes"),
+    tie("Northwind Labs", :employer, "Dr. Ann Whitfield"),
+    tie("Ann Whitfield", :relative, "Gus Pike"),
+  ]
+}
+
+// By May, Ann is two installments of 250 behind. Her second pledge isn't due for years.
+fn ledger_with(waiting: Receipt) -> (Ledger, ReceiptId) {
+  var ledger = Ledger()
+  ledger.add_pledge(terms("Ann Whitfield", 1000, installments: 4))
+  ledger.add_pledge(terms("A. Whitfield", 777, "2030-01-01"))
+  id = ledger.add_receipt(waiting)
+  (ledger, id)
+}
+
+fn in_may(ledger: Ledger) -> Lists { lists(ledger, known_ties(), day("2026-05-01")) }
+
+test "a receipt that might be hers holds her reminder until it has a verdict" {
+  waiting = each(
+    check_from("ANN WHITFIELD", 7),
+    check_from("Ann Whitfeild", 7),
+    check_from("Whitfield Family Trust", 7),
+    check_from("Ann Marsh", 7),
+    check_from("Mr. Tom Reyes", 7),
+    check_from("Reyes Family Trust", 7),
+    check_from("Bluebird Foundation", 7),
+    check_from("Northwind Labs Inc.", 7),
+    check_from("Gus Pike", 7),
+    check_from("Anonymous", 7),
+    check_from("Harbor Bank", 7, memo: "for the Whitfield pledge"),
+    check_from("Harbor Bank", 7, memo: "advised by Tom Reyes"),
+    check_from("Harbor Bank", 250),
+    check_from("Harbor Bank", 500, "2026-04-20"),
+    check_from("Harbor Bank", 1000),
+    check_from("Harbor Bank", 777),
+    check_from("Ann Whitfield", 7, "2999-01-01"),
+  )
+
+  var (ledger, id) = ledger_with(waiting)
+  expect in_may(ledger).to_remind.is_empty()
+  expect in_may(ledger).on_hold.map(it => it.held_by) == [[id]]
+  ledger.decide(id, receipt.Verdict {})
+  expect in_may(ledger).to_remind.map(it => it.amount) == [500]
+  expect in_may(ledger).on_hold.is_empty()
+}
+
+test "a stranger's receipt for some other amount holds nothing" {
+  (ledger, _) = ledger_with(check_from("Harbor Bank", 251, memo: "for the library"))
+  expect in_may(ledger).to_remind.map(it => it.amount) == [500]
+}
+
+test "the largest debt comes first, and one that's written off isn't listed" {
+  var ledger = Ledger()
+  expect in_may(ledger) == Lists { to_remind: [], on_hold: [] }
+  ledger.add_pledge(terms("Bo Park", 10))
+  ledger.add_pledge(terms("Cy Wu", 30))
+  ledger.write_off(ledger.add_pledge(terms("Di Fox", 50)))
+  expect in_may(ledger).to_remind.map(it => it.pledge.terms.donor.text) == ["Cy Wu", "Bo Park"]
+}
