@@ -1,0 +1,54 @@
+// Whose gifts an employer's receipt might be matching.
+import ./ledger { Ledger }
+import ./money { Money }
+import ./names { Name }
+import ./receipt { Receipt }
+import ./ties { Tie }
+
+// `unmatched` is what the employee has given that no employer has yet matched or promised to.
+pub data Employee { name: Name, unmatched: Money, is_in_memo: Bool }
+
+pub fn says_match(receipt: Receipt) -> Bool {
+  receipt.memo.words.any(word => word is "match" | "matches" | "matching" | "matched")
+}
+
+// The payer's known employees, and any donor who's named by a memo that calls itself a match.
+pub fn employees(receipt: Receipt, ledger: Ledger, known_ties: [Tie]) -> List<Employee> {
+  var people = ties.employees(known_ties, receipt.payer)
+  if says_match(receipt) {
+    for donor in donors(ledger) {
+      is_new = not donor.is_like(receipt.payer) and not people.any(it => it.is_like(donor))
+      if is_new and donor.is_spelled_out_in(receipt.memo.words) { people.push(donor) }
+    }
+  }
+
+  found = people.map(name => Employee {
+    name,
+    unmatched: unmatched(name, ledger),
+    is_in_memo: name.is_spelled_out_in(receipt.memo.words),
+  })
+
+  found.sorted_by(it => (not it.is_in_memo, -it.unmatched.units))
+}
+
+// Everyone who has promised or paid anything.
+pub fn donors(ledger: Ledger) -> List<Name> {
+  promisers = ledger.pledges.values().map(it => it.terms.donor)
+  names.without_repeats(promisers + ledger.entries.values().map(it => it.receipt.payer))
+}
+
+fn unmatched(employee: Name, ledger: Ledger) -> Money {
+  var left: Money = 0
+  for _, pledge in ledger.pledges {
+    if pledge.terms.donor.is_like(employee) { left += pledge.paid }
+    if pledge.terms.matching?.is_like(employee) == true { left -= pledge.counted() }
+  }
+
+  for _, entry in ledger.entries {
+    verdict = entry.verdict else continue
+    if entry.receipt.payer.is_like(employee) { left += entry.new_gift() }
+    left -= verdict.matches.filter(it => it.employee.is_like(employee)).sum(it => it.amount)
+  }
+
+  max(left, 0)
+}

@@ -1,0 +1,131 @@
+// The verdict that the page proposes for a receipt. The officer has the last word, and the ledger
+// checks whatever they choose, so a poor guess here can't break the totals.
+import ./candidates { Candidate }
+import ./clues
+import ./matching { Employee }
+import ./money { Amount, Money }
+import ./receipt { Match, Payment, Receipt, Verdict }
+
+pub type Confidence = clear | likely | unsure
+
+pub table Reason | confidence: Confidence | sentence: Str {
+  fits_pledge    | :clear                 | "The payer and the amount both fit this promise."
+  fits_several   | :unsure                | "The amount fits more than one of their promises. Check which is meant."
+  adds_up        | :clear                 | "The amount is exactly these parts added together."
+  matches_gift   | :clear                 | "An employer has sent exactly what its employee gave."
+  probable_match | :likely                | "This looks like an employer’s match, though no gift has this amount."
+  memo_fits      | :likely                | "The memo points to this donor, and the amount fits their promise."
+  part_payment   | :likely                | "They have a promise open, though it doesn’t expect this amount."
+  with_extra     | :likely                | "There’s more here than they owe now, so the rest is a new gift."
+  surname_fits   | :unsure                | "Only a surname and the amount point to this promise. Do you know them?"
+  weak_clues     | :unsure                | "The clues are too thin to link it. Look them over before you call it new."
+  no_clues       | :clear                 | "No open promise has this payer, a relative of theirs or this amount."
+}
+
+pub data Suggestion { verdict: Verdict, reason: Reason }
+
+// `candidates` and `employees` have the likeliest first.
+pub fn suggest(receipt: Receipt, candidates: [Candidate], employees: [Employee]) -> Suggestion {
+  // What's deducted from pay is the employee's own money.
+  is_payroll = memo_has(receipt, ["payroll", "deduction", "deductions", "salary"])
+  has_names = employees.any(it => it.is_in_memo)
+  matched = employees.filter(it => not is_payroll and (it.is_in_memo or not has_names))
+  theirs =
+    candidates.filter(it => is_theirs(it, receipt, is_payroll) and not is_for_another(it, matched))
+
+  exact(receipt, theirs, matched)
+    else inexact(receipt, theirs, matched)
+    else hunch(receipt, candidates)
+}
+
+fn memo_has(receipt: Receipt, words: [Str]) -> Bool {
+  words.any(word => receipt.memo.words.has(word))
+}
+
+// Whether the receipt's money can be taken for this donor's. A memo that names them doesn't show
+// that if the gift is a match, or is in their honor.
+fn is_theirs(candidate: Candidate, receipt: Receipt, is_payroll: Bool) -> Bool {
+  if candidate.is_known_payer() { return true }
+  if candidate.is_from_employer() { return is_payroll }
+  is_tribute = memo_has(receipt, ["memory", "memoriam", "honor", "honour"])
+  candidate.is_named_in_memo() and not is_tribute and not matching.says_match(receipt)
+}
+
+// Whether this is the promise of a match for one employee, when the memo names others.
+fn is_for_another(candidate: Candidate, matched: [Employee]) -> Bool {
+  promised_for = candidate.pledge.terms.matching else return false
+  matched.any(it => it.is_in_memo) and not matched.any(it => it.name.is_like(promised_for))
+}
+
+// Looks for one expected amount, or several together, that the receipt is equal to.
+fn exact(receipt: Receipt, theirs: [Candidate], matched: [Employee]) -> Suggestion? {
+  fitting = theirs.filter(it => it.has_fitting_amount())
+  if fitting.first() is some(best) {
+    is_close = fitting.size > 1 and fitting[1].score() == best.score()
+    reason: Reason = if is_close {
+      :fits_several
+    } else if best.is_known_payer() {
+      :fits_pledge
+    } else {
+      :memo_fits
+    }
+
+    return Suggestion { verdict: paying(best, receipt.amount), reason }
+  }
+
+  if matched.first_where(it => it.unmatched == receipt.amount) is some(employee) {
+    return Suggestion { verdict: matching_for(employee, receipt.amount), reason: :matches_gift }
+  }
+
+  together = Verdict {
+    payments: theirs.flat_map(
+      it => paying(it, it.pledge.next_installment()?.unpaid else 0).payments
+    ),
+    matches: matched.flat_map(it => matching_for(it, it.unmatched).matches),
+  }
+
+  if together.on_pledges() + together.matched() != receipt.amount { return none }
+  Suggestion { verdict: together, reason: :adds_up }
+}
+
+// In doubt, money from someone who owes goes to their promises, which can never swell the total.
+fn inexact(receipt: Receipt, theirs: [Candidate], matched: [Employee]) -> Suggestion? {
+  if theirs.is_empty() {
+    employee = try matched.first()
+    if employee.unmatched == 0 and not matching.says_match(receipt) { return none }
+    return Suggestion { verdict: matching_for(employee, receipt.amount), reason: :probable_match }
+  }
+
+  has_extra = memo_has(receipt, ["extra", "additional", "plus"])
+  var verdict = Verdict {}, left: Money = receipt.amount
+  for it in theirs {
+    owed = if has_extra { clues.due_around(receipt, it.pledge) } else { it.pledge.outstanding() }
+    verdict.payments += paying(it, min(left, owed)).payments
+    left -= min(left, owed)
+  }
+
+  Suggestion { verdict, reason: if left > 0 { :with_extra } else { :part_payment } }
+}
+
+fn hunch(receipt: Receipt, candidates: [Candidate]) -> Suggestion {
+  for it in candidates {
+    if it.shares_a_surname() and it.has_fitting_amount() and not it.is_from_employer() {
+      return Suggestion { verdict: paying(it, receipt.amount), reason: :surname_fits }
+    }
+  }
+
+  Suggestion {
+    verdict: Verdict {},
+    reason: if candidates.is_empty() { :no_clues } else { :weak_clues },
+  }
+}
+
+fn paying(candidate: Candidate, money: Money) -> Verdict {
+  amount = Amount.of(money) else return Verdict {}
+  Verdict { payments: [Payment { pledge: candidate.id, amount }] }
+}
+
+fn matching_for(employee: Employee, money: Money) -> Verdict {
+  amount = Amount.of(money) else return Verdict {}
+  Verdict { matches: [Match { employee: employee.name, amount }] }
+}

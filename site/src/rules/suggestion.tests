@@ -1,0 +1,118 @@
+import ./helpers { check_from, name, terms, tie }
+import ./ledger { Ledger }
+import ./pledge { Terms }
+import ./reminders
+import ./ties { Tie }
+
+fn known_ties() -> List<Tie> {
+  [
+    tie("Tom Reyes", :spouse, "Ann Whitfield"),
+    tie("Bluebird Foundation", :foundation, "Ann Whitfield"),
+    tie("Bluebird Foundation", :foundation, "Bo Park"),
+    tie("Northwind Labs", :employer, "Ann Whitfield"),
+    tie("Northwind Labs", :employer, "Cy Wu"),
+    tie("Northwind Labs", :employer, "Di Fox"),
+  ]
+}
+
+// Ann has paid the first of four installments of 250, and the second is due on April 15. Cy has
+// given 80, and Di 60, which Northwind has promised to match.
+fn example() -> Ledger {
+  var ledger = Ledger()
+  ann = ledger.add_pledge(terms("Ann Whitfield", 1000, installments: 4))
+  ledger.add_pledge(terms("Bo Park", 600, installments: 2))
+  ledger.add_pledge(Terms { ..terms("Northwind Labs", 60), matching: name("Di Fox") })
+  ledger.decide(ledger.add_receipt(check_from("Ann Whitfield", 250)), helpers.paying([(ann, 250)]))
+  ledger.decide(ledger.add_receipt(check_from("Cy Wu", 80)), Verdict {})
+  ledger.decide(ledger.add_receipt(check_from("Di Fox", 60)), Verdict {})
+  ledger
+}
+
+fn found_for(receipt: Receipt, ledger: Ledger) -> List<Candidate> {
+  candidates.find(receipt, candidates.open_pledges(ledger, known_ties()))
+}
+
+fn suggested(receipt: Receipt, ledger: Ledger) -> Suggestion {
+  suggest(receipt, found_for(receipt, ledger), matching.employees(receipt, ledger, known_ties()))
+}
+
+fn advice(payer: Str, amount: Amount, memo: Str = "") -> Text {
+  ledger = example()
+  it = suggested(check_from(payer, amount, "2026-04-10", memo), ledger)
+  payments =
+    it.verdict.payments.map(p => "{p.amount} on {ledger.pledges[p.pledge].terms.donor.text}")
+  matches = it.verdict.matches.map(m => "{m.amount} matching {m.employee.text}")
+  "{it.reason.name}: {(payments + matches).join(", ")}"
+}
+
+test "an installment is recognized under a spouse's or a foundation's name" {
+  expect advice("A. Whitfield", 250) == "fits_pledge: 250.00 on Ann Whitfield"
+  expect advice("Tom Reyes", 750) == "fits_pledge: 750.00 on Ann Whitfield"
+  expect advice("The Bluebird Foundation", 300) == "fits_pledge: 300.00 on Bo Park"
+  expect advice("Harbor Fund", 250, "advised by Tom Reyes") == "memo_fits: 250.00 on Ann Whitfield"
+}
+
+test "one check is split between promises, or between a promise and a new gift" {
+  expect advice("Bluebird Foundation", 550) == "adds_up: 250.00 on Ann Whitfield, 300.00 on Bo Park"
+  expect advice("Ann Whitfield", 900) == "with_extra: 750.00 on Ann Whitfield"
+  expect advice("Ann Whitfield", 400, "April plus a bit") == "with_extra: 250.00 on Ann Whitfield"
+  expect advice("Ann Whitfield", 400) == "part_payment: 400.00 on Ann Whitfield"
+}
+
+test "an employer's check is a match, even when it's the size of the employee's installment" {
+  expect advice("Northwind Labs", 250) == "matches_gift: 250.00 matching Ann Whitfield"
+  expect advice("Northwind Labs", 250, "payroll") == "memo_fits: 250.00 on Ann Whitfield"
+  expect advice("Acme", 80, "Match for Cy Wu") == "matches_gift: 80.00 matching Cy Wu"
+  expect advice("Acme", 250, "Match for Bo Park") == "probable_match: 250.00 matching Bo Park"
+}
+
+test "a match that was promised is an old promise, but only for its own employee" {
+  expect advice("Northwind Labs", 60) == "fits_pledge: 60.00 on Northwind Labs"
+  expect advice("Northwind Labs", 60, "match: Cy Wu") == "probable_match: 60.00 matching Cy Wu"
+  expect advice("Northwind Labs", 140, "Cy Wu, Di Fox")
+    == "adds_up: 60.00 on Northwind Labs, 80.00 matching Cy Wu"
+}
+
+test "thin clues are called thin" {
+  expect advice("Whitfield Family Trust", 250) == "surname_fits: 250.00 on Ann Whitfield"
+  expect advice("Eve Stone", 250) == "weak_clues: "
+  expect advice("Eve Stone", 40, "in honor of Ann Whitfield") == "weak_clues: "
+  expect advice("Eve Stone", 40) == "no_clues: "
+}
+
+test "between two of a donor's promises, the date decides, or else the officer is warned" {
+  var ledger = Ledger()
+  spring = ledger.add_pledge(terms("Bo Park", 100, "2026-04-01"))
+  autumn = ledger.add_pledge(terms("Bo Park", 100, "2026-10-01"))
+  in_autumn = suggested(check_from("Bo Park", 100, "2026-09-10"), ledger)
+  expect in_autumn.reason == :fits_pledge and in_autumn.verdict.toward(autumn) == 100
+  in_summer = suggested(check_from("Bo Park", 100, "2026-09-09"), ledger)
+  expect in_summer.reason == :fits_several and in_summer.verdict.toward(spring) == 100
+}
+
+const payers: List<Text> = [
+  "Ann Whitfield",
+  "Tom Reyes",
+  "Bluebird Foundation",
+  "Northwind Labs",
+  "Jo Park",
+  "Anonymous",
+  "Eve Stone",
+]
+
+const memos: List<Text> = ["", "payroll", "match Cy Wu", "extra", "Bo Park", "Di Fox"]
+
+test "the ledger accepts every suggestion, and no candidate's donor is reminded" (
+  arrivals: List<(u8, u8, u8)>,
+) {
+  var ledger = example()
+  for (payer, tens, memo) in arrivals {
+    amount = Money.units((Int(tens) + 1) * 1000)
+    arrived =
+      check_from(payers[payer % payers.size], amount, "2026-04-10", memos[memo % memos.size])
+    id = ledger.add_receipt(arrived)
+    to_remind = reminders.lists(ledger, known_ties(), helpers.day("2030-01-01")).to_remind
+    expect not found_for(arrived, ledger).any(it => to_remind.any(overdue => overdue.id == it.id))
+    ledger.decide(id, suggested(arrived, ledger).verdict)
+  }
+}
