@@ -65,3 +65,5 @@ pub fn Entry.matched(self) -> Money { @verdict?.matched() else 0 }
 pub fn Entry.new_money(self) -> Money { @received() - @on_pledges() }
 
 pub fn Entry.new_gift(self) -> Money { @new_money() - @matched() }
+
+pub fn Entry.has_thanked(self, name: Name) -> Bool { @thanked.any(it => it.key == name.key) }

@@ -54,6 +54,12 @@ pub fn employees(ties: [Tie], payer: Name) -> List<Name> {
   names.without_repeats(jobs.map(tie => tie.donor))
 }
 
+// The people whose own foundation, fund or business this is.
+pub fn owners(ties: [Tie], payer: Name) -> List<Name> {
+  owned = ties.filter(tie => tie.kind is :foundation | :advised_fund | :business)
+  owned.filter(tie => tie.payer.is_like(payer)).map(tie => tie.donor)
+}
+
 pub fn Tie.sentence(self) -> Text { "{@payer.text} is {@donor.text}’s {@kind.label}" }
 
 // Whether the two say the same thing, however the names are written.

@@ -1,0 +1,47 @@
+import ./helpers { check_from, name, paying, terms, tie }
+
+fn known_ties() -> List<Tie> {
+  [tie("Tom Reyes", :spouse, "Ann Lee"), tie("Bluebird Foundation", :foundation, "Ann Lee")]
+}
+
+fn usual(payer: Str, verdict: Verdict, ledger: Ledger) -> List<Text> {
+  usual_names(check_from(payer, 50), verdict, ledger, known_ties()).map(it => it.text)
+}
+
+test "the donor, the payer and a spouse are each thanked once" {
+  var ledger = Ledger()
+  linked = paying([(ledger.add_pledge(terms("Ann Lee", 100)), 50)])
+  expect usual("Bluebird Foundation", linked, ledger)
+    == ["Ann Lee", "Bluebird Foundation", "Tom Reyes"]
+  expect usual("LEE, A.", linked, ledger) == ["Ann Lee", "Tom Reyes"]
+  expect usual("Tom Reyes", linked, ledger) == ["Ann Lee", "Tom Reyes"]
+  expect usual("Bluebird Foundation", Verdict {}, ledger)
+    == ["Ann Lee", "Bluebird Foundation", "Tom Reyes"]
+  expect usual("Anonymous", Verdict {}, ledger) == []
+}
+
+test "one receipt that's shared by three people is still one receipt" {
+  var ledger = Ledger()
+  linked = paying([(ledger.add_pledge(terms("Ann Lee", 100)), 50)])
+  id = ledger.add_receipt(check_from("Bluebird Foundation", 50))
+  ledger.decide(id, Verdict {
+    ..linked,
+    to_thank: ["Tom Reyes", "Ann Lee", "Bluebird Foundation"].map(name),
+  })
+
+  roles = people(ledger, false).map(it => (it.name.text, it.gifts[0].role))
+  expect roles
+    == [("Ann Lee", :kept_promise), ("Bluebird Foundation", :gave), ("Tom Reyes", :shared)]
+  expect unthanked(ledger).map(it => it.amount) == [50] and ledger.raised() == 100
+}
+
+test "someone who has been thanked isn't listed again when the verdict is given afresh" {
+  var ledger = Ledger()
+  id = ledger.add_receipt(check_from("Ann Lee", 50))
+  ledger.decide(id, Verdict { to_thank: [name("Ann Lee")] })
+  ledger.set_thanked(id, name("Ann Lee"), true)
+  ledger.reopen(id)
+  ledger.decide(id, Verdict { to_thank: [name("ANN LEE"), name("Tom Reyes")] })
+  expect people(ledger, false).map(it => it.name.text) == ["Tom Reyes"]
+  expect people(ledger, true).map(it => it.name.text) == ["ANN LEE"]
+}
