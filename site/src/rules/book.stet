@@ -1,0 +1,27 @@
+// Everything that's saved about one appeal.
+import json { Json }
+import ./ledger { Ledger }
+import ./money { Amount }
+import ./ties { Tie }
+
+pub table Currency | code: Str {
+  usd              | "USD"
+  eur              | "EUR"
+  gbp              | "GBP"
+  cad              | "CAD"
+  aud              | "AUD"
+  nzd              | "NZD"
+  chf              | "CHF"
+  inr              | "INR"
+}
+
+pub data Appeal { title: Text, goal: Amount? = none, currency: Currency = :usd }
+
+pub data Book { appeal: Appeal, ledger: Ledger, ties: List<Tie>, is_sample: Bool = false }
+pub Book is Json
+
+pub fn Book.new(appeal: Appeal) -> Book { Book { appeal, ledger: Ledger(), ties: [] } }
+
+pub fn Book.add_tie(edit self, tie: Tie) {
+  if not @ties.any(other => other.repeats(tie)) { @ties.push(tie) }
+}
