@@ -12,7 +12,7 @@ test "a part takes what's left, up to what its pledge owes" {
   expect draft.verdict() == helpers.paying([(ann, 60), (bo, 40)])
   expect draft.problem(arrived, ledger) is none
   draft.add(:match_for(name("Cy Fox")), arrived, ledger)
-  expect draft.problem(arrived, ledger) == :blank_amount
+  expect draft.problem(arrived, ledger) == :unreadable_amount
 
   expect only(:pledge(bo), arrived, ledger).stamp(arrived) == :old_promise
   expect only(:match_for(name("Cy Fox")), arrived, ledger).stamp(arrived) == :employer_match
@@ -27,11 +27,19 @@ test "a draft has a problem just when the ledger would refuse it" (parts: List<(
 
   purposes = [Purpose.pledge(ann), :pledge(bo), :pledge(PledgeId(99)), :match_for(name("Cy Fox"))]
   draft = Draft {
-    parts: parts.map(((which, cents)) => Part {
-      purpose: purposes[which % 4],
-      amount: Money.units(Int(cents) + 1),
-    }),
+    parts: parts.map(((which, cents)) => Part.of(purposes[which % 4], Money.units(Int(cents) + 1))),
   }
 
   expect (draft.problem(arrived, ledger) is none) == (ledger.objection(id, draft.verdict()) is none)
+}
+
+test "a split makes room by cutting the first pledge back to its next installment" {
+  var ledger = Ledger()
+  ann = ledger.add_pledge(terms("Ann Lee", 300, installments: 3))
+  bo = ledger.add_pledge(terms("Bo Wu", 500))
+  arrived = check_from("Ann Lee", 180)
+
+  var draft = only(:pledge(ann), arrived, ledger)
+  draft.add(:pledge(bo), arrived, ledger)
+  expect draft.parts.map(it => it.typed) == ["100", "80"]
 }

@@ -9,3 +9,43 @@ pub type Amount = Money
 
 // What has been paid or is still owed on one pledge, which may be nothing.
 pub type Balance = Money where 0 <= it <= 10_000_000_000
+
+// Reads an amount as a person or a bank writes it, such as "$1,250" or "1.250,50 €". It returns
+// none for anything doubtful, such as "1.250", "10k" or a refund's "(50)".
+pub fn read_amount(written: Str) -> Amount? {
+  var text = "{written}"
+  for ignored in ["$", "€", "£", "₹", " ", "\u{a0}", "\u{202f}", "'", "’"] {
+    text = text.replace(ignored, "")
+  }
+
+  // Cents have one or two digits, so a mark with three after it separates thousands.
+  mark = text.bytes.find_last_where(byte => byte is '.' | ',')
+  if mark is some(at) and text.size - at <= 3 {
+    whole = try without_separators(text[..at], if text[at] == '.' { ',' } else { '.' })
+    return from_digits(whole, text[at + 1..])
+  }
+
+  separator: u8 = if text.bytes.count(byte => byte == '.') > 1 { '.' } else { ',' }
+  from_digits(try without_separators(text, separator), "")
+}
+
+// India's groups have two digits, apart from the last.
+fn without_separators(whole: Str, separator: u8) -> Text? {
+  groups = whole.bytes.split(separator).list()
+  if groups.size > 1 {
+    if not 1 <= groups[0].size <= 3 or groups[0][0] == '0' { return none }
+    if groups[groups.size - 1].size != 3 or not groups[1..].all(it => 2 <= it.size <= 3) {
+      return none
+    }
+  }
+
+  whole.replace("{Char(separator)}", "")
+}
+
+fn from_digits(whole: Str, cents: Str) -> Amount? {
+  if not "{whole}{cents}".bytes.all(byte => byte.is_digit()) { return none }
+  Amount.of(try Money.read("0{whole}.{cents.pad_end(2, '0')}"))
+}
+
+// An amount as it's first shown in a field.
+pub fn as_typed(amount: Money) -> Text { "{amount}".trim_suffix(".00") }

@@ -1,0 +1,33 @@
+test "an amount is read however it's usually written" {
+  written = each("1250.5", "$1,250.50", " 1.250,50 €", "1 250,5", "1'250.50", "01250.50")
+  expect read_amount(written) == 1250.50
+}
+
+test "thousands are told from cents" {
+  expect ["1,250", "12,50", "1.250.000", "12,50,000", ".5", "7."].map(read_amount)
+    == [1250, 12.50, 1_250_000, 1_250_000, 0.50, 7]
+}
+
+test "what's doubtful isn't read" {
+  written = each(
+    "",
+    ".",
+    "0",
+    "-5",
+    "(50)",
+    "10k",
+    "1.250",
+    "0,125",
+    "1,2,3",
+    "1,25,0.00",
+    "1e3",
+    "99999999999",
+    "é.5",
+  )
+  expect read_amount(written) is none
+}
+
+test "an amount reads back from its field" (amount: Amount, any_text: Text) {
+  expect read_amount(as_typed(amount)) == amount
+  _ = read_amount(any_text)
+}
