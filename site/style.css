@@ -10,6 +10,7 @@
   --gift: light-dark(#1f7a57, #5fcb9b);
   --match: light-dark(#7546a8, #c2a0ee);
   --promise: light-dark(#265a96, #84b4f0);
+  --arriving: light-dark(#e5a50f, #f2c14e);
   --unpaid: repeating-linear-gradient(135deg, var(--promise) 0 1.5px, var(--card) 1.5px 5px);
 }
 
@@ -25,4 +26,17 @@ main {
   max-width: 86rem;
   margin-inline: auto;
   padding: 1.1rem clamp(1rem, 2.5vw, 2rem) 5rem;
+}
+
+[data-stamp="new_gift"] { --stamp-color: var(--gift); }
+[data-stamp="old_promise"] { --stamp-color: var(--promise); }
+[data-stamp="employer_match"] { --stamp-color: var(--match); }
+[data-stamp="split"] { --stamp-color: var(--warning); }
+
+.eyebrow {
+  margin: 0;
+  color: var(--muted-foreground);
+  font: 600 0.72rem/1.4 var(--font-sans);
+  letter-spacing: 0.08em;
+  text-transform: uppercase;
 }

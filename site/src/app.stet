@@ -1,5 +1,7 @@
 // A desk for a gift officer, which counts each donation once.
 import icons { Icon }
+import widgets/tooltips
+import ./views/queue { Queue }
 import ./views/total { Total }
 
 view Page() {
@@ -9,6 +11,8 @@ view Page() {
     </header>
     <main>
       <Total/>
+      <Queue/>
     </main>
+    <tooltips.Tooltips/>
   </div>
 }

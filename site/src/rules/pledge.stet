@@ -10,7 +10,7 @@ pub type InstallmentCount = Int where 1 <= it <= 120, "Enter from 1 to 120 insta
 pub table Cadence | months: Int | label: Str {
   monthly         | 1           | "monthly"
   quarterly       | 3           | "quarterly"
-  half_yearly     | 6           | "twice a year"
+  half_yearly     | 6           | "half-yearly"
   yearly          | 12          | "yearly"
 }
 

@@ -2,6 +2,7 @@
 import locale
 import time { Date }
 import ../rules/money { Money }
+import ../rules/pledge { Terms }
 import ../store
 
 // Cents are left off a round sum.
@@ -25,4 +26,16 @@ pub fn percent(part: Money, whole: Money) -> F64 {
   } else {
     (F64(part.units) * 10_000.0 / F64(whole.units)).round() / 100.0
   }
+}
+
+// As in "$6,000 in 12 monthly installments".
+pub fn terms(it: Terms) -> Text {
+  plan = if it.installments > 1 {
+    " in {it.installments} {it.cadence.label} installments"
+  } else {
+    ""
+  }
+
+  reason = if it.matching is some(employee) { " to match {employee.text}" } else { "" }
+  "{sum(it.amount)}{plan}{reason}"
 }

@@ -1,0 +1,23 @@
+// The receipts that await a verdict, oldest first.
+import ./ledger { Ledger }
+import ./receipt { Receipt, ReceiptId }
+
+pub data Waiting { key id: ReceiptId, receipt: Receipt }
+
+pub fn waiting(ledger: Ledger) -> List<Waiting> {
+  var found = List<Waiting>()
+  for id, entry in ledger.entries {
+    if entry.is_waiting() { found.push(Waiting { id, receipt: entry.receipt }) }
+  }
+
+  found.sorted_by(it => place(it.id, it.receipt))
+}
+
+// Where the chosen receipt is in the queue. Once it has a verdict, the one after it takes its turn.
+pub fn position(queue: [Waiting], chosen: ReceiptId?, ledger: Ledger) -> Int {
+  id = chosen else return 0
+  entry = ledger.entries.get(id) else return 0
+  queue.find_where(it => place(it.id, it.receipt) >= place(id, entry.receipt)) else 0
+}
+
+fn place(id: ReceiptId, receipt: Receipt) -> (Int, Int) { (receipt.date.day_number(), Int(id)) }

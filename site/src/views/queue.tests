@@ -1,0 +1,31 @@
+import test_tabs { css, open_tab }
+
+with test_tabs
+
+test "the queue lists the waiting receipts, oldest first, each with a guess" {
+  tab = open_tab("/")
+  expect tab.texts(css(".tray b"))
+    == ["$10,000", "$750", "$600", "$1,800", "$150", "$1,500", "$1,250"]
+  expect tab.texts(css(".guess")) == [
+    "Old promise?", "Split?", "Employer match?", "Split?", "New gift?", "Old promise?",
+    "Old promise?",
+  ]
+  expect tab.texts(css("#uncounted")) == ["$16,050, not counted yet"]
+}
+
+test "a receipt is shown beside the promises that it might fulfill, with the evidence" {
+  tab = open_tab("/")
+  expect tab.texts(css("#slip h2")) == ["The Bluebird Foundation"]
+  expect tab.texts(css(".option h3")) == ["Eleanor Whitfield", "Keller Hardware"]
+  expect tab.texts(css(".option .badge")) == ["Strong fit", "Long shot"]
+  expect tab.texts(css(".clues li")) == [
+    "The Bluebird Foundation is Eleanor Whitfield’s foundation",
+    "Exactly what the next installment needs",
+    "Arrived 3 days after it was due",
+    "Exactly what’s still owed",
+  ]
+
+  tab.click(css(".payer", text: "June Park"))
+  expect tab.count(css(".option")) == 0
+  expect tab.is_visible("No open promise looks anything like this receipt.")
+}

@@ -1,0 +1,43 @@
+// A pledge's installments, side by side, each filled as far as it's paid.
+import ../rules/money { Money }
+import ../rules/pledge { Installment, Pledge }
+import ../store
+import ./show
+
+// With more installments than this, there's no room to label each.
+const most_labeled = 6
+
+// `arriving` is drawn on top of what's paid, to show where a receipt would go.
+pub view Timeline(pledge: Pledge, arriving: Money = 0) {
+  live before = pledge.schedule()
+  live after =
+    Pledge { ..pledge, paid: pledge.paid + min(arriving, pledge.outstanding()) }.schedule()
+
+  <ol class="timeline" class.crowded={@before.size > 24} aria-label="Installments">
+    for index, it in @before {
+      is_late = it.due < store.today and @after[index].unpaid > 0
+      <li class.late={is_late} class.canceled={it.paid + it.unpaid == 0}>
+        <span class="cell" role="img" aria-label={describe(it)} data-tip={describe(it)}>
+          <span class="paid" style.width="{show.percent(it.paid, it.amount)}%"></span>
+          <span
+            class="arriving"
+            style.width="{show.percent(@after[index].paid - it.paid, it.amount)}%"
+          ></span>
+        </span>
+        if @before.size <= most_labeled { <small aria-hidden="true">{show.date(it.due)}</small> }
+      </li>
+    }
+  </ol>
+}
+
+fn describe(it: Installment) -> Text {
+  status = if it.paid == it.amount {
+    "paid"
+  } else if it.unpaid == 0 {
+    "{show.sum(it.amount - it.paid)} written off"
+  } else {
+    "{show.sum(it.unpaid)} to come"
+  }
+
+  "{show.sum(it.amount)} due {show.date(it.due)}: {status}"
+}
