@@ -11,7 +11,7 @@
   --match: light-dark(#7546a8, #c2a0ee);
   --promise: light-dark(#265a96, #84b4f0);
   --arriving: light-dark(#e5a50f, #f2c14e);
-  --unpaid: repeating-linear-gradient(135deg, var(--promise) 0 1.5px, var(--card) 1.5px 5px);
+  --unpaid: color-mix(in srgb, var(--promise) 28%, var(--card));
 }
 
 body { background: var(--paper); }

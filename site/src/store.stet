@@ -3,19 +3,80 @@
 import locale
 import storage
 import time { Date }
+import extra/undo
+import widgets/toasts
+import ./rules/book { Book }
+import ./rules/ledger { Refusal }
 import ./rules/totals { Totals }
 import ./sample
 
 pub var today = local_today()
 var first_visit = sample.build(local_today())
 
-live saved = storage.slot("appeal", @first_visit)
+var history = undo.History<Book>.new(max_steps: 50)
+
+live saved = storage.slot("appeal", @first_visit, on.outside_change: forget_history())
 
 pub live book = @saved.value
 pub live appeal = @book.appeal
 pub live ledger = @book.ledger
 pub live ties = @book.ties
 pub live totals = Totals.of(@ledger)
+
+pub live can_undo = @history.can_undo()
+pub live can_redo = @history.can_redo()
+
+// Makes a change as one step that can be undone, and says `done` once it's made. A change that's
+// refused leaves the book as it was, says why, and returns false.
+pub fn change(done: Str, make_change: pure fn(edit Book) fails Refusal) -> ignorable Bool {
+  before = @saved.change(newest => {
+    was = copy newest
+    make_change(edit newest)
+    was
+  }) catch refusal {
+    toasts.show(explain(refusal), kind: :error)
+    return false
+  }
+
+  @history.record(before)
+  offer_undo(done)
+  true
+}
+
+pub table explain(refusal: Refusal) -> Str {
+  :gone               => "That has been changed or removed since you opened it."
+  :already_decided    => "That receipt already has a verdict."
+  :more_than_received => "The parts come to more than was received."
+  :more_than_owed     => "That’s more than the pledge still owes."
+  :less_than_settled  => "A pledge can’t be less than what has been paid or written off."
+  :has_payments       => "Receipts are linked to this pledge. Reopen them first, or write off the rest."
+}
+
+// Only the latest change is offered, so that the button always undoes what's written beside it.
+action offer_undo(done: Text) {
+  restart if running
+
+  if await toasts.show_with_button(done, "Undo", kind: :success, duration: 6s) { undo_change() }
+}
+
+pub fn undo_change() {
+  @saved.read_again()
+  var earlier = copy @book
+  if @history.undo(edit earlier) { @saved.set(earlier) }
+  offer_undo.stop()
+}
+
+pub fn redo_change() {
+  @saved.read_again()
+  var later = copy @book
+  if @history.redo(edit later) { @saved.set(later) }
+}
+
+// Going back past another tab's change would erase it.
+fn forget_history() {
+  @history.clear()
+  offer_undo.stop()
+}
 
 fn local_today() -> Date { locale.local_date(Clock.now()) else time.date(Clock.now()) }
 

@@ -6,7 +6,11 @@ import ./matching { Employee }
 import ./money { Amount, Money }
 import ./receipt { Match, Payment, Receipt, Verdict }
 
-pub type Confidence = clear | likely | unsure
+pub table Confidence | label: Str {
+  clear              | "Clear"
+  likely             | "Likely"
+  unsure             | "Unsure"
+}
 
 pub table Reason | confidence: Confidence | sentence: Str {
   fits_pledge    | :clear                 | "The payer and the amount both fit this promise."

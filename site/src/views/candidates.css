@@ -25,3 +25,9 @@ header p { margin: 0; color: var(--muted-foreground); font-size: 0.85rem; }
   color: var(--muted-foreground);
   text-align: center;
 }
+
+.option.linked { border-color: var(--promise); box-shadow: 0 0 0 1px var(--promise); }
+.option.match { --promise: var(--match); }
+footer { display: flex; align-items: center; gap: 0.5rem; min-height: 1.75rem; }
+.mark { display: flex; align-items: center; gap: 0.5rem; color: var(--promise); font-size: 0.85rem; font-weight: 600; }
+.caution { margin: 0; padding: 0.35rem 0.6rem; border-radius: 4px; background: var(--warning-soft); color: var(--warning); font-size: 0.82rem; }

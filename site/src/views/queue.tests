@@ -15,7 +15,7 @@ test "the queue lists the waiting receipts, oldest first, each with a guess" {
 
 test "a receipt is shown beside the promises that it might fulfill, with the evidence" {
   tab = open_tab("/")
-  expect tab.texts(css("#slip h2")) == ["The Bluebird Foundation"]
+  expect tab.texts(css(".slip h2")) == ["The Bluebird Foundation"]
   expect tab.texts(css(".option h3")) == ["Eleanor Whitfield", "Keller Hardware"]
   expect tab.texts(css(".option .badge")) == ["Strong fit", "Long shot"]
   expect tab.texts(css(".clues li")) == [

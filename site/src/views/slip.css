@@ -20,7 +20,7 @@
 
 header, .middle { display: flex; justify-content: space-between; gap: 0.5rem 1rem; }
 .middle { flex-wrap: wrap; align-items: center; }
-h2 { margin: 0; font-size: 1.35rem; line-height: 1.2; overflow-wrap: anywhere; }
+h2 { margin: 0; font: 700 1.45rem/1.2 var(--font-heading); overflow-wrap: anywhere; }
 time { font-size: 0.85rem; white-space: nowrap; }
 small { color: var(--muted-foreground); font-size: 0.66rem; letter-spacing: 0.09em; text-transform: uppercase; }
 

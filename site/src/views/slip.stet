@@ -5,7 +5,7 @@ import ../rules/receipt { Receipt }
 import ./show
 
 pub view Slip(receipt: Receipt, stamp: Stamp) {
-  <article id="slip" class="slip" tabindex="-1" aria-label="Receipt from {receipt.payer.text}">
+  <article id="on-desk" class="slip" tabindex="-1" aria-label="Receipt from {receipt.payer.text}">
     <header>
       <div><small>"Received from"</small><h2>{receipt.payer.text}</h2></div>
       <time>{locale.date(receipt.date)}</time>

@@ -15,7 +15,7 @@ small { display: block; overflow: hidden; color: var(--muted-foreground); font-s
 .paid { background: var(--promise); }
 .arriving { background: var(--arriving); transition: width 0.3s ease; }
 
-.late .cell { background: repeating-linear-gradient(135deg, var(--destructive) 0 1.5px, var(--card) 1.5px 5px); }
+.late .cell { background: color-mix(in srgb, var(--destructive) 35%, var(--card)); }
 .late small { color: var(--destructive); }
 .canceled .cell { background: var(--accent); }
 .canceled small { text-decoration: line-through; }

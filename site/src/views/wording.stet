@@ -1,7 +1,11 @@
-// Clues, put into words.
+// Clues and verdicts, put into words.
 import ../rules/clues { Clue, Fit }
+import ../rules/draft { Problem }
+import ../rules/matching { Employee }
 import ../rules/names { Likeness }
+import ../rules/receipt { Receipt, Verdict }
 import ../rules/ties { Connection }
+import ./show
 
 pub fn clue(it: Clue) -> Text {
   match it {
@@ -35,4 +39,33 @@ table of_fit(fit: Fit) -> Str {
   :usual_installment => "Exactly one installment"
   :all_that_is_due   => "Exactly what had fallen due"
   :whole_balance     => "Exactly what’s still owed"
+}
+
+pub fn unmatched(employee: Employee, receipt: Receipt) -> Text {
+  if employee.unmatched == receipt.amount {
+    return "Exactly what they’ve given that isn’t matched yet"
+  }
+
+  if employee.unmatched == 0 { return "They have no gift that’s left to match" }
+  "They’ve given {show.sum(employee.unmatched)} that isn’t matched yet"
+}
+
+pub fn problem(it: Problem) -> Text {
+  match it {
+    :unreadable_amount => "Give each part an amount, such as 250 or 99.50."
+    :over_receipt(by) => "The parts come to {show.sum(by)} more than was received."
+    :over_pledge(donor, owed) => "{donor.text} owes only {show.sum(owed)} on that promise."
+    :pledge_gone => "One of these promises has been removed."
+  }
+}
+
+// What a verdict will do to the total raised.
+pub fn effect(receipt: Receipt, verdict: Verdict) -> Text {
+  (promised, new) = (verdict.on_pledges(), receipt.amount - verdict.on_pledges())
+  if promised == 0 { return "Adds {show.sum(new)} to the total." }
+  if new == 0 {
+    return "Adds nothing to the total. It was counted when it was promised."
+  }
+
+  "Adds {show.sum(new)} to the total. The other {show.sum(promised)} was counted when it was promised."
 }
