@@ -15,6 +15,7 @@
 }
 
 body { background: var(--paper); }
+.shell > header { padding-inline: max(clamp(1rem, 2.5vw, 2rem), 50% - 41rem); }
 .brand { font-family: var(--font-heading); white-space: nowrap; }
 
 main {
@@ -39,4 +40,37 @@ main {
   font: 600 0.72rem/1.4 var(--font-sans);
   letter-spacing: 0.08em;
   text-transform: uppercase;
+}
+
+/* A screen, or half of one, with a heading and its buttons. */
+.screen { display: grid; grid-template-columns: minmax(0, 1fr); align-content: start; gap: 0.75rem; outline: none; }
+.screen > header { display: flex; flex-wrap: wrap; align-items: center; gap: 0.5rem; }
+.screen hgroup { flex: 1 1 16rem; margin: 0; }
+.screen hgroup h2 { margin: 0; font: 700 1.45rem/1.25 var(--font-heading); }
+.screen hgroup p { margin: 0; color: var(--muted-foreground); font-size: 0.88rem; }
+.halves { display: grid; grid-template-columns: repeat(auto-fit, minmax(min(100%, 24rem), 1fr)); gap: 2rem; }
+
+/* A card about one promise or one person. */
+.sheet {
+  display: grid;
+  grid-template-columns: minmax(0, 1fr);
+  gap: 0.6rem;
+  padding: 0.85rem 1rem;
+  border: 1px solid var(--border);
+  border-radius: var(--radius);
+  background: var(--card);
+}
+
+.sheet > header { display: flex; align-items: start; justify-content: space-between; gap: 0.75rem; }
+.sheet > header h3 { margin: 0; font: 700 1.1rem/1.3 var(--font-heading); overflow-wrap: anywhere; }
+.sheet > header p { margin: 0; color: var(--muted-foreground); font-size: 0.85rem; }
+.sheet > footer { display: flex; flex-wrap: wrap; align-items: center; gap: 0.5rem; min-height: 1.75rem; }
+
+.nothing {
+  margin: 0;
+  padding: 2rem 1rem;
+  border: 1px dashed var(--input);
+  border-radius: var(--radius);
+  color: var(--muted-foreground);
+  text-align: center;
 }

@@ -1,39 +1,25 @@
 // A desk for a gift officer, which counts each donation once.
-import icons { Icon }
+import site
 import widgets/toasts
 import widgets/tooltips
-import ./store
+import ./screens
+import ./views/header { Header }
+import ./views/overdue { OverdueScreen }
 import ./views/queue { Queue }
 import ./views/total { Total }
 
+const config = site.Config { base: "./" }
+
 view Page() {
   <div class="shell">
-    <header>
-      <span class="brand"><Icon name={icons.stamp}/>"New Gift or Old Promise"</span>
-      <div class="row">
-        <button
-          class="ghost icon"
-          aria-label="Undo the last change"
-          data-tip="Undo"
-          disabled={not store.can_undo}
-          on.click={store.undo_change()}
-        >
-          <Icon name={icons.undo_2}/>
-        </button>
-        <button
-          class="ghost icon"
-          aria-label="Redo"
-          data-tip="Redo"
-          disabled={not store.can_redo}
-          on.click={store.redo_change()}
-        >
-          <Icon name={icons.redo_2}/>
-        </button>
-      </div>
-    </header>
+    <title>"{screens.current.label} · New Gift or Old Promise"</title>
+    <Header/>
     <main>
       <Total/>
-      <Queue/>
+      match screens.current {
+        :queue => <Queue/>
+        :overdue => <OverdueScreen/>
+      }
     </main>
     <toasts.ToastList/>
     <tooltips.Tooltips/>

@@ -2,18 +2,18 @@
 import ./rules/candidates
 import ./rules/draft { Draft, Purpose }
 import ./rules/matching
+import ./rules/names { Name }
 import ./rules/queue
 import ./rules/receipt { Receipt, ReceiptId, Verdict }
 import ./rules/suggestion { Suggestion }
-import ./rules/thanks
+import ./rules/ties { Kind }
+import ./rules/work { Work }
 import ./store
 import ./views/show
 
-// What the officer has made of a receipt. It's kept while they look at others, but is dropped if
-// the receipt is corrected.
-data Work { receipt: Receipt, draft: Draft }
-
 var chosen: ReceiptId? = none
+
+// Work on a receipt is kept while the officer looks at others, unless the receipt is corrected.
 var unfinished = Map<ReceiptId, Work>()
 
 pub live waiting = queue.waiting(store.ledger)
@@ -23,7 +23,7 @@ pub live open_pledges = candidates.open_pledges(store.ledger, store.ties)
 
 pub live reading: Reading? = @current.map(it => read_receipt(it.receipt))
 pub live suggested = Draft.of(@reading?.suggestion.verdict else Verdict {})
-live work: Work? = @current.map(it => work_on(it))
+pub live work: Work? = @current.map(it => work_on(it))
 pub live draft: Draft = @work?.draft else Draft {}
 
 pub data Reading {
@@ -72,22 +72,42 @@ pub fn type_amount(purpose: Purpose, typed: Str) {
 
 pub fn call_it_new() { change_work(it => it.draft = Draft {}) }
 
+pub fn set_thanks(people: [Name]) {
+  change_work(it => it.set_thanks(people, store.ledger, store.ties))
+}
+
+pub fn set_kind(donor: Name, kind: Kind?) { change_work(it => it.set_kind(donor, kind)) }
+
+// Takes up a purpose that the clues didn't lead to. It gets whatever is left, or else everything.
+pub fn pick(purpose: Purpose) {
+  left_over = @draft.left_over(@current?.receipt else return)
+  if left_over > 0 { split_with(purpose) } else { link(purpose) }
+}
+
 pub fn start_over() { _ = @unfinished.swap_remove(@current?.id else return) }
 
 pub action confirm() {
   skip if running
 
-  (id, receipt) = (@current?.id else return, copy (@current?.receipt else return))
-  if @draft.problem(receipt, store.ledger) is not none { return }
-  var verdict = @draft.verdict()
-  verdict.to_thank = thanks.usual_names(receipt, verdict, store.ledger, store.ties)
+  id = @current?.id else return
+  finished = copy (@work else return)
+  if finished.draft.problem(finished.receipt, store.ledger) is not none { return }
 
   @chosen = id
-  done = "{@draft.stamp(receipt).label}: {show.sum(receipt.amount)} from {receipt.payer.text}"
-  if not store.change(done, book => book.ledger.decide(id, verdict)) { return }
+  is_recorded = store.change(summary(finished), book => {
+    new_ties = finished.new_ties(book.ledger, book.ties)
+    book.ledger.decide(id, finished.verdict(book.ledger, book.ties))
+    for tie in new_ties { book.add_tie(tie) }
+  })
+
+  if not is_recorded { return }
   _ = @unfinished.swap_remove(id)
   Window.focus("on-desk")
 
   // The next receipt is now under the pointer, and mustn't get the second half of a double click.
   await sleep(500ms)
+}
+
+fn summary(it: Work) -> Text {
+  "{it.draft.stamp(it.receipt).label}: {show.sum(it.receipt.amount)} from {it.receipt.payer.text}"
 }

@@ -2,11 +2,13 @@
 // only through `change`.
 import locale
 import storage
+import text_search
 import time { Date }
 import extra/undo
 import widgets/toasts
 import ./rules/book { Book }
 import ./rules/ledger { Refusal }
+import ./rules/reminders
 import ./rules/totals { Totals }
 import ./sample
 
@@ -21,6 +23,8 @@ pub live book = @saved.value
 pub live appeal = @book.appeal
 pub live ledger = @book.ledger
 pub live ties = @book.ties
+pub live known_names = @book.known_names()
+pub live overdue = reminders.lists(@ledger, @ties, @today)
 pub live totals = Totals.of(@ledger)
 
 pub live can_undo = @history.can_undo()
@@ -76,6 +80,15 @@ pub fn redo_change() {
 fn forget_history() {
   @history.clear()
   offer_undo.stop()
+}
+
+// The first few known names that have what's been typed in them.
+pub fn names_with(typed: Str) -> List<Text> {
+  var found = @known_names
+    .filter(name => text_search.contains(name.text, typed.trim()))
+    .map(name => name.text)
+  found.truncate(8)
+  found
 }
 
 fn local_today() -> Date { locale.local_date(Clock.now()) else time.date(Clock.now()) }

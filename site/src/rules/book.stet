@@ -1,7 +1,9 @@
 // Everything that's saved about one appeal.
 import json { Json }
 import ./ledger { Ledger }
+import ./matching
 import ./money { Amount }
+import ./names { Name }
 import ./ties { Tie }
 
 pub table Currency | code: Str {
@@ -24,4 +26,10 @@ pub fn Book.new(appeal: Appeal) -> Book { Book { appeal, ledger: Ledger(), ties:
 
 pub fn Book.add_tie(edit self, tie: Tie) {
   if not @ties.any(other => other.repeats(tie)) { @ties.push(tie) }
+}
+
+// Every name in the book, for a field to offer.
+pub fn Book.known_names(self) -> List<Name> {
+  tied = @ties.flat_map(tie => [tie.donor, tie.payer])
+  names.without_repeats(matching.donors(@ledger) + tied).sorted_by(name => name.key)
 }

@@ -11,6 +11,11 @@ import ./ties { Connection, Tie }
 // `held_by` has the receipts in the queue that might be this donor's.
 pub data Overdue { key id: PledgeId, pledge: Pledge, amount: Money, held_by: List<ReceiptId> }
 
+// The date of the oldest installment that hasn't been paid in full.
+pub fn Overdue.since(self) -> Date {
+  @pledge.next_installment()?.due else panic("an overdue pledge has an unpaid installment")
+}
+
 // What a receipt is compared with. It has all of the donor's pledges, since a receipt that might be
 // for one of them holds back the reminders for the others too.
 pub data Donor { name: Name, connections: List<Connection>, pledges: List<Pledge> }

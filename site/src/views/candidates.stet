@@ -6,28 +6,69 @@ import ../rules/clues { Clue }
 import ../rules/draft { Purpose }
 import ../rules/matching { Employee }
 import ../rules/receipt { Receipt }
+import ./search { SearchForOther }
 import ./show
 import ./timeline { Timeline }
 import ./wording
 
+// More cards than this wait behind a button, unless they're in the verdict.
+const most_shown = 3
+
 pub view Candidates(receipt: Receipt, reading: desk.Reading) {
+  var shows_all = false
+
+  live employees =
+    reading.employees.filter(it => it.unmatched > 0 or desk.suggested.has(:match_for(it.name)))
+  live pledges = picked_by_hand(reading.candidates) + reading.candidates
+  live shown_employees =
+    shortlist(@employees, @shows_all, it => desk.draft.has(:match_for(it.name)))
+  live shown_pledges = shortlist(@pledges, @shows_all, it => desk.draft.has(:pledge(it.id)))
+  live hidden = @employees.size + @pledges.size - @shown_employees.size - @shown_pledges.size
+
+  // A match comes first unless the payer has a promise of their own that fits.
+  live matches_first = not reading.candidates.any(it => it.strength() == :strong)
+
   <section class="candidates" aria-label="What it might be">
     <h2 class="eyebrow">"What it might be"</h2>
-    for employee in reading.employees key employee.name.key {
-      <MatchCard employee={employee} receipt={receipt}/>
+    if @matches_first {
+      <MatchCards employees={@shown_employees} receipt={receipt}/>
     }
-    for candidate in reading.candidates { <PledgeCard candidate={candidate}/> }
-    if reading.candidates.is_empty() and reading.employees.is_empty() {
+    for candidate in @shown_pledges { <PledgeCard candidate={candidate}/> }
+    if not @matches_first {
+      <MatchCards employees={@shown_employees} receipt={receipt}/>
+    }
+    if @pledges.is_empty() and @employees.is_empty() {
       <p class="nothing">"No open promise looks anything like this receipt."</p>
     }
+    if @hidden > 0 {
+      <button class="ghost" on.click={@shows_all = true}>"Show {@hidden} more"</button>
+    }
+    <SearchForOther/>
   </section>
+}
+
+fn shortlist<T: Copy + Owned>(items: [T], shows_all: Bool, is_linked: fn(T) -> Bool) -> List<T> {
+  var shown = List<T>()
+  for index, item in items {
+    if shows_all or index < most_shown or is_linked(item) { shown.push(item) }
+  }
+
+  shown
+}
+
+// The pledges that are in the verdict though no clue points to them.
+fn picked_by_hand(found: [Candidate]) -> List<Candidate> {
+  picked = desk.open_pledges.filter(
+    it => desk.draft.has(:pledge(it.id)) and not found.any(other => other.id == it.id)
+  )
+  picked.map(it => Candidate { id: it.id, pledge: it.pledge, clues: [] })
 }
 
 view PledgeCard(candidate: Candidate) {
   live pledge = candidate.pledge
 
   <article
-    class="option"
+    class="sheet option"
     class.linked={desk.draft.has(:pledge(candidate.id))}
     aria-label="Promise by {@pledge.terms.donor.text}"
   >
@@ -36,9 +77,11 @@ view PledgeCard(candidate: Candidate) {
         <h3>{@pledge.terms.donor.text}</h3>
         <p>"{show.sum(@pledge.outstanding())} still owed of {show.terms(@pledge.terms)}"</p>
       </div>
-      <span class="badge" class.success={candidate.strength() == :strong}>
-        {candidate.strength().label}
-      </span>
+      if not candidate.clues.is_empty() {
+        <span class="badge" class.success={candidate.strength() == :strong}>
+          {candidate.strength().label}
+        </span>
+      }
     </header>
     <Timeline pledge={@pledge} arriving={desk.draft.verdict().toward(candidate.id)}/>
     <ul class="clues">
@@ -55,9 +98,15 @@ view PledgeCard(candidate: Candidate) {
   </article>
 }
 
+view MatchCards(employees: [Employee], receipt: Receipt) {
+  for employee in employees key employee.name.key {
+    <MatchCard employee={employee} receipt={receipt}/>
+  }
+}
+
 view MatchCard(employee: Employee, receipt: Receipt) {
   <article
-    class="option match"
+    class="sheet option match"
     class.linked={desk.draft.has(:match_for(employee.name))}
     aria-label="Match for {employee.name.text}"
   >

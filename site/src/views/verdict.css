@@ -31,8 +31,8 @@ p { margin: 0; font-size: 0.88rem; }
 .dot { height: 0.65rem; border-radius: 2px; background: var(--arriving); }
 .match .dot { background: var(--match); }
 .rest .dot { background: var(--gift); }
-.nothing, .nothing b { color: var(--muted-foreground); font-weight: 400; }
+.zero, .zero b { color: var(--muted-foreground); font-weight: 400; }
 
 #effect { font-weight: 600; }
-footer { display: flex; gap: 0.5rem; margin: 0; }
+footer { display: flex; gap: 0.5rem; margin: 0; padding: 0; border: 0; }
 footer .primary { flex: 1; }

@@ -5,6 +5,7 @@ import ../rules/draft { Part, Purpose }
 import ../rules/receipt { Receipt }
 import ../rules/suggestion { Reason }
 import ../store
+import ./people { RememberTies, ThankField }
 import ./show
 import ./wording
 
@@ -16,12 +17,16 @@ pub view VerdictForm(receipt: Receipt, reason: Reason) {
     <Advice reason={reason}/>
     <ul class="parts">
       for part in desk.draft.parts { <PartRow part={part}/> }
-      <li class="rest" class.nothing={@left_over <= 0}>
+      <li class="rest" class.zero={@left_over <= 0}>
         <span class="dot"></span>
         <span>"New gift"</span>
         <b id="new-gift">{show.sum(max(@left_over, 0))}</b>
       </li>
     </ul>
+    if desk.work is some(work) {
+      <RememberTies work={work}/>
+      <ThankField work={work}/>
+    }
     <p id="effect" class.danger={@problem is not none} role="status">
       if @problem is some(problem) {
         {wording.problem(problem)}

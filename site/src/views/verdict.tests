@@ -5,8 +5,7 @@ with test_tabs
 
 test "an installment moves from promised to received, and the total stays put" {
   tab = open_tab("/")
-  expect text_of(tab, "#effect")
-    == "Adds nothing to the total. It was counted when it was promised."
+  expect text_of(tab, "#effect") == "Adds nothing. It was counted when it was promised."
   confirm(tab)
   expect figures(tab) == ["$86,900", "$49,850", "$37,050"]
   expect text_of(tab, ".slip h2") == "Dana Lindqvist"

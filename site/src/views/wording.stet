@@ -63,9 +63,7 @@ pub fn problem(it: Problem) -> Text {
 pub fn effect(receipt: Receipt, verdict: Verdict) -> Text {
   (promised, new) = (verdict.on_pledges(), receipt.amount - verdict.on_pledges())
   if promised == 0 { return "Adds {show.sum(new)} to the total." }
-  if new == 0 {
-    return "Adds nothing to the total. It was counted when it was promised."
-  }
+  if new == 0 { return "Adds nothing. It was counted when it was promised." }
 
   "Adds {show.sum(new)} to the total. The other {show.sum(promised)} was counted when it was promised."
 }

@@ -1,0 +1,57 @@
+import test_tabs { css, open_tab, wait }
+import ./steps { confirm, open_receipt, text_of }
+
+with test_tabs
+
+test "a donor whose money may be in the queue is held back, and the others are listed" {
+  tab = open_tab("/?screen=overdue")
+  expect text_of(tab, "#to-remind h3") == "Walter Brandt | Grace Adeyemi"
+  expect text_of(tab, "#to-remind .figure b") == "$2,500 | $200"
+  expect text_of(tab, "#to-remind .figure p") == "47 days late | 40 days late"
+  expect text_of(tab, "#to-remind hgroup p").starts_with("$2,700 overdue on 2 promises.")
+  expect text_of(tab, "#count-overdue") == "2"
+  expect text_of(tab, "#on-hold h3")
+    == "Eleanor Whitfield | Ruth Castellano | Tomás Herrera | Priya Raman | Marcus Okafor"
+  expect text_of(tab, "#on-hold hgroup p").starts_with("$13,600 overdue on 5 promises.")
+}
+
+test "a hold leads to its receipt, and the verdict either settles the debt or frees the reminder" {
+  tab = open_tab("/?screen=overdue")
+  tab.click("Decide $600 from Northwind Labs")
+  expect text_of(tab, ".slip h2") == "Northwind Labs"
+  confirm(tab)
+  tab.back()
+
+  // The trust's 1,800 happens to be Priya's whole balance, so that's still holding her reminder.
+  expect text_of(tab, "#to-remind h3") == "Walter Brandt | Grace Adeyemi"
+  tab.click("Queue")
+  open_receipt(tab, "Las Palomas Trust")
+  confirm(tab)
+  tab.click("Overdue")
+
+  // The match didn't pay Priya's installment, but the trust paid Tomás's.
+  expect text_of(tab, "#to-remind h3") == "Walter Brandt | Priya Raman | Grace Adeyemi"
+  expect text_of(tab, "#on-hold h3") == "Eleanor Whitfield | Ruth Castellano | Marcus Okafor"
+}
+
+test "a reminder is copied, and noted" {
+  tab = open_tab("/?screen=overdue")
+  tab.click("Write a reminder to Grace Adeyemi")
+  tab.click("Copy")
+  expect (tab.copied() else "").contains("$200 has fallen due since Jan 20, 2027")
+  tab.click("Mark as reminded")
+  expect text_of(tab, "#to-remind .badge") == "Reminded Mar 1"
+}
+
+test "the download leaves out those who are held back" {
+  tab = open_tab("/?screen=overdue")
+  tab.click("Download")
+  expect tab.downloads()[0].text().lines()[1..]
+    == ["Walter Brandt,2500.00,2027-01-13,2500.00,", "Grace Adeyemi,200.00,2027-01-20,900.00,"]
+}
+
+test "a page that's left open overnight moves on a day" {
+  tab = open_tab("/?screen=overdue")
+  wait(24h)
+  expect text_of(tab, "#to-remind .figure p") == "48 days late | 41 days late"
+}
