@@ -6,6 +6,7 @@ import ./screens
 import ./views/header { Header }
 import ./views/overdue { OverdueScreen }
 import ./views/queue { Queue }
+import ./views/thanks { ThanksScreen }
 import ./views/total { Total }
 
 const config = site.Config { base: "./" }
@@ -19,6 +20,7 @@ view Page() {
       match screens.current {
         :queue => <Queue/>
         :overdue => <OverdueScreen/>
+        :thanks => <ThanksScreen/>
       }
     </main>
     <toasts.ToastList/>

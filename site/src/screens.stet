@@ -4,6 +4,7 @@ import router
 pub table Screen | label: Str {
   queue          | "Queue"
   overdue        | "Overdue"
+  thanks         | "Thanks"
 }
 
 pub live current = Screen.from_name(router.query("screen") else "") else :queue

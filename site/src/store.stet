@@ -9,6 +9,7 @@ import widgets/toasts
 import ./rules/book { Book }
 import ./rules/ledger { Refusal }
 import ./rules/reminders
+import ./rules/thanks
 import ./rules/totals { Totals }
 import ./sample
 
@@ -25,6 +26,7 @@ pub live ledger = @book.ledger
 pub live ties = @book.ties
 pub live known_names = @book.known_names()
 pub live overdue = reminders.lists(@ledger, @ties, @today)
+pub live to_thank = thanks.people(@ledger, false)
 pub live totals = Totals.of(@ledger)
 
 pub live can_undo = @history.can_undo()

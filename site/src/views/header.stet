@@ -49,6 +49,7 @@ fn icon_for(screen: Screen) -> icons.Drawing {
   match screen {
     :queue => icons.inbox
     :overdue => icons.bell
+    :thanks => icons.heart
   }
 }
 
@@ -57,5 +58,6 @@ fn to_do(screen: Screen) -> Int {
   match screen {
     :queue => desk.waiting.size
     :overdue => store.overdue.to_remind.size
+    :thanks => store.to_thank.size
   }
 }
