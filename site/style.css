@@ -74,3 +74,7 @@ main {
   color: var(--muted-foreground);
   text-align: center;
 }
+
+dialog h2 { margin: 0; font: 700 1.45rem/1.25 var(--font-heading); }
+.pair { display: grid; grid-template-columns: 1fr 1fr; gap: 1rem; }
+.pair input, .pair select { width: 100%; min-width: 0; }

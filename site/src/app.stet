@@ -5,6 +5,7 @@ import widgets/tooltips
 import ./screens
 import ./views/header { Header }
 import ./views/overdue { OverdueScreen }
+import ./views/pledges { PledgesScreen }
 import ./views/queue { Queue }
 import ./views/thanks { ThanksScreen }
 import ./views/total { Total }
@@ -21,6 +22,7 @@ view Page() {
         :queue => <Queue/>
         :overdue => <OverdueScreen/>
         :thanks => <ThanksScreen/>
+        :pledges => <PledgesScreen/>
       }
     </main>
     <toasts.ToastList/>

@@ -5,6 +5,7 @@ pub table Screen | label: Str {
   queue          | "Queue"
   overdue        | "Overdue"
   thanks         | "Thanks"
+  pledges        | "Pledges"
 }
 
 pub live current = Screen.from_name(router.query("screen") else "") else :queue

@@ -50,6 +50,7 @@ fn icon_for(screen: Screen) -> icons.Drawing {
     :queue => icons.inbox
     :overdue => icons.bell
     :thanks => icons.heart
+    :pledges => icons.handshake
   }
 }
 
@@ -59,5 +60,6 @@ fn to_do(screen: Screen) -> Int {
     :queue => desk.waiting.size
     :overdue => store.overdue.to_remind.size
     :thanks => store.to_thank.size
+    else => 0
   }
 }

@@ -12,3 +12,9 @@ pub fn confirm(tab: BrowserTab) {
 }
 
 pub fn text_of(tab: BrowserTab, selector: Str) -> Text { tab.texts(css(selector)).join(" | ") }
+
+// The cells of the table's row that has this text in it.
+pub fn row_with(tab: BrowserTab, text: Str) -> List<Text> {
+  at = tab.texts(css("tbody tr")).find_where(row => row.contains(text)) else return []
+  tab.texts(css("tbody tr:nth-child({at + 1}) td")).filter(cell => not cell.is_blank())
+}

@@ -87,7 +87,7 @@ view Card(person: Person, is_thanked: Bool) {
         <button
           class="small"
           aria-label="Mark {@name} as thanked"
-          on.click={if event.click_count < 2 { set_thanked(person, true) }}
+          on.click={set_thanked(person, true)}
         >
           <Icon name={icons.check}/>"Mark as thanked"
         </button>

@@ -8,7 +8,7 @@ import ./show
 const most_labeled = 6
 
 // `arriving` is drawn on top of what's paid, to show where a receipt would go.
-pub view Timeline(pledge: Pledge, arriving: Money = 0) {
+pub view Timeline(pledge: Pledge, arriving: Money = 0, has_labels: Bool = true) {
   live before = pledge.schedule()
   live after =
     Pledge { ..pledge, paid: pledge.paid + min(arriving, pledge.outstanding()) }.schedule()
@@ -24,7 +24,9 @@ pub view Timeline(pledge: Pledge, arriving: Money = 0) {
             style.width="{show.percent(@after[index].paid - it.paid, it.amount)}%"
           ></span>
         </span>
-        if @before.size <= most_labeled { <small aria-hidden="true">{show.date(it.due)}</small> }
+        if has_labels and @before.size <= most_labeled {
+          <small aria-hidden="true">{show.date(it.due)}</small>
+        }
       </li>
     }
   </ol>

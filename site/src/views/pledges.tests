@@ -1,0 +1,73 @@
+import test_tabs { css, open_tab, role }
+import ./steps { figures, row_with, text_of }
+
+with test_tabs
+
+test "a pledge's row shows how far it has got" {
+  tab = open_tab("/?screen=pledges")
+  expect row_with(tab, "Marcus")
+    == ["Marcus Okafor", "Overdue", "Feb 19", "$6,000", "$2,000", "$4,000"]
+  expect row_with(tab, "Sofia") == ["Sofia Herrera", "On track", "Mar 6", "$1,600", "$0", "$1,600"]
+  tab.click("Download")
+  expect tab.downloads()[0].text().lines().has("Marcus Okafor,Overdue,6000.00,2000.00,0.00,4000.00")
+}
+
+test "a new pledge is counted at once, and a half-filled form says what's missing" {
+  tab = open_tab("/?screen=pledges")
+  tab.click("Add a pledge")
+  tab.click("Save")
+  expect text_of(tab, "dialog .alert") == "Say who made the promise."
+  tab.type(role(:field, "Donor"), "Zed Young")
+  tab.type("Total promised", "1k")
+  tab.click("Save")
+  expect text_of(tab, "dialog .alert").starts_with("Enter the amount")
+  tab.type("Total promised", "$1,200")
+  tab.type("First due", "2026-11-30")
+  tab.type(role(:field, "Installments"), "4")
+  tab.type("How often", "quarterly")
+  tab.click("Save")
+  expect figures(tab) == ["$88,100", "$39,850", "$48,250"]
+
+  // Two installments of 300 have gone by, on November 30 and February 28. That's just what
+  // Northwind's waiting check is for, so the reminder is held.
+  tab.click(css("nav a[aria-label=Overdue]"))
+  expect text_of(tab, "#on-hold h3").contains("Priya Raman | Zed Young")
+  expect text_of(tab, "#on-hold .figure b") == "$10,000 | $1,500 | $1,000 | $600 | $600 | $500"
+}
+
+test "a write-off leaves the total, and can be reinstated" {
+  tab = open_tab("/?screen=pledges")
+  tab.click("Actions for Walter Brandt’s pledge")
+  tab.click("Write off the last $2,500")
+  expect figures(tab) == ["$84,400", "$39,850", "$44,550"] and text_of(tab, "#count-overdue") == "1"
+  expect row_with(tab, "Walter") == ["Walter Brandt", "Written off", "$5,000", "$2,500", "$0"]
+  tab.click("Actions for Walter Brandt’s pledge")
+  tab.click("Reinstate $2,500")
+  expect figures(tab) == ["$86,900", "$39,850", "$47,050"]
+}
+
+test "a pledge with payments can't be removed, or cut below them" {
+  tab = open_tab("/?screen=pledges")
+  tab.click("Actions for Walter Brandt’s pledge")
+  tab.click("Remove")
+  expect tab.has_text(css(".toasts"), "Receipts are linked to this pledge.")
+  tab.click("Actions for Walter Brandt’s pledge")
+  tab.click("Edit")
+  tab.type("Total promised", "2000")
+  tab.click("Save")
+  expect tab.has_text(css(".toasts"), "can’t be less than what has been paid")
+  tab.type("Total promised", "3000")
+  tab.click("Save")
+  expect figures(tab) == ["$84,900", "$39,850", "$45,050"]
+}
+
+test "a verdict that's half made notices that its pledge has gone" {
+  tab = open_tab("/")
+  tab.click("Link to Keller Hardware’s promise")
+  tab.click("Pledges")
+  tab.click("Actions for Keller Hardware’s pledge")
+  tab.click("Remove")
+  tab.click("Queue")
+  expect text_of(tab, "#effect") == "One of these promises has been removed."
+    and tab.is_disabled("Confirm")
+}
