@@ -6,7 +6,8 @@ import ./screens
 import ./views/header { Header }
 import ./views/overdue { OverdueScreen }
 import ./views/pledges { PledgesScreen }
-import ./views/queue { Queue }
+import ./views/queue { Queue, QueueForm }
+import ./views/receipts { ReceiptsScreen }
 import ./views/thanks { ThanksScreen }
 import ./views/total { Total }
 
@@ -23,8 +24,10 @@ view Page() {
         :overdue => <OverdueScreen/>
         :thanks => <ThanksScreen/>
         :pledges => <PledgesScreen/>
+        :receipts => <ReceiptsScreen/>
       }
     </main>
+    <QueueForm/>
     <toasts.ToastList/>
     <tooltips.Tooltips/>
   </div>

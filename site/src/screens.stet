@@ -6,6 +6,7 @@ pub table Screen | label: Str {
   overdue        | "Overdue"
   thanks         | "Thanks"
   pledges        | "Pledges"
+  receipts       | "Receipts"
 }
 
 pub live current = Screen.from_name(router.query("screen") else "") else :queue

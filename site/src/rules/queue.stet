@@ -20,4 +20,9 @@ pub fn position(queue: [Waiting], chosen: ReceiptId?, ledger: Ledger) -> Int {
   queue.find_where(it => place(it.id, it.receipt) >= place(id, entry.receipt)) else 0
 }
 
+// Whether another receipt has the same payer, amount and date. It may have been entered twice.
+pub fn has_twin(waiting: Waiting, ledger: Ledger) -> Bool {
+  ledger.entries.any((id, entry) => id != waiting.id and entry.receipt.looks_like(waiting.receipt))
+}
+
 fn place(id: ReceiptId, receipt: Receipt) -> (Int, Int) { (receipt.date.day_number(), Int(id)) }

@@ -8,6 +8,10 @@ pub type ReceiptId = distinct Int
 
 pub data Receipt { payer: Name, amount: Amount, date: Day, memo: Memo }
 
+pub fn Receipt.looks_like(self, other: Receipt) -> Bool {
+  @amount == other.amount and @date == other.date and @payer.is_like(other.payer)
+}
+
 // What the payer wrote. Its words are kept, since they're compared with every donor's name.
 pub type Memo { pub readonly text: Text, pub readonly words: List<Text> }
 

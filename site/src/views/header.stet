@@ -51,6 +51,7 @@ fn icon_for(screen: Screen) -> icons.Drawing {
     :overdue => icons.bell
     :thanks => icons.heart
     :pledges => icons.handshake
+    :receipts => icons.receipt_text
   }
 }
 

@@ -31,9 +31,30 @@ small { color: var(--muted-foreground); }
   gap: 1rem 1.5rem;
 }
 
-.desk > :global(.slip) { grid-area: slip; }
+.paper { display: grid; grid-area: slip; grid-template-columns: minmax(0, 1fr); gap: 0.75rem; }
+.paper p { margin: 0; }
 .desk > :global(.candidates) { grid-area: options; }
 .desk > :global(.verdict) { grid-area: verdict; }
+
+.tray .row { --gap: 0.4rem; margin-top: 0.4rem; }
+
+.all-clear { display: grid; justify-items: center; gap: 0.75rem; padding: 4rem 1rem; outline: none; text-align: center; }
+.all-clear h2 { margin: 0; font: 700 1.9rem/1.2 var(--font-heading); }
+.all-clear p { margin: 0 0 0.75rem; color: var(--muted-foreground); font-size: 1.05rem; }
+.all-clear .row { justify-content: center; }
+
+.seal {
+  display: grid;
+  place-items: center;
+  width: 5.5rem;
+  height: 5.5rem;
+  border: 5px double;
+  border-radius: 50%;
+  color: var(--gift);
+  rotate: -8deg;
+}
+
+.seal :global(svg) { width: 2.6rem; height: 2.6rem; }
 
 /* Without room for three columns, the queue lies along the top. */
 @media (max-width: 68rem) {

@@ -1,30 +1,53 @@
 // The main screen: the queue, and beside it the receipt whose turn it is.
 import icons { Icon }
+import widgets/menus
 import ../desk
 import ../rules/draft { Draft }
 import ../rules/queue { Waiting }
-import ../rules/receipt { Receipt }
+import ../rules/receipt { ReceiptId }
 import ../store
 import ./candidates { Candidates }
+import ./receipt_form { ReceiptForm }
 import ./show
 import ./slip { Slip }
 import ./verdict { VerdictForm }
 
+// The form is open while this is there. It has no original for a new receipt.
+data Form { original: Waiting? = none }
+
+var form: Form? = none
+
 pub view Queue() {
   if desk.current is some(current) and desk.reading is some(reading) {
     <div class="queue">
-      <section class="tray" aria-label="The queue">
-        <h2 class="eyebrow">"Awaiting a verdict"</h2>
-        <p id="uncounted">"{show.sum(store.totals.waiting)}, not counted yet"</p>
-        <ul>
-          for it in desk.waiting { <Row waiting={it} is_current={it.id == current.id}/> }
-        </ul>
-      </section>
-      <Desk key={current.id} receipt={current.receipt} reading={reading}/>
+      <Tray current={current.id}/>
+      <Desk key={current.id} waiting={current} reading={reading}/>
     </div>
   } else {
     <AllClear/>
   }
+}
+
+// This is drawn outside the screen, so that no change to the queue closes it.
+pub view QueueForm() {
+  if @form is some(form) {
+    <ReceiptForm key={form.original?.id} original={form.original} on.close={@form = none}/>
+  }
+}
+
+pub fn add_receipt() { @form = Form {} }
+
+view Tray(current: ReceiptId) {
+  <section class="tray" aria-label="The queue">
+    <h2 class="eyebrow">"Awaiting a verdict"</h2>
+    <p id="uncounted">"{show.sum(store.totals.waiting)}, not counted yet"</p>
+    <ul>
+      for it in desk.waiting { <Row waiting={it} is_current={it.id == current}/> }
+    </ul>
+    <div class="row">
+      <button on.click={add_receipt()}><Icon name={icons.plus}/>"Add a receipt"</button>
+    </div>
+  </section>
 }
 
 view Row(waiting: Waiting, is_current: Bool) {
@@ -45,18 +68,67 @@ view Row(waiting: Waiting, is_current: Bool) {
   </li>
 }
 
-view Desk(receipt: Receipt, reading: desk.Reading) {
+view Desk(waiting: Waiting, reading: desk.Reading) {
+  live receipt = waiting.receipt
+
   <div class="desk">
-    <Slip receipt={receipt} stamp={desk.draft.stamp(receipt)}/>
-    <Candidates receipt={receipt} reading={reading}/>
-    <VerdictForm receipt={receipt} reason={reading.suggestion.reason}/>
+    <div class="paper">
+      <Slip receipt={@receipt} stamp={desk.draft.stamp(@receipt)}>
+        <menus.Menu class="ghost icon small" aria-label="Edit or remove this receipt">
+          view label() { <Icon name={icons.ellipsis}/> }
+          <menus.MenuItem on.click={@form = Form { original: waiting }}>"Edit"</menus.MenuItem>
+          <menus.MenuItem on.click={remove(waiting)}>"Remove"</menus.MenuItem>
+        </menus.Menu>
+      </Slip>
+      if queue.has_twin(waiting, store.ledger) {
+        <p class="alert warning" id="twin">
+          "Another receipt has this payer, amount and date. If it was entered twice, remove this one."
+        </p>
+      }
+    </div>
+    <Candidates receipt={@receipt} reading={reading}/>
+    <VerdictForm receipt={@receipt} reason={reading.suggestion.reason}/>
   </div>
 }
 
+fn remove(waiting: Waiting) {
+  store.change(
+    "Removed the receipt from {waiting.receipt.payer.text}",
+    book => book.ledger.remove_receipt(waiting.id),
+  )
+}
+
 view AllClear() {
-  <div id="on-desk" class="empty" tabindex="-1">
-    <Icon name={icons.check_check}/>
-    <h2>"Every receipt has a verdict"</h2>
-    <p>"The total above counts each gift once."</p>
+  live is_new = store.ledger.entries.is_empty()
+
+  <div id="on-desk" class="all-clear" tabindex="-1">
+    <span class="seal">
+      <Icon name={if @is_new { icons.inbox } else { icons.check_check }}/>
+    </span>
+    if @is_new {
+      <h2>"Nothing has arrived yet"</h2>
+      <p>
+        "Record the pledges first. Then each receipt is shown beside the promises that it might keep."
+      </p>
+    } else {
+      <h2>"Every receipt has a verdict"</h2>
+      <p>"{show.sum(store.totals.raised)} is the honest total, with each gift counted once."</p>
+    }
+    <div class="row">
+      if @is_new {
+        <a class="button primary" href="?screen=pledges">"Record pledges"</a>
+      }
+      if store.to_thank.size > 0 {
+        <a class="button primary" href="?screen=thanks">
+          "Thank {store.to_thank.size.with_noun("person", "people")}"
+        </a>
+      }
+      if store.overdue.to_remind.size > 0 {
+        <a class="button" href="?screen=overdue">
+          "Write {store.overdue.to_remind.size.with_noun("reminder", "reminders")}"
+        </a>
+      }
+      <button on.click={add_receipt()}><Icon name={icons.plus}/>"Add a receipt"</button>
+    </div>
   </div>
 }

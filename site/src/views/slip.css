@@ -21,6 +21,7 @@
 header, .middle { display: flex; justify-content: space-between; gap: 0.5rem 1rem; }
 .middle { flex-wrap: wrap; align-items: center; }
 h2 { margin: 0; font: 700 1.45rem/1.2 var(--font-heading); overflow-wrap: anywhere; }
+.corner { display: flex; align-items: center; align-self: start; gap: 0.25rem; margin-inline-end: -0.5rem; }
 time { font-size: 0.85rem; white-space: nowrap; }
 small { color: var(--muted-foreground); font-size: 0.66rem; letter-spacing: 0.09em; text-transform: uppercase; }
 

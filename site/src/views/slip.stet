@@ -4,11 +4,11 @@ import ../rules/draft { Stamp }
 import ../rules/receipt { Receipt }
 import ./show
 
-pub view Slip(receipt: Receipt, stamp: Stamp) {
+pub view Slip(receipt: Receipt, stamp: Stamp, children: view()) {
   <article id="on-desk" class="slip" tabindex="-1" aria-label="Receipt from {receipt.payer.text}">
     <header>
       <div><small>"Received from"</small><h2>{receipt.payer.text}</h2></div>
-      <time>{locale.date(receipt.date)}</time>
+      <div class="corner"><time>{locale.date(receipt.date)}</time>children()</div>
     </header>
     <div class="middle">
       <strong class="amount">{show.sum(receipt.amount)}</strong>

@@ -1,5 +1,5 @@
 // Steps and questions that the page tests share.
-import test_tabs { BrowserTab, css, wait }
+import test_tabs { BrowserTab, css, role, wait }
 
 // What's raised, received and still promised.
 pub fn figures(tab: BrowserTab) -> List<Text> { tab.texts(css(".equation dd")) }
@@ -17,4 +17,11 @@ pub fn text_of(tab: BrowserTab, selector: Str) -> Text { tab.texts(css(selector)
 pub fn row_with(tab: BrowserTab, text: Str) -> List<Text> {
   at = tab.texts(css("tbody tr")).find_where(row => row.contains(text)) else return []
   tab.texts(css("tbody tr:nth-child({at + 1}) td")).filter(cell => not cell.is_blank())
+}
+
+pub fn add_receipt(tab: BrowserTab, payer: Str, amount: Str) {
+  tab.click("Add a receipt")
+  tab.type(role(:field, "Payer"), payer)
+  tab.type(role(:field, "Amount"), amount)
+  tab.click("Save")
 }
