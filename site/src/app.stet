@@ -9,6 +9,7 @@ import ./views/pledges { PledgesScreen }
 import ./views/queue { Queue, QueueForm }
 import ./views/receipts { ReceiptsScreen }
 import ./views/thanks { ThanksScreen }
+import ./views/ties { TiesScreen }
 import ./views/total { Total }
 
 const config = site.Config { base: "./" }
@@ -25,6 +26,7 @@ view Page() {
         :thanks => <ThanksScreen/>
         :pledges => <PledgesScreen/>
         :receipts => <ReceiptsScreen/>
+        :ties => <TiesScreen/>
       }
     </main>
     <QueueForm/>

@@ -7,6 +7,7 @@ pub table Screen | label: Str {
   thanks         | "Thanks"
   pledges        | "Pledges"
   receipts       | "Receipts"
+  ties           | "Ties"
 }
 
 pub live current = Screen.from_name(router.query("screen") else "") else :queue

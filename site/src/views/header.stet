@@ -52,6 +52,7 @@ fn icon_for(screen: Screen) -> icons.Drawing {
     :thanks => icons.heart
     :pledges => icons.handshake
     :receipts => icons.receipt_text
+    :ties => icons.users
   }
 }
 
