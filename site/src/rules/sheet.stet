@@ -1,0 +1,182 @@
+// Reads receipts or pledges from a spreadsheet's rows. A doubtful row is reported, and not guessed
+// at.
+import csv
+import time { Date }
+import ./book { Book }
+import ./money { Amount }
+import ./names { Name }
+import ./pledge { Cadence, Day, InstallmentCount, Terms }
+import ./receipt { Memo, Receipt }
+
+pub type Kind = receipts | pledges
+pub type Item = receipt(Receipt) | pledge(Terms)
+pub data Reading { items: List<Item> = [], problems: List<Text> = [] }
+
+// Each column is known by any of several headings, the best of which comes first.
+table Column   | headings: Str {
+  name         | "payer,donor,name,from,description"
+  amount       | "amount,total,promised,credit"
+  date         | "date,received,first due,due"
+  memo         | "memo,note,notes,reference"
+  installments | "installments,instalments,payments"
+  cadence      | "how often,frequency"
+  matching     | "matching,matches"
+}
+
+data Unreadable { why: Text }
+
+type Row { cells: Map<Column, Text>, is_month_first: Bool }
+
+pub fn read_rows(text: Str, kind: Kind, is_month_first: Bool) -> Reading {
+  var reading = Reading {}
+  separator = csv.guess_separator(text)
+  repaired = csv.repair(text, separator, csv.Leniency { quotes: :allow_bare })
+  var reader = csv.reader(repaired, separator)
+  {
+    if not reader.next() { return reading }
+    headings = reader.row.map(cell => names.words_in(cell).join(" "))
+    places = places_of_columns(headings) catch e { return Reading { problems: [e.why] } }
+    while reader.next() {
+      if reader.row.all(cell => cell.is_blank()) { continue }
+      reading.items.push(
+        row_of(reader.row, headings.size, places, is_month_first).item(kind)
+      ) catch e {
+        reading.problems.push("Line {reader.line}: {e.why}")
+      }
+    }
+  } catch e {
+    reading.problems.push("Line {e.line} isn’t valid CSV, so the rest wasn’t read.")
+  }
+
+  reading
+}
+
+fn places_of_columns(headings: [Text]) -> Map<Column, Size> {
+  var places = Map<Column, Size>()
+  for column in Column.all {
+    found = column.headings.split(',')
+      .list()
+      .filter_map(heading => headings.find_where(it => it == heading))
+    if found.first() is some(place) { places[column] = place }
+  }
+
+  if not [Column.name, :amount, :date].all(column => places.has(column)) {
+    fail Unreadable { why: "The first line has to have headings for a name, an amount and a date." }
+  }
+
+  places
+}
+
+fn row_of(cells: [Text], width: Size, places: Map<Column, Size>, is_month_first: Bool) -> Row {
+  // An amount such as 1,250 that has no quotes would otherwise be read as 1.
+  if cells.size > width {
+    fail Unreadable { why: "there are more cells than headings." }
+  }
+
+  var row = Row { cells: Map(), is_month_first }
+  for column, place in places {
+    if cells.get(place) is some(cell) { row.cells[column] = csv.unescape_formula(cell.trim()) }
+  }
+
+  row
+}
+
+fn Row.cell(self, column: Column) -> Text { @cells.get(column) else "" }
+
+fn Row.unreadable(self, column: Column, wanted: Str) -> Unreadable {
+  Unreadable { why: "“{@cell(column)}” isn’t {wanted}." }
+}
+
+fn Row.item(self, kind: Kind) -> Item {
+  name = Name.of(@cell(:name)) else fail Unreadable { why: "there’s no name." }
+  amount: Amount =
+    money.read_amount(@cell(:amount)) else fail @unreadable(:amount, "an amount above zero")
+  date = read_date(@cell(:date), @is_month_first) else fail @unreadable(:date, "a date")
+  if kind == :receipts {
+    return :receipt(Receipt { payer: name, amount, date, memo: Memo.of(@cell(:memo)) })
+  }
+
+  count = if @cell(:installments).is_empty() { 1 } else { @cell(:installments).to_int() else 0 }
+  installments = InstallmentCount.of(count) else fail @unreadable(:installments, "from 1 to 120")
+  cadence = read_cadence(@cell(:cadence), installments)
+    else fail @unreadable(:cadence, "monthly, quarterly, half-yearly or yearly")
+  :pledge(Terms {
+    donor: name,
+    amount,
+    first_due: date,
+    installments,
+    cadence,
+    matching: Name.of(@cell(:matching)),
+  })
+}
+
+fn read_cadence(written: Str, installments: Int) -> Cadence? {
+  match names.words_in(written).join("")[..] {
+    "monthly" => :monthly
+    "quarterly" => :quarterly
+    "halfyearly" | "semiannual" | "semiannually" => :half_yearly
+    "yearly" | "annual" | "annually" => :yearly
+    else => if installments == 1 { :monthly } else { none }
+  }
+}
+
+// Reads 2027-03-01, or 3/1/2027 and 3/1/27 in the order that's given.
+fn read_date(written: Str, is_month_first: Bool) -> Day? {
+  parts = written.replace("/", "-").replace(".", "-")
+  [a, b, c] = parts.split('-').list() else return none
+  (first, second, third) = (try a.to_int(), try b.to_int(), try c.to_int())
+  if a.size == 4 { return Day.of(try Date.of(first, second, third)) }
+
+  year = if c.size == 2 { 2000 + third } else { third }
+  Day.of(
+    try if is_month_first { Date.of(year, first, second) } else { Date.of(year, second, first) }
+  )
+}
+
+pub fn Item.parts(self) -> (Name, Amount, Date) {
+  match self {
+    :receipt(it) => (it.payer, it.amount, it.date)
+    :pledge(it) => (it.donor, it.amount, it.first_due)
+  }
+}
+
+// Two items with one fingerprint are taken for the same row of a sheet.
+fn Item.fingerprint(self) -> Text {
+  (name, amount, date) = @parts()
+  detail = match self {
+    :receipt(it) => "receipt {it.memo.words.join(" ")}"
+    :pledge(it) => "pledge {it.matching?.key else ""}"
+  }
+
+  "{name.key}|{amount}|{date}|{detail}"
+}
+
+// Leaves out what the book has already, so that statements which overlap count nothing twice. Each
+// one in the book cancels just one row, since a donor can give the same sum twice in a day.
+pub fn not_yet_in(book: Book, items: [Item]) -> List<Item> {
+  var copies = Map<Text, Int>()
+  for _, entry in book.ledger.entries {
+    copies.get_or_insert(Item.receipt(entry.receipt).fingerprint(), 0) += 1
+  }
+
+  for _, pledge in book.ledger.pledges {
+    copies.get_or_insert(Item.pledge(pledge.terms).fingerprint(), 0) += 1
+  }
+
+  var fresh = List<Item>()
+  for item in items {
+    edit left = copies.get_or_insert(item.fingerprint(), 0)
+    if left > 0 { left -= 1 } else { fresh.push(item) }
+  }
+
+  fresh
+}
+
+pub fn add_to(edit book: Book, items: [Item]) {
+  for item in not_yet_in(book, items) {
+    match item {
+      :receipt(it) => book.ledger.add_receipt(it)
+      :pledge(it) => book.ledger.add_pledge(it)
+    }
+  }
+}
