@@ -2,11 +2,14 @@
 import site
 import widgets/toasts
 import widgets/tooltips
+import ./dialogs
 import ./screens
 import ./views/header { Header }
+import ./views/importer { ImportDialog }
 import ./views/overdue { OverdueScreen }
 import ./views/pledges { PledgesScreen }
-import ./views/queue { Queue, QueueForm }
+import ./views/queue { Queue }
+import ./views/receipt_form { ReceiptForm }
 import ./views/receipts { ReceiptsScreen }
 import ./views/thanks { ThanksScreen }
 import ./views/ties { TiesScreen }
@@ -29,8 +32,21 @@ view Page() {
         :ties => <TiesScreen/>
       }
     </main>
-    <QueueForm/>
+    <OpenDialog/>
     <toasts.ToastList/>
     <tooltips.Tooltips/>
   </div>
+}
+
+view OpenDialog() {
+  open = dialogs.current else return
+
+  match open {
+    :receipt(original) => <ReceiptForm
+      key={original?.id}
+      original={original}
+      on.close={dialogs.close()}
+    />
+    :import_sheet(kind) => <ImportDialog kind={kind} on.close={dialogs.close()}/>
+  }
 }

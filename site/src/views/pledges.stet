@@ -9,6 +9,7 @@ import ../rules/pledge { Pledge }
 import ../rules/receipt { PledgeId }
 import ../store
 import ./download { DownloadButton }
+import ./importer { ImportButton }
 import ./pledge_form { Original, PledgeForm }
 import ./show
 import ./timeline { Timeline }
@@ -65,6 +66,7 @@ pub view PledgesScreen() {
         <h2>"Pledges"</h2><p>"A promise counts toward the total from the day that it’s made."</p>
       </hgroup>
       <DownloadButton disabled={@rows.is_empty()} on.click={download_rows(@table.matching_rows())}/>
+      <ImportButton kind={:pledges}/>
       <button class="primary" on.click={@form = Form {}}>
         <Icon name={icons.plus}/>"Add a pledge"
       </button>

@@ -2,20 +2,16 @@
 import icons { Icon }
 import widgets/menus
 import ../desk
+import ../dialogs
 import ../rules/draft { Draft }
 import ../rules/queue { Waiting }
 import ../rules/receipt { ReceiptId }
 import ../store
 import ./candidates { Candidates }
-import ./receipt_form { ReceiptForm }
+import ./importer { ImportButton }
 import ./show
 import ./slip { Slip }
 import ./verdict { VerdictForm }
-
-// The form is open while this is there. It has no original for a new receipt.
-data Form { original: Waiting? = none }
-
-var form: Form? = none
 
 pub view Queue() {
   if desk.current is some(current) and desk.reading is some(reading) {
@@ -28,15 +24,6 @@ pub view Queue() {
   }
 }
 
-// This is drawn outside the screen, so that no change to the queue closes it.
-pub view QueueForm() {
-  if @form is some(form) {
-    <ReceiptForm key={form.original?.id} original={form.original} on.close={@form = none}/>
-  }
-}
-
-pub fn add_receipt() { @form = Form {} }
-
 view Tray(current: ReceiptId) {
   <section class="tray" aria-label="The queue">
     <h2 class="eyebrow">"Awaiting a verdict"</h2>
@@ -45,7 +32,10 @@ view Tray(current: ReceiptId) {
       for it in desk.waiting { <Row waiting={it} is_current={it.id == current}/> }
     </ul>
     <div class="row">
-      <button on.click={add_receipt()}><Icon name={icons.plus}/>"Add a receipt"</button>
+      <button on.click={dialogs.open(:receipt(none))}>
+        <Icon name={icons.plus}/>"Add a receipt"
+      </button>
+      <ImportButton kind={:receipts}/>
     </div>
   </section>
 }
@@ -76,7 +66,7 @@ view Desk(waiting: Waiting, reading: desk.Reading) {
       <Slip receipt={@receipt} stamp={desk.draft.stamp(@receipt)}>
         <menus.Menu class="ghost icon small" aria-label="Edit or remove this receipt">
           view label() { <Icon name={icons.ellipsis}/> }
-          <menus.MenuItem on.click={@form = Form { original: waiting }}>"Edit"</menus.MenuItem>
+          <menus.MenuItem on.click={dialogs.open(:receipt(waiting))}>"Edit"</menus.MenuItem>
           <menus.MenuItem on.click={remove(waiting)}>"Remove"</menus.MenuItem>
         </menus.Menu>
       </Slip>
@@ -128,7 +118,10 @@ view AllClear() {
           "Write {store.overdue.to_remind.size.with_noun("reminder", "reminders")}"
         </a>
       }
-      <button on.click={add_receipt()}><Icon name={icons.plus}/>"Add a receipt"</button>
+      <button on.click={dialogs.open(:receipt(none))}>
+        <Icon name={icons.plus}/>"Add a receipt"
+      </button>
+      <ImportButton kind={:receipts}/>
     </div>
   </div>
 }

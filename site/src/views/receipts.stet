@@ -4,13 +4,14 @@ import icons { Icon }
 import time { Date }
 import extra/data_table { DataTable }
 import ../desk
+import ../dialogs
 import ../rules/draft { Draft }
 import ../rules/money { Money }
 import ../rules/receipt { Entry, ReceiptId }
 import ../screens
 import ../store
 import ./download { DownloadButton }
-import ./queue
+import ./importer { ImportButton }
 import ./show
 
 data Row {
@@ -50,7 +51,8 @@ pub view ReceiptsScreen() {
         <p>"To change a verdict, reopen it, and the receipt goes back to the queue."</p>
       </hgroup>
       <DownloadButton disabled={@rows.is_empty()} on.click={download_rows(@table.matching_rows())}/>
-      <button class="primary" on.click={queue.add_receipt()}>
+      <ImportButton kind={:receipts}/>
+      <button class="primary" on.click={dialogs.open(:receipt(none))}>
         <Icon name={icons.plus}/>"Add a receipt"
       </button>
     </header>

@@ -1,0 +1,131 @@
+// Brings in rows from a bank statement or a spreadsheet, after showing how they were read.
+import icons { Icon }
+import locale
+import uploads
+import widgets/dialog
+import ../dialogs
+import ../rules/sheet { Item, Kind }
+import ../store
+import ./show
+
+const most_previewed = 4
+
+table example(kind: Kind) -> Str {
+  :receipts => "Date,Payer,Amount,Memo\n2027-01-05,Ada Moreno,250,Roof appeal"
+  :pledges  => "Donor,Amount,First due,Installments,How often\nAda Moreno,1000,2027-01-05,4,quarterly"
+}
+
+pub view ImportButton(kind: Kind) {
+  <button on.click={dialogs.open(:import_sheet(kind))}><Icon name={icons.upload}/>"Import"</button>
+}
+
+pub view ImportDialog(kind: Kind, on.close) {
+  var text = ""
+  var is_month_first = locale.is_month_first()
+  var is_file_unreadable = false
+
+  live reading = sheet.read_rows(@text, kind, @is_month_first)
+  live fresh = sheet.not_yet_in(store.book, @reading.items)
+  live repeats = @reading.items.size - @fresh.size
+
+  action read_file(file: File) {
+    restart if running
+
+    contents = await Files.read_text(file)
+    @is_file_unreadable = contents is none
+    @text = contents else ""
+  }
+
+  fn submit() {
+    items = copy @reading.items
+    store.change("Imported {count(@fresh.size, kind)}", book => sheet.add_to(edit book, items))
+    on.close()
+  }
+
+  <dialog.AlertDialog aria-label="Import {kind.name}" on.close={on.close()}>
+    <form on.submit={submit()}>
+      <h2>"Import {kind.name}"</h2>
+      <uploads.DropZone class="stack" on.files={if value.first() is some(file) { read_file(file) }}>
+        <label>
+          "Paste rows with their headings, or drop a CSV file"
+          <textarea
+            aria-label="Rows"
+            wrap="off"
+            placeholder={example(kind)}
+            value={edit @text}
+            on.input={@is_file_unreadable = false}
+          ></textarea>
+        </label>
+        <div class="row">
+          <uploads.FileButton
+            accept=".csv,.tsv,.txt"
+            multiple={false}
+            on.files={if value.first() is some(file) { read_file(file) }}
+          >
+            "Choose a file"
+          </uploads.FileButton>
+          <label>
+            <input type="checkbox" checked={edit @is_month_first}/>"1/5/27 means January 5"
+          </label>
+        </div>
+      </uploads.DropZone>
+      if @is_file_unreadable {
+        <p class="alert danger">
+          "That file isn’t UTF-8 text. Save it as “CSV UTF-8”, or paste its rows."
+        </p>
+      }
+      if not @fresh.is_empty() { <Preview items={@fresh}/> }
+      if @repeats > 0 {
+        <p id="repeats" class="muted">
+          "Leaving out {count(@repeats, kind)} that you have already."
+        </p>
+      }
+      if not @reading.problems.is_empty() { <Problems problems={@reading.problems}/> }
+      <footer>
+        <button type="button" class="ghost" on.click={on.close()}>"Cancel"</button>
+        <button class="primary" disabled={@fresh.is_empty()}>
+          "Import {count(@fresh.size, kind)}"
+        </button>
+      </footer>
+    </form>
+  </dialog.AlertDialog>
+}
+
+fn count(number: Int, kind: Kind) -> Text {
+  if kind == :receipts {
+    number.with_noun("receipt", "receipts")
+  } else {
+    number.with_noun("pledge", "pledges")
+  }
+}
+
+view Preview(items: [Item]) {
+  <ul class="preview">
+    for index, item in items[..min(items.size, most_previewed)] key index {
+      (name, amount, date) = item.parts()
+      <li>
+        <span>{name.text}</span>
+        <span class="muted">{locale.date(date)}</span>
+        <b>{show.sum(amount)}</b>
+      </li>
+    }
+    <li class="sum">
+      <span class="muted">
+        if items.size > most_previewed { "and {items.size - most_previewed} more" }
+      </span>
+      <span class="muted">"In all"</span>
+      <b id="import-sum">{show.sum(items.sum(it => it.parts().1))}</b>
+    </li>
+  </ul>
+}
+
+view Problems(problems: [Text]) {
+  <div class="alert warning">
+    <div>
+      <strong>"These can’t be imported:"</strong>
+      <ul class="problems">
+        for index, problem in problems key index { <li>{problem}</li> }
+      </ul>
+    </div>
+  </div>
+}

@@ -1,0 +1,44 @@
+import test_tabs { css, open_tab }
+import ./steps { figures, text_of }
+
+with test_tabs
+
+const statement =
+  "Date,Payer,Amount\n2/3/2027,Walter Brandt,2500\n2027-02-26,Zed Young,40\nsoon,Bo,5"
+
+test "a statement joins the queue uncounted, and importing it again adds nothing" {
+  tab = open_tab("/")
+  tab.click("Import")
+  tab.type("Rows", statement)
+  expect text_of(tab, "#import-sum") == "$2,540"
+  expect text_of(tab, ".problems li") == "Line 4: “soon” isn’t a date."
+  expect tab.is_visible("Feb 3, 2027")
+  tab.click("Import 2 receipts")
+  expect text_of(tab, "#uncounted") == "$18,590, not counted yet"
+  expect figures(tab) == ["$86,900", "$39,850", "$47,050"]
+
+  tab.click("Import")
+  tab.type("Rows", statement)
+  expect text_of(tab, "#repeats") == "Leaving out 2 receipts that you have already."
+  expect tab.is_disabled("Import 0 receipts")
+  tab.click("1/5/27 means January 5")
+  expect tab.is_visible("Mar 2, 2027")
+}
+
+test "pledges come from a dropped file, as one step that can be undone" {
+  tab = open_tab("/?screen=pledges")
+  tab.add_file("old.csv", "text/csv", [0xff, 0xfe, 0xe9])
+  tab.add_file(
+    "new.csv",
+    "text/csv",
+    "Donor,Amount,Due\nAnn,100,2028-01-01\nBo,50,2028-01-01".bytes,
+  )
+  tab.click("Import")
+  tab.drop_files(css(".drop-zone"), ["old.csv"])
+  expect text_of(tab, "dialog .danger").starts_with("That file isn’t UTF-8 text.")
+  tab.drop_files(css(".drop-zone"), ["new.csv"])
+  tab.click("Import 2 pledges")
+  expect figures(tab) == ["$87,050", "$39,850", "$47,200"]
+  tab.click("Undo")
+  expect figures(tab) == ["$86,900", "$39,850", "$47,050"]
+}
