@@ -4,6 +4,8 @@ import widgets/toasts
 import widgets/tooltips
 import ./dialogs
 import ./screens
+import ./views/appeal { AppealForm, Notices }
+import ./views/backup { RestoreDialog }
 import ./views/header { Header }
 import ./views/importer { ImportDialog }
 import ./views/overdue { OverdueScreen }
@@ -22,6 +24,7 @@ view Page() {
     <title>"{screens.current.label} · New Gift or Old Promise"</title>
     <Header/>
     <main>
+      <Notices/>
       <Total/>
       match screens.current {
         :queue => <Queue/>
@@ -48,5 +51,8 @@ view OpenDialog() {
       on.close={dialogs.close()}
     />
     :import_sheet(kind) => <ImportDialog kind={kind} on.close={dialogs.close()}/>
+    :new_appeal => <AppealForm is_new={true} on.close={dialogs.close()}/>
+    :edit_appeal => <AppealForm is_new={false} on.close={dialogs.close()}/>
+    :restore => <RestoreDialog on.close={dialogs.close()}/>
   }
 }

@@ -2,7 +2,12 @@
 import ./rules/queue { Waiting }
 import ./rules/sheet
 
-pub type Dialog = receipt(original: Waiting?) | import_sheet(sheet.Kind)
+pub type Dialog =
+  | receipt(original: Waiting?)
+  | import_sheet(sheet.Kind)
+  | new_appeal
+  | edit_appeal
+  | restore
 
 pub var current: Dialog? = none
 

@@ -18,7 +18,8 @@ var first_visit = sample.build(local_today())
 
 var history = undo.History<Book>.new(max_steps: 50)
 
-live saved = storage.slot("appeal", @first_visit, on.outside_change: forget_history())
+live saved =
+  storage.slot("appeal", @first_visit, shows_notice: false, on.outside_change: forget_history())
 
 pub live book = @saved.value
 pub live appeal = @book.appeal
@@ -29,6 +30,8 @@ pub live overdue = reminders.lists(@ledger, @ties, @today)
 pub live to_thank = thanks.people(@ledger, false)
 pub live totals = Totals.of(@ledger)
 
+pub live is_unreadable = @saved.is_unreadable
+pub live has_save_failed = @saved.has_failed
 pub live can_undo = @history.can_undo()
 pub live can_redo = @history.can_redo()
 

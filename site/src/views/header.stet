@@ -1,8 +1,11 @@
 // The bar along the top, with the screens and the commands that apply to the whole book.
 import icons { Icon }
+import widgets/menus
 import ../desk
+import ../dialogs
 import ../screens { Screen }
 import ../store
+import ./backup
 
 pub view Header() {
   <header>
@@ -41,8 +44,21 @@ pub view Header() {
       >
         <Icon name={icons.redo_2}/>
       </button>
+      <AppealMenu/>
     </div>
   </header>
+}
+
+view AppealMenu() {
+  <menus.Menu class="ghost icon" aria-label="This appeal">
+    view label() { <Icon name={icons.settings}/> }
+    <menus.MenuItem on.click={dialogs.open(:edit_appeal)}>"Name, goal and currency"</menus.MenuItem>
+    <menus.MenuItem on.click={backup.download()}>"Download a backup"</menus.MenuItem>
+    <menus.MenuItem on.click={dialogs.open(:restore)}>
+      "Restore a backup or the sample"
+    </menus.MenuItem>
+    <menus.MenuItem on.click={dialogs.open(:new_appeal)}>"Start a new appeal"</menus.MenuItem>
+  </menus.Menu>
 }
 
 fn icon_for(screen: Screen) -> icons.Drawing {

@@ -1,0 +1,76 @@
+import test_tabs { BrowserTab, css, open_tab, role }
+import ./steps { add_receipt, confirm, figures, text_of }
+
+with test_tabs
+
+fn start_own(tab: BrowserTab) {
+  tab.click("Start your own")
+  tab.type(role(:field, "Name"), "Winter shelter")
+  tab.type("Currency", "gbp")
+  tab.click("Start")
+}
+
+fn restore(tab: BrowserTab, text: Str) {
+  tab.add_file("backup.json", "application/json", text.bytes)
+  tab.click("This appeal")
+  tab.click("Restore a backup or the sample")
+  tab.type(css("input[type=file]"), "backup.json")
+}
+
+test "a new appeal starts empty, and each screen says so" {
+  tab = open_tab("/")
+  start_own(tab)
+  expect figures(tab) == ["£0", "£0", "£0"] and not tab.is_visible("Start your own")
+  for (screen, sentence) in [
+    ("Overdue", "Nobody needs a reminder today."),
+    ("Thanks", "Nobody is waiting to be thanked."),
+    ("Pledges", "There are no pledges yet."),
+    ("Receipts", "Nothing has arrived yet."),
+    ("Ties", "Add the spouses, foundations and employers that you know of."),
+    ("Queue", "Nothing has arrived yet"),
+  ] {
+    tab.click(css("nav a[aria-label={screen}]"))
+    expect tab.is_visible(sentence)
+  }
+
+  add_receipt(tab, "Ann Lee", "20")
+  confirm(tab)
+  expect figures(tab) == ["£20", "£20", "£0"]
+}
+
+test "the goal can be changed without touching the ledger" {
+  tab = open_tab("/")
+  tab.click("This appeal")
+  tab.click("Name, goal and currency")
+  tab.type("Goal, if any", "lots")
+  tab.click("Save")
+  expect text_of(tab, "dialog .alert").starts_with("Enter the amount")
+  tab.type("Goal, if any", "50,000")
+  tab.click("Save")
+  expect text_of(tab, "#goal") == "173% of $50,000"
+}
+
+test "a backup brings everything back, unless it has been made to overpay a pledge" {
+  tab = open_tab("/")
+  confirm(tab)
+  tab.click("This appeal")
+  tab.click("Download a backup")
+  saved = tab.downloads()[0].text()
+  start_own(tab)
+
+  restore(tab, saved.replace("40000.00", "25000.00"))
+  expect text_of(tab, "dialog .danger").ends_with("Nothing was changed.")
+  tab.click("Cancel")
+  restore(tab, saved)
+  expect figures(tab) == ["$86,900", "$49,850", "$37,050"]
+}
+
+test "the page says when it can't read or save the book" {
+  tab = open_tab("/")
+  tab.store(:local, "appeal", "damaged")
+  expect text_of(tab, "main > .danger").starts_with("The appeal that was saved here can’t be read")
+  tab.set_storage_full(true)
+  confirm(tab)
+  expect text_of(tab, "main > .danger").starts_with("This browser couldn’t save")
+  expect figures(tab) == ["$86,900", "$49,850", "$37,050"]
+}
