@@ -2,11 +2,13 @@
 import site
 import widgets/toasts
 import widgets/tooltips
+import ./commands
 import ./dialogs
 import ./screens
 import ./views/appeal { AppealForm, Notices }
 import ./views/backup { RestoreDialog }
 import ./views/header { Header }
+import ./views/help { Help }
 import ./views/importer { ImportDialog }
 import ./views/overdue { OverdueScreen }
 import ./views/pledges { PledgesScreen }
@@ -20,7 +22,7 @@ import ./views/total { Total }
 const config = site.Config { base: "./" }
 
 view Page() {
-  <div class="shell">
+  <div class="shell" on.keydown={commands.press(event)}>
     <title>"{screens.current.label} · New Gift or Old Promise"</title>
     <Header/>
     <main>
@@ -53,6 +55,7 @@ view OpenDialog() {
     :import_sheet(kind) => <ImportDialog kind={kind} on.close={dialogs.close()}/>
     :new_appeal => <AppealForm is_new={true} on.close={dialogs.close()}/>
     :edit_appeal => <AppealForm is_new={false} on.close={dialogs.close()}/>
+    :help => <Help on.close={dialogs.close()}/>
     :restore => <RestoreDialog on.close={dialogs.close()}/>
   }
 }

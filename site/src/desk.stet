@@ -44,6 +44,8 @@ pub fn read_receipt(receipt: Receipt) -> Reading {
 
 pub fn choose(id: ReceiptId) { @chosen = id }
 
+pub fn step(by: Int) { choose(@waiting.get(@position + by)?.id else return) }
+
 fn work_on(item: queue.Waiting) -> Work {
   if @unfinished.get(item.id) is some(kept) and kept.receipt == item.receipt { return kept }
   Work { receipt: item.receipt, draft: @suggested }

@@ -8,6 +8,7 @@ pub type Dialog =
   | new_appeal
   | edit_appeal
   | restore
+  | help
 
 pub var current: Dialog? = none
 

@@ -58,6 +58,7 @@ view AppealMenu() {
       "Restore a backup or the sample"
     </menus.MenuItem>
     <menus.MenuItem on.click={dialogs.open(:new_appeal)}>"Start a new appeal"</menus.MenuItem>
+    <menus.MenuItem on.click={dialogs.open(:help)}>"How it counts, and keys"</menus.MenuItem>
   </menus.Menu>
 }
 
