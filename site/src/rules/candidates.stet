@@ -80,7 +80,7 @@ pub fn Candidate.shares_a_surname(self) -> Bool {
 }
 
 pub fn Candidate.is_from_employer(self) -> Bool {
-  @clues.any(clue => clue is :payer_is_tied(it) and it.tie.kind == :employer)
+  @clues.any(clue => clue is :payer_is_tied(it) and it.is_employer())
 }
 
 // An employer's money is seldom the employee's own, however well the rest fits.

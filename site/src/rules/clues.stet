@@ -68,7 +68,9 @@ pub fn amount_fit(receipt: Receipt, pledge: Pledge) -> Fit? {
   if receipt.amount > pledge.outstanding() { return none }
   if receipt.amount == pledge.next_installment()?.unpaid { return :next_installment }
   if receipt.amount == pledge.terms.usual_installment() { return :usual_installment }
-  if receipt.amount == due_around(receipt, pledge) { :all_that_is_due } else { none }
+  is_catching_up =
+    receipt.amount == pledge.overdue(receipt.date) or receipt.amount == due_around(receipt, pledge)
+  if is_catching_up { :all_that_is_due } else { none }
 }
 
 // What was overdue or about to fall due when the receipt arrived.

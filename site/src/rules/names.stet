@@ -79,15 +79,21 @@ pub fn without_repeats(names: [Name]) -> List<Name> {
   kept
 }
 
-// Every word of the shorter name is in the longer, perhaps as an initial. A surname alone isn't
-// enough, since a whole family shares it.
-fn is_variant(shorter: [Text], longer: [Text]) -> Bool {
-  if shorter.size == 1 { return shorter == longer }
-  shorter.all(word => longer.any(other => is_same_word(word, other) or is_initial(word, other)))
+// Every full word of one name is in the other. A surname alone isn't enough, since a whole family
+// shares it, so it needs the initial of the other's first name too.
+fn is_variant(part: [Text], whole: [Text]) -> Bool {
+  spelled_out = part.filter(word => word.size > 1)
+  if not spelled_out.all(word => whole.any(other => is_misspelling(word, other))) { return false }
+  if spelled_out.size > 1 or part == whole { return true }
+
+  initial = part.first_where(word => word.size == 1) else return false
+  first_name = whole.first_where(word => not has_word(spelled_out, word)) else return false
+  first_name.starts_with(initial)
 }
 
-fn is_initial(a: Str, b: Str) -> Bool {
-  (a.size == 1 or b.size == 1) and a.bytes.first() == b.bytes.first()
+// A different ending usually makes a different person, as with Maria and Mario.
+fn is_misspelling(a: Str, b: Str) -> Bool {
+  is_same_word(a, b) and a.bytes.last() == b.bytes.last()
 }
 
 fn has_word(words: [Text], word: Str) -> Bool {

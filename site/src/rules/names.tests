@@ -51,3 +51,11 @@ test "likeness is the same from either side" (a: Text, b: Text) {
     expect Name.of(first.text) == first
   }
 }
+
+test "relatives with similar first names aren't taken for one person" {
+  expect likeness("Maria Lopez", "Mario Lopez") == :shared_surname
+  expect likeness("James Whitfield", "Eleanor J. Whitfield") == :shared_surname
+  expect likeness("J. Whitfield", "Eleanor J. Whitfield") == :shared_surname
+  expect likeness("WHITFIELD E J", "Eleanor Whitfield") == :variant
+  expect likeness("Olga Ivanova", "Pavel Ivanov") == :shared_surname
+}

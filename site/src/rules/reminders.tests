@@ -5,6 +5,8 @@ fn known_ties() -> List<Tie> {
     tie("Tom Reyes", :spouse, "Ann Whitfield"),
     tie("Bluebird Foundation", :foundation, "Tom Reyes"),
     tie("Northwind Labs", :employer, "Dr. Ann Whitfield"),
+    tie("Nan Moss", :other_name, "Ann Whitfield"),
+    tie("Heron Works", :business, "Nan Moss"),
     tie("Ann Whitfield", :relative, "Gus Pike"),
   ]
 }
@@ -36,7 +38,9 @@ test "a receipt that might be hers holds her reminder until it has a verdict" {
     check_from("Harbor Bank", 7, memo: "advised by Tom Reyes"),
     check_from("Harbor Bank", 250),
     check_from("Harbor Bank", 500, "2026-04-20"),
+    check_from("Harbor Bank", 500, "2026-07-10"),
     check_from("Harbor Bank", 1000),
+    check_from("Heron Works", 7),
     check_from("Harbor Bank", 777),
     check_from("Ann Whitfield", 7, "2999-01-01"),
   )

@@ -116,3 +116,7 @@ test "the ledger accepts every suggestion, and no candidate's donor is reminded"
     ledger.decide(id, suggested(arrived, ledger).verdict)
   }
 }
+
+test "an employee's own money doesn't pay the match that their employer promised" {
+  expect advice("Di Fox", 60, "payroll") == "weak_clues: "
+}

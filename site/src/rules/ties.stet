@@ -14,12 +14,11 @@ pub table Kind | label: Str {
 // Reads as "`payer` is `donor`'s `kind`".
 pub data Tie { payer: Name, kind: Kind, donor: Name }
 
-// Someone whose money might be a donor's, and the tie that says so. That's a tie of the donor's
-// spouse if `through` names them.
+// Someone whose money might be a donor's, and the tie that says so. If that's a tie of the donor's
+// spouse, or is under their other name, then `through` has that name.
 pub data Connection { name: Name, tie: Tie, through: Name? = none }
 
-// A tie is followed both ways, since a foundation's promise may be kept by its founder. A spouse's
-// ties count too.
+// A tie is followed both ways, since a foundation's promise may be kept by its founder.
 pub fn connections(ties: [Tie], donor: Name) -> List<Connection> {
   claim every tie in ties {
     if tie.donor.key == donor.key { result.any(it => it.name.key == tie.payer.key) }
@@ -30,12 +29,13 @@ pub fn connections(ties: [Tie], donor: Name) -> List<Connection> {
   }
 
   direct = direct_connections(ties, donor)
-  by_marriage = spouses(ties, donor).flat_map(spouse => {
-    theirs = direct_connections(ties, spouse).filter(it => not it.name.is_like(donor))
-    theirs.map(it => Connection { ..it, through: spouse })
+  closest = direct.filter(it => it.tie.kind is :spouse | :other_name)
+  indirect = closest.flat_map(close => {
+    theirs = direct_connections(ties, close.name).filter(it => not it.name.is_like(donor))
+    theirs.map(it => Connection { ..it, through: close.name })
   })
 
-  direct + by_marriage
+  direct + indirect
 }
 
 fn direct_connections(ties: [Tie], donor: Name) -> List<Connection> {
@@ -59,6 +59,8 @@ pub fn owners(ties: [Tie], payer: Name) -> List<Name> {
   owned = ties.filter(tie => tie.kind is :foundation | :advised_fund | :business)
   owned.filter(tie => tie.payer.is_like(payer)).map(tie => tie.donor)
 }
+
+pub fn Connection.is_employer(self) -> Bool { @tie.kind == :employer and @name == @tie.payer }
 
 pub fn Tie.sentence(self) -> Text { "{@payer.text} is {@donor.text}’s {@kind.label}" }
 

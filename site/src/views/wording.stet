@@ -23,8 +23,8 @@ pub fn clue(it: Clue) -> Text {
 }
 
 fn of_connection(connection: Connection) -> Text {
-  spouse = connection.through else return connection.tie.sentence()
-  "{connection.tie.sentence()}, and {spouse.text} is their spouse"
+  between = connection.through else return connection.tie.sentence()
+  "{connection.tie.sentence()}, and {between.text} is tied to this donor"
 }
 
 table of_likeness(likeness: Likeness) -> Str {
