@@ -16,6 +16,7 @@ import ./timeline { Timeline }
 
 table Status  | label: Str {
   overdue     | "Overdue"
+  on_hold     | "May be in queue"
   on_track    | "On track"
   fulfilled   | "Fulfilled"
   written_off | "Written off"
@@ -91,12 +92,14 @@ fn row_for(id: PledgeId, pledge: Pledge) -> Row {
     written_off: pledge.written_off,
     owed: pledge.outstanding(),
     next_due: pledge.next_installment()?.due,
-    status: status_of(pledge),
+    status: status_of(id, pledge),
   }
 }
 
-fn status_of(pledge: Pledge) -> Status {
-  if pledge.overdue(store.today) > 0 { return :overdue }
+// A filter or a download of the overdue ones mustn't become a second list of people to chase.
+fn status_of(id: PledgeId, pledge: Pledge) -> Status {
+  if store.overdue.to_remind.any(it => it.id == id) { return :overdue }
+  if store.overdue.on_hold.any(it => it.id == id) { return :on_hold }
   if pledge.outstanding() > 0 { return :on_track }
   if pledge.written_off > 0 { :written_off } else { :fulfilled }
 }
@@ -114,6 +117,7 @@ view Cell(row: Row, field: Str, on.edit: Original) {
     "status" => <span
       class="badge"
       class.danger={row.status == :overdue}
+      class.warning={row.status == :on_hold}
       class.success={row.status == :fulfilled}
     >
       {row.status.label}

@@ -6,10 +6,14 @@ with test_tabs
 test "a pledge's row shows how far it has got" {
   tab = open_tab("/?screen=pledges")
   expect row_with(tab, "Marcus")
-    == ["Marcus Okafor", "Overdue", "Feb 19", "$6,000", "$2,000", "$4,000"]
+    == ["Marcus Okafor", "May be in queue", "Feb 19", "$6,000", "$2,000", "$4,000"]
   expect row_with(tab, "Sofia") == ["Sofia Herrera", "On track", "Mar 6", "$1,600", "$0", "$1,600"]
+  expect row_with(tab, "Walter")[1] == "Overdue"
   tab.click("Download")
-  expect tab.downloads()[0].text().lines().has("Marcus Okafor,Overdue,6000.00,2000.00,0.00,4000.00")
+  expect tab.downloads()[0]
+    .text()
+    .lines()
+    .has("Marcus Okafor,May be in queue,6000.00,2000.00,0.00,4000.00")
 }
 
 test "a new pledge is counted at once, and a half-filled form says what's missing" {
