@@ -4,17 +4,16 @@
 
 :root {
   --font-heading: "Iowan Old Style", "Palatino Linotype", Palatino, Georgia, "Liberation Serif", serif;
-  --paper: light-dark(#faf7f0, #191816);
+  --background: light-dark(#faf7f0, #141311);
 
   /* Each kind of money keeps its color wherever it's shown. */
   --gift: light-dark(#1f7a57, #5fcb9b);
   --match: light-dark(#7546a8, #c2a0ee);
   --promise: light-dark(#265a96, #84b4f0);
   --arriving: light-dark(#e5a50f, #f2c14e);
-  --unpaid: color-mix(in srgb, var(--promise) 28%, var(--card));
+  --unpaid: color-mix(in srgb, var(--promise) 33%, var(--card));
 }
 
-body { background: var(--paper); }
 .shell > header { padding-inline: max(clamp(1rem, 2.5vw, 2rem), 50% - 41rem); }
 .brand { font-family: var(--font-heading); white-space: nowrap; }
 
@@ -78,3 +77,6 @@ main {
 dialog h2 { margin: 0; font: 700 1.45rem/1.25 var(--font-heading); }
 .pair { display: grid; grid-template-columns: 1fr 1fr; gap: 1rem; }
 .pair input, .pair select { width: 100%; min-width: 0; }
+
+.badge[data-stamp] { background: color-mix(in srgb, var(--stamp-color, var(--input)) 12%, var(--card)); color: var(--stamp-color); }
+.name-field input { width: 100%; }

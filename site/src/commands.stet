@@ -7,19 +7,21 @@ import ./store
 
 pub type Action = confirm | call_it_new | next | previous | add_receipt | undo | redo | help
 
-pub const on_the_desk: List<Command<Action>> = [
+const on_the_desk: List<Command<Action>> = [
   Command { id: :confirm, label: "Confirm the verdict", keys: "c" },
   Command { id: :call_it_new, label: "Call it new", keys: "n" },
   Command { id: :next, label: "Next receipt", keys: "j" },
   Command { id: :previous, label: "Previous receipt", keys: "k" },
 ]
 
-pub const anywhere: List<Command<Action>> = [
+const anywhere: List<Command<Action>> = [
   Command { id: :add_receipt, label: "Add a receipt", keys: "a" },
   Command { id: :undo, label: "Undo", keys: "mod+z" },
   Command { id: :redo, label: "Redo", keys: "mod+shift+z" },
   Command { id: :help, label: "Help", keys: "?" },
 ]
+
+pub const all: List<Command<Action>> = on_the_desk + anywhere
 
 var listener = shortcuts.Listener()
 
@@ -27,7 +29,7 @@ pub fn press(key: KeyEvent) {
   // A key that's held down mustn't confirm the whole queue.
   if key.repeat { return }
 
-  available = if screens.current == :queue { on_the_desk + anywhere } else { anywhere }
+  available = if screens.current == :queue { all } else { anywhere }
   pressed = @listener.press(key, available) else return
   match pressed {
     :confirm => desk.confirm()

@@ -33,7 +33,7 @@ fn add_if_new(edit people: List<Name>, name: Name) {
 }
 
 // How someone had a hand in a receipt.
-pub type Role = gave | paid_own_promise | kept_promise | was_matched | shared
+pub type Role = gave | kept_promise | was_matched | shared
 
 pub data Gift { key id: ReceiptId, receipt: Receipt, role: Role, others: List<Name> }
 pub data Person { name: Name, gifts: List<Gift> }
@@ -62,12 +62,8 @@ pub fn people(ledger: Ledger, is_thanked: Bool) -> List<Person> {
 
 fn role(name: Name, receipt: Receipt, verdict: Verdict, ledger: Ledger) -> Role {
   kept = verdict.payments.map(it => ledger.pledges[it.pledge].terms)
-  has_promised = kept.any(it => it.donor.is_like(name))
-  if receipt.payer.is_like(name) {
-    return if has_promised { :paid_own_promise } else { :gave }
-  }
-
-  if has_promised { return :kept_promise }
+  if receipt.payer.is_like(name) { return :gave }
+  if kept.any(it => it.donor.is_like(name)) { return :kept_promise }
   if kept.any(it => it.matching?.is_like(name) == true) { return :was_matched }
   if verdict.matches.any(it => it.employee.is_like(name)) { :was_matched } else { :shared }
 }

@@ -129,7 +129,7 @@ view MatchCard(employee: Employee, receipt: Receipt) {
 view Buttons(purpose: Purpose, what: Str) {
   <footer>
     if desk.draft.has(purpose) {
-      <span class="mark"><Icon name={icons.link}/>"In this verdict"</span>
+      <span class="mark">"Where this receipt goes"</span>
     } else {
       <button class="small" aria-label="Link to {what}" on.click={desk.link(purpose)}>
         <Icon name={icons.link}/>"Link"

@@ -29,16 +29,18 @@ pub view FormDialog(title: Str, accept: Str, problem: Str, children: view(), on.
 pub view NameField(label: Str, edit text: Text, hint: Str = "") {
   <label>
     {label}
-    <combobox.Combobox
-      aria-label={label}
-      no_options=""
-      text={@text}
-      options={if @text.is_blank() { [] } else { store.names_with(@text) }}
-      on.input={@text = value}
-      on.pick={@text = value}
-    >
-      view row(name) { {name} }
-    </combobox.Combobox>
+    <div class="name-field">
+      <combobox.Combobox
+        aria-label={label}
+        no_options=""
+        text={@text}
+        options={if @text.is_blank() { [] } else { store.names_with(@text) }}
+        on.input={@text = value}
+        on.pick={@text = value}
+      >
+        view row(name) { {name} }
+      </combobox.Combobox>
+    </div>
     if not hint.is_empty() { <small>{hint}</small> }
   </label>
 }

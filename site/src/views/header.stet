@@ -9,7 +9,7 @@ import ./backup
 
 pub view Header() {
   <header>
-    <span class="brand"><Icon name={icons.stamp}/>"New Gift or Old Promise"</span>
+    <span class="brand"><Icon name={icons.stamp}/><span class="name">"New Gift or Old Promise"</span></span>
     <nav aria-label="Screens">
       for screen in Screen.all {
         <a

@@ -23,7 +23,7 @@ pub view Help(on.close) {
           "while the queue has a receipt with their name, a name that’s tied to them, an amount that they owe, or no name at all."
         </li>
       </ul>
-      <shortcuts.Sheet commands={commands.on_the_desk + commands.anywhere}/>
+      <shortcuts.Sheet commands={commands.all}/>
       <footer>
         <span class="muted">"Everything stays in this browser."</span>
         <button class="primary">"Close"</button>

@@ -25,6 +25,13 @@ pub view Queue() {
 }
 
 view Tray(current: ReceiptId) {
+  task keep_current_in_view {
+    restart on current
+
+    await next_draw()
+    Window.scroll_into_view("current-receipt")
+  }
+
   <section class="tray" aria-label="The queue">
     <h2 class="eyebrow">"Awaiting a verdict"</h2>
     <p id="uncounted">"{show.sum(store.totals.waiting)}, not counted yet"</p>
@@ -46,6 +53,7 @@ view Row(waiting: Waiting, is_current: Bool) {
 
   <li>
     <button
+      id={if is_current { "current-receipt" }}
       class="plain"
       aria-current={if is_current { "true" }}
       on.click={desk.choose(waiting.id)}

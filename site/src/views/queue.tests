@@ -1,4 +1,4 @@
-import test_tabs { css, open_tab }
+import test_tabs { css, open_tab, wait }
 
 with test_tabs
 
@@ -28,4 +28,16 @@ test "a receipt is shown beside the promises that it might fulfill, with the evi
   tab.click(css(".payer", text: "June Park"))
   expect tab.count(css(".option")) == 0
   expect tab.is_visible("No open promise looks anything like this receipt.")
+}
+
+test "on a phone, the queue scrolls to keep up, and the next check is in sight after a verdict" {
+  tab = open_tab("/")
+  tab.resize(390, 700)
+  for _ in 0..4 { tab.press("j") }
+  tab.click("Confirm")
+  wait(1s)
+  row = tab.bounding_box(css(".tray [aria-current]"))
+  expect 0.0 <= row.x and row.x + row.width <= 390.0
+  slip = tab.bounding_box(css(".slip"))
+  expect 50.0 <= slip.y and slip.y + slip.height <= 650.0
 }

@@ -5,7 +5,7 @@ import time { Date }
 import extra/data_table { DataTable }
 import ../desk
 import ../dialogs
-import ../rules/draft { Draft }
+import ../rules/draft { Draft, Stamp }
 import ../rules/money { Money }
 import ../rules/receipt { Entry, ReceiptId }
 import ../screens
@@ -24,7 +24,7 @@ data Row {
   credited: Text,
   old_promise: Money,
   new_money: Money,
-  is_waiting: Bool,
+  stamp: Stamp?,
 }
 
 Row is fields.Fields
@@ -63,17 +63,18 @@ pub view ReceiptsScreen() {
 }
 
 fn row_for(id: ReceiptId, entry: Entry) -> Row {
+  stamp = entry.verdict.map(it => Draft.of(it).stamp(entry.receipt))
   Row {
     id: Int(id),
     date: entry.receipt.date,
     payer: entry.receipt.payer.text,
     memo: entry.receipt.memo.text,
     amount: entry.receipt.amount,
-    verdict: entry.verdict.map(it => Draft.of(it).stamp(entry.receipt).label) else "Waiting",
+    verdict: stamp?.label else "Waiting",
     credited: credited(entry),
     old_promise: entry.on_pledges(),
     new_money: entry.new_money(),
-    is_waiting: entry.is_waiting(),
+    stamp,
   }
 }
 
@@ -91,13 +92,13 @@ view Cell(row: Row, field: Str) {
     "payer" => <div>
       {row.payer} if not row.memo.is_empty() { <div><small class="muted">{row.memo}</small></div> }
     </div>
-    "verdict" => <span class="badge" class.warning={row.is_waiting}>{row.verdict}</span>
+    "verdict" => <span class="badge" data-stamp={row.stamp?.name}>{row.verdict}</span>
     "credited" => "{row.credited}"
     "amount" => "{show.sum(row.amount)}"
     "old_promise" => if row.old_promise > 0 { {show.sum(row.old_promise)} }
     "new_money" => if row.new_money > 0 { {show.sum(row.new_money)} }
     else => {
-      verb = if row.is_waiting { "Decide" } else { "Reopen" }
+      verb = if row.stamp is none { "Decide" } else { "Reopen" }
       <button
         class="small ghost"
         aria-label="{verb} {row.payer}, {show.date(row.date)}"
@@ -111,7 +112,7 @@ view Cell(row: Row, field: Str) {
 
 fn take_to_desk(row: Row) {
   id = ReceiptId(row.id)
-  if row.is_waiting
+  if row.stamp is none
       or store.change("Reopened the receipt from {row.payer}", book => book.ledger.reopen(id)) {
     desk.choose(id)
     screens.go_to(:queue)

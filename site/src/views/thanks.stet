@@ -124,9 +124,8 @@ fn deed(gift: Gift) -> Text {
   (sum, payer) = (show.sum(gift.receipt.amount), gift.receipt.payer.text)
   match gift.role {
     :gave => "Sent {sum}"
-    :paid_own_promise => "Sent {sum} on a promise"
-    :kept_promise => "Kept a promise: {sum} came from {payer}"
-    :was_matched => "Had a gift matched: {sum} came from {payer}"
+    :kept_promise => "Promise paid out of {sum} from {payer}"
+    :was_matched => "Gift matched out of {sum} from {payer}"
     :shared => "Had a hand in {sum} from {payer}"
   }
 }
@@ -140,8 +139,7 @@ fn note(person: Person) -> Text {
 fn thanks_for(gift: Gift) -> Text {
   (day, payer) = (locale.date(gift.receipt.date), gift.receipt.payer.text)
   match gift.role {
-    :gave | :paid_own_promise =>
-      "Thank you for the {show.sum(gift.receipt.amount)} that reached us on {day}."
+    :gave => "Thank you for the {show.sum(gift.receipt.amount)} that reached us on {day}."
     :kept_promise => "Thank you for the payment on your pledge, which reached us on {day}."
     :was_matched => "Thanks to you, a matching gift from {payer} reached us on {day}."
     :shared => "Thank you for your part in the gift from {payer}, which reached us on {day}."

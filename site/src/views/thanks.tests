@@ -16,7 +16,7 @@ test "three people are thanked for one check, which is counted once" {
     == "Amara Singh | Eleanor Whitfield | Henry Whitfield | The Bluebird Foundation"
   expect tab.texts(css(".people li span")) == [
     "Sent $2,500",
-    "Kept a promise: $10,000 came from The Bluebird Foundation",
+    "Promise paid out of $10,000 from The Bluebird Foundation",
     "Had a hand in $10,000 from The Bluebird Foundation",
     "Sent $10,000",
   ]

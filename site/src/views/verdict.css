@@ -25,7 +25,7 @@ p { margin: 0; font-size: 0.88rem; }
   border-bottom: 1px solid var(--border);
 }
 
-.title { overflow-wrap: anywhere; }
+.title { padding-block: 0.3rem; overflow-wrap: anywhere; }
 .parts input { width: 100%; min-width: 0; text-align: end; }
 .parts b { padding-inline-end: 0.7rem; text-align: end; }
 .dot { height: 0.65rem; border-radius: 2px; background: var(--arriving); }
