@@ -93,6 +93,10 @@ pub fn Ledger.decide(edit self, id: ReceiptId, verdict: Verdict) {
   claim succeeds == (old @objection(id, verdict) is none)
   claim if fails { identical(self, old self) } else { @entries.get(id)?.verdict == verdict }
 
+  claim if succeeds {
+    @received() == old @received() + (old @entries)[id].receipt.amount
+  }
+
   // The total grows by the part that wasn't promised, however many people are to be thanked.
   claim if succeeds {
     @raised() == old @raised() + (old @entries)[id].receipt.amount - verdict.on_pledges()
@@ -106,6 +110,7 @@ pub fn Ledger.decide(edit self, id: ReceiptId, verdict: Verdict) {
 // Puts a receipt back in the queue.
 pub fn Ledger.reopen(edit self, id: ReceiptId) {
   claim if succeeds { @entries[id].is_waiting() }
+  claim if succeeds { @raised() == old @raised() - (old @entries)[id].new_money() }
 
   verdict = copy (@entries.get(id)?.verdict else fail Refusal.gone)
   balances.take_back(edit @pledges, verdict.payments)

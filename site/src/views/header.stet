@@ -9,7 +9,9 @@ import ./backup
 
 pub view Header() {
   <header>
-    <span class="brand"><Icon name={icons.stamp}/><span class="name">"New Gift or Old Promise"</span></span>
+    <span class="brand">
+      <Icon name={icons.stamp}/><span class="name">"New Gift or Old Promise"</span>
+    </span>
     <nav aria-label="Screens">
       for screen in Screen.all {
         <a
