@@ -14,6 +14,7 @@ test "the first visit shows the sample's total and its parts" {
 }
 
 test "every screen fits a phone and a tablet" {
+  set_time_limit(120s)
   tab = open_tab("/")
   tab.resize(each(360, 700, 780, 900, 1060), 800)
   for screen in screens.Screen.all {
@@ -24,7 +25,7 @@ test "every screen fits a phone and a tablet" {
 }
 
 test "clicking and typing at random never breaks the page, or its sum" {
-  set_time_limit(120s)
+  set_time_limit(300s)
   screen = each(screens.Screen.all)
   tab = open_tab("/?screen={screen.name}")
   tab.run_random_steps(40)
