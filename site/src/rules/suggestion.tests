@@ -120,3 +120,11 @@ test "the ledger accepts every suggestion, and no candidate's donor is reminded"
 test "an employee's own money doesn't pay the match that their employer promised" {
   expect advice("Di Fox", 60, "payroll") == "weak_clues: "
 }
+
+test "a gift that has been matched isn't expected to be matched again" {
+  var ledger = example()
+  first = check_from("Northwind Labs", 50, memo: "Cy Wu")
+  ledger.decide(ledger.add_receipt(first), suggested(first, ledger).verdict)
+  left = matching.employees(first, ledger, known_ties()).map(it => (it.name.text, it.unmatched))
+  expect left == [("Cy Wu", 30), ("Ann Whitfield", 250), ("Di Fox", 0)]
+}

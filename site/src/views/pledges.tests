@@ -75,3 +75,16 @@ test "a verdict that's half made notices that its pledge has gone" {
   expect text_of(tab, "#effect") == "One of these promises has been removed."
     and tab.is_disabled("Confirm")
 }
+
+test "an edit doesn't overwrite one that another tab made meanwhile" {
+  tabs = [open_tab("/?screen=pledges"), open_tab("/?screen=pledges")]
+  for index, tab in tabs {
+    tab.click("Actions for Keller Hardware’s pledge")
+    tab.click("Edit")
+    tab.type("Total promised", "{11_000 + index * 1000}")
+  }
+
+  for tab in tabs { tab.click("Save") }
+  expect tabs[1].has_text(css(".toasts"), "changed or removed since you opened it")
+  expect figures(tabs[1])[0] == "$87,900"
+}

@@ -1,4 +1,5 @@
 import test_tabs { css, open_tab, wait }
+import ./steps { add_receipt, open_receipt, text_of }
 
 with test_tabs
 
@@ -40,4 +41,24 @@ test "on a phone, the queue scrolls to keep up, and the next check is in sight a
   expect 0.0 <= row.x and row.x + row.width <= 390.0
   slip = tab.bounding_box(css(".slip"))
   expect 50.0 <= slip.y and slip.y + slip.height <= 650.0
+}
+
+test "the check and the promise beside it show their own figures" {
+  tab = open_tab("/")
+  open_receipt(tab, "Dana Lindqvist")
+  expect text_of(tab, ".slip .amount") == "$750" and text_of(tab, ".slip time") == "Feb 21, 2027"
+  expect text_of(tab, ".memo span") == "This month, plus a little extra"
+  expect text_of(tab, ".option header p")
+    == "$4,000 still owed of $6,000 in 12 monthly installments"
+}
+
+test "a long list of candidates is cut short, but never hides one that's in the verdict" {
+  tab = open_tab("/")
+  add_receipt(tab, "Anonymous", "33")
+  expect tab.count(css(".option")) == 3
+  tab.type("Find another promise or match", "Keller")
+  tab.click(css("[role=option] span", text: "Keller Hardware’s promise"))
+  expect text_of(tab, ".linked h3") == "Keller Hardware"
+  tab.click("Show 6 more")
+  expect tab.count(css(".option")) == 10
 }

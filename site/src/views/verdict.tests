@@ -25,6 +25,8 @@ test "calling it new adds it to the total, and leaves the promise owing" {
 test "the whole queue adds only its new money" {
   tab = open_tab("/")
   for _ in 0..7 { confirm(tab) }
+  expect text_of(tab, ".all-clear p").starts_with("$87,900 is the honest total")
+  expect text_of(tab, ".all-clear a") == "Thank 16 people | Write 3 reminders"
   expect tab.is_visible("Every receipt has a verdict")
 
   // The new money is Dana's extra 250, Northwind's match of 600, and June's 150.
@@ -44,6 +46,8 @@ test "a split that doesn't add up can't be confirmed" {
 
   tab.type("Amount for Eleanor Whitfield’s $40,000 promise", "6500.50")
   expect text_of(tab, "#new-gift") == "$499.50"
+  expect text_of(tab, "#effect")
+    == "Adds $499.50 to the total. The other $9,500.50 was counted when it was promised."
   confirm(tab)
   expect figures(tab) == ["$87,399.50", "$49,850", "$37,549.50"]
 }
@@ -63,6 +67,8 @@ test "the schedule shows where the receipt would go" {
   cell = ".linked .timeline li:nth-child(3)"
   expect tab.attribute(css("{cell} .arriving"), "style") == "width: 25%;"
   expect tab.attribute(css("{cell} .cell"), "aria-label") == "$10,000 due Feb 17: $10,000 to come"
+  expect tab.attribute(css("{cell} .paid"), "style") == "width: 0%;"
+  expect tab.attribute(css(".linked .timeline li:nth-child(2) .paid"), "style") == "width: 100%;"
   expect tab.count(css(".linked .late")) == 1
 }
 
