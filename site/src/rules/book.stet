@@ -2,7 +2,7 @@
 import json { Json }
 import ./ledger { Ledger }
 import ./matching
-import ./money { Amount }
+import ./money { Amount, Money }
 import ./names { Name }
 import ./ties { Tie }
 
@@ -32,4 +32,13 @@ pub fn Book.add_tie(edit self, tie: Tie) {
 pub fn Book.known_names(self) -> List<Name> {
   tied = @ties.flat_map(tie => [tie.donor, tie.payer])
   names.without_repeats(matching.donors(@ledger) + tied).sorted_by(name => name.key)
+}
+
+// What has been called a new gift from this donor, or from anyone who gives on their behalf. A
+// pledge that's entered late may have been partly paid by it.
+pub fn Book.new_gifts_from(self, donor: Name) -> Money {
+  connections = ties.connections(@ties, donor).filter(it => not it.is_employer())
+  payers = [donor] + connections.map(it => it.name)
+  theirs = @ledger.entries.values().filter(entry => payers.any(it => it.is_like(entry.receipt.payer)))
+  theirs.sum(entry => entry.new_gift())
 }

@@ -7,6 +7,7 @@ import ../rules/pledge { Cadence, InstallmentCount, Terms }
 import ../rules/receipt { PledgeId }
 import ../store
 import ./fields { AmountField, FormDialog, NameField }
+import ./show
 
 pub data Original { id: PledgeId, terms: Terms }
 
@@ -43,6 +44,7 @@ pub view PledgeForm(original: Original?, on.close) {
     on.close={on.close()}
   >
     <NameField label="Donor" text={edit @donor}/>
+    if original is none and Name.of(@donor) is some(name) { <EarlierGifts donor={name}/> }
     <div class="pair">
       <AmountField label="Total promised" text={edit @amount}/>
       <label>"First due" <input type="date" value={edit @first_due}/></label>
@@ -62,6 +64,16 @@ pub view PledgeForm(original: Original?, on.close) {
       hint="Only if the donor is an employer who has promised a match."
     />
   </FormDialog>
+}
+
+view EarlierGifts(donor: Name) {
+  live given = store.book.new_gifts_from(donor)
+
+  if @given > 0 {
+    <p id="earlier-gifts" class="alert warning">
+      "{show.sum(@given)} from them is counted as new already. If it was toward this pledge, reopen it under Receipts and link it, or it will count twice."
+    </p>
+  }
 }
 
 fn save(original: Original?, terms: Terms) -> Bool {

@@ -88,3 +88,15 @@ test "an edit doesn't overwrite one that another tab made meanwhile" {
   expect tabs[1].has_text(css(".toasts"), "changed or removed since you opened it")
   expect figures(tabs[1])[0] == "$87,900"
 }
+
+test "a pledge that's entered after its donor's gift comes with a warning" {
+  tab = open_tab("/?screen=pledges")
+  tab.click("Add a pledge")
+  tab.type(role(:field, "Donor"), "Walter Brandt")
+  expect tab.count(css("#earlier-gifts")) == 0
+  tab.type(role(:field, "Donor"), "ama")
+  tab.click(role(:option, "Amara Singh"))
+  expect tab.value(role(:field, "Donor")) == "Amara Singh"
+    and tab.count(role(:option, "Amara Singh")) == 0
+  expect text_of(tab, "#earlier-gifts").starts_with("$2,500 from them is counted as new already.")
+}
