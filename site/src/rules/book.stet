@@ -39,6 +39,7 @@ pub fn Book.known_names(self) -> List<Name> {
 pub fn Book.new_gifts_from(self, donor: Name) -> Money {
   connections = ties.connections(@ties, donor).filter(it => not it.is_employer())
   payers = [donor] + connections.map(it => it.name)
-  theirs = @ledger.entries.values().filter(entry => payers.any(it => it.is_like(entry.receipt.payer)))
+  theirs =
+    @ledger.entries.values().filter(entry => payers.any(it => it.is_like(entry.receipt.payer)))
   theirs.sum(entry => entry.new_gift())
 }
