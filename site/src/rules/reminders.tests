@@ -66,3 +66,12 @@ test "the largest debt comes first, and one that's written off isn't listed" {
   ledger.write_off(ledger.add_pledge(terms("Di Fox", 50)))
   expect in_may(ledger).to_remind.map(it => it.pledge.terms.donor.text) == ["Cy Wu", "Bo Park"]
 }
+
+test "a receipt that's shown beside one of her promises holds those under other forms of her name" {
+  var ledger = Ledger()
+  ledger.add_pledge(terms("Ann Lee", 300))
+  ledger.add_pledge(terms("A. Lee", 500))
+  id = ledger.add_receipt(check_from("Ann Marsh", 7))
+  expect in_may(ledger).to_remind.map(it => it.pledge.terms.donor.text) == []
+  expect in_may(ledger).on_hold.map(it => it.held_by) == [[id], [id]]
+}
