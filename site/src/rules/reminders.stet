@@ -1,5 +1,6 @@
 // Which promises are overdue, and which of their donors may be reminded.
 import time { Date }
+import ./candidates
 import ./clues
 import ./ledger { Ledger }
 import ./money { Money }
@@ -90,12 +91,24 @@ spec fn is_clear(donor: Donor, ledger: Ledger) -> Bool {
   }
 }
 
+spec fn is_beside_none(donor: Name, ledger: Ledger, known_ties: [Tie]) -> Bool {
+  open = candidates.open_pledges(ledger, known_ties)
+  every _, entry in ledger.entries {
+    if entry.is_waiting() {
+      not candidates.find(entry.receipt, open).any(it => it.pledge.terms.donor.is_like(donor))
+    }
+  }
+}
+
 // The overdue promises, parted by whether a reminder may go out.
 pub data Lists { to_remind: List<Overdue>, on_hold: List<Overdue> }
 
 pub fn lists(ledger: Ledger, known_ties: [Tie], today: Date) -> Lists {
   // A donor is never listed for a reminder while a receipt that might be theirs awaits a verdict.
   claim every it in result.to_remind { is_clear(donor_of(it.pledge, ledger, known_ties), ledger) }
+
+  // That includes every receipt that the queue shows beside one of their promises.
+  claim every it in result.to_remind { is_beside_none(it.pledge.terms.donor, ledger, known_ties) }
 
   // Whatever the clues say, that covers a receipt in their own name or in one that's tied to it.
   claim every it in result.to_remind {
