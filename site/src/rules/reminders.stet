@@ -1,13 +1,12 @@
 // Which promises are overdue, and which of their donors may be reminded.
 import time { Date }
-import ./candidates
-import ./clues
+import ./candidates { OpenPledge }
 import ./ledger { Ledger }
 import ./money { Money }
 import ./names { Name }
 import ./pledge { Pledge }
-import ./receipt { PledgeId, Receipt, ReceiptId }
-import ./ties { Connection, Tie }
+import ./receipt { PledgeId, ReceiptId }
+import ./ties { Tie }
 
 // `held_by` has the receipts in the queue that might be this donor's.
 pub data Overdue { key id: PledgeId, pledge: Pledge, amount: Money, held_by: List<ReceiptId> }
@@ -17,23 +16,25 @@ pub fn Overdue.since(self) -> Date {
   @pledge.next_installment()?.due else panic("an overdue pledge has an unpaid installment")
 }
 
-// What a receipt is compared with. It has all of the donor's pledges, since a receipt that might be
-// for one of them holds back the reminders for the others too.
-pub data Donor { name: Name, connections: List<Connection>, pledges: List<Pledge> }
+// A waiting receipt, and the promises that the queue shows beside it. Any clue at all is enough to
+// hold their donors' reminders. One that waits a day costs little, but one that's sent to someone
+// who has paid is an insult.
+data Hold { id: ReceiptId, beside: List<PledgeId> }
 
-pub fn donor_of(pledge: Pledge, ledger: Ledger, known_ties: [Tie]) -> Donor {
-  name = pledge.terms.donor
-  pledges = ledger.pledges.values().filter(other => other.terms.donor.is_like(name))
-  Donor { name, connections: ties.connections(known_ties, name), pledges }
+fn holds(ledger: Ledger, open: [OpenPledge]) -> List<Hold> {
+  var found = List<Hold>()
+  for id, entry in ledger.entries {
+    if not entry.is_waiting() { continue }
+    found.push(Hold { id, beside: candidates.find(entry.receipt, open).map(it => it.id) })
+  }
+
+  found
 }
 
-// Any clue at all is enough. A reminder that waits a day costs little, but one that's sent to
-// someone who has paid is an insult.
-pub fn might_be_from(receipt: Receipt, donor: Donor) -> Bool {
-  claim if donor.goes_by(receipt.payer) { result }
-
-  clues.about_payer(receipt, donor.name, donor.connections).size > 0
-    or donor.pledges.any(pledge => clues.amount_fit(receipt, pledge) is not none)
+// A receipt that might be for one of a donor's pledges holds back the reminders for the others too.
+fn waiting_from(donor: Name, waiting: [Hold], open: [OpenPledge]) -> List<ReceiptId> {
+  theirs = open.filter(it => it.pledge.terms.donor.is_like(donor)).map(it => it.id)
+  waiting.filter(it => theirs.any(id => it.beside.has(id))).map(it => it.id)
 }
 
 // Every overdue promise, whether or not its reminder is held back.
@@ -49,7 +50,7 @@ pub fn overdue(ledger: Ledger, known_ties: [Tie], today: Date) -> List<Overdue> 
   }
 
   claim every it in result {
-    it.held_by.is_empty() == is_clear(donor_of(it.pledge, ledger, known_ties), ledger)
+    it.held_by.is_empty() == is_beside_none(it.pledge.terms.donor, ledger, known_ties)
   }
 
   claim every it in result {
@@ -58,37 +59,17 @@ pub fn overdue(ledger: Ledger, known_ties: [Tie], today: Date) -> List<Overdue> 
     }
   }
 
+  open = candidates.open_pledges(ledger, known_ties)
+  waiting = holds(ledger, open)
   var found = List<Overdue>()
   for id, pledge in ledger.pledges {
     amount = pledge.overdue(today)
     if amount == 0 { continue }
-    held_by = waiting_from(donor_of(pledge, ledger, known_ties), ledger)
+    held_by = waiting_from(pledge.terms.donor, waiting, open)
     found.push(Overdue { id, pledge, amount, held_by })
   }
 
   found
-}
-
-fn waiting_from(donor: Donor, ledger: Ledger) -> List<ReceiptId> {
-  claim result.is_empty() == is_clear(donor, ledger)
-  claim if result.is_empty() {
-    every _, entry in ledger.entries {
-      if entry.is_waiting() { not donor.goes_by(entry.receipt.payer) }
-    }
-  }
-
-  var found = List<ReceiptId>()
-  for id, entry in ledger.entries {
-    if entry.is_waiting() and might_be_from(entry.receipt, donor) { found.push(id) }
-  }
-
-  found
-}
-
-spec fn is_clear(donor: Donor, ledger: Ledger) -> Bool {
-  every _, entry in ledger.entries {
-    not (entry.is_waiting() and might_be_from(entry.receipt, donor))
-  }
 }
 
 spec fn is_beside_none(donor: Name, ledger: Ledger, known_ties: [Tie]) -> Bool {
@@ -105,8 +86,6 @@ pub data Lists { to_remind: List<Overdue>, on_hold: List<Overdue> }
 
 pub fn lists(ledger: Ledger, known_ties: [Tie], today: Date) -> Lists {
   // A donor is never listed for a reminder while a receipt that might be theirs awaits a verdict.
-  claim every it in result.to_remind { is_clear(donor_of(it.pledge, ledger, known_ties), ledger) }
-
   // That includes every receipt that the queue shows beside one of their promises.
   claim every it in result.to_remind { is_beside_none(it.pledge.terms.donor, ledger, known_ties) }
 
@@ -126,7 +105,7 @@ pub fn lists(ledger: Ledger, known_ties: [Tie], today: Date) -> Lists {
   }
 
   claim every it in result.on_hold {
-    not is_clear(donor_of(it.pledge, ledger, known_ties), ledger)
+    not is_beside_none(it.pledge.terms.donor, ledger, known_ties)
   }
 
   all = overdue(ledger, known_ties, today).sorted_by(it => -it.amount.units)
@@ -134,10 +113,6 @@ pub fn lists(ledger: Ledger, known_ties: [Tie], today: Date) -> Lists {
     to_remind: all.filter(it => it.held_by.is_empty()),
     on_hold: all.filter(it => not it.held_by.is_empty()),
   }
-}
-
-spec fn Donor.goes_by(self, payer: Name) -> Bool {
-  payer.key == @name.key or @connections.any(it => it.name.key == payer.key)
 }
 
 spec fn only_strangers_wait(donor: Name, ledger: Ledger, known_ties: [Tie]) -> Bool {

@@ -1,4 +1,5 @@
 import ./helpers { check_from, day, terms, tie }
+import ./receipt { Receipt }
 
 fn known_ties() -> List<Tie> {
   [
