@@ -1,5 +1,5 @@
 import test_tabs { BrowserTab, css, open_tab, role }
-import ./steps { add_receipt, confirm, figures, text_of }
+import ./steps { add_receipt, confirm, figures, restore, text_of }
 
 with test_tabs
 
@@ -8,13 +8,6 @@ fn start_own(tab: BrowserTab) {
   tab.type(role(:field, "Name"), "Winter shelter")
   tab.type("Currency", "gbp")
   tab.click("Start")
-}
-
-fn restore(tab: BrowserTab, text: Str) {
-  tab.add_file("backup.json", "application/json", text.bytes)
-  tab.click("This appeal")
-  tab.click("Restore a backup or the sample")
-  tab.type(css("input[type=file]"), "backup.json")
 }
 
 test "a new appeal starts empty, and each screen says so" {

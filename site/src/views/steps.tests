@@ -25,3 +25,10 @@ pub fn add_receipt(tab: BrowserTab, payer: Str, amount: Str) {
   tab.type(role(:field, "Amount"), amount)
   tab.click("Save")
 }
+
+pub fn restore(tab: BrowserTab, text: Str) {
+  tab.add_file("backup.json", "application/json", text.bytes)
+  tab.click("This appeal")
+  tab.click("Restore a backup or the sample")
+  tab.type(css("input[type=file]"), "backup.json")
+}

@@ -1,0 +1,85 @@
+// Money that comes through someone who isn't tied to its donor. Today is March 1, 2027.
+import json
+import test_tabs { BrowserTab, open_tab }
+import ../rules/book { Appeal, Book }
+import ../rules/helpers { check_from, name, paying, terms, tie }
+import ../rules/money { Amount, Money }
+import ../rules/pledge { Terms }
+import ./steps { confirm, figures, restore, text_of }
+
+with test_tabs
+
+fn book_of(promises: [Terms]) -> Book {
+  var made = Book(Appeal { title: "Roof" })
+  for promise in promises { made.ledger.add_pledge(promise) }
+  made
+}
+
+fn arrives(
+  take kept: Book,
+  amount: Amount,
+  memo: Str,
+  payer: Str = "Harbor Charitable",
+) -> BrowserTab {
+  kept.ledger.add_receipt(check_from(payer, amount, "2027-02-01", memo))
+  tab = open_tab("/")
+  restore(tab, json.encode(kept))
+  tab
+}
+
+fn reminders(tab: BrowserTab) -> Text {
+  tab.visit("/?screen=overdue")
+  listed = text_of(tab, "#to-remind h3, #to-remind .figure b")
+  held = text_of(tab, "#on-hold h3")
+  tab.visit("/")
+  "listed: {listed}; held: {held}"
+}
+
+fn promised_match() -> Book {
+  var made =
+    book_of([Terms { ..terms("Northwind Labs", 500, "2027-01-15"), matching: name("Ann Lee") }])
+  ann = made.ledger.add_pledge(terms("Ann Lee", 500, "2027-01-01"))
+  paid = made.ledger.add_receipt(check_from("Ann Lee", 500, "2027-01-01"))
+  made.ledger.decide(paid, paying([(ann, 500)]))
+  made
+}
+
+test "a promised match that a giving service sends is counted once" {
+  tab = arrives(promised_match(), 500, "Northwind Labs match for Ann Lee")
+  expect text_of(tab, ".linked h3") == "Northwind Labs"
+  expect text_of(tab, "#effect") == "Adds nothing. It was counted when it was promised."
+  confirm(tab)
+  expect figures(tab) == ["$1,000", "$1,000", "$0"]
+  expect reminders(tab) == "listed: ; held: "
+}
+
+test "a match that falls short holds the employer's reminder, and pays part of its promise" {
+  tab = arrives(promised_match(), 485, "Match for Ann Lee")
+  expect reminders(tab) == "listed: ; held: Northwind Labs"
+  expect text_of(tab, ".linked h3") == "Northwind Labs"
+  expect text_of(tab, ".clues li")
+    == "The memo calls it a match for Ann Lee | Arrived 17 days after it was due"
+  confirm(tab)
+  expect figures(tab) == ["$1,000", "$985", "$15"]
+  expect reminders(tab) == "listed: Northwind Labs | $15; held: "
+}
+
+test "only what's beyond a promised match is new" {
+  tab = arrives(promised_match(), 600, "Match for Ann Lee")
+  expect reminders(tab) == "listed: ; held: Northwind Labs"
+  expect text_of(tab, "#new-gift") == "$100"
+  confirm(tab)
+  expect figures(tab) == ["$1,100", "$1,100", "$0"]
+}
+
+test "another employer's match is new, though it holds the reminder while it waits" {
+  (amount, raised, received) = each((500, "$1,500", "$1,000"), (485, "$1,485", "$985"))
+  var kept = promised_match()
+  kept.add_tie(tie("Heron Works", :employer, "Ann Lee"))
+  tab = arrives(kept, Money.units(amount * 100), "Match for Ann Lee", payer: "Heron Works")
+  expect reminders(tab) == "listed: ; held: Northwind Labs"
+  expect text_of(tab, ".linked h3") == "A match for Ann Lee"
+  confirm(tab)
+  expect figures(tab) == [raised, received, "$500"]
+  expect reminders(tab) == "listed: Northwind Labs | $500; held: "
+}
