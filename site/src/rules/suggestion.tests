@@ -1,6 +1,7 @@
 import ./helpers { check_from, name, terms, tie }
 import ./ledger { Ledger }
 import ./pledge { Terms }
+import ./receipt { PledgeId }
 import ./reminders
 import ./ties { Tie }
 
@@ -127,4 +128,41 @@ test "a gift that has been matched isn't expected to be matched again" {
   ledger.decide(ledger.add_receipt(first), suggested(first, ledger).verdict)
   left = matching.employees(first, ledger, known_ties()).map(it => (it.name.text, it.unmatched))
   expect left == [("Cy Wu", 30), ("Ann Whitfield", 250), ("Di Fox", 0)]
+}
+
+fn match_by(employer: Str, amount: Amount, employee: Str, due: Str = "2026-01-15") -> Terms {
+  Terms { ..terms(employer, amount, due), matching: name(employee) }
+}
+
+test "a stranger's match is new only beyond what's promised for those whom its memo names" (
+  promises: List<(u8, u8, u8)>,
+  named: List<u8>,
+  wording: u8,
+  tens: u8,
+) {
+  staff = ["Ann Whitfield", "Cy Wu", "José O'Neil"]
+  chosen = named.map(it => staff[it % 3])
+  var ledger = Ledger(), meant = List<PledgeId>()
+  ledger.add_pledge(terms("Ann Whitfield", 1000, installments: 4))
+  for (employer, employee, size) in promises {
+    donor = ["Northwind Labs", "Heron Works"][employer % 2]
+    id = ledger.add_pledge(
+      match_by(donor, Money.units((Int(size) + 1) * 1000), staff[employee % 3])
+    )
+    if chosen.has(staff[employee % 3]) { meant.push(id) }
+  }
+
+  opening =
+    ["Match for", "MATCHING GIFT:", "Matches", "Payroll giving, matched plus fees:"][wording % 4]
+  amount = Money.units((Int(tens) + 1) * 1000)
+  arrived = check_from("Harbor Charitable", amount, memo: "{opening} {chosen.join(" and ")}")
+  id = ledger.add_receipt(arrived)
+  to_remind = reminders.lists(ledger, known_ties(), helpers.day("2030-01-01")).to_remind
+  shown = found_for(arrived, ledger).map(it => it.id)
+  expect meant.all(it => shown.has(it)) and not to_remind.any(it => meant.has(it.id))
+
+  (before, owed) = (ledger.raised(), meant.sum(it => ledger.pledges[it].outstanding()))
+  ledger.decide(id, suggested(arrived, ledger).verdict)
+  expect ledger.raised() == before + max(amount - owed, 0)
+  expect meant.sum(it => ledger.pledges[it].outstanding()) == max(owed - amount, 0)
 }
