@@ -1,12 +1,19 @@
 // The pledges that a receipt might fulfill, with the likeliest first.
 import ./clues { Clue }
 import ./ledger { Ledger }
+import ./names { Name }
 import ./pledge { Pledge }
 import ./receipt { PledgeId, Receipt }
 import ./ties { Connection, Tie }
 
-// A pledge that still has something owing, with everyone who might pay it.
-pub data OpenPledge { id: PledgeId, pledge: Pledge, connections: List<Connection> }
+// A pledge that still has something owing, with everyone who might pay it. Unless it's a promised
+// match, `employee_circle` is empty.
+pub data OpenPledge {
+  id: PledgeId,
+  pledge: Pledge,
+  connections: List<Connection>,
+  employee_circle: List<Name>,
+}
 
 pub data Candidate { key id: PledgeId, pledge: Pledge, clues: List<Clue> }
 
@@ -25,6 +32,7 @@ fn weight(clue: Clue) -> Int {
     :payer_is(:variant) => 55
     :payer_is_tied(it) if it.tie.kind == :employer => 10
     :payer_is_tied(it) if it.through is none => 50
+    :memo_says_match(_, is_tied_to_payer) => if is_tied_to_payer { 0 } else { 45 }
     :payer_is_tied(_) | :memo_names(_) => 40
     :amount_is(_) => 30
     :payer_is(:shared_surname) | :memo_has_surname => 20
@@ -42,6 +50,7 @@ pub fn open_pledges(ledger: Ledger, known_ties: [Tie]) -> List<OpenPledge> {
       id,
       pledge,
       connections: ties.connections(known_ties, pledge.terms.donor),
+      employee_circle: pledge.terms.matching.map(it => ties.circle(known_ties, it)) else [],
     })
   }
 
@@ -52,6 +61,10 @@ pub fn find(receipt: Receipt, open: [OpenPledge]) -> List<Candidate> {
   var found = List<Candidate>()
   for it in open {
     var evidence = clues.about_payer(receipt, it.pledge.terms.donor, it.connections)
+    if clues.about_match(receipt, it.pledge, it.employee_circle) is some(clue) {
+      evidence.push(clue)
+    }
+
     if clues.amount_fit(receipt, it.pledge) is some(fit) { evidence.push(:amount_is(fit)) }
 
     // A date supports other clues, but something is always due, so it's nothing by itself.
@@ -61,10 +74,12 @@ pub fn find(receipt: Receipt, open: [OpenPledge]) -> List<Candidate> {
   }
 
   // Between equals, the one that has been due for longest comes first.
-  found.sorted_by(it => (-it.score(), it.pledge.next_installment()?.due.day_number() else 0))
+  found.sorted_by(it => (-it.score(), it.next_due()))
 }
 
 pub fn Candidate.score(self) -> Int { @clues.sum(weight) }
+
+pub fn Candidate.next_due(self) -> Int { @pledge.next_installment()?.due.day_number() else 0 }
 
 pub fn Candidate.has_fitting_amount(self) -> Bool { @clues.any(clue => clue is :amount_is(_)) }
 
@@ -74,6 +89,19 @@ pub fn Candidate.is_known_payer(self) -> Bool {
 }
 
 pub fn Candidate.is_named_in_memo(self) -> Bool { @clues.any(clue => clue is :memo_names(_)) }
+
+// Whether this is a promised match, and the memo says that it matches the same employee.
+pub fn Candidate.is_named_match(self) -> Bool { @clues.any(clue => clue is :memo_says_match(_, _)) }
+
+// A payer who's tied to the employee, as another employer is, may be making a match of their own.
+// So their memo holds this promise's reminder, but doesn't suggest paying it.
+pub fn Candidate.is_likely_match(self) -> Bool {
+  @clues.any(clue => clue is :memo_says_match(_, false))
+}
+
+pub fn Candidate.only_holds_reminder(self) -> Bool {
+  @clues.all(clue => clue is :memo_says_match(_, true) | :on_schedule(_))
+}
 
 pub fn Candidate.shares_a_surname(self) -> Bool {
   @clues.any(clue => clue is :payer_is(:shared_surname) | :payer_resembles(_) | :memo_has_surname)

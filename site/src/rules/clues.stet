@@ -1,6 +1,7 @@
 // The reasons to think that a receipt is a donor's, or is meant for one of their pledges. The queue
 // and the reminders both go by these, so they can't disagree about what might be whose.
 import time
+import ./matching
 import ./money { Money }
 import ./names { Likeness, Name }
 import ./pledge { Pledge }
@@ -20,6 +21,7 @@ pub type Clue =
   | payer_is_anonymous
   | memo_names(Name)
   | memo_has_surname
+  | memo_says_match(employee: Name, is_tied_to_payer: Bool)
   | amount_is(Fit)
   | on_schedule(days_late: Int)
 
@@ -59,6 +61,17 @@ fn from_memo(words: [Text], donor: Name, connections: [Connection]) -> Clue? {
   }
 
   if donor.has_surname_in(words) { :memo_has_surname } else { none }
+}
+
+// The clue that a receipt is the match that a pledge promised. `circle` has the employee, and
+// everyone who's tied to them.
+pub fn about_match(receipt: Receipt, pledge: Pledge, circle: [Name]) -> Clue? {
+  employee = try pledge.terms.matching
+  if not matching.says_match(receipt) or not employee.is_spelled_out_in(receipt.memo.words) {
+    return none
+  }
+
+  :memo_says_match(employee, circle.any(it => receipt.payer.is_like(it)))
 }
 
 pub fn amount_fit(receipt: Receipt, pledge: Pledge) -> Fit? {

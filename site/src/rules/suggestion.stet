@@ -17,6 +17,8 @@ pub table Reason | confidence: Confidence | sentence: Str {
   fits_several   | :unsure                | "The amount fits more than one of their promises. Check which is meant."
   adds_up        | :clear                 | "The amount is exactly these parts added together."
   matches_gift   | :clear                 | "An employer has sent exactly what its employee gave."
+  promised_match | :likely                | "The memo calls this a match, and that match was promised."
+  which_match    | :unsure                | "The memo fits more than one promised match. Check which is meant."
   probable_match | :likely                | "This looks like an employer’s match, though no gift has this amount."
   memo_fits      | :likely                | "The memo points to this donor, and the amount fits their promise."
   part_payment   | :likely                | "They have a promise open, though it doesn’t expect this amount."
@@ -37,9 +39,37 @@ pub fn suggest(receipt: Receipt, candidates: [Candidate], employees: [Employee])
   theirs =
     candidates.filter(it => is_theirs(it, receipt, is_payroll) and not is_for_another(it, matched))
 
-  exact(receipt, theirs, matched)
-    else inexact(receipt, theirs, matched)
-    else hunch(receipt, candidates)
+  expected = exact(receipt, theirs, matched)
+  if promised_match(receipt, candidates) is some(promised) {
+    // An employer's own check may be exactly its match and something else that's expected of it.
+    if not (expected is some(it) and pays_as_much(it.verdict, promised.verdict)) { return promised }
+  }
+
+  expected else inexact(receipt, theirs, matched) else hunch(receipt, candidates)
+}
+
+// Pays the promised matches that the memo points to. Naming an employer, or coming from one, rules
+// out the promises of the others.
+fn promised_match(receipt: Receipt, candidates: [Candidate]) -> Suggestion? {
+  if not candidates.any(it => it.is_likely_match()) { return none }
+
+  var meant =
+    candidates.filter(it => it.is_likely_match() or (it.is_named_match() and it.is_known_payer()))
+  prefer(edit meant, it => it.clues.has(:memo_names(it.pledge.terms.donor)))
+  prefer(edit meant, it => it.is_known_payer())
+  meant.sort_by(it => (not it.has_fitting_amount(), it.next_due(), Int(it.id)))
+
+  verdict = paying_in_turn(meant, receipt.amount, it => it.pledge.outstanding())
+  Suggestion { verdict, reason: if meant.size > 1 { :which_match } else { :promised_match } }
+}
+
+fn prefer(edit candidates: List<Candidate>, is_preferred: fn(Candidate) -> Bool) {
+  if candidates.any(it => is_preferred(it)) { candidates.retain(it => is_preferred(it)) }
+}
+
+fn pays_as_much(verdict: Verdict, other: Verdict) -> Bool {
+  verdict.on_pledges() >= other.on_pledges()
+    and other.payments.all(it => verdict.toward(it.pledge) > 0)
 }
 
 fn memo_has(receipt: Receipt, words: [Str]) -> Bool {
@@ -101,14 +131,12 @@ fn inexact(receipt: Receipt, theirs: [Candidate], matched: [Employee]) -> Sugges
   }
 
   has_extra = memo_has(receipt, ["extra", "additional", "plus"])
-  var verdict = Verdict {}, left: Money = receipt.amount
-  for it in theirs {
-    owed = if has_extra { clues.due_around(receipt, it.pledge) } else { it.pledge.outstanding() }
-    verdict.payments += paying(it, min(left, owed)).payments
-    left -= min(left, owed)
-  }
+  verdict = paying_in_turn(theirs, receipt.amount, it => {
+    if has_extra { clues.due_around(receipt, it.pledge) } else { it.pledge.outstanding() }
+  })
 
-  Suggestion { verdict, reason: if left > 0 { :with_extra } else { :part_payment } }
+  has_rest = verdict.on_pledges() < receipt.amount
+  Suggestion { verdict, reason: if has_rest { :with_extra } else { :part_payment } }
 }
 
 fn hunch(receipt: Receipt, candidates: [Candidate]) -> Suggestion {
@@ -120,13 +148,24 @@ fn hunch(receipt: Receipt, candidates: [Candidate]) -> Suggestion {
 
   Suggestion {
     verdict: Verdict {},
-    reason: if candidates.is_empty() { :no_clues } else { :weak_clues },
+    reason: if candidates.all(it => it.only_holds_reminder()) { :no_clues } else { :weak_clues },
   }
 }
 
 fn paying(candidate: Candidate, money: Money) -> Verdict {
   amount = Amount.of(money) else return Verdict {}
   Verdict { payments: [Payment { pledge: candidate.id, amount }] }
+}
+
+fn paying_in_turn(candidates: [Candidate], money: Money, owed: fn(Candidate) -> Money) -> Verdict {
+  var verdict = Verdict {}, left = money
+  for it in candidates {
+    part = min(left, owed(it))
+    verdict.payments += paying(it, part).payments
+    left -= part
+  }
+
+  verdict
 }
 
 fn matching_for(employee: Employee, money: Money) -> Verdict {

@@ -166,3 +166,49 @@ test "a stranger's match is new only beyond what's promised for those whom its m
   expect ledger.raised() == before + max(amount - owed, 0)
   expect meant.sum(it => ledger.pledges[it].outstanding()) == max(owed - amount, 0)
 }
+
+// The promises are numbered from 1.
+fn advice_on(promises: [Terms], payer: Str, amount: Amount, memo: Str = "") -> Text {
+  var ledger = Ledger()
+  for promise in promises { ledger.add_pledge(promise) }
+  it = suggested(check_from(payer, amount, "2026-04-10", memo), ledger)
+  payments = it.verdict.payments.map(p => "{p.amount} on {Int(p.pledge)}")
+  "{it.reason.confidence.label}: {payments.join(", ")}"
+}
+
+test "a name settles which promised match is meant, or else they're paid in turn" {
+  two = [match_by("Acme", 300, "Jo Kim", "2026-04-01"), match_by("Heron Works", 500, "Jo Kim")]
+  expect advice_on(two, "Harbor", 500, "Acme match for Jo Kim") == "Likely: 300.00 on 1"
+  expect advice_on(two, "Acme", 500, "Match for Jo Kim") == "Likely: 300.00 on 1"
+  expect advice_on(two, "Harbor", 300, "Match for Jo Kim") == "Unsure: 300.00 on 1"
+  expect advice_on(two, "Harbor", 290, "Match for Jo Kim") == "Unsure: 290.00 on 2"
+  expect advice_on(two, "Harbor", 900, "Match for Jo Kim") == "Unsure: 500.00 on 2, 300.00 on 1"
+}
+
+test "a memo has to call itself a match, and name the employee" {
+  memo = each("For Jo Kim", "Match", "Match for Al Kim")
+  expect advice_on([match_by("Acme", 300, "Jo Kim")], "Harbor", 290, memo) == "Clear: "
+}
+
+test "an employer's own check goes to the match that it names, and can keep its other promises too" {
+  own = [terms("Acme", 1000), match_by("Acme", 300, "Jo Kim"), match_by("Acme", 200, "Al Roy")]
+  expect advice_on(own, "Acme", 300, "Match for Jo Kim") == "Clear: 300.00 on 2"
+  expect advice_on(own, "Acme", 290, "Match for Jo Kim") == "Likely: 290.00 on 2"
+  expect advice_on(own, "Acme", 200, "Match for Jo Kim") == "Likely: 200.00 on 2"
+  expect advice_on(own[..2], "Acme", 1300, "Pledge, and match for Jo Kim")
+    == "Clear: 300.00 on 2, 1000.00 on 1"
+
+  // Northwind is tied to Cy, but not to Jo.
+  both = [match_by("Northwind Labs", 300, "Cy Wu"), match_by("Northwind Labs", 200, "Jo Kim")]
+  expect advice_on(both, "Northwind Labs", 490, "Match: Cy Wu, Jo Kim")
+    == "Unsure: 300.00 on 1, 190.00 on 2"
+}
+
+test "money from the employee, or from anyone tied to them, isn't taken for the promised match" {
+  promised = [match_by("Acme", 300, "Ann Whitfield")]
+  memo = "Match for Ann Whitfield"
+  payer = each("A. Whitfield", "Tom Reyes", "Bluebird Foundation")
+  expect advice_on(promised, payer, 290, memo) == "Clear: "
+  expect advice_on(promised, payer, 300, memo) == "Unsure: "
+  expect advice_on(promised, "Northwind Labs", 300, memo) == "Likely: "
+}

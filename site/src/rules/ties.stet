@@ -45,6 +45,11 @@ fn direct_connections(ties: [Tie], donor: Name) -> List<Connection> {
     + donors.map(tie => Connection { name: tie.donor, tie })
 }
 
+// Someone, and everyone who's connected with them.
+pub fn circle(ties: [Tie], person: Name) -> List<Name> {
+  [person] + connections(ties, person).map(it => it.name)
+}
+
 pub fn spouses(ties: [Tie], donor: Name) -> List<Name> {
   direct_connections(ties, donor).filter(it => it.tie.kind == :spouse).map(it => it.name)
 }

@@ -11,7 +11,8 @@ import ./show
 import ./timeline { Timeline }
 import ./wording
 
-// More cards than this wait behind a button, unless they're in the verdict.
+// More cards than this wait behind a button, unless they're in the verdict or are a promised
+// match that the memo names.
 const most_shown = 3
 
 pub view Candidates(receipt: Receipt, reading: desk.Reading) {
@@ -22,11 +23,13 @@ pub view Candidates(receipt: Receipt, reading: desk.Reading) {
   live pledges = picked_by_hand(reading.candidates) + reading.candidates
   live shown_employees =
     shortlist(@employees, @shows_all, it => desk.draft.has(:match_for(it.name)))
-  live shown_pledges = shortlist(@pledges, @shows_all, it => desk.draft.has(:pledge(it.id)))
+  live shown_pledges =
+    shortlist(@pledges, @shows_all, it => desk.draft.has(:pledge(it.id)) or it.is_named_match())
   live hidden = @employees.size + @pledges.size - @shown_employees.size - @shown_pledges.size
 
-  // A match comes first unless the payer has a promise of their own that fits.
-  live matches_first = not reading.candidates.any(it => it.strength() == :strong)
+  // A match comes first unless the payer has a promise of their own that fits, or it was promised.
+  live matches_first =
+    not reading.candidates.any(it => it.strength() == :strong or it.is_likely_match())
 
   <section class="candidates" aria-label="What it might be">
     <h2 class="eyebrow">"What it might be"</h2>
@@ -47,10 +50,10 @@ pub view Candidates(receipt: Receipt, reading: desk.Reading) {
   </section>
 }
 
-fn shortlist<T: Copy + Owned>(items: [T], shows_all: Bool, is_linked: fn(T) -> Bool) -> List<T> {
+fn shortlist<T: Copy + Owned>(items: [T], shows_all: Bool, must_show: fn(T) -> Bool) -> List<T> {
   var shown = List<T>()
   for index, item in items {
-    if shows_all or index < most_shown or is_linked(item) { shown.push(item) }
+    if shows_all or index < most_shown or must_show(item) { shown.push(item) }
   }
 
   shown
@@ -147,7 +150,7 @@ fn icon_for(clue: Clue) -> icons.Drawing {
   match clue {
     :payer_is_tied(_) | :payer_resembles(_) => icons.users
     :payer_is(_) | :payer_is_anonymous => icons.user
-    :memo_names(_) | :memo_has_surname => icons.pen_line
+    :memo_names(_) | :memo_has_surname | :memo_says_match(_, _) => icons.pen_line
     :amount_is(_) => icons.equal
     :on_schedule(_) => icons.calendar
   }

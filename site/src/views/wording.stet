@@ -15,6 +15,7 @@ pub fn clue(it: Clue) -> Text {
     :payer_is_anonymous => "The payer has no name, so it could be anyone"
     :memo_names(name) => "The memo names {name.text}"
     :memo_has_surname => "The memo has their surname"
+    :memo_says_match(employee, _) => "The memo calls it a match for {employee.text}"
     :amount_is(fit) => of_fit(fit)
     :on_schedule(0) => "Arrived on the day that it was due"
     :on_schedule(days) if days > 0 => "Arrived {days.with_noun("day", "days")} after it was due"
