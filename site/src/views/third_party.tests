@@ -83,3 +83,26 @@ test "another employer's match is new, though it holds the reminder while it wai
   expect figures(tab) == [raised, received, "$500"]
   expect reminders(tab) == "listed: Northwind Labs | $500; held: "
 }
+
+fn one_promise() -> Book { book_of([terms("Ann Lee", 1000, "2027-01-01")]) }
+
+test "a memo names the donor in the possessive" {
+  tab = arrives(one_promise(), 400, each("Ann Lee's pledge", "ANN LEE’S PLEDGE"))
+  expect reminders(tab) == "listed: ; held: Ann Lee"
+  confirm(tab)
+  expect figures(tab) == ["$1,000", "$400", "$600"]
+  expect reminders(tab) == "listed: Ann Lee | $600; held: "
+}
+
+test "a thin clue in the possessive holds her reminder, and links nothing" {
+  (payer, amount, memo) = each(
+    ("Harbor Charitable", 400, "Mrs Lee's pledge"),
+    ("Lee's Bakery", 400, ""),
+    ("Gus Pike", 40, "In honor of Ann Lee's birthday"),
+  )
+
+  tab = arrives(one_promise(), Money.units(amount * 100), memo, payer: payer)
+  expect text_of(tab, ".option h3") == "Ann Lee"
+  expect text_of(tab, ".stamp, .advice .badge") == "New gift | Unsure"
+  expect reminders(tab) == "listed: ; held: Ann Lee"
+}
