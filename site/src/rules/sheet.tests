@@ -50,3 +50,9 @@ test "no text makes the reader panic" (cells: List<Text>, kind: Kind) {
   _ = read_rows(cells.join(","), kind, true)
   _ = read_rows("name,amount,date,installments\nAnn,5,{cells.join(",")}", kind, false)
 }
+
+test "a statement that drops the apostrophes repeats the same receipt" {
+  var kept = Book(book.Appeal { title: "Roof" })
+  add_to(edit kept, [:receipt(check_from("Lee's Bakery", 5, memo: "Ann's pledge"))])
+  expect not_yet_in(kept, [:receipt(check_from("LEES BAKERY", 5, memo: "ANNS PLEDGE"))]).is_empty()
+}

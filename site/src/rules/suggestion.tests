@@ -212,3 +212,57 @@ test "money from the employee, or from anyone tied to them, isn't taken for the 
   expect advice_on(promised, payer, 300, memo) == "Unsure: "
   expect advice_on(promised, "Northwind Labs", 300, memo) == "Likely: "
 }
+
+test "a name in the possessive gives the clues and the suggestion that the plain name gives" {
+  var ledger = example()
+  for donor in ["José O'Neil", "Al Ross", "LEES DELI"] { ledger.add_pledge(terms(donor, 250)) }
+  person = each(
+    "Ann Whitfield",
+    "Tom Reyes",
+    "Bo Park",
+    "Mr Park",
+    "Bo",
+    "Cy Wu",
+    "Di Fox",
+    "Northwind Labs",
+    "Bluebird Foundation",
+    "José O’Neil",
+    "AL ROSS",
+    "Lee's Deli",
+    "Anon",
+  )
+
+  for (payer, memo) in [
+    ("*", ""),
+    ("* Fund", ""),
+    ("* Bakery", ""),
+    ("Harbor", "* pledge"),
+    ("Harbor", "It is '*'."),
+    ("Harbor", "Match for * gift"),
+    ("Harbor", "In honor of * birthday"),
+    ("Northwind Labs", "* gift"),
+    ("* Fund", "Match for Di Fox"),
+  ] {
+    plain = check_from(payer.replace("*", person), 250, memo: memo.replace("*", person))
+    for ending in ["'s", "’s", "'S", "’S"] {
+      owner = "{person}{ending}"
+      possessive = check_from(payer.replace("*", owner), 250, memo: memo.replace("*", owner))
+      expect found_for(possessive, ledger).map(it => (it.id, it.clues))
+        == found_for(plain, ledger).map(it => (it.id, it.clues))
+      expect suggested(possessive, ledger) == suggested(plain, ledger)
+    }
+  }
+}
+
+test "a name with an apostrophe of its own is found with it or without" {
+  (donor, written) = each(
+    ("Macy's", "MACYS"),
+    ("MACYS", "Macy’s"),
+    ("Macy's", "Macy's"),
+    ("ONEIL", "O'Neil"),
+    ("OSHEA", "O'Shea"),
+  )
+  expect name(donor).likeness(name(written)) == :same
+  expect advice_on([terms(donor, 90)], "{written} Inc.", 90) == "Clear: 90.00 on 1"
+  expect advice_on([terms(donor, 90)], "Harbor", 40, "{written} pledge") == "Likely: 40.00 on 1"
+}
