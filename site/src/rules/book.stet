@@ -40,6 +40,6 @@ pub fn Book.new_gifts_from(self, donor: Name) -> Money {
   connections = ties.connections(@ties, donor).filter(it => not it.is_employer())
   payers = [donor] + connections.map(it => it.name)
   theirs =
-    @ledger.entries.values().filter(entry => payers.any(it => it.is_like(entry.receipt.payer)))
+    @ledger.entries.values().filter(entry => payers.any(it => entry.receipt.payer.pays_as(it)))
   theirs.sum(entry => entry.new_gift())
 }

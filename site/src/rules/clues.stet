@@ -33,20 +33,21 @@ pub fn about_payer(receipt: Receipt, donor: Name, connections: [Connection]) -> 
 
   var found = List<Clue>()
   if from_name(receipt.payer, donor, connections) is some(clue) { found.push(clue) }
-  if from_memo(receipt.memo.words, donor, connections) is some(clue) { found.push(clue) }
+  if from_memo(receipt.memo.name_words, donor, connections) is some(clue) { found.push(clue) }
   found
 }
 
 // The strongest thing that the payer's name says.
 fn from_name(payer: Name, donor: Name, connections: [Connection]) -> Clue? {
-  likeness = payer.likeness(donor)
+  likeness = payer.likeness_as_payer(donor)
   if likeness is :same | :variant { return :payer_is(likeness) }
-  if connections.first_where(it => payer.is_like(it.name)) is some(connection) {
+  if connections.first_where(it => payer.pays_as(it.name)) is some(connection) {
     return :payer_is_tied(connection)
   }
 
   if likeness == :shared_surname { return :payer_is(likeness) }
-  if connections.first_where(it => payer.likeness(it.name) == :shared_surname) is some(connection) {
+  if connections.first_where(it => payer.likeness_as_payer(it.name) == :shared_surname)
+      is some(connection) {
     return :payer_resembles(connection)
   }
 
@@ -67,11 +68,11 @@ fn from_memo(words: [Text], donor: Name, connections: [Connection]) -> Clue? {
 // everyone who's tied to them.
 pub fn about_match(receipt: Receipt, pledge: Pledge, circle: [Name]) -> Clue? {
   employee = try pledge.terms.matching
-  if not matching.says_match(receipt) or not employee.is_spelled_out_in(receipt.memo.words) {
+  if not matching.says_match(receipt) or not employee.is_spelled_out_in(receipt.memo.name_words) {
     return none
   }
 
-  :memo_says_match(employee, circle.any(it => receipt.payer.is_like(it)))
+  :memo_says_match(employee, circle.any(it => receipt.payer.pays_as(it)))
 }
 
 pub fn amount_fit(receipt: Receipt, pledge: Pledge) -> Fit? {

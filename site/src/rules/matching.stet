@@ -17,15 +17,15 @@ pub fn employees(receipt: Receipt, ledger: Ledger, known_ties: [Tie]) -> List<Em
   var people = ties.employees(known_ties, receipt.payer)
   if says_match(receipt) {
     for donor in donors(ledger) {
-      is_new = not donor.is_like(receipt.payer) and not people.any(it => it.is_like(donor))
-      if is_new and donor.is_spelled_out_in(receipt.memo.words) { people.push(donor) }
+      is_new = not receipt.payer.pays_as(donor) and not people.any(it => it.is_like(donor))
+      if is_new and donor.is_spelled_out_in(receipt.memo.name_words) { people.push(donor) }
     }
   }
 
   found = people.map(name => Employee {
     name,
     unmatched: unmatched(name, ledger),
-    is_in_memo: name.is_spelled_out_in(receipt.memo.words),
+    is_in_memo: name.is_spelled_out_in(receipt.memo.name_words),
   })
 
   found.sorted_by(it => (not it.is_in_memo, -it.unmatched.units))
@@ -46,7 +46,7 @@ fn unmatched(employee: Name, ledger: Ledger) -> Money {
 
   for _, entry in ledger.entries {
     verdict = entry.verdict else continue
-    if entry.receipt.payer.is_like(employee) { left += entry.new_gift() }
+    if entry.receipt.payer.pays_as(employee) { left += entry.new_gift() }
     left -= verdict.matches.filter(it => it.employee.is_like(employee)).sum(it => it.amount)
   }
 

@@ -10,17 +10,25 @@ const common_words: List<Text> = [
 ]
 
 // `key` is the same however the name is capitalized, accented or punctuated. `words` are those that
-// tell it from other names.
-pub type Name { pub readonly text: Text, pub readonly key: Text, pub readonly words: List<Text> }
+// tell it from other names. `possessors` has "lee" if the name is "Lee's Bakery".
+pub type Name {
+  pub readonly text: Text,
+  pub readonly key: Text,
+  pub readonly words: List<Text>,
+  possessors: List<Text>,
+}
 
 // Returns none for a blank.
 pub fn Name.of(written: Str) -> Name? {
   text = unicode.words(written).join(" ")
   if text.is_empty() { return none }
 
-  all_words = words_in(text)
+  Name.from_words(text, words_in(text), possessors_in(text))
+}
+
+fn Name.from_words(text: Str, all_words: [Text], possessors: [Text]) -> Name {
   key: Text = if all_words.is_empty() { text } else { all_words.join(" ") }
-  Name { text, key, words: all_words.filter(word => not common_words.has(word)) }
+  Name { text, key, words: all_words.filter(word => not common_words.has(word)), possessors }
 }
 
 pub Name is StandIn {
@@ -31,9 +39,22 @@ pub Name is StandIn {
 
 // The words of any text, in lower case and without accents. "O'Neil" is one word.
 pub fn words_in(text: Str) -> List<Text> {
-  folded = text_search.fold(text).replace("'", "").replace("’", "")
-  parts = unicode.split_where(folded, c => not unicode.is_word_char(c) or c == '_')
-  parts.filter(part => not part.is_empty()).map(part => "{part}")
+  written_words(text).map(word => word.replace("'", "")).filter(word => not word.is_empty())
+}
+
+// The words that are in the possessive, without their endings: "oneil" for "O'Neil's".
+pub fn possessors_in(text: Str) -> List<Text> {
+  written_words(text).filter_map(word => {
+    // A closing quotation mark may follow.
+    stem = (try word.trim_suffix("'").strip_suffix("'s")).replace("'", "")
+    if stem.is_empty() { none } else { stem }
+  })
+}
+
+// These keep their apostrophes, made straight, and some may be empty.
+fn written_words(text: Str) -> List<Text> {
+  folded = text_search.fold(text).replace("’", "'")
+  unicode.split_where(folded, c => not unicode.is_word_char(c) and c != '\'').map(part => "{part}")
 }
 
 // From the least alike to the most.
@@ -52,6 +73,28 @@ pub fn Name.likeness(self, other: Name) -> Likeness {
 // Whether the two are very likely one donor, as "Dr. E. Whitfield" and "Eleanor Whitfield" are.
 pub fn Name.is_like(self, other: Name) -> Bool { @likeness(other) is :same | :variant }
 
+// A payer's name is read both as it's written and without its possessives, since "Macy's" is MACYS,
+// but "Lee's Bakery" is Lee's.
+pub fn Name.likeness_as_payer(self, other: Name) -> Likeness {
+  claim if @key == other.key { result == :same }
+
+  as_written = @likeness(other)
+  if @possessors.is_empty() { return as_written }
+  as_plain = @without_possessives(except: other.words).likeness(other)
+  if Int(as_plain) > Int(as_written) { as_plain } else { as_written }
+}
+
+// Whether this payer is very likely `other`.
+pub fn Name.pays_as(self, other: Name) -> Bool { @likeness_as_payer(other) is :same | :variant }
+
+fn Name.without_possessives(self, except: [Text] = []) -> Name {
+  plain = @key.split(' ').list().map(word => {
+    @possessors.first_where(it => word == "{it}s" and not except.has(word)) else "{word}"
+  })
+
+  Name.from_words(@text, plain, [])
+}
+
 pub fn Name.has_surname_in(self, words: [Text]) -> Bool {
   has_word(words, @words.last() else return false)
 }
@@ -64,7 +107,11 @@ pub fn Name.is_spelled_out_in(self, words: [Text]) -> Bool {
 }
 
 pub fn Name.is_anonymous(self) -> Bool {
-  @words.is_empty() or @words.any(word => word is "anonymous" | "anon" | "unknown")
+  names_nobody(@words) or (@possessors.size > 0 and names_nobody(@without_possessives().words))
+}
+
+fn names_nobody(words: [Text]) -> Bool {
+  words.is_empty() or words.any(word => word is "anonymous" | "anon" | "unknown")
 }
 
 // The names without repeats, in the order that they first come.

@@ -13,10 +13,16 @@ pub fn Receipt.looks_like(self, other: Receipt) -> Bool {
 }
 
 // What the payer wrote. Its words are kept, since they're compared with every donor's name.
-pub type Memo { pub readonly text: Text, pub readonly words: List<Text> }
+// Look for a name in `name_words`, where "Lee's" is both "lees" and "lee".
+pub type Memo {
+  pub readonly text: Text,
+  pub readonly words: List<Text>,
+  pub readonly name_words: List<Text>,
+}
 
 pub fn Memo.of(written: Str) -> Memo {
-  Memo { text: written.trim(), words: names.words_in(written) }
+  words = names.words_in(written)
+  Memo { text: written.trim(), words, name_words: words + names.possessors_in(written) }
 }
 
 pub Memo is StandIn {

@@ -55,14 +55,14 @@ pub fn spouses(ties: [Tie], donor: Name) -> List<Name> {
 }
 
 pub fn employees(ties: [Tie], payer: Name) -> List<Name> {
-  jobs = ties.filter(tie => tie.kind == :employer and tie.payer.is_like(payer))
+  jobs = ties.filter(tie => tie.kind == :employer and payer.pays_as(tie.payer))
   names.without_repeats(jobs.map(tie => tie.donor))
 }
 
 // The people whose own foundation, fund or business this is.
 pub fn owners(ties: [Tie], payer: Name) -> List<Name> {
   owned = ties.filter(tie => tie.kind is :foundation | :advised_fund | :business)
-  owned.filter(tie => tie.payer.is_like(payer)).map(tie => tie.donor)
+  owned.filter(tie => payer.pays_as(tie.payer)).map(tie => tie.donor)
 }
 
 pub fn Connection.is_employer(self) -> Bool { @tie.kind == :employer and @name == @tie.payer }

@@ -27,8 +27,8 @@ pub fn Work.strangers(self, ledger: Ledger, known_ties: [Tie]) -> List<Name> {
   })
 
   names.without_repeats(people).filter(person => {
-    not payer.is_like(person)
-      and not ties.connections(known_ties, person).any(it => payer.is_like(it.name))
+    not payer.pays_as(person)
+      and not ties.connections(known_ties, person).any(it => payer.pays_as(it.name))
   })
 }
 
