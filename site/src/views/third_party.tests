@@ -1,6 +1,6 @@
 // Money that comes through someone who isn't tied to its donor. Today is March 1, 2027.
 import json
-import test_tabs { BrowserTab, open_tab }
+import test_tabs { BrowserTab, css, open_tab }
 import ../rules/book { Appeal, Book }
 import ../rules/helpers { check_from, name, paying, terms, tie }
 import ../rules/money { Amount, Money }
@@ -105,4 +105,35 @@ test "a thin clue in the possessive holds her reminder, and links nothing" {
   expect text_of(tab, ".option h3") == "Ann Lee"
   expect text_of(tab, ".stamp, .advice .badge") == "New gift | Unsure"
   expect reminders(tab) == "listed: ; held: Ann Lee"
+}
+
+fn two_promises() -> Book {
+  book_of([
+    terms("Ann Lee", 1200, "2027-01-01", installments: 4),
+    terms("Ann Lee", 500, "2027-01-05"),
+  ])
+}
+
+test "one check for two promises holds both reminders, and links nothing" {
+  (amount, clue) = each(
+    (800, "Exactly what had fallen due on 2 of their promises together"),
+    (1700, "Exactly what’s still owed on their 2 promises together"),
+  )
+
+  tab = arrives(two_promises(), Money.units(amount * 100), "")
+  expect text_of(tab, ".option h3, .clues li") == "Ann Lee | {clue} | Ann Lee | {clue}"
+  expect text_of(tab, ".stamp, .advice .badge") == "New gift | Unsure"
+  expect reminders(tab) == "listed: ; held: Ann Lee | Ann Lee"
+}
+
+test "a check that's a dollar short of both promises holds nothing" {
+  tab = arrives(two_promises(), 799, "")
+  expect text_of(tab, ".option h3") == ""
+  expect text_of(tab, ".stamp, .advice .badge") == "New gift | Clear"
+  expect reminders(tab) == "listed: Ann Lee | $500 | Ann Lee | $300; held: "
+}
+
+test "a sum of many promises is shown whole" {
+  tab = arrives(book_of(List.filled(5, terms("Ann Lee", 100, "2027-01-01"))), 500, "")
+  expect tab.count(css(".option")) == 5
 }
