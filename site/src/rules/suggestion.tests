@@ -266,3 +266,49 @@ test "a name with an apostrophe of its own is found with it or without" {
   expect advice_on([terms(donor, 90)], "{written} Inc.", 90) == "Clear: 90.00 on 1"
   expect advice_on([terms(donor, 90)], "Harbor", 40, "{written} pledge") == "Likely: 40.00 on 1"
 }
+
+// Each promise has three monthly installments, on the 1st or the 20th. On April 10, those up to
+// April 1 are overdue, and those up to May 1 are within 21 days.
+test "an amount is a clue just when one promise expects it, or all of a donor's do together" (
+  drawn: List<(u8, u8, u8, Bool)>,
+) {
+  var ledger = Ledger(), debts = List<Debt>()
+  for (size, month, payment, is_on_first) in drawn[..min(drawn.size, 4)] {
+    (each_month, first) = (Int(size % 3) + 1, Int(month % 6) + 1)
+    due = "2026-0{first}-{if is_on_first { "01" } else { "20" }}"
+    donor = ["Jo Kim", "KIM, JO", "Dr. J. Kim"][debts.size % 3]
+    id = ledger.add_pledge(terms(donor, Money.units(each_month * 3), due, 3, :monthly))
+    paid = Int(payment) % (each_month * 3 + 1)
+    if Amount.of(Money.units(paid)) is some(amount) {
+      ledger.decide(ledger.add_receipt(check_from(donor, amount)), helpers.paying([(id, amount)]))
+    }
+
+    overdue = 4 - first + if is_on_first { 1 } else { 0 }
+    balances = [3, overdue, overdue + 1].map(count => max(count.clamp(0, 3) * each_month - paid, 0))
+    installments = [each_month, each_month - paid % each_month].filter(it => it <= balances[0])
+    debts.push(Debt { id, balances, installments })
+  }
+
+  ledger.add_pledge(terms("Al Roy", 1000))
+  for cents in 1..=37 {
+    sums = [0, 1, 2].filter(kind => debts.sum(it => it.balances[kind]) == cents)
+    expected = debts.filter(it => {
+      (it.balances + it.installments).has(cents) or sums.any(kind => it.balances[kind] > 0)
+    })
+
+    arrived = check_from("Harbor Charitable", Money.units(cents), "2026-04-10")
+    expect found_for(arrived, ledger).map(it => Int(it.id)).sorted()
+      == expected.map(it => Int(it.id))
+    reason: Reason = if expected.is_empty() { :no_clues } else { :weak_clues }
+    expect suggested(arrived, ledger) == Suggestion { verdict: Verdict {}, reason }
+
+    id = ledger.add_receipt(arrived)
+    on_hold = reminders.lists(ledger, [], helpers.day("2030-01-01")).on_hold
+    expect on_hold.size
+      == if expected.is_empty() { 0 } else { debts.count(it => it.balances[0] > 0) }
+    ledger.remove_receipt(id)
+  }
+}
+
+// `balances` has what's owed, what's overdue, and what's overdue or nearly due, in cents.
+data Debt { id: PledgeId, balances: List<Int>, installments: List<Int> }
