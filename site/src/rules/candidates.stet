@@ -1,5 +1,5 @@
 // The pledges that a receipt might fulfill, with the likeliest first.
-import ./clues { Clue }
+import ./clues { Clue, Sum }
 import ./ledger { Ledger }
 import ./names { Name }
 import ./pledge { Pledge }
@@ -14,6 +14,9 @@ pub data OpenPledge {
   connections: List<Connection>,
   employee_circle: List<Name>,
 }
+
+// `by_donor` has the pledges of each donor who has several.
+pub data OpenPledges { all: List<OpenPledge>, by_donor: List<Map<PledgeId, Pledge>> }
 
 pub data Candidate { key id: PledgeId, pledge: Pledge, clues: List<Clue> }
 
@@ -39,10 +42,12 @@ fn weight(clue: Clue) -> Int {
     :payer_resembles(_) => 15
     :on_schedule(_) => 9
     :payer_is(_) | :payer_is_anonymous => 2
+    // A sum is no reason to pay one promise before another.
+    :amount_is_sum(_) => 0
   }
 }
 
-pub fn open_pledges(ledger: Ledger, known_ties: [Tie]) -> List<OpenPledge> {
+pub fn open_pledges(ledger: Ledger, known_ties: [Tie]) -> OpenPledges {
   var open = List<OpenPledge>()
   for id, pledge in ledger.pledges {
     if pledge.outstanding() == 0 { continue }
@@ -54,18 +59,30 @@ pub fn open_pledges(ledger: Ledger, known_ties: [Tie]) -> List<OpenPledge> {
     })
   }
 
-  open
+  OpenPledges { all: open, by_donor: by_donor(open) }
 }
 
-pub fn find(receipt: Receipt, open: [OpenPledge]) -> List<Candidate> {
+// "A. Lee" may be Ann or Amy, so a pledge can be in more than one of these.
+fn by_donor(open: [OpenPledge]) -> List<Map<PledgeId, Pledge>> {
+  names.without_repeats(open.map(it => it.pledge.terms.donor)).filter_map(donor => {
+    theirs = open.filter(it => it.pledge.terms.donor.is_like(donor))
+    if theirs.size > 1 { Map.of(theirs, it => (it.id, it.pledge)) } else { none }
+  })
+}
+
+pub fn find(receipt: Receipt, open: OpenPledges) -> List<Candidate> {
+  sums = open.by_donor.filter_map(theirs => clues.sum_fit(receipt, theirs))
   var found = List<Candidate>()
-  for it in open {
+  for it in open.all {
     var evidence = clues.about_payer(receipt, it.pledge.terms.donor, it.connections)
     if clues.about_match(receipt, it.pledge, it.employee_circle) is some(clue) {
       evidence.push(clue)
     }
 
     if clues.amount_fit(receipt, it.pledge) is some(fit) { evidence.push(:amount_is(fit)) }
+    if sums.first_where(sum => sum.parts.has(it.id)) is some(sum) {
+      evidence.push(:amount_is_sum(sum))
+    }
 
     // A date supports other clues, but something is always due, so it's nothing by itself.
     if evidence.is_empty() { continue }
@@ -82,6 +99,14 @@ pub fn Candidate.score(self) -> Int { @clues.sum(weight) }
 pub fn Candidate.next_due(self) -> Int { @pledge.next_installment()?.due.day_number() else 0 }
 
 pub fn Candidate.has_fitting_amount(self) -> Bool { @clues.any(clue => clue is :amount_is(_)) }
+
+pub fn Candidate.sum(self) -> Sum? {
+  for clue in @clues {
+    if clue is :amount_is_sum(sum) { return sum }
+  }
+
+  none
+}
 
 // Whether the payer is known to be the donor, or someone who gives on their behalf.
 pub fn Candidate.is_known_payer(self) -> Bool {

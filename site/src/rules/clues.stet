@@ -5,7 +5,7 @@ import ./matching
 import ./money { Money }
 import ./names { Likeness, Name }
 import ./pledge { Pledge }
-import ./receipt { Receipt }
+import ./receipt { PledgeId, Receipt }
 import ./ties { Connection }
 
 // A payment counts as on schedule if it's within this many days of the installment's date.
@@ -13,6 +13,10 @@ pub const days_either_side = 21
 
 // Which of the amounts that a pledge expects a receipt is exactly equal to.
 pub type Fit = next_installment | usual_installment | all_that_is_due | whole_balance
+
+// Several of a donor's pledges that a receipt is exactly equal to: all that they owe, or else all
+// that was due on them.
+pub data Sum { parts: List<PledgeId>, is_all_owed: Bool }
 
 pub type Clue =
   | payer_is(Likeness)
@@ -23,6 +27,7 @@ pub type Clue =
   | memo_has_surname
   | memo_says_match(employee: Name, is_tied_to_payer: Bool)
   | amount_is(Fit)
+  | amount_is_sum(Sum)
   | on_schedule(days_late: Int)
 
 // The clues to whose money it is.
@@ -85,6 +90,34 @@ pub fn amount_fit(receipt: Receipt, pledge: Pledge) -> Fit? {
   is_catching_up =
     receipt.amount == pledge.overdue(receipt.date) or receipt.amount == due_around(receipt, pledge)
   if is_catching_up { :all_that_is_due } else { none }
+}
+
+// `theirs` has all of one donor's open pledges.
+pub fn sum_fit(receipt: Receipt, theirs: Map<PledgeId, Pledge>) -> Sum? {
+  if parts_of(receipt.amount, theirs, it => it.outstanding()) is some(parts) {
+    return Sum { parts, is_all_owed: true }
+  }
+
+  due = parts_of(receipt.amount, theirs, it => it.overdue(receipt.date))
+    else parts_of(receipt.amount, theirs, it => due_around(receipt, it))
+  Sum { parts: try due, is_all_owed: false }
+}
+
+// The pledges that have a share, if there are several and their shares come to `total`.
+fn parts_of(
+  total: Money,
+  pledges: Map<PledgeId, Pledge>,
+  share: fn(Pledge) -> Money,
+) -> List<PledgeId>? {
+  var parts = List<PledgeId>(), left = total
+  for id, pledge in pledges {
+    part = share(pledge)
+    if part > left { return none }
+    if part > 0 { parts.push(id) }
+    left -= part
+  }
+
+  if left == 0 and parts.size > 1 { parts } else { none }
 }
 
 // What was overdue or about to fall due when the receipt arrived.

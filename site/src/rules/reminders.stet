@@ -1,6 +1,6 @@
 // Which promises are overdue, and which of their donors may be reminded.
 import time { Date }
-import ./candidates { OpenPledge }
+import ./candidates { OpenPledge, OpenPledges }
 import ./ledger { Ledger }
 import ./money { Money }
 import ./names { Name }
@@ -21,7 +21,7 @@ pub fn Overdue.since(self) -> Date {
 // who has paid is an insult.
 data Hold { id: ReceiptId, beside: List<PledgeId> }
 
-fn holds(ledger: Ledger, open: [OpenPledge]) -> List<Hold> {
+fn holds(ledger: Ledger, open: OpenPledges) -> List<Hold> {
   var found = List<Hold>()
   for id, entry in ledger.entries {
     if not entry.is_waiting() { continue }
@@ -65,7 +65,7 @@ pub fn overdue(ledger: Ledger, known_ties: [Tie], today: Date) -> List<Overdue> 
   for id, pledge in ledger.pledges {
     amount = pledge.overdue(today)
     if amount == 0 { continue }
-    held_by = waiting_from(pledge.terms.donor, waiting, open)
+    held_by = waiting_from(pledge.terms.donor, waiting, open.all)
     found.push(Overdue { id, pledge, amount, held_by })
   }
 

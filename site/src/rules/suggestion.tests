@@ -312,3 +312,19 @@ test "an amount is a clue just when one promise expects it, or all of a donor's 
 
 // `balances` has what's owed, what's overdue, and what's overdue or nearly due, in cents.
 data Debt { id: PledgeId, balances: List<Int>, installments: List<Int> }
+
+test "a sum isn't put on one promise, whoever pays it" {
+  two = [terms("Jo Kim", 1200, "2026-04-01", installments: 4), terms("Jo Kim", 500, "2026-04-05")]
+  expect advice_on(two, "Jo Kim", 800) == "Clear: 300.00 on 1, 500.00 on 2"
+  expect advice_on(two, "Jo Kim", 1700) == "Likely: 1200.00 on 1, 500.00 on 2"
+  expect advice_on(two, "Kim Family Trust", 1700) == "Unsure: "
+}
+
+test "a promise under an initial is part of the sum for each donor whom it could mean" {
+  var ledger = Ledger()
+  jo = ledger.add_pledge(terms("Jo Kim", 300))
+  either = ledger.add_pledge(terms("J. Kim", 500))
+  jan = ledger.add_pledge(terms("Jan Kim", 200))
+  expect found_for(check_from("Harbor", 800), ledger).map(it => it.id) == [jo, either]
+  expect found_for(check_from("Harbor", 700), ledger).map(it => it.id) == [either, jan]
+}

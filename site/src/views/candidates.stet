@@ -11,8 +11,8 @@ import ./show
 import ./timeline { Timeline }
 import ./wording
 
-// More cards than this wait behind a button, unless they're in the verdict or are a promised
-// match that the memo names.
+// More cards than this wait behind a button, unless they're in the verdict, are a promised
+// match that the memo names, or make up the first sum that the receipt is equal to.
 const most_shown = 3
 
 pub view Candidates(receipt: Receipt, reading: desk.Reading) {
@@ -23,8 +23,12 @@ pub view Candidates(receipt: Receipt, reading: desk.Reading) {
   live pledges = picked_by_hand(reading.candidates) + reading.candidates
   live shown_employees =
     shortlist(@employees, @shows_all, it => desk.draft.has(:match_for(it.name)))
-  live shown_pledges =
-    shortlist(@pledges, @shows_all, it => desk.draft.has(:pledge(it.id)) or it.is_named_match())
+  live summed = reading.candidates.filter_map(it => it.sum()).first()?.parts else []
+  live shown_pledges = shortlist(
+    @pledges,
+    @shows_all,
+    it => desk.draft.has(:pledge(it.id)) or it.is_named_match() or @summed.has(it.id),
+  )
   live hidden = @employees.size + @pledges.size - @shown_employees.size - @shown_pledges.size
 
   // A match comes first unless the payer has a promise of their own that fits, or it was promised.
@@ -61,7 +65,7 @@ fn shortlist<T: Copy + Owned>(items: [T], shows_all: Bool, must_show: fn(T) -> B
 
 // The pledges that are in the verdict though no clue points to them.
 fn picked_by_hand(found: [Candidate]) -> List<Candidate> {
-  picked = desk.open_pledges.filter(
+  picked = desk.open_pledges.all.filter(
     it => desk.draft.has(:pledge(it.id)) and not found.any(other => other.id == it.id)
   )
   picked.map(it => Candidate { id: it.id, pledge: it.pledge, clues: [] })
@@ -151,7 +155,7 @@ fn icon_for(clue: Clue) -> icons.Drawing {
     :payer_is_tied(_) | :payer_resembles(_) => icons.users
     :payer_is(_) | :payer_is_anonymous => icons.user
     :memo_names(_) | :memo_has_surname | :memo_says_match(_, _) => icons.pen_line
-    :amount_is(_) => icons.equal
+    :amount_is(_) | :amount_is_sum(_) => icons.equal
     :on_schedule(_) => icons.calendar
   }
 }

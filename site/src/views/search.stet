@@ -34,8 +34,9 @@ pub view SearchForOther() {
 }
 
 fn promises(typed: Str) -> List<Choice> {
-  var found =
-    desk.open_pledges.filter(it => text_search.contains(it.pledge.terms.donor.text, typed.trim()))
+  var found = desk.open_pledges.all.filter(
+    it => text_search.contains(it.pledge.terms.donor.text, typed.trim())
+  )
   found.truncate(most_promises)
   found.map(it => Choice {
     purpose: :pledge(it.id),

@@ -1,5 +1,5 @@
 // Clues and verdicts, put into words.
-import ../rules/clues { Clue, Fit }
+import ../rules/clues { Clue, Fit, Sum }
 import ../rules/draft { Problem }
 import ../rules/matching { Employee }
 import ../rules/names { Likeness }
@@ -17,6 +17,7 @@ pub fn clue(it: Clue) -> Text {
     :memo_has_surname => "The memo has their surname"
     :memo_says_match(employee, _) => "The memo calls it a match for {employee.text}"
     :amount_is(fit) => of_fit(fit)
+    :amount_is_sum(sum) => of_sum(sum)
     :on_schedule(0) => "Arrived on the day that it was due"
     :on_schedule(days) if days > 0 => "Arrived {days.with_noun("day", "days")} after it was due"
     :on_schedule(days) => "Arrived {(-days).with_noun("day", "days")} before it was due"
@@ -40,6 +41,15 @@ table of_fit(fit: Fit) -> Str {
   :usual_installment => "Exactly one installment"
   :all_that_is_due   => "Exactly what had fallen due"
   :whole_balance     => "Exactly what’s still owed"
+}
+
+fn of_sum(sum: Sum) -> Text {
+  count = sum.parts.size
+  if sum.is_all_owed {
+    return "Exactly what’s still owed on their {count} promises together"
+  }
+
+  "Exactly what had fallen due on {count} of their promises together"
 }
 
 pub fn unmatched(employee: Employee, receipt: Receipt) -> Text {
