@@ -48,6 +48,15 @@ fn weight(clue: Clue) -> Int {
 }
 
 pub fn open_pledges(ledger: Ledger, known_ties: [Tie]) -> OpenPledges {
+  claim every it in result.all {
+    ledger.pledges.get(it.id) == it.pledge
+      and it.connections == ties.connections(known_ties, it.pledge.terms.donor)
+  }
+
+  claim every id, pledge in ledger.pledges {
+    if pledge.outstanding() > 0 { result.all.any(it => it.id == id) }
+  }
+
   var open = List<OpenPledge>()
   for id, pledge in ledger.pledges {
     if pledge.outstanding() == 0 { continue }
@@ -71,6 +80,16 @@ fn by_donor(open: [OpenPledge]) -> List<Map<PledgeId, Pledge>> {
 }
 
 pub fn find(receipt: Receipt, open: OpenPledges) -> List<Candidate> {
+  claim every shown in result {
+    open.all.any(it => it.id == shown.id and it.pledge == shown.pledge)
+  }
+
+  // A receipt in the donor's name, or in one that's tied to it, is always shown beside their
+  // pledge.
+  claim every it in open.all {
+    if it.goes_by(receipt.payer) { result.any(shown => shown.pledge == it.pledge) }
+  }
+
   sums = open.by_donor.filter_map(theirs => clues.sum_fit(receipt, theirs))
   var found = List<Candidate>()
   for it in open.all {
@@ -92,6 +111,10 @@ pub fn find(receipt: Receipt, open: OpenPledges) -> List<Candidate> {
 
   // Between equals, the one that has been due for longest comes first.
   found.sorted_by(it => (-it.score(), it.next_due()))
+}
+
+pub spec fn OpenPledge.goes_by(self, payer: Name) -> Bool {
+  payer.key == @pledge.terms.donor.key or @connections.any(it => it.name.key == payer.key)
 }
 
 pub fn Candidate.score(self) -> Int { @clues.sum(weight) }
