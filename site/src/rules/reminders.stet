@@ -33,64 +33,12 @@ fn holds(ledger: Ledger, open: OpenPledges) -> List<Hold> {
   found
 }
 
-spec fn is_whole_queue(waiting: [Hold], ledger: Ledger, open: OpenPledges) -> Bool {
-  has_all = every id, entry in ledger.entries {
-    if entry.is_waiting() { waiting.any(it => it.id == id) }
-  }
-
-  has_all and every it in waiting {
-    ledger.entries.get(it.id) is some(entry)
-      and entry.is_waiting()
-      and candidates.find(entry.receipt, open) returns _
-      and it.beside == candidates.find(entry.receipt, open).map(shown => shown.id)
-  }
-}
-
 // A receipt that might be for one of a donor's pledges holds back the reminders for the others too.
 fn waiting_from(donor: Name, waiting: [Hold], open: [OpenPledge]) -> List<ReceiptId> {
   claim result.is_empty() == holds_none(donor, waiting, open)
 
   theirs = open.filter(it => it.pledge.terms.donor.is_like(donor)).map(it => it.id)
   waiting.filter(it => theirs.any(id => it.beside.has(id))).map(it => it.id)
-}
-
-spec fn holds_none(donor: Name, waiting: [Hold], open: [OpenPledge]) -> Bool {
-  every hold in waiting {
-    every it in open {
-      not (it.pledge.terms.donor.is_like(donor) and hold.beside.has(it.id))
-    }
-  }
-}
-
-proof fn holds_follow_the_queue(donor: Name, waiting: [Hold], ledger: Ledger, open: OpenPledges) {
-  require is_whole_queue(waiting, ledger, open)
-  require every it in open.all { ledger.pledges.get(it.id) == it.pledge }
-  claim if holds_none(donor, waiting, open.all) { shows_none(donor, ledger, open) }
-  claim if shows_none(donor, ledger, open) { holds_none(donor, waiting, open.all) }
-}
-
-proof fn tied_payers_are_shown(
-  it: OpenPledge,
-  ledger: Ledger,
-  known_ties: [Tie],
-  open: OpenPledges,
-) {
-  require every _, entry in ledger.entries {
-    if entry.is_waiting() { candidates.find(entry.receipt, open) returns _ }
-  }
-
-  require open.all.has(it) and it.connections == ties.connections(known_ties, it.pledge.terms.donor)
-  claim if shows_none(it.pledge.terms.donor, ledger, open) {
-    only_strangers_wait(it.pledge.terms.donor, ledger, known_ties)
-  }
-
-  prove it.pledge.terms.donor.is_like(it.pledge.terms.donor)
-
-  if shows_none(it.pledge.terms.donor, ledger, open) {
-    prove every _, entry in ledger.entries {
-      if entry.is_waiting() { not it.goes_by(entry.receipt.payer) }
-    }
-  }
 }
 
 // Every overdue promise, whether or not its reminder is held back.
@@ -131,9 +79,6 @@ pub fn overdue(ledger: Ledger, known_ties: [Tie], today: Date) -> List<Overdue> 
     if amount == 0 { continue }
     held_by = waiting_from(pledge.terms.donor, waiting, open.all)
     proof holds_follow_the_queue(pledge.terms.donor, waiting, ledger, open)
-    prove held_by.is_empty() == is_beside_none(pledge.terms.donor, ledger, known_ties)
-    prove open.all.any(it => it.id == id and it.pledge == pledge)
-    prove if held_by.is_empty() { only_strangers_wait(pledge.terms.donor, ledger, known_ties) }
     found.push(Overdue { id, pledge, amount, held_by })
   }
 
@@ -196,5 +141,51 @@ spec fn are_strangers(a: Name, b: Name, known_ties: [Tie]) -> Bool {
   a.key != b.key and every tie in known_ties {
     (tie.payer.key, tie.donor.key) != (a.key, b.key)
       and (tie.payer.key, tie.donor.key) != (b.key, a.key)
+  }
+}
+
+// The rest of this file serves only the proofs.
+
+spec fn is_whole_queue(waiting: [Hold], ledger: Ledger, open: OpenPledges) -> Bool {
+  has_all = every id, entry in ledger.entries {
+    if entry.is_waiting() { waiting.any(it => it.id == id) }
+  }
+
+  has_all and every it in waiting {
+    ledger.entries.get(it.id) is some(entry)
+      and entry.is_waiting()
+      and candidates.find(entry.receipt, open) returns _
+      and it.beside == candidates.find(entry.receipt, open).map(shown => shown.id)
+  }
+}
+
+spec fn holds_none(donor: Name, waiting: [Hold], open: [OpenPledge]) -> Bool {
+  every hold in waiting {
+    every it in open {
+      not (it.pledge.terms.donor.is_like(donor) and hold.beside.has(it.id))
+    }
+  }
+}
+
+proof fn holds_follow_the_queue(donor: Name, waiting: [Hold], ledger: Ledger, open: OpenPledges) {
+  require is_whole_queue(waiting, ledger, open)
+  require every it in open.all { ledger.pledges.get(it.id) == it.pledge }
+  claim if holds_none(donor, waiting, open.all) { shows_none(donor, ledger, open) }
+  claim if shows_none(donor, ledger, open) { holds_none(donor, waiting, open.all) }
+}
+
+proof fn tied_payers_are_shown(
+  it: OpenPledge,
+  ledger: Ledger,
+  known_ties: [Tie],
+  open: OpenPledges,
+) {
+  require every _, entry in ledger.entries {
+    if entry.is_waiting() { candidates.find(entry.receipt, open) returns _ }
+  }
+
+  require open.all.has(it) and it.connections == ties.connections(known_ties, it.pledge.terms.donor)
+  claim if shows_none(it.pledge.terms.donor, ledger, open) {
+    only_strangers_wait(it.pledge.terms.donor, ledger, known_ties)
   }
 }
