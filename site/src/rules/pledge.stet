@@ -55,22 +55,31 @@ fn Terms.due_date(self, index: Int) -> Date {
 }
 
 // Payments fill the oldest installment first, and a write-off cancels the latest.
-pub fn Pledge.schedule(self) -> List<Installment> {
-  List.filled_by(@terms.installments, index => {
-    (start, end) = (@terms.sum_of_first(index), @terms.sum_of_first(index + 1))
-    paid_to = Money(@paid).clamp(start, end)
-    Installment {
-      number: index + 1,
-      due: @terms.due_date(index),
-      amount: end - start,
-      paid: paid_to - start,
-      unpaid: @counted().clamp(start, end) - paid_to,
-    }
-  })
+fn Pledge.installment(self, index: Int) -> Installment {
+  (start, end) = (@terms.sum_of_first(index), @terms.sum_of_first(index + 1))
+  paid_to = Money(@paid).clamp(start, end)
+  Installment {
+    number: index + 1,
+    due: @terms.due_date(index),
+    amount: end - start,
+    paid: paid_to - start,
+    unpaid: @counted().clamp(start, end) - paid_to,
+  }
 }
 
+pub fn Pledge.schedule(self) -> List<Installment> {
+  List.filled_by(@terms.installments, index => @installment(index))
+}
+
+// This doesn't build the whole schedule, since it's asked of every pledge for every waiting
+// receipt.
 pub fn Pledge.next_installment(self) -> Installment? {
-  @schedule().first_where(installment => installment.unpaid > 0)
+  for index in 0..@terms.installments {
+    installment = @installment(index)
+    if installment.unpaid > 0 { return installment }
+  }
+
+  none
 }
 
 // What should have arrived before `day`, and hasn't. An installment isn't late on its own date.
