@@ -138,12 +138,31 @@ fn Ledger.expect_waiting(self, id: ReceiptId) {
 }
 
 pub fn Ledger.revise_pledge(edit self, id: PledgeId, terms: Terms) {
+  claim succeeds
+    == ((old @pledges).get(id) is some(was) and terms.amount >= was.paid + was.written_off)
+  claim if fails { identical(self, old self) } else { @pledges[id].terms == terms }
+  claim identical(@entries, old @entries)
+
+  // The total moves by just the change in what's promised.
+  claim if succeeds {
+    @raised() == old @raised() + terms.amount - (old @pledges)[id].terms.amount
+  }
+
   edit pledge = @pledges.get(id) else fail Refusal.gone
   if terms.amount < pledge.paid + pledge.written_off { fail Refusal.less_than_settled }
   pledge.terms = terms
 }
 
 pub fn Ledger.remove_pledge(edit self, id: PledgeId) {
+  claim succeeds == ((old @pledges).get(id) is some(was) and was.paid == 0)
+  claim if fails { identical(self, old self) } else { not @pledges.has(id) }
+  claim identical(@entries, old @entries)
+
+  // What was written off has left the total already, and doesn't leave it twice.
+  claim if succeeds {
+    @raised() == old @raised() - (old @pledges)[id].outstanding()
+  }
+
   pledge = @pledges.get(id) else fail Refusal.gone
   if pledge.paid > 0 { fail Refusal.has_payments }
   @pledges.retain((other, _) => other != id)
@@ -151,6 +170,9 @@ pub fn Ledger.remove_pledge(edit self, id: PledgeId) {
 
 // Gives up on the rest of a pledge, which takes it out of the total.
 pub fn Ledger.write_off(edit self, id: PledgeId) {
+  claim succeeds == (old @pledges).has(id)
+  claim if fails { identical(self, old self) } else { @pledges[id].outstanding() == 0 }
+  claim identical(@entries, old @entries)
   claim if succeeds {
     @raised() == old @raised() - (old @pledges)[id].outstanding()
   }
@@ -160,18 +182,32 @@ pub fn Ledger.write_off(edit self, id: PledgeId) {
 }
 
 pub fn Ledger.reinstate(edit self, id: PledgeId) {
+  claim succeeds == (old @pledges).has(id)
+  claim if fails { identical(self, old self) } else { @pledges[id].written_off == 0 }
+  claim identical(@entries, old @entries)
+  claim if succeeds { @raised() == old @raised() + (old @pledges)[id].written_off }
+
   edit pledge = @pledges.get(id) else fail Refusal.gone
   pledge.written_off = 0
 }
 
 pub fn Ledger.note_reminder(edit self, id: PledgeId, day: Date) {
+  claim succeeds == (old @pledges).has(id)
+  claim if succeeds {
+    @pledges[id] == Pledge { ..(old @pledges)[id], reminded_on: day }
+  }
+
+  claim identical(@entries, old @entries)
+  claim @raised() == old @raised()
+
   edit pledge = @pledges.get(id) else fail Refusal.gone
   pledge.reminded_on = day
 }
 
 pub fn Ledger.set_thanked(edit self, id: ReceiptId, name: Name, is_thanked: Bool) {
-  // Thanking someone never changes the total.
+  // Thanking someone never changes the total, or either of its parts.
   claim @raised() == old @raised()
+  claim identical(@pledges, old @pledges)
 
   edit entry = @entries.get(id) else fail Refusal.gone
   entry.thanked.retain(other => other.key != name.key)

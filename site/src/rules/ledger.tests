@@ -79,6 +79,7 @@ type Step =
   | remove(Slot)
   | write_off(Slot)
   | reinstate(Slot)
+  | remind(Slot)
   | thank(Slot)
 
 fn dollars(count: Dollars) -> money.Amount { Money.units(count * 100) }
@@ -100,6 +101,7 @@ fn Ledger.take_step(edit self, step: Step) {
     :remove(id) => @remove_receipt(ReceiptId(id))
     :write_off(id) => @write_off(PledgeId(id))
     :reinstate(id) => @reinstate(PledgeId(id))
+    :remind(id) => @note_reminder(PledgeId(id), helpers.day("2026-03-01"))
     :thank(id) => @set_thanked(ReceiptId(id), name("Ann Lee"), true)
   }
 }
