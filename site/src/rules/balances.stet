@@ -2,7 +2,7 @@
 // Those are written apart from the code's own sums, so that one slip can't change both.
 import ./money { Money }
 import ./pledge { Pledge }
-import ./receipt { Entry, Payment, PledgeId }
+import ./receipt { Entry, Match, Payment, PledgeId }
 
 pub fn pay(edit pledges: Map<PledgeId, Pledge>, payments: [Payment]) {
   claim differ_by(old pledges, pledges, payments)
@@ -56,6 +56,10 @@ pub spec fn paid_on(pledges: Map<PledgeId, Pledge>, id: PledgeId) -> Money {
 
 pub spec fn payments_of(entry: Entry) -> [Payment] {
   if entry.verdict is some(verdict) { verdict.payments } else { [] }
+}
+
+pub spec fn matches_of(entry: Entry) -> [Match] {
+  if entry.verdict is some(verdict) { verdict.matches } else { [] }
 }
 
 pub spec fn sum_of(payments: [Payment]) -> Money { payments.sum(payment => payment.amount) }

@@ -1,6 +1,8 @@
 // The figures that the page shows for the appeal as a whole.
+import ./balances { matches_of, payments_of, sum_of }
 import ./ledger { Ledger }
 import ./money { Money }
+import ./receipt { Entry }
 
 pub data Totals {
   raised: Money,
@@ -17,6 +19,21 @@ pub data Totals {
 pub fn Totals.of(ledger: Ledger) -> Totals {
   claim result.raised == result.received + result.outstanding
 
+  // Each receipt is in just one of these two, in full.
+  claim result.received == ledger.entries.values().sum(it => amount_if(it.verdict is not none, it))
+  claim result.waiting == ledger.entries.values().sum(it => amount_if(it.verdict is none, it))
+
+  // What's outstanding is what was promised, less what's written off and what has been kept.
+  claim result.outstanding + result.on_pledges
+    == ledger.pledges.values().sum(it => it.terms.amount - it.written_off)
+
+  // New gifts, new matches and promises kept add up to what's received.
+  claim result.gifts + result.matches + result.on_pledges == result.received
+  claim result.on_pledges == ledger.entries.values().sum(it => sum_of(payments_of(it)))
+  claim result.matches == ledger.entries.values().sum(it => matches_of(it).sum(part => part.amount))
+  claim result.gifts >= 0 and result.matches >= 0 and result.on_pledges >= 0
+  claim result.outstanding >= 0
+
   entries = ledger.entries.values()
   Totals {
     raised: ledger.raised(),
@@ -27,6 +44,10 @@ pub fn Totals.of(ledger: Ledger) -> Totals {
     gifts: entries.sum(it => it.new_gift()),
     waiting: entries.filter(it => it.is_waiting()).sum(it => it.receipt.amount),
   }
+}
+
+spec fn amount_if(is_counted: Bool, entry: Entry) -> Money {
+  if is_counted { entry.receipt.amount } else { 0 }
 }
 
 // What the total would be if every receipt with a verdict were simply added to every pledge.
