@@ -1,7 +1,8 @@
 // Whom to thank. Several people may be thanked for one receipt, and nothing here changes a total.
 import ./ledger { Ledger }
+import ./money { Amount, Money }
 import ./names { Name }
-import ./receipt { Receipt, ReceiptId, Verdict }
+import ./receipt { Entry, Receipt, ReceiptId, Verdict }
 import ./ties { Tie }
 
 // The people behind a verdict, then the payer, and then their spouses.
@@ -40,10 +41,41 @@ pub data Person { name: Name, gifts: List<Gift> }
 
 // Those who have been thanked, or else those who are still to be, each with their receipts.
 pub fn people(ledger: Ledger, is_thanked: Bool) -> List<Person> {
+  // Nobody whom a verdict names is left out.
+  claim every id, entry in ledger.entries {
+    every name in named_by(entry) {
+      if is_marked(name, entry) == is_thanked { result.any(it => it.is_listed_for(name, id)) }
+    }
+  }
+
+  // Nobody is listed for a receipt whose verdict doesn't name them.
+  claim every person in result { person.is_rightly_listed(ledger, is_thanked) }
+
   var by_key = Map<Text, Person>()
   for id, entry in ledger.entries {
+    invariant every key, person in by_key {
+      person.name.key == key and person.is_rightly_listed(ledger, is_thanked)
+    }
+
+    invariant every done, it in ledger.entries {
+      _rest.has(done) or has_all(by_key, done, it, named_by(it), is_thanked)
+    }
+
     verdict = entry.verdict else continue
-    for name in verdict.to_thank {
+    spec before = by_key
+    for at, name in verdict.to_thank {
+      invariant every key, person in by_key {
+        person.name.key == key and person.is_rightly_listed(ledger, is_thanked)
+      }
+
+      invariant every key: Text {
+        every other: ReceiptId {
+          if has_gift(before, key, other) { has_gift(by_key, key, other) }
+        }
+      }
+
+      invariant has_all(by_key, id, entry, verdict.to_thank[..at], is_thanked)
+
       if entry.has_thanked(name) != is_thanked { continue }
       others = verdict.to_thank.filter(it => it.key != name.key)
       gift = Gift {
@@ -68,9 +100,150 @@ fn role(name: Name, receipt: Receipt, verdict: Verdict, ledger: Ledger) -> Role 
   if verdict.matches.any(it => it.employee.is_like(name)) { :was_matched } else { :shared }
 }
 
-// The receipts that someone is still to be thanked for. Each is here once, however many share it.
-pub fn unthanked(ledger: Ledger) -> List<Receipt> {
-  entries = ledger.entries.values()
-    .filter(it => it.verdict?.to_thank.any(name => not it.has_thanked(name)) == true)
-  entries.map(it => it.receipt)
+// The receipts that someone is still to be thanked for, and what they come to.
+pub data Summary { receipts: Int, worth: Money }
+
+pub fn unthanked(ledger: Ledger) -> Summary {
+  // Each is counted once, however many people share it.
+  claim result.receipts == ledger.entries.values().count(it => lists_someone(it, false))
+  claim result.worth == worth_of_listed(ledger, false)
+  claim 0 <= result.worth <= ledger.received()
+
+  amounts = listed_amounts(ledger, false).values()
+  Summary { receipts: amounts.size, worth: amounts.sum(it => it) }
+}
+
+// One line of the list as a spreadsheet has it.
+pub data Line { name: Name, gift: Gift, amount: Amount? }
+
+// A receipt's amount is on just the first of its lines, so that a spreadsheet's sum counts it once
+// too.
+pub fn lines(ledger: Ledger, is_thanked: Bool) -> List<Line> {
+  claim result.sum(it => Money(it.amount else 0)) == worth_of_listed(ledger, is_thanked)
+  claim every line in result {
+    line.amount is none or line.amount == ledger.entries.get(line.gift.id)?.receipt.amount
+  }
+
+  var found = List<Line>()
+  var uncounted = listed_amounts(ledger, is_thanked)
+  listed = people(ledger, is_thanked)
+  for done, person in listed {
+    invariant is_under_way(found, uncounted, ledger, is_thanked)
+    invariant every it in listed[..done] {
+      every gift in it.gifts { not uncounted.has(gift.id) }
+    }
+
+    for at, gift in person.gifts {
+      invariant is_under_way(found, uncounted, ledger, is_thanked)
+      invariant every it in listed[..done] {
+        every other in it.gifts { not uncounted.has(other.id) }
+      }
+
+      invariant every other in person.gifts[..at] { not uncounted.has(other.id) }
+
+      found.push(Line { name: person.name, gift, amount: uncounted.swap_remove(gift.id) })
+    }
+  }
+
+  prove every id, _ in ledger.entries { not uncounted.has(id) }
+  prove uncounted.is_empty()
+  found
+}
+
+// The amount of each receipt that puts someone on the list.
+fn listed_amounts(ledger: Ledger, is_thanked: Bool) -> Map<ReceiptId, Amount> {
+  claim result.size == ledger.entries.values().count(it => lists_someone(it, is_thanked))
+  claim result.values().sum(it => it) == worth_of_listed(ledger, is_thanked)
+  claim are_listed(result, ledger, is_thanked)
+
+  var amounts = Map<ReceiptId, Amount>()
+  for id, entry in ledger.entries {
+    invariant every it, _ in amounts { not _rest.has(it) }
+    invariant amounts.size + _rest.entry_list().count(it => lists_someone(it.value, is_thanked))
+      == ledger.entries.values().count(it => lists_someone(it, is_thanked))
+    invariant amounts.values().sum(it => it)
+        + _rest.entry_list().sum(it => worth_if_listed(it.value, is_thanked))
+      == worth_of_listed(ledger, is_thanked)
+
+    verdict = entry.verdict else continue
+    if verdict.to_thank.any(name => entry.has_thanked(name) == is_thanked) {
+      amounts[id] = entry.receipt.amount
+    }
+  }
+
+  amounts
+}
+
+spec fn worth_of_listed(ledger: Ledger, is_thanked: Bool) -> Money {
+  ledger.entries.values().sum(it => worth_if_listed(it, is_thanked))
+}
+
+spec fn worth_if_listed(entry: Entry, is_thanked: Bool) -> Money {
+  if lists_someone(entry, is_thanked) { entry.receipt.amount } else { 0 }
+}
+
+spec fn lists_someone(entry: Entry, is_thanked: Bool) -> Bool {
+  any name in named_by(entry) { is_marked(name, entry) == is_thanked }
+}
+
+spec fn named_by(entry: Entry) -> [Name] {
+  if entry.verdict is some(verdict) { verdict.to_thank } else { [] }
+}
+
+spec fn is_marked(name: Name, entry: Entry) -> Bool {
+  any other in entry.thanked { other.key == name.key }
+}
+
+spec fn Person.is_listed_for(self, name: Name, id: ReceiptId) -> Bool {
+  @name.key == name.key and @gifts.any(it => it.id == id)
+}
+
+spec fn Person.is_rightly_listed(self, ledger: Ledger, is_thanked: Bool) -> Bool {
+  every gift in @gifts {
+    ledger.entries.get(gift.id) is some(entry)
+      and gift.receipt == entry.receipt
+      and any name in named_by(entry) {
+        name.key == @name.key and is_marked(name, entry) == is_thanked
+      }
+  }
+}
+
+// The rest of this file serves only the proofs.
+
+spec fn has_all(
+  by_key: Map<Text, Person>,
+  id: ReceiptId,
+  entry: Entry,
+  named: [Name],
+  is_thanked: Bool,
+) -> Bool {
+  every name in named {
+    if is_marked(name, entry) == is_thanked { has_gift(by_key, name.key, id) }
+  }
+}
+
+spec fn has_gift(by_key: Map<Text, Person>, key: Text, id: ReceiptId) -> Bool {
+  by_key.get(key) is some(person) and person.gifts.any(it => it.id == id)
+}
+
+spec fn is_under_way(
+  found: [Line],
+  uncounted: Map<ReceiptId, Amount>,
+  ledger: Ledger,
+  is_thanked: Bool,
+) -> Bool {
+  found.sum(it => Money(it.amount else 0)) + uncounted.values().sum(it => it)
+      == worth_of_listed(ledger, is_thanked)
+    and are_listed(uncounted, ledger, is_thanked)
+    and every line in found {
+      line.amount is none or line.amount == ledger.entries.get(line.gift.id)?.receipt.amount
+    }
+}
+
+spec fn are_listed(amounts: Map<ReceiptId, Amount>, ledger: Ledger, is_thanked: Bool) -> Bool {
+  every id, amount in amounts {
+    ledger.entries.get(id) is some(entry)
+      and entry.receipt.amount == amount
+      and lists_someone(entry, is_thanked)
+  }
 }

@@ -32,7 +32,7 @@ test "one receipt that's shared by three people is still one receipt" {
   roles = people(ledger, false).map(it => (it.name.text, it.gifts[0].role))
   expect roles
     == [("Ann Lee", :kept_promise), ("Bluebird Foundation", :gave), ("Tom Reyes", :shared)]
-  expect unthanked(ledger).map(it => it.amount) == [50] and ledger.raised() == 100
+  expect unthanked(ledger) == Summary { receipts: 1, worth: 50 } and ledger.raised() == 100
 }
 
 test "someone who has been thanked isn't listed again when the verdict is given afresh" {

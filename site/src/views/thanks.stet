@@ -2,7 +2,6 @@
 import avatar { Avatar }
 import icons { Icon }
 import locale
-import ../rules/receipt { ReceiptId }
 import ../rules/thanks { Gift, Person }
 import ../store
 import ./download { DownloadButton }
@@ -23,10 +22,7 @@ pub view ThanksScreen() {
         </button>
         <button aria-pressed={@shows_thanked} on.click={@shows_thanked = true}>"Thanked"</button>
       </div>
-      <DownloadButton
-        disabled={@people.is_empty()}
-        on.click={download_people(@people, @shows_thanked)}
-      />
+      <DownloadButton disabled={@people.is_empty()} on.click={download_people(@shows_thanked)}/>
     </header>
     <div class="people" key={@shows_thanked}>
       for person in @people key person.name.key {
@@ -46,12 +42,12 @@ pub view ThanksScreen() {
 }
 
 fn summary() -> Text {
-  receipts = thanks.unthanked(store.ledger)
-  if receipts.is_empty() { return "Nobody is waiting to be thanked." }
+  left = thanks.unthanked(store.ledger)
+  if left.receipts == 0 { return "Nobody is waiting to be thanked." }
 
   people = store.to_thank.size.with_noun("person", "people")
-  worth = show.sum(receipts.sum(it => it.amount))
-  "{people} to thank for {receipts.size.with_noun("receipt", "receipts")} worth {worth}. A shared gift counts once."
+  receipts = left.receipts.with_noun("receipt", "receipts")
+  "{people} to thank for {receipts} worth {show.sum(left.worth)}. A shared gift counts once."
 }
 
 view Card(person: Person, is_thanked: Bool) {
@@ -146,16 +142,13 @@ fn thanks_for(gift: Gift) -> Text {
   }
 }
 
-// A receipt's amount is on just one of its rows, so that a spreadsheet's sum counts it once too.
-fn download_people(people: [Person], is_thanked: Bool) {
-  var rows = List<List<Text>>(), seen = Set<ReceiptId>()
-  for person in people {
-    for gift in person.gifts {
-      amount = if seen.has(gift.id) { "" } else { "{gift.receipt.amount}" }
-      seen.add(gift.id)
-      rows.push([person.name.text, deed(gift), "{gift.receipt.date}", others(gift), amount])
-    }
-  }
+fn download_people(is_thanked: Bool) {
+  rows = thanks.lines(store.ledger, is_thanked).map(line => {
+    gift = line.gift
+    amount = if line.amount is some(it) { "{it}" } else { "" }
+    cells: List<Text> = [line.name.text, deed(gift), "{gift.receipt.date}", others(gift), amount]
+    cells
+  })
 
   headings: List<Text> = ["Name", "For", "Date", "Shared with", "Amount (once per receipt)"]
   download.save_sheet(if is_thanked { "thanked" } else { "to-thank" }, headings, rows)

@@ -1,5 +1,9 @@
-import test_tabs { BrowserTab, css, open_tab }
-import ./steps { confirm, figures, text_of }
+import json
+import test_tabs { BrowserTab, css, open_tab, wait }
+import ../rules/book { Appeal, Book }
+import ../rules/helpers { check_from, name }
+import ../rules/receipt { Verdict }
+import ./steps { confirm, figures, restore, text_of }
 
 with test_tabs
 
@@ -47,4 +51,35 @@ test "a double click doesn't also thank whoever moves up" {
   tab = after_the_foundations_check()
   tab.double_click("Mark Amara Singh as thanked")
   expect text_of(tab, "#count-thanks") == "3"
+}
+
+fn downloaded(tab: BrowserTab) -> List<Text> {
+  tab.click("Download")
+  file = tab.downloads().last() else panic("nothing was downloaded")
+  file.text().lines()[1..].map(line => "{line.cut(',').0}: {line.cut_last(',').1 else ""}")
+}
+
+// Each receipt is for $50.
+fn with_receipts_for(shares: [List<Text>]) -> BrowserTab {
+  var kept = Book(Appeal { title: "Roof" })
+  for people in shares {
+    id = kept.ledger.add_receipt(check_from("Ann Lee", 50))
+    kept.ledger.decide(id, Verdict { to_thank: people.map(it => name(it)) })
+  }
+
+  tab = open_tab("/?screen=thanks")
+  restore(tab, json.encode(kept))
+  tab
+}
+
+test "twin receipts both count, and a shared one counts once in each list that it's in" {
+  tab = with_receipts_for([["Ann Lee", "Bo Park", "Cy Wu"], ["Cy Wu"], []])
+  tab.click("Mark Ann Lee as thanked")
+  expect text_of(tab, "#thanks-summary").starts_with("2 people to thank for 2 receipts worth $100.")
+  expect downloaded(tab) == ["Bo Park: 50.00", "Cy Wu: ", "Cy Wu: 50.00"]
+
+  wait(1s)
+  tab.click("Mark Bo Park as thanked")
+  tab.click("Thanked")
+  expect downloaded(tab) == ["Ann Lee: 50.00", "Bo Park: "]
 }
