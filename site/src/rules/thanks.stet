@@ -77,6 +77,9 @@ pub fn people(ledger: Ledger, is_thanked: Bool) -> List<Person> {
       invariant has_all(by_key, id, entry, verdict.to_thank[..at], is_thanked)
 
       if entry.has_thanked(name) != is_thanked { continue }
+
+      // A backup can name someone twice.
+      if by_key.get(name.key)?.gifts.last()?.id == id { continue }
       others = verdict.to_thank.filter(it => it.key != name.key)
       gift = Gift {
         id,

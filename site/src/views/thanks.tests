@@ -83,3 +83,9 @@ test "twin receipts both count, and a shared one counts once in each list that i
   tab.click("Thanked")
   expect downloaded(tab) == ["Ann Lee: 50.00", "Bo Park: "]
 }
+
+test "a backup that names someone twice for one receipt lists the gift once" {
+  tab = with_receipts_for([["Ann Lee", "ANN LEE"]])
+  expect text_of(tab, ".people li span") == "Sent $50"
+  expect downloaded(tab) == ["Ann Lee: 50.00"]
+}
