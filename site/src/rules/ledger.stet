@@ -59,6 +59,7 @@ pub fn Ledger.outstanding(self) -> Money { @pledges.values().sum(pledge => pledg
 pub fn Ledger.add_pledge(edit self, terms: Terms) -> ignorable PledgeId {
   claim @raised() == old @raised() + terms.amount
   claim @pledges.get(result) == Pledge { terms } and not (old @pledges).has(result)
+  claim identical(@entries, old @entries)
 
   id = PledgeId(@next_id)
   @pledges[id] = Pledge { terms }
@@ -69,6 +70,7 @@ pub fn Ledger.add_pledge(edit self, terms: Terms) -> ignorable PledgeId {
 pub fn Ledger.add_receipt(edit self, receipt: Receipt) -> ignorable ReceiptId {
   claim @raised() == old @raised()
   claim @entries.get(result) == Entry { receipt } and not (old @entries).has(result)
+  claim identical(@pledges, old @pledges)
 
   id = ReceiptId(@next_id)
   @entries[id] = Entry { receipt }

@@ -3,6 +3,7 @@
 import csv
 import time { Date }
 import ./book { Book }
+import ./ledger { Ledger }
 import ./money { Amount }
 import ./names { Name }
 import ./pledge { Cadence, Day, InstallmentCount, Terms }
@@ -141,30 +142,51 @@ pub fn Item.parts(self) -> (Name, Amount, Date) {
 }
 
 // Two items with one fingerprint are taken for the same row of a sheet.
-fn Item.fingerprint(self) -> Text {
-  (name, amount, date) = @parts()
-  detail = match self {
-    :receipt(it) => "receipt {it.memo.words.join(" ")}"
-    :pledge(it) => "pledge {it.matching?.key else ""}"
-  }
+data Fingerprint { name: Text, amount: Amount, date: Date, detail: Detail }
+type Detail = memo(List<Text>) | matching(Text?)
 
-  "{name.key}|{amount}|{date}|{detail}"
+fn of_receipt(it: Receipt) -> Fingerprint {
+  Fingerprint { name: it.payer.key, amount: it.amount, date: it.date, detail: :memo(it.memo.words) }
+}
+
+fn of_pledge(it: Terms) -> Fingerprint {
+  Fingerprint {
+    name: it.donor.key,
+    amount: it.amount,
+    date: it.first_due,
+    detail: :matching(it.matching?.key),
+  }
+}
+
+fn Item.fingerprint(self) -> Fingerprint {
+  match self {
+    :receipt(it) => of_receipt(it)
+    :pledge(it) => of_pledge(it)
+  }
 }
 
 // Leaves out what the book has already, so that statements which overlap count nothing twice. Each
 // one in the book cancels just one row, since a donor can give the same sum twice in a day.
 pub fn not_yet_in(book: Book, items: [Item]) -> List<Item> {
-  var copies = Map<Text, Int>()
-  for _, entry in book.ledger.entries {
-    copies.get_or_insert(Item.receipt(entry.receipt).fingerprint(), 0) += 1
+  claim every row: Fingerprint {
+    times_among(result, row) == max(times_among(items, row) - times_in(book.ledger, row), 0)
   }
 
-  for _, pledge in book.ledger.pledges {
-    copies.get_or_insert(Item.pledge(pledge.terms).fingerprint(), 0) += 1
+  claim every item in result {
+    items.has(item)
+      and times_among(items, item.fingerprint()) > times_in(book.ledger, item.fingerprint())
   }
 
-  var fresh = List<Item>()
-  for item in items {
+  var copies = copies_in(book.ledger), fresh = List<Item>()
+  for at, item in items {
+    invariant every row: Fingerprint {
+      (copies.get(row) else 0) == max(times_in(book.ledger, row) - times_among(items[..at], row), 0)
+    }
+
+    invariant every row: Fingerprint {
+      times_among(fresh, row) == max(times_among(items[..at], row) - times_in(book.ledger, row), 0)
+    }
+
     edit left = copies.get_or_insert(item.fingerprint(), 0)
     if left > 0 { left -= 1 } else { fresh.push(item) }
   }
@@ -172,11 +194,54 @@ pub fn not_yet_in(book: Book, items: [Item]) -> List<Item> {
   fresh
 }
 
+fn copies_in(ledger: Ledger) -> Map<Fingerprint, Int> {
+  claim every row: Fingerprint { (result.get(row) else 0) == times_in(ledger, row) }
+
+  var copies = Map<Fingerprint, Int>()
+  for _, entry in ledger.entries { copies.get_or_insert(of_receipt(entry.receipt), 0) += 1 }
+  for _, pledge in ledger.pledges { copies.get_or_insert(of_pledge(pledge.terms), 0) += 1 }
+  copies
+}
+
 pub fn add_to(edit book: Book, items: [Item]) {
-  for item in not_yet_in(book, items) {
+  // The book ends up with each row as many times as the sheet has it, unless it had more already.
+  claim every row: Fingerprint {
+    times_in(book.ledger, row) == max(times_in(old book.ledger, row), times_among(items, row))
+  }
+
+  // So importing the same rows again adds nothing.
+  claim not_yet_in(book, items).is_empty()
+  claim if not_yet_in(old book, items).is_empty() { identical(book, old book) }
+
+  // Nothing that was there changes, and an imported receipt isn't counted until it has a verdict.
+  claim only_adds(old book.ledger, book.ledger)
+
+  fresh = not_yet_in(book, items)
+  for at, item in fresh {
+    invariant every row: Fingerprint {
+      times_in(book.ledger, row) == times_in(old book.ledger, row) + times_among(fresh[..at], row)
+    }
+
+    invariant only_adds(old book.ledger, book.ledger)
+
     match item {
       :receipt(it) => book.ledger.add_receipt(it)
       :pledge(it) => book.ledger.add_pledge(it)
     }
   }
+}
+
+spec fn times_among(items: [Item], row: Fingerprint) -> Int {
+  items.count(it => it.fingerprint() == row)
+}
+
+spec fn times_in(ledger: Ledger, row: Fingerprint) -> Int {
+  ledger.entries.values().count(it => of_receipt(it.receipt) == row)
+    + ledger.pledges.values().count(it => of_pledge(it.terms) == row)
+}
+
+spec fn only_adds(before: Ledger, after: Ledger) -> Bool {
+  (every id, pledge in before.pledges { after.pledges.get(id) == pledge })
+    and (every id, entry in before.entries { after.entries.get(id) == entry })
+    and every id, entry in after.entries { before.entries.has(id) or entry.verdict is none }
 }

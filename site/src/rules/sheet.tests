@@ -1,3 +1,4 @@
+import json
 import ./helpers { check_from, name, terms }
 
 test "receipts are read by their headings, in any order and with any separator" {
@@ -46,6 +47,26 @@ test "statements that overlap add each receipt once, but twins within one are bo
     == ["Ann", "Ann", "Bo", "Ann"]
 }
 
+test "a row that differs in its name, amount, date or memo is another row" {
+  var kept = Book(book.Appeal { title: "Roof" })
+  add_to(edit kept, [
+    :receipt(check_from("Ann Lee", 5, memo: "roof")),
+    :pledge(terms("Ann Lee", 5)),
+  ])
+  other = each(
+    Item.receipt(check_from("Amy Lee", 5, memo: "roof")),
+    :receipt(check_from("Ann Lee", 5.01, memo: "roof")),
+    :receipt(check_from("Ann Lee", 5, "2026-01-16", "roof")),
+    :receipt(check_from("Ann Lee", 5)),
+    :pledge(terms("Amy Lee", 5)),
+    :pledge(terms("Ann Lee", 5.01)),
+    :pledge(terms("Ann Lee", 5, "2026-01-16")),
+    :pledge(Terms { ..terms("Ann Lee", 5), matching: name("Bo Park") }),
+  )
+
+  expect not_yet_in(kept, [other]) == [other]
+}
+
 test "no text makes the reader panic" (cells: List<Text>, kind: Kind) {
   _ = read_rows(cells.join(","), kind, true)
   _ = read_rows("name,amount,date,installments\nAnn,5,{cells.join(",")}", kind, false)
@@ -55,4 +76,60 @@ test "a statement that drops the apostrophes repeats the same receipt" {
   var kept = Book(book.Appeal { title: "Roof" })
   add_to(edit kept, [:receipt(check_from("Lee's Bakery", 5, memo: "Ann's pledge"))])
   expect not_yet_in(kept, [:receipt(check_from("LEES BAKERY", 5, memo: "ANNS PLEDGE"))]).is_empty()
+}
+
+// A row is told apart by these four choices, however it's written.
+data Drawn { is_ann: Bool, is_large: Bool, is_early: Bool, has_detail: Bool }
+
+fn written(row: Drawn, style: u8) -> Text {
+  name = if row.is_ann {
+    ["Zoë O'Neil", " ZOE  ONEIL.", "zoe o’neil"]
+  } else {
+    ["李明", "李明 ", " 李明"]
+  }
+
+  amount = if row.is_large {
+    ["1250", "$1,250.00", "1.250,00"]
+  } else {
+    ["1249.99", "1,249.99", "1249,99"]
+  }
+
+  date = if row.is_early {
+    ["2026-02-03", "2/3/26", "02.03.2026"]
+  } else {
+    ["2026-03-02", "3/2/26", "3-2-2026"]
+  }
+
+  detail = if row.has_detail { ["Bo Park", "BO PARK", " Bo, Park!"] } else { ["", " ", ""] }
+  [name, amount, date, detail].map(it => it[style % 3]).join(";")
+}
+
+type Statement = List<(Drawn, u8)> where it.size <= 6
+type Statements = List<(Kind, Statement)> where it.size <= 5
+
+test "a row is kept as often as the fullest sheet has it, across spellings, verdicts and reloads" (
+  sheets: Statements,
+) {
+  var kept = Book(book.Appeal { title: "Roof" }), model = Map<(Kind, Drawn), Int>()
+  for (kind, rows) in sheets + sheets {
+    heading = if kind == :receipts { "Memo" } else { "Matching" }
+    lines = rows.map(((row, style)) => written(row, style)).join("\n")
+    reading = read_rows("Name;Amount;Date;{heading}\n{lines}", kind, true)
+    expect reading.problems.is_empty()
+    add_to(edit kept, reading.items)
+
+    for (row, _) in rows {
+      edit most = model.get_or_insert((kind, row), 0)
+      most = max(most, rows.count(it => it.0 == row))
+    }
+
+    for id in kept.ledger.entries.filter((_, it) => it.is_waiting()).keys() {
+      kept.ledger.decide(id, receipt.Verdict {})
+    }
+
+    kept = json.decode<Book>(json.encode(kept))
+    cents = model.map(((_, row), times) => times * if row.is_large { 125_000 } else { 124_999 })
+    expect kept.ledger.raised().units == cents.sum()
+    expect kept.ledger.entries.size + kept.ledger.pledges.size == model.values().sum()
+  }
 }
