@@ -61,9 +61,9 @@ fn from_name(payer: Name, donor: Name, connections: [Connection]) -> Clue? {
 }
 
 fn from_memo(words: [Text], donor: Name, connections: [Connection]) -> Clue? {
-  if donor.is_spelled_out_in(words) { return :memo_names(donor) }
+  if donor.is_mentioned_in(words) { return :memo_names(donor) }
   for it in connections {
-    if it.tie.kind != :employer and it.name.is_spelled_out_in(words) { return :memo_names(it.name) }
+    if it.tie.kind != :employer and it.name.is_mentioned_in(words) { return :memo_names(it.name) }
   }
 
   if donor.has_surname_in(words) { :memo_has_surname } else { none }

@@ -66,7 +66,7 @@ pub fn Name.likeness(self, other: Name) -> Likeness {
   if @key == other.key { return :same }
   if not @words.any(word => has_word(other.words, word)) { return :unlike }
   if is_variant(@words, other.words) or is_variant(other.words, @words) { return :variant }
-  if @has_surname_in(other.words) or other.has_surname_in(@words) { return :shared_surname }
+  if @has_last_word_in(other.words) or other.has_last_word_in(@words) { return :shared_surname }
   :shared_word
 }
 
@@ -95,15 +95,34 @@ fn Name.without_possessives(self, except: [Text] = []) -> Name {
   Name.from_words(@text, plain, [])
 }
 
-pub fn Name.has_surname_in(self, words: [Text]) -> Bool {
+fn Name.has_last_word_in(self, words: [Text]) -> Bool {
   has_word(words, @words.last() else return false)
+}
+
+// A bank may put the initials last, as in "LEE A".
+pub fn Name.has_surname_in(self, words: [Text]) -> Bool {
+  has_word(words, @words.last_where(word => word.size > 1) else return false)
 }
 
 // Whether some text, such as a memo, has the whole of this name among its words.
 pub fn Name.is_spelled_out_in(self, words: [Text]) -> Bool {
-  @words.size > 0
-    and @words.all(word => word.size == 1 or has_word(words, word))
-    and @has_surname_in(words)
+  if @words.is_empty() or not @words.all(word => word.size <= 1 or has_word(words, word)) {
+    return false
+  }
+
+  // "OKAFOR, GRACE A" can do without its last letter, but "Troop 7" can't.
+  @has_last_word_in(words)
+    or @words.count(word => word.size > 1) > 1
+    or @words.all(word => words.has(word))
+}
+
+// The same, but a name that has only common words, such as "The Giving Fund", is found too, if they
+// come together and in order.
+pub fn Name.is_mentioned_in(self, words: [Text]) -> Bool {
+  if @words.size > 0 { return @is_spelled_out_in(words) }
+
+  text = " {words.join(" ")} "
+  text.contains(" {@key} ") or text.contains(" {@key}s ")
 }
 
 pub fn Name.is_anonymous(self) -> Bool {

@@ -40,6 +40,12 @@ test "a name is found in a memo" {
   expect not name("The Fund").is_spelled_out_in(memo)
 }
 
+test "a name's last letter can be left out only if two full words remain" {
+  expect name("OKAFOR, GRACE A").is_spelled_out_in(words_in("for Grace Okafor"))
+  expect name("Troop 7").is_spelled_out_in(words_in("for Troop 7"))
+  expect not name("Troop 7").is_spelled_out_in(words_in("for Troop 9"))
+}
+
 test "a payer with no name of their own is anonymous" {
   expect name("Anonymous donor").is_anonymous() and name("???").is_anonymous()
   expect not name("李明").is_anonymous() and not name("Ann Onymous").is_anonymous()

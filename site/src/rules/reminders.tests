@@ -76,3 +76,40 @@ test "a receipt that's shown beside one of her promises holds those under other 
   expect in_may(ledger).to_remind.map(it => it.pledge.terms.donor.text) == []
   expect in_may(ledger).on_hold.map(it => it.held_by) == [[id], [id]]
 }
+
+fn is_held(promise: pledge.Terms, memo: Str) -> Bool {
+  var ledger = Ledger()
+  ledger.add_pledge(promise)
+  ledger.add_receipt(check_from("Harbor Bank", 7, memo: memo))
+  in_may(ledger).to_remind.is_empty()
+}
+
+test "a memo that names the donor holds their reminder, whatever shape the name has" {
+  (donor, memo) = each(
+    ("Malcolm X", "for Malcolm X"),
+    ("Troop 7", "Troop 7's pledge"),
+    ("OKAFOR, GRACE A", "advised by Grace Okafor"),
+    ("LEE A", "advised by Ann Lee"),
+    ("J. R.", "from J.R."),
+    ("The Giving Fund", "the Giving Fund's grant"),
+    ("The Giving Fund", "grant from the Giving Fund"),
+  )
+
+  expect is_held(terms(donor, 300), memo)
+}
+
+test "a promised match is held for an employee whose name ends in an initial" {
+  promise = pledge.Terms { ..terms("Acme", 300), matching: helpers.name("OKAFOR, GRACE A") }
+  expect is_held(promise, "Match for Grace Okafor")
+}
+
+test "a piece of such a name isn't the name" {
+  (donor, memo) = each(
+    ("J. R.", "plan J"),
+    ("The Giving Fund", "giving to the roof fund"),
+    ("The Fund", "the fundraiser"),
+    ("???", ""),
+  )
+
+  expect not is_held(terms(donor, 300), memo)
+}
