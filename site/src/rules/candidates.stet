@@ -1,6 +1,7 @@
 // The pledges that a receipt might fulfill, with the likeliest first.
 import ./clues { Clue, Sum }
 import ./ledger { Ledger }
+import ./might_be
 import ./names { Name }
 import ./pledge { Pledge }
 import ./receipt { PledgeId, Receipt }
@@ -48,14 +49,7 @@ fn weight(clue: Clue) -> Int {
 }
 
 pub fn open_pledges(ledger: Ledger, known_ties: [Tie]) -> OpenPledges {
-  claim every it in result.all {
-    ledger.pledges.get(it.id) == it.pledge
-      and it.connections == ties.connections(known_ties, it.pledge.terms.donor)
-  }
-
-  claim every id, pledge in ledger.pledges {
-    if pledge.outstanding() > 0 { result.all.any(it => it.id == id) }
-  }
+  claim result.are_those_of(ledger, known_ties)
 
   var open = List<OpenPledge>()
   for id, pledge in ledger.pledges {
@@ -84,10 +78,9 @@ pub fn find(receipt: Receipt, open: OpenPledges) -> List<Candidate> {
     open.all.any(it => it.id == shown.id and it.pledge == shown.pledge)
   }
 
-  // A receipt in the donor's name, or in one that's tied to it, is always shown beside their
-  // pledge.
+  // A receipt that might be for a pledge is always shown beside it.
   claim every it in open.all {
-    if it.goes_by(receipt.payer) { result.any(shown => shown.pledge == it.pledge) }
+    if it.might_be_paid_by(receipt) { result.any(shown => shown.pledge == it.pledge) }
   }
 
   sums = open.by_donor.filter_map(theirs => clues.sum_fit(receipt, theirs))
@@ -113,8 +106,23 @@ pub fn find(receipt: Receipt, open: OpenPledges) -> List<Candidate> {
   found.sorted_by(it => (-it.score(), it.next_due()))
 }
 
-pub spec fn OpenPledge.goes_by(self, payer: Name) -> Bool {
-  payer.key == @pledge.terms.donor.key or @connections.any(it => it.name.key == payer.key)
+pub spec fn OpenPledges.are_those_of(self, ledger: Ledger, known_ties: [Tie]) -> Bool {
+  are_right = every it in @all {
+    ledger.pledges.get(it.id) == it.pledge
+      and ties.connections(known_ties, it.pledge.terms.donor) returns _
+      and it.connections == ties.connections(known_ties, it.pledge.terms.donor)
+  }
+
+  are_right and every id, pledge in ledger.pledges {
+    if pledge.outstanding() > 0 { @all.any(it => it.id == id) }
+  }
+}
+
+pub spec fn OpenPledge.might_be_paid_by(self, receipt: Receipt) -> Bool {
+  might_be.from_donor(receipt, @pledge.terms.donor)
+    or (any it in @connections { might_be.from_tied(receipt, it.name, it.tie) })
+    or might_be.promised_match(receipt, @pledge)
+    or might_be.expected_amount(receipt, @pledge)
 }
 
 pub fn Candidate.score(self) -> Int { @clues.sum(weight) }

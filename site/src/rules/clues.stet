@@ -2,6 +2,7 @@
 // and the reminders both go by these, so they can't disagree about what might be whose.
 import time
 import ./matching
+import ./might_be
 import ./money { Money }
 import ./names { Likeness, Name }
 import ./pledge { Pledge }
@@ -32,8 +33,11 @@ pub type Clue =
 
 // The clues to whose money it is.
 pub fn about_payer(receipt: Receipt, donor: Name, connections: [Connection]) -> List<Clue> {
-  claim if receipt.payer.key == donor.key { result.size > 0 }
-  claim if connections.any(it => it.name.key == receipt.payer.key) { result.size > 0 }
+  claim if might_be.from_donor(receipt, donor) { result.size > 0 }
+  claim if any it in connections { might_be.from_tied(receipt, it.name, it.tie) } {
+    result.size > 0
+  }
+
   claim if receipt.payer.is_anonymous() { result.size > 0 }
 
   var found = List<Clue>()
@@ -72,6 +76,8 @@ fn from_memo(words: [Text], donor: Name, connections: [Connection]) -> Clue? {
 // The clue that a receipt is the match that a pledge promised. `circle` has the employee, and
 // everyone who's tied to them.
 pub fn about_match(receipt: Receipt, pledge: Pledge, circle: [Name]) -> Clue? {
+  claim if might_be.promised_match(receipt, pledge) { result is not none }
+
   employee = try pledge.terms.matching
   if not matching.says_match(receipt) or not employee.is_spelled_out_in(receipt.memo.name_words) {
     return none
@@ -81,7 +87,7 @@ pub fn about_match(receipt: Receipt, pledge: Pledge, circle: [Name]) -> Clue? {
 }
 
 pub fn amount_fit(receipt: Receipt, pledge: Pledge) -> Fit? {
-  claim if receipt.amount == pledge.outstanding() { result is not none }
+  claim if might_be.expected_amount(receipt, pledge) { result is not none }
 
   if receipt.amount == pledge.outstanding() { return :whole_balance }
   if receipt.amount > pledge.outstanding() { return none }

@@ -21,6 +21,8 @@ pub type Memo {
 }
 
 pub fn Memo.of(written: Str) -> Memo {
+  claim every word in result.words { result.name_words.has(word) }
+
   words = names.words_in(written)
   Memo { text: written.trim(), words, name_words: words + names.possessors_in(written) }
 }

@@ -2,6 +2,7 @@
 import time { Date }
 import ./candidates { OpenPledge, OpenPledges }
 import ./ledger { Ledger }
+import ./might_be
 import ./money { Money }
 import ./names { Name }
 import ./pledge { Pledge }
@@ -59,6 +60,12 @@ pub fn overdue(ledger: Ledger, known_ties: [Tie], today: Date) -> List<Overdue> 
 
   claim every it in result {
     if it.held_by.is_empty() {
+      not might_be.theirs_is_waiting(it.pledge.terms.donor, ledger, known_ties)
+    }
+  }
+
+  claim every it in result {
+    if it.held_by.is_empty() {
       only_strangers_wait(it.pledge.terms.donor, ledger, known_ties)
     }
   }
@@ -79,6 +86,7 @@ pub fn overdue(ledger: Ledger, known_ties: [Tie], today: Date) -> List<Overdue> 
     if amount == 0 { continue }
     held_by = waiting_from(pledge.terms.donor, waiting, open.all)
     proof holds_follow_the_queue(pledge.terms.donor, waiting, ledger, open)
+    proof what_might_be_theirs_is_shown(pledge.terms.donor, ledger, known_ties, open)
     found.push(Overdue { id, pledge, amount, held_by })
   }
 
@@ -108,6 +116,11 @@ pub fn lists(ledger: Ledger, known_ties: [Tie], today: Date) -> Lists {
   // Whatever the clues say, that covers a receipt in their own name or in one that's tied to it.
   claim every it in result.to_remind {
     only_strangers_wait(it.pledge.terms.donor, ledger, known_ties)
+  }
+
+  // It also covers everything that might_be.stet lists.
+  claim every it in result.to_remind {
+    not might_be.theirs_is_waiting(it.pledge.terms.donor, ledger, known_ties)
   }
 
   // Nobody is asked for nothing, or for more than they owe.
@@ -187,5 +200,29 @@ proof fn tied_payers_are_shown(
   require open.all.has(it) and it.connections == ties.connections(known_ties, it.pledge.terms.donor)
   claim if shows_none(it.pledge.terms.donor, ledger, open) {
     only_strangers_wait(it.pledge.terms.donor, ledger, known_ties)
+  }
+}
+
+proof fn what_might_be_theirs_is_shown(
+  donor: Name,
+  ledger: Ledger,
+  known_ties: [Tie],
+  open: OpenPledges,
+) {
+  require every _, entry in ledger.entries {
+    if entry.is_waiting() { candidates.find(entry.receipt, open) returns _ }
+  }
+
+  require open.are_those_of(ledger, known_ties)
+  claim if shows_none(donor, ledger, open) {
+    not might_be.theirs_is_waiting(donor, ledger, known_ties)
+  }
+
+  prove every it in open.all {
+    every _, entry in ledger.entries {
+      if might_be.for_pledge(entry.receipt, it.pledge, known_ties) {
+        it.might_be_paid_by(entry.receipt)
+      }
+    }
   }
 }

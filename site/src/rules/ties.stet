@@ -21,11 +21,11 @@ pub data Connection { name: Name, tie: Tie, through: Name? = none }
 // A tie is followed both ways, since a foundation's promise may be kept by its founder.
 pub fn connections(ties: [Tie], donor: Name) -> List<Connection> {
   claim every tie in ties {
-    if tie.donor.key == donor.key { result.any(it => it.name.key == tie.payer.key) }
+    if tie.donor.key == donor.key { result.any(it => it.name == tie.payer and it.tie == tie) }
   }
 
   claim every tie in ties {
-    if tie.payer.key == donor.key { result.any(it => it.name.key == tie.donor.key) }
+    if tie.payer.key == donor.key { result.any(it => it.name == tie.donor and it.tie == tie) }
   }
 
   direct = direct_connections(ties, donor)

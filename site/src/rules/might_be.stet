@@ -1,0 +1,83 @@
+// What "a receipt that might be theirs" has to include, whatever the queue shows. The reminders are
+// proved against this. It's written apart from the clues, so that losing one of those fails a
+// proof.
+import ./ledger { Ledger }
+import ./names { Name }
+import ./pledge { Pledge }
+import ./receipt { Memo, Receipt }
+import ./ties { Tie }
+
+// Whether any waiting receipt might be for an open promise of this donor's, under any form of their
+// name.
+pub spec fn theirs_is_waiting(donor: Name, ledger: Ledger, known_ties: [Tie]) -> Bool {
+  any _, entry in ledger.entries {
+    entry.verdict is none and theirs(entry.receipt, donor, ledger, known_ties)
+  }
+}
+
+pub spec fn theirs(receipt: Receipt, donor: Name, ledger: Ledger, known_ties: [Tie]) -> Bool {
+  any _, pledge in ledger.pledges {
+    pledge.outstanding() > 0
+      and pledge.terms.donor.is_like(donor)
+      and for_pledge(receipt, pledge, known_ties)
+  }
+}
+
+pub spec fn for_pledge(receipt: Receipt, pledge: Pledge, known_ties: [Tie]) -> Bool {
+  from_donor(receipt, pledge.terms.donor)
+    or through_tie(receipt, pledge.terms.donor, known_ties)
+    or promised_match(receipt, pledge)
+    or expected_amount(receipt, pledge)
+}
+
+// The payer has the donor's name, a word of it or no name at all, or else the memo has their name
+// or their surname.
+pub spec fn from_donor(receipt: Receipt, donor: Name) -> Bool {
+  receipt.payer.key == donor.key
+    or (any word in donor.words { word.size > 1 and receipt.payer.words.has(word) })
+    or is_nameless(receipt.payer)
+    or is_named(donor, receipt.memo)
+    or (donor.words.last() is some(surname)
+      and surname.size > 1
+      and receipt.memo.name_words.has(surname))
+}
+
+spec fn is_nameless(payer: Name) -> Bool {
+  payer.words.is_empty()
+    or payer.words.has("anonymous")
+    or payer.words.has("anon")
+    or payer.words.has("unknown")
+}
+
+pub spec fn through_tie(receipt: Receipt, donor: Name, known_ties: [Tie]) -> Bool {
+  any tie in known_ties {
+    (tie.donor.key == donor.key and from_tied(receipt, tie.payer, tie))
+      or (tie.payer.key == donor.key and from_tied(receipt, tie.donor, tie))
+  }
+}
+
+// Many people share an employer, so a memo that names one says nothing about any of them.
+pub spec fn from_tied(receipt: Receipt, tied: Name, tie: Tie) -> Bool {
+  receipt.payer.key == tied.key or (tie.kind != :employer and is_named(tied, receipt.memo))
+}
+
+pub spec fn promised_match(receipt: Receipt, pledge: Pledge) -> Bool {
+  words = receipt.memo.words
+  says_so =
+    words.has("match") or words.has("matches") or words.has("matching") or words.has("matched")
+  says_so and pledge.terms.matching is some(employee) and is_named(employee, receipt.memo)
+}
+
+pub spec fn expected_amount(receipt: Receipt, pledge: Pledge) -> Bool {
+  owed = pledge.terms.amount - pledge.written_off - pledge.paid
+  receipt.amount <= owed
+    and (receipt.amount == owed
+      or receipt.amount.units == pledge.terms.amount.units / pledge.terms.installments
+      or receipt.amount == pledge.next_installment()?.unpaid
+      or receipt.amount == pledge.overdue(receipt.date)
+      or (receipt.date.plus_days(22) is some(later) and receipt.amount == pledge.overdue(later)))
+}
+
+pub spec fn is_named(name: Name, memo: Memo) -> Bool {
+  name.words.size > 0 and every word in name.words { memo.name_words.has(word) }
+}
