@@ -62,15 +62,53 @@ pub fn open_pledges(ledger: Ledger, known_ties: [Tie]) -> OpenPledges {
     })
   }
 
-  OpenPledges { all: open, by_donor: by_donor(open) }
+  OpenPledges { all: open, by_donor: by_donor(open, ledger) }
 }
 
 // "A. Lee" may be Ann or Amy, so a pledge can be in more than one of these.
-fn by_donor(open: [OpenPledge]) -> List<Map<PledgeId, Pledge>> {
-  names.without_repeats(open.map(it => it.pledge.terms.donor)).filter_map(donor => {
-    theirs = open.filter(it => it.pledge.terms.donor.is_like(donor))
-    if theirs.size > 1 { Map.of(theirs, it => (it.id, it.pledge)) } else { none }
-  })
+fn by_donor(open: [OpenPledge], ledger: Ledger) -> List<Map<PledgeId, Pledge>> {
+  claim every it in open { is_grouped(it.pledge.terms.donor, result, ledger) }
+
+  var groups = List<Map<PledgeId, Pledge>>()
+  donors = Set.of(open.map(it => it.pledge.terms.donor))
+  for donor in donors {
+    invariant every it in donors { _rest.has(it) or is_grouped(it, groups, ledger) }
+
+    theirs = owed_by(donor, ledger)
+    if theirs.size > 1 { groups.push(theirs) }
+  }
+
+  groups
+}
+
+fn owed_by(donor: Name, ledger: Ledger) -> Map<PledgeId, Pledge> {
+  claim are_owed_by(result, donor, ledger)
+
+  var theirs = Map<PledgeId, Pledge>()
+  for id, pledge in ledger.pledges {
+    invariant every it, _ in theirs { not _rest.has(it) }
+    invariant identical(
+      theirs.values() + _rest.entry_list()
+        .map(it => it.value)
+        .filter(it => it.outstanding() > 0 and it.terms.donor.is_like(donor)),
+      might_be.open_promises(donor, ledger),
+    )
+
+    if pledge.outstanding() > 0 and pledge.terms.donor.is_like(donor) { theirs[id] = pledge }
+  }
+
+  theirs
+}
+
+pub spec fn is_grouped(donor: Name, groups: [Map<PledgeId, Pledge>], ledger: Ledger) -> Bool {
+  might_be.open_promises(donor, ledger).size <= 1
+    or any group in groups { are_owed_by(group, donor, ledger) }
+}
+
+pub spec fn are_owed_by(group: Map<PledgeId, Pledge>, donor: Name, ledger: Ledger) -> Bool {
+  identical(group.values(), might_be.open_promises(donor, ledger)) and every id, it in group {
+    ledger.pledges.get(id) == it and it.outstanding() > 0 and it.terms.donor.is_like(donor)
+  }
 }
 
 pub fn find(receipt: Receipt, open: OpenPledges) -> List<Candidate> {
@@ -83,9 +121,28 @@ pub fn find(receipt: Receipt, open: OpenPledges) -> List<Candidate> {
     if it.might_be_paid_by(receipt) { result.any(shown => shown.pledge == it.pledge) }
   }
 
+  // So is one that's the sum of several.
+  claim every theirs in open.by_donor {
+    if clues.sum_fit(receipt, theirs) is some(sum) {
+      every it in open.all {
+        if sum.parts.has(it.id) { result.any(shown => shown.pledge == it.pledge) }
+      }
+    }
+  }
+
   sums = open.by_donor.filter_map(theirs => clues.sum_fit(receipt, theirs))
+  prove every theirs in open.by_donor {
+    if clues.sum_fit(receipt, theirs) is some(sum) { sums.has(sum) }
+  }
+
   var found = List<Candidate>()
-  for it in open.all {
+  for at, it in open.all {
+    invariant every done in open.all[..at] {
+      if done.might_be_paid_by(receipt) or sums.any(sum => sum.parts.has(done.id)) {
+        found.any(shown => shown.pledge == done.pledge)
+      }
+    }
+
     var evidence = clues.about_payer(receipt, it.pledge.terms.donor, it.connections)
     if clues.about_match(receipt, it.pledge, it.employee_circle) is some(clue) {
       evidence.push(clue)
@@ -111,6 +168,7 @@ pub spec fn OpenPledges.are_those_of(self, ledger: Ledger, known_ties: [Tie]) ->
     ledger.pledges.get(it.id) == it.pledge
       and ties.connections(known_ties, it.pledge.terms.donor) returns _
       and it.connections == ties.connections(known_ties, it.pledge.terms.donor)
+      and is_grouped(it.pledge.terms.donor, @by_donor, ledger)
   }
 
   are_right and every id, pledge in ledger.pledges {

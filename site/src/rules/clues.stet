@@ -100,6 +100,15 @@ pub fn amount_fit(receipt: Receipt, pledge: Pledge) -> Fit? {
 
 // `theirs` has all of one donor's open pledges.
 pub fn sum_fit(receipt: Receipt, theirs: Map<PledgeId, Pledge>) -> Sum? {
+  claim if result is some(sum) {
+    sum.parts.size > 1 and every id in sum.parts { theirs.has(id) }
+  }
+
+  // If just one pledge has a share, then it's that pledge's own clue.
+  claim if might_be.sum_across(receipt, theirs.values()) {
+    result is not none or any _, pledge in theirs { might_be.expected_amount(receipt, pledge) }
+  }
+
   if parts_of(receipt.amount, theirs, it => it.outstanding()) is some(parts) {
     return Sum { parts, is_all_owed: true }
   }
@@ -115,8 +124,25 @@ fn parts_of(
   pledges: Map<PledgeId, Pledge>,
   share: fn(Pledge) -> Money,
 ) -> List<PledgeId>? {
+  claim if result is some(parts) {
+    parts.size > 1 and every id in parts { pledges.has(id) }
+  }
+
+  claim if total > 0
+      and total == pledges.values().sum(share)
+      and every _, it in pledges { share(it) >= 0 } {
+    result is not none or any _, it in pledges { share(it) == total }
+  }
+
   var parts = List<PledgeId>(), left = total
   for id, pledge in pledges {
+    invariant left - _rest.entry_list().sum(it => share(it.value))
+      == total - pledges.values().sum(share)
+    invariant if parts.size == 0 and every _, it in pledges { share(it) >= 0 } { left == total }
+    invariant if parts.size == 1 and every _, it in pledges { share(it) >= 0 } {
+      any _, it in pledges { share(it) == total - left }
+    }
+
     part = share(pledge)
     if part > left { return none }
     if part > 0 { parts.push(id) }

@@ -16,11 +16,22 @@ pub spec fn theirs_is_waiting(donor: Name, ledger: Ledger, known_ties: [Tie]) ->
 }
 
 pub spec fn theirs(receipt: Receipt, donor: Name, ledger: Ledger, known_ties: [Tie]) -> Bool {
-  any _, pledge in ledger.pledges {
-    pledge.outstanding() > 0
-      and pledge.terms.donor.is_like(donor)
-      and for_pledge(receipt, pledge, known_ties)
-  }
+  promises = open_promises(donor, ledger)
+  (any pledge in promises { for_pledge(receipt, pledge, known_ties) })
+    or sum_across(receipt, promises)
+}
+
+// These include the ones under other forms of the donor's name.
+pub spec fn open_promises(donor: Name, ledger: Ledger) -> [Pledge] {
+  ledger.pledges.values().filter(it => it.outstanding() > 0 and it.terms.donor.is_like(donor))
+}
+
+// The amount is all that's owed on these promises together, or all that was due on them.
+pub spec fn sum_across(receipt: Receipt, promises: [Pledge]) -> Bool {
+  receipt.amount == promises.sum(it => it.outstanding())
+    or receipt.amount == promises.sum(it => it.overdue(receipt.date))
+    or (receipt.date.plus_days(22) is some(later)
+      and receipt.amount == promises.sum(it => it.overdue(later)))
 }
 
 pub spec fn for_pledge(receipt: Receipt, pledge: Pledge, known_ties: [Tie]) -> Bool {

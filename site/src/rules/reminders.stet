@@ -1,12 +1,13 @@
 // Which promises are overdue, and which of their donors may be reminded.
 import time { Date }
 import ./candidates { OpenPledge, OpenPledges }
+import ./clues
 import ./ledger { Ledger }
 import ./might_be
 import ./money { Money }
 import ./names { Name }
 import ./pledge { Pledge }
-import ./receipt { PledgeId, ReceiptId }
+import ./receipt { PledgeId, Receipt, ReceiptId }
 import ./ties { Tie }
 
 // `held_by` has the receipts in the queue that might be this donor's.
@@ -214,15 +215,64 @@ proof fn what_might_be_theirs_is_shown(
   }
 
   require open.are_those_of(ledger, known_ties)
+    and candidates.is_grouped(donor, open.by_donor, ledger)
   claim if shows_none(donor, ledger, open) {
     not might_be.theirs_is_waiting(donor, ledger, known_ties)
   }
 
+  prove every _, entry in ledger.entries {
+    if entry.is_waiting() and might_be.theirs(entry.receipt, donor, ledger, known_ties) {
+      is_shown(entry.receipt, donor, open)
+    }
+  } by {
+    clues_to_one_are_shown(entry.receipt, donor, ledger, known_ties, open)
+    sums_are_shown(entry.receipt, donor, ledger, known_ties, open)
+  }
+}
+
+spec fn is_shown(receipt: Receipt, donor: Name, open: OpenPledges) -> Bool {
+  candidates.find(receipt, open).any(it => it.pledge.terms.donor.is_like(donor))
+}
+
+proof fn clues_to_one_are_shown(
+  receipt: Receipt,
+  donor: Name,
+  ledger: Ledger,
+  known_ties: [Tie],
+  open: OpenPledges,
+) {
+  require candidates.find(receipt, open) returns _
+  require open.are_those_of(ledger, known_ties)
+  claim every pledge in might_be.open_promises(donor, ledger) {
+    if might_be.for_pledge(receipt, pledge, known_ties) { is_shown(receipt, donor, open) }
+  }
+
   prove every it in open.all {
-    every _, entry in ledger.entries {
-      if might_be.for_pledge(entry.receipt, it.pledge, known_ties) {
-        it.might_be_paid_by(entry.receipt)
-      }
+    if might_be.for_pledge(receipt, it.pledge, known_ties) { it.might_be_paid_by(receipt) }
+  }
+}
+
+proof fn sums_are_shown(
+  receipt: Receipt,
+  donor: Name,
+  ledger: Ledger,
+  known_ties: [Tie],
+  open: OpenPledges,
+) {
+  require candidates.find(receipt, open) returns _
+  require open.are_those_of(ledger, known_ties)
+    and candidates.is_grouped(donor, open.by_donor, ledger)
+
+  spec promises = might_be.open_promises(donor, ledger)
+  claim if might_be.sum_across(receipt, promises) {
+    is_shown(receipt, donor, open)
+      or any pledge in promises { might_be.expected_amount(receipt, pledge) }
+  }
+
+  prove every theirs in open.by_donor {
+    if candidates.are_owed_by(theirs, donor, ledger)
+        and clues.sum_fit(receipt, theirs) is not none {
+      is_shown(receipt, donor, open)
     }
   }
 }
