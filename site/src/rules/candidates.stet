@@ -2,6 +2,7 @@
 import ./clues { Clue, Sum }
 import ./ledger { Ledger }
 import ./might_be
+import ./money { Money }
 import ./names { Name }
 import ./pledge { Pledge }
 import ./receipt { PledgeId, Receipt }
@@ -50,9 +51,17 @@ fn weight(clue: Clue) -> Int {
 
 pub fn open_pledges(ledger: Ledger, known_ties: [Tie]) -> OpenPledges {
   claim result.are_those_of(ledger, known_ties)
+  claim every id: PledgeId {
+    open_on(result.all, id) == (ledger.pledges.get(id)?.outstanding() else 0)
+  }
 
   var open = List<OpenPledge>()
   for id, pledge in ledger.pledges {
+    invariant every it: PledgeId {
+      open_on(open, it)
+        == if _rest.has(it) { 0 } else { ledger.pledges.get(it)?.outstanding() else 0 }
+    }
+
     if pledge.outstanding() == 0 { continue }
     open.push(OpenPledge {
       id,
@@ -116,6 +125,10 @@ pub fn find(receipt: Receipt, open: OpenPledges) -> List<Candidate> {
     open.all.any(it => it.id == shown.id and it.pledge == shown.pledge)
   }
 
+  // No pledge is shown twice, and an amount is never said to fit one that owes less.
+  claim every id: PledgeId { owed_on(result, id) <= open_on(open.all, id) }
+  claim have_room_for(result, receipt)
+
   // A receipt that might be for a pledge is always shown beside it.
   claim every it in open.all {
     if it.might_be_paid_by(receipt) { result.any(shown => shown.pledge == it.pledge) }
@@ -137,6 +150,8 @@ pub fn find(receipt: Receipt, open: OpenPledges) -> List<Candidate> {
 
   var found = List<Candidate>()
   for at, it in open.all {
+    invariant every id: PledgeId { owed_on(found, id) <= open_on(open.all[..at], id) }
+    invariant have_room_for(found, receipt)
     invariant every done in open.all[..at] {
       if done.might_be_paid_by(receipt) or sums.any(sum => sum.parts.has(done.id)) {
         found.any(shown => shown.pledge == done.pledge)
@@ -173,6 +188,21 @@ pub spec fn OpenPledges.are_those_of(self, ledger: Ledger, known_ties: [Tie]) ->
 
   are_right and every id, pledge in ledger.pledges {
     if pledge.outstanding() > 0 { @all.any(it => it.id == id) }
+  }
+}
+
+// What these say is owed on a pledge. One that's among them twice counts twice.
+pub spec fn owed_on(shown: [Candidate], id: PledgeId) -> Money {
+  shown.sum(it => if it.id == id { it.pledge.outstanding() } else { 0 })
+}
+
+pub spec fn open_on(open: [OpenPledge], id: PledgeId) -> Money {
+  open.sum(it => if it.id == id { it.pledge.outstanding() } else { 0 })
+}
+
+pub spec fn have_room_for(shown: [Candidate], receipt: Receipt) -> Bool {
+  every it in shown {
+    if it.has_fitting_amount() { receipt.amount <= it.pledge.outstanding() }
   }
 }
 

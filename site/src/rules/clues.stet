@@ -39,6 +39,7 @@ pub fn about_payer(receipt: Receipt, donor: Name, connections: [Connection]) -> 
   }
 
   claim if receipt.payer.is_anonymous() { result.size > 0 }
+  claim not result.any(clue => clue is :amount_is(_))
 
   var found = List<Clue>()
   if from_name(receipt.payer, donor, connections) is some(clue) { found.push(clue) }
@@ -88,6 +89,7 @@ pub fn about_match(receipt: Receipt, pledge: Pledge, circle: [Name]) -> Clue? {
 
 pub fn amount_fit(receipt: Receipt, pledge: Pledge) -> Fit? {
   claim if might_be.expected_amount(receipt, pledge) { result is not none }
+  claim if result is not none { receipt.amount <= pledge.outstanding() }
 
   if receipt.amount == pledge.outstanding() { return :whole_balance }
   if receipt.amount > pledge.outstanding() { return none }

@@ -80,6 +80,16 @@ pub fn Ledger.add_receipt(edit self, receipt: Receipt) -> ignorable ReceiptId {
 
 // Why this verdict can't be given, or none if it can.
 pub fn Ledger.objection(self, id: ReceiptId, verdict: Verdict) -> Refusal? {
+  // A verdict is accepted just when it fits its receipt, and pays no pledge more than is owed.
+  claim (result is none)
+    == (@entries.get(id) is some(it)
+      and it.verdict is none
+      and is_within_receipt(Entry { ..it, verdict })
+      and every payment in verdict.payments {
+        @pledges.get(payment.pledge) is some(pledge)
+          and sum_toward(verdict.payments, payment.pledge) <= pledge.outstanding()
+      })
+
   entry = @entries.get(id) else return :gone
   if not entry.is_waiting() { return :already_decided }
   if verdict.on_pledges() + verdict.matched() > entry.receipt.amount { return :more_than_received }

@@ -74,6 +74,8 @@ pub fn Pledge.schedule(self) -> List<Installment> {
 // This doesn't build the whole schedule, since it's asked of every pledge for every waiting
 // receipt.
 pub fn Pledge.next_installment(self) -> Installment? {
+  claim if result is some(next) { 0 < next.unpaid <= @outstanding() }
+
   for index in 0..@terms.installments {
     installment = @installment(index)
     if installment.unpaid > 0 { return installment }

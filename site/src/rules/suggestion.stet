@@ -1,10 +1,13 @@
 // The verdict that the page proposes for a receipt. The officer has the last word, and the ledger
 // checks whatever they choose, so a poor guess here can't break the totals.
-import ./candidates { Candidate }
+import ./balances { sum_of, sum_toward }
+import ./candidates { Candidate, have_room_for, owed_on }
 import ./clues
+import ./ledger { Ledger }
 import ./matching { Employee }
 import ./money { Amount, Money }
-import ./receipt { Match, Payment, Receipt, Verdict }
+import ./receipt { Match, Payment, PledgeId, Receipt, ReceiptId, Verdict }
+import ./ties { Tie }
 
 pub table Confidence | label: Str {
   clear              | "Clear"
@@ -32,6 +35,10 @@ pub data Suggestion { verdict: Verdict, reason: Reason }
 
 // `candidates` and `employees` have the likeliest first.
 pub fn suggest(receipt: Receipt, candidates: [Candidate], employees: [Employee]) -> Suggestion {
+  claim if have_room_for(candidates, receipt) {
+    is_within(result.verdict, receipt.amount, candidates)
+  }
+
   // What's deducted from pay is the employee's own money.
   is_payroll = memo_has(receipt, ["payroll", "deduction", "deductions", "salary"])
   has_names = employees.any(it => it.is_in_memo)
@@ -48,22 +55,60 @@ pub fn suggest(receipt: Receipt, candidates: [Candidate], employees: [Employee])
   expected else inexact(receipt, theirs, matched) else hunch(receipt, candidates)
 }
 
+// The ledger accepts the suggestion for any waiting receipt in any appeal.
+pub proof fn is_always_accepted(
+  ledger: Ledger,
+  known_ties: [Tie],
+  id: ReceiptId,
+  employees: [Employee],
+) {
+  require ledger.entries.has(id) and ledger.entries[id].verdict is none
+
+  spec receipt = ledger.entries[id].receipt
+  claim if candidates.open_pledges(ledger, known_ties) returns open {
+    if candidates.find(receipt, open) returns found {
+      if suggest(receipt, found, employees) returns it { ledger.objection(id, it.verdict) is none }
+    }
+  }
+
+  prove if candidates.open_pledges(ledger, known_ties) returns open {
+    if candidates.find(receipt, open) returns found {
+      if suggest(receipt, found, employees) returns it {
+        every payment in it.verdict.payments { 0 < sum_toward(it.verdict.payments, payment.pledge) }
+      }
+    }
+  }
+}
+
+// The verdict spends no more than `money`, and pays no pledge more than the candidates say it owes.
+spec fn is_within(verdict: Verdict, money: Money, shown: [Candidate]) -> Bool {
+  sum_of(verdict.payments) + verdict.matches.sum(it => it.amount) <= money
+    and every id: PledgeId { sum_toward(verdict.payments, id) <= owed_on(shown, id) }
+}
+
 // Pays the promised matches that the memo points to. Naming an employer, or coming from one, rules
 // out the promises of the others.
 fn promised_match(receipt: Receipt, candidates: [Candidate]) -> Suggestion? {
+  claim if result is some(it) { is_within(it.verdict, receipt.amount, candidates) }
+
   if not candidates.any(it => it.is_likely_match()) { return none }
 
   var meant =
     candidates.filter(it => it.is_likely_match() or (it.is_named_match() and it.is_known_payer()))
+  prove every id: PledgeId { owed_on(meant, id) <= owed_on(candidates, id) }
   prefer(edit meant, it => it.clues.has(:memo_names(it.pledge.terms.donor)))
   prefer(edit meant, it => it.is_known_payer())
+  spec unsorted = meant
   meant.sort_by(it => (not it.has_fitting_amount(), it.next_due(), Int(it.id)))
+  prove every id: PledgeId { owed_on(meant, id) == owed_on(unsorted, id) }
 
   verdict = paying_in_turn(meant, receipt.amount, it => it.pledge.outstanding())
   Suggestion { verdict, reason: if meant.size > 1 { :which_match } else { :promised_match } }
 }
 
 fn prefer(edit candidates: List<Candidate>, is_preferred: fn(Candidate) -> Bool) {
+  claim every id: PledgeId { owed_on(candidates, id) <= owed_on(old candidates, id) }
+
   if candidates.any(it => is_preferred(it)) { candidates.retain(it => is_preferred(it)) }
 }
 
@@ -93,6 +138,10 @@ fn is_for_another(candidate: Candidate, matched: [Employee]) -> Bool {
 
 // Looks for one expected amount, or several together, that the receipt is equal to.
 fn exact(receipt: Receipt, theirs: [Candidate], matched: [Employee]) -> Suggestion? {
+  claim if result is some(it) and have_room_for(theirs, receipt) {
+    is_within(it.verdict, receipt.amount, theirs)
+  }
+
   fitting = theirs.filter(it => it.has_fitting_amount())
   if fitting.first() is some(best) {
     is_close = fitting.size > 1 and fitting[1].score() == best.score()
@@ -112,9 +161,7 @@ fn exact(receipt: Receipt, theirs: [Candidate], matched: [Employee]) -> Suggesti
   }
 
   together = Verdict {
-    payments: theirs.flat_map(
-      it => paying(it, it.pledge.next_installment()?.unpaid else 0).payments
-    ),
+    payments: next_installments(theirs),
     matches: matched.flat_map(it => matching_for(it, it.unmatched).matches),
   }
 
@@ -122,8 +169,23 @@ fn exact(receipt: Receipt, theirs: [Candidate], matched: [Employee]) -> Suggesti
   Suggestion { verdict: together, reason: :adds_up }
 }
 
+fn next_installments(theirs: [Candidate]) -> List<Payment> {
+  claim every id: PledgeId { sum_toward(result, id) <= owed_on(theirs, id) }
+
+  var payments = List<Payment>()
+  for at, it in theirs {
+    invariant every id: PledgeId { sum_toward(payments, id) <= owed_on(theirs[..at], id) }
+
+    payments += paying(it, it.pledge.next_installment()?.unpaid else 0).payments
+  }
+
+  payments
+}
+
 // In doubt, money from someone who owes goes to their promises, which can never swell the total.
 fn inexact(receipt: Receipt, theirs: [Candidate], matched: [Employee]) -> Suggestion? {
+  claim if result is some(it) { is_within(it.verdict, receipt.amount, theirs) }
+
   if theirs.is_empty() {
     employee = try matched.first()
     if employee.unmatched == 0 and not matching.says_match(receipt) { return none }
@@ -140,6 +202,10 @@ fn inexact(receipt: Receipt, theirs: [Candidate], matched: [Employee]) -> Sugges
 }
 
 fn hunch(receipt: Receipt, candidates: [Candidate]) -> Suggestion {
+  claim if have_room_for(candidates, receipt) {
+    is_within(result.verdict, receipt.amount, candidates)
+  }
+
   for it in candidates {
     if it.shares_a_surname() and it.has_fitting_amount() and not it.is_from_employer() {
       return Suggestion { verdict: paying(it, receipt.amount), reason: :surname_fits }
@@ -158,8 +224,15 @@ fn paying(candidate: Candidate, money: Money) -> Verdict {
 }
 
 fn paying_in_turn(candidates: [Candidate], money: Money, owed: fn(Candidate) -> Money) -> Verdict {
+  spec is_fair = money >= 0 and every it in candidates { 0 <= owed(it) <= it.pledge.outstanding() }
+  claim if is_fair { is_within(result, money, candidates) }
+
   var verdict = Verdict {}, left = money
-  for it in candidates {
+  for at, it in candidates {
+    invariant if is_fair {
+      left >= 0 and is_within(verdict, money - left, candidates[..at])
+    }
+
     part = min(left, owed(it))
     verdict.payments += paying(it, part).payments
     left -= part
