@@ -121,6 +121,7 @@ pub fn Ledger.decide(edit self, id: ReceiptId, verdict: Verdict) {
 
 // Puts a receipt back in the queue.
 pub fn Ledger.reopen(edit self, id: ReceiptId) {
+  claim succeeds == ((old @entries).get(id)?.verdict is not none)
   claim if succeeds { @entries[id].is_waiting() }
   claim if succeeds { @raised() == old @raised() - (old @entries)[id].new_money() }
 
@@ -131,6 +132,14 @@ pub fn Ledger.reopen(edit self, id: ReceiptId) {
 
 // Corrects a receipt that's still waiting.
 pub fn Ledger.revise_receipt(edit self, id: ReceiptId, receipt: Receipt) {
+  claim succeeds == ((old @entries).get(id) is some(was) and was.verdict is none)
+  claim if fails {
+    identical(self, old self)
+  } else {
+    @entries[id] == Entry { ..(old @entries)[id], receipt }
+  }
+
+  claim identical(@pledges, old @pledges)
   claim @raised() == old @raised()
 
   @expect_waiting(id)
@@ -138,6 +147,12 @@ pub fn Ledger.revise_receipt(edit self, id: ReceiptId, receipt: Receipt) {
 }
 
 pub fn Ledger.remove_receipt(edit self, id: ReceiptId) {
+  claim succeeds == ((old @entries).get(id) is some(was) and was.verdict is none)
+  claim if fails { identical(self, old self) } else { not @entries.has(id) }
+
+  // No other receipt leaves the queue with it, which would free the reminders that it holds.
+  claim every other, entry in old @entries { other == id or @entries.get(other) == entry }
+  claim identical(@pledges, old @pledges)
   claim @raised() == old @raised()
 
   @expect_waiting(id)
@@ -217,6 +232,9 @@ pub fn Ledger.note_reminder(edit self, id: PledgeId, day: Date) {
 }
 
 pub fn Ledger.set_thanked(edit self, id: ReceiptId, name: Name, is_thanked: Bool) {
+  claim succeeds == (old @entries).has(id)
+  claim if succeeds { @entries[id].has_thanked(name) == is_thanked }
+
   // Thanking someone never changes the total, or either of its parts.
   claim @raised() == old @raised()
   claim identical(@pledges, old @pledges)
