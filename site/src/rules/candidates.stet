@@ -57,6 +57,11 @@ pub fn open_pledges(ledger: Ledger, known_ties: [Tie]) -> OpenPledges {
 
   var open = List<OpenPledge>()
   for id, pledge in ledger.pledges {
+    invariant every it in open { it.is_from(ledger, known_ties) }
+    invariant every done, it in ledger.pledges {
+      _rest.has(done) or it.outstanding() == 0 or open.any(other => other.id == done)
+    }
+
     invariant every it: PledgeId {
       open_on(open, it)
         == if _rest.has(it) { 0 } else { ledger.pledges.get(it)?.outstanding() else 0 }
@@ -144,10 +149,6 @@ pub fn find(receipt: Receipt, open: OpenPledges) -> List<Candidate> {
   }
 
   sums = open.by_donor.filter_map(theirs => clues.sum_fit(receipt, theirs))
-  prove every theirs in open.by_donor {
-    if clues.sum_fit(receipt, theirs) is some(sum) { sums.has(sum) }
-  }
-
   var found = List<Candidate>()
   for at, it in open.all {
     invariant every id: PledgeId { owed_on(found, id) <= open_on(open.all[..at], id) }
@@ -180,15 +181,18 @@ pub fn find(receipt: Receipt, open: OpenPledges) -> List<Candidate> {
 
 pub spec fn OpenPledges.are_those_of(self, ledger: Ledger, known_ties: [Tie]) -> Bool {
   are_right = every it in @all {
-    ledger.pledges.get(it.id) == it.pledge
-      and ties.connections(known_ties, it.pledge.terms.donor) returns _
-      and it.connections == ties.connections(known_ties, it.pledge.terms.donor)
-      and is_grouped(it.pledge.terms.donor, @by_donor, ledger)
+    it.is_from(ledger, known_ties) and is_grouped(it.pledge.terms.donor, @by_donor, ledger)
   }
 
   are_right and every id, pledge in ledger.pledges {
     if pledge.outstanding() > 0 { @all.any(it => it.id == id) }
   }
+}
+
+pub spec fn OpenPledge.is_from(self, ledger: Ledger, known_ties: [Tie]) -> Bool {
+  ledger.pledges.get(@id) == @pledge
+    and ties.connections(known_ties, @pledge.terms.donor) returns _
+    and @connections == ties.connections(known_ties, @pledge.terms.donor)
 }
 
 // What these say is owed on a pledge. One that's among them twice counts twice.

@@ -95,12 +95,9 @@ fn promised_match(receipt: Receipt, candidates: [Candidate]) -> Suggestion? {
 
   var meant =
     candidates.filter(it => it.is_likely_match() or (it.is_named_match() and it.is_known_payer()))
-  prove every id: PledgeId { owed_on(meant, id) <= owed_on(candidates, id) }
   prefer(edit meant, it => it.clues.has(:memo_names(it.pledge.terms.donor)))
   prefer(edit meant, it => it.is_known_payer())
-  spec unsorted = meant
   meant.sort_by(it => (not it.has_fitting_amount(), it.next_due(), Int(it.id)))
-  prove every id: PledgeId { owed_on(meant, id) == owed_on(unsorted, id) }
 
   verdict = paying_in_turn(meant, receipt.amount, it => it.pledge.outstanding())
   Suggestion { verdict, reason: if meant.size > 1 { :which_match } else { :promised_match } }
