@@ -1,0 +1,119 @@
+// The steps from the clues to the reminder list.
+part of reminders
+
+spec fn is_whole_queue(waiting: [Hold], ledger: Ledger, open: OpenPledges) -> Bool {
+  has_all = every id, entry in ledger.entries {
+    if entry.is_waiting() { waiting.any(it => it.id == id) }
+  }
+
+  has_all and every it in waiting {
+    ledger.entries.get(it.id) is some(entry)
+      and entry.is_waiting()
+      and candidates.find(entry.receipt, open) returns _
+      and it.beside == candidates.find(entry.receipt, open).map(shown => shown.id)
+  }
+}
+
+spec fn holds_none(donor: Name, waiting: [Hold], open: [OpenPledge]) -> Bool {
+  every hold in waiting {
+    every it in open {
+      not (it.pledge.terms.donor.is_like(donor) and hold.beside.has(it.id))
+    }
+  }
+}
+
+proof fn holds_follow_the_queue(donor: Name, waiting: [Hold], ledger: Ledger, open: OpenPledges) {
+  require is_whole_queue(waiting, ledger, open)
+  require every it in open.all { ledger.pledges.get(it.id) == it.pledge }
+  claim if holds_none(donor, waiting, open.all) { shows_none(donor, ledger, open) }
+  claim if shows_none(donor, ledger, open) { holds_none(donor, waiting, open.all) }
+}
+
+proof fn tied_payers_are_shown(
+  it: OpenPledge,
+  ledger: Ledger,
+  known_ties: [Tie],
+  open: OpenPledges,
+) {
+  require every _, entry in ledger.entries {
+    if entry.is_waiting() { candidates.find(entry.receipt, open) returns _ }
+  }
+
+  require open.all.has(it) and it.connections == ties.connections(known_ties, it.pledge.terms.donor)
+  claim if shows_none(it.pledge.terms.donor, ledger, open) {
+    only_strangers_wait(it.pledge.terms.donor, ledger, known_ties)
+  }
+}
+
+proof fn what_might_be_theirs_is_shown(
+  donor: Name,
+  ledger: Ledger,
+  known_ties: [Tie],
+  open: OpenPledges,
+) {
+  require every _, entry in ledger.entries {
+    if entry.is_waiting() { candidates.find(entry.receipt, open) returns _ }
+  }
+
+  require open.are_those_of(ledger, known_ties)
+    and candidates.is_grouped(donor, open.by_donor, ledger)
+  claim if shows_none(donor, ledger, open) {
+    not might_be.theirs_is_waiting(donor, ledger, known_ties)
+  }
+
+  prove every _, entry in ledger.entries {
+    if entry.is_waiting() and might_be.theirs(entry.receipt, donor, ledger, known_ties) {
+      is_shown(entry.receipt, donor, open)
+    }
+  } by {
+    clues_to_one_are_shown(entry.receipt, donor, ledger, known_ties, open)
+    sums_are_shown(entry.receipt, donor, ledger, known_ties, open)
+  }
+}
+
+spec fn is_shown(receipt: Receipt, donor: Name, open: OpenPledges) -> Bool {
+  candidates.find(receipt, open).any(it => it.pledge.terms.donor.is_like(donor))
+}
+
+proof fn clues_to_one_are_shown(
+  receipt: Receipt,
+  donor: Name,
+  ledger: Ledger,
+  known_ties: [Tie],
+  open: OpenPledges,
+) {
+  require candidates.find(receipt, open) returns _
+  require open.are_those_of(ledger, known_ties)
+  claim every pledge in might_be.open_promises(donor, ledger) {
+    if might_be.for_pledge(receipt, pledge, known_ties) { is_shown(receipt, donor, open) }
+  }
+
+  prove every it in open.all {
+    if might_be.for_pledge(receipt, it.pledge, known_ties) { it.might_be_paid_by(receipt) }
+  }
+}
+
+proof fn sums_are_shown(
+  receipt: Receipt,
+  donor: Name,
+  ledger: Ledger,
+  known_ties: [Tie],
+  open: OpenPledges,
+) {
+  require candidates.find(receipt, open) returns _
+  require open.are_those_of(ledger, known_ties)
+    and candidates.is_grouped(donor, open.by_donor, ledger)
+
+  spec promises = might_be.open_promises(donor, ledger)
+  claim if might_be.sum_across(receipt, promises) {
+    is_shown(receipt, donor, open)
+      or any pledge in promises { might_be.expected_amount(receipt, pledge) }
+  }
+
+  prove every theirs in open.by_donor {
+    if candidates.are_owed_by(theirs, donor, ledger)
+        and clues.sum_fit(receipt, theirs) is not none {
+      is_shown(receipt, donor, open)
+    }
+  }
+}
