@@ -1,4 +1,4 @@
-import test_tabs { css, open_tab, wait }
+import test_tabs { BrowserTab, css, open_tab, wait }
 import ./steps { confirm, open_receipt, text_of }
 
 with test_tabs
@@ -54,4 +54,37 @@ test "a page that's left open overnight moves on a day" {
   tab = open_tab("/?screen=overdue")
   wait(24h)
   expect text_of(tab, "#to-remind .figure p") == "48 days late | 41 days late"
+}
+
+// Nothing but the officer's word connects the two.
+fn link_junes_check_to_grace(tab: BrowserTab) {
+  open_receipt(tab, "June Park")
+  tab.type("Find another promise or match", "grace")
+  tab.click(css("[role=option] span", text: "Grace Adeyemi’s promise"))
+}
+
+test "a link by hand holds the reminder before it's confirmed, until it's taken off" {
+  tab = open_tab("/")
+  link_junes_check_to_grace(tab)
+  open_receipt(tab, "Dana Lindqvist")
+  tab.click("Overdue")
+  expect text_of(tab, "#to-remind h3") == "Walter Brandt"
+  tab.click("Decide $150 from June Park")
+  tab.click("Call it new")
+  expect text_of(tab, "#count-overdue") == "2"
+}
+
+test "a receipt that was linked by hand holds the reminder when it's reopened" {
+  tab = open_tab("/")
+  link_junes_check_to_grace(tab)
+  confirm(tab)
+  tab.click("Receipts")
+  tab.click("Reopen June Park, Feb 25")
+  tab.reload()
+  open_receipt(tab, "June Park")
+  expect text_of(tab, ".option h3") == "Grace Adeyemi"
+    and text_of(tab, ".advice .badge") == "Unsure"
+  expect text_of(tab, "#count-overdue") == "1"
+  confirm(tab)
+  expect text_of(tab, "#count-overdue") == "2"
 }
