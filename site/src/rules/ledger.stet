@@ -2,6 +2,7 @@
 // each of which has to keep the ledger's claims true.
 import time { Date }
 import ./balances { is_within_receipt, paid_on, payments_of, sum_of, sum_splits, sum_toward }
+import ./might_be
 import ./money { Balance, Money }
 import ./names { Name }
 import ./pledge { Pledge, Terms }
@@ -124,6 +125,13 @@ pub fn Ledger.reopen(edit self, id: ReceiptId) {
   claim succeeds == ((old @entries).get(id)?.verdict is not none)
   claim if succeeds { @entries[id].is_waiting() }
   claim if succeeds { @raised() == old @raised() - (old @entries)[id].new_money() }
+
+  // It still might be from each donor whose promise it paid, which holds their reminders.
+  claim if succeeds {
+    every payment in payments_of((old @entries)[id]) {
+      might_be.theirs_is_waiting(@pledges[payment.pledge].terms.donor, self, [])
+    }
+  }
 
   verdict = copy (@entries.get(id)?.verdict else fail Refusal.gone)
   balances.take_back(edit @pledges, verdict.payments)
