@@ -4,7 +4,8 @@ import ./rules/draft { Draft, Purpose }
 import ./rules/matching
 import ./rules/names { Name }
 import ./rules/queue
-import ./rules/receipt { Receipt, ReceiptId, Verdict }
+import ./rules/receipt { Link, ReceiptId, Verdict }
+import ./rules/reminders
 import ./rules/suggestion { Suggestion }
 import ./rules/ties { Kind }
 import ./rules/work { Work }
@@ -13,7 +14,8 @@ import ./views/show
 
 var chosen: ReceiptId? = none
 
-// Work on a receipt is kept while the officer looks at others, unless the receipt is corrected.
+// Work on a receipt is kept while the officer looks at others, and once it's confirmed, so that Undo
+// brings it back. It's dropped if the receipt is corrected or reopened.
 var unfinished = Map<ReceiptId, Work>()
 
 pub live waiting = queue.waiting(store.ledger)
@@ -21,10 +23,13 @@ pub live position = queue.position(@waiting, @chosen, store.ledger)
 pub live current: queue.Waiting? = @waiting.get(@position)
 pub live open_pledges = candidates.open_pledges(store.ledger, store.ties)
 
-pub live reading: Reading? = @current.map(it => read_receipt(it.receipt))
+pub live reading: Reading? = @current.map(it => read_receipt(it))
 pub live suggested = Draft.of(@reading?.suggestion.verdict else Verdict {})
 pub live work: Work? = @current.map(it => work_on(it))
 pub live draft: Draft = @work?.draft else Draft {}
+
+live links = @waiting.flat_map(it => links_for(it))
+pub live overdue = reminders.lists_while_linking(@links, store.ledger, store.ties, store.today)
 
 pub data Reading {
   candidates: List<candidates.Candidate>,
@@ -32,8 +37,9 @@ pub data Reading {
   suggestion: Suggestion,
 }
 
-pub fn read_receipt(receipt: Receipt) -> Reading {
-  found = candidates.find(receipt, @open_pledges)
+pub fn read_receipt(item: queue.Waiting) -> Reading {
+  receipt = item.receipt
+  found = candidates.find(receipt, item.linked_to, @open_pledges)
   employees = matching.employees(receipt, store.ledger, store.ties)
   Reading {
     candidates: found,
@@ -46,9 +52,20 @@ pub fn choose(id: ReceiptId) { @chosen = id }
 
 pub fn step(by: Int) { choose(@waiting.get(@position + by)?.id else return) }
 
+fn kept_for(item: queue.Waiting) -> Work? {
+  kept = try @unfinished.get(item.id)
+  if kept.receipt == item.receipt { kept } else { none }
+}
+
 fn work_on(item: queue.Waiting) -> Work {
-  if @unfinished.get(item.id) is some(kept) and kept.receipt == item.receipt { return kept }
-  Work { receipt: item.receipt, draft: @suggested }
+  kept_for(item) else Work { receipt: item.receipt, draft: @suggested }
+}
+
+fn links_for(item: queue.Waiting) -> List<Link> {
+  kept = kept_for(item) else return []
+  kept.draft.parts.filter_map(part => {
+    if part.purpose is :pledge(pledge) { Link { receipt: item.id, pledge } } else { none }
+  })
 }
 
 fn change_work(make_change: fn(edit Work)) {
@@ -88,6 +105,12 @@ pub fn pick(purpose: Purpose) {
 
 pub fn start_over() { _ = @unfinished.swap_remove(@current?.id else return) }
 
+pub fn reopen(id: ReceiptId, payer: Str) -> Bool {
+  is_reopened = store.change("Reopened the receipt from {payer}", book => book.ledger.reopen(id))
+  if is_reopened { _ = @unfinished.swap_remove(id) }
+  is_reopened
+}
+
 pub action confirm() {
   skip if running
 
@@ -103,7 +126,6 @@ pub action confirm() {
   })
 
   if not is_recorded { return }
-  _ = @unfinished.swap_remove(id)
   Window.focus("on-desk")
 
   // The next receipt is now under the pointer, and mustn't get the second half of a double click.

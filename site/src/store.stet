@@ -8,7 +8,6 @@ import extra/undo
 import widgets/toasts
 import ./rules/book { Book }
 import ./rules/ledger { Refusal }
-import ./rules/reminders
 import ./rules/thanks
 import ./rules/totals { Totals }
 import ./sample
@@ -26,7 +25,6 @@ pub live appeal = @book.appeal
 pub live ledger = @book.ledger
 pub live ties = @book.ties
 pub live known_names = @book.known_names()
-pub live overdue = reminders.lists(@ledger, @ties, @today)
 pub live to_thank = thanks.people(@ledger, false)
 pub live totals = Totals.of(@ledger)
 

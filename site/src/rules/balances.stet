@@ -16,9 +16,11 @@ pub fn pay(edit pledges: Map<PledgeId, Pledge>, payments: [Payment]) {
 
 pub fn take_back(edit pledges: Map<PledgeId, Pledge>, payments: [Payment]) {
   claim differ_by(pledges, old pledges, payments)
+  claim every payment in payments { is_open(pledges, payment.pledge) }
 
   for at, payment in payments {
     invariant differ_by(pledges, old pledges, payments[..at])
+    invariant every done in payments[..at] { is_open(pledges, done.pledge) }
 
     pledges[payment.pledge].paid -= payment.amount
   }
@@ -52,6 +54,10 @@ pub proof fn sum_splits<T: Exact>(
 
 pub spec fn paid_on(pledges: Map<PledgeId, Pledge>, id: PledgeId) -> Money {
   if pledges.get(id) is some(pledge) { pledge.paid } else { 0 }
+}
+
+spec fn is_open(pledges: Map<PledgeId, Pledge>, id: PledgeId) -> Bool {
+  pledges.get(id) is some(pledge) and pledge.outstanding() > 0
 }
 
 pub spec fn payments_of(entry: Entry) -> [Payment] {

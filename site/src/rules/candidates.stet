@@ -46,6 +46,8 @@ fn weight(clue: Clue) -> Int {
     :payer_is(_) | :payer_is_anonymous => 2
     // A sum is no reason to pay one promise before another.
     :amount_is_sum(_) => 0
+    // The link may be the very mistake that the receipt was reopened for.
+    :was_linked => 0
   }
 }
 
@@ -125,7 +127,8 @@ pub spec fn are_owed_by(group: Map<PledgeId, Pledge>, donor: Name, ledger: Ledge
   }
 }
 
-pub fn find(receipt: Receipt, open: OpenPledges) -> List<Candidate> {
+// `linked_to` has the donors whom the officer has linked the receipt to before.
+pub fn find(receipt: Receipt, linked_to: [Name], open: OpenPledges) -> List<Candidate> {
   claim every shown in result {
     open.all.any(it => it.id == shown.id and it.pledge == shown.pledge)
   }
@@ -136,7 +139,7 @@ pub fn find(receipt: Receipt, open: OpenPledges) -> List<Candidate> {
 
   // A receipt that might be for a pledge is always shown beside it.
   claim every it in open.all {
-    if it.might_be_paid_by(receipt) { result.any(shown => shown.pledge == it.pledge) }
+    if it.might_be_paid_by(receipt, linked_to) { result.any(shown => shown.pledge == it.pledge) }
   }
 
   // So is one that's the sum of several.
@@ -154,7 +157,7 @@ pub fn find(receipt: Receipt, open: OpenPledges) -> List<Candidate> {
     invariant every id: PledgeId { owed_on(found, id) <= open_on(open.all[..at], id) }
     invariant have_room_for(found, receipt)
     invariant every done in open.all[..at] {
-      if done.might_be_paid_by(receipt) or sums.any(sum => sum.parts.has(done.id)) {
+      if done.might_be_paid_by(receipt, linked_to) or sums.any(sum => sum.parts.has(done.id)) {
         found.any(shown => shown.pledge == done.pledge)
       }
     }
@@ -168,6 +171,8 @@ pub fn find(receipt: Receipt, open: OpenPledges) -> List<Candidate> {
     if sums.first_where(sum => sum.parts.has(it.id)) is some(sum) {
       evidence.push(:amount_is_sum(sum))
     }
+
+    if linked_to.any(name => name.is_like(it.pledge.terms.donor)) { evidence.push(:was_linked) }
 
     // A date supports other clues, but something is always due, so it's nothing by itself.
     if evidence.is_empty() { continue }
@@ -210,8 +215,9 @@ pub spec fn have_room_for(shown: [Candidate], receipt: Receipt) -> Bool {
   }
 }
 
-pub spec fn OpenPledge.might_be_paid_by(self, receipt: Receipt) -> Bool {
+pub spec fn OpenPledge.might_be_paid_by(self, receipt: Receipt, linked_to: [Name]) -> Bool {
   might_be.from_donor(receipt, @pledge.terms.donor)
+    or might_be.was_linked(linked_to, @pledge.terms.donor)
     or (any it in @connections { might_be.from_tied(receipt, it.name, it.tie) })
     or might_be.promised_match(receipt, @pledge)
     or might_be.expected_amount(receipt, @pledge)
@@ -237,6 +243,8 @@ pub fn Candidate.is_known_payer(self) -> Bool {
 }
 
 pub fn Candidate.is_named_in_memo(self) -> Bool { @clues.any(clue => clue is :memo_names(_)) }
+
+pub fn Candidate.was_linked(self) -> Bool { @clues.has(:was_linked) }
 
 // Whether this is a promised match, and the memo says that it matches the same employee.
 pub fn Candidate.is_named_match(self) -> Bool { @clues.any(clue => clue is :memo_says_match(_, _)) }

@@ -29,6 +29,7 @@ pub type Clue =
   | memo_says_match(employee: Name, is_tied_to_payer: Bool)
   | amount_is(Fit)
   | amount_is_sum(Sum)
+  | was_linked
   | on_schedule(days_late: Int)
 
 // The clues to whose money it is.

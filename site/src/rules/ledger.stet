@@ -6,7 +6,7 @@ import ./might_be
 import ./money { Balance, Money }
 import ./names { Name }
 import ./pledge { Pledge, Terms }
-import ./receipt { Entry, Payment, PledgeId, Receipt, ReceiptId, Verdict }
+import ./receipt { Entry, Link, Payment, PledgeId, Receipt, ReceiptId, Verdict }
 
 pub type Ledger {
   pub readonly pledges: Map<PledgeId, Pledge> = Map(),
@@ -136,6 +136,43 @@ pub fn Ledger.reopen(edit self, id: ReceiptId) {
   verdict = copy (@entries.get(id)?.verdict else fail Refusal.gone)
   balances.take_back(edit @pledges, verdict.payments)
   @entries[id].verdict = none
+  @entries[id].linked_to += verdict.payments.map(it => @pledges[it.pledge].terms.donor)
+}
+
+// The ledger as it would be if each of these links had been confirmed, and then reopened.
+pub fn Ledger.with_links(self, links: [Link]) -> Ledger {
+  claim identical(result.pledges, @pledges)
+  claim every id, entry in @entries { result.keeps(id, entry) }
+  claim every link in links { result.remembers(link) }
+
+  var noted = copy self
+  for at, link in links {
+    invariant identical(noted.pledges, @pledges)
+    invariant every id, entry in @entries { noted.keeps(id, entry) }
+    invariant every done in links[..at] { noted.remembers(done) }
+
+    pledge = @pledges.get(link.pledge) else continue
+    if edit noted.entries.get(link.receipt) is some(entry) {
+      entry.linked_to.push(pledge.terms.donor)
+    }
+  }
+
+  noted
+}
+
+spec fn Ledger.keeps(self, id: ReceiptId, was: Entry) -> Bool {
+  @entries.get(id) is some(entry)
+    and entry.receipt == was.receipt
+    and entry.verdict == was.verdict
+    and every name in was.linked_to { entry.linked_to.has(name) }
+}
+
+spec fn Ledger.remembers(self, link: Link) -> Bool {
+  if @entries.get(link.receipt) is some(entry) and @pledges.get(link.pledge) is some(pledge) {
+    entry.linked_to.has(pledge.terms.donor)
+  } else {
+    true
+  }
 }
 
 // Corrects a receipt that's still waiting.

@@ -4,21 +4,21 @@
 import ./ledger { Ledger }
 import ./names { Name }
 import ./pledge { Pledge }
-import ./receipt { Memo, Receipt }
+import ./receipt { Entry, Memo, Receipt }
 import ./ties { Tie }
 
 // Whether any waiting receipt might be for an open promise of this donor's, under any form of their
 // name.
 pub spec fn theirs_is_waiting(donor: Name, ledger: Ledger, known_ties: [Tie]) -> Bool {
   any _, entry in ledger.entries {
-    entry.verdict is none and theirs(entry.receipt, donor, ledger, known_ties)
+    entry.verdict is none and theirs(entry, donor, ledger, known_ties)
   }
 }
 
-pub spec fn theirs(receipt: Receipt, donor: Name, ledger: Ledger, known_ties: [Tie]) -> Bool {
+pub spec fn theirs(entry: Entry, donor: Name, ledger: Ledger, known_ties: [Tie]) -> Bool {
   promises = open_promises(donor, ledger)
-  (any pledge in promises { for_pledge(receipt, pledge, known_ties) })
-    or sum_across(receipt, promises)
+  (any pledge in promises { for_pledge(entry, pledge, known_ties) })
+    or sum_across(entry.receipt, promises)
 }
 
 // These include the ones under other forms of the donor's name.
@@ -34,8 +34,10 @@ pub spec fn sum_across(receipt: Receipt, promises: [Pledge]) -> Bool {
       and receipt.amount == promises.sum(it => it.overdue(later)))
 }
 
-pub spec fn for_pledge(receipt: Receipt, pledge: Pledge, known_ties: [Tie]) -> Bool {
+pub spec fn for_pledge(entry: Entry, pledge: Pledge, known_ties: [Tie]) -> Bool {
+  receipt = entry.receipt
   from_donor(receipt, pledge.terms.donor)
+    or was_linked(entry.linked_to, pledge.terms.donor)
     or through_tie(receipt, pledge.terms.donor, known_ties)
     or promised_match(receipt, pledge)
     or expected_amount(receipt, pledge)
@@ -51,6 +53,10 @@ pub spec fn from_donor(receipt: Receipt, donor: Name) -> Bool {
     or (donor.words.last() is some(surname)
       and surname.size > 1
       and receipt.memo.name_words.has(surname))
+}
+
+pub spec fn was_linked(linked_to: [Name], donor: Name) -> Bool {
+  any name in linked_to { name.key == donor.key }
 }
 
 spec fn is_nameless(payer: Name) -> Bool {

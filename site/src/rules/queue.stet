@@ -1,13 +1,16 @@
 // The receipts that await a verdict, oldest first.
 import ./ledger { Ledger }
+import ./names { Name }
 import ./receipt { Receipt, ReceiptId }
 
-pub data Waiting { key id: ReceiptId, receipt: Receipt }
+pub data Waiting { key id: ReceiptId, receipt: Receipt, linked_to: List<Name> }
 
 pub fn waiting(ledger: Ledger) -> List<Waiting> {
   var found = List<Waiting>()
   for id, entry in ledger.entries {
-    if entry.is_waiting() { found.push(Waiting { id, receipt: entry.receipt }) }
+    if entry.is_waiting() {
+      found.push(Waiting { id, receipt: entry.receipt, linked_to: entry.linked_to })
+    }
   }
 
   found.sorted_by(it => place(it.id, it.receipt))

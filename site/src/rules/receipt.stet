@@ -57,8 +57,17 @@ pub fn Verdict.toward(self, id: PledgeId) -> Money {
 }
 
 // A receipt as the ledger keeps it. `thanked` is outside the verdict, so that nobody is thanked
-// again just because a verdict was reopened.
-pub data Entry { receipt: Receipt, verdict: Verdict? = none, thanked: List<Name> = [] }
+// again just because a verdict was reopened. `linked_to` has the donors whom the officer has linked
+// it to before. They're kept by name, since a pledge may be removed and entered afresh.
+pub data Entry {
+  receipt: Receipt,
+  verdict: Verdict? = none,
+  thanked: List<Name> = [],
+  linked_to: List<Name> = [],
+}
+
+// A receipt and a promise that the officer has put together, in a verdict that isn't confirmed yet.
+pub data Link { receipt: ReceiptId, pledge: PledgeId }
 
 pub fn Entry.is_waiting(self) -> Bool { @verdict is none }
 

@@ -7,7 +7,7 @@ import ./might_be
 import ./money { Money }
 import ./names { Name }
 import ./pledge { Pledge }
-import ./receipt { PledgeId, Receipt, ReceiptId }
+import ./receipt { Entry, Link, PledgeId, ReceiptId }
 import ./ties { Tie }
 
 part proofs/reminders
@@ -31,7 +31,10 @@ fn holds(ledger: Ledger, open: OpenPledges) -> List<Hold> {
   var found = List<Hold>()
   for id, entry in ledger.entries {
     if not entry.is_waiting() { continue }
-    found.push(Hold { id, beside: candidates.find(entry.receipt, open).map(it => it.id) })
+    found.push(Hold {
+      id,
+      beside: candidates.find(entry.receipt, entry.linked_to, open).map(it => it.id),
+    })
   }
 
   found
@@ -103,7 +106,8 @@ spec fn is_beside_none(donor: Name, ledger: Ledger, known_ties: [Tie]) -> Bool {
 spec fn shows_none(donor: Name, ledger: Ledger, open: OpenPledges) -> Bool {
   every _, entry in ledger.entries {
     if entry.is_waiting() {
-      not candidates.find(entry.receipt, open).any(it => it.pledge.terms.donor.is_like(donor))
+      not candidates.find(entry.receipt, entry.linked_to, open)
+        .any(it => it.pledge.terms.donor.is_like(donor))
     }
   }
 }
@@ -145,6 +149,32 @@ pub fn lists(ledger: Ledger, known_ties: [Tie], today: Date) -> Lists {
     to_remind: all.filter(it => it.held_by.is_empty()),
     on_hold: all.filter(it => not it.held_by.is_empty()),
   }
+}
+
+// The lists as the page has them, while the officer has some verdicts half made.
+pub fn lists_while_linking(links: [Link], ledger: Ledger, known_ties: [Tie], today: Date) -> Lists {
+  // Nobody is listed while the officer has a waiting receipt linked to an open promise of theirs.
+  claim every link in links {
+    if ledger.entries.get(link.receipt) is some(entry)
+        and entry.verdict is none
+        and ledger.pledges.get(link.pledge) is some(pledge)
+        and pledge.outstanding() > 0 {
+      not result.to_remind.any(it => pledge.terms.donor.is_like(it.pledge.terms.donor))
+    }
+  }
+
+  // The links free nobody's reminder, and lose no overdue promise.
+  claim every it in result.to_remind {
+    not might_be.theirs_is_waiting(it.pledge.terms.donor, ledger, known_ties)
+  }
+
+  claim every id, pledge in ledger.pledges {
+    if pledge.overdue(today) > 0 {
+      result.to_remind.any(it => it.id == id) or result.on_hold.any(it => it.id == id)
+    }
+  }
+
+  lists(ledger.with_links(links), known_ties, today)
 }
 
 spec fn only_strangers_wait(donor: Name, ledger: Ledger, known_ties: [Tie]) -> Bool {

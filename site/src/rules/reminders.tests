@@ -113,3 +113,16 @@ test "a piece of such a name isn't the name" {
 
   expect not is_held(terms(donor, 300), memo)
 }
+
+test "a reopened receipt holds her reminder after it's corrected, and her pledge is entered afresh" {
+  var ledger = Ledger()
+  first = ledger.add_pledge(terms("Ann Lee", 300))
+  ledger.add_pledge(terms("Bo Park", 500))
+  id = ledger.add_receipt(check_from("Harbor Bank", 7))
+  ledger.decide(id, helpers.paying([(first, 7)]))
+  ledger.reopen(id)
+  ledger.revise_receipt(id, check_from("Harbor Trust", 8))
+  ledger.remove_pledge(first)
+  ledger.add_pledge(terms("Dr. Ann Lee", 400))
+  expect in_may(ledger).to_remind.map(it => it.pledge.terms.donor.text) == ["Bo Park"]
+}

@@ -30,7 +30,7 @@ fn example() -> Ledger {
 }
 
 fn found_for(receipt: Receipt, ledger: Ledger) -> List<Candidate> {
-  candidates.find(receipt, candidates.open_pledges(ledger, known_ties()))
+  candidates.find(receipt, [], candidates.open_pledges(ledger, known_ties()))
 }
 
 fn suggested(receipt: Receipt, ledger: Ledger) -> Suggestion {

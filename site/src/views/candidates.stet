@@ -11,8 +11,8 @@ import ./show
 import ./timeline { Timeline }
 import ./wording
 
-// More cards than this wait behind a button, unless they're in the verdict, are a promised
-// match that the memo names, or make up the first sum that the receipt is equal to.
+// More cards than this wait behind a button, unless they're in the verdict or were before, are a
+// promised match that the memo names, or make up the first sum that the receipt is equal to.
 const most_shown = 3
 
 pub view Candidates(receipt: Receipt, reading: desk.Reading) {
@@ -27,7 +27,10 @@ pub view Candidates(receipt: Receipt, reading: desk.Reading) {
   live shown_pledges = shortlist(
     @pledges,
     @shows_all,
-    it => desk.draft.has(:pledge(it.id)) or it.is_named_match() or @summed.has(it.id),
+    it => desk.draft.has(:pledge(it.id))
+      or it.was_linked()
+      or it.is_named_match()
+      or @summed.has(it.id),
   )
   live hidden = @employees.size + @pledges.size - @shown_employees.size - @shown_pledges.size
 
@@ -156,6 +159,7 @@ fn icon_for(clue: Clue) -> icons.Drawing {
     :payer_is(_) | :payer_is_anonymous => icons.user
     :memo_names(_) | :memo_has_surname | :memo_says_match(_, _) => icons.pen_line
     :amount_is(_) | :amount_is_sum(_) => icons.equal
+    :was_linked => icons.link
     :on_schedule(_) => icons.calendar
   }
 }

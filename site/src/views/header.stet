@@ -79,7 +79,7 @@ fn icon_for(screen: Screen) -> icons.Drawing {
 fn to_do(screen: Screen) -> Int {
   match screen {
     :queue => desk.waiting.size
-    :overdue => store.overdue.to_remind.size
+    :overdue => desk.overdue.to_remind.size
     :thanks => store.to_thank.size
     else => 0
   }

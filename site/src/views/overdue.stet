@@ -16,8 +16,8 @@ import ./timeline { Timeline }
 const most_holds_shown = 3
 
 pub view OverdueScreen() {
-  live to_remind = store.overdue.to_remind
-  live on_hold = store.overdue.on_hold
+  live to_remind = desk.overdue.to_remind
+  live on_hold = desk.overdue.on_hold
 
   <div class="halves">
     <section id="to-remind" class="screen" tabindex="-1">
@@ -124,7 +124,7 @@ fn reminder(overdue: Overdue) -> Text {
 }
 
 fn download_reminders() {
-  rows = store.overdue.to_remind.map(it => {
+  rows = desk.overdue.to_remind.map(it => {
     reminded = if it.pledge.reminded_on is some(day) { "{day}" } else { "" }
     row: List<Text> = [
       it.pledge.terms.donor.text,

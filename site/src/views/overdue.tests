@@ -88,3 +88,11 @@ test "a receipt that was linked by hand holds the reminder when it's reopened" {
   confirm(tab)
   expect text_of(tab, "#count-overdue") == "2"
 }
+
+test "undoing a verdict that was linked by hand brings back the link, and its hold" {
+  tab = open_tab("/")
+  link_junes_check_to_grace(tab)
+  confirm(tab)
+  tab.click("Undo")
+  expect text_of(tab, ".linked h3") == "Grace Adeyemi" and text_of(tab, "#count-overdue") == "1"
+}

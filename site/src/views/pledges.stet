@@ -4,6 +4,7 @@ import icons { Icon }
 import time { Date }
 import extra/data_table { DataTable }
 import widgets/menus
+import ../desk
 import ../rules/money { Money }
 import ../rules/pledge { Pledge }
 import ../rules/receipt { PledgeId }
@@ -98,8 +99,8 @@ fn row_for(id: PledgeId, pledge: Pledge) -> Row {
 
 // A filter or a download of the overdue ones mustn't become a second list of people to chase.
 fn status_of(id: PledgeId, pledge: Pledge) -> Status {
-  if store.overdue.to_remind.any(it => it.id == id) { return :overdue }
-  if store.overdue.on_hold.any(it => it.id == id) { return :on_hold }
+  if desk.overdue.to_remind.any(it => it.id == id) { return :overdue }
+  if desk.overdue.on_hold.any(it => it.id == id) { return :on_hold }
   if pledge.outstanding() > 0 { return :on_track }
   if pledge.written_off > 0 { :written_off } else { :fulfilled }
 }

@@ -48,7 +48,7 @@ view Tray(current: ReceiptId) {
 }
 
 view Row(waiting: Waiting, is_current: Bool) {
-  live suggestion = desk.read_receipt(waiting.receipt).suggestion
+  live suggestion = desk.read_receipt(waiting).suggestion
   live stamp = Draft.of(@suggestion.verdict).stamp(waiting.receipt)
 
   <li>
@@ -121,9 +121,9 @@ view AllClear() {
           "Thank {store.to_thank.size.with_noun("person", "people")}"
         </a>
       }
-      if store.overdue.to_remind.size > 0 {
+      if desk.overdue.to_remind.size > 0 {
         <a class="button" href="?screen=overdue">
-          "Write {store.overdue.to_remind.size.with_noun("reminder", "reminders")}"
+          "Write {desk.overdue.to_remind.size.with_noun("reminder", "reminders")}"
         </a>
       }
       <button on.click={dialogs.open(:receipt(none))}>

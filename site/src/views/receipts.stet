@@ -112,8 +112,7 @@ view Cell(row: Row, field: Str) {
 
 fn take_to_desk(row: Row) {
   id = ReceiptId(row.id)
-  if row.stamp is none
-      or store.change("Reopened the receipt from {row.payer}", book => book.ledger.reopen(id)) {
+  if row.stamp is none or desk.reopen(id, row.payer) {
     desk.choose(id)
     screens.go_to(:queue)
   }

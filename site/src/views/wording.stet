@@ -18,6 +18,7 @@ pub fn clue(it: Clue) -> Text {
     :memo_says_match(employee, _) => "The memo calls it a match for {employee.text}"
     :amount_is(fit) => of_fit(fit)
     :amount_is_sum(sum) => of_sum(sum)
+    :was_linked => "You linked it to this donor before"
     :on_schedule(0) => "Arrived on the day that it was due"
     :on_schedule(days) if days > 0 => "Arrived {days.with_noun("day", "days")} after it was due"
     :on_schedule(days) => "Arrived {(-days).with_noun("day", "days")} before it was due"

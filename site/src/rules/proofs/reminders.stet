@@ -9,8 +9,8 @@ spec fn is_whole_queue(waiting: [Hold], ledger: Ledger, open: OpenPledges) -> Bo
   has_all and every it in waiting {
     ledger.entries.get(it.id) is some(entry)
       and entry.is_waiting()
-      and candidates.find(entry.receipt, open) returns _
-      and it.beside == candidates.find(entry.receipt, open).map(shown => shown.id)
+      and candidates.find(entry.receipt, entry.linked_to, open) returns _
+      and it.beside == candidates.find(entry.receipt, entry.linked_to, open).map(shown => shown.id)
   }
 }
 
@@ -36,7 +36,9 @@ proof fn tied_payers_are_shown(
   open: OpenPledges,
 ) {
   require every _, entry in ledger.entries {
-    if entry.is_waiting() { candidates.find(entry.receipt, open) returns _ }
+    if entry.is_waiting() {
+      candidates.find(entry.receipt, entry.linked_to, open) returns _
+    }
   }
 
   require open.all.has(it) and it.connections == ties.connections(known_ties, it.pledge.terms.donor)
@@ -52,7 +54,9 @@ proof fn what_might_be_theirs_is_shown(
   open: OpenPledges,
 ) {
   require every _, entry in ledger.entries {
-    if entry.is_waiting() { candidates.find(entry.receipt, open) returns _ }
+    if entry.is_waiting() {
+      candidates.find(entry.receipt, entry.linked_to, open) returns _
+    }
   }
 
   require open.are_those_of(ledger, known_ties)
@@ -62,58 +66,61 @@ proof fn what_might_be_theirs_is_shown(
   }
 
   prove every _, entry in ledger.entries {
-    if entry.is_waiting() and might_be.theirs(entry.receipt, donor, ledger, known_ties) {
-      is_shown(entry.receipt, donor, open)
+    if entry.is_waiting() and might_be.theirs(entry, donor, ledger, known_ties) {
+      is_shown(entry, donor, open)
     }
   } by {
-    clues_to_one_are_shown(entry.receipt, donor, ledger, known_ties, open)
-    sums_are_shown(entry.receipt, donor, ledger, known_ties, open)
+    clues_to_one_are_shown(entry, donor, ledger, known_ties, open)
+    sums_are_shown(entry, donor, ledger, known_ties, open)
   }
 }
 
-spec fn is_shown(receipt: Receipt, donor: Name, open: OpenPledges) -> Bool {
-  candidates.find(receipt, open).any(it => it.pledge.terms.donor.is_like(donor))
+spec fn is_shown(entry: Entry, donor: Name, open: OpenPledges) -> Bool {
+  candidates.find(entry.receipt, entry.linked_to, open)
+    .any(it => it.pledge.terms.donor.is_like(donor))
 }
 
 proof fn clues_to_one_are_shown(
-  receipt: Receipt,
+  entry: Entry,
   donor: Name,
   ledger: Ledger,
   known_ties: [Tie],
   open: OpenPledges,
 ) {
-  require candidates.find(receipt, open) returns _
+  require candidates.find(entry.receipt, entry.linked_to, open) returns _
   require open.are_those_of(ledger, known_ties)
   claim every pledge in might_be.open_promises(donor, ledger) {
-    if might_be.for_pledge(receipt, pledge, known_ties) { is_shown(receipt, donor, open) }
+    if might_be.for_pledge(entry, pledge, known_ties) { is_shown(entry, donor, open) }
   }
 
   prove every it in open.all {
-    if might_be.for_pledge(receipt, it.pledge, known_ties) { it.might_be_paid_by(receipt) }
+    if might_be.for_pledge(entry, it.pledge, known_ties) {
+      it.might_be_paid_by(entry.receipt, entry.linked_to)
+    }
   }
 }
 
 proof fn sums_are_shown(
-  receipt: Receipt,
+  entry: Entry,
   donor: Name,
   ledger: Ledger,
   known_ties: [Tie],
   open: OpenPledges,
 ) {
-  require candidates.find(receipt, open) returns _
+  require candidates.find(entry.receipt, entry.linked_to, open) returns _
   require open.are_those_of(ledger, known_ties)
     and candidates.is_grouped(donor, open.by_donor, ledger)
 
   spec promises = might_be.open_promises(donor, ledger)
-  claim if might_be.sum_across(receipt, promises) {
-    is_shown(receipt, donor, open)
-      or any pledge in promises { might_be.expected_amount(receipt, pledge) }
+  claim if might_be.sum_across(entry.receipt, promises) {
+    is_shown(entry, donor, open)
+      or any pledge in promises { might_be.expected_amount(entry.receipt, pledge) }
   }
 
   prove every theirs in open.by_donor {
     if candidates.are_owed_by(theirs, donor, ledger)
-        and clues.sum_fit(receipt, theirs) is not none {
-      is_shown(receipt, donor, open)
+        and clues.sum_fit(entry.receipt, theirs) is not none {
+      is_shown(entry, donor, open)
     }
   }
 }
