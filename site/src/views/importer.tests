@@ -1,4 +1,4 @@
-import test_tabs { css, open_tab }
+import test_tabs { BrowserTab, css, open_tab }
 import ./steps { figures, text_of }
 
 with test_tabs
@@ -41,4 +41,26 @@ test "pledges come from a dropped file, as one step that can be undone" {
   expect figures(tab) == ["$87,050", "$39,850", "$47,200"]
   tab.click("Undo")
   expect figures(tab) == ["$86,900", "$39,850", "$47,050"]
+}
+
+fn import_rows(tab: BrowserTab, rows: Str, button: Str) {
+  tab.click("Import")
+  tab.type("Rows", rows)
+  tab.click(button)
+}
+
+test "a pledge that was imported and then corrected isn't counted again by the next import" {
+  tab = open_tab("/?screen=pledges")
+  rows = "Donor,Amount,Due\nAnn Lee,100,2028-01-01"
+  import_rows(tab, rows, "Import 1 pledge")
+  tab.click("Actions for Ann Lee’s pledge")
+  tab.click("Edit")
+  tab.type("Total promised", "150")
+  tab.click("Save")
+  tab.reload()
+
+  tab.click("Import")
+  tab.type("Rows", "{rows}\nBo Park,7,2028-01-01")
+  tab.click(css("dialog footer .primary"))
+  expect figures(tab)[0] == "$87,057"
 }
