@@ -107,22 +107,29 @@ fn written(row: Drawn, style: u8) -> Text {
 type Statement = List<(Drawn, u8)> where it.size <= 6
 type Statements = List<(Kind, Statement)> where it.size <= 5
 
+fn read_statement(kind: Kind, rows: Statement) -> List<Item> {
+  heading = if kind == :receipts { "Memo" } else { "Matching" }
+  lines = rows.map(((row, style)) => written(row, style)).join("\n")
+  reading = read_rows("Name;Amount;Date;{heading}\n{lines}", kind, true)
+  expect reading.problems.is_empty()
+  reading.items
+}
+
+// Keeps the most times that any one sheet has had each row.
+fn note_rows(edit most_seen: Map<(Kind, Drawn), Int>, kind: Kind, rows: Statement) {
+  for (row, _) in rows {
+    edit most = most_seen.get_or_insert((kind, row), 0)
+    most = max(most, rows.count(it => it.0 == row))
+  }
+}
+
 test "a row is kept as often as the fullest sheet has it, across spellings, verdicts and reloads" (
   sheets: Statements,
 ) {
   var kept = Book(book.Appeal { title: "Roof" }), model = Map<(Kind, Drawn), Int>()
   for (kind, rows) in sheets + sheets {
-    heading = if kind == :receipts { "Memo" } else { "Matching" }
-    lines = rows.map(((row, style)) => written(row, style)).join("\n")
-    reading = read_rows("Name;Amount;Date;{heading}\n{lines}", kind, true)
-    expect reading.problems.is_empty()
-    add_to(edit kept, reading.items)
-
-    for (row, _) in rows {
-      edit most = model.get_or_insert((kind, row), 0)
-      most = max(most, rows.count(it => it.0 == row))
-    }
-
+    add_to(edit kept, read_statement(kind, rows))
+    note_rows(edit model, kind, rows)
     for id in kept.ledger.entries.filter((_, it) => it.is_waiting()).keys() {
       kept.ledger.decide(id, receipt.Verdict {})
     }
@@ -131,5 +138,51 @@ test "a row is kept as often as the fullest sheet has it, across spellings, verd
     cents = model.map(((_, row), times) => times * if row.is_large { 125_000 } else { 124_999 })
     expect kept.ledger.raised().units == cents.sum()
     expect kept.ledger.entries.size + kept.ledger.pledges.size == model.values().sum()
+  }
+}
+
+type Step = bring(Kind, Statement) | correct(u8) | remove(u8)
+type Steps = List<Step> where it.size <= 8
+
+fn rows_in(kept: Book) -> Int { kept.ledger.entries.size + kept.ledger.pledges.size }
+
+// Corrects or removes one of the receipts or pledges.
+fn alter(edit kept: Book, which: u8, is_removal: Bool) {
+  if rows_in(kept) == 0 { return }
+  at = Int(which) % rows_in(kept)
+  if kept.ledger.entries.keys().get(at) is some(found) {
+    id = copy found
+    if is_removal {
+      kept.ledger.remove_receipt(id)
+    } else {
+      kept.ledger.revise_receipt(id, check_from("Cy Wu", 5))
+    }
+  } else {
+    id = kept.ledger.pledges.keys()[at - kept.ledger.entries.size]
+    if is_removal {
+      kept.ledger.remove_pledge(id)
+    } else {
+      kept.ledger.revise_pledge(id, terms("Cy Wu", 5))
+    }
+  }
+}
+
+test "an import adds just the rows that no sheet had before, whatever has become of the others" (
+  steps: Steps,
+) {
+  var kept = Book(book.Appeal { title: "Roof" }), most_seen = Map<(Kind, Drawn), Int>()
+  for step in steps + steps {
+    match step {
+      :correct(which) => alter(edit kept, which, false)
+      :remove(which) => alter(edit kept, which, true)
+      :bring(kind, rows) => {
+        (rows_before, seen_before) = (rows_in(kept), most_seen.values().sum())
+        add_to(edit kept, read_statement(kind, rows))
+        note_rows(edit most_seen, kind, rows)
+        expect rows_in(kept) - rows_before == most_seen.values().sum() - seen_before
+      }
+    }
+
+    kept = json.decode<Book>(json.encode(kept))
   }
 }
