@@ -4,6 +4,7 @@ import ./ledger { Ledger }
 import ./matching
 import ./money { Amount, Money }
 import ./names { Name }
+import ./sheet { Item }
 import ./ties { Tie }
 
 pub table Currency | code: Str {
@@ -19,7 +20,15 @@ pub table Currency | code: Str {
 
 pub data Appeal { title: Text, goal: Amount? = none, currency: Currency = :usd }
 
-pub data Book { appeal: Appeal, ledger: Ledger, ties: List<Tie>, is_sample: Bool = false }
+// `imported` has the rows of every sheet so far as they were read, whatever has become of them since.
+pub data Book {
+  appeal: Appeal,
+  ledger: Ledger,
+  ties: List<Tie>,
+  is_sample: Bool = false,
+  imported: List<Item> = [],
+}
+
 pub Book is Json
 
 pub fn Book.new(appeal: Appeal) -> Book { Book { appeal, ledger: Ledger(), ties: [] } }

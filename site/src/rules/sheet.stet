@@ -165,33 +165,62 @@ fn Item.fingerprint(self) -> Fingerprint {
   }
 }
 
-// Leaves out what the book has already, so that statements which overlap count nothing twice. Each
-// one in the book cancels just one row, since a donor can give the same sum twice in a day.
+// Leaves out what the book has already, so that statements which overlap count nothing twice, and
+// what an earlier sheet had, which may have been corrected or removed since.
 pub fn not_yet_in(book: Book, items: [Item]) -> List<Item> {
   claim every row: Fingerprint {
-    times_among(result, row) == max(times_among(items, row) - times_in(book.ledger, row), 0)
+    times_among(result, row) == max(times_among(items, row) - times_known(book, row), 0)
   }
 
   claim every item in result {
     items.has(item)
-      and times_among(items, item.fingerprint()) > times_in(book.ledger, item.fingerprint())
+      and times_among(items, item.fingerprint()) > times_known(book, item.fingerprint())
   }
 
-  var copies = copies_in(book.ledger), fresh = List<Item>()
+  (kept, seen) = (copies_in(book.ledger), copies_among(book.imported))
+  beyond(items, row => max(kept.get(row) else 0, seen.get(row) else 0))
+}
+
+// How many of the rows are left out only because an earlier sheet had them.
+pub fn count_altered(book: Book, items: [Item]) -> Int {
+  kept = copies_in(book.ledger)
+  beyond(items, row => kept.get(row) else 0).size - not_yet_in(book, items).size
+}
+
+// Each copy cancels just one row, since a donor can give the same sum twice in a day.
+fn beyond(items: [Item], copies: fn(Fingerprint) -> Int) -> List<Item> {
+  spec is_fair = every row: Fingerprint { copies(row) >= 0 }
+  claim if is_fair {
+    every row: Fingerprint {
+      times_among(result, row) == max(times_among(items, row) - copies(row), 0)
+    }
+  }
+
+  claim every item in result { items.has(item) }
+
+  var passed = Map<Fingerprint, Int>(), fresh = List<Item>()
   for at, item in items {
-    invariant every row: Fingerprint {
-      (copies.get(row) else 0) == max(times_in(book.ledger, row) - times_among(items[..at], row), 0)
+    invariant every row: Fingerprint { (passed.get(row) else 0) == times_among(items[..at], row) }
+    invariant if is_fair {
+      every row: Fingerprint {
+        times_among(fresh, row) == max(times_among(items[..at], row) - copies(row), 0)
+      }
     }
 
-    invariant every row: Fingerprint {
-      times_among(fresh, row) == max(times_among(items[..at], row) - times_in(book.ledger, row), 0)
-    }
-
-    edit left = copies.get_or_insert(item.fingerprint(), 0)
-    if left > 0 { left -= 1 } else { fresh.push(item) }
+    edit times = passed.get_or_insert(item.fingerprint(), 0)
+    times += 1
+    if times > copies(item.fingerprint()) { fresh.push(item) }
   }
 
   fresh
+}
+
+fn copies_among(items: [Item]) -> Map<Fingerprint, Int> {
+  claim every row: Fingerprint { (result.get(row) else 0) == times_among(items, row) }
+
+  var copies = Map<Fingerprint, Int>()
+  for item in items { copies.get_or_insert(item.fingerprint(), 0) += 1 }
+  copies
 }
 
 fn copies_in(ledger: Ledger) -> Map<Fingerprint, Int> {
@@ -204,14 +233,21 @@ fn copies_in(ledger: Ledger) -> Map<Fingerprint, Int> {
 }
 
 pub fn add_to(edit book: Book, items: [Item]) {
-  // The book ends up with each row as many times as the sheet has it, unless it had more already.
+  // A row is added just as many times as the sheet has it beyond those that were known.
   claim every row: Fingerprint {
-    times_in(book.ledger, row) == max(times_in(old book.ledger, row), times_among(items, row))
+    times_in(book.ledger, row) - times_in(old book.ledger, row)
+      == max(times_among(items, row) - times_known(old book, row), 0)
+  }
+
+  // It's remembered apart from the ledger, so that no correction or removal makes it new again.
+  claim every row: Fingerprint {
+    times_among(book.imported, row)
+      == max(times_among(old book.imported, row), times_among(items, row))
   }
 
   // So importing the same rows again adds nothing.
   claim not_yet_in(book, items).is_empty()
-  claim if not_yet_in(old book, items).is_empty() { identical(book, old book) }
+  claim if not_yet_in(old book, items).is_empty() { identical(book.ledger, old book.ledger) }
 
   // Nothing that was there changes, and an imported receipt isn't counted until it has a verdict.
   claim only_adds(old book.ledger, book.ledger)
@@ -229,6 +265,9 @@ pub fn add_to(edit book: Book, items: [Item]) {
       :pledge(it) => book.ledger.add_pledge(it)
     }
   }
+
+  seen = copies_among(book.imported)
+  book.imported += beyond(items, row => seen.get(row) else 0)
 }
 
 spec fn times_among(items: [Item], row: Fingerprint) -> Int {
@@ -238,6 +277,10 @@ spec fn times_among(items: [Item], row: Fingerprint) -> Int {
 spec fn times_in(ledger: Ledger, row: Fingerprint) -> Int {
   ledger.entries.values().count(it => of_receipt(it.receipt) == row)
     + ledger.pledges.values().count(it => of_pledge(it.terms) == row)
+}
+
+spec fn times_known(book: Book, row: Fingerprint) -> Int {
+  max(times_in(book.ledger, row), times_among(book.imported, row))
 }
 
 spec fn only_adds(before: Ledger, after: Ledger) -> Bool {

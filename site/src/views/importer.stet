@@ -26,7 +26,8 @@ pub view ImportDialog(kind: Kind, on.close) {
 
   live reading = sheet.read_rows(@text, kind, @is_month_first)
   live fresh = sheet.not_yet_in(store.book, @reading.items)
-  live repeats = @reading.items.size - @fresh.size
+  live altered = sheet.count_altered(store.book, @reading.items)
+  live repeats = @reading.items.size - @fresh.size - @altered
 
   action read_file(file: File) {
     restart if running
@@ -78,6 +79,11 @@ pub view ImportDialog(kind: Kind, on.close) {
       if @repeats > 0 {
         <p id="repeats" class="muted">
           "Leaving out {count(@repeats, kind)} that you have already."
+        </p>
+      }
+      if @altered > 0 {
+        <p id="altered" class="muted">
+          "Leaving out {count(@altered, kind)} that you imported before, and then corrected or removed."
         </p>
       }
       if not @reading.problems.is_empty() { <Problems problems={@reading.problems}/> }

@@ -61,6 +61,8 @@ test "a pledge that was imported and then corrected isn't counted again by the n
 
   tab.click("Import")
   tab.type("Rows", "{rows}\nBo Park,7,2028-01-01")
-  tab.click(css("dialog footer .primary"))
+  expect text_of(tab, "#altered").starts_with("Leaving out 1 pledge that you imported before")
+  expect tab.count(css("#repeats")) == 0
+  tab.click("Import 1 pledge")
   expect figures(tab)[0] == "$87,057"
 }
