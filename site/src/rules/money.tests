@@ -31,3 +31,7 @@ test "an amount reads back from its field" (amount: Amount, any_text: Text) {
   expect read_amount(as_typed(amount)) == amount
   _ = read_amount(any_text)
 }
+
+test "a space or an apostrophe before the cents doesn't make an amount a hundred times larger" {
+  expect read_amount(each("12 50", "12'50", "$5 $10")) is none
+}

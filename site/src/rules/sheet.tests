@@ -186,3 +186,21 @@ test "an import adds just the rows that no sheet had before, whatever has become
     kept = json.decode<Book>(json.encode(kept))
   }
 }
+
+test "a pledge falls due on its first due date, and not on the day that it was made" {
+  text = "Donor,Date,Amount,First due\nAnn,2026-01-01,100,2028-01-01"
+  expected = terms("Ann", 100, "2028-01-01", cadence: :monthly)
+  expect read_rows(text, :pledges, true) == Reading { items: [:pledge(expected)] }
+}
+
+test "a monthly pledge isn't made due all at once because its installments weren't found" {
+  text = "Donor,Amount,Due,Months,Frequency\nAnn,1200,2026-01-01,12,monthly"
+  expect read_rows(text, :pledges, true)
+    == Reading { problems: ["Line 2: it’s monthly, but no column is headed “Installments”."] }
+}
+
+test "a sheet that puts the day first isn't half read with the month first" {
+  text = "Name,Date,Amount\nAnn,3/2/2026,5\nBo,13/2/2026,5"
+  expect read_rows(text, :receipts, true).items == []
+  expect read_rows(text, :receipts, false).items.size == 2
+}
