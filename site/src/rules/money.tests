@@ -35,3 +35,16 @@ test "an amount reads back from its field" (amount: Amount, any_text: Text) {
 test "a space or an apostrophe before the cents doesn't make an amount a hundred times larger" {
   expect read_amount(each("12 50", "12'50", "$5 $10")) is none
 }
+
+type Digits = Int where 1 <= it <= 4
+
+test "a mark within a whole amount is passed over only where thousands are marked" (
+  before: Digits,
+  after: Digits,
+) {
+  mark = each(" ", "\u{a0}", "\u{202f}", "'", "’", "$", "€")
+  (left, right) = ("7".repeat(before), "7".repeat(after))
+  is_thousands = before <= 3 and after == 3 and mark is not "$" | "€"
+  expect read_amount("{left}{mark}{right}")
+    == if is_thousands { read_amount("{left}{right}") } else { none }
+}

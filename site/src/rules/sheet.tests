@@ -204,3 +204,51 @@ test "a sheet that puts the day first isn't half read with the month first" {
   expect read_rows(text, :receipts, true).items == []
   expect read_rows(text, :receipts, false).items.size == 2
 }
+
+// Columns that a list of pledges may well have too.
+const other_columns: List<(Text, Text)> = [
+  ("Date", "2025-11-30"),
+  ("Received", "25"),
+  ("Payer", "Bluebird Foundation"),
+  ("Amount", "100"),
+  ("Payments", "1"),
+  ("Notes", "roof"),
+]
+
+test "a pledge is read from its own columns, whatever others are among them" (
+  others: List<(u8, u8)>,
+  wording: u8,
+) {
+  var columns: List<(Text, Text)> = [
+    ("Donor", "Ann"),
+    (["Promised", "Total promised", "Total"][wording % 3], "400"),
+    (["First due", "Due", "Due date", "First due date"][wording % 4], "2028-01-15"),
+    ("Installments", "4"),
+    ("How often", "quarterly"),
+  ]
+
+  for (which, place) in others {
+    columns.insert(Int(place) % (columns.size + 1), other_columns[which % other_columns.size])
+  }
+
+  text = "{columns.map(it => it.0).join(",")}\n{columns.map(it => it.1).join(",")}"
+  expected = terms("Ann", 400, "2028-01-15", installments: 4)
+  expect read_rows(text, :pledges, true) == Reading { items: [:pledge(expected)] }
+}
+
+test "a sheet's dates are all read in one order, or else none is read" (
+  dates: List<(u8, u8)>,
+  is_written_month_first: Bool,
+  is_read_month_first: Bool,
+) {
+  rows = dates.map(((month, day)) => {
+    (m, d) = (month % 12 + 1, day % 28 + 1)
+    if is_written_month_first { "Ann,5,{m}/{d}/2026" } else { "Ann,5,{d}/{m}/2026" }
+  })
+
+  reading = read_rows("Name,Amount,Date\n{rows.join("\n")}", :receipts, is_read_month_first)
+  shows_wrong_order =
+    is_written_month_first != is_read_month_first and dates.any(it => it.1 % 28 + 1 > 12)
+  expect reading.items.size == if shows_wrong_order { 0 } else { dates.size }
+  expect reading.problems.is_empty() != shows_wrong_order
+}
