@@ -13,10 +13,11 @@ pub type Balance = Money where 0 <= it <= 10_000_000_000
 // Reads an amount as a person or a bank writes it, such as "$1,250" or "1.250,50 €". It returns
 // none for anything doubtful, such as "1.250", "10k" or a refund's "(50)".
 pub fn read_amount(written: Str) -> Amount? {
-  var text = "{written}"
-  for ignored in ["$", "€", "£", "₹", " ", "\u{a0}", "\u{202f}", "'", "’"] {
-    text = text.replace(ignored, "")
-  }
+  var spaced = "{written}"
+  for mark in ["\u{a0}", "\u{202f}", "'", "’"] { spaced = spaced.replace(mark, " ") }
+
+  var text = spaced.trim()
+  for sign in ["$", "€", "£", "₹"] { text = text.trim_prefix(sign).trim_suffix(sign).trim() }
 
   // Cents have one or two digits, so a mark with three after it separates thousands.
   mark = text.bytes.find_last_where(byte => byte is '.' | ',')
@@ -29,8 +30,10 @@ pub fn read_amount(written: Str) -> Amount? {
   from_digits(try without_separators(text, separator), "")
 }
 
-// India's groups have two digits, apart from the last.
-fn without_separators(whole: Str, separator: u8) -> Text? {
+// Spaces may stand in for the `usual` separator. India's groups have two digits, apart from the
+// last.
+fn without_separators(whole: Str, usual: u8) -> Text? {
+  separator: u8 = if whole.has(' ') { ' ' } else { usual }
   groups = whole.bytes.split(separator).list()
   if groups.size > 1 {
     if not 1 <= groups[0].size <= 3 or groups[0][0] == '0' { return none }

@@ -13,15 +13,20 @@ pub type Kind = receipts | pledges
 pub type Item = receipt(Receipt) | pledge(Terms)
 pub data Reading { items: List<Item> = [], problems: List<Text> = [] }
 
+type Column = name | amount | date | memo | installments | cadence | matching
+
 // Each column is known by any of several headings, the best of which comes first.
-table Column   | headings: Str {
-  name         | "payer,donor,name,from,description"
-  amount       | "amount,total,promised,credit"
-  date         | "date,received,first due,due"
-  memo         | "memo,note,notes,reference"
-  installments | "installments,instalments,payments"
-  cadence      | "how often,frequency"
-  matching     | "matching,matches"
+table headings_of(column: Column, kind: Kind) -> Str {
+  :name         | :receipts => "payer,donor,name,from,description"
+  :name         | :pledges  => "donor,name,payer,from,description"
+  :amount       | :receipts => "amount,total,promised,credit"
+  :amount       | :pledges  => "total promised,promised,total,amount,credit"
+  :date         | :receipts => "date,received,first due,due"
+  :date         | :pledges  => "first due,first due date,due,due date,date,received"
+  :memo         | _         => "memo,note,notes,reference"
+  :installments | _         => "installments,instalments,payments"
+  :cadence      | _         => "how often,frequency"
+  :matching     | _         => "matching,matches"
 }
 
 data Unreadable { why: Text }
@@ -36,12 +41,17 @@ pub fn read_rows(text: Str, kind: Kind, is_month_first: Bool) -> Reading {
   {
     if not reader.next() { return reading }
     headings = reader.row.map(cell => names.words_in(cell).join(" "))
-    places = places_of_columns(headings) catch e { return Reading { problems: [e.why] } }
+    places = places_of_columns(headings, kind) catch e { return Reading { problems: [e.why] } }
     while reader.next() {
       if reader.row.all(cell => cell.is_blank()) { continue }
-      reading.items.push(
-        row_of(reader.row, headings.size, places, is_month_first).item(kind)
-      ) catch e {
+      {
+        row = row_of(reader.row, headings.size, places, is_month_first)
+        if row.objection_to_order() is some(why) {
+          return Reading { problems: ["Line {reader.line}: {why}"] }
+        }
+
+        reading.items.push(row.item(kind))
+      } catch e {
         reading.problems.push("Line {reader.line}: {e.why}")
       }
     }
@@ -52,10 +62,11 @@ pub fn read_rows(text: Str, kind: Kind, is_month_first: Bool) -> Reading {
   reading
 }
 
-fn places_of_columns(headings: [Text]) -> Map<Column, Size> {
+fn places_of_columns(headings: [Text], kind: Kind) -> Map<Column, Size> {
   var places = Map<Column, Size>()
   for column in Column.all {
-    found = column.headings.split(',')
+    found = headings_of(column, kind)
+      .split(',')
       .list()
       .filter_map(heading => headings.find_where(it => it == heading))
     if found.first() is some(place) { places[column] = place }
@@ -76,7 +87,7 @@ fn row_of(cells: [Text], width: Size, places: Map<Column, Size>, is_month_first:
 
   var row = Row { cells: Map(), is_month_first }
   for column, place in places {
-    if cells.get(place) is some(cell) { row.cells[column] = csv.unescape_formula(cell.trim()) }
+    row.cells[column] = csv.unescape_formula(cells.get(place)?.trim() else "")
   }
 
   row
@@ -88,6 +99,16 @@ fn Row.unreadable(self, column: Column, wanted: Str) -> Unreadable {
   Unreadable { why: "“{@cell(column)}” isn’t {wanted}." }
 }
 
+// A date that can only be read the other way round puts all the sheet's others in doubt.
+fn Row.objection_to_order(self) -> Text? {
+  written = @cell(:date)
+  if read_date(written, @is_month_first) is not none { return none }
+  if read_date(written, not @is_month_first) is none { return none }
+
+  first = if @is_month_first { "day" } else { "month" }
+  "“{written}” has the {first} first, so no row was read. Change how dates are read, or correct it."
+}
+
 fn Row.item(self, kind: Kind) -> Item {
   name = Name.of(@cell(:name)) else fail Unreadable { why: "there’s no name." }
   amount: Amount =
@@ -97,27 +118,34 @@ fn Row.item(self, kind: Kind) -> Item {
     return :receipt(Receipt { payer: name, amount, date, memo: Memo.of(@cell(:memo)) })
   }
 
+  if not @cells.has(:installments) and read_cadence(@cell(:cadence)) is some(it) {
+    fail Unreadable { why: "it’s {it.label}, but no column is headed “Installments”." }
+  }
+
   count = if @cell(:installments).is_empty() { 1 } else { @cell(:installments).to_int() else 0 }
   installments = InstallmentCount.of(count) else fail @unreadable(:installments, "from 1 to 120")
-  cadence = read_cadence(@cell(:cadence), installments)
-    else fail @unreadable(:cadence, "monthly, quarterly, half-yearly or yearly")
+  cadence = read_cadence(@cell(:cadence))
+  if cadence is none and installments > 1 {
+    fail @unreadable(:cadence, "monthly, quarterly, half-yearly or yearly")
+  }
+
   :pledge(Terms {
     donor: name,
     amount,
     first_due: date,
     installments,
-    cadence,
+    cadence: cadence else :monthly,
     matching: Name.of(@cell(:matching)),
   })
 }
 
-fn read_cadence(written: Str, installments: Int) -> Cadence? {
+fn read_cadence(written: Str) -> Cadence? {
   match names.words_in(written).join("")[..] {
     "monthly" => :monthly
     "quarterly" => :quarterly
     "halfyearly" | "semiannual" | "semiannually" => :half_yearly
     "yearly" | "annual" | "annually" => :yearly
-    else => if installments == 1 { :monthly } else { none }
+    else => none
   }
 }
 
