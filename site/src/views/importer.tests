@@ -66,3 +66,22 @@ test "a pledge that was imported and then corrected isn't counted again by the n
   tab.click("Import 1 pledge")
   expect figures(tab)[0] == "$87,057"
 }
+
+test "an import warns of a pledge whose money is counted as new, or that looks like one that's there" {
+  tab = open_tab("/?screen=pledges")
+  tab.click("Import")
+  tab.type(
+    "Rows",
+    """
+      Donor,Amount,Due
+      Amara Singh,2500,2027-01-01
+      "BRANDT, WALTER",5000,2027-01-01
+      Walter Brandt,70,2027-01-01
+      Zed Young,5000,2027-01-01
+      """,
+  )
+  expect tab.texts(css("#doubts li")) == [
+    "Amara Singh: $2,500 from them is counted as new already.",
+    "BRANDT, WALTER: they have a pledge of $5,000 already.",
+  ]
+}
