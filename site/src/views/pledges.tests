@@ -1,5 +1,5 @@
-import test_tabs { css, open_tab, role }
-import ./steps { figures, row_with, text_of }
+import test_tabs { BrowserTab, css, open_tab, role }
+import ./steps { add_receipt, confirm, figures, row_with, text_of }
 
 with test_tabs
 
@@ -99,4 +99,45 @@ test "a pledge that's entered after its donor's gift comes with a warning" {
   expect tab.value(role(:field, "Donor")) == "Amara Singh"
     and tab.count(role(:option, "Amara Singh")) == 0
   expect text_of(tab, "#earlier-gifts").starts_with("$2,500 from them is counted as new already.")
+}
+
+type Way = added | imported | raised | renamed | reinstated
+
+fn choose_action(tab: BrowserTab, donor: Str, action: Str) {
+  tab.click("Actions for {donor}’s pledge")
+  tab.click(action)
+}
+
+test "however a donor comes to owe more, the officer hears of money from them that's counted as new" {
+  tab = open_tab("/?screen=pledges")
+  choose_action(tab, "Walter Brandt", "Write off the last $2,500")
+  tab.click("Queue")
+  add_receipt(tab, "W. Brandt", "2345")
+  confirm(tab)
+  tab.click("Pledges")
+  warning = "$2,345 from them is counted as new already."
+  expect not tab.screen().contains(warning)
+
+  match each(Way.all) {
+    :added => {
+      tab.click("Add a pledge")
+      tab.type(role(:field, "Donor"), "Walter Brandt")
+    }
+    :imported => {
+      tab.click("Import")
+      tab.type("Rows", "Donor,Amount,Due\nWalter Brandt,2345,2027-01-01")
+    }
+    :raised => {
+      choose_action(tab, "Walter Brandt", "Edit")
+      expect not tab.screen().contains(warning)
+      tab.type("Total promised", "7345")
+    }
+    :renamed => {
+      choose_action(tab, "Keller Hardware", "Edit")
+      tab.type(role(:field, "Donor"), "Walter Brandt")
+    }
+    :reinstated => choose_action(tab, "Walter Brandt", "Reinstate $2,500")
+  }
+
+  expect tab.screen().contains(warning)
 }
