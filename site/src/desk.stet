@@ -14,8 +14,8 @@ import ./views/show
 
 var chosen: ReceiptId? = none
 
-// Work on a receipt is kept while the officer looks at others, and once it's confirmed, so that Undo
-// brings it back. It's dropped if the receipt is corrected or reopened.
+// Work on a receipt is kept while the officer looks at others, and once it's confirmed, so that
+// Undo brings it back. It's dropped if the receipt is corrected or reopened.
 var unfinished = Map<ReceiptId, Work>()
 
 pub live waiting = queue.waiting(store.ledger)

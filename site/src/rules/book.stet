@@ -4,6 +4,7 @@ import ./ledger { Ledger }
 import ./matching
 import ./money { Amount, Money }
 import ./names { Name }
+import ./pledge { Terms }
 import ./sheet { Item }
 import ./ties { Tie }
 
@@ -20,7 +21,8 @@ pub table Currency | code: Str {
 
 pub data Appeal { title: Text, goal: Amount? = none, currency: Currency = :usd }
 
-// `imported` has the rows of every sheet so far as they were read, whatever has become of them since.
+// `imported` has the rows of every sheet so far as they were read, whatever has become of them
+// since.
 pub data Book {
   appeal: Appeal,
   ledger: Ledger,
@@ -48,7 +50,21 @@ pub fn Book.known_names(self) -> List<Name> {
 pub fn Book.new_gifts_from(self, donor: Name) -> Money {
   connections = ties.connections(@ties, donor).filter(it => not it.is_employer())
   payers = [donor] + connections.map(it => it.name)
-  theirs =
-    @ledger.entries.values().filter(entry => payers.any(it => entry.receipt.payer.pays_as(it)))
-  theirs.sum(entry => entry.new_gift())
+  var given: Money = 0
+  for _, entry in @ledger.entries {
+    if entry.new_gift() > 0 and payers.any(it => entry.receipt.payer.pays_as(it)) {
+      given += entry.new_gift()
+    }
+  }
+
+  given
+}
+
+// Whether the donor has a pledge of this amount, which may be the same one written another way.
+pub fn Book.has_pledge_like(self, terms: Terms) -> Bool {
+  @ledger.pledges.any((_, it) => {
+    it.terms.amount == terms.amount
+      and it.terms.matching?.key == terms.matching?.key
+      and it.terms.donor.is_like(terms.donor)
+  })
 }

@@ -7,6 +7,7 @@ import ../dialogs
 import ../rules/sheet { Item, Kind }
 import ../store
 import ./show
+import ./wording
 
 const most_previewed = 4
 
@@ -26,6 +27,7 @@ pub view ImportDialog(kind: Kind, on.close) {
 
   live reading = sheet.read_rows(@text, kind, @is_month_first)
   live fresh = sheet.not_yet_in(store.book, @reading.items)
+  live doubts = @fresh.filter_map(it => doubt_about(it))
   live altered = sheet.count_altered(store.book, @reading.items)
   live repeats = @reading.items.size - @fresh.size - @altered
 
@@ -86,7 +88,12 @@ pub view ImportDialog(kind: Kind, on.close) {
           "Leaving out {count(@altered, kind)} that you imported before, and then corrected or removed."
         </p>
       }
-      if not @reading.problems.is_empty() { <Problems problems={@reading.problems}/> }
+      if not @doubts.is_empty() {
+        <Warnings id="doubts" title="These may count twice:" lines={@doubts}/>
+      }
+      if not @reading.problems.is_empty() {
+        <Warnings title="These can’t be imported:" lines={@reading.problems}/>
+      }
       <footer>
         <button type="button" class="ghost" on.click={on.close()}>"Cancel"</button>
         <button class="primary" disabled={@fresh.is_empty()}>
@@ -125,12 +132,23 @@ view Preview(items: [Item]) {
   </ul>
 }
 
-view Problems(problems: [Text]) {
-  <div class="alert warning">
+// A pledge is counted as soon as it's imported, where a receipt has the queue to go through.
+fn doubt_about(item: Item) -> Text? {
+  :pledge(terms) = item else return none
+  if store.book.has_pledge_like(terms) {
+    return "{terms.donor.text}: they have a pledge of {show.sum(terms.amount)} already."
+  }
+
+  given = store.book.new_gifts_from(terms.donor)
+  if given > 0 { "{terms.donor.text}: {wording.counted_as_new(given)}" } else { none }
+}
+
+view Warnings(title: Str, lines: [Text], ...div) {
+  <div class="alert warning" ...>
     <div>
-      <strong>"These can’t be imported:"</strong>
+      <strong>{title}</strong>
       <ul class="problems">
-        for index, problem in problems key index { <li>{problem}</li> }
+        for index, line in lines key index { <li>{line}</li> }
       </ul>
     </div>
   </div>

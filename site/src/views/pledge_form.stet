@@ -7,7 +7,7 @@ import ../rules/pledge { Cadence, InstallmentCount, Terms }
 import ../rules/receipt { PledgeId }
 import ../store
 import ./fields { AmountField, FormDialog, NameField }
-import ./show
+import ./wording
 
 pub data Original { id: PledgeId, terms: Terms }
 
@@ -44,7 +44,9 @@ pub view PledgeForm(original: Original?, on.close) {
     on.close={on.close()}
   >
     <NameField label="Donor" text={edit @donor}/>
-    if original is none and Name.of(@donor) is some(name) { <EarlierGifts donor={name}/> }
+    if Name.of(@donor) is some(name) and would_owe_more(name, @amount, original) {
+      <EarlierGifts donor={name}/>
+    }
     <div class="pair">
       <AmountField label="Total promised" text={edit @amount}/>
       <label>"First due" <input type="date" value={edit @first_due}/></label>
@@ -66,13 +68,16 @@ pub view PledgeForm(original: Original?, on.close) {
   </FormDialog>
 }
 
+fn would_owe_more(donor: Name, typed_amount: Str, original: Original?) -> Bool {
+  was = original?.terms else return true
+  donor.key != was.donor.key or (money.read_amount(typed_amount) else was.amount) > was.amount
+}
+
 view EarlierGifts(donor: Name) {
   live given = store.book.new_gifts_from(donor)
 
   if @given > 0 {
-    <p id="earlier-gifts" class="alert warning">
-      "{show.sum(@given)} from them is counted as new already. If it was toward this pledge, reopen it under Receipts and link it, or it will count twice."
-    </p>
+    <p id="earlier-gifts" class="alert warning">{wording.earlier_gifts(@given)}</p>
   }
 }
 

@@ -4,8 +4,10 @@ import icons { Icon }
 import time { Date }
 import extra/data_table { DataTable }
 import widgets/menus
+import widgets/toasts
 import ../desk
 import ../rules/money { Money }
+import ../rules/names { Name }
 import ../rules/pledge { Pledge }
 import ../rules/receipt { PledgeId }
 import ../store
@@ -14,6 +16,7 @@ import ./importer { ImportButton }
 import ./pledge_form { Original, PledgeForm }
 import ./show
 import ./timeline { Timeline }
+import ./wording
 
 table Status  | label: Str {
   overdue     | "Overdue"
@@ -144,7 +147,7 @@ view Actions(id: PledgeId, pledge: Pledge, on.edit: Original) {
       </menus.MenuItem>
     }
     if pledge.written_off > 0 {
-      <menus.MenuItem on.click={reinstate(id, @whose)}>
+      <menus.MenuItem on.click={reinstate(id, pledge.terms.donor, @whose)}>
         "Reinstate {show.sum(pledge.written_off)}"
       </menus.MenuItem>
     }
@@ -156,8 +159,11 @@ fn write_off(id: PledgeId, whose: Str) {
   store.change("Wrote off the rest of {whose}", book => book.ledger.write_off(id))
 }
 
-fn reinstate(id: PledgeId, whose: Str) {
-  store.change("Reinstated {whose}", book => book.ledger.reinstate(id))
+fn reinstate(id: PledgeId, donor: Name, whose: Str) {
+  given = store.book.new_gifts_from(donor)
+  if store.change("Reinstated {whose}", book => book.ledger.reinstate(id)) and given > 0 {
+    toasts.show(wording.earlier_gifts(given), kind: :warning, duration: 20s)
+  }
 }
 
 fn remove(id: PledgeId, whose: Str) {

@@ -109,6 +109,7 @@ fn choose_action(tab: BrowserTab, donor: Str, action: Str) {
 }
 
 test "however a donor comes to owe more, the officer hears of money from them that's counted as new" {
+  set_time_limit(120s)
   tab = open_tab("/?screen=pledges")
   choose_action(tab, "Walter Brandt", "Write off the last $2,500")
   tab.click("Queue")

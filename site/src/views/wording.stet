@@ -2,6 +2,7 @@
 import ../rules/clues { Clue, Fit, Sum }
 import ../rules/draft { Problem }
 import ../rules/matching { Employee }
+import ../rules/money { Money }
 import ../rules/names { Likeness }
 import ../rules/receipt { Receipt, Verdict }
 import ../rules/ties { Connection }
@@ -78,4 +79,13 @@ pub fn effect(receipt: Receipt, verdict: Verdict) -> Text {
   if new == 0 { return "Adds nothing. It was counted when it was promised." }
 
   "Adds {show.sum(new)} to the total. The other {show.sum(promised)} was counted when it was promised."
+}
+
+pub fn counted_as_new(given: Money) -> Text {
+  "{show.sum(given)} from them is counted as new already."
+}
+
+// For a donor who is about to owe more, after this much from them was called new.
+pub fn earlier_gifts(given: Money) -> Text {
+  "{counted_as_new(given)} If it was toward this pledge, reopen it under Receipts and link it, or it will count twice."
 }
