@@ -126,3 +126,17 @@ test "a reopened receipt holds her reminder after it's corrected, and her pledge
   ledger.add_pledge(terms("Dr. Ann Lee", 400))
   expect in_may(ledger).to_remind.map(it => it.pledge.terms.donor.text) == ["Bo Park"]
 }
+
+test "a receipt holds the reminder under a foundation's other name, or from its founder's spouse" {
+  (donor, payer) = each(("Ann Whitfield", "BBF Grants"), ("Bluebird Foundation", "Tom Reyes"))
+  related = [
+    tie("Bluebird Foundation", :foundation, "Ann Whitfield"),
+    tie("BBF Grants", :other_name, "Bluebird Foundation"),
+    tie("Tom Reyes", :spouse, "Ann Whitfield"),
+  ]
+
+  var ledger = Ledger()
+  ledger.add_pledge(terms(donor, 300))
+  ledger.add_receipt(check_from(payer, 7))
+  expect lists(ledger, related, day("2026-05-01")).to_remind.is_empty()
+}
