@@ -36,7 +36,7 @@ fn weight(clue: Clue) -> Int {
     :payer_is(:same) => 60
     :payer_is(:variant) => 55
     :payer_is_tied(it) if it.tie.kind == :employer => 10
-    :payer_is_tied(it) if it.through is none => 50
+    :payer_is_tied(it) if it.through is none and it.stands_for is none => 50
     :memo_says_match(_, is_tied_to_payer) => if is_tied_to_payer { 0 } else { 45 }
     :payer_is_tied(_) | :memo_names(_) => 40
     :amount_is(_) => 30

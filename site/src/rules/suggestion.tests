@@ -13,6 +13,8 @@ fn known_ties() -> List<Tie> {
     tie("Northwind Labs", :employer, "Ann Whitfield"),
     tie("Northwind Labs", :employer, "Cy Wu"),
     tie("Northwind Labs", :employer, "Di Fox"),
+    tie("NWL Benefits", :other_name, "Northwind Labs"),
+    tie("Bluebird Foundation", :other_name, "BBF Grants"),
   ]
 }
 
@@ -65,6 +67,12 @@ test "an employer's check is a match, even when it's the size of the employee's 
   expect advice("Northwind Labs", 250, "payroll") == "memo_fits: 250.00 on Ann Whitfield"
   expect advice("Acme", 80, "Match for Cy Wu") == "matches_gift: 80.00 matching Cy Wu"
   expect advice("Acme", 250, "Match for Bo Park") == "probable_match: 250.00 matching Bo Park"
+}
+
+test "a foundation or an employer gets the same suggestion under its other name" {
+  expect advice("BBF Grants", 300) == "fits_pledge: 300.00 on Bo Park"
+  expect advice("NWL Benefits", 250) == "matches_gift: 250.00 matching Ann Whitfield"
+  expect advice("NWL Benefits", 250, "payroll") == "memo_fits: 250.00 on Ann Whitfield"
 }
 
 test "a match that was promised is an old promise, but only for its own employee" {

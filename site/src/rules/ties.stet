@@ -15,8 +15,9 @@ pub table Kind | label: Str {
 pub data Tie { payer: Name, kind: Kind, donor: Name }
 
 // Someone whose money might be a donor's, and the tie that says so. If that's a tie of the donor's
-// spouse, or is under their other name, then `through` has that name.
-pub data Connection { name: Name, tie: Tie, through: Name? = none }
+// spouse, or is under their other name, then `through` has that name. Likewise at the other end, if
+// `name` is the spouse or another name of someone in the tie, then `stands_for` has that one.
+pub data Connection { name: Name, tie: Tie, through: Name? = none, stands_for: Name? = none }
 
 // A tie is followed both ways, since a foundation's promise may be kept by its founder.
 pub fn connections(ties: [Tie], donor: Name) -> List<Connection> {
@@ -28,14 +29,49 @@ pub fn connections(ties: [Tie], donor: Name) -> List<Connection> {
     if tie.payer.key == donor.key { result.any(it => it.name == tie.donor and it.tie == tie) }
   }
 
-  direct = direct_connections(ties, donor)
-  closest = direct.filter(it => it.tie.kind is :spouse | :other_name)
-  indirect = closest.flat_map(close => {
-    theirs = direct_connections(ties, close.name).filter(it => not it.name.is_like(donor))
-    theirs.map(it => Connection { ..it, through: close.name })
+  near = under_any_name(ties, donor)
+  people = near.filter(it => it.stands_for is none)
+  of_spouses = people.filter(it => it.tie.kind == :spouse).flat_map(spouse => {
+    under_any_name(ties, spouse.name).map(it => Connection { ..it, through: spouse.name })
   })
 
-  direct + indirect
+  // An employer may match a spouse's gift, but a spouse doesn't pay for the employer's promise.
+  their_spouses = people.filter(it => it.tie.kind != :employer).flat_map(person => {
+    married = under_any_name(ties, person.name).filter(it => it.tie.kind == :spouse)
+    married.map(it => person.reached_as(it.name))
+  })
+
+  near + (of_spouses + their_spouses).filter(it => not it.name.is_like(donor))
+}
+
+// Those who are one tie away, whichever of their names or of this person's the tie was noted under.
+fn under_any_name(ties: [Tie], person: Name) -> List<Connection> {
+  of_aliases = other_names(ties, person).flat_map(alias => {
+    direct_connections(ties, alias).map(it => Connection { ..it, through: alias })
+  })
+
+  found = direct_connections(ties, person) + of_aliases.filter(it => not it.name.is_like(person))
+  others = found.filter(it => it.tie.kind != :other_name)
+  found + others.flat_map(it => other_names(ties, it.name).map(alias => it.reached_as(alias)))
+}
+
+// These include the other names of their other names.
+fn other_names(ties: [Tie], person: Name) -> List<Name> {
+  aliases = ties.filter(tie => tie.kind == :other_name)
+  var found: List<Name> = [person], done = 0
+  while done < found.size {
+    for it in direct_connections(aliases, found[done]) {
+      if not found.any(name => name.key == it.name.key) { found.push(it.name) }
+    }
+
+    done += 1
+  }
+
+  found[1..]
+}
+
+fn Connection.reached_as(self, name: Name) -> Connection {
+  Connection { ..self, name, stands_for: @name }
 }
 
 fn direct_connections(ties: [Tie], donor: Name) -> List<Connection> {
@@ -55,17 +91,25 @@ pub fn spouses(ties: [Tie], donor: Name) -> List<Name> {
 }
 
 pub fn employees(ties: [Tie], payer: Name) -> List<Name> {
-  jobs = ties.filter(tie => tie.kind == :employer and payer.pays_as(tie.payer))
+  jobs = as_payer(ties, payer).filter(tie => tie.kind == :employer)
   names.without_repeats(jobs.map(tie => tie.donor))
 }
 
 // The people whose own foundation, fund or business this is.
 pub fn owners(ties: [Tie], payer: Name) -> List<Name> {
-  owned = ties.filter(tie => tie.kind is :foundation | :advised_fund | :business)
-  owned.filter(tie => payer.pays_as(tie.payer)).map(tie => tie.donor)
+  owned = as_payer(ties, payer).filter(tie => tie.kind is :foundation | :advised_fund | :business)
+  owned.map(tie => tie.donor)
 }
 
-pub fn Connection.is_employer(self) -> Bool { @tie.kind == :employer and @name == @tie.payer }
+// The ties whose payer this is, under any name.
+fn as_payer(ties: [Tie], payer: Name) -> List<Tie> {
+  known_as = [payer] + other_names(ties, payer)
+  ties.filter(tie => known_as.any(name => name.pays_as(tie.payer)))
+}
+
+pub fn Connection.is_employer(self) -> Bool {
+  @tie.kind == :employer and (@stands_for else @name) == @tie.payer
+}
 
 pub fn Tie.sentence(self) -> Text { "{@payer.text} is {@donor.text}’s {@kind.label}" }
 

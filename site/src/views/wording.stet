@@ -27,8 +27,10 @@ pub fn clue(it: Clue) -> Text {
 }
 
 fn of_connection(connection: Connection) -> Text {
-  between = connection.through else return connection.tie.sentence()
-  "{connection.tie.sentence()}, and {between.text} is tied to this donor"
+  var text = connection.tie.sentence()
+  if connection.through is some(it) { text += ", and {it.text} is tied to this donor" }
+  if connection.stands_for is some(it) { text += ", and {it.text} is tied to this payer" }
+  text
 }
 
 table of_likeness(likeness: Likeness) -> Str {
