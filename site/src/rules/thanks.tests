@@ -45,3 +45,13 @@ test "someone who has been thanked isn't listed again when the verdict is given 
   expect people(ledger, false).map(it => it.name.text) == ["Tom Reyes"]
   expect people(ledger, true).map(it => it.name.text) == ["ANN LEE"]
 }
+
+test "a payer whose name has only common words is thanked" {
+  expect usual("The Giving Fund", Verdict {}, Ledger()) == ["The Giving Fund"]
+}
+
+test "a spouse whose name is nearly the donor's is thanked too" {
+  married = [tie("Frances Lee", :spouse, "Francis Lee")]
+  expect usual_names(check_from("Francis Lee", 50), Verdict {}, Ledger(), married)
+    == [name("Francis Lee"), name("Frances Lee")]
+}
