@@ -55,3 +55,29 @@ test "a spouse whose name is nearly the donor's is thanked too" {
   expect usual_names(check_from("Francis Lee", 50), Verdict {}, Ledger(), married)
     == [name("Francis Lee"), name("Frances Lee")]
 }
+
+const awkward_names: List<Text> = [
+  "Francis Lee", "Frances Lee", "Mr. Lee", "Mrs. Lee", "Mr. John Roy", "Mrs. John Roy",
+  "John Roy Jr", "The Giving Fund", "Bo Park",
+]
+
+test "two who are known to be tied are each thanked for their own part, however alike their names" {
+  (donor, payer) = (each(awkward_names), each(awkward_names))
+  if donor == payer { return }
+
+  var ledger = Ledger()
+  linked = paying([(ledger.add_pledge(terms(donor, 100)), 50)])
+  (own, theirs) = (check_from(donor, 50), check_from(payer, 50))
+  for (arrived, verdict, kind, expected) in [
+    (own, Verdict {}, ties.Kind.spouse, (Role.gave, Role.shared)),
+    (own, linked, ties.Kind.spouse, (Role.gave, Role.shared)),
+    (theirs, linked, ties.Kind.spouse, (Role.kept_promise, Role.gave)),
+    (theirs, linked, ties.Kind.relative, (Role.kept_promise, Role.gave)),
+  ] {
+    var decided = copy ledger
+    to_thank = usual_names(arrived, verdict, ledger, [tie(payer, kind, donor)])
+    decided.decide(decided.add_receipt(arrived), Verdict { ..verdict, to_thank })
+    roles = Map.of(people(decided, false), it => (it.name.text, it.gifts[0].role))
+    expect roles.size == 2 and roles.get(donor) == expected.0 and roles.get(payer) == expected.1
+  }
+}
