@@ -129,6 +129,12 @@ pub fn Name.is_anonymous(self) -> Bool {
   names_nobody(@words) or (@possessors.size > 0 and names_nobody(@without_possessives().words))
 }
 
+// "The Giving Fund" could be paying for anyone, so it counts as anonymous, but it has a name to
+// write to.
+pub fn Name.can_be_addressed(self) -> Bool {
+  if @words.is_empty() { not words_in(@text).is_empty() } else { not @is_anonymous() }
+}
+
 fn names_nobody(words: [Text]) -> Bool {
   words.is_empty() or words.any(word => word is "anonymous" | "anon" | "unknown")
 }

@@ -23,16 +23,18 @@ pub fn usual_names(
 
   people += verdict.matches.map(it => it.employee)
   if people.is_empty() { people = ties.owners(known_ties, receipt.payer) }
-  if not receipt.payer.is_anonymous() { add_if_new(edit people, receipt.payer) }
+  if receipt.payer.can_be_addressed() { add_if_new(edit people, receipt.payer, known_ties) }
   for spouse in people.flat_map(it => ties.spouses(known_ties, it)) {
-    add_if_new(edit people, spouse)
+    add_if_new(edit people, spouse, known_ties)
   }
 
   names.without_repeats(people)
 }
 
-fn add_if_new(edit people: List<Name>, name: Name) {
-  if not people.any(it => it.is_like(name)) { people.push(name) }
+fn add_if_new(edit people: List<Name>, name: Name, known_ties: [Tie]) {
+  if not people.any(it => it.is_like(name) and not ties.tells_apart(known_ties, it, name)) {
+    people.push(name)
+  }
 }
 
 // How someone had a hand in a receipt.
@@ -99,10 +101,16 @@ pub fn people(ledger: Ledger, is_thanked: Bool) -> List<Person> {
 
 fn role(name: Name, receipt: Receipt, verdict: Verdict, ledger: Ledger) -> Role {
   kept = verdict.payments.map(it => ledger.pledges[it.pledge].terms)
-  if receipt.payer.is_like(name) { return :gave }
-  if kept.any(it => it.donor.is_like(name)) { return :kept_promise }
-  if kept.any(it => it.matching?.is_like(name) == true) { return :was_matched }
-  if verdict.matches.any(it => it.employee.is_like(name)) { :was_matched } else { :shared }
+  matched = kept.filter_map(it => it.matching) + verdict.matches.map(it => it.employee)
+  if is_thanked_as(receipt.payer, name, verdict) { return :gave }
+  if kept.any(it => is_thanked_as(it.donor, name, verdict)) { return :kept_promise }
+  if matched.any(it => is_thanked_as(it, name, verdict)) { :was_matched } else { :shared }
+}
+
+// A name that's like theirs stands for them only if they aren't thanked under their own.
+fn is_thanked_as(person: Name, name: Name, verdict: Verdict) -> Bool {
+  if verdict.to_thank.any(it => it.key == person.key) { return name.key == person.key }
+  person.is_like(name)
 }
 
 // The receipts that someone is still to be thanked for, and what they come to.

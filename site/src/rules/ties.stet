@@ -90,6 +90,14 @@ pub fn spouses(ties: [Tie], donor: Name) -> List<Name> {
   direct_connections(ties, donor).filter(it => it.tie.kind == :spouse).map(it => it.name)
 }
 
+// Whether a tie shows that these are two people, however alike their names are.
+pub fn tells_apart(ties: [Tie], a: Name, b: Name) -> Bool {
+  ties.any(tie => {
+    ends = (tie.payer.key, tie.donor.key)
+    tie.kind != :other_name and (ends == (a.key, b.key) or ends == (b.key, a.key))
+  })
+}
+
 pub fn employees(ties: [Tie], payer: Name) -> List<Name> {
   jobs = as_payer(ties, payer).filter(tie => tie.kind == :employer)
   names.without_repeats(jobs.map(tie => tie.donor))

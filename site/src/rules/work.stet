@@ -19,7 +19,7 @@ pub data Work {
 // The people in the draft whom the book can't yet connect with the payer.
 pub fn Work.strangers(self, ledger: Ledger, known_ties: [Tie]) -> List<Name> {
   payer = @receipt.payer
-  if payer.is_anonymous() { return [] }
+  if not payer.can_be_addressed() { return [] }
 
   people = @draft.parts.filter_map(part => match part.purpose {
     :pledge(id) => ledger.pledges.get(id)?.terms.donor
