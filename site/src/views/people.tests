@@ -1,4 +1,4 @@
-import test_tabs { BrowserTab, css, open_tab }
+import test_tabs { BrowserTab, css, open_tab, role }
 import ./steps { confirm, figures, open_receipt, text_of }
 
 with test_tabs
@@ -51,4 +51,26 @@ test "a promise or a match that no clue points to is found by name" {
   tab.click(css("[role=option] span", text: "A match for Zed Young"))
   confirm(tab)
   expect text_of(tab, ".legend b") == "$11,950 | $50 | $28,000 | $46,950"
+}
+
+fn thank_too(tab: BrowserTab, name: Str) {
+  tab.type("Thank", name)
+  tab.press_in("Thank", "enter")
+}
+
+fn enter_junes_pledge(tab: BrowserTab) {
+  tab.click("Pledges")
+  tab.click("Add a pledge")
+  tab.type(role(:field, "Donor"), "June Park")
+  tab.type("Total promised", "150")
+  tab.click("Save")
+  tab.click("Queue")
+}
+
+test "adding a name to thank doesn't stop a pledge that's entered next from being suggested" {
+  tab = open_tab("/")
+  open_receipt(tab, "June Park")
+  thank_too(tab, "Min Park")
+  enter_junes_pledge(tab)
+  expect text_of(tab, ".stamp") == "Old promise" and thanked(tab) == ["June Park", "Min Park"]
 }

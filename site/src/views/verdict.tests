@@ -1,4 +1,4 @@
-import test_tabs { css, open_tab, wait }
+import test_tabs { css, open_tab, role, wait }
 import ./steps { confirm, figures, open_receipt, text_of }
 
 with test_tabs
@@ -122,4 +122,16 @@ test "a tab that hasn't heard of a verdict can't give it again" {
   expect tab.is_visible("That receipt already has a verdict.")
   tab.reload()
   expect figures(tab) == ["$86,900", "$49,850", "$37,050"]
+}
+
+test "a tab that hasn't heard of a correction doesn't count the receipt unseen" {
+  tab = open_tab("/", browser: "desk")
+  other = open_tab("/", browser: "laptop")
+  other.click("Edit or remove this receipt")
+  other.click("Edit")
+  other.type(role(:field, "Amount"), "20,000")
+  other.click("Save")
+  tab.store(:local, "appeal", other.stored(:local, "appeal"), is_heard: false)
+  confirm(tab)
+  expect figures(tab)[0] == "$86,900" and text_of(tab, ".slip .amount") == "$20,000"
 }
