@@ -1,4 +1,4 @@
-import test_tabs { BrowserTab, css, open_tab, role }
+import test_tabs { BrowserTab, css, open_tab, role, wait }
 import ./steps { add_receipt, confirm, figures, restore, text_of }
 
 with test_tabs
@@ -66,4 +66,28 @@ test "the page says when it can't read or save the book" {
   confirm(tab)
   expect text_of(tab, "main > .danger").starts_with("This browser couldn’t save")
   expect figures(tab) == ["$86,900", "$49,850", "$37,050"]
+}
+
+test "no change is made to an appeal that has changed unseen, until the page has shown it" {
+  set_time_limit(120s)
+  (screen, presses) = each(
+    ("queue", "Confirm"),
+    ("queue", "Edit or remove this receipt > Remove"),
+    ("pledges", "Actions for Walter Brandt’s pledge > Write off the last $2,500"),
+    ("thanks", "Mark Amara Singh as thanked"),
+    ("receipts", "Reopen Amara Singh, Feb 14"),
+    ("ties", "Forget that Dana Lindqvist is Marcus Okafor’s spouse"),
+  )
+
+  other = open_tab("/", browser: "laptop")
+  add_receipt(other, "Zed Young", "5")
+  newest = other.stored(:local, "appeal")
+  tab = open_tab("/?screen={screen}", browser: "desk")
+  tab.store(:local, "appeal", newest, is_heard: false)
+  for target in presses.split_text(" > ") { tab.click(target) }
+  expect tab.stored(:local, "appeal") == newest and text_of(tab, "#count-queue") == "8"
+
+  wait(1s)
+  for target in presses.split_text(" > ") { tab.click(target) }
+  expect tab.stored(:local, "appeal") != newest
 }

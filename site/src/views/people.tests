@@ -58,11 +58,11 @@ fn thank_too(tab: BrowserTab, name: Str) {
   tab.press_in("Thank", "enter")
 }
 
-fn enter_junes_pledge(tab: BrowserTab) {
+fn enter_pledge(tab: BrowserTab, donor: Str, amount: Str) {
   tab.click("Pledges")
   tab.click("Add a pledge")
-  tab.type(role(:field, "Donor"), "June Park")
-  tab.type("Total promised", "150")
+  tab.type(role(:field, "Donor"), donor)
+  tab.type("Total promised", amount)
   tab.click("Save")
   tab.click("Queue")
 }
@@ -71,6 +71,29 @@ test "adding a name to thank doesn't stop a pledge that's entered next from bein
   tab = open_tab("/")
   open_receipt(tab, "June Park")
   thank_too(tab, "Min Park")
-  enter_junes_pledge(tab)
+  enter_pledge(tab, "June Park", "150")
   expect text_of(tab, ".stamp") == "Old promise" and thanked(tab) == ["June Park", "Min Park"]
+}
+
+type Touch = thanks_more | thanks_fewer | notes_tie | calls_it_new | types_amount
+
+test "the verdict follows the suggestion until the officer sets its parts, and not after" {
+  set_time_limit(120s)
+  touch = each(Touch.all)
+  tab = open_tab("/")
+  open_receipt(tab, "Leo Castellano")
+  match touch {
+    :thanks_more => thank_too(tab, "Min Park")
+    :thanks_fewer => tab.click(css(".chip:nth-of-type(2) .chip-remove"))
+    :notes_tie => tab.type(css(".remember select"), "spouse")
+    :calls_it_new => tab.click("Call it new")
+    :types_amount => tab.type("Amount for Ruth Castellano’s $4,500 promise", "1500")
+  }
+
+  enter_pledge(tab, "Leo Castellano", "1500")
+  expect text_of(tab, ".linked h3") == match touch {
+    :calls_it_new => ""
+    :types_amount => "Ruth Castellano"
+    else => "Leo Castellano"
+  }
 }
