@@ -4,7 +4,7 @@ import ./rules/draft { Draft, Purpose }
 import ./rules/matching
 import ./rules/names { Name }
 import ./rules/queue
-import ./rules/receipt { Link, ReceiptId, Verdict }
+import ./rules/receipt { Link, Receipt, ReceiptId, Verdict }
 import ./rules/reminders
 import ./rules/suggestion { Suggestion }
 import ./rules/ties { Kind }
@@ -16,7 +16,11 @@ var chosen: ReceiptId? = none
 
 // Work on a receipt is kept while the officer looks at others, and once it's confirmed, so that
 // Undo brings it back. It's dropped if the receipt is corrected or reopened.
-var unfinished = Map<ReceiptId, Work>()
+var unfinished = Map<ReceiptId, Kept>()
+
+// Until the officer sets the parts, they follow the suggestion, which a new pledge or tie can
+// change.
+data Kept { work: Work, has_own_parts: Bool }
 
 pub live waiting = queue.waiting(store.ledger)
 pub live position = queue.position(@waiting, @chosen, store.ledger)
@@ -52,44 +56,52 @@ pub fn choose(id: ReceiptId) { @chosen = id }
 
 pub fn step(by: Int) { choose(@waiting.get(@position + by)?.id else return) }
 
-fn kept_for(item: queue.Waiting) -> Work? {
+fn kept_for(item: queue.Waiting) -> Kept? {
   kept = try @unfinished.get(item.id)
-  if kept.receipt == item.receipt { kept } else { none }
+  if kept.work.receipt == item.receipt { kept } else { none }
 }
 
 fn work_on(item: queue.Waiting) -> Work {
-  kept_for(item) else Work { receipt: item.receipt, draft: @suggested }
+  kept = kept_for(item) else return Work { receipt: item.receipt, draft: @suggested }
+  if kept.has_own_parts { kept.work } else { Work { ..kept.work, draft: @suggested } }
 }
 
 fn links_for(item: queue.Waiting) -> List<Link> {
   kept = kept_for(item) else return []
-  kept.draft.parts.filter_map(part => {
+  if not kept.has_own_parts { return [] }
+
+  kept.work.draft.parts.filter_map(part => {
     if part.purpose is :pledge(pledge) { Link { receipt: item.id, pledge } } else { none }
   })
 }
 
-fn change_work(make_change: fn(edit Work)) {
-  id = @current?.id else return
-  var changed = copy (@work else return)
+fn change_work(make_change: fn(edit Work), sets_parts: Bool = false) {
+  item = copy (@current else return)
+  var changed = work_on(item)
   make_change(edit changed)
-  @unfinished[id] = changed
+  has_own_parts = sets_parts or kept_for(item)?.has_own_parts == true
+  @unfinished[item.id] = Kept { work: changed, has_own_parts }
+}
+
+fn change_parts(make_change: fn(edit Draft, Receipt)) {
+  change_work(it => make_change(edit it.draft, it.receipt), sets_parts: true)
 }
 
 pub fn link(purpose: Purpose) {
-  change_work(it => it.draft = draft.only(purpose, it.receipt, store.ledger))
+  change_parts((parts, receipt) => parts = draft.only(purpose, receipt, store.ledger))
 }
 
 pub fn split_with(purpose: Purpose) {
-  change_work(it => it.draft.add(purpose, it.receipt, store.ledger))
+  change_parts((parts, receipt) => parts.add(purpose, receipt, store.ledger))
 }
 
-pub fn unlink(purpose: Purpose) { change_work(it => it.draft.remove(purpose)) }
+pub fn unlink(purpose: Purpose) { change_parts((parts, _) => parts.remove(purpose)) }
 
 pub fn type_amount(purpose: Purpose, typed: Str) {
-  change_work(it => it.draft.set_typed(purpose, typed))
+  change_parts((parts, _) => parts.set_typed(purpose, typed))
 }
 
-pub fn call_it_new() { change_work(it => it.draft = Draft {}) }
+pub fn call_it_new() { change_parts((parts, _) => parts = Draft {}) }
 
 pub fn set_thanks(people: [Name]) {
   change_work(it => it.set_thanks(people, store.ledger, store.ties))

@@ -33,15 +33,26 @@ pub live has_save_failed = @saved.has_failed
 pub live can_undo = @history.can_undo()
 pub live can_redo = @history.can_redo()
 
+data OutOfDate {}
+
 // Makes a change as one step that can be undone, and says `done` once it's made. A change that's
 // refused leaves the book as it was, says why, and returns false.
 pub fn change(done: Str, make_change: pure fn(edit Book) fails Refusal) -> ignorable Bool {
-  before = @saved.change(newest => {
-    was = copy newest
+  before = copy @book
+  @saved.change(newest => {
+    is_as_shown = newest == before
     make_change(edit newest)
-    was
-  }) catch refusal {
-    toasts.show(explain(refusal), kind: :error)
+
+    // The officer chose by what the page showed. The change's own refusal would say more.
+    if not is_as_shown { fail OutOfDate {} }
+  }) catch failure {
+    @saved.read_again()
+    why = match failure {
+      Refusal(refusal) => explain(refusal)
+      OutOfDate(_) => "Another tab has just changed the appeal. Look it over, and try again."
+    }
+
+    toasts.show(why, kind: :error)
     return false
   }
 

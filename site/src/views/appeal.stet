@@ -46,13 +46,8 @@ pub view AppealForm(is_new: Bool, on.close) {
     } else if appeal.goal is none and not @goal.is_blank() {
       @problem = fields.amount_advice
     } else {
-      if is_new {
-        start(appeal)
-      } else {
-        store.change("Saved the appeal", it => it.appeal = appeal)
-      }
-
-      on.close()
+      is_saved = if is_new { start(appeal) } else { revise(appeal) }
+      if is_saved { on.close() }
     }
   }
 
@@ -81,7 +76,10 @@ pub view AppealForm(is_new: Bool, on.close) {
   </FormDialog>
 }
 
-fn start(appeal: Appeal) {
-  store.change("Started “{appeal.title}”", it => it = Book(appeal))
-  screens.go_to(:queue)
+fn start(appeal: Appeal) -> Bool {
+  is_started = store.change("Started “{appeal.title}”", it => it = Book(appeal))
+  if is_started { screens.go_to(:queue) }
+  is_started
 }
+
+fn revise(appeal: Appeal) -> Bool { store.change("Saved the appeal", it => it.appeal = appeal) }

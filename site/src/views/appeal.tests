@@ -66,6 +66,13 @@ test "the page says when it can't read or save the book" {
   confirm(tab)
   expect text_of(tab, "main > .danger").starts_with("This browser couldn’t save")
   expect figures(tab) == ["$86,900", "$49,850", "$37,050"]
+
+  // What couldn't be saved isn't taken for another tab's change, and goes with the next save.
+  confirm(tab)
+  tab.set_storage_full(false)
+  confirm(tab)
+  tab.reload()
+  expect text_of(tab, "#count-queue") == "4"
 }
 
 test "no change is made to an appeal that has changed unseen, until the page has shown it" {

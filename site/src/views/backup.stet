@@ -34,8 +34,7 @@ pub view RestoreDialog(on.close) {
   }
 
   fn open(replacement: Book) {
-    store.change("Opened “{replacement.appeal.title}”", it => it = replacement)
-    on.close()
+    if store.change("Opened “{replacement.appeal.title}”", it => it = replacement) { on.close() }
   }
 
   <dialog.Dialog aria-label="Restore" on.close={on.close()}>

@@ -41,8 +41,8 @@ pub view ImportDialog(kind: Kind, on.close) {
 
   fn submit() {
     items = copy @reading.items
-    store.change("Imported {count(@fresh.size, kind)}", book => sheet.add_to(edit book, items))
-    on.close()
+    done = "Imported {count(@fresh.size, kind)}"
+    if store.change(done, book => sheet.add_to(edit book, items)) { on.close() }
   }
 
   <dialog.AlertDialog aria-label="Import {kind.name}" on.close={on.close()}>

@@ -68,8 +68,9 @@ view TieForm() {
 
     if tie.payer.key == tie.donor.key { return complain("Those are the same name.") }
     if store.ties.any(it => it.repeats(tie)) { return complain("That’s known already.") }
-    store.change(tie.sentence(), book => book.add_tie(tie))
-    (@payer, @donor, @problem) = ("", "", "")
+    if store.change(tie.sentence(), book => book.add_tie(tie)) {
+      (@payer, @donor, @problem) = ("", "", "")
+    }
   }
 
   fn complain(text: Str) { @problem = text }
