@@ -96,3 +96,14 @@ test "undoing a verdict that was linked by hand brings back the link, and its ho
   tab.click("Undo")
   expect text_of(tab, ".linked h3") == "Grace Adeyemi" and text_of(tab, "#count-overdue") == "1"
 }
+
+test "a stray click beside a letter doesn't throw away what was written" {
+  tab = open_tab("/?screen=overdue")
+  tab.click("Write a reminder to Grace Adeyemi")
+  tab.type("Letter", "Dear Grace, in my own words")
+  tab.point_at(css("dialog"), -30.0, 30.0)
+  tab.pointer_down()
+  tab.pointer_up()
+  wait(1s)
+  expect tab.count(css("dialog")) == 1 and tab.value("Letter") == "Dear Grace, in my own words"
+}

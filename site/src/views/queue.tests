@@ -62,3 +62,19 @@ test "a long list of candidates is cut short, but never hides one that's in the 
   tab.click("Show 6 more")
   expect tab.count(css(".option")) == 10
 }
+
+test "each installment's date and amount can be read with the keyboard alone" {
+  tab = open_tab("/")
+  open_receipt(tab, "Dana Lindqvist")
+  expect tab.count(css(".timeline [tabindex='0']")) == 1
+  tab.focus(css(".timeline [tabindex='0']"))
+  for (key, tip) in [
+    ("right", "$500 due Mar 19: $500 to come"),
+    ("left", "$500 due Feb 19: $500 to come"),
+    ("home", "$500 due Oct 19, 2026: paid"),
+  ] {
+    tab.press(key)
+    wait(1s)
+    expect text_of(tab, "[role=tooltip]") == tip
+  }
+}
