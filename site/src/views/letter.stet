@@ -1,6 +1,7 @@
 // A letter to change as the officer likes, and copy into their own mail.
 import widgets/dialog
 
+// A click outside does nothing, so that a stray one can't lose what they've written.
 pub view LetterDialog(title: Str, wording: Str, done_label: Str, on.done, on.close) {
   var text = "{wording}"
   var notice = ""
@@ -16,7 +17,7 @@ pub view LetterDialog(title: Str, wording: Str, done_label: Str, on.done, on.clo
     }
   }
 
-  <dialog.Dialog aria-label={title} on.close={on.close()}>
+  <dialog.AlertDialog aria-label={title} on.close={on.close()}>
     <form on.submit={on.done()}>
       <h2>{title}</h2>
       <textarea
@@ -33,5 +34,5 @@ pub view LetterDialog(title: Str, wording: Str, done_label: Str, on.done, on.clo
         <button class="primary">{done_label}</button>
       </footer>
     </form>
-  </dialog.Dialog>
+  </dialog.AlertDialog>
 }
