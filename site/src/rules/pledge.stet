@@ -89,6 +89,12 @@ pub fn Pledge.overdue(self, day: Date) -> Money {
   // Nobody is asked for more than they still owe.
   claim 0 <= result <= @outstanding()
 
+  // Nothing is late until the first date has passed, and all of it is once the last has.
+  claim if day <= @terms.due_date(0) { result == 0 }
+  claim if every index in 0..@terms.installments { @terms.due_date(index) < day } {
+    result == @outstanding()
+  }
+
   var count = 0
   while count < @terms.installments and @terms.due_date(count) < day { count += 1 }
   max(0, min(@terms.sum_of_first(count), @counted()) - @paid)

@@ -133,6 +133,9 @@ pub fn lists(ledger: Ledger, known_ties: [Tie], today: Date) -> Lists {
   // Nobody is asked for nothing, or for more than they owe.
   claim every it in result.to_remind { 0 < it.amount <= ledger.pledges[it.id].outstanding() }
 
+  // Each is asked for just what's overdue on a promise of their own.
+  claim every it in result.to_remind { it.is_true_of(ledger, today) }
+
   // No overdue promise is left out, and none is held back without a receipt that might be theirs.
   claim every id, pledge in ledger.pledges {
     if pledge.overdue(today) > 0 {
@@ -163,7 +166,12 @@ pub fn lists_while_linking(links: [Link], ledger: Ledger, known_ties: [Tie], tod
     }
   }
 
-  // The links free nobody's reminder, and lose no overdue promise.
+  // The links free nobody's reminder, change no sum, and lose no overdue promise.
+  claim every it in result.to_remind {
+    is_beside_none(it.pledge.terms.donor, ledger.with_links(links), known_ties)
+  }
+
+  claim every it in result.to_remind { it.is_true_of(ledger, today) }
   claim every it in result.to_remind {
     not might_be.theirs_is_waiting(it.pledge.terms.donor, ledger, known_ties)
   }
@@ -175,6 +183,12 @@ pub fn lists_while_linking(links: [Link], ledger: Ledger, known_ties: [Tie], tod
   }
 
   lists(ledger.with_links(links), known_ties, today)
+}
+
+spec fn Overdue.is_true_of(self, ledger: Ledger, today: Date) -> Bool {
+  ledger.pledges.get(@id) == @pledge
+    and @amount == @pledge.overdue(today)
+    and 0 < @amount <= @pledge.outstanding()
 }
 
 spec fn only_strangers_wait(donor: Name, ledger: Ledger, known_ties: [Tie]) -> Bool {

@@ -212,7 +212,7 @@ spec fn Person.is_listed_for(self, name: Name, id: ReceiptId) -> Bool {
 }
 
 spec fn Person.is_rightly_listed(self, ledger: Ledger, is_thanked: Bool) -> Bool {
-  every gift in @gifts {
+  @gifts.size > 0 and every gift in @gifts {
     ledger.entries.get(gift.id) is some(entry)
       and gift.receipt == entry.receipt
       and any name in named_by(entry) {
