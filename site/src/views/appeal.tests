@@ -98,3 +98,14 @@ test "no change is made to an appeal that has changed unseen, until the page has
   for target in presses.split_text(" > ") { tab.click(target) }
   expect tab.stored(:local, "appeal") != newest
 }
+
+test "a backup from before links and imports were remembered still opens" {
+  tab = open_tab("/")
+  tab.click("This appeal")
+  tab.click("Download a backup")
+  older = tab.downloads()[0].text().replace(`,"linked_to":[]`, "").replace(`,"imported":[]`, "")
+  expect not older.contains("linked_to") and not older.contains("imported")
+  start_own(tab)
+  restore(tab, older)
+  expect figures(tab) == ["$86,900", "$39,850", "$47,050"]
+}
