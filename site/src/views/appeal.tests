@@ -109,3 +109,13 @@ test "a backup from before links and imports were remembered still opens" {
   restore(tab, older)
   expect figures(tab) == ["$86,900", "$39,850", "$47,050"]
 }
+
+test "work on the desk doesn't carry over to an appeal that replaces this one" {
+  tab = open_tab("/")
+  tab.click("Link to Keller Hardware’s promise")
+  confirm(tab)
+  tab.click("This appeal")
+  tab.click("Restore a backup or the sample")
+  tab.click("Open the sample")
+  expect text_of(tab, ".linked h3") == "Eleanor Whitfield"
+}
