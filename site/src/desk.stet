@@ -1,4 +1,5 @@
 // The receipt that's on the desk, and what might be said of it.
+import ./rules/book { Book }
 import ./rules/candidates
 import ./rules/draft { Draft, Purpose }
 import ./rules/matching
@@ -116,6 +117,13 @@ pub fn pick(purpose: Purpose) {
 }
 
 pub fn start_over() { _ = @unfinished.swap_remove(@current?.id else return) }
+
+// Another appeal may have other promises under the same ids, so no work carries over.
+pub fn replace_appeal(done: Str, replacement: Book) -> Bool {
+  is_replaced = store.change(done, book => book = replacement)
+  if is_replaced { @unfinished.clear() }
+  is_replaced
+}
 
 pub fn reopen(id: ReceiptId, payer: Str) -> Bool {
   is_reopened = store.change("Reopened the receipt from {payer}", book => book.ledger.reopen(id))

@@ -1,4 +1,5 @@
 // The appeal's own details, and notices about the book as a whole.
+import ../desk
 import ../dialogs
 import ../rules/book { Appeal, Book, Currency }
 import ../rules/money
@@ -77,7 +78,7 @@ pub view AppealForm(is_new: Bool, on.close) {
 }
 
 fn start(appeal: Appeal) -> Bool {
-  is_started = store.change("Started “{appeal.title}”", it => it = Book(appeal))
+  is_started = desk.replace_appeal("Started “{appeal.title}”", Book(appeal))
   if is_started { screens.go_to(:queue) }
   is_started
 }

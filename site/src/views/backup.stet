@@ -3,6 +3,7 @@ import browser
 import json
 import uploads
 import widgets/dialog
+import ../desk
 import ../rules/book { Book }
 import ../sample
 import ../store
@@ -34,7 +35,7 @@ pub view RestoreDialog(on.close) {
   }
 
   fn open(replacement: Book) {
-    if store.change("Opened “{replacement.appeal.title}”", it => it = replacement) { on.close() }
+    if desk.replace_appeal("Opened “{replacement.appeal.title}”", replacement) { on.close() }
   }
 
   <dialog.Dialog aria-label="Restore" on.close={on.close()}>
