@@ -1,5 +1,5 @@
-import test_tabs { BrowserTab, css, open_tab }
-import ./steps { figures, text_of }
+import test_tabs { css, open_tab }
+import ./steps { figures, import_rows, text_of }
 
 with test_tabs
 
@@ -41,12 +41,6 @@ test "pledges come from a dropped file, as one step that can be undone" {
   expect figures(tab) == ["$87,050", "$39,850", "$47,200"]
   tab.click("Undo")
   expect figures(tab) == ["$86,900", "$39,850", "$47,050"]
-}
-
-fn import_rows(tab: BrowserTab, rows: Str, button: Str) {
-  tab.click("Import")
-  tab.type("Rows", rows)
-  tab.click(button)
 }
 
 test "a pledge that was imported and then corrected isn't counted again by the next import" {

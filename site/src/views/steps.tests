@@ -1,5 +1,8 @@
 // Steps and questions that the page tests share.
-import test_tabs { BrowserTab, css, role, wait }
+import json
+import test_tabs { BrowserTab, css, open_tab, role, wait }
+import ../rules/book { Appeal, Book }
+import ../rules/pledge { Terms }
 
 // What's raised, received and still promised.
 pub fn figures(tab: BrowserTab) -> List<Text> { tab.texts(css(".equation dd")) }
@@ -32,3 +35,39 @@ pub fn restore(tab: BrowserTab, text: Str) {
   tab.click("Restore a backup or the sample")
   tab.type(css("input[type=file]"), "backup.json")
 }
+
+pub fn import_rows(tab: BrowserTab, rows: Str, button: Str) {
+  tab.click("Import")
+  tab.type("Rows", rows)
+  tab.click(button)
+}
+
+pub fn book_of(promises: [Terms]) -> Book {
+  var made = Book(Appeal { title: "Roof" })
+  for promise in promises { made.ledger.add_pledge(promise) }
+  made
+}
+
+pub fn open_book(kept: Book) -> BrowserTab {
+  tab = open_tab("/")
+  restore(tab, json.encode(kept))
+  tab
+}
+
+pub fn reminders(tab: BrowserTab) -> Text {
+  tab.visit("/?screen=overdue")
+  listed = text_of(tab, "#to-remind h3, #to-remind .figure b")
+  held = text_of(tab, "#on-hold h3")
+  tab.visit("/")
+  "listed: {listed}; held: {held}"
+}
+
+pub fn to_thank(tab: BrowserTab) -> Text {
+  tab.visit("/?screen=thanks")
+  listed = text_of(tab, "main h3")
+  tab.visit("/")
+  listed
+}
+
+// The stamp on the receipt, and how sure the page is of it.
+pub fn advice(tab: BrowserTab) -> Text { text_of(tab, ".stamp, .advice .badge") }

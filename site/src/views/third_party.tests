@@ -1,19 +1,12 @@
 // Money that comes through someone who isn't tied to its donor. Today is March 1, 2027.
-import json
-import test_tabs { BrowserTab, css, open_tab }
-import ../rules/book { Appeal, Book }
+import test_tabs { BrowserTab, css }
+import ../rules/book { Book }
 import ../rules/helpers { check_from, name, paying, terms, tie }
 import ../rules/money { Amount, Money }
 import ../rules/pledge { Terms }
-import ./steps { confirm, figures, restore, text_of }
+import ./steps { book_of, confirm, figures, open_book, reminders, text_of }
 
 with test_tabs
-
-fn book_of(promises: [Terms]) -> Book {
-  var made = Book(Appeal { title: "Roof" })
-  for promise in promises { made.ledger.add_pledge(promise) }
-  made
-}
 
 fn arrives(
   take kept: Book,
@@ -22,17 +15,7 @@ fn arrives(
   payer: Str = "Harbor Charitable",
 ) -> BrowserTab {
   kept.ledger.add_receipt(check_from(payer, amount, "2027-02-01", memo))
-  tab = open_tab("/")
-  restore(tab, json.encode(kept))
-  tab
-}
-
-fn reminders(tab: BrowserTab) -> Text {
-  tab.visit("/?screen=overdue")
-  listed = text_of(tab, "#to-remind h3, #to-remind .figure b")
-  held = text_of(tab, "#on-hold h3")
-  tab.visit("/")
-  "listed: {listed}; held: {held}"
+  open_book(kept)
 }
 
 fn promised_match() -> Book {
