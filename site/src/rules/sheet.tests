@@ -1,5 +1,9 @@
 import json
+import ./candidates { Candidate }
 import ./helpers { check_from, name, terms }
+import ./matching
+import ./reminders
+import ./suggestion { Suggestion, suggest }
 
 test "receipts are read by their headings, in any order and with any separator" {
   text = each(
@@ -251,4 +255,71 @@ test "a sheet's dates are all read in one order, or else none is read" (
     is_written_month_first != is_read_month_first and dates.any(it => it.1 % 28 + 1 > 12)
   expect reading.items.size == if shows_wrong_order { 0 } else { dates.size }
   expect reading.problems.is_empty() != shows_wrong_order
+}
+
+// Some of these head a column that's read when there's no better one, or only for pledges.
+const spare_headings: List<Text> = [
+  "Donor", "Reference", "Memo", "Matching", "Payments", "Frequency", "Total", "", "Ann Lee",
+  "Match",
+]
+
+const spare_cells: List<Text> = [
+  "", " ", "Ann", "Lee's", "Lee, Ann", "Tom Reyes", "Bo", "Park", "Match", "in honor of", "payroll",
+  "plus", "The Giving", "Fund",
+]
+
+type Spares = List<(u8, u8)> where it.size <= 4
+
+fn appeal_with_promises() -> Book {
+  var kept = Book(book.Appeal { title: "Roof" })
+  kept.ledger.add_pledge(terms("Ann Lee", 1000, installments: 4))
+  kept.ledger.add_pledge(terms("The Giving Fund", 70))
+  kept.ledger.add_pledge(Terms { ..terms("Acme", 90), matching: name("Bo Park") })
+  kept.add_tie(helpers.tie("Tom Reyes", :spouse, "Ann Lee"))
+  kept.add_tie(helpers.tie("Heron Works", :employer, "Ann Lee"))
+  kept
+}
+
+fn row_from(payer: Str, memo: Str, spares: [(Text, Text)] = []) -> List<Item> {
+  headings = spares.map(it => ";{it.0}").join("")
+  cells = spares.map(it => ";{it.1}").join("")
+  text = "Date;Payer;Amount;Memo{headings}\n2026-02-01;{payer};400;{memo}{cells}"
+  reading = read_rows(text, :receipts, true)
+  expect reading.items.size == 1
+  reading.items
+}
+
+// All that the page makes of a row, once it's been imported and reloaded.
+fn made_of(row: [Item]) -> (List<Candidate>, Suggestion, List<Text>) {
+  var kept = appeal_with_promises()
+  add_to(edit kept, row)
+  kept = json.decode<Book>(json.encode(kept))
+  arrived = kept.ledger.entries.values()[0].receipt
+  found = candidates.find(arrived, [], candidates.open_pledges(kept.ledger, kept.ties))
+  employees = matching.employees(arrived, kept.ledger, kept.ties)
+  to_remind = reminders.lists(kept.ledger, kept.ties, helpers.day("2030-01-01")).to_remind
+  (found, suggest(arrived, found, employees), to_remind.map(it => it.pledge.terms.donor.text))
+}
+
+test "a row's other cells say just what they would after its memo, and don't make it another row" (
+  drawn: Spares,
+  first: u8,
+  is_from_employer: Bool,
+) {
+  spares = drawn.map(((heading, cell)) => {
+    (spare_headings[heading % spare_headings.size], spare_cells[cell % spare_cells.size])
+  })
+
+  payer = if is_from_employer { "Heron Works" } else { "Harbor" }
+  memo = spare_cells[first % spare_cells.size]
+  (wide, narrow) = (row_from(payer, memo, spares: spares), row_from(payer, memo))
+  expect made_of(wide) == made_of(row_from(payer, "{memo} {spares.map(it => it.1).join(" ")}"))
+
+  for (earlier, later) in [(wide, wide), (wide, narrow), (narrow, wide)] {
+    var kept = appeal_with_promises()
+    add_to(edit kept, earlier)
+    expect not_yet_in(kept, later).is_empty()
+    kept.ledger.remove_receipt(kept.ledger.entries.keys()[0])
+    expect not_yet_in(kept, later).is_empty()
+  }
 }
