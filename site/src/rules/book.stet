@@ -21,8 +21,8 @@ pub table Currency | code: Str {
 
 pub data Appeal { title: Text, goal: Amount? = none, currency: Currency = :usd }
 
-// `imported` has the rows of every sheet so far as they were read, whatever has become of them
-// since.
+// `imported` has the rows of every sheet so far as they were read, but for their other cells,
+// whatever has become of them since.
 pub data Book {
   appeal: Appeal,
   ledger: Ledger,

@@ -31,3 +31,17 @@ pub fn paying(parts: [(PledgeId, Amount)]) -> Verdict {
 pub fn tie(payer: Str, kind: Kind, donor: Str) -> Tie {
   Tie { payer: name(payer), kind, donor: name(donor) }
 }
+
+// What the page saved before it kept a statement's other columns, and before the appeal was moved.
+// Ann Lee has paid 400 of 1,000, and both were imported.
+pub const older_appeal: Text = [
+  `{"appeal":{"title":"Roof","currency":"usd"},"ledger":{"pledges":[{"id":1,"terms":`,
+  `{"donor":"Ann Lee","amount":1000.00,"first_due":"2027-01-01","installments":1,`,
+  `"cadence":"monthly"},"written_off":0.00}],"entries":[{"id":2,"entry":{"receipt":`,
+  `{"payer":"Ann Lee","amount":400.00,"date":"2027-02-01","memo":"Ann's pledge"},"verdict":`,
+  `{"payments":[{"pledge":1,"amount":400.00}],"matches":[],"to_thank":["Ann Lee"]},`,
+  `"thanked":[],"linked_to":[]}}],"next_id":3},"ties":[],"is_sample":false,"imported":[`,
+  `{"pledge":{"donor":"Ann Lee","amount":1000.00,"first_due":"2027-01-01","installments":1,`,
+  `"cadence":"monthly"}},{"receipt":{"payer":"Ann Lee","amount":400.00,"date":"2027-02-01",`,
+  `"memo":"Ann's pledge"}}]}`,
+].join("")

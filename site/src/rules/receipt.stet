@@ -12,25 +12,46 @@ pub fn Receipt.looks_like(self, other: Receipt) -> Bool {
   @amount == other.amount and @date == other.date and @payer.is_like(other.payer)
 }
 
-// What the payer wrote. Its words are kept, since they're compared with every donor's name.
-// Look for a name in `name_words`, where "Lee's" is both "lees" and "lee".
+// What a statement had in one of its other columns.
+pub data Cell { heading: Text, text: Text }
+
+// What the payer wrote, and the cells that came with it. Their words are kept together, since
+// they're compared with every donor's name, and `own_words` has those of the text alone. Look for a
+// name in `name_words`, where "Lee's" is both "lees" and "lee".
 pub type Memo {
   pub readonly text: Text,
+  pub readonly cells: List<Cell>,
+  pub readonly own_words: List<Text>,
   pub readonly words: List<Text>,
   pub readonly name_words: List<Text>,
 }
+  claim @text.trim() == @text and @own_words == names.words_in(@text)
 
-pub fn Memo.of(written: Str) -> Memo {
+pub fn Memo.of(written: Str, cells: [Cell] = []) -> Memo {
   claim every word in result.words { result.name_words.has(word) }
+  claim every cell in cells {
+    every word in names.words_in(cell.text) { result.words.has(word) }
+  }
 
-  words = names.words_in(written)
-  Memo { text: written.trim(), words, name_words: words + names.possessors_in(written) }
+  own_words = names.words_in(written.trim())
+  words = own_words + cells.flat_map(cell => names.words_in(cell.text))
+  possessors = names.possessors_in(written) + cells.flat_map(cell => names.possessors_in(cell.text))
+  Memo { text: written.trim(), cells, own_words, words, name_words: words + possessors }
 }
 
-pub Memo is StandIn {
-  fn stand_in(self) -> Text { @text }
+// `cells` is left out if there are none, so that such a receipt takes no room for them.
+pub data SavedReceipt { payer: Name, amount: Amount, date: Day, memo: Text, cells: List<Cell>? }
 
-  fn from_stand_in(take text: Text) -> Memo? { Memo.of(text) }
+pub Receipt is StandIn {
+  fn stand_in(self) -> SavedReceipt {
+    cells: List<Cell>? = if @memo.cells.is_empty() { none } else { @memo.cells }
+    SavedReceipt { payer: @payer, amount: @amount, date: @date, memo: @memo.text, cells }
+  }
+
+  fn from_stand_in(take saved: SavedReceipt) -> Receipt? {
+    memo = Memo.of(saved.memo, cells: saved.cells else [])
+    Receipt { payer: saved.payer, amount: saved.amount, date: saved.date, memo }
+  }
 }
 
 // A part of a receipt that keeps a promise. It was counted when the promise was made.

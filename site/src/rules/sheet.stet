@@ -2,12 +2,13 @@
 // at.
 import csv
 import time { Date }
+import unicode
 import ./book { Book }
 import ./ledger { Ledger }
 import ./money { Amount }
 import ./names { Name }
 import ./pledge { Cadence, Day, InstallmentCount, Terms }
-import ./receipt { Memo, Receipt }
+import ./receipt { Cell, Memo, Receipt }
 
 pub type Kind = receipts | pledges
 pub type Item = receipt(Receipt) | pledge(Terms)
@@ -31,7 +32,8 @@ table headings_of(column: Column, kind: Kind) -> Str {
 
 data Unreadable { why: Text }
 
-type Row { cells: Map<Column, Text>, is_month_first: Bool }
+// `others` has the cells of the columns that aren't read, unless they're blank.
+type Row { cells: Map<Column, Text>, others: List<Cell>, is_month_first: Bool }
 
 pub fn read_rows(text: Str, kind: Kind, is_month_first: Bool) -> Reading {
   var reading = Reading {}
@@ -40,12 +42,12 @@ pub fn read_rows(text: Str, kind: Kind, is_month_first: Bool) -> Reading {
   var reader = csv.reader(repaired, separator)
   {
     if not reader.next() { return reading }
-    headings = reader.row.map(cell => names.words_in(cell).join(" "))
+    headings = reader.row.map(cell => as_written(cell))
     places = places_of_columns(headings, kind) catch e { return Reading { problems: [e.why] } }
     while reader.next() {
       if reader.row.all(cell => cell.is_blank()) { continue }
       {
-        row = row_of(reader.row, headings.size, places, is_month_first)
+        row = row_of(reader.row, headings, places, is_month_first)
         if row.objection_to_order() is some(why) {
           return Reading { problems: ["Line {reader.line}: {why}"] }
         }
@@ -62,9 +64,13 @@ pub fn read_rows(text: Str, kind: Kind, is_month_first: Bool) -> Reading {
   reading
 }
 
-fn places_of_columns(headings: [Text], kind: Kind) -> Map<Column, Size> {
+fn as_written(cell: Str) -> Text { csv.unescape_formula(cell.trim()) }
+
+fn places_of_columns(written: [Text], kind: Kind) -> Map<Column, Size> {
+  headings = written.map(heading => names.words_in(heading).join(" "))
   var places = Map<Column, Size>()
   for column in Column.all {
+    if kind == :receipts and column is :installments | :cadence | :matching { continue }
     found = headings_of(column, kind)
       .split(',')
       .list()
@@ -79,15 +85,17 @@ fn places_of_columns(headings: [Text], kind: Kind) -> Map<Column, Size> {
   places
 }
 
-fn row_of(cells: [Text], width: Size, places: Map<Column, Size>, is_month_first: Bool) -> Row {
+fn row_of(cells: [Text], headings: [Text], places: Map<Column, Size>, is_month_first: Bool) -> Row {
   // An amount such as 1,250 that has no quotes would otherwise be read as 1.
-  if cells.size > width {
+  if cells.size > headings.size {
     fail Unreadable { why: "there are more cells than headings." }
   }
 
-  var row = Row { cells: Map(), is_month_first }
-  for column, place in places {
-    row.cells[column] = csv.unescape_formula(cells.get(place)?.trim() else "")
+  var row = Row { cells: Map(), others: [], is_month_first }
+  for column, place in places { row.cells[column] = as_written(cells.get(place) else "") }
+  for place, cell in cells {
+    if unicode.trim(cell).is_empty() or places.any((_, it) => it == place) { continue }
+    row.others.push(Cell { heading: headings[place], text: as_written(cell) })
   }
 
   row
@@ -115,7 +123,8 @@ fn Row.item(self, kind: Kind) -> Item {
     money.read_amount(@cell(:amount)) else fail @unreadable(:amount, "an amount above zero")
   date = read_date(@cell(:date), @is_month_first) else fail @unreadable(:date, "a date")
   if kind == :receipts {
-    return :receipt(Receipt { payer: name, amount, date, memo: Memo.of(@cell(:memo)) })
+    memo = Memo.of(@cell(:memo), cells: @others)
+    return :receipt(Receipt { payer: name, amount, date, memo })
   }
 
   if not @cells.has(:installments) and read_cadence(@cell(:cadence)) is some(it) {
@@ -174,7 +183,12 @@ data Fingerprint { name: Text, amount: Amount, date: Date, detail: Detail }
 type Detail = memo(List<Text>) | matching(Text?)
 
 fn of_receipt(it: Receipt) -> Fingerprint {
-  Fingerprint { name: it.payer.key, amount: it.amount, date: it.date, detail: :memo(it.memo.words) }
+  Fingerprint {
+    name: it.payer.key,
+    amount: it.amount,
+    date: it.date,
+    detail: :memo(it.memo.own_words),
+  }
 }
 
 fn of_pledge(it: Terms) -> Fingerprint {
@@ -191,6 +205,14 @@ fn Item.fingerprint(self) -> Fingerprint {
     :receipt(it) => of_receipt(it)
     :pledge(it) => of_pledge(it)
   }
+}
+
+// A row's other cells don't tell it from any other, so they needn't take room twice.
+fn Item.as_remembered(self) -> Item {
+  claim result.fingerprint() == @fingerprint()
+
+  :receipt(it) = self else return self
+  :receipt(Receipt { ..it, memo: Memo.of(it.memo.text) })
 }
 
 // Leaves out what the book has already, so that statements which overlap count nothing twice, and
@@ -295,7 +317,7 @@ pub fn add_to(edit book: Book, items: [Item]) {
   }
 
   seen = copies_among(book.imported)
-  book.imported += beyond(items, row => seen.get(row) else 0)
+  book.imported += beyond(items, row => seen.get(row) else 0).map(it => it.as_remembered())
 }
 
 spec fn times_among(items: [Item], row: Fingerprint) -> Int {

@@ -12,7 +12,17 @@ test "receipts are read by their headings, in any order and with any separator" 
     "payer\tamount\tdate\tnote\nLee, Ann\t1250.5\t2/3/26\troof",
   )
 
-  expected = check_from("Lee, Ann", 1250.50, "2026-02-03", "roof")
+  cells: List<Cell> = if text.contains("Balance") {
+    [Cell { heading: "Balance", text: "9" }]
+  } else {
+    []
+  }
+
+  expected = Receipt {
+    ..check_from("Lee, Ann", 1250.50, "2026-02-03"),
+    memo: Memo.of("roof", cells: cells),
+  }
+
   expect read_rows(text, :receipts, true) == Reading { items: [:receipt(expected)] }
 }
 
@@ -322,4 +332,18 @@ test "a row's other cells say just what they would after its memo, and don't mak
     kept.ledger.remove_receipt(kept.ledger.entries.keys()[0])
     expect not_yet_in(kept, later).is_empty()
   }
+}
+
+test "an appeal from before the other cells were kept takes no more room, and knows its rows" {
+  older = json.decode<Book>(helpers.older_appeal)
+  expect json.encode(older) == helpers.older_appeal
+  text = "Date,Payer,Branch,Amount,Memo\n2027-02-01,Ann Lee,Leeds,400,Ann's pledge"
+  items = read_rows(text, :receipts, true).items
+  expect items.size == 1 and not_yet_in(older, items).is_empty()
+}
+
+test "a row's other cells are saved just once" {
+  var kept = appeal_with_promises()
+  add_to(edit kept, row_from("Harbor", "", spares: [("Branch", "Leeds")]))
+  expect json.encode(kept).split_text("Leeds").size == 2
 }

@@ -21,7 +21,7 @@ pub view ReceiptForm(original: Waiting?, on.close) {
       payer: Name.of(@payer) else return complain("Say who paid, or write “Anonymous”."),
       amount: money.read_amount(@amount) else return complain(fields.amount_advice),
       date: fields.valid_day(@date) else return complain(fields.date_advice),
-      memo: Memo.of(@memo),
+      memo: Memo.of(@memo, cells: original?.receipt.memo.cells else []),
     }
 
     is_saved = if original is some(was) { revise(was, receipt) } else { add(receipt) }

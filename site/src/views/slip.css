@@ -42,6 +42,10 @@ small { color: var(--muted-foreground); font-size: 0.66rem; letter-spacing: 0.09
   overflow-wrap: anywhere;
 }
 
+.cells { display: flex; flex-wrap: wrap; align-items: end; gap: 0.3rem 1.25rem; margin: 0; overflow-wrap: anywhere; }
+.cells dt { color: var(--muted-foreground); font-size: 0.72rem; font-weight: normal; }
+.cells dd { margin: 0; font-size: 0.9rem; }
+
 .stamp {
   padding: 0.2rem 0.65rem;
   border: 4px double;

@@ -15,5 +15,12 @@ pub view Slip(receipt: Receipt, stamp: Stamp, children: view()) {
       <span class="stamp" key={stamp} data-stamp={stamp.name}>{stamp.label}</span>
     </div>
     <p class="memo"><small>"Memo"</small><span>{receipt.memo.text}</span></p>
+    if not receipt.memo.cells.is_empty() {
+      <dl class="cells">
+        for index, cell in receipt.memo.cells key index {
+          <div><dt>{cell.heading}</dt><dd>{cell.text}</dd></div>
+        }
+      </dl>
+    }
   </article>
 }
