@@ -1,0 +1,33 @@
+// Names that a bank has split or joined. Today is March 1, 2027.
+import test_tabs
+import ../rules/helpers { check_from, terms }
+import ./steps { advice, book_of, confirm, figures, open_book, reminders, text_of, to_thank }
+
+with test_tabs
+
+test "a payer whose name is split or joined keeps their promise, and is thanked under its name" {
+  donors = ["John O'Neil", "Mia De Luca", "J.P.K. Ltd"]
+  var kept = book_of(donors.map(donor => terms(donor, 1000, "2027-01-01")))
+  for payer in ["J O NEIL", "M DELUCA", "JPK LTD"] {
+    kept.ledger.add_receipt(check_from(payer, 400, "2027-02-01"))
+  }
+
+  tab = open_book(kept)
+  expect reminders(tab) == "listed: ; held: John O'Neil | Mia De Luca | J.P.K. Ltd"
+  for donor in donors {
+    expect text_of(tab, ".linked h3") == donor and advice(tab) == "Old promise | Likely"
+    confirm(tab)
+  }
+
+  expect figures(tab) == ["$3,000", "$1,200", "$1,800"]
+  expect to_thank(tab) == "J.P.K. Ltd | John O'Neil | Mia De Luca"
+}
+
+test "a surname that's split in a memo holds the reminder, and links nothing" {
+  var kept = book_of([terms("John O'Neil", 1000, "2027-01-01")])
+  memo = each("O'NEIL PLEDGE", "O NEIL PLEDGE")
+  kept.ledger.add_receipt(check_from("Harbor Charitable", 400, "2027-02-01", memo))
+  tab = open_book(kept)
+  expect reminders(tab) == "listed: ; held: John O'Neil"
+  expect text_of(tab, ".option h3") == "John O'Neil" and advice(tab) == "New gift | Unsure"
+}
