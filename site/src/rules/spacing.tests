@@ -1,0 +1,157 @@
+// However a bank spaces a name, the page has to make the same of it.
+import ./book { Appeal, Book }
+import ./candidates
+import ./clues { Clue }
+import ./helpers { check_from, name, terms, tie }
+import ./matching
+import ./money { Amount }
+import ./pledge { Terms }
+import ./receipt { PledgeId, Receipt, Verdict }
+import ./reminders
+import ./suggestion { Suggestion }
+import ./thanks
+
+fn example() -> Book {
+  var made = Book(Appeal { title: "Roof" })
+  for donor in ["John O'Neil", "Mia De Luca", "J.P.K. Ltd", "Troop 7", "The Giving Fund"] {
+    made.ledger.add_pledge(terms(donor, 1000, installments: 4))
+  }
+
+  made.ledger.add_pledge(Terms { ..terms("Acme", 90), matching: name("Ray Van Dyke") })
+  made.ledger.decide(made.ledger.add_receipt(check_from("Eva St Clair", 250)), Verdict {})
+  made.ties = [
+    tie("Sue MacLean", :spouse, "John O'Neil"),
+    tie("Bluebird Foundation", :foundation, "Mia De Luca"),
+    tie("Heron Works", :employer, "Eva St Clair"),
+    tie("HWX Benefits", :other_name, "Heron Works"),
+    tie("Gus Pike", :spouse, "Eva St Clair"),
+  ]
+
+  made
+}
+
+// Each is spaced as the book has it. A comma parts words that aren't neighbors there.
+const written_names: List<Text> = [
+  "john oneil",
+  "j, oneil",
+  "oneil, john",
+  "oneil",
+  "mia de luca",
+  "m, de luca",
+  "j p k ltd",
+  "troop 7",
+  "ray van dyke",
+  "eva st clair",
+  "sue maclean",
+  "bluebird foundation",
+  "heron works",
+  "hwx benefits",
+  "acme",
+]
+
+// A payer and a memo, with a star for the name.
+const places: List<(Text, Text)> = [
+  ("*", ""),
+  ("Mr *", ""),
+  ("*'s Bakery", ""),
+  ("*", "Match for Ray Van Dyke"),
+  ("Harbor", "*"),
+  ("Harbor", "pledge from * 5521"),
+  ("Harbor", "*'s pledge"),
+  ("Harbor", "Match for *"),
+  ("Harbor", "In honor of *"),
+  ("Heron Works", "*"),
+]
+
+// Takes the spaces out, and puts one after each letter whose bit is set.
+fn respaced(written: Str, gaps: u32) -> Text {
+  var text = ""
+  for at, letter in written.replace(" ", "").bytes {
+    text.add(if (gaps >> at) & 1 == 1 { "{Char(letter)} " } else { "{Char(letter)}" })
+  }
+
+  text.trim()
+}
+
+data Outcome {
+  shown: List<(PledgeId, List<Clue>)>,
+  suggested: Suggestion,
+  to_remind: List<PledgeId>,
+  thanked: List<(Text, thanks.Role)>,
+}
+
+fn outcome(take kept: Book, arrived: Receipt) -> Outcome {
+  id = kept.ledger.add_receipt(arrived)
+  found = candidates.find(arrived, [], candidates.open_pledges(kept.ledger, kept.ties))
+  employees = matching.employees(arrived, kept.ledger, kept.ties)
+  suggested = suggestion.suggest(arrived, found, employees)
+  lists = reminders.lists(kept.ledger, kept.ties, helpers.day("2030-01-01"))
+  to_thank = thanks.usual_names(arrived, suggested.verdict, kept.ledger, kept.ties)
+  kept.ledger.decide(id, Verdict { ..suggested.verdict, to_thank })
+  thanked = thanks.people(kept.ledger, false)
+    .map(it => { (it.name.key.replace(" ", ""), it.gifts[0].role) })
+
+  Outcome {
+    shown: found.map(it => (it.id, it.clues)),
+    suggested,
+    to_remind: lists.to_remind.map(it => it.id),
+    thanked: thanked.sorted_by(it => it.0),
+  }
+}
+
+test "a name gives the same clues, suggestion, holds and thanks however it's spaced" (
+  gaps: u32,
+  which: u8,
+  is_installment: Bool,
+) {
+  plain = written_names[which % written_names.size]
+  amount: Amount = if is_installment { 250 } else { 400 }
+  for (payer, memo) in places {
+    [expected, found] = [plain, respaced(plain, gaps)].map(it => {
+      outcome(example(), check_from(payer.replace("*", it), amount, memo: memo.replace("*", it)))
+    }) else panic("there are two")
+
+    expect found == expected
+  }
+}
+
+fn is_held(donor: Str, payer: Str, memo: Str = "") -> Bool {
+  var kept = Book(Appeal { title: "Roof" })
+  kept.ledger.add_pledge(terms(donor, 1000))
+  kept.ledger.add_receipt(check_from(payer, 7, memo: memo))
+  reminders.lists(kept.ledger, [], helpers.day("2030-01-01")).to_remind.is_empty()
+}
+
+// With so few letters, a name's words overlap and repeat in every way.
+type Letters = List<Bool> where 2 <= it.size <= 8
+
+test "any name holds its donor's reminder, in any spacing, as a payer or in a memo" (
+  letters: Letters,
+  own_gaps: u8,
+  gaps: u8,
+) {
+  whole = letters.map(it => if it { "a" } else { "b" }).join("")
+  (donor, written) = (respaced(whole, own_gaps), respaced(whole, gaps))
+  expect is_held("{donor} Ltd", written) and is_held(donor, "{written} Holdings")
+  expect is_held(donor, "Harbor", memo: "from {written} with thanks")
+}
+
+test "a name that has only common words is found in any spacing" (gaps: u32) {
+  expect is_held("The Giving Fund", "Harbor", memo: "from {respaced("the giving fund", gaps)} 1")
+}
+
+test "words that only nearly make a name, or that aren't neighbors, are no clue" {
+  (donor, written) = each(
+    ("John O'Neil", "J O NEILL"),
+    ("John O'Neil", "J O NIEL"),
+    ("John O'Neil", "O J NEIL"),
+    ("John O'Neil", "NEIL O"),
+    ("John O'Neil", "NEIL'S PLAN O"),
+    ("Mia De Luca", "M DELUKA"),
+    ("Mia De Luca", "M DELUCAS"),
+    ("Mia De Luca", "MIALUCA"),
+    ("J.P.K. Ltd", "JPX LTD"),
+  )
+
+  expect not is_held(donor, written) and not is_held(donor, "Harbor", memo: written)
+}
