@@ -41,7 +41,7 @@ pub fn Book.add_tie(edit self, tie: Tie) {
 
 // Every name in the book, for a field to offer.
 pub fn Book.known_names(self) -> List<Name> {
-  tied = @ties.flat_map(tie => [tie.donor, tie.payer])
+  tied = ties.names_in(@ties)
   names.without_repeats(matching.donors(@ledger) + tied).sorted_by(name => name.key)
 }
 

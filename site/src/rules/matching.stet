@@ -17,8 +17,10 @@ pub fn employees(receipt: Receipt, ledger: Ledger, known_ties: [Tie]) -> List<Em
   var people = ties.employees(known_ties, receipt.payer)
   if says_match(receipt) {
     for donor in donors(ledger) {
-      is_new = not receipt.payer.pays_as(donor) and not people.any(it => it.is_like(donor))
-      if is_new and donor.is_spelled_out_in(receipt.memo.name_words) { people.push(donor) }
+      if not donor.is_spelled_out_in(receipt.memo.name_words) { continue }
+      is_new =
+        not receipt.payer.pays_as(donor) and not people.any(it => donor.is_like_in_any_spacing(it))
+      if is_new { people.push(donor) }
     }
   }
 

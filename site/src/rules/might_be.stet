@@ -44,15 +44,19 @@ pub spec fn for_pledge(entry: Entry, pledge: Pledge, known_ties: [Tie]) -> Bool 
 }
 
 // The payer has the donor's name, a word of it or no name at all, or else the memo has their name
-// or their surname.
+// or their surname. Either may be spaced otherwise than the donor's name is.
 pub spec fn from_donor(receipt: Receipt, donor: Name) -> Bool {
-  receipt.payer.key == donor.key
-    or (any word in donor.words { word.size > 1 and receipt.payer.words.has(word) })
+  has_some_of(receipt.payer, donor)
+    or (receipt.payer.spaced_as(donor) is some(payer) and has_some_of(payer, donor))
     or is_nameless(receipt.payer)
     or is_named(donor, receipt.memo)
     or (donor.words.last() is some(surname)
       and surname.size > 1
-      and receipt.memo.name_words.has(surname))
+      and is_in_memo(surname, donor, receipt.memo))
+}
+
+spec fn has_some_of(payer: Name, donor: Name) -> Bool {
+  payer.key == donor.key or any word in donor.words { word.size > 1 and payer.words.has(word) }
 }
 
 pub spec fn was_linked(linked_to: [Name], donor: Name) -> Bool {
@@ -75,7 +79,9 @@ pub spec fn through_tie(receipt: Receipt, donor: Name, known_ties: [Tie]) -> Boo
 
 // Many people share an employer, so a memo that names one says nothing about any of them.
 pub spec fn from_tied(receipt: Receipt, tied: Name, tie: Tie) -> Bool {
-  receipt.payer.key == tied.key or (tie.kind != :employer and is_named(tied, receipt.memo))
+  receipt.payer.key == tied.key
+    or receipt.payer.spaced_as(tied)?.key == tied.key
+    or (tie.kind != :employer and is_named(tied, receipt.memo))
 }
 
 pub spec fn promised_match(receipt: Receipt, pledge: Pledge) -> Bool {
@@ -96,5 +102,9 @@ pub spec fn expected_amount(receipt: Receipt, pledge: Pledge) -> Bool {
 }
 
 pub spec fn is_named(name: Name, memo: Memo) -> Bool {
-  name.words.size > 0 and every word in name.words { memo.name_words.has(word) }
+  name.words.size > 0 and every word in name.words { is_in_memo(word, name, memo) }
+}
+
+spec fn is_in_memo(word: Text, name: Name, memo: Memo) -> Bool {
+  memo.name_words.has(word) or name.respaced_in(memo.name_words).has(word)
 }

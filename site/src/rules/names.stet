@@ -1,6 +1,7 @@
 // Names as they come on checks and bank statements, and how alike two of them are.
 import text_search
 import unicode
+import ./spacing
 
 // Titles and the words that many organizations share. They say nothing about who is paying.
 const common_words: List<Text> = [
@@ -9,12 +10,13 @@ const common_words: List<Text> = [
   "trust", "charitable", "estate", "giving", "gift", "gifts", "matching", "program",
 ]
 
-// `key` is the same however the name is capitalized, accented or punctuated. `words` are those that
-// tell it from other names. `possessors` has "lee" if the name is "Lee's Bakery".
+// `key` is the same however the name is capitalized, accented or punctuated. `words` are those of
+// `all_words` that tell it from other names. `possessors` has "lee" if the name is "Lee's Bakery".
 pub type Name {
   pub readonly text: Text,
   pub readonly key: Text,
   pub readonly words: List<Text>,
+  all_words: List<Text>,
   possessors: List<Text>,
 }
 
@@ -28,7 +30,8 @@ pub fn Name.of(written: Str) -> Name? {
 
 fn Name.from_words(text: Str, all_words: [Text], possessors: [Text]) -> Name {
   key: Text = if all_words.is_empty() { text } else { all_words.join(" ") }
-  Name { text, key, words: all_words.filter(word => not common_words.has(word)), possessors }
+  words = all_words.filter(word => not common_words.has(word))
+  Name { text, key, words, all_words, possessors }
 }
 
 pub Name is StandIn {
@@ -43,12 +46,18 @@ pub fn words_in(text: Str) -> List<Text> {
 }
 
 // The words that are in the possessive, without their endings: "oneil" for "O'Neil's".
-pub fn possessors_in(text: Str) -> List<Text> {
-  written_words(text).filter_map(word => {
-    // A closing quotation mark may follow.
-    stem = (try word.trim_suffix("'").strip_suffix("'s")).replace("'", "")
-    if stem.is_empty() { none } else { stem }
-  })
+fn possessors_in(text: Str) -> List<Text> { written_words(text).filter_map(word => stem_of(word)) }
+
+// The same words as `words_in` gives, but with none in the possessive.
+pub fn plain_words_in(text: Str) -> List<Text> {
+  plain = written_words(text).map(word => stem_of(word) else word.replace("'", ""))
+  plain.filter(word => not word.is_empty())
+}
+
+fn stem_of(possessive: Str) -> Text? {
+  // A closing quotation mark may follow.
+  stem = (try possessive.trim_suffix("'").strip_suffix("'s")).replace("'", "")
+  if stem.is_empty() { none } else { stem }
 }
 
 // These keep their apostrophes, made straight, and some may be empty.
@@ -73,23 +82,63 @@ pub fn Name.likeness(self, other: Name) -> Likeness {
 // Whether the two are very likely one donor, as "Dr. E. Whitfield" and "Eleanor Whitfield" are.
 pub fn Name.is_like(self, other: Name) -> Bool { @likeness(other) is :same | :variant }
 
+// This payer's name with the spaces that `other` has, or none if that changes nothing. Its text
+// stays as it was written, so it's for comparing, and not for saving.
+pub fn Name.spaced_as(self, other: Name) -> Name? {
+  Name.from_words(@text, try spacing.respace(@all_words, other.all_words), [])
+}
+
+// This payer's name, spaced as in the first of these that's very likely theirs.
+pub fn Name.spaced_as_one_of(self, known: [Name]) -> Name {
+  for other in known {
+    if @is_like(other) { break }
+    if @spaced_as(other) is some(respaced) and respaced.is_like(other) { return respaced }
+  }
+
+  self
+}
+
+// Whether this payer is very likely `other`, however a bank has spaced the name.
+pub fn Name.is_like_in_any_spacing(self, other: Name) -> Bool {
+  @likeness_in_any_spacing(other) is :same | :variant
+}
+
+fn Name.likeness_in_any_spacing(self, other: Name) -> Likeness {
+  claim if @key == other.key { result == :same }
+
+  var closest = @likeness(other)
+  if @spaced_as(other) is some(respaced) {
+    closest = closer(closest, respaced.likeness(other))
+
+    // "GIVINGFUND" is some of "The Giving Fund", though those words tell it from no other name.
+    if respaced.words.is_empty() { closest = closer(closest, :shared_word) }
+  }
+
+  // A name such as "J.P.K. Ltd" has no word to share, but "JPK Holdings" has the whole of it.
+  has_all = other.words.all(word => word.size <= 1) and other.is_mentioned_in(@all_words)
+  if has_all { closer(closest, :shared_word) } else { closest }
+}
+
+fn closer(a: Likeness, b: Likeness) -> Likeness {
+  if Int(b) > Int(a) { b } else { a }
+}
+
 // A payer's name is read both as it's written and without its possessives, since "Macy's" is MACYS,
 // but "Lee's Bakery" is Lee's.
 pub fn Name.likeness_as_payer(self, other: Name) -> Likeness {
   claim if @key == other.key { result == :same }
 
-  as_written = @likeness(other)
+  as_written = @likeness_in_any_spacing(other)
   if @possessors.is_empty() { return as_written }
-  as_plain = @without_possessives(except: other.words).likeness(other)
-  if Int(as_plain) > Int(as_written) { as_plain } else { as_written }
+  closer(as_written, @without_possessives(except: other.words).likeness_in_any_spacing(other))
 }
 
 // Whether this payer is very likely `other`.
 pub fn Name.pays_as(self, other: Name) -> Bool { @likeness_as_payer(other) is :same | :variant }
 
 fn Name.without_possessives(self, except: [Text] = []) -> Name {
-  plain = @key.split(' ').list().map(word => {
-    @possessors.first_where(it => word == "{it}s" and not except.has(word)) else "{word}"
+  plain = @all_words.map(word => {
+    @possessors.first_where(it => word == "{it}s" and not except.has(word)) else word
   })
 
   Name.from_words(@text, plain, [])
@@ -99,21 +148,29 @@ fn Name.has_last_word_in(self, words: [Text]) -> Bool {
   has_word(words, @words.last() else return false)
 }
 
+// The words of this name that some text has, but split or run together.
+pub fn Name.respaced_in(self, words: [Text]) -> List<Text> {
+  spacing.runs(words, @all_words).flat_map(run => run.words)
+}
+
 // A bank may put the initials last, as in "LEE A".
 pub fn Name.has_surname_in(self, words: [Text]) -> Bool {
-  has_word(words, @words.last_where(word => word.size > 1) else return false)
+  surname = @words.last_where(word => word.size > 1) else return false
+  has_word(words, surname) or @respaced_in(words).has(surname)
 }
 
 // Whether some text, such as a memo, has the whole of this name among its words.
 pub fn Name.is_spelled_out_in(self, words: [Text]) -> Bool {
-  if @words.is_empty() or not @words.all(word => word.size <= 1 or has_word(words, word)) {
+  last = @words.last() else return false
+  respaced = @respaced_in(words)
+  if not @words.all(word => word.size <= 1 or has_word(words, word) or respaced.has(word)) {
     return false
   }
 
   // "OKAFOR, GRACE A" can do without its last letter, but "Troop 7" can't.
-  @has_last_word_in(words)
+  last.size > 1
     or @words.count(word => word.size > 1) > 1
-    or @words.all(word => words.has(word))
+    or @words.all(word => words.has(word) or respaced.has(word))
 }
 
 // The same, but a name that has only common words, such as "The Giving Fund", is found too, if they
@@ -121,7 +178,7 @@ pub fn Name.is_spelled_out_in(self, words: [Text]) -> Bool {
 pub fn Name.is_mentioned_in(self, words: [Text]) -> Bool {
   if @words.size > 0 { return @is_spelled_out_in(words) }
 
-  text = " {words.join(" ")} "
+  text = " {words.join(" ")}  {@respaced_in(words).join(" ")} "
   text.contains(" {@key} ") or text.contains(" {@key}s ")
 }
 

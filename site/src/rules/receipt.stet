@@ -17,7 +17,8 @@ pub data Cell { heading: Text, text: Text }
 
 // What the payer wrote, and the cells that came with it. Their words are kept together, since
 // they're compared with every donor's name, and `own_words` has those of the text alone. Look for a
-// name in `name_words`, where "Lee's" is both "lees" and "lee".
+// name in `name_words`, where "O Neil's" is both "o neils" and "o neil". An empty word parts the
+// two readings, so that no name is run together across them.
 pub type Memo {
   pub readonly text: Text,
   pub readonly cells: List<Cell>,
@@ -35,8 +36,9 @@ pub fn Memo.of(written: Str, cells: [Cell] = []) -> Memo {
 
   own_words = names.words_in(written.trim())
   words = own_words + cells.flat_map(cell => names.words_in(cell.text))
-  possessors = names.possessors_in(written) + cells.flat_map(cell => names.possessors_in(cell.text))
-  Memo { text: written.trim(), cells, own_words, words, name_words: words + possessors }
+  plain = names.plain_words_in(written) + cells.flat_map(cell => names.plain_words_in(cell.text))
+  name_words: List<Text> = if plain == words { words } else { words + [""] + plain }
+  Memo { text: written.trim(), cells, own_words, words, name_words }
 }
 
 // `cells` is left out if there are none, so that such a receipt takes no room for them.

@@ -111,7 +111,10 @@ test "a name gives the same clues, suggestion, holds and thanks however it's spa
       outcome(example(), check_from(payer.replace("*", it), amount, memo: memo.replace("*", it)))
     }) else panic("there are two")
 
-    expect found == expected
+    expect Outcome { ..found, thanked: [] } == Outcome { ..expected, thanked: [] }
+
+    // The thanks go by a payer's name as it's written, and "troop7s" is no spacing of "troop 7".
+    if not payer.contains("'s") { expect found.thanked == expected.thanked }
   }
 }
 

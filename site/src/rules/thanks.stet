@@ -23,12 +23,13 @@ pub fn usual_names(
 
   people += verdict.matches.map(it => it.employee)
   if people.is_empty() { people = ties.owners(known_ties, receipt.payer) }
-  if receipt.payer.can_be_addressed() { add_if_new(edit people, receipt.payer, known_ties) }
+  payer = receipt.payer.spaced_as_one_of(people + ties.names_in(known_ties))
+  if receipt.payer.can_be_addressed() { add_if_new(edit people, payer, known_ties) }
   for spouse in people.flat_map(it => ties.spouses(known_ties, it)) {
     add_if_new(edit people, spouse, known_ties)
   }
 
-  names.without_repeats(people)
+  names.without_repeats(people.map(it => if it == payer { receipt.payer } else { it }))
 }
 
 fn add_if_new(edit people: List<Name>, name: Name, known_ties: [Tie]) {
@@ -110,7 +111,7 @@ fn role(name: Name, receipt: Receipt, verdict: Verdict, ledger: Ledger) -> Role 
 // A name that's like theirs stands for them only if they aren't thanked under their own.
 fn is_thanked_as(person: Name, name: Name, verdict: Verdict) -> Bool {
   if verdict.to_thank.any(it => it.key == person.key) { return name.key == person.key }
-  person.is_like(name)
+  person.is_like_in_any_spacing(name)
 }
 
 // The receipts that someone is still to be thanked for, and what they come to.

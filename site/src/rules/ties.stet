@@ -111,9 +111,14 @@ pub fn owners(ties: [Tie], payer: Name) -> List<Name> {
 
 // The ties whose payer this is, under any name.
 fn as_payer(ties: [Tie], payer: Name) -> List<Tie> {
-  known_as = [payer] + other_names(ties, payer)
+  // A tie may have the payer's name spaced another way, or without its possessive.
+  aliases = ties.filter(tie => tie.kind == :other_name)
+  as_noted = names_in(aliases).filter(it => payer.pays_as(it) and not payer.is_like(it))
+  known_as = [payer] + ([payer] + as_noted).flat_map(name => other_names(aliases, name))
   ties.filter(tie => known_as.any(name => name.pays_as(tie.payer)))
 }
+
+pub fn names_in(ties: [Tie]) -> List<Name> { ties.flat_map(tie => [tie.donor, tie.payer]) }
 
 pub fn Connection.is_employer(self) -> Bool {
   @tie.kind == :employer and (@stands_for else @name) == @tie.payer
