@@ -1,0 +1,38 @@
+// People whose names differ only in a suffix or a middle initial. Today is March 1, 2027.
+import test_tabs { BrowserTab }
+import ../rules/helpers { check_from, terms }
+import ../rules/money { Amount }
+import ./steps { advice, book_of, confirm, figures, open_book, reminders, text_of, to_thank }
+
+with test_tabs
+
+fn arrives(payer: Str, amount: Amount, promises: [(Str, Amount)]) -> BrowserTab {
+  var kept = book_of(promises.map(((donor, promised)) => terms(donor, promised, "2027-01-01")))
+  kept.ledger.add_receipt(check_from(payer, amount, "2027-02-01"))
+  open_book(kept)
+}
+
+test "a son's money pays his own promise, and not his father's" {
+  tab = arrives("John Roy Jr", 500, [("John Roy Sr", 1000), ("John Roy Jr", 300)])
+  expect reminders(tab) == "listed: ; held: John Roy Sr | John Roy Jr"
+  expect text_of(tab, ".linked h3") == "John Roy Jr" and text_of(tab, "#new-gift") == "$200"
+  confirm(tab)
+  expect figures(tab) == ["$1,500", "$500", "$1,000"]
+  expect to_thank(tab) == "John Roy Jr"
+  expect reminders(tab) == "listed: John Roy Sr | $1,000; held: "
+}
+
+test "another middle initial is another person, and a name with none may be either" {
+  (payer, expected) =
+    each(("John B. Smith", "New gift | Unsure"), ("John Smith", "Old promise | Likely"))
+  tab = arrives(payer, 400, [("John A. Smith", 1000)])
+  expect reminders(tab) == "listed: ; held: John A. Smith"
+  expect text_of(tab, ".option h3") == "John A. Smith" and advice(tab) == expected
+}
+
+test "a name that fits both father and son holds both reminders, and is marked Unsure" {
+  tab = arrives("John Roy", each(Amount(1000), 400), [("John Roy Sr", 1000), ("John Roy Jr", 1000)])
+  expect reminders(tab) == "listed: ; held: John Roy Sr | John Roy Jr"
+  expect text_of(tab, ".option h3") == "John Roy Sr | John Roy Jr"
+  expect text_of(tab, ".advice .badge") == "Unsure"
+}
