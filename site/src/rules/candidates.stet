@@ -242,6 +242,10 @@ pub fn Candidate.is_known_payer(self) -> Bool {
   @clues.any(clue => clue is :payer_is(_) | :payer_is_tied(_) and weight(clue) >= identifying)
 }
 
+pub fn Candidate.has_payers_name(self) -> Bool {
+  @clues.any(clue => clue is :payer_is(:same | :variant))
+}
+
 pub fn Candidate.is_named_in_memo(self) -> Bool { @clues.any(clue => clue is :memo_names(_)) }
 
 pub fn Candidate.was_linked(self) -> Bool { @clues.has(:was_linked) }

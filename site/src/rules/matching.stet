@@ -16,8 +16,11 @@ pub fn says_match(receipt: Receipt) -> Bool {
 pub fn employees(receipt: Receipt, ledger: Ledger, known_ties: [Tie]) -> List<Employee> {
   var people = ties.employees(known_ties, receipt.payer)
   if says_match(receipt) {
+    // A memo doesn't tell father from son, so it means the one who's known to work there.
+    named = people.filter(it => it.is_spelled_out_in(receipt.memo.name_words))
     for donor in donors(ledger) {
       if not donor.is_spelled_out_in(receipt.memo.name_words) { continue }
+      if named.any(it => it.is_namesake_of(donor)) { continue }
       is_new =
         not receipt.payer.pays_as(donor) and not people.any(it => donor.is_like_in_any_spacing(it))
       if is_new { people.push(donor) }

@@ -10,6 +10,8 @@ const common_words: List<Text> = [
   "trust", "charitable", "estate", "giving", "gift", "gifts", "matching", "program",
 ]
 
+const suffix_words: List<Text> = ["jr", "sr", "ii", "iii", "iv"]
+
 // `key` is the same however the name is capitalized, accented or punctuated. `words` are those of
 // `all_words` that tell it from other names. `possessors` has "lee" if the name is "Lee's Bakery".
 pub type Name {
@@ -73,10 +75,76 @@ pub fn Name.likeness(self, other: Name) -> Likeness {
   claim (result == :same) == (@key == other.key)
 
   if @key == other.key { return :same }
+  closest = @likeness_of_words(other)
+  if closest == :variant and @differs_in_a_mark(other) { :shared_surname } else { closest }
+}
+
+// Whether these are two people who have one name but for a suffix or a middle initial.
+pub fn Name.is_namesake_of(self, other: Name) -> Bool {
+  @key != other.key and @likeness_of_words(other) == :variant and @differs_in_a_mark(other)
+}
+
+fn Name.likeness_of_words(self, other: Name) -> Likeness {
+  claim result != :same
+
   if not @words.any(word => has_word(other.words, word)) { return :unlike }
-  if is_variant(@words, other.words) or is_variant(other.words, @words) { return :variant }
-  if @has_last_word_in(other.words) or other.has_last_word_in(@words) { return :shared_surname }
-  :shared_word
+
+  // "III" is among a name's words, so that a memo has to have it, but a payer can leave it out.
+  closer(overlap(@words, other.words), overlap(without_suffixes(@words), without_suffixes(other.words)))
+}
+
+// How alike two names are that have a word in common.
+fn overlap(a: [Text], b: [Text]) -> Likeness {
+  if is_variant(a, b) or is_variant(b, a) { return :variant }
+  if has_last_word_in(a, b) or has_last_word_in(b, a) { :shared_surname } else { :shared_word }
+}
+
+fn without_suffixes(words: [Text]) -> List<Text> {
+  if words.is_empty() { [] } else { words[..1] + words[1..].filter(it => not suffix_words.has(it)) }
+}
+
+fn Name.differs_in_a_mark(self, other: Name) -> Bool {
+  (own, theirs) = (@suffixes(), other.suffixes())
+  if own.size > 0 and theirs.size > 0 and not own.any(it => theirs.has(it)) { return true }
+  @has_middle_initial_not_in(other) and other.has_middle_initial_not_in(self)
+}
+
+// A suffix comes after some of the name, so "Sr. Mary Roy" has none.
+fn Name.suffixes(self) -> List<Text> {
+  first = @all_words.find_where(word => @words.has(word)) else return []
+  (@all_words[first + 1..] + @possessors).filter(word => suffix_words.has(word))
+}
+
+// A letter may stand for the other's first name, which is the word before its initial. So the M of
+// "DE LUCA M" is in "Mia A. De Luca".
+fn Name.has_middle_initial_not_in(self, other: Name) -> Bool {
+  var left = List<Text>()
+  for at, word in other.words {
+    is_before_letter = other.words.get(at + 1)?.size == 1
+    if word.size == 1 or (is_before_letter and not has_word(@words, word)) { left.push(word) }
+  }
+
+  for word in @words.filter(word => not has_word(other.words, word)) {
+    stands_for = left.find_where(it => is_initial_of(word, it) or is_initial_of(it, word))
+    if stands_for is some(at) {
+      _ = left.remove(at)
+    } else if @is_middle_initial(word) {
+      return true
+    }
+  }
+
+  false
+}
+
+fn is_initial_of(letter: Str, word: Str) -> Bool { letter.size == 1 and word.starts_with(letter) }
+
+// A letter that comes first, or after a comma or an "and", is someone's first initial.
+fn Name.is_middle_initial(self, word: Text) -> Bool {
+  if word.size > 1 or word[0].is_digit() { return false }
+
+  parts = unicode.split_where(@text.lower_ascii().replace(" and ", "&"), c => c is ',' | '&')
+  openings = parts.filter_map(part => words_in(part).first_where(it => not common_words.has(it)))
+  @words.count(it => it == word) > openings.count(it => it == word)
 }
 
 // Whether the two are very likely one donor, as "Dr. E. Whitfield" and "Eleanor Whitfield" are.
@@ -85,7 +153,10 @@ pub fn Name.is_like(self, other: Name) -> Bool { @likeness(other) is :same | :va
 // This payer's name with the spaces that `other` has, or none if that changes nothing. Its text
 // stays as it was written, so it's for comparing, and not for saving.
 pub fn Name.spaced_as(self, other: Name) -> Name? {
-  Name.from_words(@text, try spacing.respace(@all_words, other.all_words), [])
+  respaced = Name.from_words(@text, try spacing.respace(@all_words, other.all_words), @possessors)
+
+  // The end of "John Roy Jr" isn't the initials of "J. R. Roy Sr".
+  if respaced.suffixes() != @suffixes() and @is_namesake_of(other) { none } else { respaced }
 }
 
 // This payer's name, spaced as in the first of these that's very likely theirs.
@@ -144,8 +215,8 @@ fn Name.without_possessives(self, except: [Text] = []) -> Name {
   Name.from_words(@text, plain, [])
 }
 
-fn Name.has_last_word_in(self, words: [Text]) -> Bool {
-  has_word(words, @words.last() else return false)
+fn has_last_word_in(name: [Text], words: [Text]) -> Bool {
+  has_word(words, name.last() else return false)
 }
 
 // The words of this name that some text has, but split or run together.

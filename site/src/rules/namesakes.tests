@@ -111,10 +111,14 @@ test "a letter that isn't a middle initial, or a title that isn't a suffix, tell
   expect name(a).is_like(name(b))
 }
 
-test "they're told apart in the possessive, and in another spacing" {
+test "they're told apart in the possessive, in another spacing, and beside other words" {
   (payer, donor) = each(
     ("John Roy Jr's Bakery", "John Roy Sr"),
     ("JOHNROY JR'S BAKERY", "John Roy Sr"),
+    ("John B. & Alice Smith", "John A. Smith"),
+    ("JOHN B SMITH ACH", "John A. Smith"),
+    ("Mr. and Mrs. John Roy Jr", "John Roy Sr"),
+    ("John Roy Jr", "J. R. Roy Sr"),
     ("JOHNROY JR", "John Roy Sr"),
     ("JOHN B O NEIL", "John A. O'Neil"),
   )

@@ -6,6 +6,7 @@ import ./clues
 import ./ledger { Ledger }
 import ./matching { Employee }
 import ./money { Amount, Money }
+import ./names
 import ./receipt { Match, Payment, PledgeId, Receipt, ReceiptId, Verdict }
 import ./ties { Tie }
 
@@ -18,6 +19,7 @@ pub table Confidence | label: Str {
 pub table Reason | confidence: Confidence | sentence: Str {
   fits_pledge    | :clear                 | "The payer and the amount both fit this promise."
   fits_several   | :unsure                | "The amount fits more than one of their promises. Check which is meant."
+  which_donor    | :unsure                | "The payer’s name fits more than one donor. Check which is meant."
   adds_up        | :clear                 | "The amount is exactly these parts added together."
   matches_gift   | :clear                 | "An employer has sent exactly what its employee gave."
   promised_match | :likely                | "The memo calls this a match, and that match was promised."
@@ -35,6 +37,22 @@ pub data Suggestion { verdict: Verdict, reason: Reason }
 
 // `candidates` and `employees` have the likeliest first.
 pub fn suggest(receipt: Receipt, candidates: [Candidate], employees: [Employee]) -> Suggestion {
+  claim if have_room_for(candidates, receipt) {
+    is_within(result.verdict, receipt.amount, candidates)
+  }
+
+  best = best_guess(receipt, candidates, employees)
+  if fits_two_donors(candidates) { Suggestion { ..best, reason: :which_donor } } else { best }
+}
+
+// Whether the payer may be either of two people, as "John Roy" may be the father or the son.
+fn fits_two_donors(candidates: [Candidate]) -> Bool {
+  fitting = candidates.filter(it => it.has_payers_name())
+  donors = names.without_repeats(fitting.map(it => it.pledge.terms.donor))
+  donors.any(donor => donors.any(other => donor.is_namesake_of(other)))
+}
+
+fn best_guess(receipt: Receipt, candidates: [Candidate], employees: [Employee]) -> Suggestion {
   claim if have_room_for(candidates, receipt) {
     is_within(result.verdict, receipt.amount, candidates)
   }
