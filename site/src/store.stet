@@ -6,19 +6,23 @@ import text_search
 import time { Date }
 import extra/undo
 import widgets/toasts
+import ./moving
 import ./rules/book { Book }
 import ./rules/ledger { Refusal }
 import ./rules/thanks
 import ./rules/totals { Totals }
 import ./sample
 
+const appeal_key = "appeal"
+
 pub var today = local_today()
 var first_visit = sample.build(local_today())
+var area = moving.move_to_safety(appeal_key)
 
 var history = undo.History<Book>.new(max_steps: 50)
 
 live saved =
-  storage.slot("appeal", @first_visit, shows_notice: false, on.outside_change: forget_history())
+  storage.slot(appeal_key, @first_visit, area: @area, shows_notice: false, on.outside_change: forget_history())
 
 pub live book = @saved.value
 pub live appeal = @book.appeal

@@ -60,7 +60,7 @@ test "a backup brings everything back, unless it has been made to overpay a pled
 
 test "the page says when it can't read or save the book" {
   tab = open_tab("/")
-  tab.store(:local, "appeal", "damaged")
+  tab.store(:unsent, "appeal", "damaged")
   expect text_of(tab, "main > .danger").starts_with("The appeal that was saved here can’t be read")
   tab.set_storage_full(true)
   confirm(tab)
@@ -88,15 +88,15 @@ test "no change is made to an appeal that has changed unseen, until the page has
 
   other = open_tab("/", browser: "laptop")
   add_receipt(other, "Zed Young", "5")
-  newest = other.stored(:local, "appeal")
+  newest = other.stored(:unsent, "appeal")
   tab = open_tab("/?screen={screen}", browser: "desk")
-  tab.store(:local, "appeal", newest, is_heard: false)
+  tab.store(:unsent, "appeal", newest, is_heard: false)
   for target in presses.split_text(" > ") { tab.click(target) }
-  expect tab.stored(:local, "appeal") == newest and text_of(tab, "#count-queue") == "8"
+  expect tab.stored(:unsent, "appeal") == newest and text_of(tab, "#count-queue") == "8"
 
   wait(1s)
   for target in presses.split_text(" > ") { tab.click(target) }
-  expect tab.stored(:local, "appeal") != newest
+  expect tab.stored(:unsent, "appeal") != newest
 }
 
 test "a backup from before links and imports were remembered still opens" {

@@ -35,7 +35,7 @@ test "a relationship is remembered with the verdict that brought it to light" {
   expect text_of(tab, ".advice .badge") == "Unsure"
   tab.type(css(".remember select"), "spouse")
   confirm(tab)
-  saved = tab.stored(:local, "appeal") else ""
+  saved = tab.stored(:unsent, "appeal") else ""
   expect saved.contains(`{"payer":"Leo Castellano","kind":"spouse","donor":"Ruth Castellano"}`)
 }
 

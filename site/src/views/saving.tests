@@ -47,10 +47,10 @@ test "every way of changing the appeal saves it in the safer place, and nothing 
   }
 }
 
-// The padded one is too large for the browser to hold twice.
+// The memo is saved twice, so the padded appeal fills two thirds of the browser's room.
 test "an older page's appeal is moved as it was, and work on it outlasts a reload" {
   set_time_limit(120s)
-  older = older_appeal.replace("Ann's pledge", "x".repeat(each(1, 3_500_000)))
+  older = older_appeal.replace("Ann's pledge", "x".repeat(each(1, 1_750_000)))
   tab = open_older(older)
   expect figures(tab) == ["$1,000", "$400", "$600"] and text_of(tab, "main > .danger, dialog") == ""
   expect is_only_in_safer_place(tab) and tab.stored(:unsent, "appeal") == older

@@ -117,7 +117,7 @@ test "a tab that hasn't heard of a verdict can't give it again" {
   tab = open_tab("/", browser: "desk")
   other = open_tab("/", browser: "laptop")
   confirm(other)
-  tab.store(:local, "appeal", other.stored(:local, "appeal"), is_heard: false)
+  tab.store(:unsent, "appeal", other.stored(:unsent, "appeal"), is_heard: false)
   confirm(tab)
   expect tab.is_visible("That receipt already has a verdict.")
   tab.reload()
@@ -131,7 +131,7 @@ test "a tab that hasn't heard of a correction doesn't count the receipt unseen" 
   other.click("Edit")
   other.type(role(:field, "Amount"), "20,000")
   other.click("Save")
-  tab.store(:local, "appeal", other.stored(:local, "appeal"), is_heard: false)
+  tab.store(:unsent, "appeal", other.stored(:unsent, "appeal"), is_heard: false)
   confirm(tab)
   expect figures(tab)[0] == "$86,900" and text_of(tab, ".slip .amount") == "$20,000"
 }
