@@ -21,8 +21,13 @@ var area = moving.move_to_safety(appeal_key)
 
 var history = undo.History<Book>.new(max_steps: 50)
 
-live saved =
-  storage.slot(appeal_key, @first_visit, area: @area, shows_notice: false, on.outside_change: forget_history())
+live saved = storage.slot(
+  appeal_key,
+  @first_visit,
+  area: @area,
+  shows_notice: false,
+  on.outside_change: forget_history(),
+)
 
 pub live book = @saved.value
 pub live appeal = @book.appeal

@@ -90,7 +90,10 @@ fn Name.likeness_of_words(self, other: Name) -> Likeness {
   if not @words.any(word => has_word(other.words, word)) { return :unlike }
 
   // "III" is among a name's words, so that a memo has to have it, but a payer can leave it out.
-  closer(overlap(@words, other.words), overlap(without_suffixes(@words), without_suffixes(other.words)))
+  closer(
+    overlap(@words, other.words),
+    overlap(without_suffixes(@words), without_suffixes(other.words)),
+  )
 }
 
 // How alike two names are that have a word in common.
@@ -100,7 +103,11 @@ fn overlap(a: [Text], b: [Text]) -> Likeness {
 }
 
 fn without_suffixes(words: [Text]) -> List<Text> {
-  if words.is_empty() { [] } else { words[..1] + words[1..].filter(it => not suffix_words.has(it)) }
+  if words.is_empty() {
+    []
+  } else {
+    words[..1] + words[1..].filter(it => not suffix_words.has(it))
+  }
 }
 
 fn Name.differs_in_a_mark(self, other: Name) -> Bool {
@@ -302,7 +309,12 @@ fn has_word(words: [Text], word: Str) -> Bool {
 
 // Short words have to match exactly, or "Chen" would be taken for "Chan".
 fn is_same_word(a: Str, b: Str) -> Bool {
-  a == b or (min(a.size, b.size) >= 5 and is_one_slip_apart(a, b))
+  if a == b { return true }
+
+  // One slip can't change both ends, which quickly rules out most pairs.
+  min(a.size, b.size) >= 5
+    and (a[0] == b[0] or a[a.size - 1] == b[b.size - 1])
+    and is_one_slip_apart(a, b)
 }
 
 // A slip is one letter that's added, dropped or changed, or two that are swapped.

@@ -8,8 +8,12 @@ pub data Run { start: Size, end: Size, words: List<Text> }
 pub fn runs(text: [Text], name: [Text]) -> List<Run> {
   var found = List<Run>()
   for start, word in text {
+    if word.is_empty() { continue }
+    letter = word[0]
     for from, own in name {
-      if word.bytes.first() != own.bytes.first() { continue }
+      // This is asked of every donor for every waiting receipt, and nearly all end here.
+      if own.is_empty() or own[0] != letter { continue }
+      if not word.starts_with(own) and not own.starts_with(word) { continue }
       (in_text, in_name) = longest_run(text[start..], name[from..])
       (end, words) = (start + in_text, name[from..from + in_name])
       if text[start..end] != words { found.push(Run { start, end, words }) }
