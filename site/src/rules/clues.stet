@@ -6,7 +6,7 @@ import ./might_be
 import ./money { Money }
 import ./names { Likeness, Name }
 import ./pledge { Pledge }
-import ./receipt { PledgeId, Receipt }
+import ./receipt { Memo, PledgeId, Receipt }
 import ./ties { Connection }
 
 // A payment counts as on schedule if it's within this many days of the installment's date.
@@ -44,12 +44,17 @@ pub fn about_payer(receipt: Receipt, donor: Name, connections: [Connection]) -> 
 
   var found = List<Clue>()
   if from_name(receipt.payer, donor, connections) is some(clue) { found.push(clue) }
-  if from_memo(receipt.memo.name_words, donor, connections) is some(clue) { found.push(clue) }
+  if from_memo(receipt.memo, donor, connections) is some(clue) { found.push(clue) }
   found
 }
 
 // The strongest thing that the payer's name says.
 fn from_name(payer: Name, donor: Name, connections: [Connection]) -> Clue? {
+  claim if might_be.is_payer(payer, donor) { result is not none }
+  claim if any it in connections { might_be.is_tied_payer(payer, it.name) } { result is not none }
+  claim if payer.is_anonymous() { result is not none }
+  claim result is not some(:amount_is(_))
+
   likeness = payer.likeness_as_payer(donor)
   if likeness is :same | :variant { return :payer_is(likeness) }
   if connections.first_where(it => payer.pays_as(it.name)) is some(connection) {
@@ -66,7 +71,20 @@ fn from_name(payer: Name, donor: Name, connections: [Connection]) -> Clue? {
   if payer.is_anonymous() { :payer_is_anonymous } else { none }
 }
 
-fn from_memo(words: [Text], donor: Name, connections: [Connection]) -> Clue? {
+fn from_memo(memo: Memo, donor: Name, connections: [Connection]) -> Clue? {
+  claim if might_be.is_named(donor, memo) or might_be.has_surname(donor, memo) {
+    result is not none
+  }
+
+  claim if any it in connections {
+    it.tie.kind != :employer and might_be.is_named(it.name, memo)
+  } {
+    result is not none
+  }
+
+  claim result is not some(:amount_is(_))
+
+  words = memo.name_words
   if donor.is_mentioned_in(words) { return :memo_names(donor) }
   for it in connections {
     if it.tie.kind != :employer and it.name.is_mentioned_in(words) { return :memo_names(it.name) }

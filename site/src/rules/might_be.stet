@@ -46,13 +46,20 @@ pub spec fn for_pledge(entry: Entry, pledge: Pledge, known_ties: [Tie]) -> Bool 
 // The payer has the donor's name, a word of it or no name at all, or else the memo has their name
 // or their surname. Either may be spaced otherwise than the donor's name is.
 pub spec fn from_donor(receipt: Receipt, donor: Name) -> Bool {
-  has_some_of(receipt.payer, donor)
-    or (receipt.payer.spaced_as(donor) is some(payer) and has_some_of(payer, donor))
+  opaque
+
+  is_payer(receipt.payer, donor)
     or is_nameless(receipt.payer)
     or is_named(donor, receipt.memo)
-    or (donor.words.last() is some(surname)
-      and surname.size > 1
-      and is_in_memo(surname, donor, receipt.memo))
+    or has_surname(donor, receipt.memo)
+}
+
+pub spec fn is_payer(payer: Name, donor: Name) -> Bool {
+  has_some_of(payer, donor) or (payer.spaced_as(donor) is some(it) and has_some_of(it, donor))
+}
+
+pub spec fn has_surname(donor: Name, memo: Memo) -> Bool {
+  donor.words.last() is some(surname) and surname.size > 1 and is_in_memo(surname, donor, memo)
 }
 
 spec fn has_some_of(payer: Name, donor: Name) -> Bool {
@@ -79,9 +86,13 @@ pub spec fn through_tie(receipt: Receipt, donor: Name, known_ties: [Tie]) -> Boo
 
 // Many people share an employer, so a memo that names one says nothing about any of them.
 pub spec fn from_tied(receipt: Receipt, tied: Name, tie: Tie) -> Bool {
-  receipt.payer.key == tied.key
-    or receipt.payer.spaced_as(tied)?.key == tied.key
-    or (tie.kind != :employer and is_named(tied, receipt.memo))
+  opaque
+
+  is_tied_payer(receipt.payer, tied) or (tie.kind != :employer and is_named(tied, receipt.memo))
+}
+
+pub spec fn is_tied_payer(payer: Name, tied: Name) -> Bool {
+  payer.key == tied.key or payer.spaced_as(tied)?.key == tied.key
 }
 
 pub spec fn promised_match(receipt: Receipt, pledge: Pledge) -> Bool {
@@ -102,6 +113,8 @@ pub spec fn expected_amount(receipt: Receipt, pledge: Pledge) -> Bool {
 }
 
 pub spec fn is_named(name: Name, memo: Memo) -> Bool {
+  opaque
+
   name.words.size > 0 and every word in name.words { is_in_memo(word, name, memo) }
 }
 

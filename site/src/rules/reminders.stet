@@ -88,11 +88,19 @@ pub fn overdue(ledger: Ledger, known_ties: [Tie], today: Date) -> List<Overdue> 
 
   var found = List<Overdue>()
   for id, pledge in ledger.pledges {
+    invariant every it in found {
+      if it.held_by.is_empty() {
+        only_strangers_wait(it.pledge.terms.donor, ledger, known_ties)
+      }
+    }
+
     amount = pledge.overdue(today)
     if amount == 0 { continue }
     held_by = waiting_from(pledge.terms.donor, waiting, open.all)
     proof holds_follow_the_queue(pledge.terms.donor, waiting, ledger, open)
     proof what_might_be_theirs_is_shown(pledge.terms.donor, ledger, known_ties, open)
+    prove open.all.any(it => it.id == id and it.pledge == pledge)
+    prove if held_by.is_empty() { only_strangers_wait(pledge.terms.donor, ledger, known_ties) }
     found.push(Overdue { id, pledge, amount, held_by })
   }
 
