@@ -59,7 +59,7 @@ pub spec fn is_payer(payer: Name, donor: Name) -> Bool {
 }
 
 pub spec fn has_surname(donor: Name, memo: Memo) -> Bool {
-  donor.words.last() is some(surname) and surname.size > 1 and is_in_memo(surname, donor, memo)
+  donor.memo_words.last() is some(surname) and surname.size > 1 and is_in_memo(surname, donor, memo)
 }
 
 spec fn has_some_of(payer: Name, donor: Name) -> Bool {
@@ -115,7 +115,7 @@ pub spec fn expected_amount(receipt: Receipt, pledge: Pledge) -> Bool {
 pub spec fn is_named(name: Name, memo: Memo) -> Bool {
   opaque
 
-  name.words.size > 0 and every word in name.words { is_in_memo(word, name, memo) }
+  name.memo_words.size > 0 and every word in name.memo_words { is_in_memo(word, name, memo) }
 }
 
 spec fn is_in_memo(word: Text, name: Name, memo: Memo) -> Bool {

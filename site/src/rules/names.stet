@@ -13,11 +13,13 @@ const common_words: List<Text> = [
 const suffix_words: List<Text> = ["jr", "sr", "ii", "iii", "iv"]
 
 // `key` is the same however the name is capitalized, accented or punctuated. `words` are those of
-// `all_words` that tell it from other names. `possessors` has "lee" if the name is "Lee's Bakery".
+// `all_words` that tell it from other names, and `memo_words` leaves out a suffix such as "III"
+// too, since a memo is read past it. `possessors` has "lee" if the name is "Lee's Bakery".
 pub type Name {
   pub readonly text: Text,
   pub readonly key: Text,
   pub readonly words: List<Text>,
+  pub readonly memo_words: List<Text>,
   all_words: List<Text>,
   possessors: List<Text>,
 }
@@ -33,7 +35,7 @@ pub fn Name.of(written: Str) -> Name? {
 fn Name.from_words(text: Str, all_words: [Text], possessors: [Text]) -> Name {
   key: Text = if all_words.is_empty() { text } else { all_words.join(" ") }
   words = all_words.filter(word => not common_words.has(word))
-  Name { text, key, words, all_words, possessors }
+  Name { text, key, words, memo_words: without_suffixes(words), all_words, possessors }
 }
 
 pub Name is StandIn {
@@ -89,11 +91,8 @@ fn Name.likeness_of_words(self, other: Name) -> Likeness {
 
   if not @words.any(word => has_word(other.words, word)) { return :unlike }
 
-  // "III" is among a name's words, so that a memo has to have it, but a payer can leave it out.
-  closer(
-    overlap(@words, other.words),
-    overlap(without_suffixes(@words), without_suffixes(other.words)),
-  )
+  // "III" is among a name's words, but a payer can leave it out.
+  closer(overlap(@words, other.words), overlap(@memo_words, other.memo_words))
 }
 
 // How alike two names are that have a word in common.
@@ -233,22 +232,22 @@ pub fn Name.respaced_in(self, words: [Text]) -> List<Text> {
 
 // A bank may put the initials last, as in "LEE A".
 pub fn Name.has_surname_in(self, words: [Text]) -> Bool {
-  surname = @words.last_where(word => word.size > 1) else return false
+  surname = @memo_words.last_where(word => word.size > 1) else return false
   has_word(words, surname) or @respaced_in(words).has(surname)
 }
 
 // Whether some text, such as a memo, has the whole of this name among its words.
 pub fn Name.is_spelled_out_in(self, words: [Text]) -> Bool {
-  last = @words.last() else return false
+  last = @memo_words.last() else return false
   respaced = @respaced_in(words)
-  if not @words.all(word => word.size <= 1 or has_word(words, word) or respaced.has(word)) {
+  if not @memo_words.all(word => word.size <= 1 or has_word(words, word) or respaced.has(word)) {
     return false
   }
 
   // "OKAFOR, GRACE A" can do without its last letter, but "Troop 7" can't.
   last.size > 1
-    or @words.count(word => word.size > 1) > 1
-    or @words.all(word => words.has(word) or respaced.has(word))
+    or @memo_words.count(word => word.size > 1) > 1
+    or @memo_words.all(word => words.has(word) or respaced.has(word))
 }
 
 // The same, but a name that has only common words, such as "The Giving Fund", is found too, if they

@@ -131,6 +131,25 @@ test "a memo doesn't tell them apart" {
   expect outcome([donor], "Harbor", 400, memo: memo).verdict.on_pledges() == 400
 }
 
+test "a memo reads past II, III and IV as it does Jr" (donor: John, named: John) {
+  if donor.marks().0 == "" { return }
+
+  junior = John { ..donor, suffix: 1 }
+  for memo in [named.written(), "Mrs Roy's pledge", "JOHNROY", "Phase II III IV", "John"] {
+    (found, expected) = (
+      outcome([donor.written()], "Harbor", 400, memo: memo),
+      outcome([junior.written()], "Harbor", 400, memo: memo),
+    )
+
+    expect found.verdict == expected.verdict and found.confidence == expected.confidence
+    expect found.reminded == expected.reminded
+  }
+}
+
+test "a name that only begins with such a word still needs it" {
+  expect outcome(["IV Partners"], "Harbor", 400, memo: "for our partners").verdict == Verdict {}
+}
+
 test "an employer's match for its own employee isn't offered for his father" {
   var ledger = Ledger()
   ledger.add_pledge(terms("John Roy Sr", 1000))

@@ -36,3 +36,14 @@ test "a name that fits both father and son holds both reminders, and is marked U
   expect text_of(tab, ".option h3") == "John Roy Sr | John Roy Jr"
   expect text_of(tab, ".advice .badge") == "Unsure"
 }
+
+test "a memo that leaves out his suffix holds his reminder, and is likely his" {
+  donor = each("John Roy Jr", "John Roy II", "John Roy III", "John Roy IV")
+  var kept = book_of([terms(donor, 1000, "2027-01-01")])
+  kept.ledger.add_receipt(check_from("Harbor Charitable", 400, "2027-02-01", "John Roy pledge"))
+  tab = open_book(kept)
+  expect reminders(tab) == "listed: ; held: {donor}"
+  expect advice(tab) == "Old promise | Likely"
+  confirm(tab)
+  expect figures(tab) == ["$1,000", "$400", "$600"]
+}
