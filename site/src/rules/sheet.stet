@@ -1,20 +1,15 @@
-// Reads receipts or pledges from a spreadsheet's rows. A doubtful row is reported, and not guessed
-// at.
-import csv
+// Reads receipts or pledges from a spreadsheet's rows, and adds those that are new to the book.
 import time { Date }
-import unicode
 import ./book { Book }
 import ./ledger { Ledger }
 import ./money { Amount }
 import ./names { Name }
-import ./pledge { Cadence, Day, InstallmentCount, Terms }
-import ./receipt { Cell, Memo, Receipt }
+import ./pledge { Cadence, InstallmentCount, Terms }
+import ./receipt { Memo, Receipt }
+import ./rows { Column, Places, Reading, Row, Unreadable }
 
 pub type Kind = receipts | pledges
 pub type Item = receipt(Receipt) | pledge(Terms)
-pub data Reading { items: List<Item> = [], problems: List<Text> = [] }
-
-type Column = name | amount | date | memo | installments | cadence | matching
 
 // Each column is known by any of several headings, the best of which comes first.
 table headings_of(column: Column, kind: Kind) -> Str {
@@ -25,59 +20,18 @@ table headings_of(column: Column, kind: Kind) -> Str {
   :date         | :receipts => "date,received,first due,due"
   :date         | :pledges  => "first due,first due date,due,due date,date,received"
   :memo         | _         => "memo,note,notes,reference"
-  :installments | _         => "installments,instalments,payments"
-  :cadence      | _         => "how often,frequency"
-  :matching     | _         => "matching,matches"
+  :installments | :pledges  => "installments,instalments,payments"
+  :cadence      | :pledges  => "how often,frequency"
+  :matching     | :pledges  => "matching,matches"
+  _             | _         => ""
 }
 
-data Unreadable { why: Text }
-
-// `others` has the cells of the columns that aren't read, unless they're blank.
-type Row { cells: Map<Column, Text>, others: List<Cell>, is_month_first: Bool }
-
-pub fn read_rows(text: Str, kind: Kind, is_month_first: Bool) -> Reading {
-  var reading = Reading {}
-  separator = csv.guess_separator(text)
-  repaired = csv.repair(text, separator, csv.Leniency { quotes: :allow_bare })
-  var reader = csv.reader(repaired, separator)
-  {
-    if not reader.next() { return reading }
-    headings = reader.row.map(cell => as_written(cell))
-    places = places_of_columns(headings, kind) catch e { return Reading { problems: [e.why] } }
-    while reader.next() {
-      if reader.row.all(cell => cell.is_blank()) { continue }
-      {
-        row = row_of(reader.row, headings, places, is_month_first)
-        if row.objection_to_order() is some(why) {
-          return Reading { problems: ["Line {reader.line}: {why}"] }
-        }
-
-        reading.items.push(row.item(kind))
-      } catch e {
-        reading.problems.push("Line {reader.line}: {e.why}")
-      }
-    }
-  } catch e {
-    reading.problems.push("Line {e.line} isn’t valid CSV, so the rest wasn’t read.")
-  }
-
-  reading
+pub fn read_rows(text: Str, kind: Kind, is_month_first: Bool) -> Reading<Item> {
+  rows.read(text, is_month_first, headings => places_in(headings, kind), row => item_in(row, kind))
 }
 
-fn as_written(cell: Str) -> Text { csv.unescape_formula(cell.trim()) }
-
-fn places_of_columns(written: [Text], kind: Kind) -> Map<Column, Size> {
-  headings = written.map(heading => names.words_in(heading).join(" "))
-  var places = Map<Column, Size>()
-  for column in Column.all {
-    if kind == :receipts and column is :installments | :cadence | :matching { continue }
-    found = headings_of(column, kind)
-      .split(',')
-      .list()
-      .filter_map(heading => headings.find_where(it => it == heading))
-    if found.first() is some(place) { places[column] = place }
-  }
-
+fn places_in(headings: [Text], kind: Kind) -> Places {
+  places = rows.find_columns(headings, column => headings_of(column, kind))
   if not [Column.name, :amount, :date].all(column => places.has(column)) {
     fail Unreadable { why: "The first line has to have headings for a name, an amount and a date." }
   }
@@ -85,57 +39,30 @@ fn places_of_columns(written: [Text], kind: Kind) -> Map<Column, Size> {
   places
 }
 
-fn row_of(cells: [Text], headings: [Text], places: Map<Column, Size>, is_month_first: Bool) -> Row {
-  // An amount such as 1,250 that has no quotes would otherwise be read as 1.
-  if cells.size > headings.size {
-    fail Unreadable { why: "there are more cells than headings." }
-  }
-
-  var row = Row { cells: Map(), others: [], is_month_first }
-  for column, place in places { row.cells[column] = as_written(cells.get(place) else "") }
-  for place, cell in cells {
-    if unicode.trim(cell).is_empty() or places.any((_, it) => it == place) { continue }
-    row.others.push(Cell { heading: headings[place], text: as_written(cell) })
-  }
-
-  row
-}
-
-fn Row.cell(self, column: Column) -> Text { @cells.get(column) else "" }
-
-fn Row.unreadable(self, column: Column, wanted: Str) -> Unreadable {
-  Unreadable { why: "“{@cell(column)}” isn’t {wanted}." }
-}
-
-// A date that can only be read the other way round puts all the sheet's others in doubt.
-fn Row.objection_to_order(self) -> Text? {
-  written = @cell(:date)
-  if read_date(written, @is_month_first) is not none { return none }
-  if read_date(written, not @is_month_first) is none { return none }
-
-  first = if @is_month_first { "day" } else { "month" }
-  "“{written}” has the {first} first, so no row was read. Change how dates are read, or correct it."
-}
-
-fn Row.item(self, kind: Kind) -> Item {
-  name = Name.of(@cell(:name)) else fail Unreadable { why: "there’s no name." }
+fn item_in(row: Row, kind: Kind) -> Item {
+  name = Name.of(row.cell(:name)) else fail Unreadable { why: "there’s no name." }
   amount: Amount =
-    money.read_amount(@cell(:amount)) else fail @unreadable(:amount, "an amount above zero")
-  date = read_date(@cell(:date), @is_month_first) else fail @unreadable(:date, "a date")
+    money.read_amount(row.cell(:amount)) else fail row.unreadable(:amount, "an amount above zero")
+  date = row.date()
   if kind == :receipts {
-    memo = Memo.of(@cell(:memo), cells: @others)
+    memo = Memo.of(row.cell(:memo), cells: row.others)
     return :receipt(Receipt { payer: name, amount, date, memo })
   }
 
-  if not @cells.has(:installments) and read_cadence(@cell(:cadence)) is some(it) {
+  if not row.has(:installments) and read_cadence(row.cell(:cadence)) is some(it) {
     fail Unreadable { why: "it’s {it.label}, but no column is headed “Installments”." }
   }
 
-  count = if @cell(:installments).is_empty() { 1 } else { @cell(:installments).to_int() else 0 }
-  installments = InstallmentCount.of(count) else fail @unreadable(:installments, "from 1 to 120")
-  cadence = read_cadence(@cell(:cadence))
+  count = if row.cell(:installments).is_empty() {
+    1
+  } else {
+    row.cell(:installments).to_int() else 0
+  }
+
+  installments = InstallmentCount.of(count) else fail row.unreadable(:installments, "from 1 to 120")
+  cadence = read_cadence(row.cell(:cadence))
   if cadence is none and installments > 1 {
-    fail @unreadable(:cadence, "monthly, quarterly, half-yearly or yearly")
+    fail row.unreadable(:cadence, "monthly, quarterly, half-yearly or yearly")
   }
 
   :pledge(Terms {
@@ -144,7 +71,7 @@ fn Row.item(self, kind: Kind) -> Item {
     first_due: date,
     installments,
     cadence: cadence else :monthly,
-    matching: Name.of(@cell(:matching)),
+    matching: Name.of(row.cell(:matching)),
   })
 }
 
@@ -156,19 +83,6 @@ fn read_cadence(written: Str) -> Cadence? {
     "yearly" | "annual" | "annually" => :yearly
     else => none
   }
-}
-
-// Reads 2027-03-01, or 3/1/2027 and 3/1/27 in the order that's given.
-fn read_date(written: Str, is_month_first: Bool) -> Day? {
-  parts = written.replace("/", "-").replace(".", "-")
-  [a, b, c] = parts.split('-').list() else return none
-  (first, second, third) = (try a.to_int(), try b.to_int(), try c.to_int())
-  if a.size == 4 { return Day.of(try Date.of(first, second, third)) }
-
-  year = if c.size == 2 { 2000 + third } else { third }
-  Day.of(
-    try if is_month_first { Date.of(year, first, second) } else { Date.of(year, second, first) }
-  )
 }
 
 pub fn Item.parts(self) -> (Name, Amount, Date) {

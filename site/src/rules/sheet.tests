@@ -12,8 +12,8 @@ test "receipts are read by their headings, in any order and with any separator" 
     "payer\tamount\tdate\tnote\nLee, Ann\t1250.5\t2/3/26\troof",
   )
 
-  cells: List<Cell> = if text.contains("Balance") {
-    [Cell { heading: "Balance", text: "9" }]
+  cells: List<receipt.Cell> = if text.contains("Balance") {
+    [receipt.Cell { heading: "Balance", text: "9" }]
   } else {
     []
   }
@@ -27,8 +27,8 @@ test "receipts are read by their headings, in any order and with any separator" 
 }
 
 test "the day can come first" {
-  expect read_date("3/2/2026", false) == helpers.day("2026-02-03")
-  expect read_date("13/2/2026", true) is none
+  expect rows.read_date("3/2/2026", false) == helpers.day("2026-02-03")
+  expect rows.read_date("13/2/2026", true) is none
 }
 
 test "each doubtful row is reported by its line, and the others are kept" {
