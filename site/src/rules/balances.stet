@@ -2,7 +2,7 @@
 // Those are written apart from the code's own sums, so that one slip can't change both.
 import ./money { Money }
 import ./pledge { Pledge }
-import ./receipt { Entry, Match, Payment, PledgeId }
+import ./receipt { Entry, Match, Payment, Payout, PledgeId, ReceiptId }
 
 pub fn pay(edit pledges: Map<PledgeId, Pledge>, payments: [Payment]) {
   claim differ_by(old pledges, pledges, payments)
@@ -24,6 +24,18 @@ pub fn take_back(edit pledges: Map<PledgeId, Pledge>, payments: [Payment]) {
 
     pledges[payment.pledge].paid -= payment.amount
   }
+}
+
+pub fn do_balance(payouts: Map<ReceiptId, Payout>, entries: Map<ReceiptId, Entry>) -> Bool {
+  claim result == are_balanced(payouts, entries)
+
+  items = entries.values().filter(it => it.is_item())
+  payouts.all((id, payout) => {
+    total = items.sum(it => if it.payout == id { Money(it.receipt.amount) } else { 0 })
+    not entries.has(id) and total - payout.fees == payout.entry.receipt.amount
+  })
+    and items.all(item => item.payout is some(id) and payouts.has(id))
+    and items.sum(it => Money(it.receipt.amount)) == payouts.values().sum(it => it.entry.receipt.amount + it.fees)
 }
 
 // The same pledges, counting for the same amount, but with these payments made on them.
@@ -72,6 +84,29 @@ pub spec fn sum_of(payments: [Payment]) -> Money { payments.sum(payment => payme
 
 pub spec fn sum_toward(payments: [Payment], id: PledgeId) -> Money {
   payments.sum(payment => if payment.pledge == id { Money(payment.amount) } else { 0 })
+}
+
+// What the items of one payout come to, or else those of them all.
+pub spec fn items_total(entries: Map<ReceiptId, Entry>, id: ReceiptId) -> Money {
+  entries.values().sum(it => if it.payout == id { Money(it.receipt.amount) } else { 0 })
+}
+
+pub spec fn all_items_total(entries: Map<ReceiptId, Entry>) -> Money {
+  entries.values().sum(it => if it.payout is none { 0 } else { Money(it.receipt.amount) })
+}
+
+pub spec fn before_fees(payout: Payout) -> Money { payout.entry.receipt.amount + payout.fees }
+
+// Each payout's items, less its fees, equal its amount. No item is without its payout, and no
+// receipt is there both whole and itemized.
+pub spec fn are_balanced(payouts: Map<ReceiptId, Payout>, entries: Map<ReceiptId, Entry>) -> Bool {
+  (every id, payout in payouts {
+    not entries.has(id) and items_total(entries, id) == before_fees(payout)
+  })
+    and (every _, entry in entries {
+      if entry.payout is some(id) { payouts.has(id) }
+    })
+    and all_items_total(entries) == payouts.values().sum(before_fees)
 }
 
 pub spec fn is_within_receipt(entry: Entry) -> Bool {

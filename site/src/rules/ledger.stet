@@ -3,14 +3,16 @@
 import time { Date }
 import ./balances { is_within_receipt, paid_on, payments_of, sum_of, sum_splits, sum_toward }
 import ./might_be
-import ./money { Balance, Money }
+import ./money { Balance, Fees, Money }
 import ./names { Name }
 import ./pledge { Pledge, Terms }
-import ./receipt { Entry, Link, Payment, PledgeId, Receipt, ReceiptId, Verdict }
+import ./receipt { Entry, Link, Payment, Payout, PledgeId, Receipt, ReceiptId, Verdict }
 
+// A payout isn't among the entries, where its items stand in for it.
 pub type Ledger {
   pub readonly pledges: Map<PledgeId, Pledge> = Map(),
   pub readonly entries: Map<ReceiptId, Entry> = Map(),
+  pub readonly payouts: Map<ReceiptId, Payout> = Map(),
   next_id: Int = 1,
 }
   // A pledge is paid by just the receipts that are linked to it, and no link leads nowhere.
@@ -21,6 +23,9 @@ pub type Ledger {
   claim @pledges.values().sum(it => it.paid) == @entries.values().sum(it => sum_of(payments_of(it)))
   // No receipt is split into more than it holds.
   claim every _, entry in @entries { is_within_receipt(entry) }
+  // A payout's items, less its fees, always equal its amount.
+  claim balances.are_balanced(@payouts, @entries)
+  claim every id, _ in @payouts { Int(id) < @next_id }
   claim every id, _ in @pledges { Int(id) < @next_id }
   claim every id, _ in @entries { Int(id) < @next_id }
 
@@ -31,6 +36,9 @@ pub type Refusal =
   | more_than_owed
   | less_than_settled
   | has_payments
+  | is_item
+  | unbalanced
+  | items_decided
 
 pub fn Ledger.new() -> Ledger { Ledger {} }
 
@@ -175,9 +183,12 @@ spec fn Ledger.remembers(self, link: Link) -> Bool {
   }
 }
 
-// Corrects a receipt that's still waiting.
+// Corrects a receipt that's still waiting. An item has to keep its amount.
 pub fn Ledger.revise_receipt(edit self, id: ReceiptId, receipt: Receipt) {
-  claim succeeds == ((old @entries).get(id) is some(was) and was.verdict is none)
+  claim succeeds
+    == ((old @entries).get(id) is some(was)
+      and was.verdict is none
+      and (was.payout is none or was.receipt.amount == receipt.amount))
   claim if fails {
     identical(self, old self)
   } else {
@@ -188,11 +199,13 @@ pub fn Ledger.revise_receipt(edit self, id: ReceiptId, receipt: Receipt) {
   claim @raised() == old @raised()
 
   @expect_waiting(id)
+  if receipt.amount != @entries[id].receipt.amount { @expect_whole(id) }
   @entries[id].receipt = receipt
 }
 
 pub fn Ledger.remove_receipt(edit self, id: ReceiptId) {
-  claim succeeds == ((old @entries).get(id) is some(was) and was.verdict is none)
+  claim succeeds
+    == ((old @entries).get(id) is some(was) and was.verdict is none and was.payout is none)
   claim if fails { identical(self, old self) } else { not @entries.has(id) }
 
   // No other receipt leaves the queue with it, which would free the reminders that it holds.
@@ -201,7 +214,38 @@ pub fn Ledger.remove_receipt(edit self, id: ReceiptId) {
   claim @raised() == old @raised()
 
   @expect_waiting(id)
+  @expect_whole(id)
   @entries.retain((other, _) => other != id)
+}
+
+// Makes a waiting receipt a payout, and puts its items in the queue in its place.
+pub fn Ledger.itemize(edit self, id: ReceiptId, items: [Receipt], fees: Fees) {
+  @expect_waiting(id)
+  @expect_whole(id)
+  if items.sum(it => Money(it.amount)) - fees != @entries[id].receipt.amount {
+    fail Refusal.unbalanced
+  }
+
+  @payouts[id] = Payout { entry: @entries[id], fees }
+  @entries.retain((other, _) => other != id)
+  for receipt in items {
+    @entries[ReceiptId(@next_id)] = Entry { receipt, payout: id }
+    @next_id += 1
+  }
+}
+
+// Makes a payout the waiting receipt that it was.
+pub fn Ledger.put_back(edit self, id: ReceiptId) {
+  whole = copy (@payouts.get(id)?.entry else fail Refusal.gone)
+  if @entries.any((_, it) => it.payout == id and not it.is_waiting()) { fail Refusal.items_decided }
+
+  @payouts.retain((other, _) => other != id)
+  @entries.retain((_, it) => it.payout != id)
+  @entries[id] = whole
+}
+
+fn Ledger.expect_whole(self, id: ReceiptId) {
+  if @entries.get(id)?.is_item() == true { fail Refusal.is_item }
 }
 
 fn Ledger.expect_waiting(self, id: ReceiptId) {
@@ -290,10 +334,17 @@ pub fn Ledger.set_thanked(edit self, id: ReceiptId, name: Name, is_thanked: Bool
 }
 
 // What's paid on each pledge isn't saved. Loading works it out by giving each verdict again, so a
-// file that breaks the ledger's rules is turned away.
-pub data Saved { pledges: List<SavedPledge>, entries: List<SavedEntry>, next_id: Int }
+// file that breaks the ledger's rules is turned away. `payouts` is left out if there are none.
+pub data Saved {
+  pledges: List<SavedPledge>,
+  entries: List<SavedEntry>,
+  payouts: List<SavedPayout>?,
+  next_id: Int,
+}
+
 pub data SavedPledge { id: PledgeId, terms: Terms, written_off: Balance, reminded_on: Date? }
 pub data SavedEntry { id: ReceiptId, entry: Entry }
+pub data SavedPayout { id: ReceiptId, payout: Payout }
 
 pub Ledger is StandIn {
   fn stand_in(self) -> Saved {
@@ -304,21 +355,22 @@ pub Ledger is StandIn {
       reminded_on: it.reminded_on,
     })
 
+    payouts = @payouts.map((id, payout) => SavedPayout { id, payout })
     Saved {
       pledges,
       entries: @entries.map((id, entry) => SavedEntry { id, entry }),
+      payouts: if payouts.is_empty() { none } else { payouts },
       next_id: @next_id,
     }
   }
 
   fn from_stand_in(take saved: Saved) -> Ledger? {
-    var ledger = Ledger { next_id: saved.next_id }
+    var ledger = try load_receipts(saved)
     for pledge in saved.pledges {
       if not ledger.load_pledge(pledge) { return none }
     }
 
     for it in saved.entries {
-      if not ledger.load_receipt(it.id, Entry { ..it.entry, verdict: none }) { return none }
       if it.entry.verdict is some(verdict) {
         ledger.decide(it.id, verdict) catch _ { return none }
       }
@@ -340,10 +392,20 @@ fn Ledger.load_pledge(edit self, saved: SavedPledge) -> Bool {
   true
 }
 
-fn Ledger.load_receipt(edit self, id: ReceiptId, entry: Entry) -> Bool {
-  proved require entry.is_waiting()
+// The receipts are loaded together, and all waiting, since a payout balances only with all its
+// items.
+fn load_receipts(saved: Saved) -> Ledger? {
+  var entries = Map<ReceiptId, Entry>(), payouts = Map<ReceiptId, Payout>()
+  for it in saved.entries {
+    if Int(it.id) >= saved.next_id or entries.has(it.id) { return none }
+    entries[it.id] = Entry { ..it.entry, verdict: none }
+  }
 
-  if Int(id) >= @next_id or @entries.has(id) { return false }
-  @entries[id] = entry
-  true
+  for it in saved.payouts else [] {
+    if Int(it.id) >= saved.next_id or payouts.has(it.id) { return none }
+    payouts[it.id] = it.payout
+  }
+
+  if not balances.do_balance(payouts, entries) { return none }
+  Ledger { entries, payouts, next_id: saved.next_id }
 }

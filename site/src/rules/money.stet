@@ -10,6 +10,9 @@ pub type Amount = Money
 // What has been paid or is still owed on one pledge, which may be nothing.
 pub type Balance = Money where 0 <= it <= 10_000_000_000
 
+// What was taken out of a payout on its way.
+pub type Fees = Money where 0 <= it
+
 // Reads an amount as a person or a bank writes it, such as "$1,250" or "1.250,50 €". It returns
 // none for anything doubtful, such as "1.250", "10k" or a refund's "(50)".
 pub fn read_amount(written: Str) -> Amount? {

@@ -1,5 +1,5 @@
 // Money that has arrived, and the gift officer's verdict on what it is.
-import ./money { Amount, Money }
+import ./money { Amount, Fees, Money }
 import ./names { Name }
 import ./pledge { Day }
 
@@ -81,18 +81,25 @@ pub fn Verdict.toward(self, id: PledgeId) -> Money {
 
 // A receipt as the ledger keeps it. `thanked` is outside the verdict, so that nobody is thanked
 // again just because a verdict was reopened. `linked_to` has the donors whom the officer has linked
-// it to before. They're kept by name, since a pledge may be removed and entered afresh.
+// it to before. They're kept by name, since a pledge may be removed and entered afresh. An item
+// has the `payout` that it came in.
 pub data Entry {
   receipt: Receipt,
   verdict: Verdict? = none,
   thanked: List<Name> = [],
   linked_to: List<Name> = [],
+  payout: ReceiptId? = none,
 }
+
+// A receipt that has been itemized. Its entry is kept as it was, for when it's put back together.
+pub data Payout { entry: Entry, fees: Fees } where entry.verdict is none and entry.payout is none
 
 // A receipt and a promise that the officer has put together, in a verdict that isn't confirmed yet.
 pub data Link { receipt: ReceiptId, pledge: PledgeId }
 
 pub fn Entry.is_waiting(self) -> Bool { @verdict is none }
+
+pub fn Entry.is_item(self) -> Bool { @payout is not none }
 
 // A receipt isn't counted until it has a verdict, since it may be a promise that's counted already.
 pub fn Entry.received(self) -> Money {

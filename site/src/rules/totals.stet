@@ -12,8 +12,9 @@ pub data Totals {
   on_pledges: Money,
   matches: Money,
   gifts: Money,
-  // This is in none of the others.
+  // These are in none of the others.
   waiting: Money,
+  fees: Money,
 }
 
 pub fn Totals.of(ledger: Ledger) -> Totals {
@@ -43,6 +44,7 @@ pub fn Totals.of(ledger: Ledger) -> Totals {
     matches: entries.sum(it => it.matched()),
     gifts: entries.sum(it => it.new_gift()),
     waiting: entries.filter(it => it.is_waiting()).sum(it => it.receipt.amount),
+    fees: ledger.payouts.values().sum(it => Money(it.fees)),
   }
 }
 
