@@ -141,14 +141,16 @@ pub fn not_yet_in(book: Book, items: [Item]) -> List<Item> {
       and times_among(items, item.fingerprint()) > times_known(book, item.fingerprint())
   }
 
-  (kept, seen) = (copies_in(book.ledger), copies_among(book.imported))
-  beyond(items, row => max(kept.get(row) else 0, seen.get(row) else 0))
+  (kept, whole) = (copies_in(book.ledger), whole_copies_in(book.ledger))
+  seen = copies_among(book.imported)
+  beyond(items, row => max(max(kept.get(row) else 0, whole.get(row) else 0), seen.get(row) else 0))
 }
 
 // How many of the rows are left out only because an earlier sheet had them.
 pub fn count_altered(book: Book, items: [Item]) -> Int {
-  kept = copies_in(book.ledger)
-  beyond(items, row => kept.get(row) else 0).size - not_yet_in(book, items).size
+  (kept, whole) = (copies_in(book.ledger), whole_copies_in(book.ledger))
+  beyond(items, row => max(kept.get(row) else 0, whole.get(row) else 0)).size
+    - not_yet_in(book, items).size
 }
 
 // Each copy cancels just one row, since a donor can give the same sum twice in a day.
@@ -193,6 +195,20 @@ fn copies_in(ledger: Ledger) -> Map<Fingerprint, Int> {
   var copies = Map<Fingerprint, Int>()
   for _, entry in ledger.entries { copies.get_or_insert(of_receipt(entry.receipt), 0) += 1 }
   for _, pledge in ledger.pledges { copies.get_or_insert(of_pledge(pledge.terms), 0) += 1 }
+  copies
+}
+
+// The receipts as a statement has them, with each payout in place of its items. These are counted
+// apart from the others, since an item may be just like its own payout.
+fn whole_copies_in(ledger: Ledger) -> Map<Fingerprint, Int> {
+  claim every row: Fingerprint { (result.get(row) else 0) == times_whole(ledger, row) }
+
+  var copies = Map<Fingerprint, Int>()
+  for _, it in ledger.payouts { copies.get_or_insert(of_receipt(it.entry.receipt), 0) += 1 }
+  for _, entry in ledger.entries {
+    if not entry.is_item() { copies.get_or_insert(of_receipt(entry.receipt), 0) += 1 }
+  }
+
   copies
 }
 
@@ -243,12 +259,21 @@ spec fn times_in(ledger: Ledger, row: Fingerprint) -> Int {
     + ledger.pledges.values().count(it => of_pledge(it.terms) == row)
 }
 
+spec fn times_whole(ledger: Ledger, row: Fingerprint) -> Int {
+  ledger.entries.values().count(it => it.payout is none and of_receipt(it.receipt) == row)
+    + ledger.payouts.values().count(it => of_receipt(it.entry.receipt) == row)
+}
+
 spec fn times_known(book: Book, row: Fingerprint) -> Int {
-  max(times_in(book.ledger, row), times_among(book.imported, row))
+  max(
+    max(times_in(book.ledger, row), times_whole(book.ledger, row)),
+    times_among(book.imported, row),
+  )
 }
 
 spec fn only_adds(before: Ledger, after: Ledger) -> Bool {
   (every id, pledge in before.pledges { after.pledges.get(id) == pledge })
     and (every id, entry in before.entries { after.entries.get(id) == entry })
+    and identical(after.payouts, before.payouts)
     and every id, entry in after.entries { before.entries.has(id) or entry.verdict is none }
 }

@@ -347,3 +347,20 @@ test "a row's other cells are saved just once" {
   add_to(edit kept, row_from("Harbor", "", spares: [("Branch", "Leeds")]))
   expect json.encode(kept).split_text("Leeds").size == 2
 }
+
+test "a receipt that's itemized is still a row that the appeal has, and just one" {
+  var kept = Book(book.Appeal { title: "Roof" })
+  deposit = helpers.check_from("Harbor", 97)
+  if each(true, false) {
+    add_to(edit kept, [:receipt(deposit)])
+  } else {
+    kept.ledger.add_receipt(deposit)
+  }
+
+  item = each(helpers.check_from("Ann Lee", 100), deposit)
+  kept.ledger.itemize(kept.ledger.entries.keys()[0], [item], item.amount - deposit.amount)
+  twice: List<Item> = [:receipt(deposit), :receipt(deposit)]
+  expect not_yet_in(kept, twice[..1]).is_empty() and count_altered(kept, twice[..1]) == 0
+  expect not_yet_in(kept, twice).size == 1
+  expect not_yet_in(kept, [:receipt(item)]).is_empty()
+}
