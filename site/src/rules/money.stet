@@ -15,7 +15,25 @@ pub type Fees = Money where 0 <= it
 
 // Reads an amount as a person or a bank writes it, such as "$1,250" or "1.250,50 €". It returns
 // none for anything doubtful, such as "1.250", "10k" or a refund's "(50)".
-pub fn read_amount(written: Str) -> Amount? {
+pub fn read_amount(written: Str) -> Amount? { Amount.of(try read_sum(written)) }
+
+// The same, but for a sum that may be zero, as a blank is.
+pub fn read_balance(written: Str) -> Balance? {
+  if written.is_blank() { return 0 }
+  if not has_digit(written) { return none }
+  Balance.of(try read_sum(written))
+}
+
+// Some reports give a fee a minus sign, on either side of its digits, and it's the same fee.
+pub fn read_fee(written: Str) -> Balance? {
+  signed = written.replace("−", "-")
+  (before, some(after)) = signed.cut('-') else return read_balance(written)
+  if has_digit(before) == has_digit(after) { none } else { read_balance("{before}{after}") }
+}
+
+fn has_digit(text: Str) -> Bool { text.bytes.any(byte => byte.is_digit()) }
+
+fn read_sum(written: Str) -> Money? {
   var spaced = "{written}"
   for mark in ["\u{a0}", "\u{202f}", "'", "’"] { spaced = spaced.replace(mark, " ") }
 
@@ -48,9 +66,9 @@ fn without_separators(whole: Str, usual: u8) -> Text? {
   whole.replace("{Char(separator)}", "")
 }
 
-fn from_digits(whole: Str, cents: Str) -> Amount? {
+fn from_digits(whole: Str, cents: Str) -> Money? {
   if not "{whole}{cents}".bytes.all(byte => byte.is_digit()) { return none }
-  Amount.of(try Money.read("0{whole}.{cents.pad_end(2, '0')}"))
+  Money.read("0{whole}.{cents.pad_end(2, '0')}")
 }
 
 // An amount as it's first shown in a field.

@@ -48,3 +48,11 @@ test "a mark within a whole amount is passed over only where thousands are marke
   expect read_amount("{left}{mark}{right}")
     == if is_thousands { read_amount("{left}{right}") } else { none }
 }
+
+test "a report's sum may be blank or zero, and a fee may have a minus sign" {
+  expect ["", " ", "0", "$0.00", "1,250"].map(read_balance) == [0, 0, 0, 0, 1250]
+  expect read_balance(each("-5", "$", ".", "n/a", "99999999999")) is none
+  expect read_fee(each("29.30", "-29.30", "−29,30", "-$29.30", "$-29.30", "29.30-")) == 29.30
+  expect read_fee(each("", "-0.00")) == 0
+  expect read_fee(each("-", "--5", "5-5", "(5)", "3%", "a-5")) is none
+}

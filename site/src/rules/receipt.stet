@@ -18,40 +18,44 @@ pub data Cell { heading: Text, text: Text }
 // What the payer wrote, and the cells that came with it. Their words are kept together, since
 // they're compared with every donor's name, and `own_words` has those of the text alone. Look for a
 // name in `name_words`, where "O Neil's" is both "o neils" and "o neil". An empty word parts the
-// two readings, so that no name is run together across them.
+// two readings, so that no name is run together across them. If a payout's report calls the receipt
+// a match, then it has the `employee`, and its words say so as an employer's own memo would.
 pub type Memo {
   pub readonly text: Text,
   pub readonly cells: List<Cell>,
+  pub readonly employee: Name?,
   pub readonly own_words: List<Text>,
   pub readonly words: List<Text>,
   pub readonly name_words: List<Text>,
 }
   claim @text.trim() == @text and @own_words == names.words_in(@text)
 
-pub fn Memo.of(written: Str, cells: [Cell] = []) -> Memo {
+pub fn Memo.of(written: Str, cells: [Cell] = [], employee: Name? = none) -> Memo {
   claim every word in result.words { result.name_words.has(word) }
   claim every cell in cells {
     every word in names.words_in(cell.text) { result.words.has(word) }
   }
 
   own_words = names.words_in(written.trim())
-  words = own_words + cells.flat_map(cell => names.words_in(cell.text))
-  plain = names.plain_words_in(written) + cells.flat_map(cell => names.plain_words_in(cell.text))
+  var rest = cells.map(cell => cell.text)
+  if employee is some(it) { rest.push("Match for {it.text}") }
+  words = own_words + rest.flat_map(text => names.words_in(text))
+  plain = names.plain_words_in(written) + rest.flat_map(text => names.plain_words_in(text))
   name_words: List<Text> = if plain == words { words } else { words + [""] + plain }
-  Memo { text: written.trim(), cells, own_words, words, name_words }
+  Memo { text: written.trim(), cells, employee, own_words, words, name_words }
 }
 
 // `cells` is left out if there are none, so that such a receipt takes no room for them.
-pub data SavedReceipt { payer: Name, amount: Amount, date: Day, memo: Text, cells: List<Cell>? }
+pub data SavedReceipt { payer: Name, amount: Amount, date: Day, memo: Text, cells: List<Cell>?, employee: Name? }
 
 pub Receipt is StandIn {
   fn stand_in(self) -> SavedReceipt {
     cells: List<Cell>? = if @memo.cells.is_empty() { none } else { @memo.cells }
-    SavedReceipt { payer: @payer, amount: @amount, date: @date, memo: @memo.text, cells }
+    SavedReceipt { payer: @payer, amount: @amount, date: @date, memo: @memo.text, cells, employee: @memo.employee }
   }
 
   fn from_stand_in(take saved: SavedReceipt) -> Receipt? {
-    memo = Memo.of(saved.memo, cells: saved.cells else [])
+    memo = Memo.of(saved.memo, cells: saved.cells else [], employee: saved.employee)
     Receipt { payer: saved.payer, amount: saved.amount, date: saved.date, memo }
   }
 }

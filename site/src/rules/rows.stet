@@ -6,7 +6,7 @@ import ./names
 import ./pledge { Day }
 import ./receipt { Cell }
 
-pub type Column = name | amount | date | memo | installments | cadence | matching
+pub type Column = name | amount | date | memo | installments | cadence | matching | first_name | last_name | employer | company | match_amount | fee
 pub type Places = Map<Column, Size>
 
 pub data Reading<T> { items: List<T> = [], problems: List<Text> = [] }
