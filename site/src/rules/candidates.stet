@@ -9,11 +9,12 @@ import ./receipt { PledgeId, Receipt }
 import ./ties { Connection, Tie }
 
 // A pledge that still has something owing, with everyone who might pay it. Unless it's a promised
-// match, `employee_circle` is empty.
+// match, `employee_names` and `employee_circle` are empty.
 pub data OpenPledge {
   id: PledgeId,
   pledge: Pledge,
   connections: List<Connection>,
+  employee_names: List<Name>,
   employee_circle: List<Name>,
 }
 
@@ -37,8 +38,8 @@ fn weight(clue: Clue) -> Int {
     :payer_is(:variant) => 55
     :payer_is_tied(it) if it.tie.kind == :employer => 10
     :payer_is_tied(it) if it.through is none and it.stands_for is none => 50
-    :memo_says_match(_, is_tied_to_payer) => if is_tied_to_payer { 0 } else { 45 }
-    :payer_is_tied(_) | :memo_names(_) => 40
+    :memo_says_match(_, is_tied) | :report_says_match(_, is_tied) => if is_tied { 0 } else { 45 }
+    :payer_is_tied(_) | :memo_names(_) | :matches_their_gift => 40
     :amount_is(_) => 30
     :payer_is(:shared_surname) | :memo_has_surname => 20
     :payer_resembles(_) => 15
@@ -74,6 +75,7 @@ pub fn open_pledges(ledger: Ledger, known_ties: [Tie]) -> OpenPledges {
       id,
       pledge,
       connections: ties.connections(known_ties, pledge.terms.donor),
+      employee_names: pledge.terms.matching.map(it => ties.all_names(known_ties, it)) else [],
       employee_circle: pledge.terms.matching.map(it => ties.circle(known_ties, it)) else [],
     })
   }
@@ -163,7 +165,7 @@ pub fn find(receipt: Receipt, linked_to: [Name], open: OpenPledges) -> List<Cand
     }
 
     var evidence = clues.about_payer(receipt, it.pledge.terms.donor, it.connections)
-    if clues.about_match(receipt, it.pledge, it.employee_circle) is some(clue) {
+    if clues.about_match(receipt, it.pledge, it.employee_names, it.employee_circle) is some(clue) {
       evidence.push(clue)
     }
 
@@ -251,12 +253,14 @@ pub fn Candidate.is_named_in_memo(self) -> Bool { @clues.any(clue => clue is :me
 pub fn Candidate.was_linked(self) -> Bool { @clues.has(:was_linked) }
 
 // Whether this is a promised match, and the memo says that it matches the same employee.
-pub fn Candidate.is_named_match(self) -> Bool { @clues.any(clue => clue is :memo_says_match(_, _)) }
+pub fn Candidate.is_named_match(self) -> Bool { @clues.any(clue => clue is :memo_says_match(_, _) | :report_says_match(_, _)) }
+
+pub fn Candidate.is_reported_match(self) -> Bool { @clues.any(clue => clue is :report_says_match(_, _)) }
 
 // A payer who's tied to the employee, as another employer is, may be making a match of their own.
 // So their memo holds this promise's reminder, but doesn't suggest paying it.
 pub fn Candidate.is_likely_match(self) -> Bool {
-  @clues.any(clue => clue is :memo_says_match(_, false))
+  @clues.any(clue => clue is :memo_says_match(_, false) | :report_says_match(_, false))
 }
 
 pub fn Candidate.only_holds_reminder(self) -> Bool {
@@ -268,7 +272,7 @@ pub fn Candidate.shares_a_surname(self) -> Bool {
 }
 
 pub fn Candidate.is_from_employer(self) -> Bool {
-  @clues.any(clue => clue is :payer_is_tied(it) and it.is_employer())
+  @clues.any(clue => clue is :payer_is_tied(it) and it.is_employer()) or @clues.has(:matches_their_gift)
 }
 
 // An employer's money is seldom the employee's own, however well the rest fits.

@@ -27,6 +27,8 @@ pub type Clue =
   | memo_names(Name)
   | memo_has_surname
   | memo_says_match(employee: Name, is_tied_to_payer: Bool)
+  | report_says_match(employee: Name, is_tied_to_payer: Bool)
+  | matches_their_gift
   | amount_is(Fit)
   | amount_is_sum(Sum)
   | was_linked
@@ -84,6 +86,8 @@ fn from_memo(memo: Memo, donor: Name, connections: [Connection]) -> Clue? {
 
   claim result is not some(:amount_is(_))
 
+  if memo.employee is some(it) and it.pays_as(donor) { return :matches_their_gift }
+
   words = memo.name_words
   if donor.is_mentioned_in(words) { return :memo_names(donor) }
   for it in connections {
@@ -93,12 +97,16 @@ fn from_memo(memo: Memo, donor: Name, connections: [Connection]) -> Clue? {
   if donor.has_surname_in(words) { :memo_has_surname } else { none }
 }
 
-// The clue that a receipt is the match that a pledge promised. `circle` has the employee, and
-// everyone who's tied to them.
-pub fn about_match(receipt: Receipt, pledge: Pledge, circle: [Name]) -> Clue? {
+// The clue that a receipt is the match that a pledge promised. `known_as` has the employee's names, and
+// `circle` has the employee, and everyone who's tied to them.
+pub fn about_match(receipt: Receipt, pledge: Pledge, known_as: [Name], circle: [Name]) -> Clue? {
   claim if might_be.promised_match(receipt, pledge) { result is not none }
 
   employee = try pledge.terms.matching
+  if receipt.memo.employee is some(reported) and known_as.any(it => reported.pays_as(it)) {
+    return :report_says_match(employee, circle.any(it => receipt.payer.pays_as(it)))
+  }
+
   if not matching.says_match(receipt) or not employee.is_spelled_out_in(receipt.memo.name_words) {
     return none
   }

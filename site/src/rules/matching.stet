@@ -12,9 +12,15 @@ pub fn says_match(receipt: Receipt) -> Bool {
   receipt.memo.words.any(word => word is "match" | "matches" | "matching" | "matched")
 }
 
-// The payer's known employees, and any donor who's named by a memo that calls itself a match.
+// The payer's known employees, and any donor who's named by a memo that calls itself a match. A
+// match from a payout's report is for just the one whom that names.
 pub fn employees(receipt: Receipt, ledger: Ledger, known_ties: [Tie]) -> List<Employee> {
   var people = ties.employees(known_ties, receipt.payer)
+  if receipt.memo.employee is some(reported) {
+    name = as_known(reported, people, ledger)
+    return [Employee { name, unmatched: unmatched(name, ledger), is_in_memo: true }]
+  }
+
   if says_match(receipt) {
     // A memo doesn't tell father from son, so it means the one who's known to work there.
     named = people.filter(it => it.is_spelled_out_in(receipt.memo.name_words))
@@ -34,6 +40,19 @@ pub fn employees(receipt: Receipt, ledger: Ledger, known_ties: [Tie]) -> List<Em
   })
 
   found.sorted_by(it => (not it.is_in_memo, -it.unmatched.units))
+}
+
+// The name as the ties or the pledges have it, so that one person isn't thanked under two. If it
+// may be any of several, it stays as it's written.
+fn as_known(written: Name, employees: [Name], ledger: Ledger) -> Name {
+  var alike = employees.filter(it => written.pays_as(it))
+  for _, pledge in ledger.pledges {
+    if written.pays_as(pledge.terms.donor) { alike.push(pledge.terms.donor) }
+    if pledge.terms.matching is some(it) and written.pays_as(it) { alike.push(it) }
+  }
+
+  [only] = names.without_repeats(alike) else return written
+  only
 }
 
 // Everyone who has promised or paid anything.

@@ -1,17 +1,10 @@
-import ./helpers { check_from, name }
+import ./helpers { check_from, match_from }
 
 fn payout(amount: Amount) -> Receipt {
   check_from("Harbor Giving", amount, "2027-02-01", "Batch 7")
 }
 
 fn read_for(amount: Amount, text: Str) -> Report { read(text, payout(amount), true) }
-
-fn match_from(employer: Str, amount: Amount, employee: Str) -> Receipt {
-  Receipt {
-    ..check_from(employer, amount, "2027-02-01"),
-    memo: Memo.of("", employee: name(employee)),
-  }
-}
 
 test "a row makes a gift and a match, and its employer, match and fee say nothing of the gift" {
   text = each(
@@ -21,7 +14,10 @@ test "a row makes a gift and a match, and its employer, match and fee say nothin
     "Donor,First name,Last name,Company,Amount,Match,Fee\n,Ann,Lee,Northwind Labs,500,250,30\nBo,,,,0,,",
   )
 
-  items = [check_from("Ann Lee", 500, "2027-02-01"), match_from("Northwind Labs", 250, "Ann Lee")]
+  items = [
+    check_from("Ann Lee", 500, "2027-02-01"),
+    match_from("Northwind Labs", 250, "Ann Lee", "2027-02-01"),
+  ]
   found = read_for(720, text)
   expect found == Report { items, fees: 30, problems: [] }
   expect (found.gifts(), found.matches()) == (500, 250) and found.flaw(payout(720)) is none

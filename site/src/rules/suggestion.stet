@@ -6,7 +6,7 @@ import ./clues
 import ./ledger { Ledger }
 import ./matching { Employee }
 import ./money { Amount, Money }
-import ./names
+import ./names { Name }
 import ./receipt { Match, Payment, PledgeId, Receipt, ReceiptId, Verdict }
 import ./ties { Tie }
 
@@ -24,6 +24,10 @@ pub table Reason | confidence: Confidence | sentence: Str {
   matches_gift   | :clear                 | "An employer has sent exactly what its employee gave."
   promised_match | :likely                | "The memo calls this a match, and that match was promised."
   which_match    | :unsure                | "The memo fits more than one promised match. Check which is meant."
+  reported_kept  | :likely                | "The report calls this a match, and the employer had promised it."
+  reported_new   | :likely                | "The report calls this a match, and the employer has no promise open for it."
+  which_reported | :unsure                | "The employer has more than one promise that this match fits. Check which is meant."
+  which_employer | :unsure                | "This match was promised under another name. Check whether it’s the same employer."
   probable_match | :likely                | "This looks like an employer’s match, though no gift has this amount."
   memo_fits      | :likely                | "The memo points to this donor, and the amount fits their promise."
   part_payment   | :likely                | "They have a promise open, though it doesn’t expect this amount."
@@ -55,6 +59,10 @@ fn fits_two_donors(candidates: [Candidate]) -> Bool {
 fn best_guess(receipt: Receipt, candidates: [Candidate], employees: [Employee]) -> Suggestion {
   claim if have_room_for(candidates, receipt) {
     is_within(result.verdict, receipt.amount, candidates)
+  }
+
+  if receipt.memo.employee is some(reported) {
+    return reported_match(receipt, candidates, employees.first()?.name else reported)
   }
 
   // What's deducted from pay is the employee's own money.
@@ -116,10 +124,38 @@ fn promised_match(receipt: Receipt, candidates: [Candidate]) -> Suggestion? {
     candidates.filter(it => it.is_likely_match() or (it.is_named_match() and it.is_known_payer()))
   prefer(edit meant, it => it.clues.has(:memo_names(it.pledge.terms.donor)))
   prefer(edit meant, it => it.is_known_payer())
-  meant.sort_by(it => (not it.has_fitting_amount(), it.next_due(), Int(it.id)))
 
-  verdict = paying_in_turn(meant, receipt.amount, it => it.pledge.outstanding())
+  verdict = paying_matches(meant, receipt.amount)
   Suggestion { verdict, reason: if meant.size > 1 { :which_match } else { :promised_match } }
+}
+
+// A match from a payout's report pays its employer's promises to match that employee, and no
+// others.
+fn reported_match(receipt: Receipt, candidates: [Candidate], employee: Name) -> Suggestion {
+  claim is_within(result.verdict, receipt.amount, candidates)
+
+  promised = candidates.filter(it => it.is_reported_match())
+  theirs = promised.filter(it => it.is_known_payer())
+  var verdict = paying_matches(theirs, receipt.amount)
+  if Amount.of(receipt.amount - verdict.on_pledges()) is some(amount) {
+    verdict.matches.push(Match { employee, amount })
+  }
+
+  reason: Reason = match theirs {
+    [] if promised.any(it => it.is_likely_match()) => :which_employer
+    [] => :reported_new
+    [only] => if only.has_fitting_amount() { :fits_pledge } else { :reported_kept }
+    else => :which_reported
+  }
+
+  Suggestion { verdict, reason }
+}
+
+fn paying_matches(promised: [Candidate], amount: Amount) -> Verdict {
+  claim is_within(result, amount, promised)
+
+  in_turn = promised.sorted_by(it => (not it.has_fitting_amount(), it.next_due(), Int(it.id)))
+  paying_in_turn(in_turn, amount, it => it.pledge.outstanding())
 }
 
 fn prefer(edit candidates: List<Candidate>, is_preferred: fn(Candidate) -> Bool) {

@@ -55,6 +55,9 @@ fn under_any_name(ties: [Tie], person: Name) -> List<Connection> {
   found + others.flat_map(it => other_names(ties, it.name).map(alias => it.reached_as(alias)))
 }
 
+// Someone's name, and the others that are noted for them.
+pub fn all_names(ties: [Tie], person: Name) -> List<Name> { [person] + other_names(ties, person) }
+
 // These include the other names of their other names.
 fn other_names(ties: [Tie], person: Name) -> List<Name> {
   aliases = ties.filter(tie => tie.kind == :other_name)

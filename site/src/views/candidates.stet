@@ -127,7 +127,9 @@ view MatchCard(employee: Employee, receipt: Receipt) {
       </div>
     </header>
     <ul class="clues">
-      if employee.is_in_memo {
+      if receipt.memo.employee is some(reported) {
+        <li><Icon name={icons.list_tree}/>"The report calls it a match for {reported.text}"</li>
+      } else if employee.is_in_memo {
         <li><Icon name={icons.pen_line}/>"The memo names {employee.name.text}"</li>
       }
       <li><Icon name={icons.equal}/>{wording.unmatched(employee, receipt)}</li>
@@ -158,6 +160,7 @@ fn icon_for(clue: Clue) -> icons.Drawing {
     :payer_is_tied(_) | :payer_resembles(_) => icons.users
     :payer_is(_) | :payer_is_anonymous => icons.user
     :memo_names(_) | :memo_has_surname | :memo_says_match(_, _) => icons.pen_line
+    :report_says_match(_, _) | :matches_their_gift => icons.list_tree
     :amount_is(_) | :amount_is_sum(_) => icons.equal
     :was_linked => icons.link
     :on_schedule(_) => icons.calendar

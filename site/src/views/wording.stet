@@ -17,6 +17,8 @@ pub fn clue(it: Clue) -> Text {
     :memo_names(name) => "The memo names {name.text}"
     :memo_has_surname => "The memo has their surname"
     :memo_says_match(employee, _) => "The memo calls it a match for {employee.text}"
+    :report_says_match(employee, _) => "The report calls it a match for {employee.text}"
+    :matches_their_gift => "The report calls it a match for this donor"
     :amount_is(fit) => of_fit(fit)
     :amount_is_sum(sum) => of_sum(sum)
     :was_linked => "You linked it to this donor before"
