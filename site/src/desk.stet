@@ -43,8 +43,8 @@ pub data Reading {
 }
 
 pub fn read_receipt(item: queue.Waiting) -> Reading {
-  receipt = item.receipt
-  found = candidates.find(receipt, item.linked_to, @open_pledges)
+  receipt = item.entry.receipt
+  found = candidates.find(item.entry, @open_pledges)
   employees = matching.employees(receipt, store.ledger, store.ties)
   Reading {
     candidates: found,
@@ -59,11 +59,11 @@ pub fn step(by: Int) { choose(@waiting.get(@position + by)?.id else return) }
 
 fn kept_for(item: queue.Waiting) -> Kept? {
   kept = try @unfinished.get(item.id)
-  if kept.work.receipt == item.receipt { kept } else { none }
+  if kept.work.receipt == item.entry.receipt { kept } else { none }
 }
 
 fn work_on(item: queue.Waiting) -> Work {
-  kept = kept_for(item) else return Work { receipt: item.receipt, draft: @suggested }
+  kept = kept_for(item) else return Work { receipt: item.entry.receipt, draft: @suggested }
   if kept.has_own_parts { kept.work } else { Work { ..kept.work, draft: @suggested } }
 }
 
@@ -112,7 +112,7 @@ pub fn set_kind(donor: Name, kind: Kind?) { change_work(it => it.set_kind(donor,
 
 // Takes up a purpose that the clues didn't lead to. It gets whatever is left, or else everything.
 pub fn pick(purpose: Purpose) {
-  left_over = @draft.left_over(@current?.receipt else return)
+  left_over = @draft.left_over(@current?.entry.receipt else return)
   if left_over > 0 { split_with(purpose) } else { link(purpose) }
 }
 

@@ -5,7 +5,7 @@ import ./might_be
 import ./money { Money }
 import ./names { Name }
 import ./pledge { Pledge }
-import ./receipt { PledgeId, Receipt }
+import ./receipt { Entry, PledgeId, Receipt }
 import ./ties { Connection, Tie }
 
 // A pledge that still has something owing, with everyone who might pay it. Unless it's a promised
@@ -129,37 +129,37 @@ pub spec fn are_owed_by(group: Map<PledgeId, Pledge>, donor: Name, ledger: Ledge
   }
 }
 
-// `linked_to` has the donors whom the officer has linked the receipt to before.
-pub fn find(receipt: Receipt, linked_to: [Name], open: OpenPledges) -> List<Candidate> {
+pub fn find(entry: Entry, open: OpenPledges) -> List<Candidate> {
   claim every shown in result {
     open.all.any(it => it.id == shown.id and it.pledge == shown.pledge)
   }
 
   // No pledge is shown twice, and an amount is never said to fit one that owes less.
   claim every id: PledgeId { owed_on(result, id) <= open_on(open.all, id) }
-  claim have_room_for(result, receipt)
+  claim have_room_for(result, entry.receipt)
 
   // A receipt that might be for a pledge is always shown beside it.
   claim every it in open.all {
-    if it.might_be_paid_by(receipt, linked_to) { result.any(shown => shown.pledge == it.pledge) }
+    if it.might_be_paid_by(entry) { result.any(shown => shown.pledge == it.pledge) }
   }
 
   // So is one that's the sum of several.
   claim every theirs in open.by_donor {
-    if clues.sum_fit(receipt, theirs) is some(sum) {
+    if clues.sum_fit(entry.receipt, theirs) is some(sum) {
       every it in open.all {
         if sum.parts.has(it.id) { result.any(shown => shown.pledge == it.pledge) }
       }
     }
   }
 
+  receipt = entry.receipt
   sums = open.by_donor.filter_map(theirs => clues.sum_fit(receipt, theirs))
   var found = List<Candidate>()
   for at, it in open.all {
     invariant every id: PledgeId { owed_on(found, id) <= open_on(open.all[..at], id) }
     invariant have_room_for(found, receipt)
     invariant every done in open.all[..at] {
-      if done.might_be_paid_by(receipt, linked_to) or sums.any(sum => sum.parts.has(done.id)) {
+      if done.might_be_paid_by(entry) or sums.any(sum => sum.parts.has(done.id)) {
         found.any(shown => shown.pledge == done.pledge)
       }
     }
@@ -174,7 +174,7 @@ pub fn find(receipt: Receipt, linked_to: [Name], open: OpenPledges) -> List<Cand
       evidence.push(:amount_is_sum(sum))
     }
 
-    if linked_to.any(name => name.is_like(it.pledge.terms.donor)) { evidence.push(:was_linked) }
+    if entry.linked_to.any(name => name.is_like(it.pledge.terms.donor)) { evidence.push(:was_linked) }
 
     // A date supports other clues, but something is always due, so it's nothing by itself.
     if evidence.is_empty() { continue }
@@ -217,9 +217,10 @@ pub spec fn have_room_for(shown: [Candidate], receipt: Receipt) -> Bool {
   }
 }
 
-pub spec fn OpenPledge.might_be_paid_by(self, receipt: Receipt, linked_to: [Name]) -> Bool {
+pub spec fn OpenPledge.might_be_paid_by(self, entry: Entry) -> Bool {
+  receipt = entry.receipt
   might_be.from_donor(receipt, @pledge.terms.donor)
-    or might_be.was_linked(linked_to, @pledge.terms.donor)
+    or might_be.was_linked(entry.linked_to, @pledge.terms.donor)
     or (any it in @connections { might_be.from_tied(receipt, it.name, it.tie) })
     or might_be.promised_match(receipt, @pledge)
     or might_be.expected_amount(receipt, @pledge)

@@ -25,7 +25,13 @@ pub fn check_from(payer: Str, amount: Amount, date: Str = "2026-01-15", memo: St
 }
 
 // A match as a payout's report gives it.
-pub fn match_from(employer: Str, amount: Amount, employee: Str, date: Str = "2026-01-15", memo: Str = "") -> Receipt {
+pub fn match_from(
+  employer: Str,
+  amount: Amount,
+  employee: Str,
+  date: Str = "2026-01-15",
+  memo: Str = "",
+) -> Receipt {
   Receipt { ..check_from(employer, amount, date), memo: Memo.of(memo, employee: name(employee)) }
 }
 

@@ -13,7 +13,8 @@ fn to_match(employer: Str, amount: Amount, employee: Str, first_due: Str = "2026
 fn suggested(arrived: Receipt, promises: [Terms], known: [Tie]) -> Suggestion {
   var ledger = Ledger()
   for promise in promises { ledger.add_pledge(promise) }
-  found = candidates.find(arrived, [], candidates.open_pledges(ledger, known))
+  found =
+    candidates.find(receipt.Entry { receipt: arrived }, candidates.open_pledges(ledger, known))
   suggestion.suggest(arrived, found, employees(arrived, ledger, known))
 }
 

@@ -5,7 +5,7 @@ import ./helpers { check_from, name, terms, tie }
 import ./ledger { Ledger }
 import ./matching
 import ./money { Amount }
-import ./receipt { PledgeId, Verdict }
+import ./receipt { Entry, PledgeId, Verdict }
 import ./reminders
 import ./suggestion { Confidence }
 import ./thanks
@@ -52,7 +52,7 @@ fn outcome(donors: [Text], payer: Str, amount: Amount, memo: Str = "") -> Outcom
   for donor in donors { ledger.add_pledge(terms(donor, 1000)) }
   arrived = check_from(payer, amount, memo: memo)
   ledger.add_receipt(arrived)
-  found = candidates.find(arrived, [], candidates.open_pledges(ledger, []))
+  found = candidates.find(Entry { receipt: arrived }, candidates.open_pledges(ledger, []))
   it = suggestion.suggest(arrived, found, matching.employees(arrived, ledger, []))
   Outcome {
     shown: found.map(shown => (shown.id, shown.clues)),

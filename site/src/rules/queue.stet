@@ -1,31 +1,28 @@
 // The receipts that await a verdict, oldest first.
 import ./ledger { Ledger }
-import ./names { Name }
-import ./receipt { Receipt, ReceiptId }
+import ./receipt { Entry, Receipt, ReceiptId }
 
-pub data Waiting { key id: ReceiptId, receipt: Receipt, linked_to: List<Name> }
+pub data Waiting { key id: ReceiptId, entry: Entry }
 
 pub fn waiting(ledger: Ledger) -> List<Waiting> {
   var found = List<Waiting>()
   for id, entry in ledger.entries {
-    if entry.is_waiting() {
-      found.push(Waiting { id, receipt: entry.receipt, linked_to: entry.linked_to })
-    }
+    if entry.is_waiting() { found.push(Waiting { id, entry }) }
   }
 
-  found.sorted_by(it => place(it.id, it.receipt))
+  found.sorted_by(it => place(it.id, it.entry.receipt))
 }
 
 // Where the chosen receipt is in the queue. Once it has a verdict, the one after it takes its turn.
 pub fn position(queue: [Waiting], chosen: ReceiptId?, ledger: Ledger) -> Int {
   id = chosen else return 0
   entry = ledger.entries.get(id) else return 0
-  queue.find_where(it => place(it.id, it.receipt) >= place(id, entry.receipt)) else 0
+  queue.find_where(it => place(it.id, it.entry.receipt) >= place(id, entry.receipt)) else 0
 }
 
 // Whether another receipt has the same payer, amount and date. It may have been entered twice.
 pub fn has_twin(waiting: Waiting, ledger: Ledger) -> Bool {
-  ledger.entries.any((id, entry) => id != waiting.id and entry.receipt.looks_like(waiting.receipt))
+  ledger.entries.any((id, entry) => id != waiting.id and entry.receipt.looks_like(waiting.entry.receipt))
 }
 
 fn place(id: ReceiptId, receipt: Receipt) -> (Int, Int) { (receipt.date.day_number(), Int(id)) }

@@ -31,10 +31,7 @@ fn holds(ledger: Ledger, open: OpenPledges) -> List<Hold> {
   var found = List<Hold>()
   for id, entry in ledger.entries {
     if not entry.is_waiting() { continue }
-    found.push(Hold {
-      id,
-      beside: candidates.find(entry.receipt, entry.linked_to, open).map(it => it.id),
-    })
+    found.push(Hold { id, beside: candidates.find(entry, open).map(it => it.id) })
   }
 
   found
@@ -114,8 +111,7 @@ spec fn is_beside_none(donor: Name, ledger: Ledger, known_ties: [Tie]) -> Bool {
 spec fn shows_none(donor: Name, ledger: Ledger, open: OpenPledges) -> Bool {
   every _, entry in ledger.entries {
     if entry.is_waiting() {
-      not candidates.find(entry.receipt, entry.linked_to, open)
-        .any(it => it.pledge.terms.donor.is_like(donor))
+      not candidates.find(entry, open).any(it => it.pledge.terms.donor.is_like(donor))
     }
   }
 }

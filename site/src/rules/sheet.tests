@@ -305,7 +305,10 @@ fn made_of(row: [Item]) -> (List<Candidate>, Suggestion, List<Text>) {
   add_to(edit kept, row)
   kept = json.decode<Book>(json.encode(kept))
   arrived = kept.ledger.entries.values()[0].receipt
-  found = candidates.find(arrived, [], candidates.open_pledges(kept.ledger, kept.ties))
+  found = candidates.find(
+    receipt.Entry { receipt: arrived },
+    candidates.open_pledges(kept.ledger, kept.ties),
+  )
   employees = matching.employees(arrived, kept.ledger, kept.ties)
   to_remind = reminders.lists(kept.ledger, kept.ties, helpers.day("2030-01-01")).to_remind
   (found, suggest(arrived, found, employees), to_remind.map(it => it.pledge.terms.donor.text))

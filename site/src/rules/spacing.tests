@@ -6,7 +6,7 @@ import ./helpers { check_from, name, terms, tie }
 import ./matching
 import ./money { Amount }
 import ./pledge { Terms }
-import ./receipt { PledgeId, Receipt, Verdict }
+import ./receipt { Entry, PledgeId, Receipt, Verdict }
 import ./reminders
 import ./suggestion { Suggestion }
 import ./thanks
@@ -82,7 +82,8 @@ data Outcome {
 
 fn outcome(take kept: Book, arrived: Receipt) -> Outcome {
   id = kept.ledger.add_receipt(arrived)
-  found = candidates.find(arrived, [], candidates.open_pledges(kept.ledger, kept.ties))
+  found =
+    candidates.find(Entry { receipt: arrived }, candidates.open_pledges(kept.ledger, kept.ties))
   employees = matching.employees(arrived, kept.ledger, kept.ties)
   suggested = suggestion.suggest(arrived, found, employees)
   lists = reminders.lists(kept.ledger, kept.ties, helpers.day("2030-01-01"))

@@ -91,15 +91,14 @@ pub proof fn is_always_accepted(
   require ledger.entries.has(id) and ledger.entries[id].verdict is none
 
   spec receipt = ledger.entries[id].receipt
-  spec linked_to = ledger.entries[id].linked_to
   claim if candidates.open_pledges(ledger, known_ties) returns open {
-    if candidates.find(receipt, linked_to, open) returns found {
+    if candidates.find(ledger.entries[id], open) returns found {
       if suggest(receipt, found, employees) returns it { ledger.objection(id, it.verdict) is none }
     }
   }
 
   prove if candidates.open_pledges(ledger, known_ties) returns open {
-    if candidates.find(receipt, linked_to, open) returns found {
+    if candidates.find(ledger.entries[id], open) returns found {
       if suggest(receipt, found, employees) returns it {
         every payment in it.verdict.payments { 0 < sum_toward(it.verdict.payments, payment.pledge) }
       }

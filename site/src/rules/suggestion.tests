@@ -1,7 +1,7 @@
 import ./helpers { check_from, name, terms, tie }
 import ./ledger { Ledger }
 import ./pledge { Terms }
-import ./receipt { PledgeId }
+import ./receipt { Entry, PledgeId }
 import ./reminders
 import ./ties { Tie }
 
@@ -32,7 +32,7 @@ fn example() -> Ledger {
 }
 
 fn found_for(receipt: Receipt, ledger: Ledger) -> List<Candidate> {
-  candidates.find(receipt, [], candidates.open_pledges(ledger, known_ties()))
+  candidates.find(Entry { receipt }, candidates.open_pledges(ledger, known_ties()))
 }
 
 fn suggested(receipt: Receipt, ledger: Ledger) -> Suggestion {

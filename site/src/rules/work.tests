@@ -50,11 +50,7 @@ fn Arrival.receipt(self, is_huge: Bool) -> Receipt {
 
 fn confirm_suggestion(edit ledger: Ledger, id: ReceiptId, known_ties: [Tie]) {
   arrived = copy ledger.entries[id].receipt
-  found = candidates.find(
-    arrived,
-    ledger.entries[id].linked_to,
-    candidates.open_pledges(ledger, known_ties),
-  )
+  found = candidates.find(ledger.entries[id], candidates.open_pledges(ledger, known_ties))
   advice = suggestion.suggest(arrived, found, matching.employees(arrived, ledger, known_ties))
 
   // The page shows a suggestion as typed amounts, with a row for each purpose, and reads those

@@ -49,7 +49,7 @@ view Tray(current: ReceiptId) {
 
 view Row(waiting: Waiting, is_current: Bool) {
   live suggestion = desk.read_receipt(waiting).suggestion
-  live stamp = Draft.of(@suggestion.verdict).stamp(waiting.receipt)
+  live stamp = Draft.of(@suggestion.verdict).stamp(waiting.entry.receipt)
 
   <li>
     <button
@@ -58,16 +58,16 @@ view Row(waiting: Waiting, is_current: Bool) {
       aria-current={if is_current { "true" }}
       on.click={desk.choose(waiting.id)}
     >
-      <span class="payer">{waiting.receipt.payer.text}</span>
-      <b>{show.sum(waiting.receipt.amount)}</b>
+      <span class="payer">{waiting.entry.receipt.payer.text}</span>
+      <b>{show.sum(waiting.entry.receipt.amount)}</b>
       <small class="guess" data-stamp={@stamp.name}>"{@stamp.label}?"</small>
-      <small>{show.date(waiting.receipt.date)}</small>
+      <small>{show.date(waiting.entry.receipt.date)}</small>
     </button>
   </li>
 }
 
 view Desk(waiting: Waiting, reading: desk.Reading) {
-  live receipt = waiting.receipt
+  live receipt = waiting.entry.receipt
 
   <div class="desk">
     <div class="paper">
@@ -91,7 +91,7 @@ view Desk(waiting: Waiting, reading: desk.Reading) {
 
 fn remove(waiting: Waiting) {
   store.change(
-    "Removed the receipt from {waiting.receipt.payer.text}",
+    "Removed the receipt from {waiting.entry.receipt.payer.text}",
     book => book.ledger.remove_receipt(waiting.id),
   )
 }

@@ -10,10 +10,10 @@ import ../store
 import ./fields { AmountField, FormDialog, NameField }
 
 pub view ReceiptForm(original: Waiting?, on.close) {
-  var payer: Text = original?.receipt.payer.text else ""
-  var amount = original.map(it => money.as_typed(it.receipt.amount)) else ""
-  var date: Date? = original?.receipt.date else store.today
-  var memo: Text = original?.receipt.memo.text else ""
+  var payer: Text = original?.entry.receipt.payer.text else ""
+  var amount = original.map(it => money.as_typed(it.entry.receipt.amount)) else ""
+  var date: Date? = original?.entry.receipt.date else store.today
+  var memo: Text = original?.entry.receipt.memo.text else ""
   var problem = ""
 
   fn submit() {
@@ -21,7 +21,7 @@ pub view ReceiptForm(original: Waiting?, on.close) {
       payer: Name.of(@payer) else return complain("Say who paid, or write “Anonymous”."),
       amount: money.read_amount(@amount) else return complain(fields.amount_advice),
       date: fields.valid_day(@date) else return complain(fields.date_advice),
-      memo: Memo.of(@memo, cells: original?.receipt.memo.cells else []),
+      memo: Memo.of(@memo, cells: original?.entry.receipt.memo.cells else []),
     }
 
     is_saved = if original is some(was) { revise(was, receipt) } else { add(receipt) }
@@ -62,7 +62,7 @@ fn add(receipt: Receipt) -> Bool {
 fn revise(was: Waiting, receipt: Receipt) -> Bool {
   store.change("Corrected the receipt from {receipt.payer.text}", book => {
     // Another tab may have changed it while the form was open.
-    if book.ledger.entries.get(was.id)?.receipt != was.receipt { fail Refusal.gone }
+    if book.ledger.entries.get(was.id)?.receipt != was.entry.receipt { fail Refusal.gone }
     book.ledger.revise_receipt(was.id, receipt)
   })
 }

@@ -9,8 +9,8 @@ spec fn is_whole_queue(waiting: [Hold], ledger: Ledger, open: OpenPledges) -> Bo
   has_all and every it in waiting {
     ledger.entries.get(it.id) is some(entry)
       and entry.is_waiting()
-      and candidates.find(entry.receipt, entry.linked_to, open) returns _
-      and it.beside == candidates.find(entry.receipt, entry.linked_to, open).map(shown => shown.id)
+      and candidates.find(entry, open) returns _
+      and it.beside == candidates.find(entry, open).map(shown => shown.id)
   }
 }
 
@@ -36,9 +36,7 @@ proof fn tied_payers_are_shown(
   open: OpenPledges,
 ) {
   require every _, entry in ledger.entries {
-    if entry.is_waiting() {
-      candidates.find(entry.receipt, entry.linked_to, open) returns _
-    }
+    if entry.is_waiting() { candidates.find(entry, open) returns _ }
   }
 
   require open.all.has(it) and it.connections == ties.connections(known_ties, it.pledge.terms.donor)
@@ -54,9 +52,7 @@ proof fn what_might_be_theirs_is_shown(
   open: OpenPledges,
 ) {
   require every _, entry in ledger.entries {
-    if entry.is_waiting() {
-      candidates.find(entry.receipt, entry.linked_to, open) returns _
-    }
+    if entry.is_waiting() { candidates.find(entry, open) returns _ }
   }
 
   require open.are_those_of(ledger, known_ties)
@@ -76,8 +72,7 @@ proof fn what_might_be_theirs_is_shown(
 }
 
 spec fn is_shown(entry: Entry, donor: Name, open: OpenPledges) -> Bool {
-  candidates.find(entry.receipt, entry.linked_to, open)
-    .any(it => it.pledge.terms.donor.is_like(donor))
+  candidates.find(entry, open).any(it => it.pledge.terms.donor.is_like(donor))
 }
 
 proof fn clues_to_one_are_shown(
@@ -87,16 +82,14 @@ proof fn clues_to_one_are_shown(
   known_ties: [Tie],
   open: OpenPledges,
 ) {
-  require candidates.find(entry.receipt, entry.linked_to, open) returns _
+  require candidates.find(entry, open) returns _
   require open.are_those_of(ledger, known_ties)
   claim every pledge in might_be.open_promises(donor, ledger) {
     if might_be.for_pledge(entry, pledge, known_ties) { is_shown(entry, donor, open) }
   }
 
   prove every it in open.all {
-    if might_be.for_pledge(entry, it.pledge, known_ties) {
-      it.might_be_paid_by(entry.receipt, entry.linked_to)
-    }
+    if might_be.for_pledge(entry, it.pledge, known_ties) { it.might_be_paid_by(entry) }
   }
 }
 
@@ -107,7 +100,7 @@ proof fn sums_are_shown(
   known_ties: [Tie],
   open: OpenPledges,
 ) {
-  require candidates.find(entry.receipt, entry.linked_to, open) returns _
+  require candidates.find(entry, open) returns _
   require open.are_those_of(ledger, known_ties)
     and candidates.is_grouped(donor, open.by_donor, ledger)
 
