@@ -10,6 +10,7 @@ import ./views/backup { RestoreDialog }
 import ./views/header { Header }
 import ./views/help { Help }
 import ./views/importer { ImportDialog }
+import ./views/itemizer { ItemizeDialog }
 import ./views/overdue { OverdueScreen }
 import ./views/pledges { PledgesScreen }
 import ./views/queue { Queue }
@@ -52,6 +53,7 @@ view OpenDialog() {
       original={original}
       on.close={dialogs.close()}
     />
+    :itemize(payout) => <ItemizeDialog key={payout.id} payout={payout} on.close={dialogs.close()}/>
     :import_sheet(kind) => <ImportDialog kind={kind} on.close={dialogs.close()}/>
     :new_appeal => <AppealForm is_new={true} on.close={dialogs.close()}/>
     :edit_appeal => <AppealForm is_new={false} on.close={dialogs.close()}/>

@@ -2,11 +2,13 @@
 import ./rules/book { Book }
 import ./rules/candidates
 import ./rules/draft { Draft, Purpose }
+import ./rules/ledger { Refusal }
 import ./rules/matching
 import ./rules/names { Name }
 import ./rules/queue
 import ./rules/receipt { Link, Receipt, ReceiptId, Verdict }
 import ./rules/reminders
+import ./rules/report { Report }
 import ./rules/suggestion { Suggestion }
 import ./rules/ties { Kind }
 import ./rules/work { Work }
@@ -131,6 +133,18 @@ pub fn reopen(id: ReceiptId, payer: Str) -> Bool {
   is_reopened
 }
 
+pub fn itemize(payout: queue.Waiting, report: Report) -> Bool {
+  whole = payout.entry.receipt
+  is_itemized = store.change("Itemized {show.receipt(whole)}", book => {
+    // Another tab may have changed it while the report was open.
+    if book.ledger.entries.get(payout.id)?.receipt != whole { fail Refusal.gone }
+    book.ledger.itemize(payout.id, report.items, report.fees)
+  })
+
+  if is_itemized { @chosen = @waiting.first_where(it => it.entry.payout == payout.id)?.id }
+  is_itemized
+}
+
 pub action confirm() {
   skip if running
 
@@ -153,5 +167,5 @@ pub action confirm() {
 }
 
 fn summary(it: Work) -> Text {
-  "{it.draft.stamp(it.receipt).label}: {show.sum(it.receipt.amount)} from {it.receipt.payer.text}"
+  "{it.draft.stamp(it.receipt).label}: {show.receipt(it.receipt)}"
 }

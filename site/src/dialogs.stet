@@ -4,6 +4,7 @@ import ./rules/sheet
 
 pub type Dialog =
   | receipt(original: Waiting?)
+  | itemize(Waiting)
   | import_sheet(sheet.Kind)
   | new_appeal
   | edit_appeal

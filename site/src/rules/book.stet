@@ -42,7 +42,8 @@ pub fn Book.add_tie(edit self, tie: Tie) {
 // Every name in the book, for a field to offer.
 pub fn Book.known_names(self) -> List<Name> {
   tied = ties.names_in(@ties)
-  names.without_repeats(matching.donors(@ledger) + tied).sorted_by(name => name.key)
+  itemized = @ledger.payouts.values().map(it => it.entry.receipt.payer)
+  names.without_repeats(matching.donors(@ledger) + tied + itemized).sorted_by(name => name.key)
 }
 
 // What has been called a new gift from this donor, or from anyone who gives on their behalf. A

@@ -65,6 +65,9 @@ pub fn Ledger.received(self) -> Money { @entries.values().sum(entry => entry.rec
 
 pub fn Ledger.outstanding(self) -> Money { @pledges.values().sum(pledge => pledge.outstanding()) }
 
+// The receipt that an item came in.
+pub fn Ledger.payout_of(self, entry: Entry) -> Receipt? { @payouts.get(try entry.payout)?.entry.receipt }
+
 pub fn Ledger.add_pledge(edit self, terms: Terms) -> ignorable PledgeId {
   claim @raised() == old @raised() + terms.amount
   claim @pledges.get(result) == Pledge { terms } and not (old @pledges).has(result)

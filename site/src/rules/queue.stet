@@ -22,7 +22,14 @@ pub fn position(queue: [Waiting], chosen: ReceiptId?, ledger: Ledger) -> Int {
 
 // Whether another receipt has the same payer, amount and date. It may have been entered twice.
 pub fn has_twin(waiting: Waiting, ledger: Ledger) -> Bool {
-  ledger.entries.any((id, entry) => id != waiting.id and entry.receipt.looks_like(waiting.entry.receipt))
+  is_like_another(waiting.entry.receipt, waiting.entry.payout else waiting.id, ledger)
+}
+
+// `deposit` is the receipt that this one came in. A payout's own items may well be alike, as two
+// matches from one employer are.
+pub fn is_like_another(receipt: Receipt, deposit: ReceiptId, ledger: Ledger) -> Bool {
+  ledger.entries.any((id, it) => (it.payout else id) != deposit and it.receipt.looks_like(receipt))
+    or ledger.payouts.any((id, it) => id != deposit and it.entry.receipt.looks_like(receipt))
 }
 
 fn place(id: ReceiptId, receipt: Receipt) -> (Int, Int) { (receipt.date.day_number(), Int(id)) }

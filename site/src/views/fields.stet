@@ -45,6 +45,6 @@ pub view NameField(label: Str, edit text: Text, hint: Str = "") {
   </label>
 }
 
-pub view AmountField(label: Str, edit text: Text) {
-  <label>{label}<input inputmode="decimal" autocomplete="off" value={edit @text}/></label>
+pub view AmountField(label: Str, edit text: Text, is_fixed: Bool = false) {
+  <label>{label}<input inputmode="decimal" autocomplete="off" disabled={is_fixed} value={edit @text}/></label>
 }

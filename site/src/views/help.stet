@@ -17,6 +17,10 @@ pub view Help(on.close) {
           "since until then it may be a promise that’s counted already."
         </li>
         <li><b>"An employer’s match is new money, "</b>"unless the employer had promised it."</li>
+        <li>
+          <b>"A payout counts as its items, "</b>
+          "once you itemize it. Donors get full credit, and its fees reduce nothing."
+        </li>
         <li><b>"Thanks are free. "</b>"Thank as many people for a gift as you like."</li>
         <li>
           <b>"Nobody is listed for a reminder "</b>

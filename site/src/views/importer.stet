@@ -23,21 +23,12 @@ pub view ImportButton(kind: Kind) {
 pub view ImportDialog(kind: Kind, on.close) {
   var text = ""
   var is_month_first = locale.is_month_first()
-  var is_file_unreadable = false
 
   live reading = sheet.read_rows(@text, kind, @is_month_first)
   live fresh = sheet.not_yet_in(store.book, @reading.items)
   live doubts = @fresh.filter_map(it => doubt_about(it))
   live altered = sheet.count_altered(store.book, @reading.items)
   live repeats = @reading.items.size - @fresh.size - @altered
-
-  action read_file(file: File) {
-    restart if running
-
-    contents = await Files.read_text(file)
-    @is_file_unreadable = contents is none
-    @text = contents else ""
-  }
 
   fn submit() {
     items = copy @reading.items
@@ -48,35 +39,7 @@ pub view ImportDialog(kind: Kind, on.close) {
   <dialog.AlertDialog aria-label="Import {kind.name}" on.close={on.close()}>
     <form on.submit={submit()}>
       <h2>"Import {kind.name}"</h2>
-      <uploads.DropZone class="stack" on.files={if value.first() is some(file) { read_file(file) }}>
-        <label>
-          "Paste rows with their headings, or drop a CSV file"
-          <textarea
-            aria-label="Rows"
-            wrap="off"
-            placeholder={example(kind)}
-            value={edit @text}
-            on.input={@is_file_unreadable = false}
-          ></textarea>
-        </label>
-        <div class="row">
-          <uploads.FileButton
-            accept=".csv,.tsv,.txt"
-            multiple={false}
-            on.files={if value.first() is some(file) { read_file(file) }}
-          >
-            "Choose a file"
-          </uploads.FileButton>
-          <label>
-            <input type="checkbox" checked={edit @is_month_first}/>"1/5/27 means January 5"
-          </label>
-        </div>
-      </uploads.DropZone>
-      if @is_file_unreadable {
-        <p class="alert danger">
-          "That file isn’t UTF-8 text. Save it as “CSV UTF-8”, or paste its rows."
-        </p>
-      }
+      <SheetField example={example(kind)} text={edit @text} is_month_first={edit @is_month_first}/>
       if not @fresh.is_empty() { <Preview items={@fresh}/> }
       if @repeats > 0 {
         <p id="repeats" class="muted">
@@ -102,6 +65,48 @@ pub view ImportDialog(kind: Kind, on.close) {
       </footer>
     </form>
   </dialog.AlertDialog>
+}
+
+pub view SheetField(example: Str, edit text: Text, edit is_month_first: Bool) {
+  var is_file_unreadable = false
+
+  action read_file(file: File) {
+    restart if running
+
+    contents = await Files.read_text(file)
+    @is_file_unreadable = contents is none
+    @text = contents else ""
+  }
+
+  <uploads.DropZone class="stack" on.files={if value.first() is some(file) { read_file(file) }}>
+    <label>
+      "Paste rows with their headings, or drop a CSV file"
+      <textarea
+        aria-label="Rows"
+        wrap="off"
+        placeholder={example}
+        value={edit @text}
+        on.input={@is_file_unreadable = false}
+      ></textarea>
+    </label>
+    <div class="row">
+      <uploads.FileButton
+        accept=".csv,.tsv,.txt"
+        multiple={false}
+        on.files={if value.first() is some(file) { read_file(file) }}
+      >
+        "Choose a file"
+      </uploads.FileButton>
+      <label>
+        <input type="checkbox" checked={edit @is_month_first}/>"1/5/27 means January 5"
+      </label>
+    </div>
+  </uploads.DropZone>
+  if @is_file_unreadable {
+    <p class="alert danger">
+      "That file isn’t UTF-8 text. Save it as “CSV UTF-8”, or paste its rows."
+    </p>
+  }
 }
 
 fn count(number: Int, kind: Kind) -> Text {
@@ -143,7 +148,7 @@ fn doubt_about(item: Item) -> Text? {
   if given > 0 { "{terms.donor.text}: {wording.counted_as_new(given)}" } else { none }
 }
 
-view Warnings(title: Str, lines: [Text], ...div) {
+pub view Warnings(title: Str, lines: [Text], ...div) {
   <div class="alert warning" ...>
     <div>
       <strong>{title}</strong>

@@ -20,7 +20,8 @@ li button {
 li button:hover { background: var(--secondary); }
 li button[aria-current] { border-color: var(--primary-text); background: var(--card); }
 li button > :nth-child(even) { text-align: end; }
-.payer { overflow: hidden; text-overflow: ellipsis; white-space: nowrap; }
+.via { grid-column: 1 / -1; }
+.payer, .via { overflow: hidden; text-overflow: ellipsis; white-space: nowrap; }
 small { color: var(--muted-foreground); }
 .guess { color: var(--stamp-color); }
 

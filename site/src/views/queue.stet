@@ -62,30 +62,35 @@ view Row(waiting: Waiting, is_current: Bool) {
       <b>{show.sum(waiting.entry.receipt.amount)}</b>
       <small class="guess" data-stamp={@stamp.name}>"{@stamp.label}?"</small>
       <small>{show.date(waiting.entry.receipt.date)}</small>
+      if store.ledger.payout_of(waiting.entry) is some(whole) {
+        <small class="via">"via {whole.payer.text}"</small>
+      }
     </button>
   </li>
 }
 
 view Desk(waiting: Waiting, reading: desk.Reading) {
   live receipt = waiting.entry.receipt
+  live payout = store.ledger.payout_of(waiting.entry)
 
   <div class="desk">
     <div class="paper">
-      <Slip receipt={@receipt} stamp={desk.draft.stamp(@receipt)}>
+      <Slip receipt={@receipt} payout={@payout} stamp={desk.draft.stamp(@receipt)}>
         <menus.Menu class="ghost icon small" aria-label="Edit or remove this receipt">
           view label() { <Icon name={icons.ellipsis}/> }
           <menus.MenuItem on.click={dialogs.open(:receipt(waiting))}>"Edit"</menus.MenuItem>
-          <menus.MenuItem on.click={remove(waiting)}>"Remove"</menus.MenuItem>
+          if @payout is none { <menus.MenuItem on.click={remove(waiting)}>"Remove"</menus.MenuItem> }
         </menus.Menu>
       </Slip>
       if queue.has_twin(waiting, store.ledger) {
         <p class="alert warning" id="twin">
-          "Another receipt has this payer, amount and date. If it was entered twice, remove this one."
+          "Another receipt has this payer, amount and date. If it was entered twice, "
+          if @payout is none { "remove this one." } else { "remove the other, or put this payout back together." }
         </p>
       }
     </div>
     <Candidates receipt={@receipt} reading={reading}/>
-    <VerdictForm receipt={@receipt} reason={reading.suggestion.reason}/>
+    <VerdictForm waiting={waiting} reason={reading.suggestion.reason}/>
   </div>
 }
 

@@ -14,14 +14,21 @@ pub view ReceiptForm(original: Waiting?, on.close) {
   var amount = original.map(it => money.as_typed(it.entry.receipt.amount)) else ""
   var date: Date? = original?.entry.receipt.date else store.today
   var memo: Text = original?.entry.receipt.memo.text else ""
+  var employee: Text = original?.entry.receipt.memo.employee?.text else ""
   var problem = ""
 
+  live is_item = original?.entry.is_item() == true
+  live is_match = original?.entry.receipt.memo.employee is not none
+
   fn submit() {
+    matched = Name.of(@employee)
+    if @is_match and matched is none { return complain("Say whose gift it matches.") }
+
     receipt = Receipt {
       payer: Name.of(@payer) else return complain("Say who paid, or write “Anonymous”."),
       amount: money.read_amount(@amount) else return complain(fields.amount_advice),
       date: fields.valid_day(@date) else return complain(fields.date_advice),
-      memo: Memo.of(@memo, cells: original?.entry.receipt.memo.cells else []),
+      memo: Memo.of(@memo, cells: original?.entry.receipt.memo.cells else [], employee: matched),
     }
 
     is_saved = if original is some(was) { revise(was, receipt) } else { add(receipt) }
@@ -42,10 +49,14 @@ pub view ReceiptForm(original: Waiting?, on.close) {
       text={edit @payer}
       hint="Write it as it’s on the check or the statement."
     />
+    if @is_match { <NameField label="Match for" text={edit @employee}/> }
     <div class="pair">
-      <AmountField label="Amount" text={edit @amount}/>
+      <AmountField label="Amount" text={edit @amount} is_fixed={@is_item}/>
       <label>"Received on" <input type="date" value={edit @date}/></label>
     </div>
+    if @is_item {
+      <small class="muted">"An item’s amount can’t change, since its payout has to balance."</small>
+    }
     <label>"Memo" <input autocomplete="off" value={edit @memo}/></label>
   </FormDialog>
 }

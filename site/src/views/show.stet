@@ -3,6 +3,7 @@ import locale
 import time { Date }
 import ../rules/money { Money }
 import ../rules/pledge { Terms }
+import ../rules/receipt { Receipt }
 import ../store
 
 // Cents are left off a round sum.
@@ -18,6 +19,8 @@ pub fn sum(amount: Money) -> Text {
 pub fn date(day: Date) -> Text {
   locale.date(day, if day.year == store.today.year { :month_and_day } else { :medium })
 }
+
+pub fn receipt(it: Receipt) -> Text { "{sum(it.amount)} from {it.payer.text}" }
 
 // What `part` is of `whole`, as the width of a bar.
 pub fn percent(part: Money, whole: Money) -> F64 {

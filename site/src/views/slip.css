@@ -46,6 +46,17 @@ small { color: var(--muted-foreground); font-size: 0.66rem; letter-spacing: 0.09
 .cells dt { color: var(--muted-foreground); font-size: 0.72rem; font-weight: normal; }
 .cells dd { margin: 0; font-size: 0.9rem; }
 
+.stub {
+  display: flex;
+  gap: 0.45rem;
+  margin: 0.15rem 0 0;
+  color: var(--muted-foreground);
+  font-size: 0.82rem;
+  overflow-wrap: anywhere;
+}
+
+.stub :global(svg) { flex: none; margin-top: 0.15em; }
+
 .stamp {
   padding: 0.2rem 0.65rem;
   border: 4px double;

@@ -42,6 +42,12 @@ pub fn import_rows(tab: BrowserTab, rows: Str, button: Str) {
   tab.click(button)
 }
 
+pub fn itemize(tab: BrowserTab, rows: Str, button: Str) {
+  tab.click("Itemize")
+  tab.type("Rows", rows)
+  tab.click(button)
+}
+
 pub fn book_of(promises: [Terms]) -> Book {
   var made = Book(Appeal { title: "Roof" })
   for promise in promises { made.ledger.add_pledge(promise) }

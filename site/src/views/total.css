@@ -23,8 +23,8 @@ h1 {
   margin: 0;
 }
 
-.equation div { position: relative; display: flex; flex-direction: column-reverse; }
-.equation dt { color: var(--muted-foreground); font-size: 0.8rem; font-weight: 400; margin: 0; }
+.equation div, .fees { position: relative; display: flex; flex-direction: column-reverse; }
+.equation dt, .fees dt { color: var(--muted-foreground); font-size: 0.8rem; font-weight: 400; margin: 0; }
 .equation dd { margin: 0; font: 1.45rem/1.25 var(--font-heading); }
 .equation .raised dd { color: var(--primary-text); font-size: 2.3rem; font-weight: 700; line-height: 1.05; }
 
@@ -40,6 +40,10 @@ h1 {
   font: 1.3rem/1.8rem var(--font-heading);
   text-align: center;
 }
+
+/* Fees stand apart from the sum, which they're no part of. */
+.fees { gap: 0; margin: 0; margin-inline-start: -1.5rem; padding-inline-start: 1.5rem; border-inline-start: 1px solid var(--border); }
+.fees dd { margin: 0; color: var(--muted-foreground); font: 1.1rem/1.25 var(--font-heading); }
 
 .picture { flex: 1 1 26rem; min-width: 0; font-size: 0.8rem; color: var(--muted-foreground); }
 .caption { display: flex; justify-content: space-between; gap: 1rem; margin: 0; }

@@ -19,6 +19,11 @@ pub view Total() {
         </div>
       </dl>
     </div>
+    if @totals.fees > 0 {
+      <dl class="fees" data-tip="Kept back from payouts. Donors get full credit, so fees reduce nothing.">
+        <dt>"Fees"</dt><dd id="fees">{show.sum(@totals.fees)}</dd>
+      </dl>
+    }
     <div class="picture">
       <p class="caption">
         <span id="twice">

@@ -34,5 +34,5 @@ p { margin: 0; font-size: 0.88rem; }
 .zero, .zero b { color: var(--muted-foreground); font-weight: 400; }
 
 #effect { font-weight: 600; }
-footer { display: flex; gap: 0.5rem; margin: 0; padding: 0; border: 0; }
+footer { display: flex; flex-wrap: wrap; gap: 0.5rem; margin: 0; padding: 0; border: 0; }
 footer .primary { flex: 1; }

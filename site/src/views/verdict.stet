@@ -1,17 +1,19 @@
 // The verdict on the receipt that's on the desk: its parts, and what they'll do to the total.
 import icons { Icon }
 import ../desk
+import ../dialogs
 import ../rules/draft { Part, Purpose }
-import ../rules/receipt { Receipt }
+import ../rules/queue { Waiting }
 import ../rules/suggestion { Reason }
 import ../store
 import ./people { RememberTies, ThankField }
 import ./show
 import ./wording
 
-pub view VerdictForm(receipt: Receipt, reason: Reason) {
-  live problem = desk.draft.problem(receipt, store.ledger)
-  live left_over = desk.draft.left_over(receipt)
+pub view VerdictForm(waiting: Waiting, reason: Reason) {
+  live receipt = waiting.entry.receipt
+  live problem = desk.draft.problem(@receipt, store.ledger)
+  live left_over = desk.draft.left_over(@receipt)
 
   <form class="verdict" aria-label="Verdict" on.submit={desk.confirm()}>
     <Advice reason={reason}/>
@@ -31,13 +33,16 @@ pub view VerdictForm(receipt: Receipt, reason: Reason) {
       if @problem is some(problem) {
         {wording.problem(problem)}
       } else {
-        {wording.effect(receipt, desk.draft.verdict())}
+        {wording.effect(@receipt, desk.draft.verdict())}
       }
     </p>
     <footer>
       <button type="button" disabled={desk.draft.parts.is_empty()} on.click={desk.call_it_new()}>
         "Call it new"
       </button>
+      if not waiting.entry.is_item() {
+        <button type="button" data-tip="Many gifts or a fee in one deposit" on.click={dialogs.open(:itemize(waiting))}>"Itemize"</button>
+      }
       <button class="primary" disabled={@problem is not none}>
         <Icon name={icons.stamp}/>"Confirm"
       </button>

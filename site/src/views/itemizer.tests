@@ -1,0 +1,226 @@
+// Payouts, from their reports to the thanks. Today is March 1, 2027.
+import test_tabs { BrowserTab, css, role, wait }
+import ../rules/book { Book }
+import ../rules/helpers { check_from, name, terms }
+import ../rules/money { Amount }
+import ../rules/pledge { Terms }
+import ./steps {
+  add_receipt, advice, book_of, confirm, figures, import_rows, itemize, open_book, open_receipt,
+  reminders, restore, text_of, to_thank,
+}
+
+with test_tabs
+
+const statement = "Date,Payer,Amount\n2027-02-01,Harbor Giving,1261"
+
+const harbor_report = """
+  Donor,Employer,Amount,Match,Fee
+  Ann Lee,Northwind Labs,500,500,30
+  Bo Park,,200,,6
+  Cy Wu,Northwind Labs,50,50,3
+  """
+
+fn match_for_ann(amount: Amount) -> Terms {
+  Terms { ..terms("Northwind Labs", amount, "2027-01-01"), matching: name("Ann Lee") }
+}
+
+fn before_itemizing() -> BrowserTab {
+  tab = open_book(book_of([
+    terms("Ann Lee", 500, "2027-01-01"),
+    match_for_ann(500),
+    terms("Bo Park", 1200, "2027-01-01", installments: 12, cadence: :monthly),
+  ]))
+
+  import_rows(tab, statement, "Import 1 receipt")
+  tab
+}
+
+fn itemized() -> BrowserTab {
+  tab = before_itemizing()
+  itemize(tab, harbor_report, "Queue 5 items")
+  tab
+}
+
+fn arrives(payer: Str, amount: Amount, promises: [Terms]) -> BrowserTab {
+  var kept = book_of(promises)
+  kept.ledger.add_receipt(check_from(payer, amount, "2027-02-01"))
+  open_book(kept)
+}
+
+// The three figures, the fees, and what's in the queue.
+fn standing(tab: BrowserTab) -> Text {
+  text_of(tab, ".equation dd, #fees, #count-queue, #uncounted")
+}
+
+const whole = "1 | $2,200 | $0 | $2,200 | $1,261, not counted yet"
+const all_waiting = "5 | $2,200 | $0 | $2,200 | $39 | $1,300, not counted yet"
+const all_confirmed = "$2,300 | $1,300 | $1,000 | $39"
+
+test "a payout's items wait in its place, and hold their donors' reminders" {
+  set_time_limit(120s)
+  tab = before_itemizing()
+  tab.click("Itemize")
+  tab.type("Rows", harbor_report)
+  expect text_of(tab, "#balance dd, #outcome")
+    == "$750 | $550 | $39 | $1,261 | $1,261 | It balances to the cent."
+  expect tab.count(css("#doubts")) == 0
+  tab.click("Queue 5 items")
+  expect standing(tab) == all_waiting
+  expect text_of(tab, ".payer") == "Ann Lee | Northwind Labs | Bo Park | Cy Wu | Northwind Labs"
+  expect text_of(tab, "#payout") == "Part of the payout of $1,261 from Harbor Giving, Feb 1"
+  expect not tab.is_visible("Itemize")
+
+  tab.click("Undo")
+  expect standing(tab) == whole
+  tab.click("Redo")
+  tab.reload()
+  expect standing(tab) == all_waiting
+  expect reminders(tab) == "listed: ; held: Ann Lee | Northwind Labs | Bo Park"
+}
+
+test "confirmed as suggested, they count once, and that outlasts an import, a reload and a backup" {
+  set_time_limit(120s)
+  tab = itemized()
+  side = each("first", "last")
+  for _ in 0..5 {
+    tab.click(css(".tray li:{side}-child button"))
+    confirm(tab)
+  }
+
+  expect standing(tab) == all_confirmed
+  expect text_of(tab, ".legend b") == "$50 | $50 | $1,200 | $1,000"
+  expect to_thank(tab) == "Ann Lee | Bo Park | Cy Wu | Northwind Labs"
+  expect reminders(tab) == "listed: ; held: "
+
+  tab.click("Import")
+  tab.type("Rows", statement)
+  expect text_of(tab, "#repeats") == "Leaving out 1 receipt that you have already."
+  expect tab.is_disabled("Import 0 receipts")
+  tab.reload()
+  expect standing(tab) == all_confirmed
+
+  tab.click("This appeal")
+  tab.click("Download a backup")
+  add_receipt(tab, "Zed Young", "5")
+  restore(tab, tab.downloads()[0].text())
+  expect standing(tab) == all_confirmed
+}
+
+test "a report that doesn't balance, or can't be read, is refused whole" {
+  set_time_limit(120s)
+  tab = before_itemizing()
+  tab.click("Itemize")
+  for (text, button, why) in [
+    (harbor_report.replace(",6", ",5"), "Queue 5 items", "comes to $1 more than the payout."),
+    (harbor_report.replace(",6", ",6.01"), "Queue 5 items", "comes to $0.01 less than the payout."),
+    (
+      harbor_report.replace("Wu,Northwind Labs", "Wu,"),
+      "Queue 3 items",
+      "Line 4: there’s a match, but no employer.",
+    ),
+    ("Donor,Amount", "Queue 0 items", "has no gifts or matches."),
+  ] {
+    tab.type("Rows", text)
+    expect text_of(tab, "#outcome").ends_with(why) and tab.is_disabled(button)
+  }
+
+  tab.click("Cancel")
+  expect standing(tab) == whole
+}
+
+test "fees may have a minus sign, or a row of their own, in a file that's dropped" {
+  set_time_limit(120s)
+  [a, b, c, last] = each(["-30", "-6", "-3", ""], ["", "", "", ",,,,39"])
+  text = "\u{feff}Donor,Employer,Amount,Match,Fee\nAnn Lee,Northwind Labs,500,500,{a}\nBo Park,,200,,{b}\nCy Wu,Northwind Labs,50,50,{c}\n{last}"
+  tab = before_itemizing()
+  tab.add_file("report.csv", "text/csv", text.bytes)
+  tab.click("Itemize")
+  tab.drop_files(css(".drop-zone"), ["report.csv"])
+  tab.click("Queue 5 items")
+  expect standing(tab) == all_waiting
+}
+
+test "a card's fee leaves its donor owing nothing, and she's thanked for all of it" {
+  set_time_limit(120s)
+  tab = arrives("Ann Lee", 970.70, [terms("Ann Lee", 1000, "2027-01-01")])
+  itemize(tab, "Donor,Amount,Fee\nAnn Lee,1000,29.30", "Queue 1 item")
+  confirm(tab)
+  expect standing(tab) == "$1,000 | $1,000 | $0 | $29.30"
+  expect reminders(tab) == "listed: ; held: "
+  add_receipt(tab, "Ann Lee", "20")
+  expect advice(tab) == "New gift | Clear"
+  tab.click("Thanks")
+  tab.click("Write to Ann Lee")
+  expect tab.value("Letter").contains("Thank you for the $1,000 that")
+}
+
+test "a match pays the promise to match her, and never the employer's own" {
+  set_time_limit(120s)
+  tab = arrives("Harbor Giving", 500, [
+    terms("Northwind Labs", 5000, "2027-01-01"),
+    match_for_ann(300),
+  ])
+  itemize(
+    tab,
+    "First name,Last name,Company,Amount,Match\nAnn,Lee,Northwind Labs,,500",
+    "Queue 1 item",
+  )
+  expect text_of(tab, "#count-queue, #employee span") == "1 | Ann Lee"
+  expect tab.value("Amount for Northwind Labs’s $300 promise") == "300"
+  expect tab.value("Amount for Match for Ann Lee") == "200"
+  confirm(tab)
+  expect standing(tab) == "$5,500 | $500 | $5,000"
+}
+
+test "an item is corrected, but for its amount, and isn't removed" {
+  set_time_limit(120s)
+  tab = itemized()
+  tab.click(css(".tray li:last-child button"))
+  tab.click("Edit or remove this receipt")
+  expect not tab.is_visible("Remove")
+  tab.click("Edit")
+  expect tab.is_disabled(role(:field, "Amount"))
+  tab.type(role(:field, "Match for"), "")
+  tab.click("Save")
+  expect text_of(tab, "dialog .danger") == "Say whose gift it matches."
+  tab.type(role(:field, "Match for"), "Di Fox")
+  tab.click("Save")
+  expect text_of(tab, ".parts .title") == "Match for Di Fox" and standing(tab) == all_waiting
+}
+
+test "an item that's like another receipt gets a warning, and one that's like its neighbor doesn't" {
+  set_time_limit(120s)
+  var kept = book_of([])
+  kept.ledger.add_receipt(check_from("Harbor Giving", 30, "2027-02-01"))
+  kept.ledger.add_receipt(check_from("WU, CY", 10, "2027-02-01"))
+  tab = open_book(kept)
+  tab.click("Itemize")
+  tab.type("Rows", "Donor,Amount\nBo Park,10\nBo Park,10\nCy Wu,10")
+  expect text_of(tab, "#doubts li") == "$10 from Cy Wu, Feb 1"
+  tab.click("Queue 3 items")
+  expect text_of(tab, ".slip h2, #twin") == "Bo Park"
+  open_receipt(tab, "Cy Wu")
+  expect text_of(tab, "#twin").ends_with("remove the other, or put this payout back together.")
+
+  tab.click("Add a receipt")
+  tab.type(role(:field, "Payer"), "Harbor Giving")
+  tab.type(role(:field, "Amount"), "30")
+  tab.type("Received on", "2027-02-01")
+  tab.click("Save")
+  expect text_of(tab, "#twin").ends_with("remove this one.")
+}
+
+test "a receipt that two tabs itemize is itemized once" {
+  set_time_limit(120s)
+  first = before_itemizing()
+  second = test_tabs.open_tab("/")
+  for tab in [first, second] {
+    tab.click("Itemize")
+    tab.type("Rows", harbor_report)
+  }
+
+  for tab in [first, second] { tab.click("Queue 5 items") }
+  expect text_of(second, ".toast").contains("changed or removed since you opened it")
+  second.click("Cancel")
+  expect standing(first) == all_waiting and standing(second) == all_waiting
+}
