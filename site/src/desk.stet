@@ -145,6 +145,18 @@ pub fn itemize(payout: queue.Waiting, report: Report) -> Bool {
   is_itemized
 }
 
+pub fn put_back(id: ReceiptId, whole: Receipt) -> Bool {
+  // A link that isn't confirmed yet goes with its item, but has to go on holding its reminder.
+  half_made = @waiting.filter(it => it.entry.payout == id).flat_map(it => links_for(it))
+  is_put_back = store.change("Put {show.receipt(whole)} back together", book => {
+    book.ledger = book.ledger.with_links(half_made)
+    book.ledger.put_back(id)
+  })
+
+  if is_put_back { choose(id) }
+  is_put_back
+}
+
 pub action confirm() {
   skip if running
 

@@ -49,6 +49,8 @@ fn weight(clue: Clue) -> Int {
     :amount_is_sum(_) => 0
     // The link may be the very mistake that the receipt was reopened for.
     :was_linked => 0
+    // So may a report be, for a payout that was put back together.
+    :was_in_items(_) => 0
   }
 }
 
@@ -176,6 +178,10 @@ pub fn find(entry: Entry, open: OpenPledges) -> List<Candidate> {
 
     if entry.linked_to.any(name => name.is_like(it.pledge.terms.donor)) { evidence.push(:was_linked) }
 
+    if entry.in_items is some(people) and clues.about_items(people, it.pledge.terms.donor, it.connections) is some(clue) {
+      evidence.push(clue)
+    }
+
     // A date supports other clues, but something is always due, so it's nothing by itself.
     if evidence.is_empty() { continue }
     if clues.timing(receipt, it.pledge) is some(clue) { evidence.push(clue) }
@@ -221,6 +227,7 @@ pub spec fn OpenPledge.might_be_paid_by(self, entry: Entry) -> Bool {
   receipt = entry.receipt
   might_be.from_donor(receipt, @pledge.terms.donor)
     or might_be.was_linked(entry.linked_to, @pledge.terms.donor)
+    or might_be.was_in_items(entry, @pledge.terms.donor)
     or (any it in @connections { might_be.from_tied(receipt, it.name, it.tie) })
     or might_be.promised_match(receipt, @pledge)
     or might_be.expected_amount(receipt, @pledge)
@@ -252,6 +259,8 @@ pub fn Candidate.has_payers_name(self) -> Bool {
 pub fn Candidate.is_named_in_memo(self) -> Bool { @clues.any(clue => clue is :memo_names(_)) }
 
 pub fn Candidate.was_linked(self) -> Bool { @clues.has(:was_linked) }
+
+pub fn Candidate.was_in_items(self) -> Bool { @clues.any(clue => clue is :was_in_items(_)) }
 
 // Whether this is a promised match, and the memo says that it matches the same employee.
 pub fn Candidate.is_named_match(self) -> Bool { @clues.any(clue => clue is :memo_says_match(_, _) | :report_says_match(_, _)) }

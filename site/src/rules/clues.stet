@@ -32,6 +32,7 @@ pub type Clue =
   | amount_is(Fit)
   | amount_is_sum(Sum)
   | was_linked
+  | was_in_items(Name)
   | on_schedule(days_late: Int)
 
 // The clues to whose money it is.
@@ -95,6 +96,17 @@ fn from_memo(memo: Memo, donor: Name, connections: [Connection]) -> Clue? {
   }
 
   if donor.has_surname_in(words) { :memo_has_surname } else { none }
+}
+
+// The clue that a payout which was put back together had the donor in its items, or someone who's
+// tied to them.
+pub fn about_items(in_items: [Name], donor: Name, connections: [Connection]) -> Clue? {
+  claim if might_be.was_linked(in_items, donor) { result is not none }
+  claim result is not some(:amount_is(_))
+
+  name = in_items.first_where(it => it.pays_as(donor))
+    else in_items.first_where(it => connections.any(tied => it.pays_as(tied.name)))
+  :was_in_items(try name)
 }
 
 // The clue that a receipt is the match that a pledge promised. `known_as` has the employee's names, and

@@ -175,6 +175,8 @@ spec fn Ledger.keeps(self, id: ReceiptId, was: Entry) -> Bool {
   @entries.get(id) is some(entry)
     and entry.receipt == was.receipt
     and entry.verdict == was.verdict
+    and entry.payout == was.payout
+    and entry.in_items == was.in_items
     and every name in was.linked_to { entry.linked_to.has(name) }
 }
 
@@ -237,14 +239,16 @@ pub fn Ledger.itemize(edit self, id: ReceiptId, items: [Receipt], fees: Fees) {
   }
 }
 
-// Makes a payout the waiting receipt that it was.
+// Makes a payout the waiting receipt that it was. It remembers who was in its items, since their
+// money may well be in it still.
 pub fn Ledger.put_back(edit self, id: ReceiptId) {
   whole = copy (@payouts.get(id)?.entry else fail Refusal.gone)
-  if @entries.any((_, it) => it.payout == id and not it.is_waiting()) { fail Refusal.items_decided }
+  items = @entries.values().filter(it => it.payout == id)
+  if items.any(it => not it.is_waiting()) { fail Refusal.items_decided }
 
   @payouts.retain((other, _) => other != id)
   @entries.retain((_, it) => it.payout != id)
-  @entries[id] = whole
+  @entries[id] = Entry { ..whole, in_items: names.without_repeats(items.flat_map(it => it.people())) }
 }
 
 fn Ledger.expect_whole(self, id: ReceiptId) {

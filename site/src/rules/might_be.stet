@@ -38,6 +38,7 @@ pub spec fn for_pledge(entry: Entry, pledge: Pledge, known_ties: [Tie]) -> Bool 
   receipt = entry.receipt
   from_donor(receipt, pledge.terms.donor)
     or was_linked(entry.linked_to, pledge.terms.donor)
+    or was_in_items(entry, pledge.terms.donor)
     or through_tie(receipt, pledge.terms.donor, known_ties)
     or promised_match(receipt, pledge)
     or expected_amount(receipt, pledge)
@@ -68,6 +69,10 @@ spec fn has_some_of(payer: Name, donor: Name) -> Bool {
 
 pub spec fn was_linked(linked_to: [Name], donor: Name) -> Bool {
   any name in linked_to { name.key == donor.key }
+}
+
+pub spec fn was_in_items(entry: Entry, donor: Name) -> Bool {
+  entry.in_items is some(people) and was_linked(people, donor)
 }
 
 spec fn is_nameless(payer: Name) -> Bool {

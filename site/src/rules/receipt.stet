@@ -86,13 +86,15 @@ pub fn Verdict.toward(self, id: PledgeId) -> Money {
 // A receipt as the ledger keeps it. `thanked` is outside the verdict, so that nobody is thanked
 // again just because a verdict was reopened. `linked_to` has the donors whom the officer has linked
 // it to before. They're kept by name, since a pledge may be removed and entered afresh. An item
-// has the `payout` that it came in.
+// has the `payout` that it came in, and a payout that's been put back together has the people who
+// were `in_items`.
 pub data Entry {
   receipt: Receipt,
   verdict: Verdict? = none,
   thanked: List<Name> = [],
   linked_to: List<Name> = [],
   payout: ReceiptId? = none,
+  in_items: List<Name>? = none,
 }
 
 // A receipt that has been itemized. Its entry is kept as it was, for when it's put back together.
@@ -104,6 +106,13 @@ pub data Link { receipt: ReceiptId, pledge: PledgeId }
 pub fn Entry.is_waiting(self) -> Bool { @verdict is none }
 
 pub fn Entry.is_item(self) -> Bool { @payout is not none }
+
+// Everyone whom the receipt came from, matches or was linked to.
+pub fn Entry.people(self) -> List<Name> {
+  var found: List<Name> = [@receipt.payer]
+  if @receipt.memo.employee is some(employee) { found.push(employee) }
+  found + @linked_to
+}
 
 // A receipt isn't counted until it has a verdict, since it may be a promise that's counted already.
 pub fn Entry.received(self) -> Money {

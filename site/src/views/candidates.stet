@@ -11,8 +11,8 @@ import ./show
 import ./timeline { Timeline }
 import ./wording
 
-// More cards than this wait behind a button, unless they're in the verdict or were before, are a
-// promised match that the memo names, or make up the first sum that the receipt is equal to.
+// More cards than this wait behind a button, unless they're in the verdict or were before, were
+// in its items, are a promised match that the memo names, or make up the first sum that the receipt is equal to.
 const most_shown = 3
 
 pub view Candidates(receipt: Receipt, reading: desk.Reading) {
@@ -29,6 +29,7 @@ pub view Candidates(receipt: Receipt, reading: desk.Reading) {
     @shows_all,
     it => desk.draft.has(:pledge(it.id))
       or it.was_linked()
+      or it.was_in_items()
       or it.is_named_match()
       or @summed.has(it.id),
   )
@@ -160,7 +161,7 @@ fn icon_for(clue: Clue) -> icons.Drawing {
     :payer_is_tied(_) | :payer_resembles(_) => icons.users
     :payer_is(_) | :payer_is_anonymous => icons.user
     :memo_names(_) | :memo_has_surname | :memo_says_match(_, _) => icons.pen_line
-    :report_says_match(_, _) | :matches_their_gift => icons.list_tree
+    :report_says_match(_, _) | :matches_their_gift | :was_in_items(_) => icons.list_tree
     :amount_is(_) | :amount_is_sum(_) => icons.equal
     :was_linked => icons.link
     :on_schedule(_) => icons.calendar

@@ -224,3 +224,25 @@ test "a receipt that two tabs itemize is itemized once" {
   second.click("Cancel")
   expect standing(first) == all_waiting and standing(second) == all_waiting
 }
+
+fn put_back_from_desk(tab: BrowserTab) {
+  tab.click("Edit or remove this receipt")
+  tab.click("Put the payout back together")
+}
+
+test "put back together, it's beside everyone who was in it, even by a link that wasn't confirmed" {
+  set_time_limit(120s)
+  donors = ["Ann Lee", "Bo Park", "Cy Wu", "Di Fox", "Ed Moss"]
+  tab = arrives("Harbor Giving", 19, donors.map(it => terms(it, 100, "2027-01-01")))
+  itemize(tab, "Donor,Amount,Fee\nGus Pike,5,1\nAnn Lee,5\nBo Park,5\nCy Wu,5", "Queue 4 items")
+  tab.type("Find another promise or match", "Di F")
+  tab.click(css("[role=option]", showing: "Di Fox’s promise"))
+  put_back_from_desk(tab)
+  tab.reload()
+  expect standing(tab) == "1 | $500 | $0 | $500 | $19, not counted yet"
+  expect text_of(tab, ".option h3") == "Ann Lee | Bo Park | Cy Wu | Di Fox"
+  expect tab.texts(css(".clues li"))[0]
+    == "Ann Lee was in its items, before it was put back together"
+  expect advice(tab) == "New gift | Unsure"
+  expect reminders(tab) == "listed: Ed Moss | $100; held: Ann Lee | Bo Park | Cy Wu | Di Fox"
+}

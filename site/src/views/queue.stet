@@ -79,7 +79,11 @@ view Desk(waiting: Waiting, reading: desk.Reading) {
         <menus.Menu class="ghost icon small" aria-label="Edit or remove this receipt">
           view label() { <Icon name={icons.ellipsis}/> }
           <menus.MenuItem on.click={dialogs.open(:receipt(waiting))}>"Edit"</menus.MenuItem>
-          if @payout is none { <menus.MenuItem on.click={remove(waiting)}>"Remove"</menus.MenuItem> }
+          if waiting.entry.payout is some(id) and @payout is some(whole) {
+            <menus.MenuItem on.click={_ = desk.put_back(id, whole)}>"Put the payout back together"</menus.MenuItem>
+          } else {
+            <menus.MenuItem on.click={remove(waiting)}>"Remove"</menus.MenuItem>
+          }
         </menus.Menu>
       </Slip>
       if queue.has_twin(waiting, store.ledger) {

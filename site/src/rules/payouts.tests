@@ -1,0 +1,55 @@
+// The reminders that a payout holds.
+import ./helpers { check_from, day, match_from, paying, terms, tie }
+import ./ledger { Ledger }
+import ./receipt { PledgeId, Receipt, ReceiptId, Verdict }
+import ./reminders
+import ./ties { Tie }
+
+const donors: List<Text> = ["Ann Lee", "Bo Park", "Cy Wu", "Di Fox", "Acme"]
+
+// Each donor is overdue, and the items have no fees.
+fn itemized(payer: Str, items: [Receipt]) -> (Ledger, ReceiptId) {
+  var ledger = Ledger()
+  for donor in donors { ledger.add_pledge(terms(donor, 1000)) }
+  id = ledger.add_receipt(check_from(payer, items.sum(it => it.amount)))
+  ledger.itemize(id, items, 0)
+  (ledger, id)
+}
+
+fn held(ledger: Ledger, known: [Tie] = []) -> List<Text> {
+  reminders.lists(ledger, known, day("2027-01-01")).on_hold.map(it => it.pledge.terms.donor.text)
+}
+
+test "a payout's payer is no clue to its items" {
+  (ledger, _) = itemized("Ann Lee", [check_from("Bo Park", 5)])
+  expect held(ledger) == ["Bo Park"]
+}
+
+test "put back together, it holds those whom its items came from, matched or were linked to" {
+  var (ledger, id) =
+    itemized("Harbor", [check_from("Gus Pike", 5), match_from("Acme", 6, "A. Lee")])
+  gus = ledger.entries.keys()[0]
+  ledger.decide(gus, paying([(PledgeId(2), 5)]))
+  ledger.reopen(gus)
+  ledger.put_back(id)
+  expect held(ledger) == ["Ann Lee", "Bo Park", "Acme"]
+  expect held(ledger, [tie("Gus Pike", :spouse, "Di Fox")])
+    == ["Ann Lee", "Bo Park", "Di Fox", "Acme"]
+
+  ledger.revise_receipt(id, check_from("Harbor Trust", 12))
+  expect held(ledger) == ["Ann Lee", "Bo Park", "Acme"]
+  ledger.decide(id, Verdict {})
+  expect held(ledger).is_empty()
+}
+
+test "itemized again, it holds only those in its new items, and those it was linked to itself" {
+  var (ledger, id) = itemized("Harbor", [check_from("Ann Lee", 5)])
+  ledger.put_back(id)
+  ledger.decide(id, paying([(PledgeId(4), 5)]))
+  ledger.reopen(id)
+  expect held(ledger) == ["Ann Lee", "Di Fox"]
+  ledger.itemize(id, [check_from("Cy Wu", 5)], 0)
+  expect held(ledger) == ["Cy Wu"]
+  ledger.put_back(id)
+  expect held(ledger) == ["Cy Wu", "Di Fox"]
+}
