@@ -5,6 +5,7 @@ import ./rules/draft { Draft, Purpose }
 import ./rules/ledger { Refusal }
 import ./rules/matching
 import ./rules/names { Name }
+import ./rules/payouts
 import ./rules/queue
 import ./rules/receipt { Link, Receipt, ReceiptId, Verdict }
 import ./rules/reminders
@@ -48,10 +49,11 @@ pub fn read_receipt(item: queue.Waiting) -> Reading {
   receipt = item.entry.receipt
   found = candidates.find(item.entry, @open_pledges)
   employees = matching.employees(receipt, store.ledger, store.ties)
+  might_be_payout = payouts.might_be_next(item.entry, @open_pledges.go_betweens)
   Reading {
     candidates: found,
     employees,
-    suggestion: suggestion.suggest(receipt, found, employees),
+    suggestion: suggestion.suggest(receipt, found, employees, might_be_payout: might_be_payout),
   }
 }
 

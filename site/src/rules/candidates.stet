@@ -4,6 +4,7 @@ import ./ledger { Ledger }
 import ./might_be
 import ./money { Money }
 import ./names { Name }
+import ./payouts
 import ./pledge { Pledge }
 import ./receipt { Entry, PledgeId, Receipt }
 import ./ties { Connection, Tie }
@@ -18,8 +19,8 @@ pub data OpenPledge {
   employee_circle: List<Name>,
 }
 
-// `by_donor` has the pledges of each donor who has several.
-pub data OpenPledges { all: List<OpenPledge>, by_donor: List<Map<PledgeId, Pledge>> }
+// `by_donor` has the pledges of each donor who has several, and `go_betweens` might pay any of them.
+pub data OpenPledges { all: List<OpenPledge>, by_donor: List<Map<PledgeId, Pledge>>, go_betweens: List<Name> }
 
 pub data Candidate { key id: PledgeId, pledge: Pledge, clues: List<Clue> }
 
@@ -45,8 +46,8 @@ fn weight(clue: Clue) -> Int {
     :payer_resembles(_) => 15
     :on_schedule(_) => 9
     :payer_is(_) | :payer_is_anonymous => 2
-    // A sum is no reason to pay one promise before another.
-    :amount_is_sum(_) => 0
+    // Neither of these is a reason to pay one promise before another.
+    :amount_is_sum(_) | :payer_is_go_between => 0
     // The link may be the very mistake that the receipt was reopened for.
     :was_linked => 0
     // So may a report be, for a payout that was put back together.
@@ -82,7 +83,7 @@ pub fn open_pledges(ledger: Ledger, known_ties: [Tie]) -> OpenPledges {
     })
   }
 
-  OpenPledges { all: open, by_donor: by_donor(open, ledger) }
+  OpenPledges { all: open, by_donor: by_donor(open, ledger), go_betweens: payouts.go_betweens(ledger, known_ties) }
 }
 
 // "A. Lee" may be Ann or Amy, so a pledge can be in more than one of these.
@@ -156,6 +157,7 @@ pub fn find(entry: Entry, open: OpenPledges) -> List<Candidate> {
 
   receipt = entry.receipt
   sums = open.by_donor.filter_map(theirs => clues.sum_fit(receipt, theirs))
+  might_be_payout = payouts.might_be_next(entry, open.go_betweens)
   var found = List<Candidate>()
   for at, it in open.all {
     invariant every id: PledgeId { owed_on(found, id) <= open_on(open.all[..at], id) }
@@ -181,6 +183,8 @@ pub fn find(entry: Entry, open: OpenPledges) -> List<Candidate> {
     if entry.in_items is some(people) and clues.about_items(people, it.pledge.terms.donor, it.connections) is some(clue) {
       evidence.push(clue)
     }
+
+    if might_be_payout { evidence.push(:payer_is_go_between) }
 
     // A date supports other clues, but something is always due, so it's nothing by itself.
     if evidence.is_empty() { continue }

@@ -24,6 +24,7 @@ pub type Clue =
   | payer_is_tied(Connection)
   | payer_resembles(Connection)
   | payer_is_anonymous
+  | payer_is_go_between
   | memo_names(Name)
   | memo_has_surname
   | memo_says_match(employee: Name, is_tied_to_payer: Bool)

@@ -53,3 +53,40 @@ test "itemized again, it holds only those in its new items, and those it was lin
   ledger.put_back(id)
   expect held(ledger) == ["Cy Wu", "Di Fox"]
 }
+
+// The items are given their verdicts, and then another receipt comes.
+fn held_by_next(payer: Str, items: [Receipt], next: Str, known: [Tie] = []) -> List<Text> {
+  var (ledger, _) = itemized(payer, items)
+  for id in ledger.entries.keys() { ledger.decide(id, Verdict {}) }
+  ledger.add_receipt(check_from(next, 7))
+  held(ledger, known)
+}
+
+test "a payer who has passed on someone else's money holds every reminder, under any of their names" {
+  items = [
+    check_from("Harbor Giving", 5),
+    each(check_from("Gus Pike", 5), match_from("Heron", 5, "Gus Pike")),
+  ]
+  known = [tie("HG Payouts", :other_name, "Harbor Giving")]
+  for next in ["Harbor Giving", "HARBORGIVING INC", "HG Payouts"] {
+    expect held_by_next("Harbor Giving", items, next, known) == donors
+  }
+
+  expect held_by_next("Harbor Giving", items, "Harbor Bank", known).is_empty()
+}
+
+test "a payout of the payer's own money says nothing of their next receipt" {
+  known = [tie("Nan Moss", :other_name, "Eve Hart"), tie("Tom Reyes", :spouse, "Eve Hart")]
+  own = [check_from("E. Hart", 5), check_from("Nan Moss", 5), match_from("Eve Hart", 5, "Gus Pike")]
+  expect held_by_next("Eve Hart", own, "Eve Hart", known).is_empty()
+  expect held_by_next("Eve Hart", own + [check_from("Tom Reyes", 5)], "Eve Hart", known) == donors
+}
+
+test "an item isn't taken for the next payout, and one that's put back says no more of its payer" {
+  var (ledger, id) = itemized("Harbor", [check_from("Harbor", 5), check_from("Ann Lee", 5)])
+  expect held(ledger) == ["Ann Lee"]
+  ledger.add_receipt(check_from("Harbor", 7))
+  expect held(ledger) == donors
+  ledger.put_back(id)
+  expect held(ledger) == ["Ann Lee"]
+}

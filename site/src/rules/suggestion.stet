@@ -34,18 +34,20 @@ pub table Reason | confidence: Confidence | sentence: Str {
   with_extra     | :likely                | "There’s more here than they owe now, so the rest is a new gift."
   surname_fits   | :unsure                | "Only a surname and the amount point to this promise. Do you know them?"
   weak_clues     | :unsure                | "The clues are too thin to link it. Look them over before you call it new."
+  itemize_it | :unsure | "This payer has passed on other people’s money before. Itemize this receipt with its report."
   no_clues       | :clear                 | "No open promise has this payer, a relative of theirs or this amount."
 }
 
 pub data Suggestion { verdict: Verdict, reason: Reason }
 
 // `candidates` and `employees` have the likeliest first.
-pub fn suggest(receipt: Receipt, candidates: [Candidate], employees: [Employee]) -> Suggestion {
+pub fn suggest(receipt: Receipt, candidates: [Candidate], employees: [Employee], might_be_payout: Bool = false) -> Suggestion {
   claim if have_room_for(candidates, receipt) {
     is_within(result.verdict, receipt.amount, candidates)
   }
 
   best = best_guess(receipt, candidates, employees)
+  if might_be_payout { return Suggestion { ..best, reason: :itemize_it } }
   if fits_two_donors(candidates) { Suggestion { ..best, reason: :which_donor } } else { best }
 }
 
@@ -87,19 +89,20 @@ pub proof fn is_always_accepted(
   known_ties: [Tie],
   id: ReceiptId,
   employees: [Employee],
+  might_be_payout: Bool,
 ) {
   require ledger.entries.has(id) and ledger.entries[id].verdict is none
 
   spec receipt = ledger.entries[id].receipt
   claim if candidates.open_pledges(ledger, known_ties) returns open {
     if candidates.find(ledger.entries[id], open) returns found {
-      if suggest(receipt, found, employees) returns it { ledger.objection(id, it.verdict) is none }
+      if suggest(receipt, found, employees, might_be_payout: might_be_payout) returns it { ledger.objection(id, it.verdict) is none }
     }
   }
 
   prove if candidates.open_pledges(ledger, known_ties) returns open {
     if candidates.find(ledger.entries[id], open) returns found {
-      if suggest(receipt, found, employees) returns it {
+      if suggest(receipt, found, employees, might_be_payout: might_be_payout) returns it {
         every payment in it.verdict.payments { 0 < sum_toward(it.verdict.payments, payment.pledge) }
       }
     }

@@ -58,6 +58,11 @@ fn under_any_name(ties: [Tie], person: Name) -> List<Connection> {
 // Someone's name, and the others that are noted for them.
 pub fn all_names(ties: [Tie], person: Name) -> List<Name> { [person] + other_names(ties, person) }
 
+// Whether these are very likely one person's names.
+pub fn are_one(ties: [Tie], a: Name, b: Name) -> Bool {
+  all_names(ties, a).any(it => it.pays_as(b) or b.pays_as(it)) and not tells_apart(ties, a, b)
+}
+
 // These include the other names of their other names.
 fn other_names(ties: [Tie], person: Name) -> List<Name> {
   aliases = ties.filter(tie => tie.kind == :other_name)

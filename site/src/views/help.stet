@@ -24,7 +24,7 @@ pub view Help(on.close) {
         <li><b>"Thanks are free. "</b>"Thank as many people for a gift as you like."</li>
         <li>
           <b>"Nobody is listed for a reminder "</b>
-          "while the queue has a receipt with their name, a name that’s tied to them, an amount that they owe, or no name at all."
+          "while the queue has a receipt with their name, a name that’s tied to them, an amount that they owe, or no name at all, or one that may be a giving service’s next payout."
         </li>
       </ul>
       <shortcuts.Sheet commands={commands.all}/>

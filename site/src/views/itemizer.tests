@@ -41,6 +41,12 @@ fn itemized() -> BrowserTab {
   tab
 }
 
+fn confirmed() -> BrowserTab {
+  tab = itemized()
+  for _ in 0..5 { confirm(tab) }
+  tab
+}
+
 fn arrives(payer: Str, amount: Amount, promises: [Terms]) -> BrowserTab {
   var kept = book_of(promises)
   kept.ledger.add_receipt(check_from(payer, amount, "2027-02-01"))
@@ -245,4 +251,26 @@ test "put back together, it's beside everyone who was in it, even by a link that
     == "Ann Lee was in its items, before it was put back together"
   expect advice(tab) == "New gift | Unsure"
   expect reminders(tab) == "listed: Ed Moss | $100; held: Ann Lee | Bo Park | Cy Wu | Di Fox"
+}
+
+test "the service's next receipt holds every reminder until it's itemized" {
+  set_time_limit(120s)
+  tab = confirmed()
+  tab.click("Pledges")
+  import_rows(tab, "Donor,Amount,Due\nDi Fox,700,2027-01-01", "Import 1 pledge")
+  expect reminders(tab) == "listed: Di Fox | $700; held: "
+  add_receipt(tab, "Harbor Giving", "97")
+  expect reminders(tab) == "listed: ; held: Di Fox"
+  expect advice(tab) == "New gift | Unsure" and text_of(tab, ".advice").contains("Itemize this")
+  itemize(tab, "Donor,Amount,Fee\nGus Pike,105,8", "Queue 1 item")
+  expect reminders(tab) == "listed: Di Fox | $700; held: "
+  expect text_of(tab, ".slip .amount") == "$105" and advice(tab) == "New gift | Clear"
+}
+
+test "it's marked Unsure even when no promise is open" {
+  set_time_limit(120s)
+  tab = arrives("Harbor Giving", 97, [])
+  itemize(tab, "Donor,Amount,Fee\nGus Pike,105,8", "Queue 1 item")
+  add_receipt(tab, "Harbor Giving", "50")
+  expect advice(tab) == "New gift | Unsure" and text_of(tab, ".advice").contains("Itemize this")
 }

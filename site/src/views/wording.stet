@@ -14,6 +14,7 @@ pub fn clue(it: Clue) -> Text {
     :payer_is_tied(connection) => of_connection(connection)
     :payer_resembles(connection) => "The payer’s name is a little like {connection.name.text}"
     :payer_is_anonymous => "The payer has no name, so it could be anyone"
+    :payer_is_go_between => "The payer passes on other people’s money, so it could be anyone’s"
     :memo_names(name) => "The memo names {name.text}"
     :memo_has_surname => "The memo has their surname"
     :memo_says_match(employee, _) => "The memo calls it a match for {employee.text}"
