@@ -1,8 +1,24 @@
-// What the payouts so far say of their payers.
+// The payouts with their items, and what they say of their payers.
 import ./ledger { Ledger }
+import ./money { Money }
 import ./names { Name }
-import ./receipt { Entry }
+import ./receipt { Entry, Receipt, ReceiptId }
 import ./ties { Tie }
+
+pub data Itemized { key id: ReceiptId, whole: Receipt, fees: Money, items: List<Entry> }
+
+pub fn Itemized.waiting(self) -> Int { @items.count(it => it.is_waiting()) }
+
+// Those that have items waiting come first, and then the latest.
+pub fn list(ledger: Ledger) -> List<Itemized> {
+  var items = Map<ReceiptId, List<Entry>>()
+  for _, entry in ledger.entries {
+    if entry.payout is some(id) { items.get_or_insert(id, []).push(entry) }
+  }
+
+  all = ledger.payouts.map((id, it) => Itemized { id, whole: it.entry.receipt, fees: it.fees, items: items[id] })
+  all.sorted_by(it => (it.waiting() == 0, -it.whole.date.day_number(), -Int(it.id)))
+}
 
 // The payers who have a payout with someone else's money in it, under all their names.
 pub fn go_betweens(ledger: Ledger, known_ties: [Tie]) -> List<Name> {

@@ -4,10 +4,11 @@ import locale
 import widgets/dialog
 import ../desk
 import ../rules/queue { Waiting }
-import ../rules/receipt { Receipt }
+import ../rules/receipt { Entry, Receipt }
 import ../rules/report { Flaw, Report }
 import ../store
 import ./importer { SheetField, Warnings }
+import ./payouts { ItemList }
 import ./show
 
 const example = "Donor,Employer,Amount,Match,Fee\nAda Moreno,Northwind Labs,250,250,15"
@@ -57,32 +58,16 @@ pub view ItemizeDialog(payout: Waiting, on.close) {
 
 view Preview(found: Report, whole: Receipt) {
   <div class="preview">
-    <ItemList items={found.items}/>
+    <ItemList items={found.items.map(receipt => Entry { receipt })} marks_waiting={false}/>
     <dl id="balance">
       <div><dt>"Gifts"</dt><dd>{show.sum(found.gifts())}</dd></div>
       <div><dt>"Matches"</dt><dd>{show.sum(found.matches())}</dd></div>
       <div><dt>"Less fees"</dt><dd>{show.sum(found.fees)}</dd></div>
-      <div class="net">
+      <div class="net" class.off={found.flaw(whole) is not none}>
         <dt>"Comes to"</dt><dd>{show.sum(whole.amount + found.excess(whole))}</dd>
       </div>
-      <div><dt>"Payout"</dt><dd>{show.sum(whole.amount)}</dd></div>
     </dl>
   </div>
-}
-
-view ItemList(items: [Receipt]) {
-  <ul class="items" tabindex="0" aria-label="Items">
-    for index, item in items key index {
-      <li>
-        <span>
-          {item.payer.text}
-          if item.memo.employee is some(it) { <small>" matching {it.text}"</small> }
-        </span>
-        <small>{show.date(item.date)}</small>
-        <b>{show.sum(item.amount)}</b>
-      </li>
-    }
-  </ul>
 }
 
 view Outcome(flaw: Flaw?, problems: [Text]) {

@@ -4,6 +4,7 @@ import ../rules/book { Book }
 import ../rules/helpers { check_from, name, terms }
 import ../rules/money { Amount }
 import ../rules/pledge { Terms }
+import ../rules/receipt { ReceiptId, Verdict }
 import ./steps {
   add_receipt, advice, book_of, confirm, figures, import_rows, itemize, open_book, open_receipt,
   reminders, restore, text_of, to_thank,
@@ -68,7 +69,7 @@ test "a payout's items wait in its place, and hold their donors' reminders" {
   tab.click("Itemize")
   tab.type("Rows", harbor_report)
   expect text_of(tab, "#balance dd, #outcome")
-    == "$750 | $550 | $39 | $1,261 | $1,261 | It balances to the cent."
+    == "$750 | $550 | $39 | $1,261 | It balances to the cent."
   expect tab.count(css("#doubts")) == 0
   tab.click("Queue 5 items")
   expect standing(tab) == all_waiting
@@ -273,4 +274,86 @@ test "it's marked Unsure even when no promise is open" {
   itemize(tab, "Donor,Amount,Fee\nGus Pike,105,8", "Queue 1 item")
   add_receipt(tab, "Harbor Giving", "50")
   expect advice(tab) == "New gift | Unsure" and text_of(tab, ".advice").contains("Itemize this")
+}
+
+test "Receipts shows a payout with its items, and its download counts the money once" {
+  set_time_limit(120s)
+  tab = itemized()
+  confirm(tab)
+  tab.click("Receipts")
+  expect text_of(tab, "#payouts header :is(h3, p, b), #payouts .badge")
+    == "Harbor Giving | Feb 1 · 5 items | $1,261 | after $39 of fees | 4 still waiting"
+  expect text_of(tab, "#payouts li b") == "$500 | $500 | $200 | $50 | $50"
+  expect tab.count(css("#payouts .waiting")) == 4 and tab.count(css("tbody tr")) == 5
+  expect steps.row_with(tab, "Bo Park")[1]
+    .ends_with("Part of $1,261 from Harbor Giving, Feb 1, 2027")
+
+  tab.click("Download")
+  sheet = tab.downloads()[0].text()
+  expect sheet.lines()[0].ends_with(",New money,Payout")
+  expect sheet.lines()[1..].map(line => line.split(',').list()[2].replace(`"`, "")).sorted()
+    == ["200.00", "50.00", "50.00", "500.00", "500.00"]
+  tab.click("Import")
+  tab.type("Rows", sheet)
+  expect tab.is_disabled("Import 0 receipts") and text_of(tab, "#repeats").contains("5 receipts")
+}
+
+test "a payout is put back together only once its items are reopened, and that can be undone" {
+  set_time_limit(120s)
+  tab = confirmed()
+  button = "Put back together $1,261 from Harbor Giving, Feb 1"
+  for _ in 0..5 {
+    tab.click("Receipts")
+    tab.click(button)
+    expect tab.texts(css(".toast[data-kind=error]")).last()?.contains("Reopen them first") == true
+    at = tab.texts(css("tbody button")).find("Reopen") else panic("one has a verdict")
+    tab.click(css("tbody tr:nth-child({at + 1}) button"))
+    wait(1m)
+  }
+
+  tab.click("Receipts")
+  tab.click(button)
+  expect standing(tab) == whole and text_of(tab, ".slip h2") == "Harbor Giving"
+  expect text_of(tab, "#count-overdue") == ""
+  tab.click("Undo the last change")
+  expect standing(tab) == all_waiting
+
+  tab.click("Redo")
+  tab.click("This appeal")
+  tab.click("Download a backup")
+  itemize(tab, harbor_report, "Queue 5 items")
+  restore(tab, tab.downloads()[0].text())
+  expect standing(tab) == whole
+  expect reminders(tab) == "listed: ; held: Ann Lee | Northwind Labs | Bo Park"
+}
+
+test "many payouts are listed with the unfinished first, and then the latest" {
+  set_time_limit(120s)
+  var kept = book_of([])
+  for day in 1..=7 {
+    id = kept.ledger.add_receipt(check_from("Service {day}", 9, "2027-02-0{day}"))
+    kept.ledger.itemize(id, [check_from("Ann Lee", 10)], 1)
+    if day != 2 { kept.ledger.decide(ReceiptId(Int(id) + 1), Verdict {}) }
+  }
+
+  tab = open_book(kept)
+  tab.click("Receipts")
+  tab.click("Show 4 more")
+  expect text_of(tab, "#payouts article h3").replace("Service ", "") == "2 | 7 | 6 | 5 | 4 | 3 | 1"
+  expect text_of(tab, "#fees") == "$7"
+}
+
+test "a payout fits a phone, in its report, on the desk and under Receipts" {
+  set_time_limit(120s)
+  tab = before_itemizing()
+  tab.resize(360, 800)
+  expect not tab.overflows_horizontally(css("html"))
+  tab.click("Itemize")
+  tab.type("Rows", harbor_report.replace("Cy Wu", "Cy".repeat(30)))
+  expect not tab.overflows_horizontally(css("dialog"))
+  tab.click("Queue 5 items")
+  for screen in ["queue", "receipts"] {
+    tab.visit("/?screen={screen}")
+    expect not tab.overflows_horizontally(css("html"))
+  }
 }

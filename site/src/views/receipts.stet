@@ -1,6 +1,7 @@
 // Every receipt, with how its verdict divided it.
 import fields
 import icons { Icon }
+import locale
 import time { Date }
 import extra/data_table { DataTable }
 import ../desk
@@ -12,6 +13,7 @@ import ../screens
 import ../store
 import ./download { DownloadButton }
 import ./importer { ImportButton }
+import ./payouts { Payouts }
 import ./show
 
 data Row {
@@ -19,6 +21,7 @@ data Row {
   date: Date,
   payer: Text,
   memo: Text,
+  payout: Text,
   amount: Money,
   verdict: Text,
   credited: Text,
@@ -32,7 +35,7 @@ Row is fields.Fields
 pub view ReceiptsScreen() {
   live columns = [
     data_table.column("date", "Date"),
-    data_table.column("payer", "Payer", cell_class: "wrap", also_shows: ["memo"]),
+    data_table.column("payer", "Payer", cell_class: "wrap", also_shows: ["memo", "payout"]),
     data_table.column("verdict", "Verdict", filter: true),
     data_table.column("credited", "For", cell_class: "wrap"),
     data_table.column("amount", "Amount"),
@@ -56,6 +59,7 @@ pub view ReceiptsScreen() {
         <Icon name={icons.plus}/>"Add a receipt"
       </button>
     </header>
+    <Payouts/>
     <DataTable table={@table} label="Receipts" empty="Nothing has arrived yet.">
       view cell(row, field) { <Cell row={row} field={field}/> }
     </DataTable>
@@ -69,6 +73,8 @@ fn row_for(id: ReceiptId, entry: Entry) -> Row {
     date: entry.receipt.date,
     payer: entry.receipt.payer.text,
     memo: entry.receipt.memo.text,
+    payout: store.ledger.payout_of(entry).map(it => "{show.receipt(it)}, {locale.date(it.date)}")
+      else "",
     amount: entry.receipt.amount,
     verdict: stamp?.label else "Waiting",
     credited: credited(entry),
@@ -91,6 +97,9 @@ view Cell(row: Row, field: Str) {
     "date" => "{show.date(row.date)}"
     "payer" => <div>
       {row.payer} if not row.memo.is_empty() { <div><small class="muted">{row.memo}</small></div> }
+      if not row.payout.is_empty() {
+        <div><small class="muted">"Part of {row.payout}"</small></div>
+      }
     </div>
     "verdict" => <span class="badge" data-stamp={row.stamp?.name}>{row.verdict}</span>
     "credited" => "{row.credited}"
@@ -118,12 +127,15 @@ fn take_to_desk(row: Row) {
   }
 }
 
+// A payout has no line beside those of its items, so that a spreadsheet's sum counts it once.
 fn download_rows(rows: [Row]) {
-  headings: List<Text> = [
+  has_items = rows.any(it => not it.payout.is_empty())
+  var headings: List<Text> = [
     "Date", "Payer", "Amount", "Memo", "Verdict", "For", "Already counted", "New money",
   ]
+  if has_items { headings.push("Payout") }
   download.save_sheet("receipts", headings, rows.map(it => {
-    cells: List<Text> = [
+    var cells: List<Text> = [
       "{it.date}",
       it.payer,
       "{it.amount}",
@@ -133,6 +145,7 @@ fn download_rows(rows: [Row]) {
       "{it.old_promise}",
       "{it.new_money}",
     ]
+    if has_items { cells.push(it.payout) }
     cells
   }))
 }
