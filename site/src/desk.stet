@@ -143,7 +143,10 @@ pub fn itemize(payout: queue.Waiting, report: Report) -> Bool {
     book.ledger.itemize(payout.id, report.items, report.fees)
   })
 
-  if is_itemized { @chosen = @waiting.first_where(it => it.entry.payout == payout.id)?.id }
+  if is_itemized {
+    @chosen = @waiting.first_where(it => it.entry.payout == payout.id)?.id
+  }
+
   is_itemized
 }
 

@@ -77,9 +77,9 @@ pub table explain(refusal: Refusal) -> Str {
   :more_than_owed     => "That’s more than the pledge still owes."
   :less_than_settled  => "A pledge can’t be less than what has been paid or written off."
   :has_payments       => "Receipts are linked to this pledge. Reopen them first, or write off the rest."
-  :is_item => "That’s an item of a payout, which has to balance. Put the payout back together first."
-  :unbalanced => "The items, less the fees, don’t come to the payout."
-  :items_decided => "Some of its items have verdicts. Reopen them first."
+  :is_item            => "That’s an item of a payout, which has to balance. Put the payout back together first."
+  :unbalanced         => "The items, less the fees, don’t come to the payout."
+  :items_decided      => "Some of its items have verdicts. Reopen them first."
 }
 
 // Only the latest change is offered, so that the button always undoes what's written beside it.

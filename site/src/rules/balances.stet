@@ -1,8 +1,9 @@
-// Moves payments on and off pledges, and defines the sums that the ledger's claims are stated in.
-// Those are written apart from the code's own sums, so that one slip can't change both.
+// Moves payments on and off pledges, and items in and out of the queue. It also defines the sums
+// that the ledger's claims are stated in. Those are written apart from the code's own sums, so that
+// one slip can't change both.
 import ./money { Money }
 import ./pledge { Pledge }
-import ./receipt { Entry, Match, Payment, Payout, PledgeId, ReceiptId }
+import ./receipt { Entry, Match, Payment, Payout, PledgeId, Receipt, ReceiptId }
 
 pub fn pay(edit pledges: Map<PledgeId, Pledge>, payments: [Payment]) {
   claim differ_by(old pledges, pledges, payments)
@@ -26,16 +27,74 @@ pub fn take_back(edit pledges: Map<PledgeId, Pledge>, payments: [Payment]) {
   }
 }
 
+// The items wait under new ids, from `first_id` on.
+pub fn add_items(
+  edit entries: Map<ReceiptId, Entry>,
+  payout: ReceiptId,
+  items: [Receipt],
+  first_id: Int,
+) {
+  proved require every id, _ in entries { Int(id) < first_id }
+  claim has_added(old entries, entries, payout, items, first_id)
+
+  for at, receipt in items {
+    invariant has_added(old entries, entries, payout, items[..at], first_id)
+
+    entries[ReceiptId(first_id + at)] = Entry { receipt, payout }
+  }
+}
+
+pub spec fn has_added(
+  before: Map<ReceiptId, Entry>,
+  after: Map<ReceiptId, Entry>,
+  payout: ReceiptId,
+  items: [Receipt],
+  first_id: Int,
+) -> Bool {
+  added = items.sum(it => Money(it.amount))
+  have_same_sums(before, after)
+    and all_items_total(after) == all_items_total(before) + added
+    and (every id: ReceiptId {
+      items_total(after, id) == items_total(before, id) + if id == payout { added } else { 0 }
+    })
+    and every id: ReceiptId {
+      if first_id <= Int(id) < first_id + items.size {
+        after.get(id) is some(it)
+          and it.receipt == items[Int(id) - first_id]
+          and it.payout == payout
+          and it.verdict is none
+      } else {
+        after.get(id) == before.get(id)
+      }
+    }
+}
+
+pub fn remove_items(edit entries: Map<ReceiptId, Entry>, payout: ReceiptId) {
+  proved require every _, it in entries { it.payout != payout or it.verdict is none }
+  claim have_same_sums(old entries, entries)
+  claim all_items_total(entries) == all_items_total(old entries) - items_total(old entries, payout)
+  claim every id: ReceiptId {
+    id == payout or items_total(entries, id) == items_total(old entries, id)
+  }
+
+  claim every id, it in old entries { it.payout == payout or entries.get(id) == it }
+  claim every id, it in entries { it.payout != payout and (old entries).get(id) == it }
+
+  entries.retain((_, it) => it.payout != payout)
+}
+
 pub fn do_balance(payouts: Map<ReceiptId, Payout>, entries: Map<ReceiptId, Entry>) -> Bool {
   claim result == are_balanced(payouts, entries)
 
-  items = entries.values().filter(it => it.is_item())
-  payouts.all((id, payout) => {
-    total = items.sum(it => if it.payout == id { Money(it.receipt.amount) } else { 0 })
-    not entries.has(id) and total - payout.fees == payout.entry.receipt.amount
-  })
-    and items.all(item => item.payout is some(id) and payouts.has(id))
-    and items.sum(it => Money(it.receipt.amount)) == payouts.values().sum(it => it.entry.receipt.amount + it.fees)
+  all = entries.values()
+  for id, payout in payouts {
+    total = all.sum(it => if it.payout == id { Money(it.receipt.amount) } else { 0 })
+    if entries.has(id) or total - payout.fees != payout.entry.receipt.amount { return false }
+  }
+
+  if entries.any((_, it) => it.payout is some(id) and not payouts.has(id)) { return false }
+  in_all = all.sum(it => if it.is_item() { Money(it.receipt.amount) } else { 0 })
+  in_all == payouts.values().sum(it => it.entry.receipt.amount + it.fees)
 }
 
 // The same pledges, counting for the same amount, but with these payments made on them.
@@ -84,6 +143,17 @@ pub spec fn sum_of(payments: [Payment]) -> Money { payments.sum(payment => payme
 
 pub spec fn sum_toward(payments: [Payment], id: PledgeId) -> Money {
   payments.sum(payment => if payment.pledge == id { Money(payment.amount) } else { 0 })
+}
+
+// The entries' verdicts come to the same, as they do if only waiting receipts have come or gone.
+pub spec fn have_same_sums(before: Map<ReceiptId, Entry>, after: Map<ReceiptId, Entry>) -> Bool {
+  (every id: PledgeId {
+    after.values().sum(it => sum_toward(payments_of(it), id))
+      == before.values().sum(it => sum_toward(payments_of(it), id))
+  })
+    and after.values().sum(it => sum_of(payments_of(it)))
+      == before.values().sum(it => sum_of(payments_of(it)))
+    and after.values().sum(it => it.new_money()) == before.values().sum(it => it.new_money())
 }
 
 // What the items of one payout come to, or else those of them all.

@@ -19,8 +19,13 @@ pub data OpenPledge {
   employee_circle: List<Name>,
 }
 
-// `by_donor` has the pledges of each donor who has several, and `go_betweens` might pay any of them.
-pub data OpenPledges { all: List<OpenPledge>, by_donor: List<Map<PledgeId, Pledge>>, go_betweens: List<Name> }
+// `by_donor` has the pledges of each donor who has several, and `go_betweens` might pay any of
+// them.
+pub data OpenPledges {
+  all: List<OpenPledge>,
+  by_donor: List<Map<PledgeId, Pledge>>,
+  go_betweens: List<Name>,
+}
 
 pub data Candidate { key id: PledgeId, pledge: Pledge, clues: List<Clue> }
 
@@ -83,7 +88,11 @@ pub fn open_pledges(ledger: Ledger, known_ties: [Tie]) -> OpenPledges {
     })
   }
 
-  OpenPledges { all: open, by_donor: by_donor(open, ledger), go_betweens: payouts.go_betweens(ledger, known_ties) }
+  OpenPledges {
+    all: open,
+    by_donor: by_donor(open, ledger),
+    go_betweens: payouts.go_betweens(ledger, known_ties),
+  }
 }
 
 // "A. Lee" may be Ann or Amy, so a pledge can be in more than one of these.
@@ -146,7 +155,12 @@ pub fn find(entry: Entry, open: OpenPledges) -> List<Candidate> {
     if it.might_be_paid_by(entry) { result.any(shown => shown.pledge == it.pledge) }
   }
 
-  // So is one that's the sum of several.
+  // One that might be anyone's is shown beside them all.
+  claim if might_be.from_one_of(entry, open.go_betweens) {
+    every it in open.all { result.any(shown => shown.pledge == it.pledge) }
+  }
+
+  // One that's the sum of several is shown beside those.
   claim every theirs in open.by_donor {
     if clues.sum_fit(entry.receipt, theirs) is some(sum) {
       every it in open.all {
@@ -163,7 +177,9 @@ pub fn find(entry: Entry, open: OpenPledges) -> List<Candidate> {
     invariant every id: PledgeId { owed_on(found, id) <= open_on(open.all[..at], id) }
     invariant have_room_for(found, receipt)
     invariant every done in open.all[..at] {
-      if done.might_be_paid_by(entry) or sums.any(sum => sum.parts.has(done.id)) {
+      if might_be_payout
+          or done.might_be_paid_by(entry)
+          or sums.any(sum => sum.parts.has(done.id)) {
         found.any(shown => shown.pledge == done.pledge)
       }
     }
@@ -178,9 +194,12 @@ pub fn find(entry: Entry, open: OpenPledges) -> List<Candidate> {
       evidence.push(:amount_is_sum(sum))
     }
 
-    if entry.linked_to.any(name => name.is_like(it.pledge.terms.donor)) { evidence.push(:was_linked) }
+    if entry.linked_to.any(name => name.is_like(it.pledge.terms.donor)) {
+      evidence.push(:was_linked)
+    }
 
-    if entry.in_items is some(people) and clues.about_items(people, it.pledge.terms.donor, it.connections) is some(clue) {
+    if entry.in_items is some(people)
+        and clues.about_items(people, it.pledge.terms.donor, it.connections) is some(clue) {
       evidence.push(clue)
     }
 
@@ -201,9 +220,11 @@ pub spec fn OpenPledges.are_those_of(self, ledger: Ledger, known_ties: [Tie]) ->
     it.is_from(ledger, known_ties) and is_grouped(it.pledge.terms.donor, @by_donor, ledger)
   }
 
-  are_right and every id, pledge in ledger.pledges {
-    if pledge.outstanding() > 0 { @all.any(it => it.id == id) }
-  }
+  are_right
+    and payouts.has_go_betweens(@go_betweens, ledger, known_ties)
+    and every id, pledge in ledger.pledges {
+      if pledge.outstanding() > 0 { @all.any(it => it.id == id) }
+    }
 }
 
 pub spec fn OpenPledge.is_from(self, ledger: Ledger, known_ties: [Tie]) -> Bool {
@@ -267,9 +288,13 @@ pub fn Candidate.was_linked(self) -> Bool { @clues.has(:was_linked) }
 pub fn Candidate.was_in_items(self) -> Bool { @clues.any(clue => clue is :was_in_items(_)) }
 
 // Whether this is a promised match, and the memo says that it matches the same employee.
-pub fn Candidate.is_named_match(self) -> Bool { @clues.any(clue => clue is :memo_says_match(_, _) | :report_says_match(_, _)) }
+pub fn Candidate.is_named_match(self) -> Bool {
+  @clues.any(clue => clue is :memo_says_match(_, _) | :report_says_match(_, _))
+}
 
-pub fn Candidate.is_reported_match(self) -> Bool { @clues.any(clue => clue is :report_says_match(_, _)) }
+pub fn Candidate.is_reported_match(self) -> Bool {
+  @clues.any(clue => clue is :report_says_match(_, _))
+}
 
 // A payer who's tied to the employee, as another employer is, may be making a match of their own.
 // So their memo holds this promise's reminder, but doesn't suggest paying it.
@@ -286,7 +311,8 @@ pub fn Candidate.shares_a_surname(self) -> Bool {
 }
 
 pub fn Candidate.is_from_employer(self) -> Bool {
-  @clues.any(clue => clue is :payer_is_tied(it) and it.is_employer()) or @clues.has(:matches_their_gift)
+  @clues.any(clue => clue is :payer_is_tied(it) and it.is_employer())
+    or @clues.has(:matches_their_gift)
 }
 
 // An employer's money is seldom the employee's own, however well the rest fits.

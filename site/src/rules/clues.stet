@@ -76,6 +76,7 @@ fn from_name(payer: Name, donor: Name, connections: [Connection]) -> Clue? {
 }
 
 fn from_memo(memo: Memo, donor: Name, connections: [Connection]) -> Clue? {
+  claim if memo.employee?.key == donor.key { result is not none }
   claim if might_be.is_named(donor, memo) or might_be.has_surname(donor, memo) {
     result is not none
   }
@@ -105,13 +106,12 @@ pub fn about_items(in_items: [Name], donor: Name, connections: [Connection]) -> 
   claim if might_be.was_linked(in_items, donor) { result is not none }
   claim result is not some(:amount_is(_))
 
-  name = in_items.first_where(it => it.pays_as(donor))
-    else in_items.first_where(it => connections.any(tied => it.pays_as(tied.name)))
-  :was_in_items(try name)
+  if in_items.first_where(it => it.pays_as(donor)) is some(name) { return :was_in_items(name) }
+  :was_in_items(try in_items.first_where(it => connections.any(tied => it.pays_as(tied.name))))
 }
 
-// The clue that a receipt is the match that a pledge promised. `known_as` has the employee's names, and
-// `circle` has the employee, and everyone who's tied to them.
+// The clue that a receipt is the match that a pledge promised. `known_as` has the employee's names,
+// and `circle` has the employee, and everyone who's tied to them.
 pub fn about_match(receipt: Receipt, pledge: Pledge, known_as: [Name], circle: [Name]) -> Clue? {
   claim if might_be.promised_match(receipt, pledge) { result is not none }
 

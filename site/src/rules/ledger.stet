@@ -66,7 +66,9 @@ pub fn Ledger.received(self) -> Money { @entries.values().sum(entry => entry.rec
 pub fn Ledger.outstanding(self) -> Money { @pledges.values().sum(pledge => pledge.outstanding()) }
 
 // The receipt that an item came in.
-pub fn Ledger.payout_of(self, entry: Entry) -> Receipt? { @payouts.get(try entry.payout)?.entry.receipt }
+pub fn Ledger.payout_of(self, entry: Entry) -> Receipt? {
+  @payouts.get(try entry.payout)?.entry.receipt
+}
 
 pub fn Ledger.add_pledge(edit self, terms: Terms) -> ignorable PledgeId {
   claim @raised() == old @raised() + terms.amount
@@ -152,13 +154,13 @@ pub fn Ledger.reopen(edit self, id: ReceiptId) {
 
 // The ledger as it would be if each of these links had been confirmed, and then reopened.
 pub fn Ledger.with_links(self, links: [Link]) -> Ledger {
-  claim identical(result.pledges, @pledges)
+  claim identical(result.pledges, @pledges) and identical(result.payouts, @payouts)
   claim every id, entry in @entries { result.keeps(id, entry) }
   claim every link in links { result.remembers(link) }
 
   var noted = copy self
   for at, link in links {
-    invariant identical(noted.pledges, @pledges)
+    invariant identical(noted.pledges, @pledges) and identical(noted.payouts, @payouts)
     invariant every id, entry in @entries { noted.keeps(id, entry) }
     invariant every done in links[..at] { noted.remembers(done) }
 
@@ -225,30 +227,106 @@ pub fn Ledger.remove_receipt(edit self, id: ReceiptId) {
 
 // Makes a waiting receipt a payout, and puts its items in the queue in its place.
 pub fn Ledger.itemize(edit self, id: ReceiptId, items: [Receipt], fees: Fees) {
+  // It's accepted just when the items, less the fees, equal a waiting receipt that's no item
+  // itself.
+  claim succeeds
+    == ((old @entries).get(id) is some(was)
+      and was.verdict is none
+      and was.payout is none
+      and items.sum(it => Money(it.amount)) - fees == was.receipt.amount)
+  claim if fails {
+    identical(self, old self)
+  } else {
+    @payouts.get(id)?.entry == (old @entries).get(id) and @payouts.get(id)?.fees == fees
+  }
+
+  // Each item waits, for its full amount, and no other receipt changes.
+  claim if succeeds {
+    every at in 0..items.size {
+      @entries.get(ReceiptId(old @next_id + at)) is some(it)
+        and it.receipt == items[at]
+        and it.payout == id
+        and it.verdict is none
+    }
+  }
+
+  claim every other, entry in old @entries { other == id or @entries.get(other) == entry }
+
+  // The fees reduce nothing.
+  claim identical(@pledges, old @pledges)
+  claim @raised() == old @raised()
+
   @expect_waiting(id)
   @expect_whole(id)
   if items.sum(it => Money(it.amount)) - fees != @entries[id].receipt.amount {
     fail Refusal.unbalanced
   }
 
+  prove not @payouts.has(id) and balances.items_total(@entries, id) == 0
   @payouts[id] = Payout { entry: @entries[id], fees }
   @entries.retain((other, _) => other != id)
-  for receipt in items {
-    @entries[ReceiptId(@next_id)] = Entry { receipt, payout: id }
-    @next_id += 1
+  prove every other: ReceiptId {
+    balances.items_total(@entries, other) == balances.items_total(old @entries, other)
   }
+
+  prove balances.all_items_total(@entries) == balances.all_items_total(old @entries)
+  prove balances.have_same_sums(old @entries, @entries)
+  balances.add_items(edit @entries, id, items, @next_id)
+  @next_id += items.size
+  prove every other, _ in @payouts { @entries.get(other) is none }
+  prove balances.items_total(@entries, id) == balances.before_fees(@payouts[id])
+  prove balances.have_same_sums(old @entries, @entries)
 }
 
 // Makes a payout the waiting receipt that it was. It remembers who was in its items, since their
 // money may well be in it still.
 pub fn Ledger.put_back(edit self, id: ReceiptId) {
+  claim succeeds
+    == ((old @payouts).has(id)
+      and every _, it in old @entries { it.payout != id or it.verdict is none })
+  claim if fails {
+    identical(self, old self)
+  } else {
+    not @payouts.has(id)
+      and @entries.get(id) is some(it)
+      and it == Entry { ..(old @payouts)[id].entry, in_items: it.in_items }
+  }
+
+  claim every other, entry in old @entries { entry.payout == id or @entries.get(other) == entry }
+  claim identical(@pledges, old @pledges)
+  claim @raised() == old @raised()
+
+  // It might be from everyone whom its items came from, matched or were linked to.
+  claim if succeeds {
+    every _, item in old @entries {
+      if item.payout == id {
+        @entries[id].in_items is some(people) and might_be.has_people_of(people, item)
+      }
+    }
+  }
+
   whole = copy (@payouts.get(id)?.entry else fail Refusal.gone)
   items = @entries.values().filter(it => it.payout == id)
   if items.any(it => not it.is_waiting()) { fail Refusal.items_decided }
 
   @payouts.retain((other, _) => other != id)
-  @entries.retain((_, it) => it.payout != id)
-  @entries[id] = Entry { ..whole, in_items: names.without_repeats(items.flat_map(it => it.people())) }
+  prove @payouts.values().sum(balances.before_fees)
+    == (old @payouts).values().sum(balances.before_fees) - balances.before_fees((old @payouts)[id])
+  balances.remove_items(edit @entries, id)
+  prove not @entries.has(id)
+  prove balances.all_items_total(@entries) == @payouts.values().sum(balances.before_fees)
+  @entries[id] = Entry { ..whole, in_items: people_in(items) }
+  prove balances.have_same_sums(old @entries, @entries)
+}
+
+// Everyone whom the items came from, matched or were linked to.
+fn people_in(items: [Entry]) -> List<Name> {
+  claim every item in items { might_be.has_people_of(result, item) }
+
+  employees = items.filter_map(it => it.receipt.memo.employee)
+  names.without_repeats(
+    items.map(it => it.receipt.payer) + employees + items.flat_map(it => it.linked_to)
+  )
 }
 
 fn Ledger.expect_whole(self, id: ReceiptId) {
@@ -289,6 +367,8 @@ pub fn Ledger.remove_pledge(edit self, id: PledgeId) {
   pledge = @pledges.get(id) else fail Refusal.gone
   if pledge.paid > 0 { fail Refusal.has_payments }
   @pledges.retain((other, _) => other != id)
+  prove @pledges.values().sum(it => it.counted())
+    == (old @pledges).values().sum(it => it.counted()) - (old @pledges)[id].counted()
 }
 
 // Gives up on the rest of a pledge, which takes it out of the total.

@@ -17,8 +17,28 @@ pub spec fn theirs_is_waiting(donor: Name, ledger: Ledger, known_ties: [Tie]) ->
 
 pub spec fn theirs(entry: Entry, donor: Name, ledger: Ledger, known_ties: [Tie]) -> Bool {
   promises = open_promises(donor, ledger)
-  (any pledge in promises { for_pledge(entry, pledge, known_ties) })
-    or sum_across(entry.receipt, promises)
+  (any pledge in promises {
+    for_pledge(entry, pledge, known_ties) or anyones(entry, ledger, known_ties)
+  }) or sum_across(entry.receipt, promises)
+}
+
+// It isn't an item, and its payer has a payout with someone else's money in it.
+pub spec fn anyones(entry: Entry, ledger: Ledger, known_ties: [Tie]) -> Bool {
+  opaque
+
+  entry.payout is none and any _, item in ledger.entries {
+    passed_on_by(item, ledger, known_ties)?.key == entry.receipt.payer.key
+  }
+}
+
+pub spec fn from_one_of(entry: Entry, go_betweens: [Name]) -> Bool {
+  entry.payout is none and any it in go_betweens { it.key == entry.receipt.payer.key }
+}
+
+// Who passed this on, if it's an item of someone else's payout.
+pub spec fn passed_on_by(item: Entry, ledger: Ledger, known_ties: [Tie]) -> Name? {
+  payer = ledger.payouts.get(try item.payout)?.entry.receipt.payer else return none
+  if ties.are_one(known_ties, payer, item.receipt.payer) { none } else { payer }
 }
 
 // These include the ones under other forms of the donor's name.
@@ -45,7 +65,8 @@ pub spec fn for_pledge(entry: Entry, pledge: Pledge, known_ties: [Tie]) -> Bool 
 }
 
 // The payer has the donor's name, a word of it or no name at all, or else the memo has their name
-// or their surname. Either may be spaced otherwise than the donor's name is.
+// or their surname. Either may be spaced otherwise than the donor's name is. Or else a payout's
+// report calls it a match for them.
 pub spec fn from_donor(receipt: Receipt, donor: Name) -> Bool {
   opaque
 
@@ -53,6 +74,7 @@ pub spec fn from_donor(receipt: Receipt, donor: Name) -> Bool {
     or is_nameless(receipt.payer)
     or is_named(donor, receipt.memo)
     or has_surname(donor, receipt.memo)
+    or receipt.memo.employee?.key == donor.key
 }
 
 pub spec fn is_payer(payer: Name, donor: Name) -> Bool {
@@ -73,6 +95,12 @@ pub spec fn was_linked(linked_to: [Name], donor: Name) -> Bool {
 
 pub spec fn was_in_items(entry: Entry, donor: Name) -> Bool {
   entry.in_items is some(people) and was_linked(people, donor)
+}
+
+pub spec fn has_people_of(people: [Name], item: Entry) -> Bool {
+  was_linked(people, item.receipt.payer)
+    and (if item.receipt.memo.employee is some(employee) { was_linked(people, employee) })
+    and every name in item.linked_to { was_linked(people, name) }
 }
 
 spec fn is_nameless(payer: Name) -> Bool {

@@ -253,7 +253,7 @@ pub fn Name.is_spelled_out_in(self, words: [Text]) -> Bool {
 // The same, but a name that has only common words, such as "The Giving Fund", is found too, if they
 // come together and in order.
 pub fn Name.is_mentioned_in(self, words: [Text]) -> Bool {
-  if @words.size > 0 { return @is_spelled_out_in(words) }
+  if @memo_words.size > 0 { return @is_spelled_out_in(words) }
 
   text = " {words.join(" ")}  {@respaced_in(words).join(" ")} "
   text.contains(" {@key} ") or text.contains(" {@key}s ")
@@ -275,6 +275,8 @@ fn names_nobody(words: [Text]) -> Bool {
 
 // The names without repeats, in the order that they first come.
 pub fn without_repeats(names: [Name]) -> List<Name> {
+  claim every name in names { result.any(it => it.key == name.key) }
+
   var seen = Set<Text>(), kept = List<Name>()
   for name in names {
     if seen.has(name.key) { continue }

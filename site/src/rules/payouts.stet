@@ -1,5 +1,6 @@
 // The payouts with their items, and what they say of their payers.
 import ./ledger { Ledger }
+import ./might_be
 import ./money { Money }
 import ./names { Name }
 import ./receipt { Entry, Receipt, ReceiptId }
@@ -16,12 +17,20 @@ pub fn list(ledger: Ledger) -> List<Itemized> {
     if entry.payout is some(id) { items.get_or_insert(id, []).push(entry) }
   }
 
-  all = ledger.payouts.map((id, it) => Itemized { id, whole: it.entry.receipt, fees: it.fees, items: items[id] })
+  all = ledger.payouts.map((id, it) => Itemized {
+    id,
+    whole: it.entry.receipt,
+    fees: it.fees,
+    items: items[id],
+  })
+
   all.sorted_by(it => (it.waiting() == 0, -it.whole.date.day_number(), -Int(it.id)))
 }
 
 // The payers who have a payout with someone else's money in it, under all their names.
 pub fn go_betweens(ledger: Ledger, known_ties: [Tie]) -> List<Name> {
+  claim has_go_betweens(result, ledger, known_ties)
+
   var found = List<Name>()
   for _, entry in ledger.entries {
     payer = ledger.payout_of(entry)?.payer else continue
@@ -33,7 +42,15 @@ pub fn go_betweens(ledger: Ledger, known_ties: [Tie]) -> List<Name> {
   found
 }
 
+pub spec fn has_go_betweens(payers: [Name], ledger: Ledger, known_ties: [Tie]) -> Bool {
+  every _, item in ledger.entries {
+    if might_be.passed_on_by(item, ledger, known_ties) is some(payer) { payers.has(payer) }
+  }
+}
+
 // Whether this may be a go-between's next payout, and so might be anyone's.
 pub fn might_be_next(entry: Entry, payers: [Name]) -> Bool {
+  claim if might_be.from_one_of(entry, payers) { result }
+
   not entry.is_item() and payers.any(it => entry.receipt.payer.pays_as(it))
 }

@@ -46,12 +46,26 @@ pub fn Memo.of(written: Str, cells: [Cell] = [], employee: Name? = none) -> Memo
 }
 
 // `cells` is left out if there are none, so that such a receipt takes no room for them.
-pub data SavedReceipt { payer: Name, amount: Amount, date: Day, memo: Text, cells: List<Cell>?, employee: Name? }
+pub data SavedReceipt {
+  payer: Name,
+  amount: Amount,
+  date: Day,
+  memo: Text,
+  cells: List<Cell>?,
+  employee: Name?,
+}
 
 pub Receipt is StandIn {
   fn stand_in(self) -> SavedReceipt {
     cells: List<Cell>? = if @memo.cells.is_empty() { none } else { @memo.cells }
-    SavedReceipt { payer: @payer, amount: @amount, date: @date, memo: @memo.text, cells, employee: @memo.employee }
+    SavedReceipt {
+      payer: @payer,
+      amount: @amount,
+      date: @date,
+      memo: @memo.text,
+      cells,
+      employee: @memo.employee,
+    }
   }
 
   fn from_stand_in(take saved: SavedReceipt) -> Receipt? {
@@ -106,13 +120,6 @@ pub data Link { receipt: ReceiptId, pledge: PledgeId }
 pub fn Entry.is_waiting(self) -> Bool { @verdict is none }
 
 pub fn Entry.is_item(self) -> Bool { @payout is not none }
-
-// Everyone whom the receipt came from, matches or was linked to.
-pub fn Entry.people(self) -> List<Name> {
-  var found: List<Name> = [@receipt.payer]
-  if @receipt.memo.employee is some(employee) { found.push(employee) }
-  found + @linked_to
-}
 
 // A receipt isn't counted until it has a verdict, since it may be a promise that's counted already.
 pub fn Entry.received(self) -> Money {

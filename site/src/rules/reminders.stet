@@ -134,6 +134,13 @@ pub fn lists(ledger: Ledger, known_ties: [Tie], today: Date) -> Lists {
     not might_be.theirs_is_waiting(it.pledge.terms.donor, ledger, known_ties)
   }
 
+  // So nobody at all is listed while a receipt that may be a go-between's next payout waits.
+  claim every _, entry in ledger.entries {
+    if entry.verdict is none and might_be.anyones(entry, ledger, known_ties) {
+      result.to_remind.is_empty()
+    }
+  }
+
   // Nobody is asked for nothing, or for more than they owe.
   claim every it in result.to_remind { 0 < it.amount <= ledger.pledges[it.id].outstanding() }
 
@@ -152,6 +159,19 @@ pub fn lists(ledger: Ledger, known_ties: [Tie], today: Date) -> Lists {
   }
 
   all = overdue(ledger, known_ties, today).sorted_by(it => -it.amount.units)
+  prove every it in all {
+    might_be.open_promises(it.pledge.terms.donor, ledger).has(it.pledge)
+  }
+
+  prove every _, entry in ledger.entries {
+    if entry.verdict is none and might_be.anyones(entry, ledger, known_ties) {
+      every it in all {
+        might_be.theirs(entry, it.pledge.terms.donor, ledger, known_ties)
+          and not it.held_by.is_empty()
+      }
+    }
+  }
+
   Lists {
     to_remind: all.filter(it => it.held_by.is_empty()),
     on_hold: all.filter(it => not it.held_by.is_empty()),

@@ -6,7 +6,21 @@ import ./names
 import ./pledge { Day }
 import ./receipt { Cell }
 
-pub type Column = name | amount | date | memo | installments | cadence | matching | first_name | last_name | employer | company | match_amount | fee
+pub type Column =
+  | name
+  | amount
+  | date
+  | memo
+  | installments
+  | cadence
+  | matching
+  | first_name
+  | last_name
+  | employer
+  | company
+  | match_amount
+  | fee
+
 pub type Places = Map<Column, Size>
 
 pub data Reading<T> { items: List<T> = [], problems: List<Text> = [] }
@@ -58,7 +72,8 @@ pub fn find_columns(written: [Text], headings_of: fn(Column) -> Text) -> Places 
   for column in Column.all {
     known_as = headings_of(column)
     if known_as.is_empty() { continue }
-    found = known_as.split(',').list().filter_map(heading => headings.find_where(it => it == heading))
+    found =
+      known_as.split(',').list().filter_map(heading => headings.find_where(it => it == heading))
     if found.first() is some(place) { places[column] = place }
   }
 

@@ -203,10 +203,27 @@ fn copies_in(ledger: Ledger) -> Map<Fingerprint, Int> {
 fn whole_copies_in(ledger: Ledger) -> Map<Fingerprint, Int> {
   claim every row: Fingerprint { (result.get(row) else 0) == times_whole(ledger, row) }
 
+  deposits = ledger.entries.values().filter(it => not it.is_item())
+    + ledger.payouts.values().map(it => it.entry)
   var copies = Map<Fingerprint, Int>()
-  for _, it in ledger.payouts { copies.get_or_insert(of_receipt(it.entry.receipt), 0) += 1 }
-  for _, entry in ledger.entries {
-    if not entry.is_item() { copies.get_or_insert(of_receipt(entry.receipt), 0) += 1 }
+  for at, entry in deposits {
+    invariant every row: Fingerprint {
+      (copies.get(row) else 0) == deposits[..at].count(it => of_receipt(it.receipt) == row)
+    }
+
+    copies.get_or_insert(of_receipt(entry.receipt), 0) += 1
+  }
+
+  prove every row: Fingerprint {
+    ledger.entries.values()
+        .filter(it => not it.is_item())
+        .count(it => of_receipt(it.receipt) == row)
+      == ledger.entries.values().count(it => it.payout is none and of_receipt(it.receipt) == row)
+  }
+
+  prove every row: Fingerprint {
+    ledger.payouts.values().map(it => it.entry).count(it => of_receipt(it.receipt) == row)
+      == ledger.payouts.values().count(it => of_receipt(it.entry.receipt) == row)
   }
 
   copies

@@ -34,14 +34,19 @@ pub table Reason | confidence: Confidence | sentence: Str {
   with_extra     | :likely                | "There’s more here than they owe now, so the rest is a new gift."
   surname_fits   | :unsure                | "Only a surname and the amount point to this promise. Do you know them?"
   weak_clues     | :unsure                | "The clues are too thin to link it. Look them over before you call it new."
-  itemize_it | :unsure | "This payer has passed on other people’s money before. Itemize this receipt with its report."
+  itemize_it     | :unsure                | "This payer has passed on other people’s money before. Itemize this receipt with its report."
   no_clues       | :clear                 | "No open promise has this payer, a relative of theirs or this amount."
 }
 
 pub data Suggestion { verdict: Verdict, reason: Reason }
 
 // `candidates` and `employees` have the likeliest first.
-pub fn suggest(receipt: Receipt, candidates: [Candidate], employees: [Employee], might_be_payout: Bool = false) -> Suggestion {
+pub fn suggest(
+  receipt: Receipt,
+  candidates: [Candidate],
+  employees: [Employee],
+  might_be_payout: Bool = false,
+) -> Suggestion {
   claim if have_room_for(candidates, receipt) {
     is_within(result.verdict, receipt.amount, candidates)
   }
@@ -96,7 +101,9 @@ pub proof fn is_always_accepted(
   spec receipt = ledger.entries[id].receipt
   claim if candidates.open_pledges(ledger, known_ties) returns open {
     if candidates.find(ledger.entries[id], open) returns found {
-      if suggest(receipt, found, employees, might_be_payout: might_be_payout) returns it { ledger.objection(id, it.verdict) is none }
+      if suggest(receipt, found, employees, might_be_payout: might_be_payout) returns it {
+        ledger.objection(id, it.verdict) is none
+      }
     }
   }
 
@@ -136,11 +143,16 @@ fn promised_match(receipt: Receipt, candidates: [Candidate]) -> Suggestion? {
 fn reported_match(receipt: Receipt, candidates: [Candidate], employee: Name) -> Suggestion {
   claim is_within(result.verdict, receipt.amount, candidates)
 
+  // All of it is placed, so none of it is called a gift.
+  claim sum_of(result.verdict.payments) + result.verdict.matches.sum(it => it.amount)
+    == receipt.amount
+
   promised = candidates.filter(it => it.is_reported_match())
   theirs = promised.filter(it => it.is_known_payer())
-  var verdict = paying_matches(theirs, receipt.amount)
-  if Amount.of(receipt.amount - verdict.on_pledges()) is some(amount) {
-    verdict.matches.push(Match { employee, amount })
+  paid = paying_matches(theirs, receipt.amount)
+  verdict = Verdict {
+    payments: paid.payments,
+    matches: matching_for(employee, receipt.amount - paid.on_pledges()).matches,
   }
 
   reason: Reason = match theirs {
@@ -211,12 +223,15 @@ fn exact(receipt: Receipt, theirs: [Candidate], matched: [Employee]) -> Suggesti
   }
 
   if matched.first_where(it => it.unmatched == receipt.amount) is some(employee) {
-    return Suggestion { verdict: matching_for(employee, receipt.amount), reason: :matches_gift }
+    return Suggestion {
+      verdict: matching_for(employee.name, receipt.amount),
+      reason: :matches_gift,
+    }
   }
 
   together = Verdict {
     payments: next_installments(theirs),
-    matches: matched.flat_map(it => matching_for(it, it.unmatched).matches),
+    matches: matched.flat_map(it => matching_for(it.name, it.unmatched).matches),
   }
 
   if together.on_pledges() + together.matched() != receipt.amount { return none }
@@ -243,7 +258,10 @@ fn inexact(receipt: Receipt, theirs: [Candidate], matched: [Employee]) -> Sugges
   if theirs.is_empty() {
     employee = try matched.first()
     if employee.unmatched == 0 and not matching.says_match(receipt) { return none }
-    return Suggestion { verdict: matching_for(employee, receipt.amount), reason: :probable_match }
+    return Suggestion {
+      verdict: matching_for(employee.name, receipt.amount),
+      reason: :probable_match,
+    }
   }
 
   has_extra = memo_has(receipt, ["extra", "additional", "plus"])
@@ -295,7 +313,7 @@ fn paying_in_turn(candidates: [Candidate], money: Money, owed: fn(Candidate) -> 
   verdict
 }
 
-fn matching_for(employee: Employee, money: Money) -> Verdict {
+fn matching_for(employee: Name, money: Money) -> Verdict {
   amount = Amount.of(money) else return Verdict {}
-  Verdict { matches: [Match { employee: employee.name, amount }] }
+  Verdict { matches: [Match { employee, amount }] }
 }

@@ -24,6 +24,12 @@ pub fn Totals.of(ledger: Ledger) -> Totals {
   claim result.received == ledger.entries.values().sum(it => amount_if(it.verdict is not none, it))
   claim result.waiting == ledger.entries.values().sum(it => amount_if(it.verdict is none, it))
 
+  // With the fees taken off, they come to what was deposited, where a payout counts once, whole.
+  claim result.fees == ledger.payouts.values().sum(it => Money(it.fees))
+  claim result.received + result.waiting - result.fees
+    == ledger.entries.values().sum(it => amount_if(it.payout is none, it))
+      + ledger.payouts.values().sum(it => Money(it.entry.receipt.amount))
+
   // What's outstanding is what was promised, less what's written off and what has been kept.
   claim result.outstanding + result.on_pledges
     == ledger.pledges.values().sum(it => it.terms.amount - it.written_off)

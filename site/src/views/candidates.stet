@@ -12,7 +12,8 @@ import ./timeline { Timeline }
 import ./wording
 
 // More cards than this wait behind a button, unless they're in the verdict or were before, were
-// in its items, are a promised match that the memo names, or make up the first sum that the receipt is equal to.
+// in its items, are a promised match that the memo names, or make up the first sum that the receipt
+// is equal to.
 const most_shown = 3
 
 pub view Candidates(receipt: Receipt, reading: desk.Reading) {

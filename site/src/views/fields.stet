@@ -46,5 +46,7 @@ pub view NameField(label: Str, edit text: Text, hint: Str = "") {
 }
 
 pub view AmountField(label: Str, edit text: Text, is_fixed: Bool = false) {
-  <label>{label}<input inputmode="decimal" autocomplete="off" disabled={is_fixed} value={edit @text}/></label>
+  <label>
+    {label}<input inputmode="decimal" autocomplete="off" disabled={is_fixed} value={edit @text}/>
+  </label>
 }

@@ -1,6 +1,5 @@
 // Payouts, from their reports to the thanks. Today is March 1, 2027.
 import test_tabs { BrowserTab, css, role, wait }
-import ../rules/book { Book }
 import ../rules/helpers { check_from, name, terms }
 import ../rules/money { Amount }
 import ../rules/pledge { Terms }

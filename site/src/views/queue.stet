@@ -80,7 +80,9 @@ view Desk(waiting: Waiting, reading: desk.Reading) {
           view label() { <Icon name={icons.ellipsis}/> }
           <menus.MenuItem on.click={dialogs.open(:receipt(waiting))}>"Edit"</menus.MenuItem>
           if waiting.entry.payout is some(id) and @payout is some(whole) {
-            <menus.MenuItem on.click={_ = desk.put_back(id, whole)}>"Put the payout back together"</menus.MenuItem>
+            <menus.MenuItem on.click={_ = desk.put_back(id, whole)}>
+              "Put the payout back together"
+            </menus.MenuItem>
           } else {
             <menus.MenuItem on.click={remove(waiting)}>"Remove"</menus.MenuItem>
           }
@@ -89,7 +91,11 @@ view Desk(waiting: Waiting, reading: desk.Reading) {
       if queue.has_twin(waiting, store.ledger) {
         <p class="alert warning" id="twin">
           "Another receipt has this payer, amount and date. If it was entered twice, "
-          if @payout is none { "remove this one." } else { "remove the other, or put this payout back together." }
+          if @payout is none {
+            "remove this one."
+          } else {
+            "remove the other, or put this payout back together."
+          }
         </p>
       }
     </div>

@@ -29,7 +29,8 @@ pub view Slip(receipt: Receipt, payout: Receipt?, stamp: Stamp, children: view()
     }
     if payout is some(whole) {
       <p id="payout" class="stub">
-        <Icon name={icons.list_tree}/>"Part of the payout of {show.receipt(whole)}, {show.date(whole.date)}"
+        <Icon name={icons.list_tree}/>
+        "Part of the payout of {show.receipt(whole)}, {show.date(whole.date)}"
       </p>
     }
   </article>

@@ -20,7 +20,10 @@ pub view Total() {
       </dl>
     </div>
     if @totals.fees > 0 {
-      <dl class="fees" data-tip="Kept back from payouts. Donors get full credit, so fees reduce nothing.">
+      <dl
+        class="fees"
+        data-tip="Kept back from payouts. Donors get full credit, so fees reduce nothing."
+      >
         <dt>"Fees"</dt><dd id="fees">{show.sum(@totals.fees)}</dd>
       </dl>
     }

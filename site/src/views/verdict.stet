@@ -41,7 +41,13 @@ pub view VerdictForm(waiting: Waiting, reason: Reason) {
         "Call it new"
       </button>
       if not waiting.entry.is_item() {
-        <button type="button" data-tip="Many gifts or a fee in one deposit" on.click={dialogs.open(:itemize(waiting))}>"Itemize"</button>
+        <button
+          type="button"
+          data-tip="Many gifts or a fee in one deposit"
+          on.click={dialogs.open(:itemize(waiting))}
+        >
+          "Itemize"
+        </button>
       }
       <button class="primary" disabled={@problem is not none}>
         <Icon name={icons.stamp}/>"Confirm"

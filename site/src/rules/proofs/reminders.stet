@@ -85,7 +85,14 @@ proof fn clues_to_one_are_shown(
   require candidates.find(entry, open) returns _
   require open.are_those_of(ledger, known_ties)
   claim every pledge in might_be.open_promises(donor, ledger) {
-    if might_be.for_pledge(entry, pledge, known_ties) { is_shown(entry, donor, open) }
+    if might_be.for_pledge(entry, pledge, known_ties)
+        or might_be.anyones(entry, ledger, known_ties) {
+      is_shown(entry, donor, open)
+    }
+  }
+
+  prove if might_be.anyones(entry, ledger, known_ties) {
+    might_be.from_one_of(entry, open.go_betweens)
   }
 
   prove every it in open.all {
