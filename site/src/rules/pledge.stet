@@ -3,6 +3,9 @@ import time { Date }
 import ./money { Amount, Balance, Money }
 import ./names { Name }
 
+// How many days ahead a donor is told of an installment.
+pub const days_of_notice = 30
+
 // The range catches a year that's typed as "27", and leaves room for the longest schedule.
 pub type Day = Date where 1900 <= it.year <= 2999, "Enter a date with a four-digit year."
 pub type InstallmentCount = Int where 1 <= it <= 120, "Enter from 1 to 120 installments."
@@ -98,4 +101,11 @@ pub fn Pledge.overdue(self, day: Date) -> Money {
   var count = 0
   while count < @terms.installments and @terms.due_date(count) < day { count += 1 }
   max(0, min(@terms.sum_of_first(count), @counted()) - @paid)
+}
+
+// What the next installment still needs, if nothing is overdue and its date is near enough.
+pub fn Pledge.coming_due(self, day: Date) -> Money {
+  if @overdue(day) > 0 { return 0 }
+  next = @next_installment() else return 0
+  if 0 <= time.days_between(day, next.due) <= days_of_notice { next.unpaid } else { 0 }
 }

@@ -30,6 +30,34 @@ test "an installment is overdue from the day after its date" {
   expect pledge.overdue(day("9999-12-31")) == 270
 }
 
+test "an installment is coming due from 30 days before its date, until the end of that day" {
+  pledge = Pledge { terms: terms("Ann Lee", 400, installments: 4), paid: 130 }
+  expect pledge.coming_due(day("1900-01-01")) == 0
+  expect pledge.coming_due(day("2026-03-15")) == 0
+  expect pledge.coming_due(day("2026-03-16")) == 70
+  expect pledge.coming_due(day("2026-04-15")) == 70
+  expect pledge.coming_due(day("2026-04-16")) == 0
+  expect pledge.coming_due(day("9999-12-31")) == 0
+}
+
+test "only one installment is coming due, though two are within 30 days" {
+  monthly = terms("Ann Lee", 100, "2027-02-01", 3, :monthly)
+  expect Pledge { terms: monthly }.coming_due(day("2027-02-01")) == 33.33
+  expect Pledge { terms: monthly, paid: 66.66 }.coming_due(day("2027-03-02")) == 33.34
+}
+
+test "what's written off isn't coming due" {
+  pledge = Pledge { terms: terms("Ann Lee", 400, installments: 4), paid: 130, written_off: 250 }
+  expect pledge.coming_due(day("2026-04-01")) == 20
+  expect Pledge { ..pledge, written_off: 270 }.coming_due(day("2026-04-01")) == 0
+}
+
+test "an installment of no cents doesn't hide the one that's coming due" {
+  pledge = Pledge { terms: terms("Ann Lee", 0.02, "2027-01-15", 3, :monthly) }
+  expect pledge.coming_due(day("2027-01-10")) == 0
+  expect pledge.coming_due(day("2027-03-01")) == 0.02
+}
+
 test "the schedule agrees with the balances" (
   amount: Amount,
   installments: InstallmentCount,
@@ -53,4 +81,10 @@ test "the schedule agrees with the balances" (
   expect schedule.sum(it => it.paid) == paid
   expect schedule.sum(it => it.unpaid) == pledge.outstanding()
   expect schedule.filter(it => it.due < today).sum(it => it.unpaid) == pledge.overdue(today)
+
+  next = schedule.first_where(it => it.unpaid > 0) else return
+  for days_left in [-1, 0, 1, 30, 31] {
+    asked_on = next.due.plus_days(-days_left) else panic("that's in range")
+    expect pledge.coming_due(asked_on) == if days_left is -1 | 31 { 0 } else { next.unpaid }
+  }
 }
