@@ -1,4 +1,4 @@
-// Which promises are overdue, and which of their donors may be reminded.
+// Which promises are overdue or coming due, and which of their donors may be reminded.
 import time { Date }
 import ./candidates { OpenPledge, OpenPledges }
 import ./clues
@@ -12,12 +12,19 @@ import ./ties { Tie }
 
 part proofs/reminders
 
-// `held_by` has the receipts in the queue that might be this donor's.
-pub data Overdue { key id: PledgeId, pledge: Pledge, amount: Money, held_by: List<ReceiptId> }
+// `amount` is what's overdue if the promise is late, and otherwise what's coming due. `held_by` has
+// the receipts in the queue that might be this donor's.
+pub data Due {
+  key id: PledgeId,
+  pledge: Pledge,
+  amount: Money,
+  is_late: Bool,
+  held_by: List<ReceiptId>,
+}
 
 // The date of the oldest installment that hasn't been paid in full.
-pub fn Overdue.since(self) -> Date {
-  @pledge.next_installment()?.due else panic("an overdue pledge has an unpaid installment")
+pub fn Due.date(self) -> Date {
+  @pledge.next_installment()?.due else panic("a pledge that's due has an unpaid installment")
 }
 
 // A waiting receipt, and the promises that the queue shows beside it. Any clue at all is enough to
@@ -45,15 +52,17 @@ fn waiting_from(donor: Name, waiting: [Hold], open: [OpenPledge]) -> List<Receip
   waiting.filter(it => theirs.any(id => it.beside.has(id))).map(it => it.id)
 }
 
-// Every overdue promise, whether or not its reminder is held back.
-pub fn overdue(ledger: Ledger, known_ties: [Tie], today: Date) -> List<Overdue> {
+// Every promise that's overdue or coming due, whether or not its reminder is held back.
+fn all_due(ledger: Ledger, known_ties: [Tie], today: Date) -> List<Due> {
   claim every id, pledge in ledger.pledges {
-    if pledge.overdue(today) > 0 { result.any(it => it.id == id) }
+    if pledge.overdue(today) > 0 or pledge.coming_due(today) > 0 { result.any(it => it.id == id) }
   }
 
   claim every it in result {
     ledger.pledges.get(it.id) == it.pledge
-      and it.amount == it.pledge.overdue(today)
+      and it.is_late == (it.pledge.overdue(today) > 0)
+      and it.amount
+        == (if it.is_late { it.pledge.overdue(today) } else { it.pledge.coming_due(today) })
       and it.amount > 0
   }
 
@@ -83,7 +92,7 @@ pub fn overdue(ledger: Ledger, known_ties: [Tie], today: Date) -> List<Overdue> 
     tied_payers_are_shown(it, ledger, known_ties, open)
   }
 
-  var found = List<Overdue>()
+  var found = List<Due>()
   for id, pledge in ledger.pledges {
     invariant every it in found {
       if it.held_by.is_empty() {
@@ -91,14 +100,16 @@ pub fn overdue(ledger: Ledger, known_ties: [Tie], today: Date) -> List<Overdue> 
       }
     }
 
-    amount = pledge.overdue(today)
+    overdue = pledge.overdue(today)
+    is_late = overdue > 0
+    amount = if is_late { overdue } else { pledge.coming_due(today) }
     if amount == 0 { continue }
     held_by = waiting_from(pledge.terms.donor, waiting, open.all)
     proof holds_follow_the_queue(pledge.terms.donor, waiting, ledger, open)
     proof what_might_be_theirs_is_shown(pledge.terms.donor, ledger, known_ties, open)
     prove open.all.any(it => it.id == id and it.pledge == pledge)
     prove if held_by.is_empty() { only_strangers_wait(pledge.terms.donor, ledger, known_ties) }
-    found.push(Overdue { id, pledge, amount, held_by })
+    found.push(Due { id, pledge, amount, is_late, held_by })
   }
 
   found
@@ -116,8 +127,14 @@ spec fn shows_none(donor: Name, ledger: Ledger, open: OpenPledges) -> Bool {
   }
 }
 
-// The overdue promises, parted by whether a reminder may go out.
-pub data Lists { to_remind: List<Overdue>, on_hold: List<Overdue> }
+// The overdue promises and then those that are coming due, each parted by whether a reminder may go
+// out.
+pub data Lists {
+  to_remind: List<Due>,
+  on_hold: List<Due>,
+  coming_due: List<Due>,
+  coming_on_hold: List<Due>,
+}
 
 pub fn lists(ledger: Ledger, known_ties: [Tie], today: Date) -> Lists {
   // A donor is never listed for a reminder while a receipt that might be theirs awaits a verdict.
@@ -158,7 +175,7 @@ pub fn lists(ledger: Ledger, known_ties: [Tie], today: Date) -> Lists {
     not is_beside_none(it.pledge.terms.donor, ledger, known_ties)
   }
 
-  all = overdue(ledger, known_ties, today).sorted_by(it => -it.amount.units)
+  all = all_due(ledger, known_ties, today)
   prove every it in all {
     might_be.open_promises(it.pledge.terms.donor, ledger).has(it.pledge)
   }
@@ -172,9 +189,15 @@ pub fn lists(ledger: Ledger, known_ties: [Tie], today: Date) -> Lists {
     }
   }
 
+  late = all.filter(it => it.is_late).sorted_by(it => -it.amount.units)
+  coming = all
+    .filter(it => not it.is_late)
+    .sorted_by(it => (it.date().day_number(), it.pledge.terms.donor.key))
   Lists {
-    to_remind: all.filter(it => it.held_by.is_empty()),
-    on_hold: all.filter(it => not it.held_by.is_empty()),
+    to_remind: late.filter(it => it.held_by.is_empty()),
+    on_hold: late.filter(it => not it.held_by.is_empty()),
+    coming_due: coming.filter(it => it.held_by.is_empty()),
+    coming_on_hold: coming.filter(it => not it.held_by.is_empty()),
   }
 }
 
@@ -209,7 +232,7 @@ pub fn lists_while_linking(links: [Link], ledger: Ledger, known_ties: [Tie], tod
   lists(ledger.with_links(links), known_ties, today)
 }
 
-spec fn Overdue.is_true_of(self, ledger: Ledger, today: Date) -> Bool {
+spec fn Due.is_true_of(self, ledger: Ledger, today: Date) -> Bool {
   ledger.pledges.get(@id) == @pledge
     and @amount == @pledge.overdue(today)
     and 0 < @amount <= @pledge.outstanding()

@@ -23,7 +23,10 @@ fn ledger_with(waiting: Receipt) -> (Ledger, ReceiptId) {
 
 fn in_may(ledger: Ledger) -> Lists { lists(ledger, known_ties(), day("2026-05-01")) }
 
-test "a receipt that might be hers holds her reminder until it has a verdict" {
+// Her first installment is still two weeks off.
+fn at_new_year(ledger: Ledger) -> Lists { lists(ledger, known_ties(), day("2026-01-01")) }
+
+test "a receipt that might be hers holds her reminder, early or late, until it has a verdict" {
   waiting = each(
     check_from("ANN WHITFIELD", 7),
     check_from("Ann Whitfeild", 7),
@@ -49,23 +52,41 @@ test "a receipt that might be hers holds her reminder until it has a verdict" {
   var (ledger, id) = ledger_with(waiting)
   expect in_may(ledger).to_remind.is_empty()
   expect in_may(ledger).on_hold.map(it => it.held_by) == [[id]]
+  expect at_new_year(ledger).coming_due.is_empty()
+  expect at_new_year(ledger).coming_on_hold.map(it => it.held_by) == [[id]]
   ledger.decide(id, receipt.Verdict {})
   expect in_may(ledger).to_remind.map(it => it.amount) == [500]
   expect in_may(ledger).on_hold.is_empty()
+  expect at_new_year(ledger).coming_due.map(it => it.amount) == [250]
+  expect at_new_year(ledger).coming_on_hold.is_empty()
 }
 
 test "a stranger's receipt for some other amount holds nothing" {
   (ledger, _) = ledger_with(check_from("Harbor Bank", 251, memo: "for the library"))
   expect in_may(ledger).to_remind.map(it => it.amount) == [500]
+  expect at_new_year(ledger).coming_due.map(it => it.amount) == [250]
 }
 
 test "the largest debt comes first, and one that's written off isn't listed" {
   var ledger = Ledger()
-  expect in_may(ledger) == Lists { to_remind: [], on_hold: [] }
+  expect in_may(ledger) == Lists { to_remind: [], on_hold: [], coming_due: [], coming_on_hold: [] }
   ledger.add_pledge(terms("Bo Park", 10))
   ledger.add_pledge(terms("Cy Wu", 30))
   ledger.write_off(ledger.add_pledge(terms("Di Fox", 50)))
   expect in_may(ledger).to_remind.map(it => it.pledge.terms.donor.text) == ["Cy Wu", "Bo Park"]
+}
+
+test "what's coming due goes by date, and then by name whatever its capitals and accents" {
+  var ledger = Ledger()
+  ledger.add_pledge(terms("Ann Lee", 50, "2026-01-20"))
+  ledger.add_pledge(terms("ZED YOUNG", 40))
+  ledger.add_pledge(terms("Émile Roy", 10))
+  ledger.add_pledge(terms("bo park", 20))
+  ledger.add_pledge(terms("Walt Ito", 30, "2026-01-02"))
+  ledger.add_pledge(terms("Gus Pike", 60, "2025-12-31", 2, :monthly))
+  expect at_new_year(ledger).coming_due.map(it => it.pledge.terms.donor.text)
+    == ["Walt Ito", "bo park", "Émile Roy", "ZED YOUNG", "Ann Lee"]
+  expect at_new_year(ledger).to_remind.map(it => it.pledge.terms.donor.text) == ["Gus Pike"]
 }
 
 test "a receipt that's shown beside one of her promises holds those under other forms of her name" {

@@ -4,7 +4,7 @@ import locale
 import time
 import ../desk
 import ../rules/receipt { ReceiptId }
-import ../rules/reminders { Overdue }
+import ../rules/reminders { Due }
 import ../screens
 import ../store
 import ./download { DownloadButton }
@@ -46,12 +46,12 @@ pub view OverdueScreen() {
   </div>
 }
 
-fn tally(list: [Overdue]) -> Text {
+fn tally(list: [Due]) -> Text {
   "{show.sum(list.sum(it => it.amount))} overdue on {list.size.with_noun("promise", "promises")}"
 }
 
-view Card(overdue: Overdue, children: view()) {
-  live days_late = time.days_between(overdue.since(), store.today)
+view Card(overdue: Due, children: view()) {
+  live days_late = time.days_between(overdue.date(), store.today)
 
   <article class="sheet">
     <header>
@@ -65,7 +65,7 @@ view Card(overdue: Overdue, children: view()) {
   </article>
 }
 
-view Remind(overdue: Overdue) {
+view Remind(overdue: Due) {
   var is_writing = false
   live donor = overdue.pledge.terms.donor.text
 
@@ -112,12 +112,12 @@ view Holds(receipts: [ReceiptId]) {
   }
 }
 
-fn reminder(overdue: Overdue) -> Text {
+fn reminder(overdue: Due) -> Text {
   terms = overdue.pledge.terms
   """
     Dear {terms.donor.text},
 
-    Thank you again for promising {show.sum(terms.amount)} to our appeal, “{store.appeal.title}”. Our records show that {show.sum(overdue.amount)} has fallen due since {locale.date(overdue.since())}, and hasn’t reached us yet.
+    Thank you again for promising {show.sum(terms.amount)} to our appeal, “{store.appeal.title}”. Our records show that {show.sum(overdue.amount)} has fallen due since {locale.date(overdue.date())}, and hasn’t reached us yet.
 
     If it’s on its way, or was sent under another name, please tell us and we’ll put it right.
     """
@@ -129,7 +129,7 @@ fn download_reminders() {
     row: List<Text> = [
       it.pledge.terms.donor.text,
       "{it.amount}",
-      "{it.since()}",
+      "{it.date()}",
       "{it.pledge.outstanding()}",
       reminded,
     ]
