@@ -41,13 +41,12 @@ main {
   text-transform: uppercase;
 }
 
-/* A screen, or half of one, with a heading and its buttons. */
+/* A screen, or part of one, with a heading and its buttons. */
 .screen { display: grid; grid-template-columns: minmax(0, 1fr); align-content: start; gap: 0.75rem; outline: none; }
 .screen > header { display: flex; flex-wrap: wrap; align-items: center; gap: 0.5rem; }
 .screen hgroup { flex: 1 1 16rem; margin: 0; }
 .screen hgroup h2 { margin: 0; font: 700 1.45rem/1.25 var(--font-heading); }
 .screen hgroup p { margin: 0; color: var(--muted-foreground); font-size: 0.88rem; }
-.halves { display: grid; grid-template-columns: repeat(auto-fit, minmax(min(100%, 24rem), 1fr)); gap: 2rem; }
 
 /* A card about one promise or one person. */
 .sheet {

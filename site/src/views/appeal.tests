@@ -16,6 +16,7 @@ test "a new appeal starts empty, and each screen says so" {
   expect figures(tab) == ["£0", "£0", "£0"] and not tab.is_visible("Start your own")
   for (screen, sentence) in [
     ("Overdue", "Nobody needs a reminder today."),
+    ("Overdue", "A promise that’s up to date appears here 30 days before its next installment."),
     ("Thanks", "Nobody is waiting to be thanked."),
     ("Pledges", "There are no pledges yet."),
     ("Receipts", "Nothing has arrived yet."),

@@ -260,7 +260,9 @@ test "the service's next receipt holds every reminder until it's itemized" {
   import_rows(tab, "Donor,Amount,Due\nDi Fox,700,2027-01-01", "Import 1 pledge")
   expect reminders(tab) == "listed: Di Fox | $700; held: "
   add_receipt(tab, "Harbor Giving", "97")
-  expect reminders(tab) == "listed: ; held: Di Fox"
+
+  // Bo Park isn't late, but his March installment is due today.
+  expect reminders(tab) == "listed: ; held: Di Fox | Bo Park"
   expect advice(tab) == "New gift | Unsure" and text_of(tab, ".advice").contains("Itemize this")
   itemize(tab, "Donor,Amount,Fee\nGus Pike,105,8", "Queue 1 item")
   expect reminders(tab) == "listed: Di Fox | $700; held: "

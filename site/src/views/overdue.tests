@@ -12,7 +12,9 @@ test "a donor whose money may be in the queue is held back, and the others are l
   expect text_of(tab, "#count-overdue") == "2"
   expect text_of(tab, "#on-hold h3")
     == "Eleanor Whitfield | Ruth Castellano | Tomás Herrera | Priya Raman | Marcus Okafor"
-  expect text_of(tab, "#on-hold hgroup p").starts_with("$13,600 overdue on 5 promises.")
+      + " | Sofia Herrera | Cascade Mutual"
+  expect text_of(tab, "#on-hold hgroup p")
+    .starts_with("$13,600 overdue on 5 promises. $2,050 coming due on 2 promises.")
 }
 
 test "a hold leads to its receipt, and the verdict either settles the debt or frees the reminder" {
@@ -31,7 +33,8 @@ test "a hold leads to its receipt, and the verdict either settles the debt or fr
 
   // The match didn't pay Priya's installment, but the trust paid Tomás's.
   expect text_of(tab, "#to-remind h3") == "Walter Brandt | Priya Raman | Grace Adeyemi"
-  expect text_of(tab, "#on-hold h3") == "Eleanor Whitfield | Ruth Castellano | Marcus Okafor"
+  expect text_of(tab, "#on-hold h3")
+    == "Eleanor Whitfield | Ruth Castellano | Marcus Okafor | Cascade Mutual"
 }
 
 test "a reminder is copied, and noted" {

@@ -36,7 +36,8 @@ test "a new pledge is counted at once, and a half-filled form says what's missin
   // Northwind's waiting check is for, so the reminder is held.
   tab.click(css("nav a[aria-label=Overdue]"))
   expect text_of(tab, "#on-hold h3").contains("Priya Raman | Zed Young")
-  expect text_of(tab, "#on-hold .figure b") == "$10,000 | $1,500 | $1,000 | $600 | $600 | $500"
+  expect text_of(tab, "#on-hold .figure b")
+    == "$10,000 | $1,500 | $1,000 | $600 | $600 | $500 | $800 | $1,250"
 }
 
 test "a write-off leaves the total, and can be reinstated" {
