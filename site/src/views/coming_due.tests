@@ -22,6 +22,11 @@ fn coming(tab: BrowserTab) -> Text { cards(tab, "coming-due") }
 
 fn summary(tab: BrowserTab) -> Text { text_of(tab, "#coming-due hgroup p") }
 
+fn downloaded(tab: BrowserTab) -> List<Text> {
+  tab.click("Download what’s coming due")
+  tab.downloads()[0].text().lines().map(line => "{line}")
+}
+
 fn receive(tab: BrowserTab, payer: Str, amount: Str) {
   tab.click("Queue")
   add_receipt(tab, payer, amount)
@@ -107,6 +112,8 @@ test "a card that's marked as reminded stays, and no total changes" {
   expect coming(tab) == "Ann Lee | $300 | Mar 10, in 9 days"
   expect text_of(tab, "#coming-due .badge") == "Reminded Mar 1"
   expect figures(tab) == ["$1,200", "$0", "$1,200"]
+  expect downloaded(tab)
+    == ["Donor,Amount,Due,Still owed,Last reminded", "Ann Lee,300.00,2027-03-10,1200.00,2027-03-01"]
 }
 
 test "a donor can be late on one promise and coming due on another" {
@@ -130,11 +137,32 @@ test "a receipt that might be hers holds her early reminder until it has a verdi
   expect summary(tab) == "$0 coming due on 0 promises. “Don’t remind yet” has 1 more."
   expect text_of(tab, "#coming-due .nothing, #on-hold .nothing")
     == "Nobody can be reminded early until their receipts have verdicts."
+  expect tab.is_disabled("Download what’s coming due")
   expect text_of(tab, "#on-hold button") == "Decide $300 from Harbor Bank"
   tab.click("Decide $300 from Harbor Bank")
   confirm(tab)
   tab.click("Overdue")
   expect coming(tab) == "Ann Lee | $300 | Mar 10, in 9 days" and cards(tab, "on-hold") == ""
+}
+
+test "the download is in the list's order, and leaves out those who are late or held back" {
+  tab = open_overdue([
+    ann(),
+    terms("Di Fox", 400, "2027-03-05"),
+    terms("Cy Wu", 200, "2027-03-05"),
+    terms("Bo Park", 100, "2027-03-02"),
+    terms("Gus Pike", 50, "2027-02-28"),
+  ])
+
+  pay(tab, "Ann Lee", "120")
+  receive(tab, "Bo Park", "7")
+  tab.click("Overdue")
+  expect text_of(tab, "#coming-due h3") == "Cy Wu | Di Fox | Ann Lee"
+  expect downloaded(tab)[1..] == [
+    "Cy Wu,200.00,2027-03-05,200.00,",
+    "Di Fox,400.00,2027-03-05,400.00,",
+    "Ann Lee,180.00,2027-03-10,1080.00,",
+  ]
 }
 
 test "a link by hand holds an early reminder before it's confirmed" {
@@ -162,4 +190,18 @@ test "an open letter follows what another tab does to its installment" {
   receive(clerk, "Ann Lee", "120")
   wait(1s)
   expect writer.count(css("dialog")) == 0 and coming(writer) == ""
+}
+
+test "a long name and a large sum fit a phone, and each wider layout" {
+  set_time_limit(120s)
+  tab = open_overdue([
+    terms("The Featherstonehaugh-Cholmondeley Foundation", 9_999_999.99, "2027-03-31", 4),
+  ])
+  tab.click(css("#coming-due footer button"))
+  tab.click("Mark as reminded")
+  for width in [360, 860, 1280] {
+    tab.resize(width, 800)
+    expect not tab.overflows_horizontally(css("html"))
+    expect not tab.overflows_horizontally(css("#coming-due .sheet"))
+  }
 }

@@ -29,7 +29,10 @@ pub view OverdueScreen() {
           <h2>"To remind"</h2>
           <p>"{tally(@to_remind, "overdue")}. Nothing in the queue looks like theirs."</p>
         </hgroup>
-        <DownloadButton disabled={@to_remind.is_empty()} on.click={download_reminders()}/>
+        <DownloadButton
+          disabled={@to_remind.is_empty()}
+          on.click={download_list("reminders", "Overdue", "Due since", @to_remind)}
+        />
       </header>
       for it in @to_remind { <Card due={it}><Remind due={it}/></Card> }
       if @to_remind.is_empty() { <p class="nothing">"Nobody needs a reminder today."</p> }
@@ -67,6 +70,11 @@ view ComingDue() {
           if @held > 0 { " “Don’t remind yet” has {@held} more." }
         </p>
       </hgroup>
+      <DownloadButton
+        aria-label="Download what’s coming due"
+        disabled={@listed.is_empty()}
+        on.click={download_list("coming-due", "Amount", "Due", @listed)}
+      />
     </header>
     for it in @listed { <Card due={it}><Remind due={it}/></Card> }
     if @listed.is_empty() {
@@ -176,8 +184,8 @@ fn early_reminder(coming: Due) -> Text {
     """
 }
 
-fn download_reminders() {
-  rows = desk.overdue.to_remind.map(it => {
+fn download_list(name: Str, amount_heading: Str, date_heading: Str, list: [Due]) {
+  rows = list.map(it => {
     reminded = if it.pledge.reminded_on is some(day) { "{day}" } else { "" }
     row: List<Text> = [
       it.pledge.terms.donor.text,
@@ -190,8 +198,8 @@ fn download_reminders() {
   })
 
   download.save_sheet(
-    "reminders",
-    ["Donor", "Overdue", "Due since", "Still owed", "Last reminded"],
+    name,
+    ["Donor", amount_heading, date_heading, "Still owed", "Last reminded"],
     rows,
   )
 }

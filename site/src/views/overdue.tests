@@ -49,6 +49,7 @@ test "a reminder is copied, and noted" {
 test "the download leaves out those who are held back" {
   tab = open_tab("/?screen=overdue")
   tab.click("Download")
+  expect tab.downloads()[0].text().lines()[0] == "Donor,Overdue,Due since,Still owed,Last reminded"
   expect tab.downloads()[0].text().lines()[1..]
     == ["Walter Brandt,2500.00,2027-01-13,2500.00,", "Grace Adeyemi,200.00,2027-01-20,900.00,"]
 }
