@@ -92,6 +92,9 @@ fn all_due(ledger: Ledger, known_ties: [Tie], today: Date) -> List<Due> {
     tied_payers_are_shown(it, ledger, known_ties, open)
   }
 
+  // Most promises are beside no receipt, and so their names needn't be compared with each donor's.
+  shown = open.all.filter(it => waiting.any(hold => hold.beside.has(it.id)))
+
   var found = List<Due>()
   for id, pledge in ledger.pledges {
     invariant every it in found {
@@ -104,7 +107,7 @@ fn all_due(ledger: Ledger, known_ties: [Tie], today: Date) -> List<Due> {
     is_late = overdue > 0
     amount = if is_late { overdue } else { pledge.coming_due(today) }
     if amount == 0 { continue }
-    held_by = waiting_from(pledge.terms.donor, waiting, open.all)
+    held_by = waiting_from(pledge.terms.donor, waiting, shown)
     proof holds_follow_the_queue(pledge.terms.donor, waiting, ledger, open)
     proof what_might_be_theirs_is_shown(pledge.terms.donor, ledger, known_ties, open)
     prove open.all.any(it => it.id == id and it.pledge == pledge)
