@@ -401,7 +401,7 @@ pub fn Ledger.note_reminder(edit self, id: PledgeId, day: Date) {
   }
 
   claim identical(@entries, old @entries)
-  claim @raised() == old @raised()
+  claim @raised() == old @raised() and @outstanding() == old @outstanding()
 
   edit pledge = @pledges.get(id) else fail Refusal.gone
   pledge.reminded_on = day

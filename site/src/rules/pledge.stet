@@ -105,6 +105,25 @@ pub fn Pledge.overdue(self, day: Date) -> Money {
 
 // What the next installment still needs, if nothing is overdue and its date is near enough.
 pub fn Pledge.coming_due(self, day: Date) -> Money {
+  // Nothing is both overdue and coming due.
+  claim result == 0 or @overdue(day) == 0
+
+  // It's what the next installment needs, just when that's dated today or up to 30 days later.
+  claim result
+    == if @overdue(day) == 0
+        and @next_installment() is some(next)
+        and 0 <= next.due.day_number() - day.day_number() <= 30 {
+          next.unpaid
+        } else {
+          0
+        }
+
+  // Nobody is asked for more than they owe, or to pay beyond the installment that they've reached.
+  claim 0 <= result <= @outstanding()
+  claim every count in 0..=@terms.installments {
+    if @paid < @terms.sum_of_first(count) { @paid + result <= @terms.sum_of_first(count) }
+  }
+
   if @overdue(day) > 0 { return 0 }
   next = @next_installment() else return 0
   if 0 <= time.days_between(day, next.due) <= days_of_notice { next.unpaid } else { 0 }

@@ -108,6 +108,7 @@ fn all_due(ledger: Ledger, known_ties: [Tie], today: Date) -> List<Due> {
     amount = if is_late { overdue } else { pledge.coming_due(today) }
     if amount == 0 { continue }
     held_by = waiting_from(pledge.terms.donor, waiting, shown)
+    proof only_the_shown_are_held(pledge.terms.donor, waiting, open.all, shown)
     proof holds_follow_the_queue(pledge.terms.donor, waiting, ledger, open)
     proof what_might_be_theirs_is_shown(pledge.terms.donor, ledger, known_ties, open)
     prove open.all.any(it => it.id == id and it.pledge == pledge)
@@ -157,7 +158,7 @@ pub fn lists(ledger: Ledger, known_ties: [Tie], today: Date) -> Lists {
   // So nobody at all is listed while a receipt that may be a go-between's next payout waits.
   claim every _, entry in ledger.entries {
     if entry.verdict is none and might_be.anyones(entry, ledger, known_ties) {
-      result.to_remind.is_empty()
+      result.to_remind.is_empty() and result.coming_due.is_empty()
     }
   }
 
@@ -178,6 +179,20 @@ pub fn lists(ledger: Ledger, known_ties: [Tie], today: Date) -> Lists {
     not is_beside_none(it.pledge.terms.donor, ledger, known_ties)
   }
 
+  // An early reminder is held by all that holds a late one, and by nothing else.
+  claim every it in result.coming_due {
+    is_beside_none(it.pledge.terms.donor, ledger, known_ties)
+      and only_strangers_wait(it.pledge.terms.donor, ledger, known_ties)
+      and not might_be.theirs_is_waiting(it.pledge.terms.donor, ledger, known_ties)
+  }
+
+  claim every it in result.coming_on_hold {
+    not is_beside_none(it.pledge.terms.donor, ledger, known_ties)
+  }
+
+  claim result.has_what_is_coming(ledger, today)
+  claim result.has_none_late_and_early()
+
   all = all_due(ledger, known_ties, today)
   prove every it in all {
     might_be.open_promises(it.pledge.terms.donor, ledger).has(it.pledge)
@@ -189,6 +204,34 @@ pub fn lists(ledger: Ledger, known_ties: [Tie], today: Date) -> Lists {
         might_be.theirs(entry, it.pledge.terms.donor, ledger, known_ties)
           and not it.held_by.is_empty()
       }
+    }
+  }
+
+  found = parted(all)
+  prove if found.to_remind.size > 0 {
+    all.has(found.to_remind[0]) and found.to_remind[0].held_by.is_empty()
+  }
+
+  prove if found.coming_due.size > 0 {
+    all.has(found.coming_due[0]) and found.coming_due[0].held_by.is_empty()
+  }
+
+  found
+}
+
+fn parted(all: [Due]) -> Lists {
+  claim every it in result.to_remind { all.has(it) and it.is_late and it.held_by.is_empty() }
+  claim every it in result.on_hold { all.has(it) and it.is_late and not it.held_by.is_empty() }
+  claim every it in result.coming_due { all.has(it) and not it.is_late and it.held_by.is_empty() }
+  claim every it in result.coming_on_hold {
+    all.has(it) and not it.is_late and not it.held_by.is_empty()
+  }
+
+  claim every it in all {
+    if it.is_late {
+      result.to_remind.has(it) or result.on_hold.has(it)
+    } else {
+      result.coming_due.has(it) or result.coming_on_hold.has(it)
     }
   }
 
@@ -213,6 +256,7 @@ pub fn lists_while_linking(links: [Link], ledger: Ledger, known_ties: [Tie], tod
         and ledger.pledges.get(link.pledge) is some(pledge)
         and pledge.outstanding() > 0 {
       not result.to_remind.any(it => pledge.terms.donor.is_like(it.pledge.terms.donor))
+        and not result.coming_due.any(it => pledge.terms.donor.is_like(it.pledge.terms.donor))
     }
   }
 
@@ -232,7 +276,55 @@ pub fn lists_while_linking(links: [Link], ledger: Ledger, known_ties: [Tie], tod
     }
   }
 
-  lists(ledger.with_links(links), known_ties, today)
+  // The same goes for those that are coming due.
+  claim every it in result.coming_due {
+    is_beside_none(it.pledge.terms.donor, ledger.with_links(links), known_ties)
+      and not might_be.theirs_is_waiting(it.pledge.terms.donor, ledger, known_ties)
+  }
+
+  claim result.has_what_is_coming(ledger, today)
+  claim result.has_none_late_and_early()
+
+  linked = ledger.with_links(links)
+  found = lists(linked, known_ties, today)
+  prove every it in found.to_remind {
+    is_free_while_linking(it.pledge.terms.donor, links, ledger, known_ties)
+  } by {
+    links_only_add_holds(it.pledge.terms.donor, links, ledger, known_ties)
+  }
+
+  prove every it in found.coming_due {
+    is_free_while_linking(it.pledge.terms.donor, links, ledger, known_ties)
+  } by {
+    links_only_add_holds(it.pledge.terms.donor, links, ledger, known_ties)
+  }
+
+  found
+}
+
+// Every promise that's coming due is listed or held, for just what's coming due, and no other is.
+spec fn Lists.has_what_is_coming(self, ledger: Ledger, today: Date) -> Bool {
+  (every it in @coming_due { it.is_coming(ledger, today) })
+    and (every it in @coming_on_hold { it.is_coming(ledger, today) })
+    and every id, pledge in ledger.pledges {
+      if pledge.coming_due(today) > 0 {
+        @coming_due.any(it => it.id == id) or @coming_on_hold.any(it => it.id == id)
+      }
+    }
+}
+
+spec fn Due.is_coming(self, ledger: Ledger, today: Date) -> Bool {
+  ledger.pledges.get(@id) == @pledge
+    and not @is_late
+    and @amount == @pledge.coming_due(today)
+    and @amount > 0
+}
+
+// No promise is both overdue and coming due.
+spec fn Lists.has_none_late_and_early(self) -> Bool {
+  every late in @to_remind + @on_hold {
+    every early in @coming_due + @coming_on_hold { late.id != early.id }
+  }
 }
 
 spec fn Due.is_true_of(self, ledger: Ledger, today: Date) -> Bool {

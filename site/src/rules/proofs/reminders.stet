@@ -29,6 +29,16 @@ proof fn holds_follow_the_queue(donor: Name, waiting: [Hold], ledger: Ledger, op
   claim if shows_none(donor, ledger, open) { holds_none(donor, waiting, open.all) }
 }
 
+proof fn only_the_shown_are_held(
+  donor: Name,
+  waiting: [Hold],
+  open: [OpenPledge],
+  shown: [OpenPledge],
+) {
+  require identical(shown, open.filter(it => waiting.any(hold => hold.beside.has(it.id))))
+  claim holds_none(donor, waiting, shown) == holds_none(donor, waiting, open)
+}
+
 proof fn tied_payers_are_shown(
   it: OpenPledge,
   ledger: Ledger,
@@ -123,4 +133,26 @@ proof fn sums_are_shown(
       is_shown(entry, donor, open)
     }
   }
+}
+
+spec fn is_free_while_linking(
+  donor: Name,
+  links: [Link],
+  ledger: Ledger,
+  known_ties: [Tie],
+) -> Bool {
+  not might_be.theirs_is_waiting(donor, ledger, known_ties) and every link in links {
+    if ledger.entries.get(link.receipt) is some(entry)
+        and entry.verdict is none
+        and ledger.pledges.get(link.pledge) is some(pledge)
+        and pledge.outstanding() > 0 {
+      not pledge.terms.donor.is_like(donor)
+    }
+  }
+}
+
+proof fn links_only_add_holds(donor: Name, links: [Link], ledger: Ledger, known_ties: [Tie]) {
+  require ledger.with_links(links) returns _
+  require not might_be.theirs_is_waiting(donor, ledger.with_links(links), known_ties)
+  claim is_free_while_linking(donor, links, ledger, known_ties)
 }
