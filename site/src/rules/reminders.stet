@@ -285,14 +285,16 @@ pub fn lists_while_linking(links: [Link], ledger: Ledger, known_ties: [Tie], tod
   claim result.has_what_is_coming(ledger, today)
   claim result.has_none_late_and_early()
 
-  linked = ledger.with_links(links)
-  found = lists(linked, known_ties, today)
+  found = lists(ledger.with_links(links), known_ties, today)
+
+  // Links only add holds, so a donor who's free with them is free without them, and in no link.
   prove every it in found.to_remind {
     is_free_while_linking(it.pledge.terms.donor, links, ledger, known_ties)
   } by {
     links_only_add_holds(it.pledge.terms.donor, links, ledger, known_ties)
   }
 
+  // That's so for an early reminder too.
   prove every it in found.coming_due {
     is_free_while_linking(it.pledge.terms.donor, links, ledger, known_ties)
   } by {
