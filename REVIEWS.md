@@ -83,3 +83,97 @@ These may be deliberate, but each could hurt someone.
 - A check from "John and Mary Smith" that pays John's promise thanks only John.
 - After a pledge's donor is corrected, Thanks still has the old spelling.
 - A report's match for "Anonymous" puts Anonymous on the list to thank.
+
+## 2027-01-09, again, of 00e874e
+
+The code is the same as above, so I looked where that review didn't, and none of its findings is repeated here. I drove the released page in Chromium, where I saw everything below. Most of the bugs are wrong suggestions that are marked Clear or Likely, so I confirmed those as an officer would.
+
+I tried ordinary memos and cells that have the words that a suggestion looks for, employers who also have promises, donors with several promises or two names, other scripts, look-alike headings, finding a promise by hand, and tabs of two older pages. I found no fault with the keys inside dialogs, menus and fields, control characters and very long names, importing the Receipts download, the largest amounts and dates, five time zones, Undo after Back, or Undo and a second tab while storage is full. A verdict took under 5 s with 4,000 pledges and 10 receipts waiting, or with 1,000 pledges and 300 anonymous receipts. Raised always equalled received plus still promised.
+
+Cases start as above: with an empty appeal on 2027-01-09, promises due on 2027-01-01, and receipts dated 2027-01-05, unless they say otherwise.
+
+### Bugs, worst first
+
+1. **A promised match is counted twice, as Clear, when its memo has the employee's other name.**
+   - Input: Northwind Labs promises $500 to match Ann Lee. Ties says that Ann Smith is Ann Lee's other name. Confirm $500 from Ann Smith as a new gift. Northwind Labs sends $500, with the memo "Match for Ann Smith".
+   - Right: it pays the promise, and $1,000 is raised. It's the employer's own check for exactly what it promised, and the page has been told that the two are one person. That is the suggestion with no memo, or when a payout's report says the same.
+   - Seen: a new match for Ann Smith, marked Clear. $1,500 is raised, and Northwind Labs is under To remind for the $500 that it has paid.
+
+2. **An employer's payment on its own promise is a Clear new match, if an employee has given the same amount.**
+   - Input: Northwind Labs promises $5,000 of its own, and is Ann Lee's employer. Confirm $500 from Ann Lee as a new gift. Northwind Labs sends $500, with the memo "First payment on our pledge".
+   - Right: it pays the promise, or is at least Unsure. The payer is overdue on a promise, and nothing on the receipt mentions a match or Ann.
+   - Seen: a match for Ann Lee, with "Clear: An employer has sent exactly what its employee gave." $6,000 is raised, where it should be $5,500, and Northwind Labs is under To remind for the whole $5,000.
+
+3. **"Plus" or "additional", in a memo or any other column, turns a payment on a pledge into a new gift.**
+   - Input: Ann Lee promises $1,200 in 4 quarterly installments from 2027-03-01. Import `Ann Lee,250,2027-01-05,Pledge payment,Business Checking Plus`, under `Payer,Amount,Date,Memo,Account`.
+   - Right: $250 toward her promise, as it is when the account is "Business Checking". The name of an account doesn't make money new, and README.md has no such rule.
+   - Seen: all of it is a New gift, marked Likely, and $1,450 is raised. It's the same for the memo "Additional payment on my pledge". If she pays monthly from 2027-01-01, then $200 of a $300 check for "January plus February and March" is called new, and she's coming due for February.
+
+4. **An employer's match pays off the employee's own promise, if its memo has the word "payroll".**
+   - Input: Ann Lee promises $1,200 in 12 monthly installments, and Northwind Labs is her employer. Confirm her $100 as paying it. Northwind Labs sends $100, with the memo "Matching gift for Ann Lee's payroll giving".
+   - Right: a new match, with $1,300 raised and $1,100 still promised, as it is without that word. README.md says that a match "is new money, and pays nothing toward the employee's pledge".
+   - Seen: it pays her promise, marked Likely, though her card cautions that a match doesn't. $1,200 is raised, and $1,000 still promised. It's the same for "Match of Ann Lee's payroll deduction".
+
+5. **One employee's payroll deduction is suggested for another's promise.**
+   - Input: Northwind Labs employs Ann Lee, who promises $1,200, and Bo Park, who promises $600, each in 12 monthly installments. It sends $100, with the memo "Payroll deduction for Bo Park".
+   - Right: Bo's promise, which that pays for two months, or at least Unsure. The memo names only him.
+   - Seen: Ann's promise, with "Likely: The memo points to this donor, and the amount fits their promise." Bo is then under To remind for $50, and Ann is thanked in his place.
+
+6. **A donor who pays exactly what's due on two promises is then listed for a reminder.**
+   - Input: Ann Lee promises $1,200 and $600, each in 12 monthly installments from 2026-12-01. She sends $300.
+   - Right: $200 to one and $100 to the other, which leaves nothing overdue. Both cards say "Exactly what had fallen due on 2 of their promises together", and her check is split that way when she's just one month behind.
+   - Seen: all $300 goes to the first, with "Likely: They have a promise open, though it doesn't expect this amount." She's then under To remind for $100.
+
+7. **A donor is listed for a reminder while a receipt that has their whole name waits, if no space follows the name.**
+   - Input: 李明 promises $1,000. $300 comes from "李明先生" (Mr. 李明), or from Harbor Bank with the memo "李明的捐款" (李明's donation).
+   - Right: he's held. Chinese is written without spaces, and SPEC.md says that a donor is never listed while a receipt that might be theirs waits.
+   - Seen: he's under To remind for $1,000, and the receipt is a Clear new gift. It's the same for Ann Lee with a reference such as "ANN LEE2027" or "ANNLEEPLEDGE".
+
+8. **A column headed "Donor #" is taken for the donor's name, though the sheet has a Donor column.**
+   - Input: import the pledge `1042,Ann Lee,1000,2027-01-01`, under `Donor #,Donor,Amount,First due`. $300 comes from Ann Lee.
+   - Right: the pledge is Ann Lee's. README.md says that a sheet of pledges is read by Donor, and that a report "is read only by the headings that are named above".
+   - Seen: the pledge is from "1042", as the preview shows, and her name is lost. Her $300 is a Clear new gift, and "1042" is under To remind. In a payout's report, the same headings put "1042" on the list to thank.
+
+9. **A donor with a noted other name is thanked as two people, and her spouse is missed.**
+   - Input: Ann Lee promises $1,000, and Ties says that Ann Smith is her other name. Confirm $1,000 from Ann Smith as suggested.
+   - Right: one person to thank. The page has been told that they're one.
+   - Seen: "2 people to thank", each with a letter, and Ann Lee's gift is "shared with Ann Smith". Marking one as thanked leaves the other. And if Bo Park is Ann Lee's spouse, he's thanked for a new gift from Ann Lee but not for one from Ann Smith, though README.md says that a tie works "under any other name that's noted for either end".
+
+10. **A donor's thirteenth open promise can't be found to link by hand.**
+    - Input: Northwind Labs promises $500 to match each of 12 employees, and then $700 to match Max Dow. That one comes from Harbor Bank as $679, with no memo. Search for it under "Something else?".
+    - Right: it can be found and linked, since SPEC.md has the officer link a receipt.
+    - Seen: "Northwind Labs" finds only the first 12, with no word that there are more. They all read "Northwind Labs's promise, $500 owed of $500", so they can't be told apart either. "Max Dow" offers only a new match, which would count it twice.
+
+### For the owner to decide
+
+These may be deliberate, but each could hurt someone.
+
+**A donor is listed for a reminder, and the receipt is a Clear new gift,** in each of these:
+
+- The payer is only the bank's word for it, such as "MOBILE DEPOSIT". That isn't taken for anonymous.
+- The bank cuts a tied name short, as "BRIGHT HORIZ" for the donor's Bright Horizons Foundation. One word of a donor's own name holds, but this doesn't.
+- The bank writes Jörg Bär as "JOERG BAER", or a memo says "From the Lees" for Ann Lee.
+
+**Money that counts twice:**
+
+- Ann Lee's $1,000 check is typed in and pays off her promise, and the statement has it a day later. There's no warning, it's a Clear new gift, and $2,000 is raised.
+- A statement has a Status column that says "Matched", as a reconciled one may. A bank's $300 with the memo "Ann Lee pledge payment" is then a Likely employer's match, and once that's confirmed she's listed for it.
+- An employer promises $5,000 of matches for nobody in particular. Its $500 "Toward our matching pledge: Ann Lee" is a Clear new match, if she gave $500.
+
+**The wrong promise:**
+
+- Ann Lee and Amy Lee each pay $100 a month, and Amy is a month further behind. $100 from "A LEE" is Clear for Ann.
+- "Mrs Smith" and "Smith & Co" are both forms of "Smith Family Foundation". Mrs Smith's $1,000 is Clear for its $1,000 promise.
+- Ann Lee is $500 overdue on one promise, and another of hers starts on January 10. Her $450 all goes to the second, and she's listed for the whole $500.
+- While "Anonymous" has a promise open, anyone's anonymous $20 is Likely for it, and puts Anonymous on the list to thank.
+- The rest of a pledge is written off, and its one payment is then reopened and called new. The donor is listed for a reminder for that amount.
+
+**Imports and thanks:**
+
+- A sheet of pledges has a column "Matching?" that says Yes or No. Ann Lee's pledge comes in as a promise to match "No", and once she pays, "No" is to be thanked. The preview doesn't show it.
+- Under `Date,Payer,Amount,Memo`, the row `2027-01-05,Ann Lee,1,250` is read as $1. It's refused only if it has a memo too.
+- An employee who has no promise isn't thanked for her "Payroll deduction Ann Lee". Her employer is.
+- Typing "Ann Lee" in the Thank field and pressing Enter adds Joann Leeds, if the appeal has her. The search for a match offers only Joann too.
+- "Put back on the list" puts back every gift that a person was ever thanked for.
+
+**A tab of an older page** does what README.md says that it may. A save from one that's from before payouts drops the payout and its fees, and neither tab says so. The items stay, but the service's next payout is then a Clear new gift. One from before the safer storage turns into the sample when a newer tab opens, and the appeal is safe in the newer one.
