@@ -63,9 +63,10 @@ pub fn Book.new_gifts_from(self, donor: Name) -> Money {
 
 // Whether the donor has a pledge of this amount, which may be the same one written another way.
 pub fn Book.has_pledge_like(self, terms: Terms) -> Bool {
+  known_as = ties.all_names(@ties, terms.donor)
   @ledger.pledges.any((_, it) => {
     it.terms.amount == terms.amount
       and it.terms.matching?.key == terms.matching?.key
-      and it.terms.donor.is_like(terms.donor)
+      and it.terms.donor.is_one_of(known_as)
   })
 }

@@ -9,11 +9,12 @@ import ./pledge { Pledge }
 import ./receipt { Entry, PledgeId, Receipt }
 import ./ties { Connection, Tie }
 
-// A pledge that still has something owing, with everyone who might pay it. Unless it's a promised
-// match, `employee_names` and `employee_circle` are empty.
+// A pledge that still has something owing, with all its donor's names and everyone who might pay it.
+// Unless it's a promised match, `employee_names` and `employee_circle` are empty.
 pub data OpenPledge {
   id: PledgeId,
   pledge: Pledge,
+  donor_names: List<Name>,
   connections: List<Connection>,
   employee_names: List<Name>,
   employee_circle: List<Name>,
@@ -51,8 +52,8 @@ fn weight(clue: Clue) -> Int {
     :payer_resembles(_) => 15
     :on_schedule(_) => 9
     :payer_is(_) | :payer_is_anonymous => 2
-    // Neither of these is a reason to pay one promise before another.
-    :amount_is_sum(_) | :payer_is_go_between => 0
+    // None of these is a reason to pay one promise before another.
+    :amount_is_sum(_) | :payer_is_go_between | :resembles_other_name(_) => 0
     // The link may be the very mistake that the receipt was reopened for.
     :was_linked => 0
     // So may a report be, for a payout that was put back together.
@@ -82,6 +83,7 @@ pub fn open_pledges(ledger: Ledger, known_ties: [Tie]) -> OpenPledges {
     open.push(OpenPledge {
       id,
       pledge,
+      donor_names: ties.all_names(known_ties, pledge.terms.donor),
       connections: ties.connections(known_ties, pledge.terms.donor),
       employee_names: pledge.terms.matching.map(it => ties.all_names(known_ties, it)) else [],
       employee_circle: pledge.terms.matching.map(it => ties.circle(known_ties, it)) else [],
@@ -95,12 +97,14 @@ pub fn open_pledges(ledger: Ledger, known_ties: [Tie]) -> OpenPledges {
   }
 }
 
-// "A. Lee" may be Ann or Amy, so a pledge can be in more than one of these.
+// "A. Lee" may be Ann or Amy, so a pledge can be in more than one of these. A donor who has other
+// names may pay for the promises under just one of them, or for them all.
 fn by_donor(open: [OpenPledge], ledger: Ledger) -> List<Map<PledgeId, Pledge>> {
-  claim every it in open { is_grouped(it.pledge.terms.donor, result, ledger) }
+  claim every it in open { it.is_grouped(result, ledger) }
 
   var groups = List<Map<PledgeId, Pledge>>()
-  donors = Set.of(open.map(it => it.pledge.terms.donor))
+  alone: List<List<Name>> = open.map(it => [it.pledge.terms.donor])
+  donors = Set.of(alone + open.map(it => it.donor_names))
   for donor in donors {
     invariant every it in donors { _rest.has(it) or is_grouped(it, groups, ledger) }
 
@@ -111,7 +115,7 @@ fn by_donor(open: [OpenPledge], ledger: Ledger) -> List<Map<PledgeId, Pledge>> {
   groups
 }
 
-fn owed_by(donor: Name, ledger: Ledger) -> Map<PledgeId, Pledge> {
+fn owed_by(donor: [Name], ledger: Ledger) -> Map<PledgeId, Pledge> {
   claim are_owed_by(result, donor, ledger)
 
   var theirs = Map<PledgeId, Pledge>()
@@ -120,24 +124,28 @@ fn owed_by(donor: Name, ledger: Ledger) -> Map<PledgeId, Pledge> {
     invariant identical(
       theirs.values() + _rest.entry_list()
         .map(it => it.value)
-        .filter(it => it.outstanding() > 0 and it.terms.donor.is_like(donor)),
+        .filter(it => it.outstanding() > 0 and it.terms.donor.is_one_of(donor)),
       might_be.open_promises(donor, ledger),
     )
 
-    if pledge.outstanding() > 0 and pledge.terms.donor.is_like(donor) { theirs[id] = pledge }
+    if pledge.outstanding() > 0 and pledge.terms.donor.is_one_of(donor) { theirs[id] = pledge }
   }
 
   theirs
 }
 
-pub spec fn is_grouped(donor: Name, groups: [Map<PledgeId, Pledge>], ledger: Ledger) -> Bool {
+pub spec fn OpenPledge.is_grouped(self, groups: [Map<PledgeId, Pledge>], ledger: Ledger) -> Bool {
+  is_grouped([@pledge.terms.donor], groups, ledger) and is_grouped(@donor_names, groups, ledger)
+}
+
+pub spec fn is_grouped(donor: [Name], groups: [Map<PledgeId, Pledge>], ledger: Ledger) -> Bool {
   might_be.open_promises(donor, ledger).size <= 1
     or any group in groups { are_owed_by(group, donor, ledger) }
 }
 
-pub spec fn are_owed_by(group: Map<PledgeId, Pledge>, donor: Name, ledger: Ledger) -> Bool {
+pub spec fn are_owed_by(group: Map<PledgeId, Pledge>, donor: [Name], ledger: Ledger) -> Bool {
   identical(group.values(), might_be.open_promises(donor, ledger)) and every id, it in group {
-    ledger.pledges.get(id) == it and it.outstanding() > 0 and it.terms.donor.is_like(donor)
+    ledger.pledges.get(id) == it and it.outstanding() > 0 and it.terms.donor.is_one_of(donor)
   }
 }
 
@@ -185,6 +193,11 @@ pub fn find(entry: Entry, open: OpenPledges) -> List<Candidate> {
     }
 
     var evidence = clues.about_payer(receipt, it.pledge.terms.donor, it.connections)
+    if evidence.all(clue => clue == :payer_is_anonymous)
+        and clues.faint(receipt, it.donor_names) is some(clue) {
+      evidence.push(clue)
+    }
+
     if clues.about_match(receipt, it.pledge, it.employee_names, it.employee_circle) is some(clue) {
       evidence.push(clue)
     }
@@ -194,7 +207,7 @@ pub fn find(entry: Entry, open: OpenPledges) -> List<Candidate> {
       evidence.push(:amount_is_sum(sum))
     }
 
-    if entry.linked_to.any(name => name.is_like(it.pledge.terms.donor)) {
+    if entry.linked_to.any(name => name.is_one_of(it.donor_names)) {
       evidence.push(:was_linked)
     }
 
@@ -217,7 +230,7 @@ pub fn find(entry: Entry, open: OpenPledges) -> List<Candidate> {
 
 pub spec fn OpenPledges.are_those_of(self, ledger: Ledger, known_ties: [Tie]) -> Bool {
   are_right = every it in @all {
-    it.is_from(ledger, known_ties) and is_grouped(it.pledge.terms.donor, @by_donor, ledger)
+    it.is_from(ledger, known_ties) and it.is_grouped(@by_donor, ledger)
   }
 
   are_right
@@ -229,6 +242,8 @@ pub spec fn OpenPledges.are_those_of(self, ledger: Ledger, known_ties: [Tie]) ->
 
 pub spec fn OpenPledge.is_from(self, ledger: Ledger, known_ties: [Tie]) -> Bool {
   ledger.pledges.get(@id) == @pledge
+    and ties.all_names(known_ties, @pledge.terms.donor) returns _
+    and @donor_names == ties.all_names(known_ties, @pledge.terms.donor)
     and ties.connections(known_ties, @pledge.terms.donor) returns _
     and @connections == ties.connections(known_ties, @pledge.terms.donor)
 }

@@ -30,6 +30,7 @@ pub type Clue =
   | memo_says_match(employee: Name, is_tied_to_payer: Bool)
   | report_says_match(employee: Name, is_tied_to_payer: Bool)
   | matches_their_gift
+  | resembles_other_name(Name)
   | amount_is(Fit)
   | amount_is_sum(Sum)
   | was_linked
@@ -50,6 +51,14 @@ pub fn about_payer(receipt: Receipt, donor: Name, connections: [Connection]) -> 
   if from_name(receipt.payer, donor, connections) is some(clue) { found.push(clue) }
   if from_memo(receipt.memo, donor, connections) is some(clue) { found.push(clue) }
   found
+}
+
+// A clue that's too thin to link anything, for a receipt that has no better one to whose it is.
+// `known_as` has the donor's name, and then the others that are noted for them.
+pub fn faint(receipt: Receipt, known_as: [Name]) -> Clue? {
+  :resembles_other_name(try known_as[1..].first_where(it => {
+    about_payer(receipt, it, []).any(clue => clue != :payer_is_anonymous)
+  }))
 }
 
 // The strongest thing that the payer's name says.

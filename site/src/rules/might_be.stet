@@ -7,8 +7,8 @@ import ./pledge { Pledge }
 import ./receipt { Entry, Memo, Receipt }
 import ./ties { Tie }
 
-// Whether any waiting receipt might be for an open promise of this donor's, under any form of their
-// name.
+// Whether any waiting receipt might be for an open promise of this donor's, under any form of any
+// of their names.
 pub spec fn theirs_is_waiting(donor: Name, ledger: Ledger, known_ties: [Tie]) -> Bool {
   any _, entry in ledger.entries {
     entry.verdict is none and theirs(entry, donor, ledger, known_ties)
@@ -16,10 +16,11 @@ pub spec fn theirs_is_waiting(donor: Name, ledger: Ledger, known_ties: [Tie]) ->
 }
 
 pub spec fn theirs(entry: Entry, donor: Name, ledger: Ledger, known_ties: [Tie]) -> Bool {
-  promises = open_promises(donor, ledger)
+  known_as = ties.all_names(known_ties, donor)
+  promises = open_promises(known_as, ledger)
   (any pledge in promises {
     for_pledge(entry, pledge, known_ties) or anyones(entry, ledger, known_ties)
-  }) or sum_across(entry.receipt, promises)
+  }) or sum_across(entry.receipt, promises) or sum_across(entry.receipt, open_promises([donor], ledger))
 }
 
 // It isn't an item, and its payer has a payout with someone else's money in it.
@@ -41,9 +42,9 @@ pub spec fn passed_on_by(item: Entry, ledger: Ledger, known_ties: [Tie]) -> Name
   if ties.are_one(known_ties, payer, item.receipt.payer) { none } else { payer }
 }
 
-// These include the ones under other forms of the donor's name.
-pub spec fn open_promises(donor: Name, ledger: Ledger) -> [Pledge] {
-  ledger.pledges.values().filter(it => it.outstanding() > 0 and it.terms.donor.is_like(donor))
+// These include the ones under other forms of the donor's names.
+pub spec fn open_promises(donor: [Name], ledger: Ledger) -> [Pledge] {
+  ledger.pledges.values().filter(it => it.outstanding() > 0 and it.terms.donor.is_one_of(donor))
 }
 
 // The amount is all that's owed on these promises together, or all that was due on them.

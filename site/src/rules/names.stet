@@ -156,6 +156,9 @@ fn Name.is_middle_initial(self, word: Text) -> Bool {
 // Whether the two are very likely one donor, as "Dr. E. Whitfield" and "Eleanor Whitfield" are.
 pub fn Name.is_like(self, other: Name) -> Bool { @likeness(other) is :same | :variant }
 
+// Whether this is very likely the donor who goes by all of these.
+pub fn Name.is_one_of(self, known_as: [Name]) -> Bool { known_as.any(it => @is_like(it)) }
+
 // This payer's name with the spaces that `other` has, or none if that changes nothing. Its text
 // stays as it was written, so it's for comparing, and not for saving.
 pub fn Name.spaced_as(self, other: Name) -> Name? {

@@ -133,3 +133,9 @@ test "the same people are thanked for the same things under several names as und
       == cards_after(drawn.appeal(one_name), arrivals("Ann Lee", dollars(hundreds))[at])
   }
 }
+
+test "an imported pledge may be one that's there under her other name" {
+  kept = appeal_of([terms("Ann Lee", 100)], [tie("Ann Smith", :other_name, "Ann Lee")])
+  expect kept.has_pledge_like(terms("Ann Smith", 100))
+  expect not kept.has_pledge_like(terms("Amy Smith", 100))
+}

@@ -44,11 +44,12 @@ fn holds(ledger: Ledger, open: OpenPledges) -> List<Hold> {
   found
 }
 
-// A receipt that might be for one of a donor's pledges holds back the reminders for the others too.
-fn waiting_from(donor: Name, waiting: [Hold], open: [OpenPledge]) -> List<ReceiptId> {
+// A receipt that might be for one of a donor's pledges holds back the reminders for the others too,
+// whichever of the donor's names they're under.
+fn waiting_from(donor: [Name], waiting: [Hold], open: [OpenPledge]) -> List<ReceiptId> {
   claim result.is_empty() == holds_none(donor, waiting, open)
 
-  theirs = open.filter(it => it.pledge.terms.donor.is_like(donor)).map(it => it.id)
+  theirs = open.filter(it => it.pledge.terms.donor.is_one_of(donor)).map(it => it.id)
   waiting.filter(it => theirs.any(id => it.beside.has(id))).map(it => it.id)
 }
 
@@ -85,7 +86,7 @@ fn all_due(ledger: Ledger, known_ties: [Tie], today: Date) -> List<Due> {
   open = candidates.open_pledges(ledger, known_ties)
   waiting = holds(ledger, open)
   prove every it in open.all {
-    if shows_none(it.pledge.terms.donor, ledger, open) {
+    if shows_none(it.donor_names, ledger, open) {
       only_strangers_wait(it.pledge.terms.donor, ledger, known_ties)
     }
   } by {
@@ -107,9 +108,10 @@ fn all_due(ledger: Ledger, known_ties: [Tie], today: Date) -> List<Due> {
     is_late = overdue > 0
     amount = if is_late { overdue } else { pledge.coming_due(today) }
     if amount == 0 { continue }
-    held_by = waiting_from(pledge.terms.donor, waiting, shown)
-    proof only_the_shown_are_held(pledge.terms.donor, waiting, open.all, shown)
-    proof holds_follow_the_queue(pledge.terms.donor, waiting, ledger, open)
+    known_as = ties.all_names(known_ties, pledge.terms.donor)
+    held_by = waiting_from(known_as, waiting, shown)
+    proof only_the_shown_are_held(known_as, waiting, open.all, shown)
+    proof holds_follow_the_queue(known_as, waiting, ledger, open)
     proof what_might_be_theirs_is_shown(pledge.terms.donor, ledger, known_ties, open)
     prove open.all.any(it => it.id == id and it.pledge == pledge)
     prove if held_by.is_empty() { only_strangers_wait(pledge.terms.donor, ledger, known_ties) }
@@ -120,13 +122,13 @@ fn all_due(ledger: Ledger, known_ties: [Tie], today: Date) -> List<Due> {
 }
 
 spec fn is_beside_none(donor: Name, ledger: Ledger, known_ties: [Tie]) -> Bool {
-  shows_none(donor, ledger, candidates.open_pledges(ledger, known_ties))
+  shows_none(ties.all_names(known_ties, donor), ledger, candidates.open_pledges(ledger, known_ties))
 }
 
-spec fn shows_none(donor: Name, ledger: Ledger, open: OpenPledges) -> Bool {
+spec fn shows_none(donor: [Name], ledger: Ledger, open: OpenPledges) -> Bool {
   every _, entry in ledger.entries {
     if entry.is_waiting() {
-      not candidates.find(entry, open).any(it => it.pledge.terms.donor.is_like(donor))
+      not candidates.find(entry, open).any(it => it.pledge.terms.donor.is_one_of(donor))
     }
   }
 }
@@ -195,7 +197,7 @@ pub fn lists(ledger: Ledger, known_ties: [Tie], today: Date) -> Lists {
 
   all = all_due(ledger, known_ties, today)
   prove every it in all {
-    might_be.open_promises(it.pledge.terms.donor, ledger).has(it.pledge)
+    might_be.open_promises(ties.all_names(known_ties, it.pledge.terms.donor), ledger).has(it.pledge)
   }
 
   prove every _, entry in ledger.entries {
@@ -255,8 +257,8 @@ pub fn lists_while_linking(links: [Link], ledger: Ledger, known_ties: [Tie], tod
         and entry.verdict is none
         and ledger.pledges.get(link.pledge) is some(pledge)
         and pledge.outstanding() > 0 {
-      not result.to_remind.any(it => pledge.terms.donor.is_like(it.pledge.terms.donor))
-        and not result.coming_due.any(it => pledge.terms.donor.is_like(it.pledge.terms.donor))
+      not result.to_remind.any(it => is_theirs(pledge, it.pledge.terms.donor, known_ties))
+        and not result.coming_due.any(it => is_theirs(pledge, it.pledge.terms.donor, known_ties))
     }
   }
 
@@ -302,6 +304,10 @@ pub fn lists_while_linking(links: [Link], ledger: Ledger, known_ties: [Tie], tod
   }
 
   found
+}
+
+spec fn is_theirs(pledge: Pledge, donor: Name, known_ties: [Tie]) -> Bool {
+  pledge.terms.donor.is_one_of(ties.all_names(known_ties, donor))
 }
 
 // Every promise that's coming due is listed or held, for just what's coming due, and no other is.

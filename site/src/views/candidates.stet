@@ -160,7 +160,7 @@ view Buttons(purpose: Purpose, what: Str) {
 fn icon_for(clue: Clue) -> icons.Drawing {
   match clue {
     :payer_is_tied(_) | :payer_resembles(_) | :payer_is_go_between => icons.users
-    :payer_is(_) | :payer_is_anonymous => icons.user
+    :payer_is(_) | :payer_is_anonymous | :resembles_other_name(_) => icons.user
     :memo_names(_) | :memo_has_surname | :memo_says_match(_, _) => icons.pen_line
     :report_says_match(_, _) | :matches_their_gift | :was_in_items(_) => icons.list_tree
     :amount_is(_) | :amount_is_sum(_) => icons.equal

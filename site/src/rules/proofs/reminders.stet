@@ -14,15 +14,15 @@ spec fn is_whole_queue(waiting: [Hold], ledger: Ledger, open: OpenPledges) -> Bo
   }
 }
 
-spec fn holds_none(donor: Name, waiting: [Hold], open: [OpenPledge]) -> Bool {
+spec fn holds_none(donor: [Name], waiting: [Hold], open: [OpenPledge]) -> Bool {
   every hold in waiting {
     every it in open {
-      not (it.pledge.terms.donor.is_like(donor) and hold.beside.has(it.id))
+      not (it.pledge.terms.donor.is_one_of(donor) and hold.beside.has(it.id))
     }
   }
 }
 
-proof fn holds_follow_the_queue(donor: Name, waiting: [Hold], ledger: Ledger, open: OpenPledges) {
+proof fn holds_follow_the_queue(donor: [Name], waiting: [Hold], ledger: Ledger, open: OpenPledges) {
   require is_whole_queue(waiting, ledger, open)
   require every it in open.all { ledger.pledges.get(it.id) == it.pledge }
   claim if holds_none(donor, waiting, open.all) { shows_none(donor, ledger, open) }
@@ -30,7 +30,7 @@ proof fn holds_follow_the_queue(donor: Name, waiting: [Hold], ledger: Ledger, op
 }
 
 proof fn only_the_shown_are_held(
-  donor: Name,
+  donor: [Name],
   waiting: [Hold],
   open: [OpenPledge],
   shown: [OpenPledge],
@@ -50,7 +50,8 @@ proof fn tied_payers_are_shown(
   }
 
   require open.all.has(it) and it.connections == ties.connections(known_ties, it.pledge.terms.donor)
-  claim if shows_none(it.pledge.terms.donor, ledger, open) {
+  require it.donor_names.has(it.pledge.terms.donor)
+  claim if shows_none(it.donor_names, ledger, open) {
     only_strangers_wait(it.pledge.terms.donor, ledger, known_ties)
   }
 }
@@ -65,29 +66,35 @@ proof fn what_might_be_theirs_is_shown(
     if entry.is_waiting() { candidates.find(entry, open) returns _ }
   }
 
-  require open.are_those_of(ledger, known_ties)
-    and candidates.is_grouped(donor, open.by_donor, ledger)
-  claim if shows_none(donor, ledger, open) {
+  require open.are_those_of(ledger, known_ties) and ties.all_names(known_ties, donor) returns _
+
+  spec known_as = ties.all_names(known_ties, donor)
+
+  require candidates.is_grouped(known_as, open.by_donor, ledger)
+    and candidates.is_grouped([donor], open.by_donor, ledger)
+
+  claim if shows_none(known_as, ledger, open) {
     not might_be.theirs_is_waiting(donor, ledger, known_ties)
   }
 
   prove every _, entry in ledger.entries {
     if entry.is_waiting() and might_be.theirs(entry, donor, ledger, known_ties) {
-      is_shown(entry, donor, open)
+      is_shown(entry, known_as, open)
     }
   } by {
-    clues_to_one_are_shown(entry, donor, ledger, known_ties, open)
-    sums_are_shown(entry, donor, ledger, known_ties, open)
+    clues_to_one_are_shown(entry, known_as, ledger, known_ties, open)
+    sums_are_shown(entry, known_as, ledger, known_ties, open)
+    sums_are_shown(entry, [donor], ledger, known_ties, open)
   }
 }
 
-spec fn is_shown(entry: Entry, donor: Name, open: OpenPledges) -> Bool {
-  candidates.find(entry, open).any(it => it.pledge.terms.donor.is_like(donor))
+spec fn is_shown(entry: Entry, donor: [Name], open: OpenPledges) -> Bool {
+  candidates.find(entry, open).any(it => it.pledge.terms.donor.is_one_of(donor))
 }
 
 proof fn clues_to_one_are_shown(
   entry: Entry,
-  donor: Name,
+  donor: [Name],
   ledger: Ledger,
   known_ties: [Tie],
   open: OpenPledges,
@@ -112,7 +119,7 @@ proof fn clues_to_one_are_shown(
 
 proof fn sums_are_shown(
   entry: Entry,
-  donor: Name,
+  donor: [Name],
   ledger: Ledger,
   known_ties: [Tie],
   open: OpenPledges,
@@ -146,7 +153,7 @@ spec fn is_free_while_linking(
         and entry.verdict is none
         and ledger.pledges.get(link.pledge) is some(pledge)
         and pledge.outstanding() > 0 {
-      not pledge.terms.donor.is_like(donor)
+      not is_theirs(pledge, donor, known_ties)
     }
   }
 }
