@@ -28,7 +28,7 @@ pub data OpenPledges {
   go_betweens: List<Name>,
 }
 
-pub data Candidate { key id: PledgeId, pledge: Pledge, clues: List<Clue> }
+pub data Candidate { key id: PledgeId, pledge: Pledge, donor_names: List<Name>, clues: List<Clue> }
 
 pub table Strength | label: Str {
   strong           | "Strong fit"
@@ -221,7 +221,7 @@ pub fn find(entry: Entry, open: OpenPledges) -> List<Candidate> {
     // A date supports other clues, but something is always due, so it's nothing by itself.
     if evidence.is_empty() { continue }
     if clues.timing(receipt, it.pledge) is some(clue) { evidence.push(clue) }
-    found.push(Candidate { id: it.id, pledge: it.pledge, clues: evidence })
+    found.push(Candidate { id: it.id, pledge: it.pledge, donor_names: it.donor_names, clues: evidence })
   }
 
   // Between equals, the one that has been due for longest comes first.
@@ -297,6 +297,11 @@ pub fn Candidate.has_payers_name(self) -> Bool {
 }
 
 pub fn Candidate.is_named_in_memo(self) -> Bool { @clues.any(clue => clue is :memo_names(_)) }
+
+// The memo has one of the donor's own names, and not just that of someone who's tied to them.
+pub fn Candidate.is_itself_named_in_memo(self) -> Bool {
+  @donor_names.any(name => @clues.has(:memo_names(name)))
+}
 
 pub fn Candidate.was_linked(self) -> Bool { @clues.has(:was_linked) }
 

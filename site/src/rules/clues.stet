@@ -122,14 +122,14 @@ pub fn about_items(in_items: [Name], donor: Name, connections: [Connection]) -> 
 // The clue that a receipt is the match that a pledge promised. `known_as` has the employee's names,
 // and `circle` has the employee, and everyone who's tied to them.
 pub fn about_match(receipt: Receipt, pledge: Pledge, known_as: [Name], circle: [Name]) -> Clue? {
-  claim if might_be.promised_match(receipt, pledge) { result is not none }
+  claim if might_be.promised_match(receipt, pledge) and known_as.any(it => pledge.terms.matching == it) { result is not none }
 
   employee = try pledge.terms.matching
   if receipt.memo.employee is some(reported) and known_as.any(it => reported.pays_as(it)) {
     return :report_says_match(employee, circle.any(it => receipt.payer.pays_as(it)))
   }
 
-  if not matching.says_match(receipt) or not employee.is_spelled_out_in(receipt.memo.name_words) {
+  if not matching.says_match(receipt) or not known_as.any(it => it.is_spelled_out_in(receipt.memo.name_words)) {
     return none
   }
 

@@ -3,10 +3,11 @@ import ./ledger { Ledger }
 import ./money { Money }
 import ./names { Name }
 import ./receipt { Receipt }
-import ./ties { Tie }
+import ./ties { MainNames, Tie }
 
-// `unmatched` is what the employee has given that no employer has yet matched or promised to.
-pub data Employee { name: Name, unmatched: Money, is_in_memo: Bool }
+// `known_as` has all the employee's names, and `unmatched` is what they've given that no employer
+// has yet matched or promised to.
+pub data Employee { name: Name, known_as: List<Name>, unmatched: Money, is_in_memo: Bool }
 
 pub fn says_match(receipt: Receipt) -> Bool {
   receipt.memo.words.any(word => word is "match" | "matches" | "matching" | "matched")
@@ -18,25 +19,33 @@ pub fn employees(receipt: Receipt, ledger: Ledger, known_ties: [Tie]) -> List<Em
   var people = ties.employees(known_ties, receipt.payer)
   if receipt.memo.employee is some(reported) {
     name = as_known(reported, people, ledger)
-    return [Employee { name, unmatched: unmatched(name, ledger), is_in_memo: true }]
+    known_as = ties.all_names(known_ties, name)
+    return [Employee { name, known_as, unmatched: unmatched(known_as, ledger), is_in_memo: true }]
   }
+
+  words = receipt.memo.name_words
 
   if says_match(receipt) {
     // A memo doesn't tell father from son, so it means the one who's known to work there.
-    named = people.filter(it => it.is_spelled_out_in(receipt.memo.name_words))
+    named = people.filter(it => it.is_spelled_out_in(words))
+    noted = ties.names_in(known_ties.filter(it => it.kind == :other_name))
+    named_otherwise =
+      noted.filter(it => it.is_spelled_out_in(words)).flat_map(it => ties.all_names(known_ties, it))
     for donor in donors(ledger) {
-      if not donor.is_spelled_out_in(receipt.memo.name_words) { continue }
+      if not donor.is_spelled_out_in(words) and not donor.is_one_of(named_otherwise) { continue }
       if named.any(it => it.is_namesake_of(donor)) { continue }
-      is_new =
-        not receipt.payer.pays_as(donor) and not people.any(it => donor.is_like_in_any_spacing(it))
+      is_new = ties.all_names(known_ties, donor).all(name => {
+        not receipt.payer.pays_as(name) and not people.any(it => name.is_like_in_any_spacing(it))
+      })
+
       if is_new { people.push(donor) }
     }
   }
 
-  found = people.map(name => Employee {
-    name,
-    unmatched: unmatched(name, ledger),
-    is_in_memo: name.is_spelled_out_in(receipt.memo.name_words),
+  found = MainNames.of(known_ties).once_each(people).map(name => {
+    known_as = ties.all_names(known_ties, name)
+    is_in_memo = known_as.any(it => it.is_spelled_out_in(words))
+    Employee { name, known_as, unmatched: unmatched(known_as, ledger), is_in_memo }
   })
 
   found.sorted_by(it => (not it.is_in_memo, -it.unmatched.units))
@@ -61,17 +70,17 @@ pub fn donors(ledger: Ledger) -> List<Name> {
   names.without_repeats(promisers + ledger.entries.values().map(it => it.receipt.payer))
 }
 
-fn unmatched(employee: Name, ledger: Ledger) -> Money {
+fn unmatched(known_as: [Name], ledger: Ledger) -> Money {
   var left: Money = 0
   for _, pledge in ledger.pledges {
-    if pledge.terms.donor.is_like(employee) { left += pledge.paid }
-    if pledge.terms.matching?.is_like(employee) == true { left -= pledge.counted() }
+    if pledge.terms.donor.is_one_of(known_as) { left += pledge.paid }
+    if pledge.terms.matching?.is_one_of(known_as) == true { left -= pledge.counted() }
   }
 
   for _, entry in ledger.entries {
     verdict = entry.verdict else continue
-    if entry.receipt.payer.pays_as(employee) { left += entry.new_gift() }
-    left -= verdict.matches.filter(it => it.employee.is_like(employee)).sum(it => it.amount)
+    if known_as.any(it => entry.receipt.payer.pays_as(it)) { left += entry.new_gift() }
+    left -= verdict.matches.filter(it => it.employee.is_one_of(known_as)).sum(it => it.amount)
   }
 
   max(left, 0)

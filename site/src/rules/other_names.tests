@@ -7,6 +7,7 @@ import ./officer { appeal_of, confirm_as_suggested, held, held_by, suggested, to
 import ./pledge { Terms }
 import ./receipt { PledgeId, Receipt }
 import ./names
+import ./matching
 
 const her_names: List<Text> = ["Ann Lee", "Ann Smith", "Nan Moss"]
 const one_name: List<Text> = ["Ann Lee", "Ann Lee", "Ann Lee"]
@@ -138,4 +139,28 @@ test "an imported pledge may be one that's there under her other name" {
   kept = appeal_of([terms("Ann Lee", 100)], [tie("Ann Smith", :other_name, "Ann Lee")])
   expect kept.has_pledge_like(terms("Ann Smith", 100))
   expect not kept.has_pledge_like(terms("Amy Smith", 100))
+}
+
+test "a memo that has an employer's other name settles whose promised match it is" {
+  promises =
+    ["Heron Works", "Acme"].map(it => Terms { ..terms(it, 300), matching: name("Ann Lee") })
+  kept = appeal_of(promises, [tie("ACM Benefits", :other_name, "Acme")])
+  arrived = check_from("Harbor Bank", 290, memo: "ACM Benefits match for Ann Lee")
+  expect suggested(kept, arrived).verdict == paying([(PledgeId(2), 290)])
+}
+
+test "an employee who's noted under both her names is offered once, with all that she's given" {
+  var kept = appeal_of(
+    [],
+    [
+      tie("Ann Smith", :other_name, "Ann Lee"),
+      tie("Acme", :employer, "Ann Lee"),
+      tie("Acme", :employer, "Ann Smith"),
+    ],
+  )
+
+  confirm_as_suggested(edit kept, check_from("Ann Lee", 30))
+  confirm_as_suggested(edit kept, check_from("Ann Smith", 40))
+  found = matching.employees(check_from("Acme", 70), kept.ledger, kept.ties)
+  expect found.map(it => (it.name.text, it.unmatched)) == [("Ann Lee", 70)]
 }

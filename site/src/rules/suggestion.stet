@@ -131,7 +131,7 @@ fn promised_match(receipt: Receipt, candidates: [Candidate]) -> Suggestion? {
 
   var meant =
     candidates.filter(it => it.is_likely_match() or (it.is_named_match() and it.is_known_payer()))
-  prefer(edit meant, it => it.clues.has(:memo_names(it.pledge.terms.donor)))
+  prefer(edit meant, it => it.is_itself_named_in_memo())
   prefer(edit meant, it => it.is_known_payer())
 
   verdict = paying_matches(meant, receipt.amount)
@@ -199,7 +199,7 @@ fn is_theirs(candidate: Candidate, receipt: Receipt, is_payroll: Bool) -> Bool {
 // Whether this is the promise of a match for one employee, when the memo names others.
 fn is_for_another(candidate: Candidate, matched: [Employee]) -> Bool {
   promised_for = candidate.pledge.terms.matching else return false
-  matched.any(it => it.is_in_memo) and not matched.any(it => it.name.is_like(promised_for))
+  matched.any(it => it.is_in_memo) and not matched.any(it => promised_for.is_one_of(it.known_as))
 }
 
 // Looks for one expected amount, or several together, that the receipt is equal to.

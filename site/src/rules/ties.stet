@@ -58,6 +58,38 @@ fn under_any_name(ties: [Tie], person: Name) -> List<Connection> {
 // Someone's name, and the others that are noted for them.
 pub fn all_names(ties: [Tie], person: Name) -> List<Name> { [person] + other_names(ties, person) }
 
+// Picks one name for each person who has several noted: the one that the rest are other names of.
+// It goes by names just as they're noted, since "A. Lee" mustn't make one person of Ann and Amy.
+pub type MainNames { by_key: Map<Text, Name> }
+
+pub fn MainNames.of(ties: [Tie]) -> MainNames {
+  var main = MainNames { by_key: Map() }
+  for tie in ties {
+    // Many people may go by "Anonymous".
+    if tie.kind != :other_name or not tie.payer.can_be_addressed() or not tie.donor.can_be_addressed() {
+      continue
+    }
+
+    (other, kept) = (main.name_for(tie.payer), main.name_for(tie.donor))
+    for _, edit name in main.by_key {
+      if name.key == other.key { name = kept }
+    }
+
+    main.by_key[other.key] = kept
+  }
+
+  main
+}
+
+pub fn MainNames.name_for(self, name: Name) -> Name { @by_key.get(name.key) else name }
+
+// Each person once, under the first of their names that comes.
+pub fn MainNames.once_each(self, people: [Name]) -> List<Name> {
+  var first = Map<Text, Name>()
+  for name in people { _ = first.get_or_insert(@name_for(name).key, name) }
+  first.values()
+}
+
 // Whether these are very likely one person's names.
 pub fn are_one(ties: [Tie], a: Name, b: Name) -> Bool {
   all_names(ties, a).any(it => it.pays_as(b) or b.pays_as(it)) and not tells_apart(ties, a, b)
