@@ -10,6 +10,7 @@ import ./moving
 import ./rules/book { Book }
 import ./rules/ledger { Refusal }
 import ./rules/thanks
+import ./rules/ties { MainNames }
 import ./rules/totals { Totals }
 import ./sample
 
@@ -34,7 +35,8 @@ pub live appeal = @book.appeal
 pub live ledger = @book.ledger
 pub live ties = @book.ties
 pub live known_names = @book.known_names()
-pub live to_thank = thanks.people(@ledger, false)
+pub live main_names = MainNames.of(@ties)
+pub live to_thank = thanks.people(@ledger, @main_names, false)
 pub live totals = Totals.of(@ledger)
 
 pub live is_unreadable = @saved.is_unreadable

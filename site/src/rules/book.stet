@@ -1,12 +1,13 @@
 // Everything that's saved about one appeal.
 import json { Json }
-import ./ledger { Ledger }
+import ./ledger { Ledger, Refusal }
 import ./matching
 import ./money { Amount, Money }
 import ./names { Name }
 import ./pledge { Terms }
+import ./receipt { ReceiptId }
 import ./sheet { Item }
-import ./ties { Tie }
+import ./ties { MainNames, Tie }
 
 pub table Currency | code: Str {
   usd              | "USD"
@@ -37,6 +38,16 @@ pub fn Book.new(appeal: Appeal) -> Book { Book { appeal, ledger: Ledger(), ties:
 
 pub fn Book.add_tie(edit self, tie: Tie) {
   if not @ties.any(other => other.repeats(tie)) { @ties.push(tie) }
+}
+
+// Marks each of this person's names that the receipt has, so that the mark outlasts the note that
+// they're one.
+pub fn Book.set_thanked(edit self, id: ReceiptId, person: Name, is_thanked: Bool) {
+  entry = copy (@ledger.entries.get(id) else fail Refusal.gone)
+  main = MainNames.of(@ties)
+  for name in (entry.verdict?.to_thank else []) + entry.thanked {
+    if main.are_one(name, person) { @ledger.set_thanked(id, name, is_thanked) }
+  }
 }
 
 // Every name in the book, for a field to offer.

@@ -44,6 +44,9 @@ pub Name is StandIn {
   fn from_stand_in(take text: Text) -> Name? { Name.of(text) }
 }
 
+// The same however the name is spaced.
+pub fn Name.letters(self) -> Text { @key.replace(" ", "") }
+
 // The words of any text, in lower case and without accents. "O'Neil" is one word.
 pub fn words_in(text: Str) -> List<Text> {
   written_words(text).map(word => word.replace("'", "")).filter(word => not word.is_empty())

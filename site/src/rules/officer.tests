@@ -9,7 +9,7 @@ import ./receipt { Entry, PledgeId, Receipt, Verdict }
 import ./reminders
 import ./suggestion { Suggestion }
 import ./thanks
-import ./ties { Tie }
+import ./ties { MainNames, Tie }
 
 // The promises are numbered from 1.
 pub fn appeal_of(promises: [Terms], known_ties: [Tie] = []) -> Book {
@@ -44,4 +44,4 @@ pub fn held_by(take kept: Book, arrived: Receipt) -> List<Int> {
   held(kept)
 }
 
-pub fn to_thank(kept: Book) -> List<thanks.Person> { thanks.people(kept.ledger, false) }
+pub fn to_thank(kept: Book) -> List<thanks.Person> { thanks.people(kept.ledger, MainNames.of(kept.ties), false) }

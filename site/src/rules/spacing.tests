@@ -10,6 +10,7 @@ import ./receipt { Entry, PledgeId, Receipt, Verdict }
 import ./reminders
 import ./suggestion { Suggestion }
 import ./thanks
+import ./ties
 
 fn example() -> Book {
   var made = Book(Appeal { title: "Roof" })
@@ -89,7 +90,7 @@ fn outcome(take kept: Book, arrived: Receipt) -> Outcome {
   lists = reminders.lists(kept.ledger, kept.ties, helpers.day("2030-01-01"))
   to_thank = thanks.usual_names(arrived, suggested.verdict, kept.ledger, kept.ties)
   kept.ledger.decide(id, Verdict { ..suggested.verdict, to_thank })
-  thanked = thanks.people(kept.ledger, false)
+  thanked = thanks.people(kept.ledger, ties.MainNames.of(kept.ties), false)
     .map(it => { (it.name.key.replace(" ", ""), it.gifts[0].role) })
 
   Outcome {

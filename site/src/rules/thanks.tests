@@ -29,10 +29,11 @@ test "one receipt that's shared by three people is still one receipt" {
     to_thank: ["Tom Reyes", "Ann Lee", "Bluebird Foundation"].map(name),
   })
 
-  roles = people(ledger, false).map(it => (it.name.text, it.gifts[0].role))
+  roles = people(ledger, MainNames.of([]), false).map(it => (it.name.text, it.gifts[0].role))
   expect roles
     == [("Ann Lee", :kept_promise), ("Bluebird Foundation", :gave), ("Tom Reyes", :shared)]
-  expect unthanked(ledger) == Summary { receipts: 1, worth: 50 } and ledger.raised() == 100
+  expect unthanked(ledger, MainNames.of([])) == Summary { receipts: 1, worth: 50 }
+    and ledger.raised() == 100
 }
 
 test "someone who has been thanked isn't listed again when the verdict is given afresh" {
@@ -42,8 +43,8 @@ test "someone who has been thanked isn't listed again when the verdict is given 
   ledger.set_thanked(id, name("Ann Lee"), true)
   ledger.reopen(id)
   ledger.decide(id, Verdict { to_thank: [name("ANN LEE"), name("Tom Reyes")] })
-  expect people(ledger, false).map(it => it.name.text) == ["Tom Reyes"]
-  expect people(ledger, true).map(it => it.name.text) == ["ANN LEE"]
+  expect people(ledger, MainNames.of([]), false).map(it => it.name.text) == ["Tom Reyes"]
+  expect people(ledger, MainNames.of([]), true).map(it => it.name.text) == ["ANN LEE"]
 }
 
 test "a payer whose name has only common words is thanked" {
@@ -77,7 +78,7 @@ test "two who are known to be tied are each thanked for their own part, however 
     var decided = copy ledger
     to_thank = usual_names(arrived, verdict, ledger, [tie(payer, kind, donor)])
     decided.decide(decided.add_receipt(arrived), Verdict { ..verdict, to_thank })
-    roles = Map.of(people(decided, false), it => (it.name.text, it.gifts[0].role))
+    roles = Map.of(people(decided, MainNames.of([]), false), it => (it.name.text, it.gifts[0].role))
     expect roles.size == 2 and roles.get(donor) == expected.0 and roles.get(payer) == expected.1
   }
 }

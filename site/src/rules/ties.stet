@@ -59,29 +59,33 @@ fn under_any_name(ties: [Tie], person: Name) -> List<Connection> {
 pub fn all_names(ties: [Tie], person: Name) -> List<Name> { [person] + other_names(ties, person) }
 
 // Picks one name for each person who has several noted: the one that the rest are other names of.
-// It goes by names just as they're noted, since "A. Lee" mustn't make one person of Ann and Amy.
-pub type MainNames { by_key: Map<Text, Name> }
+// It knows a name only by its letters, since "A. Lee" mustn't make one person of Ann and Amy.
+pub type MainNames { by_letters: Map<Text, Name> }
 
 pub fn MainNames.of(ties: [Tie]) -> MainNames {
-  var main = MainNames { by_key: Map() }
+  var main = MainNames { by_letters: Map() }
   for tie in ties {
     // Many people may go by "Anonymous".
-    if tie.kind != :other_name or not tie.payer.can_be_addressed() or not tie.donor.can_be_addressed() {
+    if tie.kind != :other_name
+        or not tie.payer.can_be_addressed()
+        or not tie.donor.can_be_addressed() {
       continue
     }
 
     (other, kept) = (main.name_for(tie.payer), main.name_for(tie.donor))
-    for _, edit name in main.by_key {
+    for _, edit name in main.by_letters {
       if name.key == other.key { name = kept }
     }
 
-    main.by_key[other.key] = kept
+    for name in [tie.payer, tie.donor] { main.by_letters[name.letters()] = kept }
   }
 
   main
 }
 
-pub fn MainNames.name_for(self, name: Name) -> Name { @by_key.get(name.key) else name }
+pub fn MainNames.name_for(self, name: Name) -> Name { @by_letters.get(name.letters()) else name }
+
+pub fn MainNames.are_one(self, a: Name, b: Name) -> Bool { @name_for(a).key == @name_for(b).key }
 
 // Each person once, under the first of their names that comes.
 pub fn MainNames.once_each(self, people: [Name]) -> List<Name> {
@@ -127,7 +131,8 @@ pub fn circle(ties: [Tie], person: Name) -> List<Name> {
 }
 
 pub fn spouses(ties: [Tie], donor: Name) -> List<Name> {
-  direct_connections(ties, donor).filter(it => it.tie.kind == :spouse).map(it => it.name)
+  near = all_names(ties, donor).flat_map(name => direct_connections(ties, name))
+  near.filter(it => it.tie.kind == :spouse).map(it => it.name)
 }
 
 // Whether a tie shows that these are two people, however alike their names are.

@@ -45,3 +45,24 @@ test "another name for someone is connected with everyone that they are" (drawn:
   expect Set.of(employees(known, name("Nan Moss"))) == Set.of(employees(known, name(cast[who])))
   expect Set.of(owners(known, name("Nan Moss"))) == Set.of(owners(known, name(cast[who])))
 }
+
+test "two have one main name just when notes of other names lead from one to the other" (
+  drawn: Drawn,
+) {
+  known = ties_of(drawn)
+  main = MainNames.of(known)
+  for a in cast.map(name) {
+    for b in cast.map(name) { expect main.are_one(a, b) == all_names(known, a).has(b) }
+  }
+}
+
+test "sharing an initial, or going by Anonymous, doesn't give two people one main name" {
+  main = MainNames.of([
+    tie("A. Lee", :other_name, "Ann Lee"),
+    tie("Bo Park", :other_name, "Anonymous"),
+    tie("Cy Wu", :other_name, "Anonymous"),
+  ])
+
+  expect ["A. Lee", "Amy Lee", "Bo Park", "Cy Wu"].map(it => main.name_for(name(it)).text)
+    == ["Ann Lee", "Amy Lee", "Bo Park", "Cy Wu"]
+}

@@ -88,7 +88,9 @@ test "in any appeal, a suggestion can be confirmed as it stands" (
   }
 
   // These lists can panic on a pledge that's gone or has nothing due, which no claim rules out.
-  expect thanks.lines(ledger, false).sum(it => Money(it.amount else 0)) <= ledger.received()
+  expect thanks.lines(ledger, ties.MainNames.of(known_ties), false)
+      .sum(it => Money(it.amount else 0))
+    <= ledger.received()
   today = helpers.day("2026-04-01")
   expect reminders.lists(ledger, known_ties, today).to_remind.all(it => it.date() < today)
 }

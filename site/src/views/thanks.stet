@@ -11,7 +11,11 @@ import ./show
 pub view ThanksScreen() {
   var shows_thanked = false
 
-  live people = if @shows_thanked { thanks.people(store.ledger, true) } else { store.to_thank }
+  live people = if @shows_thanked {
+    thanks.people(store.ledger, store.main_names, true)
+  } else {
+    store.to_thank
+  }
 
   <section class="screen" tabindex="-1">
     <header>
@@ -42,7 +46,7 @@ pub view ThanksScreen() {
 }
 
 fn summary() -> Text {
-  left = thanks.unthanked(store.ledger)
+  left = thanks.unthanked(store.ledger, store.main_names)
   if left.receipts == 0 { return "Nobody is waiting to be thanked." }
 
   people = store.to_thank.size.with_noun("person", "people")
@@ -110,7 +114,7 @@ fn set_thanked(person: Person, is_thanked: Bool) {
   }
 
   store.change(done, book => {
-    for gift in person.gifts { book.ledger.set_thanked(gift.id, person.name, is_thanked) }
+    for gift in person.gifts { book.set_thanked(gift.id, person.name, is_thanked) }
   })
 }
 
@@ -143,7 +147,7 @@ fn thanks_for(gift: Gift) -> Text {
 }
 
 fn download_people(is_thanked: Bool) {
-  rows = thanks.lines(store.ledger, is_thanked).map(line => {
+  rows = thanks.lines(store.ledger, store.main_names, is_thanked).map(line => {
     gift = line.gift
     amount = if line.amount is some(it) { "{it}" } else { "" }
     cells: List<Text> = [line.name.text, deed(gift), "{gift.receipt.date}", others(gift), amount]
