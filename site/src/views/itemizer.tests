@@ -358,3 +358,19 @@ test "a payout fits a phone, in its report, on the desk and under Receipts" {
     expect not tab.overflows_horizontally(css("html"))
   }
 }
+
+test "a service's next payout is known, though the bank has given it another reference" {
+  set_time_limit(120s)
+  (payer, marked, lists) = each(
+    ("HARBOR GIVING PAYOUT 90477", "New gift | Unsure", "listed: ; held: Ann Lee"),
+    ("HARBOR BANK 90477", "New gift | Clear", "listed: Ann Lee | $1,000; held: "),
+  )
+
+  tab = arrives("HARBOR GIVING PAYOUT 88213", 97, [terms("Ann Lee", 1000, "2027-01-01")])
+  itemize(tab, "Donor,Amount,Fee\nCy Wu,100,3", "Queue 1 item")
+  confirm(tab)
+  add_receipt(tab, payer, "291")
+  expect advice(tab) == marked
+  expect text_of(tab, ".advice").contains("Itemize this") == marked.ends_with("Unsure")
+  expect reminders(tab) == lists
+}
