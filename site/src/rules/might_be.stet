@@ -23,17 +23,22 @@ pub spec fn theirs(entry: Entry, donor: Name, ledger: Ledger, known_ties: [Tie])
   }) or sum_across(entry.receipt, promises) or sum_across(entry.receipt, open_promises([donor], ledger))
 }
 
-// It isn't an item, and its payer has a payout with someone else's money in it.
+// It isn't an item, and its payer has a payout with someone else's money in it, under this
+// reference or another.
 pub spec fn anyones(entry: Entry, ledger: Ledger, known_ties: [Tie]) -> Bool {
   opaque
 
   entry.payout is none and any _, item in ledger.entries {
-    passed_on_by(item, ledger, known_ties)?.key == entry.receipt.payer.key
+    passed_on_by(item, ledger, known_ties) is some(payer) and is_same_payer(payer, entry.receipt.payer)
   }
 }
 
 pub spec fn from_one_of(entry: Entry, go_betweens: [Name]) -> Bool {
-  entry.payout is none and any it in go_betweens { it.key == entry.receipt.payer.key }
+  entry.payout is none and any it in go_betweens { is_same_payer(it, entry.receipt.payer) }
+}
+
+spec fn is_same_payer(a: Name, b: Name) -> Bool {
+  a.key == b.key or a.without_references().key == b.without_references().key
 }
 
 // Who passed this on, if it's an item of someone else's payout.

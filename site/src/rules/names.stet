@@ -227,6 +227,13 @@ fn Name.without_possessives(self, except: [Text] = []) -> Name {
   Name.from_words(@text, plain, [])
 }
 
+// This payer's name without any word that has a digit, as a bank's reference does. It may have no
+// words left, so it's for comparing, and not for saving.
+pub fn Name.without_references(self) -> Name {
+  kept = @all_words.filter(word => not word.bytes.any(byte => byte.is_digit()))
+  Name { ..Name.from_words(@text, kept, @possessors), key: kept.join(" ") }
+}
+
 fn has_last_word_in(name: [Text], words: [Text]) -> Bool {
   has_word(words, name.last() else return false)
 }

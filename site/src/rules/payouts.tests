@@ -90,3 +90,42 @@ test "an item isn't taken for the next payout, and one that's put back says no m
   ledger.put_back(id)
   expect held(ledger) == ["Ann Lee"]
 }
+
+const references: List<Text> = ["", "88213", "#7", "2027-01-05", "x9Q2 0041", "ST4K"]
+
+// Where a bank puts its reference, among the words of a name.
+const layouts: List<Text> = ["< > *", "* < >", "< * >", "<->/*"]
+
+fn with_reference(name: (Str, Str), reference: u8, layout: u8) -> Text {
+  laid_out = layouts[layout % layouts.size].replace("<", name.0).replace(">", name.1)
+  laid_out.replace("*", references[reference % references.size])
+}
+
+test "a reference has no say in whether a receipt is a service's next payout" (
+  first: (u8, u8),
+  next: (u8, u8),
+) {
+  known = [tie("HG Remit", :other_name, "Harbor Giving")]
+  for (service, payer, is_next) in [
+    (("Harbor Giving", "Payout"), ("HARBOR GIVING", "PAYOUT"), true),
+    (("Harbor", "Giving"), ("Harbor", "Giving"), true),
+    (("Harbor", "Giving"), ("HG", "Remit"), true),
+    (("Giving", "Fund"), ("Giving", "Fund"), true),
+    (("Harbor Giving", "Payout"), ("Harbor", "Bank"), false),
+  ] {
+    holds = held_by_next(
+      with_reference(service, first.0, first.1),
+      [check_from("Gus Pike", 5)],
+      with_reference(payer, next.0, next.1),
+      known,
+    )
+
+    expect holds == if is_next { donors } else { [] }
+  }
+}
+
+test "a name that has a digit in every word is taken for any other that has, and no more" {
+  gift = [check_from("Gus Pike", 5)]
+  expect held_by_next("3M 88213", gift, "3M 90477") == donors
+  expect held_by_next("3M 88213", gift, "Harbor Bank 90477").is_empty()
+}
