@@ -36,6 +36,7 @@ pub fn go_betweens(ledger: Ledger, known_ties: [Tie]) -> List<Name> {
     payer = ledger.payout_of(entry)?.payer else continue
     if not found.has(payer) and not ties.are_one(known_ties, payer, entry.receipt.payer) {
       found += ties.all_names(known_ties, payer)
+        + ties.all_names(known_ties, payer.without_references())
     }
   }
 
@@ -52,5 +53,8 @@ pub spec fn has_go_betweens(payers: [Name], ledger: Ledger, known_ties: [Tie]) -
 pub fn might_be_next(entry: Entry, payers: [Name]) -> Bool {
   claim if might_be.from_one_of(entry, payers) { result }
 
-  not entry.is_item() and payers.any(it => entry.receipt.payer.pays_as(it))
+  payer = entry.receipt.payer
+  not entry.is_item() and payers.any(it => {
+    payer.pays_as(it) or payer.without_references().pays_as(it.without_references())
+  })
 }
