@@ -266,6 +266,7 @@ pub spec fn have_room_for(shown: [Candidate], receipt: Receipt) -> Bool {
 pub spec fn OpenPledge.might_be_paid_by(self, entry: Entry) -> Bool {
   receipt = entry.receipt
   might_be.from_donor(receipt, @pledge.terms.donor)
+    or (any name in @donor_names { might_be.has_letters(receipt, name) })
     or might_be.was_linked(entry.linked_to, @pledge.terms.donor)
     or might_be.was_in_items(entry, @pledge.terms.donor)
     or (any it in @connections { might_be.from_tied(receipt, it.name, it.tie) })

@@ -63,6 +63,7 @@ pub spec fn sum_across(receipt: Receipt, promises: [Pledge]) -> Bool {
 pub spec fn for_pledge(entry: Entry, pledge: Pledge, known_ties: [Tie]) -> Bool {
   receipt = entry.receipt
   from_donor(receipt, pledge.terms.donor)
+    or (any name in ties.all_names(known_ties, pledge.terms.donor) { has_letters(receipt, name) })
     or was_linked(entry.linked_to, pledge.terms.donor)
     or was_in_items(entry, pledge.terms.donor)
     or through_tie(receipt, pledge.terms.donor, known_ties)
@@ -81,6 +82,13 @@ pub spec fn from_donor(receipt: Receipt, donor: Name) -> Bool {
     or is_named(donor, receipt.memo)
     or has_surname(donor, receipt.memo)
     or receipt.memo.employee?.key == donor.key
+}
+
+// The payer or the memo has every letter of the name in a row, whatever comes before or after.
+pub spec fn has_letters(receipt: Receipt, name: Name) -> Bool {
+  opaque
+
+  receipt.payer.letters().contains(name.letters()) or receipt.memo.words.join("").contains(name.letters())
 }
 
 pub spec fn is_payer(payer: Name, donor: Name) -> Bool {

@@ -11,6 +11,8 @@ import ./reminders
 import ./suggestion { Suggestion }
 import ./thanks
 import ./ties
+import ./officer
+import ./names
 
 fn example() -> Book {
   var made = Book(Appeal { title: "Roof" })
@@ -159,4 +161,56 @@ test "words that only nearly make a name, or that aren't neighbors, are no clue"
   )
 
   expect not is_held(donor, written) and not is_held(donor, "Harbor", memo: written)
+}
+
+// The name in the book, and the whole of it as someone else might write it.
+const whole_names: List<(Text, Text)> = [
+  ("Ann Lee", "annlee"),
+  ("Dr. Ann M. Lee Jr", "ANNLEE"),
+  ("Ann M. Lee", "AnnMLee"),
+  ("Lee, Ann", "annlee"),
+  ("Mia De Luca", "delucamia"),
+  ("José O'Neil", "joseoneil"),
+  ("The Bank of Oak, Inc.", "bankofoak"),
+  ("The Giving Fund", "thegivingfund"),
+  ("Li", "li"),
+]
+
+const run_ons: List<Text> = ["", "pledge", "2027", "先生", "的捐款", "x", "'s", " ", "_ref", "ï"]
+
+test "a whole name holds its donor and links nothing, whatever runs on before or after it" (
+  which: u8,
+  gaps: u32,
+  before: u8,
+  after: u8,
+  amount_fits: Bool,
+) {
+  (known, whole) = whole_names[which % whole_names.size]
+  written =
+    "q{run_ons[before % run_ons.size]}{respaced(whole, gaps)}{run_ons[after % run_ons.size]}q"
+  amount: Amount = if amount_fits { 1000 } else { 300 }
+  promises = [terms("Gus Pike", 1000), terms("Cy Wu", 70)]
+  for kept in [
+    officer.appeal_of([terms(known, 1000), promises[1]]),
+    officer.appeal_of(promises, [tie(known, :other_name, "Gus Pike")]),
+    officer.appeal_of(promises, [tie(known, :spouse, "Gus Pike")]),
+  ] {
+    for arrived in [check_from(written, amount), check_from("Harbor", amount, memo: written)] {
+      expect officer.held_by(kept, arrived) == [1]
+
+      // Where a word of the name stands alone, that's a clue of its own, and may link.
+      if names.words_in(known).any(word => names.words_in(written).has(word)) { continue }
+      if name(known).respaced_in(names.words_in(written)).size > 0 { continue }
+      it = officer.suggested(kept, arrived)
+      expect it.verdict == Verdict {} and it.reason.confidence == :unsure
+    }
+  }
+}
+
+test "an item whose name runs on still holds its donor once the payout is put back together" {
+  var kept = officer.appeal_of([terms("李明", 1000), terms("Cy Wu", 70)])
+  id = kept.ledger.add_receipt(check_from("Harbor", 5))
+  kept.ledger.itemize(id, [check_from("李明先生", 5)], 0)
+  kept.ledger.put_back(id)
+  expect officer.held(kept) == [1]
 }
