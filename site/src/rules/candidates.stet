@@ -1,5 +1,5 @@
 // The pledges that a receipt might fulfill, with the likeliest first.
-import ./clues { Clue, Sum }
+import ./clues { Clue, Spelling, Sum }
 import ./ledger { Ledger }
 import ./might_be
 import ./money { Money }
@@ -16,6 +16,7 @@ pub data OpenPledge {
   pledge: Pledge,
   donor_names: List<Name>,
   connections: List<Connection>,
+  spellings: List<Spelling>,
   employee_names: List<Name>,
   employee_circle: List<Name>,
 }
@@ -53,7 +54,7 @@ fn weight(clue: Clue) -> Int {
     :on_schedule(_) => 9
     :payer_is(_) | :payer_is_anonymous => 2
     // None of these is a reason to pay one promise before another.
-    :amount_is_sum(_) | :payer_is_go_between | :resembles_other_name(_) => 0
+    :amount_is_sum(_) | :payer_is_go_between | :resembles_other_name(_) | :has_letters_of(_) => 0
     // The link may be the very mistake that the receipt was reopened for.
     :was_linked => 0
     // So may a report be, for a payout that was put back together.
@@ -80,11 +81,14 @@ pub fn open_pledges(ledger: Ledger, known_ties: [Tie]) -> OpenPledges {
     }
 
     if pledge.outstanding() == 0 { continue }
+    donor_names = ties.all_names(known_ties, pledge.terms.donor)
+    connections = ties.connections(known_ties, pledge.terms.donor)
     open.push(OpenPledge {
       id,
       pledge,
-      donor_names: ties.all_names(known_ties, pledge.terms.donor),
-      connections: ties.connections(known_ties, pledge.terms.donor),
+      donor_names,
+      connections,
+      spellings: clues.spellings(donor_names, connections),
       employee_names: pledge.terms.matching.map(it => ties.all_names(known_ties, it)) else [],
       employee_circle: pledge.terms.matching.map(it => ties.circle(known_ties, it)) else [],
     })
@@ -180,6 +184,7 @@ pub fn find(entry: Entry, open: OpenPledges) -> List<Candidate> {
   receipt = entry.receipt
   sums = open.by_donor.filter_map(theirs => clues.sum_fit(receipt, theirs))
   might_be_payout = payouts.might_be_next(entry, open.go_betweens)
+  texts = clues.unspaced(entry)
   var found = List<Candidate>()
   for at, it in open.all {
     invariant every id: PledgeId { owed_on(found, id) <= open_on(open.all[..at], id) }
@@ -193,11 +198,6 @@ pub fn find(entry: Entry, open: OpenPledges) -> List<Candidate> {
     }
 
     var evidence = clues.about_payer(receipt, it.pledge.terms.donor, it.connections)
-    if evidence.all(clue => clue == :payer_is_anonymous)
-        and clues.faint(receipt, it.donor_names) is some(clue) {
-      evidence.push(clue)
-    }
-
     if clues.about_match(receipt, it.pledge, it.employee_names, it.employee_circle) is some(clue) {
       evidence.push(clue)
     }
@@ -214,6 +214,12 @@ pub fn find(entry: Entry, open: OpenPledges) -> List<Candidate> {
     if entry.in_items is some(people)
         and clues.about_items(people, it.pledge.terms.donor, it.connections) is some(clue) {
       evidence.push(clue)
+    }
+
+    // These are too thin to link it, and are only worth saying if nothing else points to the donor.
+    if evidence.all(clue => clue is :payer_is_anonymous | :amount_is(_) | :amount_is_sum(_)) {
+      thin = clues.about_letters(texts, it.spellings) else clues.about_other_names(receipt, it.donor_names)
+      if thin is some(clue) { evidence.push(clue) }
     }
 
     if might_be_payout { evidence.push(:payer_is_go_between) }
@@ -303,6 +309,8 @@ pub fn Candidate.is_named_in_memo(self) -> Bool { @clues.any(clue => clue is :me
 pub fn Candidate.is_itself_named_in_memo(self) -> Bool {
   @donor_names.any(name => @clues.has(:memo_names(name)))
 }
+
+pub fn Candidate.has_letters_of_name(self) -> Bool { @clues.any(clue => clue is :has_letters_of(_)) }
 
 pub fn Candidate.was_linked(self) -> Bool { @clues.has(:was_linked) }
 

@@ -6,7 +6,7 @@ import ./might_be
 import ./money { Money }
 import ./names { Likeness, Name }
 import ./pledge { Pledge }
-import ./receipt { Memo, PledgeId, Receipt }
+import ./receipt { Entry, Memo, PledgeId, Receipt }
 import ./ties { Connection }
 
 // A payment counts as on schedule if it's within this many days of the installment's date.
@@ -18,6 +18,9 @@ pub type Fit = next_installment | usual_installment | all_that_is_due | whole_ba
 // Several of a donor's pledges that a receipt is exactly equal to: all that they owe, or else all
 // that was due on them.
 pub data Sum { parts: List<PledgeId>, is_all_owed: Bool }
+
+// One way that a name may be written without its spaces.
+pub data Spelling { name: Name, letters: Text }
 
 pub type Clue =
   | payer_is(Likeness)
@@ -31,6 +34,7 @@ pub type Clue =
   | report_says_match(employee: Name, is_tied_to_payer: Bool)
   | matches_their_gift
   | resembles_other_name(Name)
+  | has_letters_of(Name)
   | amount_is(Fit)
   | amount_is_sum(Sum)
   | was_linked
@@ -53,12 +57,31 @@ pub fn about_payer(receipt: Receipt, donor: Name, connections: [Connection]) -> 
   found
 }
 
-// A clue that's too thin to link anything, for a receipt that has no better one to whose it is.
-// `known_as` has the donor's name, and then the others that are noted for them.
-pub fn faint(receipt: Receipt, known_as: [Name]) -> Clue? {
+// The clue that a receipt has some of one of the donor's other names. `known_as` has their own name,
+// and then those.
+pub fn about_other_names(receipt: Receipt, known_as: [Name]) -> Clue? {
   :resembles_other_name(try known_as[1..].first_where(it => {
     about_payer(receipt, it, []).any(clue => clue != :payer_is_anonymous)
   }))
+}
+
+// Those of the donor's names, and of everyone who's tied to them other than by a job.
+pub fn spellings(known_as: [Name], connections: [Connection]) -> List<Spelling> {
+  claim every name in known_as { result.any(it => it.letters == name.letters()) }
+
+  tied = connections.filter(it => it.tie.kind != :employer).map(it => it.name)
+  (known_as + tied).flat_map(name => name.spellings().map(letters => Spelling { name, letters }))
+}
+
+// Each text of a receipt that a name may be in, without its spaces.
+pub fn unspaced(entry: Entry) -> List<Text> {
+  in_items = (entry.in_items else []).map(it => it.letters())
+  [entry.receipt.payer.letters(), entry.receipt.memo.words.join("")] + in_items
+}
+
+// The clue that a whole name is in one of these texts, whatever runs on before or after it.
+pub fn about_letters(texts: [Text], spellings: [Spelling]) -> Clue? {
+  :has_letters_of(try spellings.first_where(it => texts.any(text => text.contains(it.letters)))?.name)
 }
 
 // The strongest thing that the payer's name says.

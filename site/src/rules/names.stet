@@ -47,6 +47,32 @@ pub Name is StandIn {
 // The same however the name is spaced.
 pub fn Name.letters(self) -> Text { @key.replace(" ", "") }
 
+// The letters of the whole name, in each way that it's likely to be written: as it is, without its
+// titles or initials, and with the surname at the other end.
+pub fn Name.spellings(self) -> List<Text> {
+  claim result.has(@letters())
+
+  var shorter: List<List<Text>> = [@memo_words]
+  if @all_words.find_where(it => @memo_words.has(it)) is some(first)
+      and @all_words.find_last_where(it => @memo_words.has(it)) is some(last) {
+    shorter.push(@all_words[first..=last])
+  }
+
+  full = @memo_words.filter(word => word.size > 1)
+  if full.size > 1 {
+    for at in [0, 1, full.size - 1] { shorter.push(full[at..] + full[..at]) }
+  }
+
+  var found: List<Text> = [@letters()]
+  for words in shorter {
+    // The "Li" of "Mr. Li" is inside too many other words.
+    letters = words.join("")
+    if letters.size > 2 and not found.has(letters) { found.push(letters) }
+  }
+
+  found
+}
+
 // The words of any text, in lower case and without accents. "O'Neil" is one word.
 pub fn words_in(text: Str) -> List<Text> {
   written_words(text).map(word => word.replace("'", "")).filter(word => not word.is_empty())

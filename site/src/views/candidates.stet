@@ -12,8 +12,8 @@ import ./timeline { Timeline }
 import ./wording
 
 // More cards than this wait behind a button, unless they're in the verdict or were before, were
-// in its items, are a promised match that the memo names, or make up the first sum that the receipt
-// is equal to.
+// in its items, have a name that it runs together, are a promised match that the memo names, or make
+// up the first sum that the receipt is equal to.
 const most_shown = 3
 
 pub view Candidates(receipt: Receipt, reading: desk.Reading) {
@@ -31,6 +31,7 @@ pub view Candidates(receipt: Receipt, reading: desk.Reading) {
     it => desk.draft.has(:pledge(it.id))
       or it.was_linked()
       or it.was_in_items()
+      or it.has_letters_of_name()
       or it.is_named_match()
       or @summed.has(it.id),
   )
@@ -160,7 +161,7 @@ view Buttons(purpose: Purpose, what: Str) {
 fn icon_for(clue: Clue) -> icons.Drawing {
   match clue {
     :payer_is_tied(_) | :payer_resembles(_) | :payer_is_go_between => icons.users
-    :payer_is(_) | :payer_is_anonymous | :resembles_other_name(_) => icons.user
+    :payer_is(_) | :payer_is_anonymous | :resembles_other_name(_) | :has_letters_of(_) => icons.user
     :memo_names(_) | :memo_has_surname | :memo_says_match(_, _) => icons.pen_line
     :report_says_match(_, _) | :matches_their_gift | :was_in_items(_) => icons.list_tree
     :amount_is(_) | :amount_is_sum(_) => icons.equal

@@ -21,6 +21,7 @@ pub fn clue(it: Clue) -> Text {
     :report_says_match(employee, _) => "The report calls it a match for {employee.text}"
     :matches_their_gift => "The report calls it a match for this donor"
     :resembles_other_name(name) => "It has some of {name.text}, which is their other name"
+    :has_letters_of(name) => "It has {name.text}, run together with other letters"
     :amount_is(fit) => of_fit(fit)
     :amount_is_sum(sum) => of_sum(sum)
     :was_linked => "You linked it to this donor before"
