@@ -5,7 +5,7 @@ import ./matching
 import ./money { Amount, Money }
 import ./names { Name }
 import ./pledge { Terms }
-import ./receipt { ReceiptId }
+import ./receipt { PledgeId, ReceiptId }
 import ./sheet { Item }
 import ./ties { MainNames, Tie }
 
@@ -39,6 +39,8 @@ pub fn Book.new(appeal: Appeal) -> Book { Book { appeal, ledger: Ledger(), ties:
 pub fn Book.add_tie(edit self, tie: Tie) {
   if not @ties.any(other => other.repeats(tie)) { @ties.push(tie) }
 }
+
+pub fn Book.revise_pledge(edit self, id: PledgeId, terms: Terms) { @ledger.revise_pledge(id, terms) }
 
 // Marks each of this person's names that the receipt has, so that the mark outlasts the note that
 // they're one.

@@ -86,7 +86,7 @@ fn save(original: Original?, terms: Terms) -> Bool {
     if original is some(was) {
       // Another tab may have changed it while the form was open.
       if book.ledger.pledges.get(was.id)?.terms != was.terms { fail Refusal.gone }
-      book.ledger.revise_pledge(was.id, terms)
+      book.revise_pledge(was.id, terms)
     } else {
       book.ledger.add_pledge(terms)
     }
