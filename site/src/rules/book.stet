@@ -6,6 +6,7 @@ import ./money { Amount, Money }
 import ./names { Name }
 import ./pledge { Terms }
 import ./receipt { PledgeId, ReceiptId }
+import ./reminders
 import ./sheet { Item }
 import ./ties { MainNames, Tie }
 
@@ -40,7 +41,15 @@ pub fn Book.add_tie(edit self, tie: Tie) {
   if not @ties.any(other => other.repeats(tie)) { @ties.push(tie) }
 }
 
-pub fn Book.revise_pledge(edit self, id: PledgeId, terms: Terms) { @ledger.revise_pledge(id, terms) }
+// Most clues go by name, so the receipts that hold the donor's reminders are found before one is
+// corrected.
+pub fn Book.revise_pledge(edit self, id: PledgeId, terms: Terms) {
+  was = copy (@ledger.pledges.get(id)?.terms else fail Refusal.gone)
+  is_renamed = was.donor != terms.donor or was.matching != terms.matching
+  holding: List<ReceiptId> = if is_renamed { reminders.holding(was.donor, @ledger, @ties) } else { [] }
+  @ledger.revise_pledge(id, terms)
+  if is_renamed { @ledger.follow_correction(was.donor, terms.donor, holding) }
+}
 
 // Marks each of this person's names that the receipt has, so that the mark outlasts the note that
 // they're one.

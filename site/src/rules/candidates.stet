@@ -59,6 +59,8 @@ fn weight(clue: Clue) -> Int {
     :was_linked => 0
     // So may a report be, for a payout that was put back together.
     :was_in_items(_) => 0
+    // The pledge may have been moved to someone else, and not just respelled.
+    :was_kept_beside => 0
   }
 }
 
@@ -223,6 +225,11 @@ pub fn find(entry: Entry, open: OpenPledges) -> List<Candidate> {
     }
 
     if might_be_payout { evidence.push(:payer_is_go_between) }
+    if evidence.is_empty()
+        and entry.kept_beside is some(donors)
+        and donors.any(name => name.is_one_of(it.donor_names)) {
+      evidence.push(:was_kept_beside)
+    }
 
     // A date supports other clues, but something is always due, so it's nothing by itself.
     if evidence.is_empty() { continue }
@@ -275,6 +282,7 @@ pub spec fn OpenPledge.might_be_paid_by(self, entry: Entry) -> Bool {
     or (any name in @donor_names { might_be.has_letters(receipt, name) })
     or might_be.was_linked(entry.linked_to, @pledge.terms.donor)
     or might_be.was_in_items(entry, @pledge.terms.donor)
+    or might_be.was_kept_beside(entry, @pledge.terms.donor)
     or (any it in @connections { might_be.from_tied(receipt, it.name, it.tie) })
     or might_be.promised_match(receipt, @pledge)
     or might_be.expected_amount(receipt, @pledge)
@@ -313,6 +321,8 @@ pub fn Candidate.is_itself_named_in_memo(self) -> Bool {
 pub fn Candidate.has_letters_of_name(self) -> Bool { @clues.any(clue => clue is :has_letters_of(_)) }
 
 pub fn Candidate.was_linked(self) -> Bool { @clues.has(:was_linked) }
+
+pub fn Candidate.was_kept_beside(self) -> Bool { @clues.has(:was_kept_beside) }
 
 pub fn Candidate.was_in_items(self) -> Bool { @clues.any(clue => clue is :was_in_items(_)) }
 

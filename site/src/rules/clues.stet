@@ -39,6 +39,7 @@ pub type Clue =
   | amount_is_sum(Sum)
   | was_linked
   | was_in_items(Name)
+  | was_kept_beside
   | on_schedule(days_late: Int)
 
 // The clues to whose money it is.

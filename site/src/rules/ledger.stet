@@ -179,6 +179,7 @@ spec fn Ledger.keeps(self, id: ReceiptId, was: Entry) -> Bool {
     and entry.verdict == was.verdict
     and entry.payout == was.payout
     and entry.in_items == was.in_items
+    and entry.kept_beside == was.kept_beside
     and every name in was.linked_to { entry.linked_to.has(name) }
 }
 
@@ -319,14 +320,13 @@ pub fn Ledger.put_back(edit self, id: ReceiptId) {
   prove balances.have_same_sums(old @entries, @entries)
 }
 
-// Everyone whom the items came from, matched or were linked to.
+// Everyone whom the items came from, matched, were linked to or were kept beside.
 fn people_in(items: [Entry]) -> List<Name> {
   claim every item in items { might_be.has_people_of(result, item) }
 
   employees = items.filter_map(it => it.receipt.memo.employee)
-  names.without_repeats(
-    items.map(it => it.receipt.payer) + employees + items.flat_map(it => it.linked_to)
-  )
+  remembered = items.flat_map(it => it.linked_to + (it.kept_beside else []))
+  names.without_repeats(items.map(it => it.receipt.payer) + employees + remembered)
 }
 
 fn Ledger.expect_whole(self, id: ReceiptId) {
@@ -352,6 +352,16 @@ pub fn Ledger.revise_pledge(edit self, id: PledgeId, terms: Terms) {
   edit pledge = @pledges.get(id) else fail Refusal.gone
   if terms.amount < pledge.paid + pledge.written_off { fail Refusal.less_than_settled }
   pledge.terms = terms
+}
+
+// Keeps each receipt beside a donor whose name has been corrected, if it's one of those `holding`
+// their reminders or it remembers them.
+pub fn Ledger.follow_correction(edit self, was: Name, now: Name, holding: [ReceiptId]) {
+  claim identical(@pledges, old @pledges)
+  claim @raised() == old @raised()
+
+  for id in @entries.keys() { @entries[id].follow_correction(was, now, holding.has(id)) }
+  for id in @payouts.keys() { @payouts[id].entry.follow_correction(was, now, false) }
 }
 
 pub fn Ledger.remove_pledge(edit self, id: PledgeId) {

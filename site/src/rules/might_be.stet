@@ -66,6 +66,7 @@ pub spec fn for_pledge(entry: Entry, pledge: Pledge, known_ties: [Tie]) -> Bool 
     or (any name in ties.all_names(known_ties, pledge.terms.donor) { has_letters(receipt, name) })
     or was_linked(entry.linked_to, pledge.terms.donor)
     or was_in_items(entry, pledge.terms.donor)
+    or was_kept_beside(entry, pledge.terms.donor)
     or through_tie(receipt, pledge.terms.donor, known_ties)
     or promised_match(receipt, pledge)
     or expected_amount(receipt, pledge)
@@ -109,6 +110,10 @@ pub spec fn was_linked(linked_to: [Name], donor: Name) -> Bool {
 
 pub spec fn was_in_items(entry: Entry, donor: Name) -> Bool {
   entry.in_items is some(people) and was_linked(people, donor)
+}
+
+pub spec fn was_kept_beside(entry: Entry, donor: Name) -> Bool {
+  entry.kept_beside is some(donors) and was_linked(donors, donor)
 }
 
 pub spec fn has_people_of(people: [Name], item: Entry) -> Bool {

@@ -101,7 +101,8 @@ pub fn Verdict.toward(self, id: PledgeId) -> Money {
 // again just because a verdict was reopened. `linked_to` has the donors whom the officer has linked
 // it to before. They're kept by name, since a pledge may be removed and entered afresh. An item
 // has the `payout` that it came in, and a payout that's been put back together has the people who
-// were `in_items`.
+// were `in_items`. `kept_beside` has the donors whom it held when a name on their pledge was
+// corrected, and is left out if there are none.
 pub data Entry {
   receipt: Receipt,
   verdict: Verdict? = none,
@@ -109,6 +110,7 @@ pub data Entry {
   linked_to: List<Name> = [],
   payout: ReceiptId? = none,
   in_items: List<Name>? = none,
+  kept_beside: List<Name>? = none,
 }
 
 // A receipt that has been itemized. Its entry is kept as it was, for when it's put back together.
@@ -138,3 +140,14 @@ pub fn Entry.new_money(self) -> Money { @received() - @on_pledges() }
 pub fn Entry.new_gift(self) -> Money { @new_money() - @matched() }
 
 pub fn Entry.has_thanked(self, name: Name) -> Bool { @thanked.any(it => it.key == name.key) }
+
+// Whatever it remembered of the donor who `was` on a pledge, it remembers of the one who is `now`.
+// It keeps the old name too, which their other pledges may still have.
+pub fn Entry.follow_correction(edit self, was: Name, now: Name, was_holding: Bool) {
+  if was.is_one_of(@linked_to) { @linked_to = names.without_repeats(@linked_to + [now]) }
+
+  beside = @kept_beside else []
+  if was_holding or ((@in_items else []) + beside).any(it => it.pays_as(was)) {
+    @kept_beside = names.without_repeats(beside + [was, now])
+  }
+}

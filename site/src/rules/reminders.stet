@@ -53,6 +53,12 @@ fn waiting_from(donor: [Name], waiting: [Hold], open: [OpenPledge]) -> List<Rece
   waiting.filter(it => theirs.any(id => it.beside.has(id))).map(it => it.id)
 }
 
+// The waiting receipts that would hold this donor's reminders, whether or not anything is due.
+pub fn holding(donor: Name, ledger: Ledger, known_ties: [Tie]) -> List<ReceiptId> {
+  open = candidates.open_pledges(ledger, known_ties)
+  waiting_from(ties.all_names(known_ties, donor), holds(ledger, open), open.all)
+}
+
 // Every promise that's overdue or coming due, whether or not its reminder is held back.
 fn all_due(ledger: Ledger, known_ties: [Tie], today: Date) -> List<Due> {
   claim every id, pledge in ledger.pledges {

@@ -12,8 +12,8 @@ import ./timeline { Timeline }
 import ./wording
 
 // More cards than this wait behind a button, unless they're in the verdict or were before, were
-// in its items, have a name that it runs together, are a promised match that the memo names, or make
-// up the first sum that the receipt is equal to.
+// in its items, were held by it before a correction, have a name that it runs together, are a
+// promised match that the memo names, or make up the first sum that the receipt is equal to.
 const most_shown = 3
 
 pub view Candidates(receipt: Receipt, reading: desk.Reading) {
@@ -31,6 +31,7 @@ pub view Candidates(receipt: Receipt, reading: desk.Reading) {
     it => desk.draft.has(:pledge(it.id))
       or it.was_linked()
       or it.was_in_items()
+      or it.was_kept_beside()
       or it.has_letters_of_name()
       or it.is_named_match()
       or @summed.has(it.id),
@@ -165,7 +166,7 @@ fn icon_for(clue: Clue) -> icons.Drawing {
     :memo_names(_) | :memo_has_surname | :memo_says_match(_, _) => icons.pen_line
     :report_says_match(_, _) | :matches_their_gift | :was_in_items(_) => icons.list_tree
     :amount_is(_) | :amount_is_sum(_) => icons.equal
-    :was_linked => icons.link
+    :was_linked | :was_kept_beside => icons.link
     :on_schedule(_) => icons.calendar
   }
 }

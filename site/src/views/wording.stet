@@ -26,6 +26,7 @@ pub fn clue(it: Clue) -> Text {
     :amount_is_sum(sum) => of_sum(sum)
     :was_linked => "You linked it to this donor before"
     :was_in_items(name) => "{name.text} was in its items, before it was put back together"
+    :was_kept_beside => "It held their reminders before a name on a pledge was corrected"
     :on_schedule(0) => "Arrived on the day that it was due"
     :on_schedule(days) if days > 0 => "Arrived {days.with_noun("day", "days")} after it was due"
     :on_schedule(days) => "Arrived {(-days).with_noun("day", "days")} before it was due"
