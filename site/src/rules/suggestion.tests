@@ -4,6 +4,7 @@ import ./pledge { Terms }
 import ./receipt { Entry, PledgeId }
 import ./reminders
 import ./ties { Tie }
+import ./officer
 
 fn known_ties() -> List<Tie> {
   [
@@ -335,4 +336,30 @@ test "a promise under an initial is part of the sum for each donor whom it could
   jan = ledger.add_pledge(terms("Jan Kim", 200))
   expect found_for(check_from("Harbor", 800), ledger).map(it => it.id) == [jo, either]
   expect found_for(check_from("Harbor", 700), ledger).map(it => it.id) == [either, jan]
+}
+
+const wordings: List<Text> = [
+  "", "plus", "Additional", "EXTRA", "a little extra.", "extraordinary", "bonus", "new gift",
+  "pledge",
+]
+
+test "a donor's money is new while they owe only if the memo itself says “extra”, and that's Unsure" (
+  in_memo: u8,
+  in_cell: u8,
+  tens: u8,
+  month: u8,
+) {
+  (written, cell) = (wordings[in_memo % wordings.size], wordings[in_cell % wordings.size])
+  amount = Money.units((Int(tens) + 1) * 1000)
+  arrived = Receipt {
+    ..check_from("Jo Kim", amount, "2026-0{month % 9 + 1}-10"),
+    memo: receipt.Memo.of(written, cells: [receipt.Cell { heading: "Account", text: cell }]),
+  }
+
+  it = officer.suggested(officer.appeal_of([terms("Jo Kim", 1200, "2026-03-01", 4)]), arrived)
+  if it.verdict.on_pledges() < min(amount, 1200) {
+    expect written is "EXTRA" | "a little extra." and it.reason.confidence == :unsure
+  } else {
+    expect it.reason.confidence != :unsure
+  }
 }
