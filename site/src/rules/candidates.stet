@@ -6,7 +6,7 @@ import ./money { Money }
 import ./names { Name }
 import ./payouts
 import ./pledge { Pledge }
-import ./receipt { Entry, PledgeId, Receipt }
+import ./receipt { Entry, PledgeId, Receipt, Verdict }
 import ./ties { Connection, Tie }
 
 // A pledge that still has something owing, with all its donor's names and everyone who might pay it.
@@ -291,6 +291,10 @@ pub spec fn OpenPledge.might_be_paid_by(self, entry: Entry) -> Bool {
 pub fn Candidate.score(self) -> Int { @clues.sum(weight) }
 
 pub fn Candidate.next_due(self) -> Int { @pledge.next_installment()?.due.day_number() else 0 }
+
+pub fn Candidate.is_owing_after(self, verdict: Verdict) -> Bool {
+  verdict.toward(@id) < @pledge.outstanding()
+}
 
 pub fn Candidate.has_fitting_amount(self) -> Bool { @clues.any(clue => clue is :amount_is(_)) }
 

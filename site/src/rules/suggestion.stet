@@ -32,6 +32,7 @@ pub table Reason | confidence: Confidence | sentence: Str {
   memo_fits      | :likely                | "The memo points to this donor, and the amount fits their promise."
   part_payment   | :likely                | "They have a promise open, though it doesn’t expect this amount."
   with_extra     | :likely                | "There’s more here than they owe now, so the rest is a new gift."
+  says_extra     | :unsure                | "The memo says “extra”, but they still owe. Check that the rest is meant as a new gift."
   surname_fits   | :unsure                | "Only a surname and the amount point to this promise. Do you know them?"
   weak_clues     | :unsure                | "The clues are too thin to link it. Look them over before you call it new."
   itemize_it     | :unsure                | "This payer has passed on other people’s money before. Itemize this receipt with its report."
@@ -264,13 +265,15 @@ fn inexact(receipt: Receipt, theirs: [Candidate], matched: [Employee]) -> Sugges
     }
   }
 
-  has_extra = memo_has(receipt, ["extra", "additional", "plus"])
+  // Another column isn't the payer's own word, and "plus" or "additional" may mean a payment.
+  has_extra = receipt.memo.own_words.has("extra")
   verdict = paying_in_turn(theirs, receipt.amount, it => {
     if has_extra { clues.due_around(receipt, it.pledge) } else { it.pledge.outstanding() }
   })
 
-  has_rest = verdict.on_pledges() < receipt.amount
-  Suggestion { verdict, reason: if has_rest { :with_extra } else { :part_payment } }
+  if verdict.on_pledges() == receipt.amount { return Suggestion { verdict, reason: :part_payment } }
+  still_owes = theirs.any(it => it.is_owing_after(verdict))
+  Suggestion { verdict, reason: if still_owes { :says_extra } else { :with_extra } }
 }
 
 fn hunch(receipt: Receipt, candidates: [Candidate]) -> Suggestion {

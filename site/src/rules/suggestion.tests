@@ -59,7 +59,8 @@ test "an installment is recognized under a spouse's or a foundation's name" {
 test "one check is split between promises, or between a promise and a new gift" {
   expect advice("Bluebird Foundation", 550) == "adds_up: 250.00 on Ann Whitfield, 300.00 on Bo Park"
   expect advice("Ann Whitfield", 900) == "with_extra: 750.00 on Ann Whitfield"
-  expect advice("Ann Whitfield", 400, "April plus a bit") == "with_extra: 250.00 on Ann Whitfield"
+  expect advice("Ann Whitfield", 400, "April plus a bit") == "part_payment: 400.00 on Ann Whitfield"
+  expect advice("Ann Whitfield", 400, "April, and extra") == "says_extra: 250.00 on Ann Whitfield"
   expect advice("Ann Whitfield", 400) == "part_payment: 400.00 on Ann Whitfield"
 }
 
