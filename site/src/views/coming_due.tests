@@ -1,8 +1,8 @@
 // The list of what's coming due, on the Overdue screen. Today is 2027-03-01.
 import test_tabs { BrowserTab, css, open_tab, wait }
-import ../rules/helpers { name, terms }
+import ../rules/helpers { check_from, name, terms }
 import ../rules/pledge { Terms }
-import ./steps { add_receipt, book_of, confirm, figures, open_book, text_of }
+import ./steps { add_receipt, advice, book_of, confirm, figures, open_book, text_of }
 
 with test_tabs
 
@@ -204,4 +204,33 @@ test "a long name and a large sum fit a phone, and each wider layout" {
     expect not tab.overflows_horizontally(css("html"))
     expect not tab.overflows_horizontally(css("#coming-due .sheet"))
   }
+}
+
+test "one check for what's due on two promises pays each, and leaves nothing to remind her of" {
+  var kept = book_of([
+    terms("Ann Lee", 1200, "2026-12-01", 12, :monthly),
+    terms("Ann Lee", 500, "2027-01-05"),
+  ])
+  kept.ledger.add_receipt(check_from("Ann Lee", 800, "2027-02-03"))
+  tab = open_book(kept)
+  expect tab.value("Amount for Ann Lee’s $1,200 promise") == "300"
+  expect tab.value("Amount for Ann Lee’s $500 promise") == "500"
+  confirm(tab)
+  tab.click("Overdue")
+  expect cards(tab, "to-remind") == "" and coming(tab) == "Ann Lee | $100 | Mar 1, today"
+}
+
+test "a bank's check for what's coming due on two promises holds both, though it's 27 days early" {
+  set_time_limit(120s)
+  (second, amount, marked, held) = each(
+    (terms("Ann Lee", 500, "2027-03-28"), "800", "Unsure", "Ann Lee | Ann Lee"),
+    (terms("Ann Lee", 500, "2027-03-28"), "799", "Clear", ""),
+    (terms("Ann Lee", 50, "2027-01-01"), "350", "Unsure", "Ann Lee | Ann Lee"),
+  )
+
+  tab = open_overdue([terms("Ann Lee", 1200, "2027-03-28", 4), second])
+  receive(tab, "Harbor Bank", amount)
+  expect advice(tab) == "New gift | {marked}"
+  tab.click("Overdue")
+  expect text_of(tab, "#on-hold h3") == held
 }
