@@ -52,12 +52,16 @@ pub spec fn open_promises(donor: [Name], ledger: Ledger) -> [Pledge] {
   ledger.pledges.values().filter(it => it.outstanding() > 0 and it.terms.donor.is_one_of(donor))
 }
 
-// The amount is all that's owed on these promises together, or all that was due on them.
+// The amount is all that's owed on these promises together, or all that was due or coming due on
+// them.
 pub spec fn sum_across(receipt: Receipt, promises: [Pledge]) -> Bool {
   receipt.amount == promises.sum(it => it.outstanding())
     or receipt.amount == promises.sum(it => it.overdue(receipt.date))
     or (receipt.date.plus_days(22) is some(later)
       and receipt.amount == promises.sum(it => it.overdue(later)))
+    or (receipt.date.plus_days(31) is some(later)
+      and receipt.amount == promises.sum(it => it.overdue(later)))
+    or receipt.amount == promises.sum(it => it.coming_due(receipt.date))
 }
 
 pub spec fn for_pledge(entry: Entry, pledge: Pledge, known_ties: [Tie]) -> Bool {
@@ -161,7 +165,8 @@ pub spec fn expected_amount(receipt: Receipt, pledge: Pledge) -> Bool {
       or receipt.amount.units == pledge.terms.amount.units / pledge.terms.installments
       or receipt.amount == pledge.next_installment()?.unpaid
       or receipt.amount == pledge.overdue(receipt.date)
-      or (receipt.date.plus_days(22) is some(later) and receipt.amount == pledge.overdue(later)))
+      or (receipt.date.plus_days(22) is some(later) and receipt.amount == pledge.overdue(later))
+      or (receipt.date.plus_days(31) is some(later) and receipt.amount == pledge.overdue(later)))
 }
 
 pub spec fn is_named(name: Name, memo: Memo) -> Bool {

@@ -277,15 +277,18 @@ test "a name with an apostrophe of its own is found with it or without" {
   expect advice_on([terms(donor, 90)], "Harbor", 40, "{written} pledge") == "Likely: 40.00 on 1"
 }
 
-// Each promise has three monthly installments, on the 1st or the 20th. On April 10, those up to
-// April 1 are overdue, and those up to May 1 are within 21 days.
-test "an amount is a clue just when one promise expects it, or all of a donor's do together" (
-  drawn: List<(u8, u8, u8, Bool)>,
-) {
+// `balances` has what's owed, what's overdue, what's due within 21 days and within 30, and what's
+// coming due, in cents.
+data Debt { id: PledgeId, balances: List<Int>, installments: List<Int> }
+
+// Each promise has three monthly installments. On April 10, those up to April 1 are overdue, those
+// up to May 1 are within 21 days, and those up to May 10 are within 30.
+fn with_debts(drawn: [(u8, u8, u8, u8)]) -> (Ledger, List<Debt>) {
   var ledger = Ledger(), debts = List<Debt>()
-  for (size, month, payment, is_on_first) in drawn[..min(drawn.size, 4)] {
+  for (size, month, payment, which_day) in drawn[..min(drawn.size, 4)] {
     (each_month, first) = (Int(size % 3) + 1, Int(month % 6) + 1)
-    due = "2026-0{first}-{if is_on_first { "01" } else { "20" }}"
+    day = [1, 10, 11, 20][which_day % 4]
+    due = "2026-0{first}-{day.zero_pad(2)}"
     donor = ["Jo Kim", "KIM, JO", "Dr. J. Kim"][debts.size % 3]
     id = ledger.add_pledge(terms(donor, Money.units(each_month * 3), due, 3, :monthly))
     paid = Int(payment) % (each_month * 3 + 1)
@@ -293,15 +296,25 @@ test "an amount is a clue just when one promise expects it, or all of a donor's 
       ledger.decide(ledger.add_receipt(check_from(donor, amount)), helpers.paying([(id, amount)]))
     }
 
-    overdue = 4 - first + if is_on_first { 1 } else { 0 }
-    balances = [3, overdue, overdue + 1].map(count => max(count.clamp(0, 3) * each_month - paid, 0))
-    installments = [each_month, each_month - paid % each_month].filter(it => it <= balances[0])
-    debts.push(Debt { id, balances, installments })
+    overdue = 4 - first + if day == 1 { 1 } else { 0 }
+    counts = [3, overdue, overdue + 1, overdue + if day == 10 { 2 } else { 1 }]
+    balances = counts.map(count => max(count.clamp(0, 3) * each_month - paid, 0))
+    next = each_month - paid % each_month
+    coming = if balances[1] == 0 and balances[3] > 0 { next } else { 0 }
+    installments = [each_month, next].filter(it => it <= balances[0])
+    debts.push(Debt { id, balances: balances + [coming], installments })
   }
 
   ledger.add_pledge(terms("Al Roy", 1000))
+  (ledger, debts)
+}
+
+test "an amount is a clue just when one promise expects it, or all of a donor's do together" (
+  drawn: List<(u8, u8, u8, u8)>,
+) {
+  var (ledger, debts) = with_debts(drawn)
   for cents in 1..=37 {
-    sums = [0, 1, 2].filter(kind => debts.sum(it => it.balances[kind]) == cents)
+    sums = [0, 1, 2, 3, 4].filter(kind => debts.sum(it => it.balances[kind]) == cents)
     expected = debts.filter(it => {
       (it.balances + it.installments).has(cents) or sums.any(kind => it.balances[kind] > 0)
     })
@@ -320,8 +333,46 @@ test "an amount is a clue just when one promise expects it, or all of a donor's 
   }
 }
 
-// `balances` has what's owed, what's overdue, and what's overdue or nearly due, in cents.
-data Debt { id: PledgeId, balances: List<Int>, installments: List<Int> }
+test "a donor's check for all that's due gives each promise its own, unless one expects just that" (
+  drawn: List<(u8, u8, u8, u8)>,
+) {
+  (ledger, debts) = with_debts(drawn)
+  for kind in 0..=4 {
+    cents = debts.sum(it => it.balances[kind])
+    amount = Amount.of(Money.units(cents)) else continue
+    verdict = suggested(check_from("Jo Kim", amount, "2026-04-10"), ledger).verdict
+    shares = debts.map(it => verdict.toward(it.id).units)
+    if debts.any(it => (it.balances[..3] + it.installments).has(cents)) {
+      expect shares.has(cents)
+    } else {
+      // Another way of reckoning it may come to the same, or the next installments may.
+      expect [0, 1, 2, 3, 4].any(way => shares == debts.map(it => it.balances[way]))
+        or shares == debts.map(it => it.installments.last() else 0)
+      expect kind != 1 or shares == debts.map(it => it.balances[1])
+    }
+  }
+}
+
+test "what's due now on several promises comes before what will be due on one" {
+  behind = [
+    terms("Jo Kim", 1200, "2026-03-05", 12, :monthly),
+    terms("Jo Kim", 600, "2026-03-05", 12, :monthly),
+  ]
+  expect advice_on(behind, "Jo Kim", 300) == "Clear: 200.00 on 1, 100.00 on 2"
+  expect advice_on(behind, "Jo Kim", 150) == "Likely: 150.00 on 2"
+}
+
+test "all that a donor owes goes to their own promises, and none to their spouse's" {
+  promises = [
+    terms("Tom Reyes", 950), terms("Jo Kim", 1200, "2026-09-01", 4),
+    terms("Jo Hart", 500, "2026-09-01"),
+  ]
+  kept = officer.appeal_of(promises, [
+    tie("Tom Reyes", :spouse, "Jo Kim"), tie("Jo Hart", :other_name, "Jo Kim"),
+  ])
+  expect officer.suggested(kept, check_from("Jo Kim", 1700)).verdict
+    == helpers.paying([(PledgeId(2), 1200), (PledgeId(3), 500)])
+}
 
 test "a sum isn't put on one promise, whoever pays it" {
   two = [terms("Jo Kim", 1200, "2026-04-01", installments: 4), terms("Jo Kim", 500, "2026-04-05")]
