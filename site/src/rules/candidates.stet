@@ -48,6 +48,8 @@ fn weight(clue: Clue) -> Int {
     :payer_is_tied(it) if it.through is none and it.stands_for is none => 50
     :memo_says_match(_, is_tied) | :report_says_match(_, is_tied) => if is_tied { 0 } else { 45 }
     :payer_is_tied(_) | :memo_names(_) | :matches_their_gift => 40
+    // That's too far ahead to outweigh an amount that another promise expects now.
+    :amount_is(:due_soon) => 0
     :amount_is(_) => 30
     :payer_is(:shared_surname) | :memo_has_surname => 20
     :payer_resembles(_) => 15
@@ -296,7 +298,14 @@ pub fn Candidate.is_owing_after(self, verdict: Verdict) -> Bool {
   verdict.toward(@id) < @pledge.outstanding()
 }
 
-pub fn Candidate.has_fitting_amount(self) -> Bool { @clues.any(clue => clue is :amount_is(_)) }
+pub fn Candidate.has_fitting_amount(self) -> Bool {
+  @clues.any(clue => clue is :amount_is(fit) and fit != :due_soon)
+}
+
+// Whether the amount fits if it's paid ahead, on this promise alone or on several.
+pub fn Candidate.fits_if_paid_ahead(self) -> Bool {
+  @clues.any(clue => clue is :amount_is(:due_soon) | :amount_is_sum(_))
+}
 
 pub fn Candidate.sum(self) -> Sum? {
   for clue in @clues {

@@ -5,15 +5,32 @@ import ./matching
 import ./might_be
 import ./money { Money }
 import ./names { Likeness, Name }
-import ./pledge { Pledge }
+import ./pledge { Pledge, days_of_notice }
 import ./receipt { Entry, Memo, PledgeId, Receipt }
 import ./ties { Connection }
 
 // A payment counts as on schedule if it's within this many days of the installment's date.
 pub const days_either_side = 21
 
-// Which of the amounts that a pledge expects a receipt is exactly equal to.
-pub type Fit = next_installment | usual_installment | all_that_is_due | whole_balance
+// Which of the amounts that a pledge expects, or soon will, a receipt is exactly equal to.
+pub type Fit = next_installment | usual_installment | all_that_is_due | whole_balance | due_soon
+
+// The ways in which a payer may have reckoned what was due.
+pub type Reckoning = overdue | nearly_due | due_soon | coming_due
+
+// What that came to on a pledge, when the receipt arrived.
+pub fn Reckoning.on(self, pledge: Pledge, receipt: Receipt) -> Money {
+  match self {
+    :overdue => pledge.overdue(receipt.date)
+    :nearly_due => due_within(days_either_side, pledge, receipt)
+    :due_soon => due_within(days_of_notice, pledge, receipt)
+    :coming_due => pledge.coming_due(receipt.date)
+  }
+}
+
+fn due_within(days: Int, pledge: Pledge, receipt: Receipt) -> Money {
+  pledge.overdue(receipt.date.plus_days(days + 1) else panic("a Day is far from 9999"))
+}
 
 // Several of a donor's pledges that a receipt is exactly equal to: all that they owe, or else all
 // that was due on them.
@@ -168,9 +185,9 @@ pub fn amount_fit(receipt: Receipt, pledge: Pledge) -> Fit? {
   if receipt.amount > pledge.outstanding() { return none }
   if receipt.amount == pledge.next_installment()?.unpaid { return :next_installment }
   if receipt.amount == pledge.terms.usual_installment() { return :usual_installment }
-  is_catching_up =
-    receipt.amount == pledge.overdue(receipt.date) or receipt.amount == due_around(receipt, pledge)
-  if is_catching_up { :all_that_is_due } else { none }
+  if receipt.amount == Reckoning.overdue.on(pledge, receipt) { return :all_that_is_due }
+  if receipt.amount == Reckoning.nearly_due.on(pledge, receipt) { return :all_that_is_due }
+  if receipt.amount == Reckoning.due_soon.on(pledge, receipt) { :due_soon } else { none }
 }
 
 // `theirs` has all of one donor's open pledges.
@@ -188,9 +205,13 @@ pub fn sum_fit(receipt: Receipt, theirs: Map<PledgeId, Pledge>) -> Sum? {
     return Sum { parts, is_all_owed: true }
   }
 
-  due = parts_of(receipt.amount, theirs, it => it.overdue(receipt.date))
-    else parts_of(receipt.amount, theirs, it => due_around(receipt, it))
-  Sum { parts: try due, is_all_owed: false }
+  for way in Reckoning.all {
+    if parts_of(receipt.amount, theirs, it => way.on(it, receipt)) is some(parts) {
+      return Sum { parts, is_all_owed: false }
+    }
+  }
+
+  none
 }
 
 // The pledges that have a share, if there are several and their shares come to `total`.
@@ -225,11 +246,6 @@ fn parts_of(
   }
 
   if left == 0 and parts.size > 1 { parts } else { none }
-}
-
-// What was overdue or about to fall due when the receipt arrived.
-pub fn due_around(receipt: Receipt, pledge: Pledge) -> Money {
-  pledge.overdue(receipt.date.plus_days(days_either_side + 1) else panic("a Day is far from 9999"))
 }
 
 pub fn timing(receipt: Receipt, pledge: Pledge) -> Clue? {

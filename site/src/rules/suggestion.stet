@@ -2,7 +2,7 @@
 // checks whatever they choose, so a poor guess here can't break the totals.
 import ./balances { sum_of, sum_toward }
 import ./candidates { Candidate, have_room_for, owed_on }
-import ./clues
+import ./clues { Reckoning }
 import ./ledger { Ledger }
 import ./matching { Employee }
 import ./money { Amount, Money }
@@ -30,6 +30,7 @@ pub table Reason | confidence: Confidence | sentence: Str {
   which_employer | :unsure                | "This match was promised under another name. Check whether it’s the same employer."
   probable_match | :likely                | "This looks like an employer’s match, though no gift has this amount."
   memo_fits      | :likely                | "The memo points to this donor, and the amount fits their promise."
+  paid_ahead     | :likely                | "The amount fits, though some of it wasn’t due yet."
   part_payment   | :likely                | "They have a promise open, though it doesn’t expect this amount."
   with_extra     | :likely                | "There’s more here than they owe now, so the rest is a new gift."
   says_extra     | :unsure                | "The memo says “extra”, but they still owe. Check that the rest is meant as a new gift."
@@ -223,6 +224,10 @@ fn exact(receipt: Receipt, theirs: [Candidate], matched: [Employee]) -> Suggesti
     return Suggestion { verdict: paying(best, receipt.amount), reason }
   }
 
+  if paying_what_was_due(receipt, theirs) is some(verdict) {
+    return Suggestion { verdict, reason: :adds_up }
+  }
+
   if matched.first_where(it => it.unmatched == receipt.amount) is some(employee) {
     return Suggestion {
       verdict: matching_for(employee.name, receipt.amount),
@@ -237,6 +242,22 @@ fn exact(receipt: Receipt, theirs: [Candidate], matched: [Employee]) -> Suggesti
 
   if together.on_pledges() + together.matched() != receipt.amount { return none }
   Suggestion { verdict: together, reason: :adds_up }
+}
+
+// Gives each of a donor's promises what was due on it, if the receipt is just those together.
+fn paying_what_was_due(receipt: Receipt, theirs: [Candidate]) -> Verdict? {
+  claim if result is some(it) { is_within(it, receipt.amount, theirs) }
+
+  for sum in theirs.filter_map(it => it.sum()) {
+    parts = theirs.filter(it => sum.parts.has(it.id))
+    for way in Reckoning.all {
+      if parts.sum(it => way.on(it.pledge, receipt)) == receipt.amount {
+        return paying_in_turn(parts, receipt.amount, it => way.on(it.pledge, receipt))
+      }
+    }
+  }
+
+  none
 }
 
 fn next_installments(theirs: [Candidate]) -> List<Payment> {
@@ -267,11 +288,18 @@ fn inexact(receipt: Receipt, theirs: [Candidate], matched: [Employee]) -> Sugges
 
   // Another column isn't the payer's own word, and "plus" or "additional" may mean a payment.
   has_extra = receipt.memo.own_words.has("extra")
-  verdict = paying_in_turn(theirs, receipt.amount, it => {
-    if has_extra { clues.due_around(receipt, it.pledge) } else { it.pledge.outstanding() }
+  in_turn = theirs.sorted_by(it => not it.fits_if_paid_ahead())
+  verdict = paying_in_turn(in_turn, receipt.amount, it => {
+    if has_extra { Reckoning.nearly_due.on(it.pledge, receipt) } else { it.pledge.outstanding() }
   })
 
-  if verdict.on_pledges() == receipt.amount { return Suggestion { verdict, reason: :part_payment } }
+  if verdict.on_pledges() == receipt.amount {
+    return Suggestion {
+      verdict,
+      reason: if in_turn[0].fits_if_paid_ahead() { :paid_ahead } else { :part_payment },
+    }
+  }
+
   still_owes = theirs.any(it => it.is_owing_after(verdict))
   Suggestion { verdict, reason: if still_owes { :says_extra } else { :with_extra } }
 }

@@ -359,7 +359,8 @@ test "what's due now on several promises comes before what will be due on one" {
     terms("Jo Kim", 600, "2026-03-05", 12, :monthly),
   ]
   expect advice_on(behind, "Jo Kim", 300) == "Clear: 200.00 on 1, 100.00 on 2"
-  expect advice_on(behind, "Jo Kim", 150) == "Likely: 150.00 on 2"
+  other = terms("Jo Kim", 840, "2026-03-05", 12, :monthly)
+  expect advice_on([behind[0], other], "Jo Kim", 210) == "Likely: 210.00 on 2"
 }
 
 test "all that a donor owes goes to their own promises, and none to their spouse's" {

@@ -4,6 +4,7 @@ import ../rules/draft { Problem }
 import ../rules/matching { Employee }
 import ../rules/money { Money }
 import ../rules/names { Likeness }
+import ../rules/pledge { days_of_notice }
 import ../rules/receipt { Receipt, Verdict }
 import ../rules/ties { Connection }
 import ./show
@@ -47,10 +48,11 @@ table of_likeness(likeness: Likeness) -> Str {
   else            => "The payer shares a word of their name"
 }
 
-table of_fit(fit: Fit) -> Str {
+table of_fit(fit: Fit) -> Text {
   :next_installment  => "Exactly what the next installment needs"
   :usual_installment => "Exactly one installment"
   :all_that_is_due   => "Exactly what had fallen due"
+  :due_soon          => "Exactly what was due within {days_of_notice} days"
   :whole_balance     => "Exactly what’s still owed"
 }
 
