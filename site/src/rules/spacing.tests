@@ -198,9 +198,10 @@ test "a whole name holds its donor and links nothing, whatever runs on before or
     for arrived in [check_from(written, amount), check_from("Harbor", amount, memo: written)] {
       expect officer.held_by(kept, arrived) == [1]
 
-      // Where a word of the name stands alone, that's a clue of its own, and may link.
+      // A word of the name that stands alone, even respaced or misspelled, is a clue that may link.
       if names.words_in(known).any(word => names.words_in(written).has(word)) { continue }
       if name(known).respaced_in(names.words_in(written)).size > 0 { continue }
+      if name(written).likeness(name(known)) != :unlike { continue }
       it = officer.suggested(kept, arrived)
       expect it.verdict == Verdict {} and it.reason.confidence == :unsure
     }
