@@ -178,7 +178,7 @@ pub fn find(entry: Entry, open: OpenPledges) -> List<Candidate> {
 
   // One that's the sum of several is shown beside those.
   claim every theirs in open.by_donor {
-    if clues.sum_fit(entry.receipt, theirs) is some(sum) {
+    every sum in clues.sums_that_fit(entry.receipt, theirs) {
       every it in open.all {
         if sum.parts.has(it.id) { result.any(shown => shown.pledge == it.pledge) }
       }
@@ -186,7 +186,7 @@ pub fn find(entry: Entry, open: OpenPledges) -> List<Candidate> {
   }
 
   receipt = entry.receipt
-  sums = open.by_donor.filter_map(theirs => clues.sum_fit(receipt, theirs))
+  sums = open.by_donor.flat_map(theirs => clues.sums_that_fit(receipt, theirs))
   might_be_payout = payouts.might_be_next(entry, open.go_betweens)
   texts = clues.unspaced(entry)
   var found = List<Candidate>()

@@ -15,7 +15,7 @@ pub const days_either_side = 21
 // Which of the amounts that a pledge expects, or soon will, a receipt is exactly equal to.
 pub type Fit = next_installment | usual_installment | all_that_is_due | whole_balance | due_soon
 
-// The ways in which a payer may have reckoned what was due.
+// The ways in which a payer may have reckoned what was due, with the most pressing first.
 pub type Reckoning = overdue | nearly_due | due_soon | coming_due
 
 // What that came to on a pledge, when the receipt arrived.
@@ -190,28 +190,29 @@ pub fn amount_fit(receipt: Receipt, pledge: Pledge) -> Fit? {
   if receipt.amount == Reckoning.due_soon.on(pledge, receipt) { :due_soon } else { none }
 }
 
-// `theirs` has all of one donor's open pledges.
-pub fn sum_fit(receipt: Receipt, theirs: Map<PledgeId, Pledge>) -> Sum? {
-  claim if result is some(sum) {
+// `theirs` has all of one donor's open pledges. A receipt may be more than one sum of them.
+pub fn sums_that_fit(receipt: Receipt, theirs: Map<PledgeId, Pledge>) -> List<Sum> {
+  claim every sum in result {
     sum.parts.size > 1 and every id in sum.parts { theirs.has(id) }
   }
 
   // If just one pledge has a share, then it's that pledge's own clue.
   claim if might_be.sum_across(receipt, theirs.values()) {
-    result is not none or any _, pledge in theirs { might_be.expected_amount(receipt, pledge) }
+    result.size > 0 or any _, pledge in theirs { might_be.expected_amount(receipt, pledge) }
   }
 
+  var found = List<Sum>()
   if parts_of(receipt.amount, theirs, it => it.outstanding()) is some(parts) {
-    return Sum { parts, is_all_owed: true }
+    found.push(Sum { parts, is_all_owed: true })
   }
 
   for way in Reckoning.all {
     if parts_of(receipt.amount, theirs, it => way.on(it, receipt)) is some(parts) {
-      return Sum { parts, is_all_owed: false }
+      found.push(Sum { parts, is_all_owed: false })
     }
   }
 
-  none
+  found
 }
 
 // The pledges that have a share, if there are several and their shares come to `total`.

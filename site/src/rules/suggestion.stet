@@ -248,9 +248,9 @@ fn exact(receipt: Receipt, theirs: [Candidate], matched: [Employee]) -> Suggesti
 fn paying_what_was_due(receipt: Receipt, theirs: [Candidate]) -> Verdict? {
   claim if result is some(it) { is_within(it, receipt.amount, theirs) }
 
-  for sum in theirs.filter_map(it => it.sum()) {
-    parts = theirs.filter(it => sum.parts.has(it.id))
-    for way in Reckoning.all {
+  for way in Reckoning.all {
+    for sum in theirs.filter_map(it => it.sum()) {
+      parts = theirs.filter(it => sum.parts.has(it.id))
       if parts.sum(it => way.on(it.pledge, receipt)) == receipt.amount {
         return paying_in_turn(parts, receipt.amount, it => way.on(it.pledge, receipt))
       }

@@ -353,6 +353,21 @@ test "a donor's check for all that's due gives each promise its own, unless one 
   }
 }
 
+test "an amount that's two different sums is shown beside the promises in both" {
+  var ledger = Ledger()
+  for due in ["2026-01-01", "2026-04-15", "2026-05-10"] {
+    ledger.add_pledge(terms("Jo Kim", 100, due))
+  }
+
+  expect found_for(check_from("Harbor", 200, "2026-04-10"), ledger).size == 3
+}
+
+test "a sum pays what's overdue before it pays as much that's coming due" {
+  promises =
+    ["2026-01-01", "2026-01-02", "2026-04-15", "2026-04-16"].map(due => terms("Jo Kim", 100, due))
+  expect advice_on(promises, "Jo Kim", 200) == "Clear: 100.00 on 1, 100.00 on 2"
+}
+
 test "what's due now on several promises comes before what will be due on one" {
   behind = [
     terms("Jo Kim", 1200, "2026-03-05", 12, :monthly),

@@ -136,7 +136,7 @@ proof fn sums_are_shown(
 
   prove every theirs in open.by_donor {
     if candidates.are_owed_by(theirs, donor, ledger)
-        and clues.sum_fit(entry.receipt, theirs) is not none {
+        and clues.sums_that_fit(entry.receipt, theirs).size > 0 {
       is_shown(entry, donor, open)
     }
   }
