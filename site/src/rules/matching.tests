@@ -1,10 +1,12 @@
 // What's suggested for a match that a payout's report gives.
 import ./candidates
-import ./helpers { day, match_from, name, terms, tie }
+import ./helpers { check_from, day, match_from, name, terms, tie }
 import ./money { Amount }
 import ./pledge { Terms }
 import ./reminders
 import ./suggestion { Suggestion }
+import ./book
+import ./officer
 
 fn to_match(employer: Str, amount: Amount, employee: Str, first_due: Str = "2026-01-15") -> Terms {
   Terms { ..terms(employer, amount, first_due), matching: name(employee) }
@@ -108,4 +110,102 @@ test "whatever else is promised or written, just that employer's promises for he
   expect verdict.on_pledges() == min(amount, meant.sum(it => Money(it.amount)))
   expect verdict.on_pledges() + verdict.matched() == amount
   expect verdict.matches.all(it => it.employee.text == "Ann Lee")
+}
+
+// Each person, with their family.
+const staff: List<(Text, Text)> = [
+  ("Robert Hale", "hale"),
+  ("Bob Hale", "hale"),
+  ("HALE, TED", "hale"),
+  ("HALE, SUE", "hale"),
+  ("Cy Wu", "wu"),
+  ("Robert Pike", "pike"),
+]
+
+const wordings: List<Text> = ["Match for *", "MATCHING GIFT FOR *", "* match", "For *, matched"]
+
+// Acme and Heron employ all the staff. Each has given 200, so any may be matched.
+fn with_staff(promises: [Terms]) -> book.Book {
+  var made = officer.appeal_of(promises)
+  for (person, _) in staff {
+    for employer in ["Acme", "Heron"] { made.add_tie(tie(employer, :employer, person)) }
+    officer.confirm_as_suggested(edit made, check_from(person, 200))
+  }
+
+  made
+}
+
+test "a new match is Unsure just when its employer still owes one for the same family" (
+  drawn: Promises,
+  who: u8,
+  wording: u8,
+  size: u8,
+  is_reported: Bool,
+) {
+  (employee, family) = staff[who % staff.size]
+  promises = drawn.map(
+    ((employer, other, hundreds)) => to_match(
+      ["Acme", "Heron"][employer % 2],
+      Money.units(10_000 + Int(hundreds % 2) * 10_000),
+      staff[other % staff.size].0,
+    )
+  )
+
+  amount = Money.units(10_000 + Int(size % 3) * 10_000)
+  arrived = if is_reported {
+    match_from("Acme", amount, employee)
+  } else {
+    check_from("Acme", amount, memo: wordings[wording % wordings.size].replace("*", employee))
+  }
+
+  it = officer.suggested(with_staff(promises), arrived)
+  if it.verdict.matches.is_empty() { return }
+
+  var still_owes = false
+  for at, promise in promises {
+    is_kin = staff[drawn[at].1 % staff.size].1 == family
+    is_open = it.verdict.toward(receipt.PledgeId(at + 1)) < promise.amount
+    if promise.donor.text == "Acme" and is_kin and is_open { still_owes = true }
+  }
+
+  // Several promises for this one employee are a doubt of their own.
+  if it.verdict.payments.size < 2 { expect (it.reason.confidence == :unsure) == still_owes }
+}
+
+test "so it is if the promised one is for someone who's tied to the employee, under any name" {
+  kind = each(ties.Kind.spouse, ties.Kind.relative, ties.Kind.foundation)
+  (promised, employee) = each(
+    ("Robert Hale", "Di Fox"),
+    ("Di Fox", "Jo Stone"),
+    ("Bob Hale", "Jo Stone"),
+    ("Jo Stone", "Bob Hale"),
+  )
+  known = [tie("Di Fox", kind, "Robert Hale"), tie("Jo Stone", :other_name, "Robert Hale")]
+  expect advice(match_from("Acme", 50, employee), [to_match("Acme", 300, promised)], known)
+    == "Unsure: 50.00 for {employee}"
+}
+
+test "a promised match is paid as Unsure just when the memo calls it a match for another" {
+  (memo, is_unsure) = each(
+    ("Match for Cy Wu", true),
+    ("MATCHING GIFT FOR BOB HALE", true),
+    ("Matches, for the spring", true),
+    ("Match for Robert Hale", false),
+    ("Match for Jo Stone", false),
+    ("Robert Hale, matched for the roof", false),
+    ("Matching gift", false),
+    ("Thanks for the match", false),
+    ("For the roof", false),
+  )
+
+  known = [tie("Jo Stone", :other_name, "Robert Hale")]
+  for amount in [Amount(50), 300, 400] {
+    it = suggested(
+      check_from("Acme", amount, memo: memo),
+      [to_match("Acme", 300, "Robert Hale")],
+      known,
+    )
+    expect it.verdict.on_pledges() == min(amount, 300)
+    expect (it.reason.confidence == :unsure) == is_unsure
+  }
 }

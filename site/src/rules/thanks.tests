@@ -1,4 +1,5 @@
 import ./helpers { check_from, name, paying, terms, tie }
+import ./pledge
 
 fn known_ties() -> List<Tie> {
   [tie("Tom Reyes", :spouse, "Ann Lee"), tie("Bluebird Foundation", :foundation, "Ann Lee")]
@@ -80,5 +81,19 @@ test "two who are known to be tied are each thanked for their own part, however 
     decided.decide(decided.add_receipt(arrived), Verdict { ..verdict, to_thank })
     roles = Map.of(people(decided, MainNames.of([]), false), it => (it.name.text, it.gifts[0].role))
     expect roles.size == 2 and roles.get(donor) == expected.0 and roles.get(payer) == expected.1
+  }
+}
+
+test "nobody without a name is thanked, whatever their part" {
+  nameless = each("Anonymous", "ANON", "Unknown donor")
+  var ledger = Ledger()
+  own = ledger.add_pledge(terms(nameless, 100))
+  matched = ledger.add_pledge(pledge.Terms { ..terms("Acme", 100), matching: name(nameless) })
+  new_match = Verdict { matches: [receipt.Match { employee: name(nameless), amount: 50 }] }
+  for verdict in [paying([(own, 50)]), paying([(matched, 50)]), new_match, Verdict {}] {
+    for kind in ties.Kind.all {
+      known = [tie("Acme", kind, nameless)]
+      expect usual_names(check_from("Acme", 50), verdict, ledger, known) == [name("Acme")]
+    }
   }
 }

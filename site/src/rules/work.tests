@@ -60,6 +60,7 @@ fn confirm_suggestion(edit ledger: Ledger, id: ReceiptId, known_ties: [Tie]) {
   expect Set.of(work.draft.parts.map(it => it.purpose)).size == work.draft.parts.size
   verdict = work.verdict(ledger, known_ties)
   expect Verdict { ..verdict, to_thank: [] } == advice.verdict
+  expect verdict.to_thank.all(it => it.text != "Anonymous")
 
   ledger.decide(id, verdict)
 }
