@@ -29,7 +29,26 @@ pub data OpenPledges {
   go_betweens: List<Name>,
 }
 
-pub data Candidate { key id: PledgeId, pledge: Pledge, donor_names: List<Name>, clues: List<Clue> }
+// Its names are those of its OpenPledge.
+pub data Candidate {
+  key id: PledgeId,
+  pledge: Pledge,
+  donor_names: List<Name>,
+  employee_names: List<Name>,
+  employee_circle: List<Name>,
+  clues: List<Clue>,
+}
+
+pub fn OpenPledge.with_clues(self, take evidence: List<Clue>) -> Candidate {
+  Candidate {
+    id: @id,
+    pledge: @pledge,
+    donor_names: @donor_names,
+    employee_names: @employee_names,
+    employee_circle: @employee_circle,
+    clues: evidence,
+  }
+}
 
 pub table Strength | label: Str {
   strong           | "Strong fit"
@@ -236,7 +255,7 @@ pub fn find(entry: Entry, open: OpenPledges) -> List<Candidate> {
     // A date supports other clues, but something is always due, so it's nothing by itself.
     if evidence.is_empty() { continue }
     if clues.timing(receipt, it.pledge) is some(clue) { evidence.push(clue) }
-    found.push(Candidate { id: it.id, pledge: it.pledge, donor_names: it.donor_names, clues: evidence })
+    found.push(it.with_clues(evidence))
   }
 
   // Between equals, the one that has been due for longest comes first.
@@ -342,6 +361,14 @@ pub fn Candidate.was_in_items(self) -> Bool { @clues.any(clue => clue is :was_in
 // Whether this is a promised match, and the memo says that it matches the same employee.
 pub fn Candidate.is_named_match(self) -> Bool {
   @clues.any(clue => clue is :memo_says_match(_, _) | :report_says_match(_, _))
+}
+
+// Whether this is the promise of a match for someone who shares a surname with any of an employee's
+// names, or is tied to them.
+pub fn Candidate.is_match_for_kin_of(self, known_as: [Name]) -> Bool {
+  known_as.any(name => {
+    @employee_names.any(it => it.shares_a_surname_with(name)) or @employee_circle.any(it => name.pays_as(it))
+  })
 }
 
 pub fn Candidate.is_reported_match(self) -> Bool {

@@ -9,9 +9,15 @@ import ./ties { MainNames, Tie }
 // has yet matched or promised to.
 pub data Employee { name: Name, known_as: List<Name>, unmatched: Money, is_in_memo: Bool }
 
-pub fn says_match(receipt: Receipt) -> Bool {
-  receipt.memo.words.any(word => word is "match" | "matches" | "matching" | "matched")
+pub fn says_match(receipt: Receipt) -> Bool { receipt.memo.words.any(word => is_match(word)) }
+
+// Whether the memo calls it a match for anything, as "Matching gift for Cy Wu" does.
+pub fn says_match_for(receipt: Receipt) -> Bool {
+  at = receipt.memo.words.find_where(word => is_match(word)) else return false
+  receipt.memo.words[at..].has("for")
 }
+
+fn is_match(word: Str) -> Bool { word is "match" | "matches" | "matching" | "matched" }
 
 // The payer's known employees, and any donor who's named by a memo that calls itself a match. A
 // match from a payout's report is for just the one whom that names.

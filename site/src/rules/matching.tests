@@ -56,7 +56,7 @@ test "a son's match isn't his father's, and a name that fits both is marked Unsu
     to_match("Acme", 30, "John Roy Jr"),
   ]
   expect advice(match_from("Acme", 40, "John Roy Sr"), promises)
-    == "Likely: 30.00 on 1, 10.00 for John Roy Sr"
+    == "Unsure: 30.00 on 1, 10.00 for John Roy Sr"
   expect advice(match_from("Acme", 70, "John Roy"), promises)
     == "Unsure: 30.00 on 2, 30.00 on 1, 10.00 for John Roy"
 }
@@ -208,4 +208,13 @@ test "a promised match is paid as Unsure just when the memo calls it a match for
     expect it.verdict.on_pledges() == min(amount, 300)
     expect (it.reason.confidence == :unsure) == is_unsure
   }
+}
+
+test "an employer that a third party's memo names counts as the match's employer" {
+  arrived = check_from("Harbor", 50, memo: "Acme match for Bob Hale")
+  var kept = officer.appeal_of([to_match("Acme", 300, "Robert Hale")])
+  officer.confirm_as_suggested(edit kept, check_from("Bob Hale", 50))
+  it = officer.suggested(kept, arrived)
+  expect it.reason == :kin_match
+    and it.verdict.matches.map(part => part.employee.text) == ["Bob Hale"]
 }

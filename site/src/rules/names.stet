@@ -275,6 +275,12 @@ pub fn Name.has_surname_in(self, words: [Text]) -> Bool {
   has_word(words, surname) or @respaced_in(words).has(surname)
 }
 
+// The surname of "HALE, BOB" is the word before its comma.
+pub fn Name.shares_a_surname_with(self, other: Name) -> Bool {
+  (own, theirs) = (Name.of(@text.cut(',').0) else self, Name.of(other.text.cut(',').0) else other)
+  own.has_surname_in(other.all_words) or theirs.has_surname_in(@all_words)
+}
+
 // Whether some text, such as a memo, has the whole of this name among its words.
 pub fn Name.is_spelled_out_in(self, words: [Text]) -> Bool {
   last = @memo_words.last() else return false

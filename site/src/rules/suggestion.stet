@@ -28,6 +28,8 @@ pub table Reason | confidence: Confidence | sentence: Str {
   reported_new   | :likely                | "The report calls this a match, and the employer has no promise open for it."
   which_reported | :unsure                | "The employer has more than one promise that this match fits. Check which is meant."
   which_employer | :unsure                | "This match was promised under another name. Check whether it’s the same employer."
+  kin_match      | :unsure                | "The employer still owes a match for someone with this surname, or who’s tied to them. Check whether this is it."
+  whose_match    | :unsure                | "The memo doesn’t name the employee whom this match was promised for. Check whose it is."
   probable_match | :likely                | "This looks like an employer’s match, though no gift has this amount."
   memo_fits      | :likely                | "The memo points to this donor, and the amount fits their promise."
   paid_ahead     | :likely                | "The amount fits, though some of it wasn’t due yet."
@@ -55,7 +57,37 @@ pub fn suggest(
 
   best = best_guess(receipt, candidates, employees)
   if might_be_payout { return Suggestion { ..best, reason: :itemize_it } }
-  if fits_two_donors(candidates) { Suggestion { ..best, reason: :which_donor } } else { best }
+  if fits_two_donors(candidates) { return Suggestion { ..best, reason: :which_donor } }
+  if best.reason.confidence == :unsure { return best }
+  Suggestion {
+    ..best,
+    reason: stray_match(receipt, best.verdict, candidates, employees) else best.reason,
+  }
+}
+
+// The doubt that a match has gone astray. The page can't know whether Bob is Robert, or whose gift
+// a couple's was.
+fn stray_match(
+  receipt: Receipt,
+  verdict: Verdict,
+  candidates: [Candidate],
+  employees: [Employee],
+) -> Reason? {
+  newly_matched = employees.filter(it => verdict.matches.any(part => part.employee == it.name))
+  for it in candidates {
+    if it.pledge.terms.matching is none { continue }
+    if verdict.toward(it.id) > 0 and matching.says_match_for(receipt) and not it.is_named_match() {
+      return :whose_match
+    }
+
+    if (it.is_known_payer() or it.is_itself_named_in_memo())
+        and it.is_owing_after(verdict)
+        and newly_matched.any(employee => it.is_match_for_kin_of(employee.known_as)) {
+      return :kin_match
+    }
+  }
+
+  none
 }
 
 // Whether the payer may be either of two people, as "John Roy" may be the father or the son.

@@ -7,7 +7,7 @@ import ./ties { MainNames, Tie }
 
 part proofs/thanks
 
-// The people behind a verdict, then the payer, and then their spouses.
+// The people behind a verdict, then the payer, and then their spouses, but nobody who's anonymous.
 pub fn usual_names(
   receipt: Receipt,
   verdict: Verdict,
@@ -23,10 +23,11 @@ pub fn usual_names(
 
   people += verdict.matches.map(it => it.employee)
   if people.is_empty() { people = ties.owners(known_ties, receipt.payer) }
+  people.retain(it => it.can_be_addressed())
   payer = receipt.payer.spaced_as_one_of(people + ties.names_in(known_ties))
   if receipt.payer.can_be_addressed() { add_if_new(edit people, payer, known_ties) }
   for spouse in people.flat_map(it => ties.spouses(known_ties, it)) {
-    add_if_new(edit people, spouse, known_ties)
+    if spouse.can_be_addressed() { add_if_new(edit people, spouse, known_ties) }
   }
 
   MainNames.of(known_ties).once_each(people.map(it => if it == payer { receipt.payer } else { it }))

@@ -75,7 +75,7 @@ fn picked_by_hand(found: [Candidate]) -> List<Candidate> {
   picked = desk.open_pledges.all.filter(
     it => desk.draft.has(:pledge(it.id)) and not found.any(other => other.id == it.id)
   )
-  picked.map(it => Candidate { id: it.id, pledge: it.pledge, donor_names: it.donor_names, clues: [] })
+  picked.map(it => it.with_clues([]))
 }
 
 view PledgeCard(candidate: Candidate) {
