@@ -185,6 +185,9 @@ pub fn amount_fit(receipt: Receipt, pledge: Pledge) -> Fit? {
   if receipt.amount > pledge.outstanding() { return none }
   if receipt.amount == pledge.next_installment()?.unpaid { return :next_installment }
   if receipt.amount == pledge.terms.usual_installment() { return :usual_installment }
+
+  // This is asked of every pledge for every waiting receipt, and dates are slow to work out.
+  if not pledge.is_left_even_by(receipt.amount) { return none }
   if receipt.amount == Reckoning.overdue.on(pledge, receipt) { return :all_that_is_due }
   if receipt.amount == Reckoning.nearly_due.on(pledge, receipt) { return :all_that_is_due }
   if receipt.amount == Reckoning.due_soon.on(pledge, receipt) { :due_soon } else { none }

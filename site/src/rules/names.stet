@@ -275,10 +275,17 @@ pub fn Name.has_surname_in(self, words: [Text]) -> Bool {
   has_word(words, surname) or @respaced_in(words).has(surname)
 }
 
-// The surname of "HALE, BOB" is the word before its comma.
 pub fn Name.shares_a_surname_with(self, other: Name) -> Bool {
-  (own, theirs) = (Name.of(@text.cut(',').0) else self, Name.of(other.text.cut(',').0) else other)
-  own.has_surname_in(other.all_words) or theirs.has_surname_in(@all_words)
+  @has_family_name_in(other.all_words) or other.has_family_name_in(@all_words)
+}
+
+// That of "HALE, BOB" is the word before its comma.
+fn Name.has_family_name_in(self, words: [Text]) -> Bool {
+  if @text.cut(',') is (before, some(_)) and Name.of(before) is some(family) {
+    return family.has_surname_in(words)
+  }
+
+  @has_surname_in(words)
 }
 
 // Whether some text, such as a memo, has the whole of this name among its words.

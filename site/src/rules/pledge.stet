@@ -87,10 +87,17 @@ pub fn Pledge.next_installment(self) -> Installment? {
   none
 }
 
+// Whether paying this much more would leave no installment partly paid.
+pub fn Pledge.is_left_even_by(self, payment: Money) -> Bool {
+  each = @terms.usual_installment().units
+  payment == @outstanding() or (each > 0 and (@paid + payment).units % each == 0)
+}
+
 // What should have arrived before `day`, and hasn't. An installment isn't late on its own date.
 pub fn Pledge.overdue(self, day: Date) -> Money {
   // Nobody is asked for more than they still owe.
   claim 0 <= result <= @outstanding()
+  claim result == 0 or @is_left_even_by(result)
 
   // Nothing is late until the first date has passed, and all of it is once the last has.
   claim if day <= @terms.due_date(0) { result == 0 }
