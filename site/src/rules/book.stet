@@ -46,7 +46,12 @@ pub fn Book.add_tie(edit self, tie: Tie) {
 pub fn Book.revise_pledge(edit self, id: PledgeId, terms: Terms) {
   was = copy (@ledger.pledges.get(id)?.terms else fail Refusal.gone)
   is_renamed = was.donor != terms.donor or was.matching != terms.matching
-  holding: List<ReceiptId> = if is_renamed { reminders.holding(was.donor, @ledger, @ties) } else { [] }
+  holding: List<ReceiptId> = if is_renamed {
+    reminders.holding(was.donor, @ledger, @ties)
+  } else {
+    []
+  }
+
   @ledger.revise_pledge(id, terms)
   if is_renamed { @ledger.follow_correction(was.donor, terms.donor, holding) }
 }

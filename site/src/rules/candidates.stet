@@ -9,17 +9,21 @@ import ./pledge { Pledge }
 import ./receipt { Entry, PledgeId, Receipt, Verdict }
 import ./ties { Connection, Tie }
 
-// A pledge that still has something owing, with all its donor's names and everyone who might pay it.
-// Unless it's a promised match, `employee_names` and `employee_circle` are empty.
-pub data OpenPledge {
-  id: PledgeId,
-  pledge: Pledge,
-  donor_names: List<Name>,
-  connections: List<Connection>,
-  spellings: List<Spelling>,
-  employee_names: List<Name>,
-  employee_circle: List<Name>,
+// A pledge that still has something owing, with all its donor's names and everyone who might pay
+// it. Unless it's a promised match, `employee_names` and `employee_circle` are empty.
+pub type OpenPledge {
+  pub readonly id: PledgeId,
+  pub readonly pledge: Pledge,
+  pub readonly donor_names: List<Name>,
+  pub readonly connections: List<Connection>,
+  pub readonly spellings: List<Spelling>,
+  pub readonly employee_names: List<Name>,
+  pub readonly employee_circle: List<Name>,
 }
+  claim @donor_names.size > 0 and @donor_names[0] == @pledge.terms.donor
+  claim @donor_names.has(@pledge.terms.donor)
+  claim every name in @donor_names { @spellings.any(it => it.letters == name.letters()) }
+  claim if @pledge.terms.matching is some(employee) { @employee_names.has(employee) }
 
 // `by_donor` has the pledges of each donor who has several, and `go_betweens` might pay any of
 // them.
@@ -151,7 +155,7 @@ fn owed_by(donor: [Name], ledger: Ledger) -> Map<PledgeId, Pledge> {
     invariant identical(
       theirs.values() + _rest.entry_list()
         .map(it => it.value)
-        .filter(it => it.outstanding() > 0 and it.terms.donor.is_one_of(donor)),
+        .filter(it => it.outstanding() > 0 and it.terms.donor.is_among(donor)),
       might_be.open_promises(donor, ledger),
     )
 
@@ -172,7 +176,7 @@ pub spec fn is_grouped(donor: [Name], groups: [Map<PledgeId, Pledge>], ledger: L
 
 pub spec fn are_owed_by(group: Map<PledgeId, Pledge>, donor: [Name], ledger: Ledger) -> Bool {
   identical(group.values(), might_be.open_promises(donor, ledger)) and every id, it in group {
-    ledger.pledges.get(id) == it and it.outstanding() > 0 and it.terms.donor.is_one_of(donor)
+    ledger.pledges.get(id) == it and it.outstanding() > 0 and it.terms.donor.is_among(donor)
   }
 }
 
@@ -230,9 +234,7 @@ pub fn find(entry: Entry, open: OpenPledges) -> List<Candidate> {
       evidence.push(:amount_is_sum(sum))
     }
 
-    if entry.linked_to.any(name => name.is_one_of(it.donor_names)) {
-      evidence.push(:was_linked)
-    }
+    if entry.linked_to.any(name => name.is_one_of(it.donor_names)) { evidence.push(:was_linked) }
 
     if entry.in_items is some(people)
         and clues.about_items(people, it.pledge.terms.donor, it.connections) is some(clue) {
@@ -241,7 +243,8 @@ pub fn find(entry: Entry, open: OpenPledges) -> List<Candidate> {
 
     // These are too thin to link it, and are only worth saying if nothing else points to the donor.
     if evidence.all(clue => clue is :payer_is_anonymous | :amount_is(_) | :amount_is_sum(_)) {
-      thin = clues.about_letters(texts, it.spellings) else clues.about_other_names(receipt, it.donor_names)
+      thin = clues.about_letters(texts, it.spellings)
+        else clues.about_other_names(receipt, it.donor_names)
       if thin is some(clue) { evidence.push(clue) }
     }
 
@@ -277,7 +280,7 @@ pub spec fn OpenPledges.are_those_of(self, ledger: Ledger, known_ties: [Tie]) ->
 pub spec fn OpenPledge.is_from(self, ledger: Ledger, known_ties: [Tie]) -> Bool {
   ledger.pledges.get(@id) == @pledge
     and ties.all_names(known_ties, @pledge.terms.donor) returns _
-    and @donor_names == ties.all_names(known_ties, @pledge.terms.donor)
+    and identical(@donor_names, ties.all_names(known_ties, @pledge.terms.donor))
     and ties.connections(known_ties, @pledge.terms.donor) returns _
     and @connections == ties.connections(known_ties, @pledge.terms.donor)
 }
@@ -299,11 +302,9 @@ pub spec fn have_room_for(shown: [Candidate], receipt: Receipt) -> Bool {
 
 pub spec fn OpenPledge.might_be_paid_by(self, entry: Entry) -> Bool {
   receipt = entry.receipt
-  might_be.from_donor(receipt, @pledge.terms.donor)
-    or (any name in @donor_names { might_be.has_letters(receipt, name) })
-    or might_be.was_linked(entry.linked_to, @pledge.terms.donor)
+  might_be.under_name(entry, @pledge.terms.donor)
+    or (any name in @donor_names { might_be.under_name(entry, name) })
     or might_be.was_in_items(entry, @pledge.terms.donor)
-    or might_be.was_kept_beside(entry, @pledge.terms.donor)
     or (any it in @connections { might_be.from_tied(receipt, it.name, it.tie) })
     or might_be.promised_match(receipt, @pledge)
     or might_be.expected_amount(receipt, @pledge)
@@ -350,7 +351,9 @@ pub fn Candidate.is_itself_named_in_memo(self) -> Bool {
   @donor_names.any(name => @clues.has(:memo_names(name)))
 }
 
-pub fn Candidate.has_letters_of_name(self) -> Bool { @clues.any(clue => clue is :has_letters_of(_)) }
+pub fn Candidate.has_letters_of_name(self) -> Bool {
+  @clues.any(clue => clue is :has_letters_of(_))
+}
 
 pub fn Candidate.was_linked(self) -> Bool { @clues.has(:was_linked) }
 
@@ -367,7 +370,8 @@ pub fn Candidate.is_named_match(self) -> Bool {
 // names, or is tied to them.
 pub fn Candidate.is_match_for_kin_of(self, known_as: [Name]) -> Bool {
   known_as.any(name => {
-    @employee_names.any(it => it.shares_a_surname_with(name)) or @employee_circle.any(it => name.pays_as(it))
+    @employee_names.any(it => it.shares_a_surname_with(name))
+      or @employee_circle.any(it => name.pays_as(it))
   })
 }
 

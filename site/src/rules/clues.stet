@@ -67,6 +67,7 @@ pub fn about_payer(receipt: Receipt, donor: Name, connections: [Connection]) -> 
   }
 
   claim if receipt.payer.is_anonymous() { result.size > 0 }
+  claim if result.has(:payer_is_anonymous) { receipt.payer.is_anonymous() }
   claim not result.any(clue => clue is :amount_is(_))
 
   var found = List<Clue>()
@@ -75,9 +76,16 @@ pub fn about_payer(receipt: Receipt, donor: Name, connections: [Connection]) -> 
   found
 }
 
-// The clue that a receipt has some of one of the donor's other names. `known_as` has their own name,
-// and then those.
+// The clue that a receipt has some of one of the donor's other names. `known_as` has their own
+// name, and then those.
 pub fn about_other_names(receipt: Receipt, known_as: [Name]) -> Clue? {
+  claim if not receipt.payer.is_anonymous()
+      and any name in known_as[1..] { might_be.from_donor(receipt, name) } {
+    result is not none
+  }
+
+  claim result is not some(:amount_is(_))
+
   :resembles_other_name(try known_as[1..].first_where(it => {
     about_payer(receipt, it, []).any(clue => clue != :payer_is_anonymous)
   }))
@@ -99,7 +107,9 @@ pub fn unspaced(entry: Entry) -> List<Text> {
 
 // The clue that a whole name is in one of these texts, whatever runs on before or after it.
 pub fn about_letters(texts: [Text], spellings: [Spelling]) -> Clue? {
-  :has_letters_of(try spellings.first_where(it => texts.any(text => text.contains(it.letters)))?.name)
+  :has_letters_of(
+    try spellings.first_where(it => texts.any(text => text.contains(it.letters)))?.name
+  )
 }
 
 // The strongest thing that the payer's name says.
@@ -107,6 +117,7 @@ fn from_name(payer: Name, donor: Name, connections: [Connection]) -> Clue? {
   claim if might_be.is_payer(payer, donor) { result is not none }
   claim if any it in connections { might_be.is_tied_payer(payer, it.name) } { result is not none }
   claim if payer.is_anonymous() { result is not none }
+  claim if result == :payer_is_anonymous { payer.is_anonymous() }
   claim result is not some(:amount_is(_))
 
   likeness = payer.likeness_as_payer(donor)
@@ -137,7 +148,7 @@ fn from_memo(memo: Memo, donor: Name, connections: [Connection]) -> Clue? {
     result is not none
   }
 
-  claim result is not some(:amount_is(_))
+  claim result is not some(:amount_is(_) | :payer_is_anonymous)
 
   if memo.employee is some(it) and it.pays_as(donor) { return :matches_their_gift }
 
@@ -163,14 +174,18 @@ pub fn about_items(in_items: [Name], donor: Name, connections: [Connection]) -> 
 // The clue that a receipt is the match that a pledge promised. `known_as` has the employee's names,
 // and `circle` has the employee, and everyone who's tied to them.
 pub fn about_match(receipt: Receipt, pledge: Pledge, known_as: [Name], circle: [Name]) -> Clue? {
-  claim if might_be.promised_match(receipt, pledge) and known_as.any(it => pledge.terms.matching == it) { result is not none }
+  claim if might_be.promised_match(receipt, pledge)
+      and known_as.any(it => pledge.terms.matching == it) {
+    result is not none
+  }
 
   employee = try pledge.terms.matching
   if receipt.memo.employee is some(reported) and known_as.any(it => reported.pays_as(it)) {
     return :report_says_match(employee, circle.any(it => receipt.payer.pays_as(it)))
   }
 
-  if not matching.says_match(receipt) or not known_as.any(it => it.is_spelled_out_in(receipt.memo.name_words)) {
+  if not matching.says_match(receipt)
+      or not known_as.any(it => it.is_spelled_out_in(receipt.memo.name_words)) {
     return none
   }
 
@@ -209,10 +224,33 @@ pub fn sums_that_fit(receipt: Receipt, theirs: Map<PledgeId, Pledge>) -> List<Su
     found.push(Sum { parts, is_all_owed: true })
   }
 
-  for way in Reckoning.all {
+  for at, way in Reckoning.all {
+    invariant every sum in found {
+      sum.parts.size > 1 and every id in sum.parts { theirs.has(id) }
+    }
+
+    invariant if receipt.amount == theirs.values().sum(it => it.outstanding())
+        or any done in Reckoning.all[..at] {
+          receipt.amount == theirs.values().sum(it => done.on(it, receipt))
+        } {
+      found.size > 0 or any _, pledge in theirs { might_be.expected_amount(receipt, pledge) }
+    }
+
     if parts_of(receipt.amount, theirs, it => way.on(it, receipt)) is some(parts) {
       found.push(Sum { parts, is_all_owed: false })
     }
+  }
+
+  spec all = theirs.values()
+  prove all.sum(it => it.overdue(receipt.date)) == all.sum(it => Reckoning.overdue.on(it, receipt))
+  prove all.sum(it => it.coming_due(receipt.date))
+    == all.sum(it => Reckoning.coming_due.on(it, receipt))
+  prove if receipt.date.plus_days(22) is some(later) {
+    all.sum(it => it.overdue(later)) == all.sum(it => Reckoning.nearly_due.on(it, receipt))
+  }
+
+  prove if receipt.date.plus_days(31) is some(later) {
+    all.sum(it => it.overdue(later)) == all.sum(it => Reckoning.due_soon.on(it, receipt))
   }
 
   found

@@ -7,6 +7,7 @@ import ./money { Balance, Fees, Money }
 import ./names { Name }
 import ./pledge { Pledge, Terms }
 import ./receipt { Entry, Link, Payment, Payout, PledgeId, Receipt, ReceiptId, Verdict }
+import ./ties
 
 // A payout isn't among the entries, where its items stand in for it.
 pub type Ledger {
@@ -142,7 +143,16 @@ pub fn Ledger.reopen(edit self, id: ReceiptId) {
   // It still might be from each donor whose promise it paid, which holds their reminders.
   claim if succeeds {
     every payment in payments_of((old @entries)[id]) {
-      might_be.theirs_is_waiting(@pledges[payment.pledge].terms.donor, self, [])
+      @pledges[payment.pledge].outstanding() > 0
+        and @entries[id].linked_to.has(@pledges[payment.pledge].terms.donor)
+    }
+  }
+
+  claim if succeeds {
+    every payment in payments_of((old @entries)[id]) {
+      if ties.all_names([], @pledges[payment.pledge].terms.donor) returns _ {
+        might_be.theirs_is_waiting(@pledges[payment.pledge].terms.donor, self, [])
+      }
     }
   }
 

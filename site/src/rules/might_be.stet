@@ -20,7 +20,9 @@ pub spec fn theirs(entry: Entry, donor: Name, ledger: Ledger, known_ties: [Tie])
   promises = open_promises(known_as, ledger)
   (any pledge in promises {
     for_pledge(entry, pledge, known_ties) or anyones(entry, ledger, known_ties)
-  }) or sum_across(entry.receipt, promises) or sum_across(entry.receipt, open_promises([donor], ledger))
+  })
+    or sum_across(entry.receipt, promises)
+    or sum_across(entry.receipt, open_promises([donor], ledger))
 }
 
 // It isn't an item, and its payer has a payout with someone else's money in it, under this
@@ -29,7 +31,8 @@ pub spec fn anyones(entry: Entry, ledger: Ledger, known_ties: [Tie]) -> Bool {
   opaque
 
   entry.payout is none and any _, item in ledger.entries {
-    passed_on_by(item, ledger, known_ties) is some(payer) and is_same_payer(payer, entry.receipt.payer)
+    passed_on_by(item, ledger, known_ties) is some(payer)
+      and is_same_payer(payer, entry.receipt.payer)
   }
 }
 
@@ -49,7 +52,7 @@ pub spec fn passed_on_by(item: Entry, ledger: Ledger, known_ties: [Tie]) -> Name
 
 // These include the ones under other forms of the donor's names.
 pub spec fn open_promises(donor: [Name], ledger: Ledger) -> [Pledge] {
-  ledger.pledges.values().filter(it => it.outstanding() > 0 and it.terms.donor.is_one_of(donor))
+  ledger.pledges.values().filter(it => it.outstanding() > 0 and it.terms.donor.is_among(donor))
 }
 
 // The amount is all that's owed on these promises together, or all that was due or coming due on
@@ -66,14 +69,20 @@ pub spec fn sum_across(receipt: Receipt, promises: [Pledge]) -> Bool {
 
 pub spec fn for_pledge(entry: Entry, pledge: Pledge, known_ties: [Tie]) -> Bool {
   receipt = entry.receipt
-  from_donor(receipt, pledge.terms.donor)
-    or (any name in ties.all_names(known_ties, pledge.terms.donor) { has_letters(receipt, name) })
-    or was_linked(entry.linked_to, pledge.terms.donor)
+  under_name(entry, pledge.terms.donor)
+    or (any name in ties.all_names(known_ties, pledge.terms.donor) { under_name(entry, name) })
     or was_in_items(entry, pledge.terms.donor)
-    or was_kept_beside(entry, pledge.terms.donor)
     or through_tie(receipt, pledge.terms.donor, known_ties)
     or promised_match(receipt, pledge)
     or expected_amount(receipt, pledge)
+}
+
+// These go for each of the donor's names.
+pub spec fn under_name(entry: Entry, name: Name) -> Bool {
+  from_donor(entry.receipt, name)
+    or has_letters(entry.receipt, name)
+    or was_linked(entry.linked_to, name)
+    or was_kept_beside(entry, name)
 }
 
 // The payer has the donor's name, a word of it or no name at all, or else the memo has their name
@@ -93,7 +102,8 @@ pub spec fn from_donor(receipt: Receipt, donor: Name) -> Bool {
 pub spec fn has_letters(receipt: Receipt, name: Name) -> Bool {
   opaque
 
-  receipt.payer.letters().contains(name.letters()) or receipt.memo.words.join("").contains(name.letters())
+  receipt.payer.letters().contains(name.letters())
+    or receipt.memo.words.join("").contains(name.letters())
 }
 
 pub spec fn is_payer(payer: Name, donor: Name) -> Bool {

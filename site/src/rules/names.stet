@@ -186,7 +186,15 @@ fn Name.is_middle_initial(self, word: Text) -> Bool {
 pub fn Name.is_like(self, other: Name) -> Bool { @likeness(other) is :same | :variant }
 
 // Whether this is very likely the donor who goes by all of these.
-pub fn Name.is_one_of(self, known_as: [Name]) -> Bool { known_as.any(it => @is_like(it)) }
+pub fn Name.is_one_of(self, known_as: [Name]) -> Bool {
+  claim result == @is_among(known_as)
+
+  known_as.any(it => @is_like(it))
+}
+
+pub spec fn Name.is_among(self, known_as: [Name]) -> Bool {
+  known_as.has(self) or any it in known_as { @is_like(it) }
+}
 
 // This payer's name with the spaces that `other` has, or none if that changes nothing. Its text
 // stays as it was written, so it's for comparing, and not for saving.

@@ -44,4 +44,6 @@ pub fn held_by(take kept: Book, arrived: Receipt) -> List<Int> {
   held(kept)
 }
 
-pub fn to_thank(kept: Book) -> List<thanks.Person> { thanks.people(kept.ledger, MainNames.of(kept.ties), false) }
+pub fn to_thank(kept: Book) -> List<thanks.Person> {
+  thanks.people(kept.ledger, MainNames.of(kept.ties), false)
+}

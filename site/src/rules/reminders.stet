@@ -73,6 +73,7 @@ fn all_due(ledger: Ledger, known_ties: [Tie], today: Date) -> List<Due> {
       and it.amount > 0
   }
 
+  claim every it in result { it.has_names(known_ties) }
   claim every it in result {
     it.held_by.is_empty() == is_beside_none(it.pledge.terms.donor, ledger, known_ties)
   }
@@ -94,9 +95,11 @@ fn all_due(ledger: Ledger, known_ties: [Tie], today: Date) -> List<Due> {
   prove every it in open.all {
     if shows_none(it.donor_names, ledger, open) {
       only_strangers_wait(it.pledge.terms.donor, ledger, known_ties)
+        and not might_be.theirs_is_waiting(it.pledge.terms.donor, ledger, known_ties)
     }
   } by {
     tied_payers_are_shown(it, ledger, known_ties, open)
+    what_might_be_theirs_is_shown(it, ledger, known_ties, open)
   }
 
   // Most promises are beside no receipt, and so their names needn't be compared with each donor's.
@@ -118,8 +121,9 @@ fn all_due(ledger: Ledger, known_ties: [Tie], today: Date) -> List<Due> {
     held_by = waiting_from(known_as, waiting, shown)
     proof only_the_shown_are_held(known_as, waiting, open.all, shown)
     proof holds_follow_the_queue(known_as, waiting, ledger, open)
-    proof what_might_be_theirs_is_shown(pledge.terms.donor, ledger, known_ties, open)
-    prove open.all.any(it => it.id == id and it.pledge == pledge)
+    prove open.all.any(
+      it => it.id == id and it.pledge == pledge and identical(it.donor_names, known_as)
+    )
     prove if held_by.is_empty() { only_strangers_wait(pledge.terms.donor, ledger, known_ties) }
     found.push(Due { id, pledge, amount, is_late, held_by })
   }
@@ -134,7 +138,7 @@ spec fn is_beside_none(donor: Name, ledger: Ledger, known_ties: [Tie]) -> Bool {
 spec fn shows_none(donor: [Name], ledger: Ledger, open: OpenPledges) -> Bool {
   every _, entry in ledger.entries {
     if entry.is_waiting() {
-      not candidates.find(entry, open).any(it => it.pledge.terms.donor.is_one_of(donor))
+      not candidates.find(entry, open).any(it => it.pledge.terms.donor.is_among(donor))
     }
   }
 }
@@ -200,6 +204,8 @@ pub fn lists(ledger: Ledger, known_ties: [Tie], today: Date) -> Lists {
 
   claim result.has_what_is_coming(ledger, today)
   claim result.has_none_late_and_early()
+  claim every it in result.to_remind { it.has_names(known_ties) }
+  claim every it in result.coming_due { it.has_names(known_ties) }
 
   all = all_due(ledger, known_ties, today)
   prove every it in all {
@@ -313,7 +319,7 @@ pub fn lists_while_linking(links: [Link], ledger: Ledger, known_ties: [Tie], tod
 }
 
 spec fn is_theirs(pledge: Pledge, donor: Name, known_ties: [Tie]) -> Bool {
-  pledge.terms.donor.is_one_of(ties.all_names(known_ties, donor))
+  pledge.terms.donor.is_among(ties.all_names(known_ties, donor))
 }
 
 // Every promise that's coming due is listed or held, for just what's coming due, and no other is.

@@ -58,6 +58,16 @@ fn under_any_name(ties: [Tie], person: Name) -> List<Connection> {
 // Someone's name, and the others that are noted for them.
 pub fn all_names(ties: [Tie], person: Name) -> List<Name> { [person] + other_names(ties, person) }
 
+// A note works both ways.
+spec fn has_noted_names(found: [Name], ties: [Tie], person: Name) -> Bool {
+  every tie in ties {
+    if tie.kind == :other_name {
+      (if tie.donor.key == person.key { found.any(it => it.key == tie.payer.key) })
+        and (if tie.payer.key == person.key { found.any(it => it.key == tie.donor.key) })
+    }
+  }
+}
+
 // Picks one name for each person who has several noted: the one that the rest are other names of.
 // It knows a name only by its letters, since "A. Lee" mustn't make one person of Ann and Amy.
 pub type MainNames { by_letters: Map<Text, Name> }
@@ -101,10 +111,20 @@ pub fn are_one(ties: [Tie], a: Name, b: Name) -> Bool {
 
 // These include the other names of their other names.
 fn other_names(ties: [Tie], person: Name) -> List<Name> {
+  claim has_noted_names([person] + result, ties, person)
+
   aliases = ties.filter(tie => tie.kind == :other_name)
   var found: List<Name> = [person], done = 0
   while done < found.size {
-    for it in direct_connections(aliases, found[done]) {
+    invariant found.size > 0 and found[0] == person
+    invariant done == 0 or has_noted_names(found, ties, person)
+
+    near = direct_connections(aliases, found[done])
+    for at, it in near {
+      invariant found.size > 0 and found[0] == person
+      invariant done == 0 or has_noted_names(found, ties, person)
+      invariant every other in near[..at] { found.any(name => name.key == other.name.key) }
+
       if not found.any(name => name.key == it.name.key) { found.push(it.name) }
     }
 

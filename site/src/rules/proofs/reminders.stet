@@ -17,7 +17,7 @@ spec fn is_whole_queue(waiting: [Hold], ledger: Ledger, open: OpenPledges) -> Bo
 spec fn holds_none(donor: [Name], waiting: [Hold], open: [OpenPledge]) -> Bool {
   every hold in waiting {
     every it in open {
-      not (it.pledge.terms.donor.is_one_of(donor) and hold.beside.has(it.id))
+      not (it.pledge.terms.donor.is_among(donor) and hold.beside.has(it.id))
     }
   }
 }
@@ -49,15 +49,22 @@ proof fn tied_payers_are_shown(
     if entry.is_waiting() { candidates.find(entry, open) returns _ }
   }
 
-  require open.all.has(it) and it.connections == ties.connections(known_ties, it.pledge.terms.donor)
   require it.donor_names.has(it.pledge.terms.donor)
+  require open.all.has(it) and it.connections == ties.connections(known_ties, it.pledge.terms.donor)
   claim if shows_none(it.donor_names, ledger, open) {
     only_strangers_wait(it.pledge.terms.donor, ledger, known_ties)
+  }
+
+  prove every _, entry in ledger.entries {
+    if entry.is_waiting()
+        and not are_strangers(entry.receipt.payer, it.pledge.terms.donor, known_ties) {
+      it.might_be_paid_by(entry)
+    }
   }
 }
 
 proof fn what_might_be_theirs_is_shown(
-  donor: Name,
+  it: OpenPledge,
   ledger: Ledger,
   known_ties: [Tie],
   open: OpenPledges,
@@ -66,30 +73,26 @@ proof fn what_might_be_theirs_is_shown(
     if entry.is_waiting() { candidates.find(entry, open) returns _ }
   }
 
-  require open.are_those_of(ledger, known_ties) and ties.all_names(known_ties, donor) returns _
-
-  spec known_as = ties.all_names(known_ties, donor)
-
-  require candidates.is_grouped(known_as, open.by_donor, ledger)
-    and candidates.is_grouped([donor], open.by_donor, ledger)
-
-  claim if shows_none(known_as, ledger, open) {
-    not might_be.theirs_is_waiting(donor, ledger, known_ties)
+  require open.are_those_of(ledger, known_ties) and open.all.has(it)
+  claim if shows_none(it.donor_names, ledger, open) {
+    not might_be.theirs_is_waiting(it.pledge.terms.donor, ledger, known_ties)
   }
 
+  spec donor = it.pledge.terms.donor
+  prove it.is_from(ledger, known_ties) and it.is_grouped(open.by_donor, ledger)
   prove every _, entry in ledger.entries {
     if entry.is_waiting() and might_be.theirs(entry, donor, ledger, known_ties) {
-      is_shown(entry, known_as, open)
+      is_shown(entry, it.donor_names, open) or is_shown(entry, [donor], open)
     }
   } by {
-    clues_to_one_are_shown(entry, known_as, ledger, known_ties, open)
-    sums_are_shown(entry, known_as, ledger, known_ties, open)
+    clues_to_one_are_shown(entry, it.donor_names, ledger, known_ties, open)
+    sums_are_shown(entry, it.donor_names, ledger, known_ties, open)
     sums_are_shown(entry, [donor], ledger, known_ties, open)
   }
 }
 
 spec fn is_shown(entry: Entry, donor: [Name], open: OpenPledges) -> Bool {
-  candidates.find(entry, open).any(it => it.pledge.terms.donor.is_one_of(donor))
+  candidates.find(entry, open).any(it => it.pledge.terms.donor.is_among(donor))
 }
 
 proof fn clues_to_one_are_shown(
@@ -129,17 +132,29 @@ proof fn sums_are_shown(
     and candidates.is_grouped(donor, open.by_donor, ledger)
 
   spec promises = might_be.open_promises(donor, ledger)
-  claim if might_be.sum_across(entry.receipt, promises) {
+  claim if might_be.sum_across(entry.receipt, promises) { is_shown(entry, donor, open) }
+
+  // A sum that has just one share is that promise's own clue.
+  clues_to_one_are_shown(entry, donor, ledger, known_ties, open)
+  prove every theirs in open.by_donor {
+    if candidates.are_owed_by(theirs, donor, ledger) {
+      every sum in clues.sums_that_fit(entry.receipt, theirs) {
+        theirs.has(sum.parts[0])
+          and open.all.any(it => it.id == sum.parts[0])
+          and is_shown(entry, donor, open)
+      }
+    }
+  }
+
+  prove if might_be.sum_across(entry.receipt, promises) {
     is_shown(entry, donor, open)
       or any pledge in promises { might_be.expected_amount(entry.receipt, pledge) }
   }
+}
 
-  prove every theirs in open.by_donor {
-    if candidates.are_owed_by(theirs, donor, ledger)
-        and clues.sums_that_fit(entry.receipt, theirs).size > 0 {
-      is_shown(entry, donor, open)
-    }
-  }
+// Looking up the donor's other names comes to an end, which the prover won't take for granted.
+spec fn Due.has_names(self, known_ties: [Tie]) -> Bool {
+  ties.all_names(known_ties, @pledge.terms.donor) returns _
 }
 
 spec fn is_free_while_linking(
@@ -159,7 +174,36 @@ spec fn is_free_while_linking(
 }
 
 proof fn links_only_add_holds(donor: Name, links: [Link], ledger: Ledger, known_ties: [Tie]) {
-  require ledger.with_links(links) returns _
-  require not might_be.theirs_is_waiting(donor, ledger.with_links(links), known_ties)
-  claim is_free_while_linking(donor, links, ledger, known_ties)
+  require ledger.with_links(links) returns _ and ties.all_names(known_ties, donor) returns _
+  claim if not might_be.theirs_is_waiting(donor, ledger.with_links(links), known_ties) {
+    is_free_while_linking(donor, links, ledger, known_ties)
+  }
+
+  spec noted = ledger.with_links(links)
+  spec known_as = ties.all_names(known_ties, donor)
+  prove identical(might_be.open_promises(known_as, noted), might_be.open_promises(known_as, ledger))
+  prove identical(might_be.open_promises([donor], noted), might_be.open_promises([donor], ledger))
+  prove every id, entry in ledger.entries {
+    every name: Name {
+      if might_be.under_name(entry, name) { might_be.under_name(noted.entries[id], name) }
+    }
+  }
+
+  prove every id, entry in ledger.entries {
+    every pledge in might_be.open_promises(known_as, ledger) {
+      if might_be.for_pledge(entry, pledge, known_ties) {
+        might_be.for_pledge(noted.entries[id], pledge, known_ties)
+      }
+    }
+  }
+
+  prove every id, entry in ledger.entries {
+    if might_be.anyones(entry, ledger, known_ties) {
+      might_be.anyones(noted.entries[id], noted, known_ties)
+    }
+  }
+
+  prove if might_be.theirs_is_waiting(donor, ledger, known_ties) {
+    might_be.theirs_is_waiting(donor, noted, known_ties)
+  }
 }
