@@ -44,6 +44,10 @@ pub fn Book.add_tie(edit self, tie: Tie) {
 // Most clues go by name, so the receipts that hold the donor's reminders are found before one is
 // corrected.
 pub fn Book.revise_pledge(edit self, id: PledgeId, terms: Terms) {
+  claim if succeeds {
+    @ledger.raised() == old @ledger.raised() + terms.amount - (old @ledger).pledges[id].terms.amount
+  }
+
   was = copy (@ledger.pledges.get(id)?.terms else fail Refusal.gone)
   is_renamed = was.donor != terms.donor or was.matching != terms.matching
   holding: List<ReceiptId> = if is_renamed {
@@ -59,6 +63,8 @@ pub fn Book.revise_pledge(edit self, id: PledgeId, terms: Terms) {
 // Marks each of this person's names that the receipt has, so that the mark outlasts the note that
 // they're one.
 pub fn Book.set_thanked(edit self, id: ReceiptId, person: Name, is_thanked: Bool) {
+  claim @ledger.raised() == old @ledger.raised()
+
   entry = copy (@ledger.entries.get(id) else fail Refusal.gone)
   main = MainNames.of(@ties)
   for name in (entry.verdict?.to_thank else []) + entry.thanked {

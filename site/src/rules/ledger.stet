@@ -369,9 +369,41 @@ pub fn Ledger.revise_pledge(edit self, id: PledgeId, terms: Terms) {
 pub fn Ledger.follow_correction(edit self, was: Name, now: Name, holding: [ReceiptId]) {
   claim identical(@pledges, old @pledges)
   claim @raised() == old @raised()
+  claim balances.have_same_sums(old @entries, @entries)
 
-  for id in @entries.keys() { @entries[id].follow_correction(was, now, holding.has(id)) }
+  // No verdict changes, and a receipt that held them is beside both their names.
+  claim every id, entry in old @entries { @has_followed(id, entry, was, now, holding) }
+
+  ids = @entries.keys()
+  for at, id in ids {
+    invariant every other, entry in old @entries {
+      if ids[..at].has(other) {
+        @has_followed(other, entry, was, now, holding)
+      } else {
+        @entries.get(other) == entry
+      }
+    }
+
+    @entries[id].follow_correction(was, now, holding.has(id))
+  }
+
   for id in @payouts.keys() { @payouts[id].entry.follow_correction(was, now, false) }
+}
+
+spec fn Ledger.has_followed(
+  self,
+  id: ReceiptId,
+  before: Entry,
+  was: Name,
+  now: Name,
+  holding: [ReceiptId],
+) -> Bool {
+  @entries.get(id) is some(entry)
+    and entry.receipt == before.receipt
+    and entry.verdict == before.verdict
+    and (if holding.has(id) {
+      might_be.was_kept_beside(entry, was) and might_be.was_kept_beside(entry, now)
+    })
 }
 
 pub fn Ledger.remove_pledge(edit self, id: PledgeId) {
