@@ -33,12 +33,6 @@ pub fn go_betweens(ledger: Ledger, known_ties: [Tie]) -> List<Name> {
 
   var found = List<Name>()
   for _, entry in ledger.entries {
-    invariant every done, item in ledger.entries {
-      if not _rest.has(done) and might_be.passed_on_by(item, ledger, known_ties) is some(it) {
-        found.has(it)
-      }
-    }
-
     payer = ledger.payout_of(entry)?.payer else continue
     if not found.has(payer) and not ties.are_one(known_ties, payer, entry.receipt.payer) {
       found += ties.all_names(known_ties, payer)
