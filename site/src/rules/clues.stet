@@ -241,6 +241,7 @@ pub fn sums_that_fit(receipt: Receipt, theirs: Map<PledgeId, Pledge>) -> List<Su
     }
   }
 
+  // Each sum that might_be.stet lists is one of these ways.
   spec all = theirs.values()
   prove all.sum(it => it.overdue(receipt.date)) == all.sum(it => Reckoning.overdue.on(it, receipt))
   prove all.sum(it => it.coming_due(receipt.date))

@@ -179,6 +179,7 @@ proof fn links_only_add_holds(donor: Name, links: [Link], ledger: Ledger, known_
     is_free_while_linking(donor, links, ledger, known_ties)
   }
 
+  // The links change no promise, and each receipt keeps every clue that it had.
   spec noted = ledger.with_links(links)
   spec known_as = ties.all_names(known_ties, donor)
   prove identical(might_be.open_promises(known_as, noted), might_be.open_promises(known_as, ledger))
