@@ -234,3 +234,15 @@ test "a bank's check for what's coming due on two promises holds both, though it
   tab.click("Overdue")
   expect text_of(tab, "#on-hold h3") == held
 }
+
+test "a check for what's due within 30 days is likely hers, and pays ahead" {
+  var kept = book_of([terms("Ann Lee", 1200, "2027-01-28", 12, :monthly)])
+  kept.ledger.add_receipt(check_from("Ann Lee", 200, "2027-01-30"))
+  tab = open_book(kept)
+  expect tab.texts(css(".clues li")).has("Exactly what was due within 30 days")
+  expect text_of(tab, ".advice span")
+    == "Likely | The amount fits, though some of it wasn’t due yet."
+  confirm(tab)
+  tab.click("Overdue")
+  expect cards(tab, "to-remind") == "" and coming(tab) == "Ann Lee | $100 | Mar 28, in 27 days"
+}

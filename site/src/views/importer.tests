@@ -1,5 +1,8 @@
 import test_tabs { css, open_tab }
-import ./steps { figures, import_rows, text_of }
+import ../rules/helpers { terms }
+import ./steps {
+  advice, book_of, confirm, figures, import_rows, open_book, reminders, row_with, text_of,
+}
 
 with test_tabs
 
@@ -77,5 +80,28 @@ test "an import warns of a pledge whose money is counted as new, or that looks l
   expect tab.texts(css("#doubts li")) == [
     "Amara Singh: $2,500 from them is counted as new already.",
     "BRANDT, WALTER: they have a pledge of $5,000 already.",
+  ]
+}
+
+test "a pledge and its payment are read under their other headings" {
+  set_time_limit(120s)
+  tab = open_book(book_of([]))
+  tab.click("Pledges")
+  import_rows(
+    tab,
+    "Name,Total,Due,Instalments,Frequency\nAnn Lee,1000,2027-01-01,2,Semi-annual",
+    "Import 1 pledge",
+  )
+  expect reminders(tab) == "listed: Ann Lee | $500; held: "
+  import_rows(tab, "Received,From,Credit,Notes\n2027-01-05,Ann Lee,500,Thanks", "Import 1 receipt")
+  expect advice(tab) == "Old promise | Clear" and text_of(tab, ".memo span") == "Thanks"
+  confirm(tab)
+
+  tab.click("Pledges")
+  expect row_with(tab, "Ann Lee") == ["Ann Lee", "On track", "Jul 1", "$1,000", "$500", "$500"]
+  tab.click("Download")
+  expect tab.downloads()[0].text().lines() == [
+    "Donor,Status,Promised,Paid,Written off,Still owed",
+    "Ann Lee,On track,1000.00,500.00,0.00,500.00",
   ]
 }

@@ -83,3 +83,13 @@ test "an older verdict that has both her names is one gift, and thanks under eit
   tab.click("To thank")
   expect text_of(tab, ".people h3, .people li span, .people small") == "Ann Lee | Sent $50 | Jan 5"
 }
+
+test "a memo with some of her other name holds her, and links nothing" {
+  var kept = with_other_name([terms("Ann Lee", 1000, "2027-01-01")])
+  kept.ledger.add_receipt(check_from("Harbor Bank", 300, "2027-01-05", "Smith"))
+  tab = open_book(kept)
+  expect reminders(tab) == "listed: ; held: Ann Lee"
+  expect advice(tab) == "New gift | Unsure"
+  expect text_of(tab, ".clues li:first-child")
+    == "It has some of Ann Smith, which is their other name"
+}

@@ -1,5 +1,8 @@
-import test_tabs { BrowserTab, css, open_tab, wait }
-import ./steps { confirm, open_receipt, text_of }
+import test_tabs { BrowserTab, css, open_tab, role, wait }
+import ../rules/helpers { check_from, terms }
+import ./steps {
+  advice, book_of, confirm, import_rows, open_book, open_receipt, reminders, text_of,
+}
 
 with test_tabs
 
@@ -110,4 +113,42 @@ test "a stray click beside a letter doesn't throw away what was written" {
   tab.pointer_up()
   wait(1s)
   expect tab.count(css("dialog")) == 1 and tab.value("Letter") == "Dear Grace, in my own words"
+}
+
+test "a receipt goes on holding a pledge that's moved to another donor, until that's undone" {
+  var kept = book_of([terms("Bo Park", 1000, "2027-01-01")])
+  kept.ledger.add_receipt(check_from("Bo Park", 300, "2027-01-05"))
+  tab = open_book(kept)
+  change_donor(tab, "Bo Park", "Cy Wu")
+  tab.click("Overdue")
+  expect text_of(tab, "#on-hold h3") == "Cy Wu" and text_of(tab, "#to-remind h3") == ""
+  tab.click("Queue")
+  expect advice(tab) == "New gift | Unsure"
+  expect text_of(tab, ".clues li:first-child")
+    == "It held their reminders before a name on a pledge was corrected"
+
+  tab.click("Undo the last change")
+  expect advice(tab) == "Old promise | Likely" and text_of(tab, ".linked h3") == "Bo Park"
+  expect reminders(tab) == "listed: ; held: Bo Park"
+}
+
+fn change_donor(tab: BrowserTab, was: Str, now: Str) {
+  tab.click("Pledges")
+  tab.click("Actions for {was}’s pledge")
+  tab.click("Edit")
+  tab.type(role(:field, "Donor"), now)
+  tab.click("Save")
+}
+
+test "a card that many receipts hold leads to the first three, and counts the rest" {
+  tab = open_book(book_of([terms("Ann Lee", 1000, "2027-01-01")]))
+  rows = [10, 20, 30, 40, 50].map(amount => "\n2027-01-05,Ann Lee,{amount}")
+  import_rows(tab, "Date,Payer,Amount{rows.join("")}", "Import 5 receipts")
+  tab.click("Overdue")
+  expect tab.texts(css("#on-hold footer > *")) == [
+    "Decide $10 from Ann Lee",
+    "Decide $20 from Ann Lee",
+    "Decide $30 from Ann Lee",
+    "and 2 more",
+  ]
 }

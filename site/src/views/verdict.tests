@@ -1,5 +1,6 @@
-import test_tabs { css, open_tab, role, wait }
-import ./steps { confirm, figures, open_receipt, text_of }
+import test_tabs { BrowserTab, css, open_tab, role, wait }
+import ../rules/helpers { check_from, terms, tie }
+import ./steps { advice, book_of, confirm, figures, open_book, open_receipt, reminders, text_of }
 
 with test_tabs
 
@@ -134,4 +135,41 @@ test "a tab that hasn't heard of a correction doesn't count the receipt unseen" 
   tab.store(:unsent, "appeal", other.stored(:unsent, "appeal"), is_heard: false)
   confirm(tab)
   expect figures(tab)[0] == "$86,900" and text_of(tab, ".slip .amount") == "$20,000"
+}
+
+fn from_her_employer(memo: Str) -> BrowserTab {
+  var kept = book_of([terms("Ann Lee", 1200, "2027-01-01", 12, :monthly)])
+  kept.add_tie(tie("Northwind Labs", :employer, "Ann Lee"))
+  kept.ledger.add_receipt(check_from("Northwind Labs", 100, "2027-01-05", memo))
+  open_book(kept)
+}
+
+test "an employer's money pays her promise if its memo says that it's from her pay" {
+  tab = from_her_employer(each("Salary", "Deduction"))
+  expect reminders(tab) == "listed: ; held: Ann Lee"
+  expect advice(tab) == "Old promise | Likely" and text_of(tab, ".linked h3") == "Ann Lee"
+  confirm(tab)
+  expect figures(tab) == ["$1,200", "$100", "$1,100"]
+}
+
+test "with no memo, her employer's money holds her reminder, and links nothing" {
+  tab = from_her_employer("")
+  expect reminders(tab) == "listed: ; held: Ann Lee"
+  expect advice(tab) == "New gift | Unsure"
+}
+
+test "a tribute holds the donor whom it names, but isn't taken for her money" {
+  set_time_limit(120s)
+  (memo, expected) = each(
+    ("In memory of Ann Lee", "New gift | Unsure"),
+    ("In memoriam Ann Lee", "New gift | Unsure"),
+    ("In honour of Ann Lee", "New gift | Unsure"),
+    ("For Ann Lee", "Old promise | Likely"),
+  )
+
+  var kept = book_of([terms("Ann Lee", 1000, "2027-01-01")])
+  kept.ledger.add_receipt(check_from("Gus Pike", 40, "2027-01-05", memo))
+  tab = open_book(kept)
+  expect reminders(tab) == "listed: ; held: Ann Lee"
+  expect advice(tab) == expected and text_of(tab, ".option h3") == "Ann Lee"
 }
