@@ -3,14 +3,12 @@ import ./rules/book { Book }
 import ./rules/candidates
 import ./rules/draft { Draft, Purpose }
 import ./rules/ledger { Refusal }
-import ./rules/matching
 import ./rules/names { Name }
-import ./rules/payouts
 import ./rules/queue
 import ./rules/receipt { Link, Receipt, ReceiptId, Verdict }
 import ./rules/reminders
 import ./rules/report { Report }
-import ./rules/suggestion { Suggestion }
+import ./rules/suggestion { Reading }
 import ./rules/ties { Kind }
 import ./rules/work { Work }
 import ./store
@@ -39,22 +37,8 @@ pub live draft: Draft = @work?.draft else Draft {}
 live links = @waiting.flat_map(it => links_for(it))
 pub live overdue = reminders.lists_while_linking(@links, store.ledger, store.ties, store.today)
 
-pub data Reading {
-  candidates: List<candidates.Candidate>,
-  employees: List<matching.Employee>,
-  suggestion: Suggestion,
-}
-
 pub fn read_receipt(item: queue.Waiting) -> Reading {
-  receipt = item.entry.receipt
-  found = candidates.find(item.entry, @open_pledges)
-  employees = matching.employees(receipt, store.ledger, store.ties)
-  might_be_payout = payouts.might_be_next(item.entry, @open_pledges.go_betweens)
-  Reading {
-    candidates: found,
-    employees,
-    suggestion: suggestion.suggest(receipt, found, employees, might_be_payout: might_be_payout),
-  }
+  suggestion.read(item.entry, @open_pledges, store.ledger, store.ties)
 }
 
 pub fn choose(id: ReceiptId) { @chosen = id }

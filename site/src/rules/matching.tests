@@ -1,28 +1,18 @@
 // What's suggested for a match that a payout's report gives.
-import ./candidates
+import ./book { Book }
 import ./helpers { check_from, day, match_from, name, terms, tie }
 import ./money { Amount }
+import ./officer { appeal_of, confirm_as_suggested, suggested }
 import ./pledge { Terms }
 import ./reminders
-import ./suggestion { Suggestion }
-import ./book
-import ./officer
 
 fn to_match(employer: Str, amount: Amount, employee: Str, first_due: Str = "2026-01-15") -> Terms {
   Terms { ..terms(employer, amount, first_due), matching: name(employee) }
 }
 
-fn suggested(arrived: Receipt, promises: [Terms], known: [Tie]) -> Suggestion {
-  var ledger = Ledger()
-  for promise in promises { ledger.add_pledge(promise) }
-  found =
-    candidates.find(receipt.Entry { receipt: arrived }, candidates.open_pledges(ledger, known))
-  suggestion.suggest(arrived, found, employees(arrived, ledger, known))
-}
-
 // Promises are numbered from 1.
 fn advice(arrived: Receipt, promises: [Terms], known: [Tie] = []) -> Text {
-  it = suggested(arrived, promises, known)
+  it = suggested(appeal_of(promises, known), arrived)
   payments = it.verdict.payments.map(part => "{part.amount} on {Int(part.pledge)}")
   matches = it.verdict.matches.map(part => "{part.amount} for {part.employee.text}")
   "{it.reason.confidence.label}: {(payments + matches).join(", ")}"
@@ -103,7 +93,7 @@ test "whatever else is promised or written, just that employer's promises for he
   amount = Money.units(100 + Int(size % 8) * 100)
   arrived = match_from("Acme", amount, "Ann Lee", memo: memos[memo % memos.size])
   known = [tie("Acme", :employer, "Bo Lee"), tie("Bo Lee", :spouse, "Ann Lee")]
-  verdict = suggested(arrived, promises, known).verdict
+  verdict = suggested(appeal_of(promises, known), arrived).verdict
 
   meant = promises.filter(it => it.donor.text == "Acme" and it.matching?.text == "Ann Lee")
   expect verdict.payments.all(it => meant.has(promises[Int(it.pledge) - 1]))
@@ -125,11 +115,11 @@ const staff: List<(Text, Text)> = [
 const wordings: List<Text> = ["Match for *", "MATCHING GIFT FOR *", "* match", "For *, matched"]
 
 // Acme and Heron employ all the staff. Each has given 200, so any may be matched.
-fn with_staff(promises: [Terms]) -> book.Book {
-  var made = officer.appeal_of(promises)
+fn with_staff(promises: [Terms]) -> Book {
+  var made = appeal_of(promises)
   for (person, _) in staff {
     for employer in ["Acme", "Heron"] { made.add_tie(tie(employer, :employer, person)) }
-    officer.confirm_as_suggested(edit made, check_from(person, 200))
+    confirm_as_suggested(edit made, check_from(person, 200))
   }
 
   made
@@ -158,7 +148,7 @@ test "a new match is Unsure just when its employer still owes one for the same f
     check_from("Acme", amount, memo: wordings[wording % wordings.size].replace("*", employee))
   }
 
-  it = officer.suggested(with_staff(promises), arrived)
+  it = suggested(with_staff(promises), arrived)
   if it.verdict.matches.is_empty() { return }
 
   var still_owes = false
@@ -199,12 +189,9 @@ test "a promised match is paid as Unsure just when the memo calls it a match for
   )
 
   known = [tie("Jo Stone", :other_name, "Robert Hale")]
+  kept = appeal_of([to_match("Acme", 300, "Robert Hale")], known)
   for amount in [Amount(50), 300, 400] {
-    it = suggested(
-      check_from("Acme", amount, memo: memo),
-      [to_match("Acme", 300, "Robert Hale")],
-      known,
-    )
+    it = suggested(kept, check_from("Acme", amount, memo: memo))
     expect it.verdict.on_pledges() == min(amount, 300)
     expect (it.reason.confidence == :unsure) == is_unsure
   }
@@ -212,9 +199,9 @@ test "a promised match is paid as Unsure just when the memo calls it a match for
 
 test "an employer that a third party's memo names counts as the match's employer" {
   arrived = check_from("Harbor", 50, memo: "Acme match for Bob Hale")
-  var kept = officer.appeal_of([to_match("Acme", 300, "Robert Hale")])
-  officer.confirm_as_suggested(edit kept, check_from("Bob Hale", 50))
-  it = officer.suggested(kept, arrived)
+  var kept = appeal_of([to_match("Acme", 300, "Robert Hale")])
+  confirm_as_suggested(edit kept, check_from("Bob Hale", 50))
+  it = suggested(kept, arrived)
   expect it.reason == :kin_match
     and it.verdict.matches.map(part => part.employee.text) == ["Bob Hale"]
 }

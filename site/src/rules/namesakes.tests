@@ -1,11 +1,11 @@
 // People whose names differ only in a suffix or a middle initial.
-import ./candidates
 import ./clues { Clue }
 import ./helpers { check_from, name, terms, tie }
 import ./ledger { Ledger }
 import ./matching
 import ./money { Amount }
-import ./receipt { Entry, PledgeId, Verdict }
+import ./officer
+import ./receipt { PledgeId, Verdict }
 import ./reminders
 import ./suggestion { Confidence }
 import ./thanks
@@ -48,18 +48,17 @@ data Outcome {
 }
 
 fn outcome(donors: [Text], payer: Str, amount: Amount, memo: Str = "") -> Outcome {
-  var ledger = Ledger()
-  for donor in donors { ledger.add_pledge(terms(donor, 1000)) }
+  var kept = officer.appeal_of(donors.map(donor => terms(donor, 1000)))
   arrived = check_from(payer, amount, memo: memo)
-  ledger.add_receipt(arrived)
-  found = candidates.find(Entry { receipt: arrived }, candidates.open_pledges(ledger, []))
-  it = suggestion.suggest(arrived, found, matching.employees(arrived, ledger, []))
+  id = kept.ledger.add_receipt(arrived)
+  reading = officer.reading(kept, kept.ledger.entries[id])
+  it = reading.suggestion
   Outcome {
-    shown: found.map(shown => (shown.id, shown.clues)),
+    shown: reading.candidates.map(shown => (shown.id, shown.clues)),
     verdict: it.verdict,
     confidence: it.reason.confidence,
-    reminded: reminders.lists(ledger, [], helpers.day("2030-01-01")).to_remind.size,
-    thanked: thanks.usual_names(arrived, it.verdict, ledger, []).size,
+    reminded: reminders.lists(kept.ledger, [], helpers.day("2030-01-01")).to_remind.size,
+    thanked: thanks.usual_names(arrived, it.verdict, kept.ledger, []).size,
   }
 }
 

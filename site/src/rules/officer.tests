@@ -1,13 +1,11 @@
 // What the officer sees of a whole appeal, and does with it, without a page.
 import ./book { Appeal, Book }
-import ./candidates
+import ./candidates { Candidate }
 import ./helpers { day }
-import ./matching
-import ./payouts
 import ./pledge { Terms }
 import ./receipt { Entry, PledgeId, Receipt, Verdict }
 import ./reminders
-import ./suggestion { Suggestion }
+import ./suggestion { Reading, Suggestion }
 import ./thanks
 import ./ties { MainNames, Tie }
 
@@ -18,14 +16,17 @@ pub fn appeal_of(promises: [Terms], known_ties: [Tie] = []) -> Book {
   made
 }
 
+// What the desk makes of a receipt, whether or not it's in the book yet.
+pub fn reading(kept: Book, entry: Entry) -> Reading {
+  suggestion.read(entry, candidates.open_pledges(kept.ledger, kept.ties), kept.ledger, kept.ties)
+}
+
+pub fn shown(kept: Book, arrived: Receipt) -> List<Candidate> {
+  reading(kept, Entry { receipt: arrived }).candidates
+}
+
 pub fn suggested(kept: Book, arrived: Receipt) -> Suggestion {
-  (entry, open) = (Entry { receipt: arrived }, candidates.open_pledges(kept.ledger, kept.ties))
-  suggestion.suggest(
-    arrived,
-    candidates.find(entry, open),
-    matching.employees(arrived, kept.ledger, kept.ties),
-    might_be_payout: payouts.might_be_next(entry, open.go_betweens),
-  )
+  reading(kept, Entry { receipt: arrived }).suggestion
 }
 
 pub fn confirm_as_suggested(edit kept: Book, arrived: Receipt) {

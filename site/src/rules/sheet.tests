@@ -1,9 +1,9 @@
 import json
 import ./candidates { Candidate }
 import ./helpers { check_from, name, terms }
-import ./matching
+import ./officer
 import ./reminders
-import ./suggestion { Suggestion, suggest }
+import ./suggestion { Suggestion }
 
 test "receipts are read by their headings, in any order and with any separator" {
   text = each(
@@ -304,14 +304,9 @@ fn made_of(row: [Item]) -> (List<Candidate>, Suggestion, List<Text>) {
   var kept = appeal_with_promises()
   add_to(edit kept, row)
   kept = json.decode<Book>(json.encode(kept))
-  arrived = kept.ledger.entries.values()[0].receipt
-  found = candidates.find(
-    receipt.Entry { receipt: arrived },
-    candidates.open_pledges(kept.ledger, kept.ties),
-  )
-  employees = matching.employees(arrived, kept.ledger, kept.ties)
+  reading = officer.reading(kept, kept.ledger.entries.values()[0])
   to_remind = reminders.lists(kept.ledger, kept.ties, helpers.day("2030-01-01")).to_remind
-  (found, suggest(arrived, found, employees), to_remind.map(it => it.pledge.terms.donor.text))
+  (reading.candidates, reading.suggestion, to_remind.map(it => it.pledge.terms.donor.text))
 }
 
 test "a row's other cells say just what they would after its memo, and don't make it another row" (

@@ -1,18 +1,16 @@
 // However a bank spaces a name, the page has to make the same of it.
 import ./book { Appeal, Book }
-import ./candidates
 import ./clues { Clue }
 import ./helpers { check_from, name, terms, tie }
-import ./matching
 import ./money { Amount }
+import ./names
+import ./officer
 import ./pledge { Terms }
-import ./receipt { Entry, PledgeId, Receipt, Verdict }
+import ./receipt { PledgeId, Receipt, Verdict }
 import ./reminders
 import ./suggestion { Suggestion }
 import ./thanks
 import ./ties
-import ./officer
-import ./names
 
 fn example() -> Book {
   var made = Book(Appeal { title: "Roof" })
@@ -85,10 +83,8 @@ data Outcome {
 
 fn outcome(take kept: Book, arrived: Receipt) -> Outcome {
   id = kept.ledger.add_receipt(arrived)
-  found =
-    candidates.find(Entry { receipt: arrived }, candidates.open_pledges(kept.ledger, kept.ties))
-  employees = matching.employees(arrived, kept.ledger, kept.ties)
-  suggested = suggestion.suggest(arrived, found, employees)
+  reading = officer.reading(kept, kept.ledger.entries[id])
+  suggested = reading.suggestion
   lists = reminders.lists(kept.ledger, kept.ties, helpers.day("2030-01-01"))
   to_thank = thanks.usual_names(arrived, suggested.verdict, kept.ledger, kept.ties)
   kept.ledger.decide(id, Verdict { ..suggested.verdict, to_thank })
@@ -96,7 +92,7 @@ fn outcome(take kept: Book, arrived: Receipt) -> Outcome {
     .map(it => { (it.name.key.replace(" ", ""), it.gifts[0].role) })
 
   Outcome {
-    shown: found.map(it => (it.id, it.clues)),
+    shown: reading.candidates.map(it => (it.id, it.clues)),
     suggested,
     to_remind: lists.to_remind.map(it => it.id),
     thanked: thanked.sorted_by(it => it.0),

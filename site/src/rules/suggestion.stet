@@ -1,13 +1,14 @@
 // The verdict that the page proposes for a receipt. The officer has the last word, and the ledger
 // checks whatever they choose, so a poor guess here can't break the totals.
 import ./balances { sum_of, sum_toward }
-import ./candidates { Candidate, have_room_for, owed_on }
+import ./candidates { Candidate, OpenPledges, have_room_for, owed_on }
 import ./clues { Reckoning }
 import ./ledger { Ledger }
 import ./matching { Employee }
 import ./money { Amount, Money }
 import ./names { Name }
-import ./receipt { Match, Payment, PledgeId, Receipt, ReceiptId, Verdict }
+import ./payouts
+import ./receipt { Entry, Match, Payment, PledgeId, Receipt, ReceiptId, Verdict }
 import ./ties { Tie }
 
 pub table Confidence | label: Str {
@@ -44,12 +45,27 @@ pub table Reason | confidence: Confidence | sentence: Str {
 
 pub data Suggestion { verdict: Verdict, reason: Reason }
 
-// `candidates` and `employees` have the likeliest first.
-pub fn suggest(
+// All that the page makes of a receipt. `candidates` and `employees` have the likeliest first.
+pub data Reading { candidates: List<Candidate>, employees: List<Employee>, suggestion: Suggestion }
+
+// The page and the tests both come in here. `open` has the ledger's open pledges, which are worked
+// out once for the whole queue.
+pub fn read(entry: Entry, open: OpenPledges, ledger: Ledger, known_ties: [Tie]) -> Reading {
+  found = candidates.find(entry, open)
+  employees = matching.employees(entry.receipt, ledger, known_ties)
+  might_be_payout = payouts.might_be_next(entry, open.go_betweens)
+  Reading {
+    candidates: found,
+    employees,
+    suggestion: suggest(entry.receipt, found, employees, might_be_payout),
+  }
+}
+
+fn suggest(
   receipt: Receipt,
   candidates: [Candidate],
   employees: [Employee],
-  might_be_payout: Bool = false,
+  might_be_payout: Bool,
 ) -> Suggestion {
   claim if have_room_for(candidates, receipt) {
     is_within(result.verdict, receipt.amount, candidates)
@@ -135,7 +151,7 @@ pub proof fn is_always_accepted(
   spec receipt = ledger.entries[id].receipt
   claim if candidates.open_pledges(ledger, known_ties) returns open {
     if candidates.find(ledger.entries[id], open) returns found {
-      if suggest(receipt, found, employees, might_be_payout: might_be_payout) returns it {
+      if suggest(receipt, found, employees, might_be_payout) returns it {
         ledger.objection(id, it.verdict) is none
       }
     }
@@ -143,7 +159,7 @@ pub proof fn is_always_accepted(
 
   prove if candidates.open_pledges(ledger, known_ties) returns open {
     if candidates.find(ledger.entries[id], open) returns found {
-      if suggest(receipt, found, employees, might_be_payout: might_be_payout) returns it {
+      if suggest(receipt, found, employees, might_be_payout) returns it {
         every payment in it.verdict.payments { 0 < sum_toward(it.verdict.payments, payment.pledge) }
       }
     }

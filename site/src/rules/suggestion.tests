@@ -1,10 +1,11 @@
+import ./book { Book }
 import ./helpers { check_from, name, terms, tie }
 import ./ledger { Ledger }
+import ./officer { appeal_of }
 import ./pledge { Terms }
-import ./receipt { Entry, PledgeId }
+import ./receipt { PledgeId }
 import ./reminders
 import ./ties { Tie }
-import ./officer
 
 fn known_ties() -> List<Tie> {
   [
@@ -32,12 +33,14 @@ fn example() -> Ledger {
   ledger
 }
 
+fn with_ties(ledger: Ledger) -> Book { Book { ..appeal_of([], known_ties()), ledger } }
+
 fn found_for(receipt: Receipt, ledger: Ledger) -> List<Candidate> {
-  candidates.find(Entry { receipt }, candidates.open_pledges(ledger, known_ties()))
+  officer.shown(with_ties(ledger), receipt)
 }
 
 fn suggested(receipt: Receipt, ledger: Ledger) -> Suggestion {
-  suggest(receipt, found_for(receipt, ledger), matching.employees(receipt, ledger, known_ties()))
+  officer.suggested(with_ties(ledger), receipt)
 }
 
 fn advice(payer: Str, amount: Amount, memo: Str = "") -> Text {
@@ -383,7 +386,7 @@ test "all that a donor owes goes to their own promises, and none to their spouse
     terms("Tom Reyes", 950), terms("Jo Kim", 1200, "2026-09-01", 4),
     terms("Jo Hart", 500, "2026-09-01"),
   ]
-  kept = officer.appeal_of(promises, [
+  kept = appeal_of(promises, [
     tie("Tom Reyes", :spouse, "Jo Kim"), tie("Jo Hart", :other_name, "Jo Kim"),
   ])
   expect officer.suggested(kept, check_from("Jo Kim", 1700)).verdict
@@ -424,7 +427,7 @@ test "a donor's money is new while they owe only if the memo itself says “extr
     memo: receipt.Memo.of(written, cells: [receipt.Cell { heading: "Account", text: cell }]),
   }
 
-  it = officer.suggested(officer.appeal_of([terms("Jo Kim", 1200, "2026-03-01", 4)]), arrived)
+  it = officer.suggested(appeal_of([terms("Jo Kim", 1200, "2026-03-01", 4)]), arrived)
   if it.verdict.on_pledges() < min(amount, 1200) {
     expect written is "EXTRA" | "a little extra." and it.reason.confidence == :unsure
   } else {

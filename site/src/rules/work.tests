@@ -1,12 +1,11 @@
 // Whole appeals, drawn at random, whose receipts are confirmed the way that the desk does it.
-import ./candidates
+import ./book { Book }
 import ./helpers { check_from, name, terms, tie }
-import ./matching
 import ./money { Amount, Money }
+import ./officer
 import ./pledge { Terms }
 import ./receipt { ReceiptId }
 import ./reminders
-import ./suggestion
 
 // Few names and small amounts make the clues run into each other.
 const cast: List<Text> = [
@@ -50,8 +49,8 @@ fn Arrival.receipt(self, is_huge: Bool) -> Receipt {
 
 fn confirm_suggestion(edit ledger: Ledger, id: ReceiptId, known_ties: [Tie]) {
   arrived = copy ledger.entries[id].receipt
-  found = candidates.find(ledger.entries[id], candidates.open_pledges(ledger, known_ties))
-  advice = suggestion.suggest(arrived, found, matching.employees(arrived, ledger, known_ties))
+  kept = Book { ..officer.appeal_of([], known_ties), ledger }
+  advice = officer.reading(kept, ledger.entries[id]).suggestion
 
   // The page shows a suggestion as typed amounts, with a row for each purpose, and reads those
   // back.

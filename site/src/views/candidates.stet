@@ -6,6 +6,7 @@ import ../rules/clues { Clue }
 import ../rules/draft { Purpose }
 import ../rules/matching { Employee }
 import ../rules/receipt { Receipt }
+import ../rules/suggestion { Reading }
 import ./search { SearchForOther }
 import ./show
 import ./timeline { Timeline }
@@ -16,7 +17,7 @@ import ./wording
 // promised match that the memo names, or make up the first sum that the receipt is equal to.
 const most_shown = 3
 
-pub view Candidates(receipt: Receipt, reading: desk.Reading) {
+pub view Candidates(receipt: Receipt, reading: Reading) {
   var shows_all = false
 
   live employees =

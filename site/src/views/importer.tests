@@ -1,5 +1,4 @@
 import test_tabs { css, open_tab }
-import ../rules/helpers { terms }
 import ./steps {
   advice, book_of, confirm, figures, import_rows, open_book, reminders, row_with, text_of,
 }

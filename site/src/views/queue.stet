@@ -6,6 +6,7 @@ import ../dialogs
 import ../rules/draft { Draft }
 import ../rules/queue { Waiting }
 import ../rules/receipt { ReceiptId }
+import ../rules/suggestion { Reading }
 import ../store
 import ./candidates { Candidates }
 import ./importer { ImportButton }
@@ -69,7 +70,7 @@ view Row(waiting: Waiting, is_current: Bool) {
   </li>
 }
 
-view Desk(waiting: Waiting, reading: desk.Reading) {
+view Desk(waiting: Waiting, reading: Reading) {
   live receipt = waiting.entry.receipt
   live payout = store.ledger.payout_of(waiting.entry)
 
