@@ -1,15 +1,15 @@
 // Correcting a name on a pledge mustn't end any hold.
 import json
 import ./book { Book }
-import ./helpers { check_from, name, paying, terms, tie }
-import ./officer { appeal_of, held }
+import ./helpers { book_of, check_from, name, paying, terms, tie, to_match }
+import ./officer { held }
 import ./pledge { Terms }
-import ./receipt { PledgeId, Receipt, ReceiptId, Verdict }
+import ./receipt { PledgeId, ReceiptId, Verdict }
 
 // The first two promises are Bo's, and Acme's is to match Di Fox.
 fn example() -> Book {
-  promised_match = Terms { ..terms("Acme", 90), matching: name("Di Fox") }
-  appeal_of(
+  promised_match = to_match("Acme", 90, "Di Fox")
+  book_of(
     [terms("Bo Park", 1000), terms("Bo Park", 500), promised_match, terms("Cy Wu", 70)],
     [tie("Tom Reyes", :spouse, "Bo Park"), tie("Gus Pike", :other_name, "Bo Park")],
   )
@@ -106,6 +106,6 @@ test "an item's hold outlasts a correction, and then its payout's being put back
 test "correcting the employee of a promised match doesn't end the employer's hold" {
   var kept = example()
   kept.ledger.add_receipt(check_from("Harbor Bank", 7, memo: "Match for Di Fox"))
-  kept.revise_pledge(PledgeId(3), Terms { ..terms("Acme", 90), matching: name("Diana Fox") })
+  kept.revise_pledge(PledgeId(3), to_match("Acme", 90, "Diana Fox"))
   expect held(kept) == [3]
 }

@@ -1,5 +1,6 @@
 // Short ways to write the values that tests need.
 import time { Date }
+import ./book { Appeal, Book }
 import ./money { Amount }
 import ./names { Name }
 import ./pledge { Cadence, InstallmentCount, Terms }
@@ -18,6 +19,16 @@ pub fn terms(
   cadence: Cadence = :quarterly,
 ) -> Terms {
   Terms { donor: name(donor), amount, first_due: day(first_due), installments, cadence }
+}
+
+// An employer's promise to match an employee's gift.
+pub fn to_match(
+  employer: Str,
+  amount: Amount,
+  employee: Str,
+  first_due: Str = "2026-01-15",
+) -> Terms {
+  Terms { ..terms(employer, amount, first_due), matching: name(employee) }
 }
 
 pub fn check_from(payer: Str, amount: Amount, date: Str = "2026-01-15", memo: Str = "") -> Receipt {
@@ -41,6 +52,13 @@ pub fn paying(parts: [(PledgeId, Amount)]) -> Verdict {
 
 pub fn tie(payer: Str, kind: Kind, donor: Str) -> Tie {
   Tie { payer: name(payer), kind, donor: name(donor) }
+}
+
+// The promises are numbered from 1.
+pub fn book_of(promises: [Terms], known_ties: [Tie] = []) -> Book {
+  var made = Book { ..Book(Appeal { title: "Roof" }), ties: known_ties }
+  for promise in promises { made.ledger.add_pledge(promise) }
+  made
 }
 
 // What the page saved before it kept a statement's other columns, and before the appeal was moved.

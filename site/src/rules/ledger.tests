@@ -1,5 +1,5 @@
 import json { Json }
-import ./helpers { name, check_from, paying, terms }
+import ./helpers { check_from, name, paying, terms }
 import ./totals
 
 fn Ledger.figures(self) -> (Money, Money, Money) { (@raised(), @received(), @outstanding()) }

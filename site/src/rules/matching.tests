@@ -1,18 +1,14 @@
 // What's suggested for a match that a payout's report gives.
 import ./book { Book }
-import ./helpers { check_from, day, match_from, name, terms, tie }
+import ./helpers { book_of, check_from, day, match_from, terms, tie, to_match }
 import ./money { Amount }
-import ./officer { appeal_of, confirm_as_suggested, suggested }
+import ./officer { confirm_as_suggested, suggested }
 import ./pledge { Terms }
 import ./reminders
 
-fn to_match(employer: Str, amount: Amount, employee: Str, first_due: Str = "2026-01-15") -> Terms {
-  Terms { ..terms(employer, amount, first_due), matching: name(employee) }
-}
-
 // Promises are numbered from 1.
 fn advice(arrived: Receipt, promises: [Terms], known: [Tie] = []) -> Text {
-  it = suggested(appeal_of(promises, known), arrived)
+  it = suggested(book_of(promises, known), arrived)
   payments = it.verdict.payments.map(part => "{part.amount} on {Int(part.pledge)}")
   matches = it.verdict.matches.map(part => "{part.amount} for {part.employee.text}")
   "{it.reason.confidence.label}: {(payments + matches).join(", ")}"
@@ -93,7 +89,7 @@ test "whatever else is promised or written, just that employer's promises for he
   amount = Money.units(100 + Int(size % 8) * 100)
   arrived = match_from("Acme", amount, "Ann Lee", memo: memos[memo % memos.size])
   known = [tie("Acme", :employer, "Bo Lee"), tie("Bo Lee", :spouse, "Ann Lee")]
-  verdict = suggested(appeal_of(promises, known), arrived).verdict
+  verdict = suggested(book_of(promises, known), arrived).verdict
 
   meant = promises.filter(it => it.donor.text == "Acme" and it.matching?.text == "Ann Lee")
   expect verdict.payments.all(it => meant.has(promises[Int(it.pledge) - 1]))
@@ -116,7 +112,7 @@ const wordings: List<Text> = ["Match for *", "MATCHING GIFT FOR *", "* match", "
 
 // Acme and Heron employ all the staff. Each has given 200, so any may be matched.
 fn with_staff(promises: [Terms]) -> Book {
-  var made = appeal_of(promises)
+  var made = book_of(promises)
   for (person, _) in staff {
     for employer in ["Acme", "Heron"] { made.add_tie(tie(employer, :employer, person)) }
     confirm_as_suggested(edit made, check_from(person, 200))
@@ -189,7 +185,7 @@ test "a promised match is paid as Unsure just when the memo calls it a match for
   )
 
   known = [tie("Jo Stone", :other_name, "Robert Hale")]
-  kept = appeal_of([to_match("Acme", 300, "Robert Hale")], known)
+  kept = book_of([to_match("Acme", 300, "Robert Hale")], known)
   for amount in [Amount(50), 300, 400] {
     it = suggested(kept, check_from("Acme", amount, memo: memo))
     expect it.verdict.on_pledges() == min(amount, 300)
@@ -199,7 +195,7 @@ test "a promised match is paid as Unsure just when the memo calls it a match for
 
 test "an employer that a third party's memo names counts as the match's employer" {
   arrived = check_from("Harbor", 50, memo: "Acme match for Bob Hale")
-  var kept = appeal_of([to_match("Acme", 300, "Robert Hale")])
+  var kept = book_of([to_match("Acme", 300, "Robert Hale")])
   confirm_as_suggested(edit kept, check_from("Bob Hale", 50))
   it = suggested(kept, arrived)
   expect it.reason == :kin_match

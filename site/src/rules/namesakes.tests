@@ -1,6 +1,6 @@
 // People whose names differ only in a suffix or a middle initial.
 import ./clues { Clue }
-import ./helpers { check_from, name, terms, tie }
+import ./helpers { book_of, check_from, name, terms, tie }
 import ./ledger { Ledger }
 import ./matching
 import ./money { Amount }
@@ -48,7 +48,7 @@ data Outcome {
 }
 
 fn outcome(donors: [Text], payer: Str, amount: Amount, memo: Str = "") -> Outcome {
-  var kept = officer.appeal_of(donors.map(donor => terms(donor, 1000)))
+  var kept = book_of(donors.map(donor => terms(donor, 1000)))
   arrived = check_from(payer, amount, memo: memo)
   id = kept.ledger.add_receipt(arrived)
   reading = officer.reading(kept, kept.ledger.entries[id])

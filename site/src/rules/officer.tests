@@ -1,20 +1,12 @@
 // What the officer sees of a whole appeal, and does with it, without a page.
-import ./book { Appeal, Book }
+import ./book { Book }
 import ./candidates { Candidate }
-import ./helpers { day }
-import ./pledge { Terms }
-import ./receipt { Entry, PledgeId, Receipt, Verdict }
+import ./helpers { book_of, check_from, day, terms }
+import ./receipt { Entry, Receipt, Verdict }
 import ./reminders
 import ./suggestion { Reading, Suggestion }
 import ./thanks
 import ./ties { MainNames, Tie }
-
-// The promises are numbered from 1.
-pub fn appeal_of(promises: [Terms], known_ties: [Tie] = []) -> Book {
-  var made = Book { ..Book(Appeal { title: "Roof" }), ties: known_ties }
-  for promise in promises { made.ledger.add_pledge(promise) }
-  made
-}
 
 // What the desk makes of a receipt, whether or not it's in the book yet.
 pub fn reading(kept: Book, entry: Entry) -> Reading {
@@ -43,6 +35,11 @@ pub fn held(kept: Book) -> List<Int> {
 pub fn held_by(take kept: Book, arrived: Receipt) -> List<Int> {
   kept.ledger.add_receipt(arrived)
   held(kept)
+}
+
+// Whether a small check holds the reminder of a donor who has one promise.
+pub fn is_held(donor: Str, payer: Str, memo: Str = "", known_ties: [Tie] = []) -> Bool {
+  held_by(book_of([terms(donor, 1000)], known_ties), check_from(payer, 7, memo: memo)) == [1]
 }
 
 pub fn to_thank(kept: Book) -> List<thanks.Person> {

@@ -1,9 +1,9 @@
 // An appeal in which a donor goes by several noted names has to come out as it would if she had
 // only one.
 import ./book { Book }
-import ./helpers { check_from, match_from, name, paying, terms, tie }
+import ./helpers { book_of, check_from, match_from, name, paying, terms, tie, to_match }
 import ./money { Amount, Money }
-import ./officer { appeal_of, confirm_as_suggested, held, held_by, suggested, to_thank }
+import ./officer { confirm_as_suggested, held, held_by, suggested, to_thank }
 import ./pledge { Terms }
 import ./receipt { PledgeId, Receipt }
 import ./names
@@ -27,7 +27,7 @@ data Drawn {
 fn dollars(hundreds: Int) -> Amount { Money.units(hundreds * 10_000) }
 
 fn Drawn.appeal(self, names: [Text]) -> Book {
-  var made = appeal_of(
+  var made = book_of(
     [],
     [
       tie("Ann Smith", :other_name, "Ann Lee"),
@@ -85,7 +85,7 @@ test "whatever holds her under one name holds her under several" (drawn: Drawn, 
 
 test "a receipt that paid her under one name holds the others, though that promise is gone" {
   (linked, other) = (each(her_names), each(her_names))
-  var kept = appeal_of(
+  var kept = book_of(
     [terms(linked, 300), terms(other, 500)],
     [tie("Ann Smith", :other_name, "Ann Lee"), tie("Nan Moss", :other_name, "Ann Smith")],
   )
@@ -99,7 +99,7 @@ test "a receipt that paid her under one name holds the others, though that promi
 
 test "noting her other name doesn't lose the sum of the promises under one" {
   promises = [terms("Ann Lee", 100), terms("Ann Lee", 200), terms("Ann Smith", 400)]
-  kept = appeal_of(promises, [tie("Ann Smith", :other_name, "Ann Lee")])
+  kept = book_of(promises, [tie("Ann Smith", :other_name, "Ann Lee")])
   expect held_by(kept, check_from("Harbor Bank", 300)) == [1, 2, 3]
   expect held_by(kept, check_from("Harbor Bank", 500)) == []
 }
@@ -136,21 +136,20 @@ test "the same people are thanked for the same things under several names as und
 }
 
 test "an imported pledge may be one that's there under her other name" {
-  kept = appeal_of([terms("Ann Lee", 100)], [tie("Ann Smith", :other_name, "Ann Lee")])
+  kept = book_of([terms("Ann Lee", 100)], [tie("Ann Smith", :other_name, "Ann Lee")])
   expect kept.has_pledge_like(terms("Ann Smith", 100))
   expect not kept.has_pledge_like(terms("Amy Smith", 100))
 }
 
 test "a memo that has an employer's other name settles whose promised match it is" {
-  promises =
-    ["Heron Works", "Acme"].map(it => Terms { ..terms(it, 300), matching: name("Ann Lee") })
-  kept = appeal_of(promises, [tie("ACM Benefits", :other_name, "Acme")])
+  promises = ["Heron Works", "Acme"].map(it => to_match(it, 300, "Ann Lee"))
+  kept = book_of(promises, [tie("ACM Benefits", :other_name, "Acme")])
   arrived = check_from("Harbor Bank", 290, memo: "ACM Benefits match for Ann Lee")
   expect suggested(kept, arrived).verdict == paying([(PledgeId(2), 290)])
 }
 
 test "an employee who's noted under both her names is offered once, with all that she's given" {
-  var kept = appeal_of(
+  var kept = book_of(
     [],
     [
       tie("Ann Smith", :other_name, "Ann Lee"),

@@ -1,4 +1,5 @@
-import ./helpers { check_from, day, terms, tie }
+import ./helpers { book_of, check_from, day, terms, tie, to_match }
+import ./officer { held_by, is_held }
 import ./receipt { Receipt }
 
 fn known_ties() -> List<Tie> {
@@ -98,13 +99,6 @@ test "a receipt that's shown beside one of her promises holds those under other 
   expect in_may(ledger).on_hold.map(it => it.held_by) == [[id], [id]]
 }
 
-fn is_held(promise: pledge.Terms, memo: Str) -> Bool {
-  var ledger = Ledger()
-  ledger.add_pledge(promise)
-  ledger.add_receipt(check_from("Harbor Bank", 7, memo: memo))
-  in_may(ledger).to_remind.is_empty()
-}
-
 test "a memo that names the donor holds their reminder, whatever shape the name has" {
   (donor, memo) = each(
     ("Malcolm X", "for Malcolm X"),
@@ -117,19 +111,19 @@ test "a memo that names the donor holds their reminder, whatever shape the name 
     ("The Fund", "the fundraiser"),
   )
 
-  expect is_held(terms(donor, 300), memo)
+  expect is_held(donor, "Harbor Bank", memo: memo, known_ties: known_ties())
 }
 
 test "a promised match is held for an employee whose name ends in an initial" {
-  promise = pledge.Terms { ..terms("Acme", 300), matching: helpers.name("OKAFOR, GRACE A") }
-  expect is_held(promise, "Match for Grace Okafor")
+  kept = book_of([to_match("Acme", 300, "OKAFOR, GRACE A")], known_ties())
+  expect held_by(kept, check_from("Harbor Bank", 7, memo: "Match for Grace Okafor")) == [1]
 }
 
 test "a piece of such a name isn't the name" {
   (donor, memo) =
     each(("J. R.", "plan J"), ("The Giving Fund", "giving to the roof fund"), ("???", ""))
 
-  expect not is_held(terms(donor, 300), memo)
+  expect not is_held(donor, "Harbor Bank", memo: memo, known_ties: known_ties())
 }
 
 test "a reopened receipt holds her reminder after it's corrected, and her pledge is entered afresh" {

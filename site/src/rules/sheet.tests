@@ -1,6 +1,6 @@
 import json
 import ./candidates { Candidate }
-import ./helpers { check_from, name, terms }
+import ./helpers { book_of, check_from, name, terms, to_match }
 import ./officer
 import ./reminders
 import ./suggestion { Suggestion }
@@ -54,7 +54,7 @@ test "a pledge in installments has to say how often they're due" {
 
 test "statements that overlap add each receipt once, but twins within one are both kept" {
   (ann, bo) = (Item.receipt(check_from("Ann", 5)), Item.receipt(check_from("Bo", 5)))
-  var kept = Book(book.Appeal { title: "Roof" })
+  var kept = book_of([])
   add_to(edit kept, [ann, ann])
   add_to(edit kept, [ann, bo, ann, ann])
   expect kept.ledger.entries.values().map(it => it.receipt.payer.text)
@@ -62,7 +62,7 @@ test "statements that overlap add each receipt once, but twins within one are bo
 }
 
 test "a row that differs in its name, amount, date or memo is another row" {
-  var kept = Book(book.Appeal { title: "Roof" })
+  var kept = book_of([])
   add_to(edit kept, [
     :receipt(check_from("Ann Lee", 5, memo: "roof")),
     :pledge(terms("Ann Lee", 5)),
@@ -75,7 +75,7 @@ test "a row that differs in its name, amount, date or memo is another row" {
     :pledge(terms("Amy Lee", 5)),
     :pledge(terms("Ann Lee", 5.01)),
     :pledge(terms("Ann Lee", 5, "2026-01-16")),
-    :pledge(Terms { ..terms("Ann Lee", 5), matching: name("Bo Park") }),
+    :pledge(to_match("Ann Lee", 5, "Bo Park")),
   )
 
   expect not_yet_in(kept, [other]) == [other]
@@ -87,7 +87,7 @@ test "no text makes the reader panic" (cells: List<Text>, kind: Kind) {
 }
 
 test "a statement that drops the apostrophes repeats the same receipt" {
-  var kept = Book(book.Appeal { title: "Roof" })
+  var kept = book_of([])
   add_to(edit kept, [:receipt(check_from("Lee's Bakery", 5, memo: "Ann's pledge"))])
   expect not_yet_in(kept, [:receipt(check_from("LEES BAKERY", 5, memo: "ANNS PLEDGE"))]).is_empty()
 }
@@ -140,7 +140,7 @@ fn note_rows(edit most_seen: Map<(Kind, Drawn), Int>, kind: Kind, rows: Statemen
 test "a row is kept as often as the fullest sheet has it, across spellings, verdicts and reloads" (
   sheets: Statements,
 ) {
-  var kept = Book(book.Appeal { title: "Roof" }), model = Map<(Kind, Drawn), Int>()
+  var kept = book_of([]), model = Map<(Kind, Drawn), Int>()
   for (kind, rows) in sheets + sheets {
     add_to(edit kept, read_statement(kind, rows))
     note_rows(edit model, kind, rows)
@@ -184,7 +184,7 @@ fn alter(edit kept: Book, which: u8, is_removal: Bool) {
 test "an import adds just the rows that no sheet had before, whatever has become of the others" (
   steps: Steps,
 ) {
-  var kept = Book(book.Appeal { title: "Roof" }), most_seen = Map<(Kind, Drawn), Int>()
+  var kept = book_of([]), most_seen = Map<(Kind, Drawn), Int>()
   for step in steps + steps {
     match step {
       :correct(which) => alter(edit kept, which, false)
@@ -281,10 +281,10 @@ const spare_cells: List<Text> = [
 type Spares = List<(u8, u8)> where it.size <= 4
 
 fn appeal_with_promises() -> Book {
-  var kept = Book(book.Appeal { title: "Roof" })
+  var kept = book_of([])
   kept.ledger.add_pledge(terms("Ann Lee", 1000, installments: 4))
   kept.ledger.add_pledge(terms("The Giving Fund", 70))
-  kept.ledger.add_pledge(Terms { ..terms("Acme", 90), matching: name("Bo Park") })
+  kept.ledger.add_pledge(to_match("Acme", 90, "Bo Park"))
   kept.add_tie(helpers.tie("Tom Reyes", :spouse, "Ann Lee"))
   kept.add_tie(helpers.tie("Heron Works", :employer, "Ann Lee"))
   kept
@@ -347,7 +347,7 @@ test "a row's other cells are saved just once" {
 }
 
 test "a receipt that's itemized is still a row that the appeal has, and just one" {
-  var kept = Book(book.Appeal { title: "Roof" })
+  var kept = book_of([])
   deposit = helpers.check_from("Harbor", 97)
   if each(true, false) {
     add_to(edit kept, [:receipt(deposit)])

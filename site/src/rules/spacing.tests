@@ -1,11 +1,10 @@
 // However a bank spaces a name, the page has to make the same of it.
-import ./book { Appeal, Book }
+import ./book { Book }
 import ./clues { Clue }
-import ./helpers { check_from, name, terms, tie }
+import ./helpers { book_of, check_from, name, terms, tie, to_match }
 import ./money { Amount }
 import ./names
-import ./officer
-import ./pledge { Terms }
+import ./officer { is_held }
 import ./receipt { PledgeId, Receipt, Verdict }
 import ./reminders
 import ./suggestion { Suggestion }
@@ -13,12 +12,12 @@ import ./thanks
 import ./ties
 
 fn example() -> Book {
-  var made = Book(Appeal { title: "Roof" })
+  var made = book_of([])
   for donor in ["John O'Neil", "Mia De Luca", "J.P.K. Ltd", "Troop 7", "The Giving Fund"] {
     made.ledger.add_pledge(terms(donor, 1000, installments: 4))
   }
 
-  made.ledger.add_pledge(Terms { ..terms("Acme", 90), matching: name("Ray Van Dyke") })
+  made.ledger.add_pledge(to_match("Acme", 90, "Ray Van Dyke"))
   made.ledger.decide(made.ledger.add_receipt(check_from("Eva St Clair", 250)), Verdict {})
   made.ties = [
     tie("Sue MacLean", :spouse, "John O'Neil"),
@@ -118,13 +117,6 @@ test "a name gives the same clues, suggestion, holds and thanks however it's spa
   }
 }
 
-fn is_held(donor: Str, payer: Str, memo: Str = "") -> Bool {
-  var kept = Book(Appeal { title: "Roof" })
-  kept.ledger.add_pledge(terms(donor, 1000))
-  kept.ledger.add_receipt(check_from(payer, 7, memo: memo))
-  reminders.lists(kept.ledger, [], helpers.day("2030-01-01")).to_remind.is_empty()
-}
-
 // With so few letters, a name's words overlap and repeat in every way.
 type Letters = List<Bool> where 2 <= it.size <= 8
 
@@ -187,9 +179,9 @@ test "a whole name holds its donor and links nothing, whatever runs on before or
   amount: Amount = if amount_fits { 1000 } else { 300 }
   promises = [terms("Gus Pike", 1000), terms("Cy Wu", 70)]
   for kept in [
-    officer.appeal_of([terms(known, 1000), promises[1]]),
-    officer.appeal_of(promises, [tie(known, :other_name, "Gus Pike")]),
-    officer.appeal_of(promises, [tie(known, :spouse, "Gus Pike")]),
+    book_of([terms(known, 1000), promises[1]]),
+    book_of(promises, [tie(known, :other_name, "Gus Pike")]),
+    book_of(promises, [tie(known, :spouse, "Gus Pike")]),
   ] {
     for arrived in [check_from(written, amount), check_from("Harbor", amount, memo: written)] {
       expect officer.held_by(kept, arrived) == [1]
@@ -205,7 +197,7 @@ test "a whole name holds its donor and links nothing, whatever runs on before or
 }
 
 test "an item whose name runs on still holds its donor once the payout is put back together" {
-  var kept = officer.appeal_of([terms("李明", 1000), terms("Cy Wu", 70)])
+  var kept = book_of([terms("李明", 1000), terms("Cy Wu", 70)])
   id = kept.ledger.add_receipt(check_from("Harbor", 5))
   kept.ledger.itemize(id, [check_from("李明先生", 5)], 0)
   kept.ledger.put_back(id)

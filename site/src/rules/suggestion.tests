@@ -1,7 +1,7 @@
 import ./book { Book }
-import ./helpers { check_from, name, terms, tie }
+import ./helpers { book_of, check_from, name, terms, tie, to_match }
 import ./ledger { Ledger }
-import ./officer { appeal_of }
+import ./officer
 import ./pledge { Terms }
 import ./receipt { PledgeId }
 import ./reminders
@@ -26,14 +26,14 @@ fn example() -> Ledger {
   var ledger = Ledger()
   ann = ledger.add_pledge(terms("Ann Whitfield", 1000, installments: 4))
   ledger.add_pledge(terms("Bo Park", 600, installments: 2))
-  ledger.add_pledge(Terms { ..terms("Northwind Labs", 60), matching: name("Di Fox") })
+  ledger.add_pledge(to_match("Northwind Labs", 60, "Di Fox"))
   ledger.decide(ledger.add_receipt(check_from("Ann Whitfield", 250)), helpers.paying([(ann, 250)]))
   ledger.decide(ledger.add_receipt(check_from("Cy Wu", 80)), Verdict {})
   ledger.decide(ledger.add_receipt(check_from("Di Fox", 60)), Verdict {})
   ledger
 }
 
-fn with_ties(ledger: Ledger) -> Book { Book { ..appeal_of([], known_ties()), ledger } }
+fn with_ties(ledger: Ledger) -> Book { Book { ..book_of([], known_ties()), ledger } }
 
 fn found_for(receipt: Receipt, ledger: Ledger) -> List<Candidate> {
   officer.shown(with_ties(ledger), receipt)
@@ -143,10 +143,6 @@ test "a gift that has been matched isn't expected to be matched again" {
   expect left == [("Cy Wu", 30), ("Ann Whitfield", 250), ("Di Fox", 0)]
 }
 
-fn match_by(employer: Str, amount: Amount, employee: Str, due: Str = "2026-01-15") -> Terms {
-  Terms { ..terms(employer, amount, due), matching: name(employee) }
-}
-
 test "a stranger's match is new only beyond what's promised for those whom its memo names" (
   promises: List<(u8, u8, u8)>,
   named: List<u8>,
@@ -160,7 +156,7 @@ test "a stranger's match is new only beyond what's promised for those whom its m
   for (employer, employee, size) in promises {
     donor = ["Northwind Labs", "Heron Works"][employer % 2]
     id = ledger.add_pledge(
-      match_by(donor, Money.units((Int(size) + 1) * 1000), staff[employee % 3])
+      to_match(donor, Money.units((Int(size) + 1) * 1000), staff[employee % 3])
     )
     if chosen.has(staff[employee % 3]) { meant.push(id) }
   }
@@ -190,7 +186,7 @@ fn advice_on(promises: [Terms], payer: Str, amount: Amount, memo: Str = "") -> T
 }
 
 test "a name settles which promised match is meant, or else they're paid in turn" {
-  two = [match_by("Acme", 300, "Jo Kim", "2026-04-01"), match_by("Heron Works", 500, "Jo Kim")]
+  two = [to_match("Acme", 300, "Jo Kim", "2026-04-01"), to_match("Heron Works", 500, "Jo Kim")]
   expect advice_on(two, "Harbor", 500, "Acme match for Jo Kim") == "Likely: 300.00 on 1"
   expect advice_on(two, "Acme", 500, "Match for Jo Kim") == "Likely: 300.00 on 1"
   expect advice_on(two, "Harbor", 300, "Match for Jo Kim") == "Unsure: 300.00 on 1"
@@ -200,11 +196,11 @@ test "a name settles which promised match is meant, or else they're paid in turn
 
 test "a memo has to call itself a match, and name the employee" {
   memo = each("For Jo Kim", "Match", "Match for Al Kim")
-  expect advice_on([match_by("Acme", 300, "Jo Kim")], "Harbor", 290, memo) == "Clear: "
+  expect advice_on([to_match("Acme", 300, "Jo Kim")], "Harbor", 290, memo) == "Clear: "
 }
 
 test "an employer's own check goes to the match that it names, and can keep its other promises too" {
-  own = [terms("Acme", 1000), match_by("Acme", 300, "Jo Kim"), match_by("Acme", 200, "Al Roy")]
+  own = [terms("Acme", 1000), to_match("Acme", 300, "Jo Kim"), to_match("Acme", 200, "Al Roy")]
   expect advice_on(own, "Acme", 300, "Match for Jo Kim") == "Clear: 300.00 on 2"
   expect advice_on(own, "Acme", 290, "Match for Jo Kim") == "Likely: 290.00 on 2"
   expect advice_on(own, "Acme", 200, "Match for Jo Kim") == "Likely: 200.00 on 2"
@@ -212,13 +208,13 @@ test "an employer's own check goes to the match that it names, and can keep its 
     == "Clear: 300.00 on 2, 1000.00 on 1"
 
   // Northwind is tied to Cy, but not to Jo.
-  both = [match_by("Northwind Labs", 300, "Cy Wu"), match_by("Northwind Labs", 200, "Jo Kim")]
+  both = [to_match("Northwind Labs", 300, "Cy Wu"), to_match("Northwind Labs", 200, "Jo Kim")]
   expect advice_on(both, "Northwind Labs", 490, "Match: Cy Wu, Jo Kim")
     == "Unsure: 300.00 on 1, 190.00 on 2"
 }
 
 test "money from the employee, or from anyone tied to them, isn't taken for the promised match" {
-  promised = [match_by("Acme", 300, "Ann Whitfield")]
+  promised = [to_match("Acme", 300, "Ann Whitfield")]
   memo = "Match for Ann Whitfield"
   payer = each("A. Whitfield", "Tom Reyes", "Bluebird Foundation")
   expect advice_on(promised, payer, 290, memo) == "Clear: "
@@ -386,9 +382,8 @@ test "all that a donor owes goes to their own promises, and none to their spouse
     terms("Tom Reyes", 950), terms("Jo Kim", 1200, "2026-09-01", 4),
     terms("Jo Hart", 500, "2026-09-01"),
   ]
-  kept = appeal_of(promises, [
-    tie("Tom Reyes", :spouse, "Jo Kim"), tie("Jo Hart", :other_name, "Jo Kim"),
-  ])
+  kept =
+    book_of(promises, [tie("Tom Reyes", :spouse, "Jo Kim"), tie("Jo Hart", :other_name, "Jo Kim")])
   expect officer.suggested(kept, check_from("Jo Kim", 1700)).verdict
     == helpers.paying([(PledgeId(2), 1200), (PledgeId(3), 500)])
 }
@@ -427,7 +422,7 @@ test "a donor's money is new while they owe only if the memo itself says “extr
     memo: receipt.Memo.of(written, cells: [receipt.Cell { heading: "Account", text: cell }]),
   }
 
-  it = officer.suggested(appeal_of([terms("Jo Kim", 1200, "2026-03-01", 4)]), arrived)
+  it = officer.suggested(book_of([terms("Jo Kim", 1200, "2026-03-01", 4)]), arrived)
   if it.verdict.on_pledges() < min(amount, 1200) {
     expect written is "EXTRA" | "a little extra." and it.reason.confidence == :unsure
   } else {

@@ -1,5 +1,4 @@
-import ./helpers { check_from, name, paying, terms, tie }
-import ./pledge
+import ./helpers { check_from, name, paying, terms, tie, to_match }
 
 fn known_ties() -> List<Tie> {
   [tie("Tom Reyes", :spouse, "Ann Lee"), tie("Bluebird Foundation", :foundation, "Ann Lee")]
@@ -88,7 +87,7 @@ test "nobody without a name is thanked, whatever their part" {
   nameless = each("Anonymous", "ANON", "Unknown donor")
   var ledger = Ledger()
   own = ledger.add_pledge(terms(nameless, 100))
-  matched = ledger.add_pledge(pledge.Terms { ..terms("Acme", 100), matching: name(nameless) })
+  matched = ledger.add_pledge(to_match("Acme", 100, nameless))
   new_match = Verdict { matches: [receipt.Match { employee: name(nameless), amount: 50 }] }
   for verdict in [paying([(own, 50)]), paying([(matched, 50)]), new_match, Verdict {}] {
     for kind in ties.Kind.all {

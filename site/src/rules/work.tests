@@ -1,6 +1,6 @@
 // Whole appeals, drawn at random, whose receipts are confirmed the way that the desk does it.
 import ./book { Book }
-import ./helpers { check_from, name, terms, tie }
+import ./helpers { book_of, check_from, name, terms, tie }
 import ./money { Amount, Money }
 import ./officer
 import ./pledge { Terms }
@@ -49,7 +49,7 @@ fn Arrival.receipt(self, is_huge: Bool) -> Receipt {
 
 fn confirm_suggestion(edit ledger: Ledger, id: ReceiptId, known_ties: [Tie]) {
   arrived = copy ledger.entries[id].receipt
-  kept = Book { ..officer.appeal_of([], known_ties), ledger }
+  kept = Book { ..book_of([], known_ties), ledger }
   advice = officer.reading(kept, ledger.entries[id]).suggestion
 
   // The page shows a suggestion as typed amounts, with a row for each purpose, and reads those

@@ -1,9 +1,9 @@
 // Statements that have more columns than a payer and a memo. Today is March 1, 2027.
-import test_tabs { BrowserTab, css, role }
-import ../rules/helpers { name, terms }
+import test_tabs { BrowserTab, role }
+import ../rules/helpers { book_of, terms, to_match }
 import ../rules/pledge { Terms }
 import ./steps {
-  advice, book_of, confirm, figures, import_rows, open_book, reminders, restore, text_of, to_thank,
+  advice, confirm, figures, import_rows, open_book, reminders, restore, text_of, to_thank,
 }
 
 with test_tabs
@@ -36,7 +36,7 @@ test "a donor who's named in another column isn't reminded, and her promise is p
 
 test "the other columns outlast a correction, a reload and a backup" {
   tab = imported(
-    Terms { ..terms("Northwind Labs", 500, "2027-01-01"), matching: name("Ann Lee") },
+    to_match("Northwind Labs", 500, "Ann Lee", "2027-01-01"),
     "Date,Payer,Amount,First name,Last name,Type\n2027-02-01,Harbor Charitable,485,Ann,Lee,Match",
   )
   expect reminders(tab) == "listed: ; held: Northwind Labs"

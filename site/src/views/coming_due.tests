@@ -1,8 +1,8 @@
 // The list of what's coming due, on the Overdue screen. Today is 2027-03-01.
 import test_tabs { BrowserTab, css, open_tab, wait }
-import ../rules/helpers { check_from, name, terms }
+import ../rules/helpers { book_of, check_from, terms, to_match }
 import ../rules/pledge { Terms }
-import ./steps { add_receipt, advice, book_of, confirm, figures, open_book, text_of }
+import ./steps { add_receipt, advice, arrives, confirm, figures, open_book, text_of }
 
 with test_tabs
 
@@ -118,7 +118,7 @@ test "a card that's marked as reminded stays, and no total changes" {
 
 test "a donor can be late on one promise and coming due on another" {
   tab = open_overdue([
-    Terms { ..terms("Northwind Labs", 500, "2027-03-20"), matching: name("Ann Lee") },
+    to_match("Northwind Labs", 500, "Ann Lee", "2027-03-20"),
     terms("Ann Lee", 500, "2027-03-20"),
     terms("Ann Lee", 50, "2027-01-01"),
   ])
@@ -207,12 +207,11 @@ test "a long name and a large sum fit a phone, and each wider layout" {
 }
 
 test "one check for what's due on two promises pays each, and leaves nothing to remind her of" {
-  var kept = book_of([
+  kept = book_of([
     terms("Ann Lee", 1200, "2026-12-01", 12, :monthly),
     terms("Ann Lee", 500, "2027-01-05"),
   ])
-  kept.ledger.add_receipt(check_from("Ann Lee", 800, "2027-02-03"))
-  tab = open_book(kept)
+  tab = arrives(kept, check_from("Ann Lee", 800, "2027-02-03"))
   expect tab.value("Amount for Ann Lee’s $1,200 promise") == "300"
   expect tab.value("Amount for Ann Lee’s $500 promise") == "500"
   confirm(tab)
@@ -236,9 +235,8 @@ test "a bank's check for what's coming due on two promises holds both, though it
 }
 
 test "a check for what's due within 30 days is likely hers, and pays ahead" {
-  var kept = book_of([terms("Ann Lee", 1200, "2027-01-28", 12, :monthly)])
-  kept.ledger.add_receipt(check_from("Ann Lee", 200, "2027-01-30"))
-  tab = open_book(kept)
+  kept = book_of([terms("Ann Lee", 1200, "2027-01-28", 12, :monthly)])
+  tab = arrives(kept, check_from("Ann Lee", 200, "2027-01-30"))
   expect tab.texts(css(".clues li")).has("Exactly what was due within 30 days")
   expect text_of(tab, ".advice span")
     == "Likely | The amount fits, though some of it wasn’t due yet."

@@ -1,15 +1,14 @@
 // Correcting the name of a promise's donor.
 import test_tabs { css, role }
-import ../rules/helpers { check_from, terms }
-import ./steps { advice, book_of, confirm, figures, open_book, reminders, text_of }
+import ../rules/helpers { book_of, check_from, terms }
+import ./steps { advice, arrives, confirm, figures, reminders, text_of }
 
 with test_tabs
 
 test "a reopened receipt stays beside its promise when the donor's name is corrected" {
   set_time_limit(120s)
-  var kept = book_of([terms("Bo Park", 1000, "2027-01-01")])
-  kept.ledger.add_receipt(check_from("Harbor Bank", 300, "2027-01-05"))
-  tab = open_book(kept)
+  kept = book_of([terms("Bo Park", 1000, "2027-01-01")])
+  tab = arrives(kept, check_from("Harbor Bank", 300, "2027-01-05"))
   tab.type("Find another promise or match", "Bo")
   tab.click(css("[role=option] span", text: "Bo Park’s promise"))
   confirm(tab)

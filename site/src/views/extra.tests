@@ -1,7 +1,7 @@
 // The words that can make money new while its donor still owes.
 import test_tabs { open_tab }
-import ../rules/helpers { terms }
-import ./steps { advice, book_of, confirm, figures, import_rows, open_book, open_receipt, text_of }
+import ../rules/helpers { book_of, terms }
+import ./steps { advice, confirm, figures, import_rows, open_book, open_receipt, text_of }
 
 with test_tabs
 

@@ -1,7 +1,6 @@
 import test_tabs { css, open_tab }
-import ./steps {
-  advice, book_of, confirm, figures, import_rows, open_book, reminders, row_with, text_of,
-}
+import ../rules/helpers { book_of }
+import ./steps { advice, confirm, figures, import_rows, open_book, reminders, row_with, text_of }
 
 with test_tabs
 

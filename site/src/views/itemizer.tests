@@ -1,12 +1,10 @@
 // Payouts, from their reports to the thanks. Today is March 1, 2027.
 import test_tabs { BrowserTab, css, role, wait }
-import ../rules/helpers { check_from, name, terms }
-import ../rules/money { Amount }
-import ../rules/pledge { Terms }
+import ../rules/helpers { book_of, check_from, terms, to_match }
 import ../rules/receipt { ReceiptId, Verdict }
 import ./steps {
-  add_receipt, advice, book_of, confirm, figures, import_rows, itemize, open_book, open_receipt,
-  reminders, restore, text_of, to_thank,
+  add_receipt, advice, arrives, confirm, import_rows, itemize, open_book, open_receipt, reminders,
+  restore, text_of, to_thank,
 }
 
 with test_tabs
@@ -20,14 +18,10 @@ const harbor_report = """
   Cy Wu,Northwind Labs,50,50,3
   """
 
-fn match_for_ann(amount: Amount) -> Terms {
-  Terms { ..terms("Northwind Labs", amount, "2027-01-01"), matching: name("Ann Lee") }
-}
-
 fn before_itemizing() -> BrowserTab {
   tab = open_book(book_of([
     terms("Ann Lee", 500, "2027-01-01"),
-    match_for_ann(500),
+    to_match("Northwind Labs", 500, "Ann Lee", "2027-01-01"),
     terms("Bo Park", 1200, "2027-01-01", installments: 12, cadence: :monthly),
   ]))
 
@@ -45,12 +39,6 @@ fn confirmed() -> BrowserTab {
   tab = itemized()
   for _ in 0..5 { confirm(tab) }
   tab
-}
-
-fn arrives(payer: Str, amount: Amount, promises: [Terms]) -> BrowserTab {
-  var kept = book_of(promises)
-  kept.ledger.add_receipt(check_from(payer, amount, "2027-02-01"))
-  open_book(kept)
 }
 
 // The three figures, the fees, and what's in the queue.
@@ -148,7 +136,8 @@ test "fees may have a minus sign, or a row of their own, in a file that's droppe
 
 test "a card's fee leaves its donor owing nothing, and she's thanked for all of it" {
   set_time_limit(120s)
-  tab = arrives("Ann Lee", 970.70, [terms("Ann Lee", 1000, "2027-01-01")])
+  kept = book_of([terms("Ann Lee", 1000, "2027-01-01")])
+  tab = arrives(kept, check_from("Ann Lee", 970.70, "2027-02-01"))
   itemize(tab, "Donor,Amount,Fee\nAnn Lee,1000,29.30", "Queue 1 item")
   confirm(tab)
   expect standing(tab) == "$1,000 | $1,000 | $0 | $29.30"
@@ -162,10 +151,11 @@ test "a card's fee leaves its donor owing nothing, and she's thanked for all of 
 
 test "a match pays the promise to match her, and never the employer's own" {
   set_time_limit(120s)
-  tab = arrives("Harbor Giving", 500, [
+  kept = book_of([
     terms("Northwind Labs", 5000, "2027-01-01"),
-    match_for_ann(300),
+    to_match("Northwind Labs", 300, "Ann Lee", "2027-01-01"),
   ])
+  tab = arrives(kept, check_from("Harbor Giving", 500, "2027-02-01"))
   itemize(
     tab,
     "First name,Last name,Company,Amount,Match\nAnn,Lee,Northwind Labs,,500",
@@ -198,8 +188,7 @@ test "an item that's like another receipt gets a warning, and one that's like it
   set_time_limit(120s)
   var kept = book_of([])
   kept.ledger.add_receipt(check_from("Harbor Giving", 30, "2027-02-01"))
-  kept.ledger.add_receipt(check_from("WU, CY", 10, "2027-02-01"))
-  tab = open_book(kept)
+  tab = arrives(kept, check_from("WU, CY", 10, "2027-02-01"))
   tab.click("Itemize")
   tab.type("Rows", "Donor,Amount\nBo Park,10\nBo Park,10\nCy Wu,10")
   expect text_of(tab, "#doubts li") == "$10 from Cy Wu, Feb 1"
@@ -239,7 +228,8 @@ fn put_back_from_desk(tab: BrowserTab) {
 test "put back together, it's beside everyone who was in it, even by a link that wasn't confirmed" {
   set_time_limit(120s)
   donors = ["Ann Lee", "Bo Park", "Cy Wu", "Di Fox", "Ed Moss"]
-  tab = arrives("Harbor Giving", 19, donors.map(it => terms(it, 100, "2027-01-01")))
+  kept = book_of(donors.map(it => terms(it, 100, "2027-01-01")))
+  tab = arrives(kept, check_from("Harbor Giving", 19, "2027-02-01"))
   itemize(tab, "Donor,Amount,Fee\nGus Pike,5,1\nAnn Lee,5\nBo Park,5\nCy Wu,5", "Queue 4 items")
   tab.type("Find another promise or match", "Di F")
   tab.click(css("[role=option]", showing: "Di Fox’s promise"))
@@ -271,7 +261,7 @@ test "the service's next receipt holds every reminder until it's itemized" {
 
 test "it's marked Unsure even when no promise is open" {
   set_time_limit(120s)
-  tab = arrives("Harbor Giving", 97, [])
+  tab = arrives(book_of([]), check_from("Harbor Giving", 97, "2027-02-01"))
   itemize(tab, "Donor,Amount,Fee\nGus Pike,105,8", "Queue 1 item")
   add_receipt(tab, "Harbor Giving", "50")
   expect advice(tab) == "New gift | Unsure" and text_of(tab, ".advice").contains("Itemize this")
@@ -366,7 +356,8 @@ test "a service's next payout is known, though the bank has given it another ref
     ("HARBOR BANK 90477", "New gift | Clear", "listed: Ann Lee | $1,000; held: "),
   )
 
-  tab = arrives("HARBOR GIVING PAYOUT 88213", 97, [terms("Ann Lee", 1000, "2027-01-01")])
+  kept = book_of([terms("Ann Lee", 1000, "2027-01-01")])
+  tab = arrives(kept, check_from("HARBOR GIVING PAYOUT 88213", 97, "2027-02-01"))
   itemize(tab, "Donor,Amount,Fee\nCy Wu,100,3", "Queue 1 item")
   confirm(tab)
   add_receipt(tab, payer, "291")

@@ -1,27 +1,24 @@
 // A donor who has another name noted under Ties.
-import test_tabs { BrowserTab, css }
+import test_tabs { BrowserTab }
 import ../rules/book { Book }
-import ../rules/helpers { check_from, name, terms, tie }
+import ../rules/helpers { book_of, check_from, name, terms, tie, to_match }
 import ../rules/money { Amount }
 import ../rules/pledge { Terms }
 import ../rules/receipt { Verdict }
 import ./steps {
-  add_receipt, advice, book_of, confirm, figures, open_book, reminders, text_of, to_thank,
+  add_receipt, advice, arrives, confirm, figures, open_book, reminders, text_of, to_thank,
 }
 
 with test_tabs
 
 fn with_other_name(promises: [Terms]) -> Book {
-  var made = book_of(promises)
-  made.add_tie(tie("Ann Smith", :other_name, "Ann Lee"))
-  made
+  book_of(promises, [tie("Ann Smith", :other_name, "Ann Lee")])
 }
 
 fn from_the_bank(amount: Amount) -> BrowserTab {
-  var kept =
+  kept =
     with_other_name([terms("Ann Lee", 1000, "2027-01-01"), terms("Ann Smith", 640, "2027-01-01")])
-  kept.ledger.add_receipt(check_from("Harbor Bank", amount, "2027-01-05"))
-  open_book(kept)
+  arrives(kept, check_from("Harbor Bank", amount, "2027-01-05"))
 }
 
 test "a receipt that's beside a promise under one of her names holds the one under the other" {
@@ -43,13 +40,10 @@ test "a receipt for all that she owes under both names holds both, and links not
 }
 
 test "a promised match is paid when its memo has her other name" {
-  var kept = with_other_name([
-    Terms { ..terms("Northwind Labs", 500, "2027-01-01"), matching: name("Ann Lee") },
-  ])
+  var kept = with_other_name([to_match("Northwind Labs", 500, "Ann Lee", "2027-01-01")])
 
   kept.ledger.decide(kept.ledger.add_receipt(check_from("Ann Smith", 500)), Verdict {})
-  kept.ledger.add_receipt(check_from("Northwind Labs", 500, "2027-01-05", "Match for Ann Smith"))
-  tab = open_book(kept)
+  tab = arrives(kept, check_from("Northwind Labs", 500, "2027-01-05", "Match for Ann Smith"))
   expect advice(tab) == "Old promise | Clear"
   confirm(tab)
   expect figures(tab) == ["$1,000", "$1,000", "$0"]
@@ -85,9 +79,8 @@ test "an older verdict that has both her names is one gift, and thanks under eit
 }
 
 test "a memo with some of her other name holds her, and links nothing" {
-  var kept = with_other_name([terms("Ann Lee", 1000, "2027-01-01")])
-  kept.ledger.add_receipt(check_from("Harbor Bank", 300, "2027-01-05", "Smith"))
-  tab = open_book(kept)
+  kept = with_other_name([terms("Ann Lee", 1000, "2027-01-01")])
+  tab = arrives(kept, check_from("Harbor Bank", 300, "2027-01-05", "Smith"))
   expect reminders(tab) == "listed: ; held: Ann Lee"
   expect advice(tab) == "New gift | Unsure"
   expect text_of(tab, ".clues li:first-child")

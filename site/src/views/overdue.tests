@@ -1,7 +1,7 @@
 import test_tabs { BrowserTab, css, open_tab, role, wait }
-import ../rules/helpers { check_from, terms }
+import ../rules/helpers { book_of, check_from, terms }
 import ./steps {
-  advice, book_of, confirm, import_rows, open_book, open_receipt, reminders, text_of,
+  advice, arrives, confirm, import_rows, open_book, open_receipt, reminders, text_of,
 }
 
 with test_tabs
@@ -116,9 +116,8 @@ test "a stray click beside a letter doesn't throw away what was written" {
 }
 
 test "a receipt goes on holding a pledge that's moved to another donor, until that's undone" {
-  var kept = book_of([terms("Bo Park", 1000, "2027-01-01")])
-  kept.ledger.add_receipt(check_from("Bo Park", 300, "2027-01-05"))
-  tab = open_book(kept)
+  kept = book_of([terms("Bo Park", 1000, "2027-01-01")])
+  tab = arrives(kept, check_from("Bo Park", 300, "2027-01-05"))
   change_donor(tab, "Bo Park", "Cy Wu")
   tab.click("Overdue")
   expect text_of(tab, "#on-hold h3") == "Cy Wu" and text_of(tab, "#to-remind h3") == ""

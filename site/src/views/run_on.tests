@@ -1,7 +1,7 @@
 // A donor's name with no space beside it.
 import test_tabs
-import ../rules/helpers { check_from, terms }
-import ./steps { advice, book_of, open_book, reminders, text_of }
+import ../rules/helpers { book_of, check_from, terms }
+import ./steps { advice, arrives, reminders, text_of }
 
 with test_tabs
 
@@ -14,9 +14,8 @@ test "a name that runs on into other letters holds just its donor, and links not
     ("Harbor Bank", "ANNLEEPLEDGE", "Ann Lee", "李明"),
   )
 
-  var kept = book_of([terms("李明", 1000, "2027-01-01"), terms("Ann Lee", 1000, "2027-01-01")])
-  kept.ledger.add_receipt(check_from(payer, 300, "2027-01-05", memo))
-  tab = open_book(kept)
+  kept = book_of([terms("李明", 1000, "2027-01-01"), terms("Ann Lee", 1000, "2027-01-01")])
+  tab = arrives(kept, check_from(payer, 300, "2027-01-05", memo))
   expect reminders(tab) == "listed: {listed} | $1,000; held: {held}"
   expect advice(tab) == "New gift | Unsure"
   expect text_of(tab, ".option h3") == held

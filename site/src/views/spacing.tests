@@ -1,7 +1,7 @@
 // Names that a bank has split or joined. Today is March 1, 2027.
 import test_tabs
-import ../rules/helpers { check_from, terms }
-import ./steps { advice, book_of, confirm, figures, open_book, reminders, text_of, to_thank }
+import ../rules/helpers { book_of, check_from, terms }
+import ./steps { advice, arrives, confirm, figures, open_book, reminders, text_of, to_thank }
 
 with test_tabs
 
@@ -24,10 +24,9 @@ test "a payer whose name is split or joined keeps their promise, and is thanked 
 }
 
 test "a surname that's split in a memo holds the reminder, and links nothing" {
-  var kept = book_of([terms("John O'Neil", 1000, "2027-01-01")])
+  kept = book_of([terms("John O'Neil", 1000, "2027-01-01")])
   memo = each("O'NEIL PLEDGE", "O NEIL PLEDGE")
-  kept.ledger.add_receipt(check_from("Harbor Charitable", 400, "2027-02-01", memo))
-  tab = open_book(kept)
+  tab = arrives(kept, check_from("Harbor Charitable", 400, "2027-02-01", memo))
   expect reminders(tab) == "listed: ; held: John O'Neil"
   expect text_of(tab, ".option h3") == "John O'Neil" and advice(tab) == "New gift | Unsure"
 }

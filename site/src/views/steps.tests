@@ -1,8 +1,8 @@
 // Steps and questions that the page tests share.
 import json
 import test_tabs { BrowserTab, css, open_tab, role, wait }
-import ../rules/book { Appeal, Book }
-import ../rules/pledge { Terms }
+import ../rules/book { Book }
+import ../rules/receipt { Receipt }
 
 // What's raised, received and still promised.
 pub fn figures(tab: BrowserTab) -> List<Text> { tab.texts(css(".equation dd")) }
@@ -48,16 +48,16 @@ pub fn itemize(tab: BrowserTab, rows: Str, button: Str) {
   tab.click(button)
 }
 
-pub fn book_of(promises: [Terms]) -> Book {
-  var made = Book(Appeal { title: "Roof" })
-  for promise in promises { made.ledger.add_pledge(promise) }
-  made
-}
-
 pub fn open_book(kept: Book) -> BrowserTab {
   tab = open_tab("/")
   restore(tab, json.encode(kept))
   tab
+}
+
+// Opens the book with this receipt waiting in it.
+pub fn arrives(take kept: Book, arrived: Receipt) -> BrowserTab {
+  kept.ledger.add_receipt(arrived)
+  open_book(kept)
 }
 
 pub fn reminders(tab: BrowserTab) -> Text {

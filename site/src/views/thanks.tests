@@ -1,7 +1,6 @@
 import json
 import test_tabs { BrowserTab, css, open_tab, wait }
-import ../rules/book { Appeal, Book }
-import ../rules/helpers { check_from, name }
+import ../rules/helpers { book_of, check_from, name }
 import ../rules/receipt { Verdict }
 import ./steps { confirm, figures, restore, text_of }
 
@@ -61,7 +60,7 @@ fn downloaded(tab: BrowserTab) -> List<Text> {
 
 // Each receipt is for $50.
 fn with_receipts_for(shares: [List<Text>]) -> BrowserTab {
-  var kept = Book(Appeal { title: "Roof" })
+  var kept = book_of([])
   for people in shares {
     id = kept.ledger.add_receipt(check_from("Ann Lee", 50))
     kept.ledger.decide(id, Verdict { to_thank: people.map(it => name(it)) })

@@ -1,6 +1,6 @@
 import test_tabs { BrowserTab, css, open_tab, role, wait }
-import ../rules/helpers { check_from, terms, tie }
-import ./steps { advice, book_of, confirm, figures, open_book, open_receipt, reminders, text_of }
+import ../rules/helpers { book_of, check_from, terms, tie }
+import ./steps { advice, arrives, confirm, figures, open_receipt, reminders, text_of }
 
 with test_tabs
 
@@ -140,8 +140,7 @@ test "a tab that hasn't heard of a correction doesn't count the receipt unseen" 
 fn from_her_employer(memo: Str) -> BrowserTab {
   var kept = book_of([terms("Ann Lee", 1200, "2027-01-01", 12, :monthly)])
   kept.add_tie(tie("Northwind Labs", :employer, "Ann Lee"))
-  kept.ledger.add_receipt(check_from("Northwind Labs", 100, "2027-01-05", memo))
-  open_book(kept)
+  arrives(kept, check_from("Northwind Labs", 100, "2027-01-05", memo))
 }
 
 test "an employer's money pays her promise if its memo says that it's from her pay" {
@@ -167,9 +166,8 @@ test "a tribute holds the donor whom it names, but isn't taken for her money" {
     ("For Ann Lee", "Old promise | Likely"),
   )
 
-  var kept = book_of([terms("Ann Lee", 1000, "2027-01-01")])
-  kept.ledger.add_receipt(check_from("Gus Pike", 40, "2027-01-05", memo))
-  tab = open_book(kept)
+  kept = book_of([terms("Ann Lee", 1000, "2027-01-01")])
+  tab = arrives(kept, check_from("Gus Pike", 40, "2027-01-05", memo))
   expect reminders(tab) == "listed: ; held: Ann Lee"
   expect advice(tab) == expected and text_of(tab, ".option h3") == "Ann Lee"
 }
