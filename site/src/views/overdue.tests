@@ -1,7 +1,7 @@
 import test_tabs { BrowserTab, css, open_tab, role, wait }
 import ../rules/helpers { book_of, check_from, terms }
 import ./steps {
-  advice, arrives, confirm, import_rows, open_book, open_receipt, reminders, text_of,
+  advice, arrives, confirm, figures, import_rows, open_book, open_receipt, reminders, text_of,
 }
 
 with test_tabs
@@ -115,6 +115,39 @@ test "a stray click beside a letter doesn't throw away what was written" {
   expect tab.count(css("dialog")) == 1 and tab.value("Letter") == "Dear Grace, in my own words"
 }
 
+fn change_donor(tab: BrowserTab, was: Str, now: Str) {
+  tab.click("Pledges")
+  tab.click("Actions for {was}’s pledge")
+  tab.click("Edit")
+  tab.type(role(:field, "Donor"), now)
+  tab.click("Save")
+}
+
+test "a reopened receipt stays beside its promise when the donor's name is corrected" {
+  set_time_limit(120s)
+  kept = book_of([terms("Bo Park", 1000, "2027-01-01")])
+  tab = arrives(kept, check_from("Harbor Bank", 300, "2027-01-05"))
+  tab.type("Find another promise or match", "Bo")
+  tab.click(css("[role=option] span", text: "Bo Park’s promise"))
+  confirm(tab)
+  tab.click("Receipts")
+  tab.click("Reopen Harbor Bank, Jan 5")
+  change_donor(tab, "Bo Park", "Robert Park")
+  tab.click("Queue")
+  for _ in 0..2 {
+    expect text_of(tab, ".option h3, .clues li:first-child")
+      == "Robert Park | You linked it to this donor before"
+    expect advice(tab) == "New gift | Unsure"
+    expect reminders(tab) == "listed: ; held: Robert Park"
+    tab.reload()
+  }
+
+  tab.click("Link to Robert Park’s promise")
+  confirm(tab)
+  expect reminders(tab) == "listed: Robert Park | $700; held: "
+  expect figures(tab) == ["$1,000", "$300", "$700"]
+}
+
 test "a receipt goes on holding a pledge that's moved to another donor, until that's undone" {
   kept = book_of([terms("Bo Park", 1000, "2027-01-01")])
   tab = arrives(kept, check_from("Bo Park", 300, "2027-01-05"))
@@ -129,14 +162,6 @@ test "a receipt goes on holding a pledge that's moved to another donor, until th
   tab.click("Undo the last change")
   expect advice(tab) == "Old promise | Likely" and text_of(tab, ".linked h3") == "Bo Park"
   expect reminders(tab) == "listed: ; held: Bo Park"
-}
-
-fn change_donor(tab: BrowserTab, was: Str, now: Str) {
-  tab.click("Pledges")
-  tab.click("Actions for {was}’s pledge")
-  tab.click("Edit")
-  tab.type(role(:field, "Donor"), now)
-  tab.click("Save")
 }
 
 test "a card that many receipts hold leads to the first three, and counts the rest" {

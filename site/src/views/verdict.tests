@@ -1,6 +1,8 @@
 import test_tabs { BrowserTab, css, open_tab, role, wait }
 import ../rules/helpers { book_of, check_from, terms, tie }
-import ./steps { advice, arrives, confirm, figures, open_receipt, reminders, text_of }
+import ./steps {
+  advice, arrives, confirm, figures, import_rows, open_book, open_receipt, reminders, text_of,
+}
 
 with test_tabs
 
@@ -135,6 +137,26 @@ test "a tab that hasn't heard of a correction doesn't count the receipt unseen" 
   tab.store(:unsent, "appeal", other.stored(:unsent, "appeal"), is_heard: false)
   confirm(tab)
   expect figures(tab)[0] == "$86,900" and text_of(tab, ".slip .amount") == "$20,000"
+}
+
+test "“plus” or “additional” doesn't turn a payment on a pledge into a new gift" {
+  rest = each("Pledge payment,Business Checking Plus", "Additional payment on my pledge,")
+  tab = open_book(book_of([terms("Ann Lee", 1200, "2027-03-01", 4)]))
+  import_rows(
+    tab,
+    "Payer,Amount,Date,Memo,Account\nAnn Lee,250,2027-01-05,{rest}",
+    "Import 1 receipt",
+  )
+  confirm(tab)
+  expect figures(tab) == ["$1,200", "$250", "$950"]
+}
+
+test "“a little extra” is split off as new, and marked Unsure" {
+  tab = open_tab("/")
+  open_receipt(tab, "Dana Lindqvist")
+  expect advice(tab) == "Split | Unsure"
+  expect tab.value("Amount for Marcus Okafor’s $6,000 promise") == "500"
+  expect text_of(tab, "#new-gift") == "$250"
 }
 
 fn from_her_employer(memo: Str) -> BrowserTab {
