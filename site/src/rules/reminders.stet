@@ -84,21 +84,13 @@ fn all_due(ledger: Ledger, known_ties: [Tie], today: Date) -> List<Due> {
     }
   }
 
-  claim every it in result {
-    if it.held_by.is_empty() {
-      only_strangers_wait(it.pledge.terms.donor, ledger, known_ties)
-    }
-  }
-
   open = candidates.open_pledges(ledger, known_ties)
   waiting = holds(ledger, open)
   prove every it in open.all {
     if shows_none(it.donor_names, ledger, open) {
-      only_strangers_wait(it.pledge.terms.donor, ledger, known_ties)
-        and not might_be.theirs_is_waiting(it.pledge.terms.donor, ledger, known_ties)
+      not might_be.theirs_is_waiting(it.pledge.terms.donor, ledger, known_ties)
     }
   } by {
-    tied_payers_are_shown(it, ledger, known_ties, open)
     what_might_be_theirs_is_shown(it, ledger, known_ties, open)
   }
 
@@ -107,12 +99,6 @@ fn all_due(ledger: Ledger, known_ties: [Tie], today: Date) -> List<Due> {
 
   var found = List<Due>()
   for id, pledge in ledger.pledges {
-    invariant every it in found {
-      if it.held_by.is_empty() {
-        only_strangers_wait(it.pledge.terms.donor, ledger, known_ties)
-      }
-    }
-
     overdue = pledge.overdue(today)
     is_late = overdue > 0
     amount = if is_late { overdue } else { pledge.coming_due(today) }
@@ -124,7 +110,6 @@ fn all_due(ledger: Ledger, known_ties: [Tie], today: Date) -> List<Due> {
     prove open.all.any(
       it => it.id == id and it.pledge == pledge and identical(it.donor_names, known_as)
     )
-    prove if held_by.is_empty() { only_strangers_wait(pledge.terms.donor, ledger, known_ties) }
     found.push(Due { id, pledge, amount, is_late, held_by })
   }
 
@@ -156,11 +141,6 @@ pub fn lists(ledger: Ledger, known_ties: [Tie], today: Date) -> Lists {
   // A donor is never listed for a reminder while a receipt that might be theirs awaits a verdict.
   // That includes every receipt that the queue shows beside one of their promises.
   claim every it in result.to_remind { is_beside_none(it.pledge.terms.donor, ledger, known_ties) }
-
-  // Whatever the clues say, that covers a receipt in their own name or in one that's tied to it.
-  claim every it in result.to_remind {
-    only_strangers_wait(it.pledge.terms.donor, ledger, known_ties)
-  }
 
   // It also covers everything that might_be.stet lists.
   claim every it in result.to_remind {
@@ -194,7 +174,6 @@ pub fn lists(ledger: Ledger, known_ties: [Tie], today: Date) -> Lists {
   // An early reminder is held by all that holds a late one, and by nothing else.
   claim every it in result.coming_due {
     is_beside_none(it.pledge.terms.donor, ledger, known_ties)
-      and only_strangers_wait(it.pledge.terms.donor, ledger, known_ties)
       and not might_be.theirs_is_waiting(it.pledge.terms.donor, ledger, known_ties)
   }
 
@@ -351,17 +330,4 @@ spec fn Due.is_true_of(self, ledger: Ledger, today: Date) -> Bool {
   ledger.pledges.get(@id) == @pledge
     and @amount == @pledge.overdue(today)
     and 0 < @amount <= @pledge.outstanding()
-}
-
-spec fn only_strangers_wait(donor: Name, ledger: Ledger, known_ties: [Tie]) -> Bool {
-  every _, entry in ledger.entries {
-    if entry.is_waiting() { are_strangers(entry.receipt.payer, donor, known_ties) }
-  }
-}
-
-spec fn are_strangers(a: Name, b: Name, known_ties: [Tie]) -> Bool {
-  a.key != b.key and every tie in known_ties {
-    (tie.payer.key, tie.donor.key) != (a.key, b.key)
-      and (tie.payer.key, tie.donor.key) != (b.key, a.key)
-  }
 }

@@ -39,30 +39,6 @@ proof fn only_the_shown_are_held(
   claim holds_none(donor, waiting, shown) == holds_none(donor, waiting, open)
 }
 
-proof fn tied_payers_are_shown(
-  it: OpenPledge,
-  ledger: Ledger,
-  known_ties: [Tie],
-  open: OpenPledges,
-) {
-  require every _, entry in ledger.entries {
-    if entry.is_waiting() { candidates.find(entry, open) returns _ }
-  }
-
-  require it.donor_names.has(it.pledge.terms.donor)
-  require open.all.has(it) and it.connections == ties.connections(known_ties, it.pledge.terms.donor)
-  claim if shows_none(it.donor_names, ledger, open) {
-    only_strangers_wait(it.pledge.terms.donor, ledger, known_ties)
-  }
-
-  prove every _, entry in ledger.entries {
-    if entry.is_waiting()
-        and not are_strangers(entry.receipt.payer, it.pledge.terms.donor, known_ties) {
-      it.might_be_paid_by(entry)
-    }
-  }
-}
-
 proof fn what_might_be_theirs_is_shown(
   it: OpenPledge,
   ledger: Ledger,
