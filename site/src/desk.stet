@@ -35,7 +35,9 @@ pub live work: Work? = @current.map(it => work_on(it))
 pub live draft: Draft = @work?.draft else Draft {}
 
 live links = @waiting.flat_map(it => links_for(it))
-pub live overdue = reminders.lists_while_linking(@links, store.ledger, store.ties, store.today)
+live lists = reminders.lists(store.ledger, store.ties, store.today, links: @links)
+pub live overdue = @lists.overdue
+pub live coming_due = @lists.coming_due
 
 pub fn read_receipt(item: queue.Waiting) -> Reading {
   suggestion.read(item.entry, @open_pledges, store.ledger, store.ties)

@@ -167,6 +167,7 @@ pub fn Ledger.with_links(self, links: [Link]) -> Ledger {
   claim identical(result.pledges, @pledges) and identical(result.payouts, @payouts)
   claim every id, entry in @entries { result.keeps(id, entry) }
   claim every link in links { result.remembers(link) }
+  claim if links.is_empty() { identical(result, self) }
 
   var noted = copy self
   for at, link in links {

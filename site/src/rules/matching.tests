@@ -60,7 +60,7 @@ test "it holds the reminders of the employee, the employer, and anyone else who 
   }
 
   ledger.add_receipt(match_from("Acme", 5, employee))
-  listed = reminders.lists(ledger, [], day("2027-01-01")).to_remind
+  listed = reminders.lists(ledger, [], day("2027-01-01")).overdue.to_remind
   expect listed.map(it => it.pledge.terms.donor.text) == ["Bo Park"]
 }
 

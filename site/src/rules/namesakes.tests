@@ -57,7 +57,7 @@ fn outcome(donors: [Text], payer: Str, amount: Amount, memo: Str = "") -> Outcom
     shown: reading.candidates.map(shown => (shown.id, shown.clues)),
     verdict: it.verdict,
     confidence: it.reason.confidence,
-    reminded: reminders.lists(kept.ledger, [], helpers.day("2030-01-01")).to_remind.size,
+    reminded: reminders.lists(kept.ledger, [], helpers.day("2030-01-01")).overdue.to_remind.size,
     thanked: thanks.usual_names(arrived, it.verdict, kept.ledger, []).size,
   }
 }

@@ -29,7 +29,9 @@ pub fn confirm_as_suggested(edit kept: Book, arrived: Receipt) {
 
 // The promises whose reminders are held, once all are overdue.
 pub fn held(kept: Book) -> List<Int> {
-  reminders.lists(kept.ledger, kept.ties, day("2040-01-01")).on_hold.map(it => Int(it.id)).sorted()
+  reminders.lists(kept.ledger, kept.ties, day("2040-01-01")).overdue.on_hold
+    .map(it => Int(it.id))
+    .sorted()
 }
 
 pub fn held_by(take kept: Book, arrived: Receipt) -> List<Int> {

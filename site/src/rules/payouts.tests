@@ -17,7 +17,8 @@ fn itemized(payer: Str, items: [Receipt]) -> (Ledger, ReceiptId) {
 }
 
 fn held(ledger: Ledger, known: [Tie] = []) -> List<Text> {
-  reminders.lists(ledger, known, day("2027-01-01")).on_hold.map(it => it.pledge.terms.donor.text)
+  reminders.lists(ledger, known, day("2027-01-01")).overdue.on_hold
+    .map(it => it.pledge.terms.donor.text)
 }
 
 test "a payout's payer is no clue to its items" {

@@ -51,30 +51,32 @@ test "a receipt that might be hers holds her reminder, early or late, until it h
   )
 
   var (ledger, id) = ledger_with(waiting)
-  expect in_may(ledger).to_remind.is_empty()
-  expect in_may(ledger).on_hold.map(it => it.held_by) == [[id]]
-  expect at_new_year(ledger).coming_due.is_empty()
-  expect at_new_year(ledger).coming_on_hold.map(it => it.held_by) == [[id]]
+  expect in_may(ledger).overdue.to_remind.is_empty()
+  expect in_may(ledger).overdue.on_hold.map(it => it.held_by) == [[id]]
+  expect at_new_year(ledger).coming_due.to_remind.is_empty()
+  expect at_new_year(ledger).coming_due.on_hold.map(it => it.held_by) == [[id]]
   ledger.decide(id, receipt.Verdict {})
-  expect in_may(ledger).to_remind.map(it => it.amount) == [500]
-  expect in_may(ledger).on_hold.is_empty()
-  expect at_new_year(ledger).coming_due.map(it => it.amount) == [250]
-  expect at_new_year(ledger).coming_on_hold.is_empty()
+  expect in_may(ledger).overdue.to_remind.map(it => it.amount) == [500]
+  expect in_may(ledger).overdue.on_hold.is_empty()
+  expect at_new_year(ledger).coming_due.to_remind.map(it => it.amount) == [250]
+  expect at_new_year(ledger).coming_due.on_hold.is_empty()
 }
 
 test "a stranger's receipt for some other amount holds nothing" {
   (ledger, _) = ledger_with(check_from("Harbor Bank", 251, memo: "for the library"))
-  expect in_may(ledger).to_remind.map(it => it.amount) == [500]
-  expect at_new_year(ledger).coming_due.map(it => it.amount) == [250]
+  expect in_may(ledger).overdue.to_remind.map(it => it.amount) == [500]
+  expect at_new_year(ledger).coming_due.to_remind.map(it => it.amount) == [250]
 }
 
 test "the largest debt comes first, and one that's written off isn't listed" {
   var ledger = Ledger()
-  expect in_may(ledger) == Lists { to_remind: [], on_hold: [], coming_due: [], coming_on_hold: [] }
+  nobody = Parted { to_remind: [], on_hold: [] }
+  expect in_may(ledger) == Lists { overdue: nobody, coming_due: nobody }
   ledger.add_pledge(terms("Bo Park", 10))
   ledger.add_pledge(terms("Cy Wu", 30))
   ledger.write_off(ledger.add_pledge(terms("Di Fox", 50)))
-  expect in_may(ledger).to_remind.map(it => it.pledge.terms.donor.text) == ["Cy Wu", "Bo Park"]
+  expect in_may(ledger).overdue.to_remind.map(it => it.pledge.terms.donor.text)
+    == ["Cy Wu", "Bo Park"]
 }
 
 test "what's coming due goes by date, and then by name whatever its capitals and accents" {
@@ -85,9 +87,9 @@ test "what's coming due goes by date, and then by name whatever its capitals and
   ledger.add_pledge(terms("bo park", 20))
   ledger.add_pledge(terms("Walt Ito", 30, "2026-01-02"))
   ledger.add_pledge(terms("Gus Pike", 60, "2025-12-31", 2, :monthly))
-  expect at_new_year(ledger).coming_due.map(it => it.pledge.terms.donor.text)
+  expect at_new_year(ledger).coming_due.to_remind.map(it => it.pledge.terms.donor.text)
     == ["Walt Ito", "bo park", "Émile Roy", "ZED YOUNG", "Ann Lee"]
-  expect at_new_year(ledger).to_remind.map(it => it.pledge.terms.donor.text) == ["Gus Pike"]
+  expect at_new_year(ledger).overdue.to_remind.map(it => it.pledge.terms.donor.text) == ["Gus Pike"]
 }
 
 test "a receipt that's shown beside one of her promises holds those under other forms of her name" {
@@ -95,8 +97,8 @@ test "a receipt that's shown beside one of her promises holds those under other 
   ledger.add_pledge(terms("Ann Lee", 300))
   ledger.add_pledge(terms("A. Lee", 500))
   id = ledger.add_receipt(check_from("Ann Marsh", 7))
-  expect in_may(ledger).to_remind.map(it => it.pledge.terms.donor.text) == []
-  expect in_may(ledger).on_hold.map(it => it.held_by) == [[id], [id]]
+  expect in_may(ledger).overdue.to_remind.map(it => it.pledge.terms.donor.text) == []
+  expect in_may(ledger).overdue.on_hold.map(it => it.held_by) == [[id], [id]]
 }
 
 test "a memo that names the donor holds their reminder, whatever shape the name has" {
@@ -136,7 +138,7 @@ test "a reopened receipt holds her reminder after it's corrected, and her pledge
   ledger.revise_receipt(id, check_from("Harbor Trust", 8))
   ledger.remove_pledge(first)
   ledger.add_pledge(terms("Dr. Ann Lee", 400))
-  expect in_may(ledger).to_remind.map(it => it.pledge.terms.donor.text) == ["Bo Park"]
+  expect in_may(ledger).overdue.to_remind.map(it => it.pledge.terms.donor.text) == ["Bo Park"]
 }
 
 test "a receipt holds the reminder under a foundation's other name, or from its founder's spouse" {
@@ -150,5 +152,5 @@ test "a receipt holds the reminder under a foundation's other name, or from its 
   var ledger = Ledger()
   ledger.add_pledge(terms(donor, 300))
   ledger.add_receipt(check_from(payer, 7))
-  expect lists(ledger, related, day("2026-05-01")).to_remind.is_empty()
+  expect lists(ledger, related, day("2026-05-01")).overdue.to_remind.is_empty()
 }

@@ -305,7 +305,7 @@ fn made_of(row: [Item]) -> (List<Candidate>, Suggestion, List<Text>) {
   add_to(edit kept, row)
   kept = json.decode<Book>(json.encode(kept))
   reading = officer.reading(kept, kept.ledger.entries.values()[0])
-  to_remind = reminders.lists(kept.ledger, kept.ties, helpers.day("2030-01-01")).to_remind
+  to_remind = reminders.lists(kept.ledger, kept.ties, helpers.day("2030-01-01")).overdue.to_remind
   (reading.candidates, reading.suggestion, to_remind.map(it => it.pledge.terms.donor.text))
 }
 

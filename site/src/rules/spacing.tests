@@ -93,7 +93,7 @@ fn outcome(take kept: Book, arrived: Receipt) -> Outcome {
   Outcome {
     shown: reading.candidates.map(it => (it.id, it.clues)),
     suggested,
-    to_remind: lists.to_remind.map(it => it.id),
+    to_remind: lists.overdue.to_remind.map(it => it.id),
     thanked: thanked.sorted_by(it => it.0),
   }
 }

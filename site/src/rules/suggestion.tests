@@ -125,7 +125,7 @@ test "the ledger accepts every suggestion, and no candidate's donor is reminded"
     arrived =
       check_from(payers[payer % payers.size], amount, "2026-04-10", memos[memo % memos.size])
     id = ledger.add_receipt(arrived)
-    to_remind = reminders.lists(ledger, known_ties(), helpers.day("2030-01-01")).to_remind
+    to_remind = reminders.lists(ledger, known_ties(), helpers.day("2030-01-01")).overdue.to_remind
     expect not found_for(arrived, ledger).any(it => to_remind.any(overdue => overdue.id == it.id))
     ledger.decide(id, suggested(arrived, ledger).verdict)
   }
@@ -166,7 +166,7 @@ test "a stranger's match is new only beyond what's promised for those whom its m
   amount = Money.units((Int(tens) + 1) * 1000)
   arrived = check_from("Harbor Charitable", amount, memo: "{opening} {chosen.join(" and ")}")
   id = ledger.add_receipt(arrived)
-  to_remind = reminders.lists(ledger, known_ties(), helpers.day("2030-01-01")).to_remind
+  to_remind = reminders.lists(ledger, known_ties(), helpers.day("2030-01-01")).overdue.to_remind
   shown = found_for(arrived, ledger).map(it => it.id)
   expect meant.all(it => shown.has(it)) and not to_remind.any(it => meant.has(it.id))
 
@@ -325,7 +325,7 @@ test "an amount is a clue just when one promise expects it, or all of a donor's 
     expect suggested(arrived, ledger) == Suggestion { verdict: Verdict {}, reason }
 
     id = ledger.add_receipt(arrived)
-    on_hold = reminders.lists(ledger, [], helpers.day("2030-01-01")).on_hold
+    on_hold = reminders.lists(ledger, [], helpers.day("2030-01-01")).overdue.on_hold
     expect on_hold.size
       == if expected.is_empty() { 0 } else { debts.count(it => it.balances[0] > 0) }
     ledger.remove_receipt(id)

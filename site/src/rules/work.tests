@@ -92,5 +92,5 @@ test "in any appeal, a suggestion can be confirmed as it stands" (
       .sum(it => Money(it.amount else 0))
     <= ledger.received()
   today = helpers.day("2026-04-01")
-  expect reminders.lists(ledger, known_ties, today).to_remind.all(it => it.date() < today)
+  expect reminders.lists(ledger, known_ties, today).overdue.to_remind.all(it => it.date() < today)
 }

@@ -19,8 +19,8 @@ const most_holds_shown = 3
 
 pub view OverdueScreen() {
   live to_remind = desk.overdue.to_remind
-  live on_hold = desk.overdue.on_hold
-  live coming_on_hold = desk.overdue.coming_on_hold
+  live late_on_hold = desk.overdue.on_hold
+  live coming_on_hold = desk.coming_due.on_hold
 
   <div class="lists">
     <section id="to-remind" class="screen" tabindex="-1">
@@ -43,14 +43,16 @@ pub view OverdueScreen() {
         <hgroup>
           <h2>"Don’t remind yet"</h2>
           <p>
-            "{tally(@on_hold, "overdue")}. "
+            "{tally(@late_on_hold, "overdue")}. "
             if not @coming_on_hold.is_empty() { "{tally(@coming_on_hold, "coming due")}. " }
             "Their money may be in the queue."
           </p>
         </hgroup>
       </header>
-      for it in @on_hold + @coming_on_hold { <Card due={it}><Holds receipts={it.held_by}/></Card> }
-      if @on_hold.is_empty() and @coming_on_hold.is_empty() {
+      for it in @late_on_hold + @coming_on_hold {
+        <Card due={it}><Holds receipts={it.held_by}/></Card>
+      }
+      if @late_on_hold.is_empty() and @coming_on_hold.is_empty() {
         <p class="nothing">"No reminder is waiting on a verdict."</p>
       }
     </section>
@@ -58,8 +60,8 @@ pub view OverdueScreen() {
 }
 
 view ComingDue() {
-  live listed = desk.overdue.coming_due
-  live held = desk.overdue.coming_on_hold.size
+  live listed = desk.coming_due.to_remind
+  live held = desk.coming_due.on_hold.size
 
   <section id="coming-due" class="screen">
     <header>

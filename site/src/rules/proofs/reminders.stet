@@ -128,31 +128,33 @@ proof fn sums_are_shown(
   }
 }
 
-// Looking up the donor's other names comes to an end, which the prover won't take for granted.
-spec fn Due.has_names(self, known_ties: [Tie]) -> Bool {
-  ties.all_names(known_ties, @pledge.terms.donor) returns _
+// The promise is open, and looking up its donor's other names comes to an end, which the prover
+// won't take for granted.
+spec fn Due.suits_the_lemmas(self, ledger: Ledger, known_ties: [Tie]) -> Bool {
+  ledger.pledges.get(@id) == @pledge
+    and @pledge.outstanding() > 0
+    and ties.all_names(known_ties, @pledge.terms.donor) returns _
 }
 
-spec fn is_free_while_linking(
-  donor: Name,
-  links: [Link],
-  ledger: Ledger,
-  known_ties: [Tie],
-) -> Bool {
-  not might_be.theirs_is_waiting(donor, ledger, known_ties) and every link in links {
-    if ledger.entries.get(link.receipt) is some(entry)
-        and entry.verdict is none
-        and ledger.pledges.get(link.pledge) is some(pledge)
-        and pledge.outstanding() > 0 {
-      not is_theirs(pledge, donor, known_ties)
-    }
+proof fn next_payout_holds_everyone(it: Due, ledger: Ledger, known_ties: [Tie]) {
+  require it.suits_the_lemmas(ledger, known_ties)
+  claim if may_have_payout_waiting(ledger, known_ties) {
+    might_be.theirs_is_waiting(it.pledge.terms.donor, ledger, known_ties)
   }
+
+  prove might_be.open_promises(ties.all_names(known_ties, it.pledge.terms.donor), ledger)
+    .has(it.pledge)
+}
+
+spec fn is_free(donor: Name, links: [Link], ledger: Ledger, known_ties: [Tie]) -> Bool {
+  not might_be.theirs_is_waiting(donor, ledger, known_ties)
+    and not is_being_linked(donor, links, ledger, known_ties)
 }
 
 proof fn links_only_add_holds(donor: Name, links: [Link], ledger: Ledger, known_ties: [Tie]) {
   require ledger.with_links(links) returns _ and ties.all_names(known_ties, donor) returns _
   claim if not might_be.theirs_is_waiting(donor, ledger.with_links(links), known_ties) {
-    is_free_while_linking(donor, links, ledger, known_ties)
+    is_free(donor, links, ledger, known_ties)
   }
 
   // The links change no promise, and each receipt keeps every clue that it had.
@@ -182,5 +184,18 @@ proof fn links_only_add_holds(donor: Name, links: [Link], ledger: Ledger, known_
 
   prove if might_be.theirs_is_waiting(donor, ledger, known_ties) {
     might_be.theirs_is_waiting(donor, noted, known_ties)
+  }
+
+  // A link is a clue to its own promise, which is one of the donor's.
+  prove every link in links {
+    if ledger.entries.get(link.receipt) is some(entry)
+        and entry.verdict is none
+        and ledger.pledges.get(link.pledge) is some(pledge)
+        and pledge.outstanding() > 0
+        and pledge.terms.donor.is_among(known_as) {
+      might_be.open_promises(known_as, noted).has(pledge)
+        and might_be.under_name(noted.entries[link.receipt], pledge.terms.donor)
+        and might_be.theirs(noted.entries[link.receipt], donor, noted, known_ties)
+    }
   }
 }
