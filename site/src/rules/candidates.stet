@@ -71,15 +71,14 @@ fn weight(clue: Clue) -> Int {
     :payer_is_tied(it) if it.through is none and it.stands_for is none => 50
     :memo_says_match(_, is_tied) | :report_says_match(_, is_tied) => if is_tied { 0 } else { 45 }
     :payer_is_tied(_) | :memo_names(_) | :matches_their_gift => 40
-    // That's too far ahead to outweigh an amount that another promise expects now.
-    :amount_is(:due_soon) => 0
     :amount_is(_) => 30
     :payer_is(:shared_surname) | :memo_has_surname => 20
     :payer_resembles(_) => 15
     :on_schedule(_) => 9
     :payer_is(_) | :payer_is_anonymous => 2
     // None of these is a reason to pay one promise before another.
-    :amount_is_sum(_) | :payer_is_go_between | :resembles_other_name(_) | :has_letters_of(_) => 0
+    :amount_is_paid_ahead | :amount_is_sum(_) => 0
+    :payer_is_go_between | :resembles_other_name(_) | :has_letters_of(_) => 0
     // The link may be the very mistake that the receipt was reopened for.
     :was_linked => 0
     // So may a report be, for a payout that was put back together.
@@ -229,7 +228,7 @@ pub fn find(entry: Entry, open: OpenPledges) -> List<Candidate> {
       evidence.push(clue)
     }
 
-    if clues.amount_fit(receipt, it.pledge) is some(fit) { evidence.push(:amount_is(fit)) }
+    if clues.about_amount(receipt, it.pledge) is some(clue) { evidence.push(clue) }
     if sums.first_where(sum => sum.parts.has(it.id)) is some(sum) {
       evidence.push(:amount_is_sum(sum))
     }
@@ -242,7 +241,12 @@ pub fn find(entry: Entry, open: OpenPledges) -> List<Candidate> {
     }
 
     // These are too thin to link it, and are only worth saying if nothing else points to the donor.
-    if evidence.all(clue => clue is :payer_is_anonymous | :amount_is(_) | :amount_is_sum(_)) {
+    if evidence.all(
+      clue => clue is :payer_is_anonymous
+        | :amount_is(_)
+        | :amount_is_paid_ahead
+        | :amount_is_sum(_)
+    ) {
       thin = clues.about_letters(texts, it.spellings)
         else clues.about_other_names(receipt, it.donor_names)
       if thin is some(clue) { evidence.push(clue) }
@@ -318,13 +322,11 @@ pub fn Candidate.is_owing_after(self, verdict: Verdict) -> Bool {
   verdict.toward(@id) < @pledge.outstanding()
 }
 
-pub fn Candidate.has_fitting_amount(self) -> Bool {
-  @clues.any(clue => clue is :amount_is(fit) and fit != :due_soon)
-}
+pub fn Candidate.has_fitting_amount(self) -> Bool { @clues.any(clue => clue is :amount_is(_)) }
 
 // Whether the amount fits if it's paid ahead, on this promise alone or on several.
 pub fn Candidate.fits_if_paid_ahead(self) -> Bool {
-  @clues.any(clue => clue is :amount_is(:due_soon) | :amount_is_sum(_))
+  @clues.any(clue => clue is :amount_is_paid_ahead | :amount_is_sum(_))
 }
 
 pub fn Candidate.sum(self) -> Sum? {

@@ -5,36 +5,53 @@ import ./matching
 import ./might_be
 import ./money { Money }
 import ./names { Likeness, Name }
-import ./pledge { Pledge, days_of_notice }
+import ./pledge { Pledge }
 import ./receipt { Entry, Memo, PledgeId, Receipt }
 import ./ties { Connection }
 
 // A payment counts as on schedule if it's within this many days of the installment's date.
-pub const days_either_side = 21
+const days_either_side = 21
 
-// Which of the amounts that a pledge expects, or soon will, a receipt is exactly equal to.
-pub type Fit = next_installment | usual_installment | all_that_is_due | whole_balance | due_soon
+// The ways in which a payer may have reckoned what to send for a pledge.
+pub type Reckoning =
+  | whole_balance
+  | next_installment
+  | usual_installment
+  | overdue
+  | due_within_21_days
+  | due_within_30_days
+  | coming_due
 
-// The ways in which a payer may have reckoned what was due, with the most pressing first.
-pub type Reckoning = overdue | nearly_due | due_soon | coming_due
+// Those that go by what was due, with the most pressing first.
+pub const by_what_was_due: List<Reckoning> = [
+  :overdue, :due_within_21_days, :due_within_30_days, :coming_due,
+]
+
+const ways_to_sum: List<Reckoning> = [Reckoning.whole_balance] + by_what_was_due
 
 // What that came to on a pledge, when the receipt arrived.
 pub fn Reckoning.on(self, pledge: Pledge, receipt: Receipt) -> Money {
   match self {
+    :whole_balance => pledge.outstanding()
+    :next_installment => pledge.next_installment()?.unpaid else 0
+    :usual_installment => pledge.terms.usual_installment()
     :overdue => pledge.overdue(receipt.date)
-    :nearly_due => due_within(days_either_side, pledge, receipt)
-    :due_soon => due_within(days_of_notice, pledge, receipt)
+    :due_within_21_days => due_within(21, pledge, receipt)
+    :due_within_30_days => due_within(30, pledge, receipt)
     :coming_due => pledge.coming_due(receipt.date)
   }
+}
+
+fn Reckoning.fits(self, pledge: Pledge, receipt: Receipt) -> Bool {
+  @on(pledge, receipt) == receipt.amount
 }
 
 fn due_within(days: Int, pledge: Pledge, receipt: Receipt) -> Money {
   pledge.overdue(receipt.date.plus_days(days + 1) else panic("a Day is far from 9999"))
 }
 
-// Several of a donor's pledges that a receipt is exactly equal to: all that they owe, or else all
-// that was due on them.
-pub data Sum { parts: List<PledgeId>, is_all_owed: Bool }
+// Several of a donor's pledges that a receipt is exactly equal to, when each is reckoned this way.
+pub data Sum { parts: List<PledgeId>, way: Reckoning }
 
 // One way that a name may be written without its spaces.
 pub data Spelling { name: Name, letters: Text }
@@ -52,7 +69,8 @@ pub type Clue =
   | matches_their_gift
   | resembles_other_name(Name)
   | has_letters_of(Name)
-  | amount_is(Fit)
+  | amount_is(Reckoning)
+  | amount_is_paid_ahead
   | amount_is_sum(Sum)
   | was_linked
   | was_in_items(Name)
@@ -192,20 +210,23 @@ pub fn about_match(receipt: Receipt, pledge: Pledge, known_as: [Name], circle: [
   :memo_says_match(employee, circle.any(it => receipt.payer.pays_as(it)))
 }
 
-pub fn amount_fit(receipt: Receipt, pledge: Pledge) -> Fit? {
+// The clue that the amount is one that the pledge expects now, or else one that pays it ahead.
+pub fn about_amount(receipt: Receipt, pledge: Pledge) -> Clue? {
   claim if might_be.expected_amount(receipt, pledge) { result is not none }
   claim if result is not none { receipt.amount <= pledge.outstanding() }
 
-  if receipt.amount == pledge.outstanding() { return :whole_balance }
   if receipt.amount > pledge.outstanding() { return none }
-  if receipt.amount == pledge.next_installment()?.unpaid { return :next_installment }
-  if receipt.amount == pledge.terms.usual_installment() { return :usual_installment }
+  for way in [Reckoning.whole_balance, :next_installment, :usual_installment] {
+    if way.fits(pledge, receipt) { return :amount_is(way) }
+  }
 
   // This is asked of every pledge for every waiting receipt, and dates are slow to work out.
   if not pledge.is_left_even_by(receipt.amount) { return none }
-  if receipt.amount == Reckoning.overdue.on(pledge, receipt) { return :all_that_is_due }
-  if receipt.amount == Reckoning.nearly_due.on(pledge, receipt) { return :all_that_is_due }
-  if receipt.amount == Reckoning.due_soon.on(pledge, receipt) { :due_soon } else { none }
+  for way in [Reckoning.overdue, :due_within_21_days] {
+    if way.fits(pledge, receipt) { return :amount_is(way) }
+  }
+
+  if Reckoning.due_within_30_days.fits(pledge, receipt) { :amount_is_paid_ahead } else { none }
 }
 
 // `theirs` has all of one donor's open pledges. A receipt may be more than one sum of them.
@@ -220,38 +241,34 @@ pub fn sums_that_fit(receipt: Receipt, theirs: Map<PledgeId, Pledge>) -> List<Su
   }
 
   var found = List<Sum>()
-  if parts_of(receipt.amount, theirs, it => it.outstanding()) is some(parts) {
-    found.push(Sum { parts, is_all_owed: true })
-  }
-
-  for at, way in Reckoning.all {
+  for at, way in ways_to_sum {
     invariant every sum in found {
       sum.parts.size > 1 and every id in sum.parts { theirs.has(id) }
     }
 
-    invariant if receipt.amount == theirs.values().sum(it => it.outstanding())
-        or any done in Reckoning.all[..at] {
-          receipt.amount == theirs.values().sum(it => done.on(it, receipt))
-        } {
+    invariant if any done in ways_to_sum[..at] {
+      receipt.amount == theirs.values().sum(it => done.on(it, receipt))
+    } {
       found.size > 0 or any _, pledge in theirs { might_be.expected_amount(receipt, pledge) }
     }
 
     if parts_of(receipt.amount, theirs, it => way.on(it, receipt)) is some(parts) {
-      found.push(Sum { parts, is_all_owed: false })
+      found.push(Sum { parts, way })
     }
   }
 
   // Each sum that might_be.stet lists is one of these ways.
   spec all = theirs.values()
+  prove all.sum(it => it.outstanding()) == all.sum(it => Reckoning.whole_balance.on(it, receipt))
   prove all.sum(it => it.overdue(receipt.date)) == all.sum(it => Reckoning.overdue.on(it, receipt))
   prove all.sum(it => it.coming_due(receipt.date))
     == all.sum(it => Reckoning.coming_due.on(it, receipt))
   prove if receipt.date.plus_days(22) is some(later) {
-    all.sum(it => it.overdue(later)) == all.sum(it => Reckoning.nearly_due.on(it, receipt))
+    all.sum(it => it.overdue(later)) == all.sum(it => Reckoning.due_within_21_days.on(it, receipt))
   }
 
   prove if receipt.date.plus_days(31) is some(later) {
-    all.sum(it => it.overdue(later)) == all.sum(it => Reckoning.due_soon.on(it, receipt))
+    all.sum(it => it.overdue(later)) == all.sum(it => Reckoning.due_within_30_days.on(it, receipt))
   }
 
   found

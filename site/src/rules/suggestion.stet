@@ -296,7 +296,7 @@ fn exact(receipt: Receipt, theirs: [Candidate], matched: [Employee]) -> Suggesti
 fn paying_what_was_due(receipt: Receipt, theirs: [Candidate]) -> Verdict? {
   claim if result is some(it) { is_within(it, receipt.amount, theirs) }
 
-  for way in Reckoning.all {
+  for way in clues.by_what_was_due {
     for sum in theirs.filter_map(it => it.sum()) {
       parts = theirs.filter(it => sum.parts.has(it.id))
       if parts.sum(it => way.on(it.pledge, receipt)) == receipt.amount {
@@ -338,7 +338,11 @@ fn inexact(receipt: Receipt, theirs: [Candidate], matched: [Employee]) -> Sugges
   has_extra = receipt.memo.own_words.has("extra")
   in_turn = theirs.sorted_by(it => not it.fits_if_paid_ahead())
   verdict = paying_in_turn(in_turn, receipt.amount, it => {
-    if has_extra { Reckoning.nearly_due.on(it.pledge, receipt) } else { it.pledge.outstanding() }
+    if has_extra {
+      Reckoning.due_within_21_days.on(it.pledge, receipt)
+    } else {
+      it.pledge.outstanding()
+    }
   })
 
   if verdict.on_pledges() == receipt.amount {

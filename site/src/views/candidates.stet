@@ -166,7 +166,7 @@ fn icon_for(clue: Clue) -> icons.Drawing {
     :payer_is(_) | :payer_is_anonymous | :resembles_other_name(_) | :has_letters_of(_) => icons.user
     :memo_names(_) | :memo_has_surname | :memo_says_match(_, _) => icons.pen_line
     :report_says_match(_, _) | :matches_their_gift | :was_in_items(_) => icons.list_tree
-    :amount_is(_) | :amount_is_sum(_) => icons.equal
+    :amount_is(_) | :amount_is_paid_ahead | :amount_is_sum(_) => icons.equal
     :was_linked | :was_kept_beside => icons.link
     :on_schedule(_) => icons.calendar
   }

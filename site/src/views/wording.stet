@@ -1,10 +1,9 @@
 // Clues and verdicts, put into words.
-import ../rules/clues { Clue, Fit, Sum }
+import ../rules/clues { Clue, Reckoning, Sum }
 import ../rules/draft { Problem }
 import ../rules/matching { Employee }
 import ../rules/money { Money }
 import ../rules/names { Likeness }
-import ../rules/pledge { days_of_notice }
 import ../rules/receipt { Receipt, Verdict }
 import ../rules/ties { Connection }
 import ./show
@@ -23,7 +22,8 @@ pub fn clue(it: Clue) -> Text {
     :matches_their_gift => "The report calls it a match for this donor"
     :resembles_other_name(name) => "It has some of {name.text}, which is their other name"
     :has_letters_of(name) => "It has {name.text}, run together with other letters"
-    :amount_is(fit) => of_fit(fit)
+    :amount_is(way) => of_reckoning(way)
+    :amount_is_paid_ahead => of_reckoning(:due_within_30_days)
     :amount_is_sum(sum) => of_sum(sum)
     :was_linked => "You linked it to this donor before"
     :was_in_items(name) => "{name.text} was in its items, before it was put back together"
@@ -48,17 +48,17 @@ table of_likeness(likeness: Likeness) -> Str {
   else            => "The payer shares a word of their name"
 }
 
-table of_fit(fit: Fit) -> Text {
-  :next_installment  => "Exactly what the next installment needs"
-  :usual_installment => "Exactly one installment"
-  :all_that_is_due   => "Exactly what had fallen due"
-  :due_soon          => "Exactly what was due within {days_of_notice} days"
-  :whole_balance     => "Exactly what’s still owed"
+table of_reckoning(way: Reckoning) -> Str {
+  :whole_balance                   => "Exactly what’s still owed"
+  :next_installment or :coming_due => "Exactly what the next installment needs"
+  :usual_installment               => "Exactly one installment"
+  :overdue or :due_within_21_days  => "Exactly what had fallen due"
+  :due_within_30_days              => "Exactly what was due within 30 days"
 }
 
 fn of_sum(sum: Sum) -> Text {
   count = sum.parts.size
-  if sum.is_all_owed {
+  if sum.way == :whole_balance {
     return "Exactly what’s still owed on their {count} promises together"
   }
 
