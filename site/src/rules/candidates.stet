@@ -1,5 +1,6 @@
 // The pledges that a receipt might fulfill, with the likeliest first.
-import ./clues { Clue, Spelling, Sum }
+import ./clues { Clue, Sum }
+import ./hints { Spelling }
 import ./ledger { Ledger }
 import ./might_be
 import ./money { Money }
@@ -28,31 +29,14 @@ pub type OpenPledge {
 // `by_donor` has the pledges of each donor who has several, and `go_betweens` might pay any of
 // them.
 pub data OpenPledges {
-  all: List<OpenPledge>,
+  all: List<Frozen<OpenPledge>>,
   by_donor: List<Map<PledgeId, Pledge>>,
   go_betweens: List<Name>,
 }
 
-// Its names are those of its OpenPledge.
-pub data Candidate {
-  key id: PledgeId,
-  pledge: Pledge,
-  donor_names: List<Name>,
-  employee_names: List<Name>,
-  employee_circle: List<Name>,
-  clues: List<Clue>,
-}
-
-pub fn OpenPledge.with_clues(self, take evidence: List<Clue>) -> Candidate {
-  Candidate {
-    id: @id,
-    pledge: @pledge,
-    donor_names: @donor_names,
-    employee_names: @employee_names,
-    employee_circle: @employee_circle,
-    clues: evidence,
-  }
-}
+// An open pledge, and the clues that a receipt is for it. The pledge is shared, since an employer's
+// may have hundreds of connections, and be beside hundreds of receipts.
+pub data Candidate { open: Frozen<OpenPledge>, clues: List<Clue> }
 
 pub table Strength | label: Str {
   strong           | "Strong fit"
@@ -77,14 +61,7 @@ fn weight(clue: Clue) -> Int {
     :on_schedule(_) => 9
     :payer_is(_) | :payer_is_anonymous => 2
     // None of these is a reason to pay one promise before another.
-    :amount_is_paid_ahead | :amount_is_sum(_) => 0
-    :payer_is_go_between | :resembles_other_name(_) | :has_letters_of(_) => 0
-    // The link may be the very mistake that the receipt was reopened for.
-    :was_linked => 0
-    // So may a report be, for a payout that was put back together.
-    :was_in_items(_) => 0
-    // The pledge may have been moved to someone else, and not just respelled.
-    :was_kept_beside => 0
+    :amount_is_paid_ahead | :amount_is_sum(_) | :hint(_) => 0
   }
 }
 
@@ -94,7 +71,7 @@ pub fn open_pledges(ledger: Ledger, known_ties: [Tie]) -> OpenPledges {
     open_on(result.all, id) == (ledger.pledges.get(id)?.outstanding() else 0)
   }
 
-  var open = List<OpenPledge>()
+  var open = List<Frozen<OpenPledge>>()
   for id, pledge in ledger.pledges {
     invariant every it in open { it.is_from(ledger, known_ties) }
     invariant every done, it in ledger.pledges {
@@ -109,15 +86,15 @@ pub fn open_pledges(ledger: Ledger, known_ties: [Tie]) -> OpenPledges {
     if pledge.outstanding() == 0 { continue }
     donor_names = ties.all_names(known_ties, pledge.terms.donor)
     connections = ties.connections(known_ties, pledge.terms.donor)
-    open.push(OpenPledge {
+    open.push(Frozen.of(OpenPledge {
       id,
       pledge,
       donor_names,
       connections,
-      spellings: clues.spellings(donor_names, connections),
+      spellings: hints.spellings(donor_names, connections),
       employee_names: pledge.terms.matching.map(it => ties.all_names(known_ties, it)) else [],
       employee_circle: pledge.terms.matching.map(it => ties.circle(known_ties, it)) else [],
-    })
+    }))
   }
 
   OpenPledges {
@@ -129,7 +106,7 @@ pub fn open_pledges(ledger: Ledger, known_ties: [Tie]) -> OpenPledges {
 
 // "A. Lee" may be Ann or Amy, so a pledge can be in more than one of these. A donor who has other
 // names may pay for the promises under just one of them, or for them all.
-fn by_donor(open: [OpenPledge], ledger: Ledger) -> List<Map<PledgeId, Pledge>> {
+fn by_donor(open: [Frozen<OpenPledge>], ledger: Ledger) -> List<Map<PledgeId, Pledge>> {
   claim every it in open { it.is_grouped(result, ledger) }
 
   var groups = List<Map<PledgeId, Pledge>>()
@@ -181,7 +158,7 @@ pub spec fn are_owed_by(group: Map<PledgeId, Pledge>, donor: [Name], ledger: Led
 
 pub fn find(entry: Entry, open: OpenPledges) -> List<Candidate> {
   claim every shown in result {
-    open.all.any(it => it.id == shown.id and it.pledge == shown.pledge)
+    open.all.any(it => it.id == shown.open.id and it.pledge == shown.open.pledge)
   }
 
   // No pledge is shown twice, and an amount is never said to fit one that owes less.
@@ -190,19 +167,19 @@ pub fn find(entry: Entry, open: OpenPledges) -> List<Candidate> {
 
   // A receipt that might be for a pledge is always shown beside it.
   claim every it in open.all {
-    if it.might_be_paid_by(entry) { result.any(shown => shown.pledge == it.pledge) }
+    if it.might_be_paid_by(entry) { result.any(shown => shown.open.pledge == it.pledge) }
   }
 
   // One that might be anyone's is shown beside them all.
   claim if might_be.from_one_of(entry, open.go_betweens) {
-    every it in open.all { result.any(shown => shown.pledge == it.pledge) }
+    every it in open.all { result.any(shown => shown.open.pledge == it.pledge) }
   }
 
   // One that's the sum of several is shown beside those.
   claim every theirs in open.by_donor {
     every sum in clues.sums_that_fit(entry.receipt, theirs) {
       every it in open.all {
-        if sum.parts.has(it.id) { result.any(shown => shown.pledge == it.pledge) }
+        if sum.parts.has(it.id) { result.any(shown => shown.open.pledge == it.pledge) }
       }
     }
   }
@@ -210,7 +187,7 @@ pub fn find(entry: Entry, open: OpenPledges) -> List<Candidate> {
   receipt = entry.receipt
   sums = open.by_donor.flat_map(theirs => clues.sums_that_fit(receipt, theirs))
   might_be_payout = payouts.might_be_next(entry, open.go_betweens)
-  texts = clues.unspaced(entry)
+  texts = hints.unspaced(entry)
   var found = List<Candidate>()
   for at, it in open.all {
     invariant every id: PledgeId { owed_on(found, id) <= open_on(open.all[..at], id) }
@@ -219,54 +196,60 @@ pub fn find(entry: Entry, open: OpenPledges) -> List<Candidate> {
       if might_be_payout
           or done.might_be_paid_by(entry)
           or sums.any(sum => sum.parts.has(done.id)) {
-        found.any(shown => shown.pledge == done.pledge)
+        found.any(shown => shown.open.pledge == done.pledge)
       }
     }
 
-    var evidence = clues.about_payer(receipt, it.pledge.terms.donor, it.connections)
-    if clues.about_match(receipt, it.pledge, it.employee_names, it.employee_circle) is some(clue) {
-      evidence.push(clue)
-    }
-
-    if clues.about_amount(receipt, it.pledge) is some(clue) { evidence.push(clue) }
-    if sums.first_where(sum => sum.parts.has(it.id)) is some(sum) {
-      evidence.push(:amount_is_sum(sum))
-    }
-
-    if entry.linked_to.any(name => name.is_one_of(it.donor_names)) { evidence.push(:was_linked) }
-
-    if entry.in_items is some(people)
-        and clues.about_items(people, it.pledge.terms.donor, it.connections) is some(clue) {
-      evidence.push(clue)
-    }
-
-    // These are too thin to link it, and are only worth saying if nothing else points to the donor.
-    if evidence.all(
-      clue => clue is :payer_is_anonymous
-        | :amount_is(_)
-        | :amount_is_paid_ahead
-        | :amount_is_sum(_)
-    ) {
-      thin = clues.about_letters(texts, it.spellings)
-        else clues.about_other_names(receipt, it.donor_names)
-      if thin is some(clue) { evidence.push(clue) }
-    }
-
-    if might_be_payout { evidence.push(:payer_is_go_between) }
-    if evidence.is_empty()
-        and entry.kept_beside is some(donors)
-        and donors.any(name => name.is_one_of(it.donor_names)) {
-      evidence.push(:was_kept_beside)
-    }
-
-    // A date supports other clues, but something is always due, so it's nothing by itself.
-    if evidence.is_empty() { continue }
-    if clues.timing(receipt, it.pledge) is some(clue) { evidence.push(clue) }
-    found.push(it.with_clues(evidence))
+    evidence = it.clues_in(entry, sums, texts, might_be_payout)
+    if not evidence.is_empty() { found.push(Candidate { open: it, clues: evidence }) }
   }
 
   // Between equals, the one that has been due for longest comes first.
   found.sorted_by(it => (-it.score(), it.next_due()))
+}
+
+// In the order that the pledge's card gives them. The last three are worked out once for a receipt.
+fn OpenPledge.clues_in(
+  self,
+  entry: Entry,
+  sums: [Sum],
+  texts: [Text],
+  might_be_payout: Bool,
+) -> List<Clue> {
+  claim if might_be_payout
+      or sums.any(sum => sum.parts.has(@id))
+      or (identical(texts, hints.unspaced(entry)) and @might_be_paid_by(entry)) {
+    result.size > 0
+  }
+
+  claim if result.any(clue => clue is :amount_is(_)) {
+    entry.receipt.amount <= @pledge.outstanding()
+  }
+
+  receipt = entry.receipt
+  var found = clues.about_payer(receipt, @pledge.terms.donor, @connections)
+  if clues.about_match(receipt, @pledge, @employee_names, @employee_circle) is some(clue) {
+    found.push(clue)
+  }
+
+  if clues.about_amount(receipt, @pledge) is some(clue) { found.push(clue) }
+  if sums.first_where(sum => sum.parts.has(@id)) is some(sum) { found.push(:amount_is_sum(sum)) }
+  hints.add_to(edit found, hints.about(self, entry, texts, might_be_payout))
+
+  // A date supports other clues, but something is always due, so it's nothing by itself.
+  if not found.is_empty() and clues.timing(receipt, @pledge) is some(clue) { found.push(clue) }
+  found
+}
+
+// The candidates whose cards stay in sight, however many there are. Of the sums that the receipt is
+// equal to, that's just the first.
+pub fn never_hidden(found: [Candidate]) -> Set<PledgeId> {
+  summed = found.filter_map(it => it.sum()).first()?.parts else []
+  pointed_to = found.filter(it => {
+    it.is_named_match() or it.clues.any(clue => clue is :hint(hint) and hint.is_never_hidden())
+  })
+
+  Set.of(summed + pointed_to.map(it => it.open.id))
 }
 
 pub spec fn OpenPledges.are_those_of(self, ledger: Ledger, known_ties: [Tie]) -> Bool {
@@ -291,16 +274,16 @@ pub spec fn OpenPledge.is_from(self, ledger: Ledger, known_ties: [Tie]) -> Bool 
 
 // What these say is owed on a pledge. One that's among them twice counts twice.
 pub spec fn owed_on(shown: [Candidate], id: PledgeId) -> Money {
-  shown.sum(it => if it.id == id { it.pledge.outstanding() } else { 0 })
+  shown.sum(it => if it.open.id == id { it.open.pledge.outstanding() } else { 0 })
 }
 
-pub spec fn open_on(open: [OpenPledge], id: PledgeId) -> Money {
+pub spec fn open_on(open: [Frozen<OpenPledge>], id: PledgeId) -> Money {
   open.sum(it => if it.id == id { it.pledge.outstanding() } else { 0 })
 }
 
 pub spec fn have_room_for(shown: [Candidate], receipt: Receipt) -> Bool {
   every it in shown {
-    if it.has_fitting_amount() { receipt.amount <= it.pledge.outstanding() }
+    if it.has_fitting_amount() { receipt.amount <= it.open.pledge.outstanding() }
   }
 }
 
@@ -316,10 +299,10 @@ pub spec fn OpenPledge.might_be_paid_by(self, entry: Entry) -> Bool {
 
 pub fn Candidate.score(self) -> Int { @clues.sum(weight) }
 
-pub fn Candidate.next_due(self) -> Int { @pledge.next_installment()?.due.day_number() else 0 }
+pub fn Candidate.next_due(self) -> Int { @open.pledge.next_installment()?.due.day_number() else 0 }
 
 pub fn Candidate.is_owing_after(self, verdict: Verdict) -> Bool {
-  verdict.toward(@id) < @pledge.outstanding()
+  verdict.toward(@open.id) < @open.pledge.outstanding()
 }
 
 pub fn Candidate.has_fitting_amount(self) -> Bool { @clues.any(clue => clue is :amount_is(_)) }
@@ -350,18 +333,8 @@ pub fn Candidate.is_named_in_memo(self) -> Bool { @clues.any(clue => clue is :me
 
 // The memo has one of the donor's own names, and not just that of someone who's tied to them.
 pub fn Candidate.is_itself_named_in_memo(self) -> Bool {
-  @donor_names.any(name => @clues.has(:memo_names(name)))
+  @open.donor_names.any(name => @clues.has(:memo_names(name)))
 }
-
-pub fn Candidate.has_letters_of_name(self) -> Bool {
-  @clues.any(clue => clue is :has_letters_of(_))
-}
-
-pub fn Candidate.was_linked(self) -> Bool { @clues.has(:was_linked) }
-
-pub fn Candidate.was_kept_beside(self) -> Bool { @clues.has(:was_kept_beside) }
-
-pub fn Candidate.was_in_items(self) -> Bool { @clues.any(clue => clue is :was_in_items(_)) }
 
 // Whether this is a promised match, and the memo says that it matches the same employee.
 pub fn Candidate.is_named_match(self) -> Bool {
@@ -372,8 +345,8 @@ pub fn Candidate.is_named_match(self) -> Bool {
 // names, or is tied to them.
 pub fn Candidate.is_match_for_kin_of(self, known_as: [Name]) -> Bool {
   known_as.any(name => {
-    @employee_names.any(it => it.shares_a_surname_with(name))
-      or @employee_circle.any(it => name.pays_as(it))
+    @open.employee_names.any(it => it.shares_a_surname_with(name))
+      or @open.employee_circle.any(it => name.pays_as(it))
   })
 }
 
@@ -387,7 +360,8 @@ pub fn Candidate.is_likely_match(self) -> Bool {
   @clues.any(clue => clue is :memo_says_match(_, false) | :report_says_match(_, false))
 }
 
-pub fn Candidate.only_holds_reminder(self) -> Bool {
+// Whether such a memo is all that points here, which leaves a new gift in no doubt.
+pub fn Candidate.is_only_anothers_match(self) -> Bool {
   @clues.all(clue => clue is :memo_says_match(_, true) | :on_schedule(_))
 }
 

@@ -1,12 +1,13 @@
 // The reasons to think that a receipt is a donor's, or is meant for one of their pledges. The queue
 // and the reminders both go by these, so they can't disagree about what might be whose.
 import time
+import ./hints { Hint }
 import ./matching
 import ./might_be
 import ./money { Money }
 import ./names { Likeness, Name }
 import ./pledge { Pledge }
-import ./receipt { Entry, Memo, PledgeId, Receipt }
+import ./receipt { Memo, PledgeId, Receipt }
 import ./ties { Connection }
 
 // A payment counts as on schedule if it's within this many days of the installment's date.
@@ -53,29 +54,26 @@ fn due_within(days: Int, pledge: Pledge, receipt: Receipt) -> Money {
 // Several of a donor's pledges that a receipt is exactly equal to, when each is reckoned this way.
 pub data Sum { parts: List<PledgeId>, way: Reckoning }
 
-// One way that a name may be written without its spaces.
-pub data Spelling { name: Name, letters: Text }
-
 pub type Clue =
   | payer_is(Likeness)
   | payer_is_tied(Connection)
   | payer_resembles(Connection)
   | payer_is_anonymous
-  | payer_is_go_between
   | memo_names(Name)
   | memo_has_surname
   | memo_says_match(employee: Name, is_tied_to_payer: Bool)
   | report_says_match(employee: Name, is_tied_to_payer: Bool)
   | matches_their_gift
-  | resembles_other_name(Name)
-  | has_letters_of(Name)
   | amount_is(Reckoning)
   | amount_is_paid_ahead
   | amount_is_sum(Sum)
-  | was_linked
-  | was_in_items(Name)
-  | was_kept_beside
+  | hint(Hint)
   | on_schedule(days_late: Int)
+
+// Whether this says nothing of who sent the money.
+pub fn Clue.could_be_anyones(self) -> Bool {
+  self is :payer_is_anonymous | :amount_is(_) | :amount_is_paid_ahead | :amount_is_sum(_)
+}
 
 // The clues to whose money it is.
 pub fn about_payer(receipt: Receipt, donor: Name, connections: [Connection]) -> List<Clue> {
@@ -92,42 +90,6 @@ pub fn about_payer(receipt: Receipt, donor: Name, connections: [Connection]) -> 
   if from_name(receipt.payer, donor, connections) is some(clue) { found.push(clue) }
   if from_memo(receipt.memo, donor, connections) is some(clue) { found.push(clue) }
   found
-}
-
-// The clue that a receipt has some of one of the donor's other names. `known_as` has their own
-// name, and then those.
-pub fn about_other_names(receipt: Receipt, known_as: [Name]) -> Clue? {
-  claim if not receipt.payer.is_anonymous()
-      and any name in known_as[1..] { might_be.from_donor(receipt, name) } {
-    result is not none
-  }
-
-  claim result is not some(:amount_is(_))
-
-  :resembles_other_name(try known_as[1..].first_where(it => {
-    about_payer(receipt, it, []).any(clue => clue != :payer_is_anonymous)
-  }))
-}
-
-// Those of the donor's names, and of everyone who's tied to them other than by a job.
-pub fn spellings(known_as: [Name], connections: [Connection]) -> List<Spelling> {
-  claim every name in known_as { result.any(it => it.letters == name.letters()) }
-
-  tied = connections.filter(it => it.tie.kind != :employer).map(it => it.name)
-  (known_as + tied).flat_map(name => name.spellings().map(letters => Spelling { name, letters }))
-}
-
-// Each text of a receipt that a name may be in, without its spaces.
-pub fn unspaced(entry: Entry) -> List<Text> {
-  in_items = (entry.in_items else []).map(it => it.letters())
-  [entry.receipt.payer.letters(), entry.receipt.memo.words.join("")] + in_items
-}
-
-// The clue that a whole name is in one of these texts, whatever runs on before or after it.
-pub fn about_letters(texts: [Text], spellings: [Spelling]) -> Clue? {
-  :has_letters_of(
-    try spellings.first_where(it => texts.any(text => text.contains(it.letters)))?.name
-  )
 }
 
 // The strongest thing that the payer's name says.
@@ -177,16 +139,6 @@ fn from_memo(memo: Memo, donor: Name, connections: [Connection]) -> Clue? {
   }
 
   if donor.has_surname_in(words) { :memo_has_surname } else { none }
-}
-
-// The clue that a payout which was put back together had the donor in its items, or someone who's
-// tied to them.
-pub fn about_items(in_items: [Name], donor: Name, connections: [Connection]) -> Clue? {
-  claim if might_be.was_linked(in_items, donor) { result is not none }
-  claim result is not some(:amount_is(_))
-
-  if in_items.first_where(it => it.pays_as(donor)) is some(name) { return :was_in_items(name) }
-  :was_in_items(try in_items.first_where(it => connections.any(tied => it.pays_as(tied.name))))
 }
 
 // The clue that a receipt is the match that a pledge promised. `known_as` has the employee's names,

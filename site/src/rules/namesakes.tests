@@ -54,7 +54,7 @@ fn outcome(donors: [Text], payer: Str, amount: Amount, memo: Str = "") -> Outcom
   reading = officer.reading(kept, kept.ledger.entries[id])
   it = reading.suggestion
   Outcome {
-    shown: reading.candidates.map(shown => (shown.id, shown.clues)),
+    shown: reading.candidates.map(shown => (shown.open.id, shown.clues)),
     verdict: it.verdict,
     confidence: it.reason.confidence,
     reminded: reminders.lists(kept.ledger, [], helpers.day("2030-01-01")).overdue.to_remind.size,

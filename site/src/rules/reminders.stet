@@ -169,7 +169,7 @@ fn holds(ledger: Ledger, open: OpenPledges) -> List<Hold> {
   var found = List<Hold>()
   for id, entry in ledger.entries {
     if not entry.is_waiting() { continue }
-    found.push(Hold { id, beside: candidates.find(entry, open).map(it => it.id) })
+    found.push(Hold { id, beside: candidates.find(entry, open).map(it => it.open.id) })
   }
 
   found
@@ -177,7 +177,7 @@ fn holds(ledger: Ledger, open: OpenPledges) -> List<Hold> {
 
 // A receipt that might be for one of a donor's pledges holds back the reminders for the others too,
 // whichever of the donor's names they're under.
-fn waiting_from(donor: [Name], waiting: [Hold], open: [OpenPledge]) -> List<ReceiptId> {
+fn waiting_from(donor: [Name], waiting: [Hold], open: [Frozen<OpenPledge>]) -> List<ReceiptId> {
   claim result.is_empty() == holds_none(donor, waiting, open)
 
   theirs = open.filter(it => it.pledge.terms.donor.is_one_of(donor)).map(it => it.id)
@@ -221,7 +221,7 @@ spec fn is_beside_none(donor: Name, ledger: Ledger, known_ties: [Tie]) -> Bool {
 spec fn shows_none(donor: [Name], ledger: Ledger, open: OpenPledges) -> Bool {
   every _, entry in ledger.entries {
     if entry.is_waiting() {
-      not candidates.find(entry, open).any(it => it.pledge.terms.donor.is_among(donor))
+      not candidates.find(entry, open).any(it => it.open.pledge.terms.donor.is_among(donor))
     }
   }
 }

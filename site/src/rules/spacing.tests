@@ -91,7 +91,7 @@ fn outcome(take kept: Book, arrived: Receipt) -> Outcome {
     .map(it => { (it.name.key.replace(" ", ""), it.gifts[0].role) })
 
   Outcome {
-    shown: reading.candidates.map(it => (it.id, it.clues)),
+    shown: reading.candidates.map(it => (it.open.id, it.clues)),
     suggested,
     to_remind: lists.overdue.to_remind.map(it => it.id),
     thanked: thanked.sorted_by(it => it.0),

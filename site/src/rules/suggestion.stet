@@ -91,8 +91,10 @@ fn stray_match(
 ) -> Reason? {
   newly_matched = employees.filter(it => verdict.matches.any(part => part.employee == it.name))
   for it in candidates {
-    if it.pledge.terms.matching is none { continue }
-    if verdict.toward(it.id) > 0 and matching.says_match_for(receipt) and not it.is_named_match() {
+    if it.open.pledge.terms.matching is none { continue }
+    if verdict.toward(it.open.id) > 0
+        and matching.says_match_for(receipt)
+        and not it.is_named_match() {
       return :whose_match
     }
 
@@ -109,7 +111,7 @@ fn stray_match(
 // Whether the payer may be either of two people, as "John Roy" may be the father or the son.
 fn fits_two_donors(candidates: [Candidate]) -> Bool {
   fitting = candidates.filter(it => it.has_payers_name())
-  donors = names.without_repeats(fitting.map(it => it.pledge.terms.donor))
+  donors = names.without_repeats(fitting.map(it => it.open.pledge.terms.donor))
   donors.any(donor => donors.any(other => donor.is_namesake_of(other)))
 }
 
@@ -218,8 +220,8 @@ fn reported_match(receipt: Receipt, candidates: [Candidate], employee: Name) -> 
 fn paying_matches(promised: [Candidate], amount: Amount) -> Verdict {
   claim is_within(result, amount, promised)
 
-  in_turn = promised.sorted_by(it => (not it.has_fitting_amount(), it.next_due(), Int(it.id)))
-  paying_in_turn(in_turn, amount, it => it.pledge.outstanding())
+  in_turn = promised.sorted_by(it => (not it.has_fitting_amount(), it.next_due(), Int(it.open.id)))
+  paying_in_turn(in_turn, amount, it => it.open.pledge.outstanding())
 }
 
 fn prefer(edit candidates: List<Candidate>, is_preferred: fn(Candidate) -> Bool) {
@@ -248,7 +250,7 @@ fn is_theirs(candidate: Candidate, receipt: Receipt, is_payroll: Bool) -> Bool {
 
 // Whether this is the promise of a match for one employee, when the memo names others.
 fn is_for_another(candidate: Candidate, matched: [Employee]) -> Bool {
-  promised_for = candidate.pledge.terms.matching else return false
+  promised_for = candidate.open.pledge.terms.matching else return false
   matched.any(it => it.is_in_memo) and not matched.any(it => promised_for.is_one_of(it.known_as))
 }
 
@@ -298,9 +300,9 @@ fn paying_what_was_due(receipt: Receipt, theirs: [Candidate]) -> Verdict? {
 
   for way in clues.by_what_was_due {
     for sum in theirs.filter_map(it => it.sum()) {
-      parts = theirs.filter(it => sum.parts.has(it.id))
-      if parts.sum(it => way.on(it.pledge, receipt)) == receipt.amount {
-        return paying_in_turn(parts, receipt.amount, it => way.on(it.pledge, receipt))
+      parts = theirs.filter(it => sum.parts.has(it.open.id))
+      if parts.sum(it => way.on(it.open.pledge, receipt)) == receipt.amount {
+        return paying_in_turn(parts, receipt.amount, it => way.on(it.open.pledge, receipt))
       }
     }
   }
@@ -315,7 +317,7 @@ fn next_installments(theirs: [Candidate]) -> List<Payment> {
   for at, it in theirs {
     invariant every id: PledgeId { sum_toward(payments, id) <= owed_on(theirs[..at], id) }
 
-    payments += paying(it, it.pledge.next_installment()?.unpaid else 0).payments
+    payments += paying(it, it.open.pledge.next_installment()?.unpaid else 0).payments
   }
 
   payments
@@ -339,9 +341,9 @@ fn inexact(receipt: Receipt, theirs: [Candidate], matched: [Employee]) -> Sugges
   in_turn = theirs.sorted_by(it => not it.fits_if_paid_ahead())
   verdict = paying_in_turn(in_turn, receipt.amount, it => {
     if has_extra {
-      Reckoning.due_within_21_days.on(it.pledge, receipt)
+      Reckoning.due_within_21_days.on(it.open.pledge, receipt)
     } else {
-      it.pledge.outstanding()
+      it.open.pledge.outstanding()
     }
   })
 
@@ -369,17 +371,18 @@ fn hunch(receipt: Receipt, candidates: [Candidate]) -> Suggestion {
 
   Suggestion {
     verdict: Verdict {},
-    reason: if candidates.all(it => it.only_holds_reminder()) { :no_clues } else { :weak_clues },
+    reason: if candidates.all(it => it.is_only_anothers_match()) { :no_clues } else { :weak_clues },
   }
 }
 
 fn paying(candidate: Candidate, money: Money) -> Verdict {
   amount = Amount.of(money) else return Verdict {}
-  Verdict { payments: [Payment { pledge: candidate.id, amount }] }
+  Verdict { payments: [Payment { pledge: candidate.open.id, amount }] }
 }
 
 fn paying_in_turn(candidates: [Candidate], money: Money, owed: fn(Candidate) -> Money) -> Verdict {
-  spec is_fair = money >= 0 and every it in candidates { 0 <= owed(it) <= it.pledge.outstanding() }
+  spec is_fair = money >= 0
+    and every it in candidates { 0 <= owed(it) <= it.open.pledge.outstanding() }
   claim if is_fair { is_within(result, money, candidates) }
 
   var verdict = Verdict {}, left = money

@@ -126,7 +126,8 @@ test "the ledger accepts every suggestion, and no candidate's donor is reminded"
       check_from(payers[payer % payers.size], amount, "2026-04-10", memos[memo % memos.size])
     id = ledger.add_receipt(arrived)
     to_remind = reminders.lists(ledger, known_ties(), helpers.day("2030-01-01")).overdue.to_remind
-    expect not found_for(arrived, ledger).any(it => to_remind.any(overdue => overdue.id == it.id))
+    expect not found_for(arrived, ledger)
+      .any(it => to_remind.any(overdue => overdue.id == it.open.id))
     ledger.decide(id, suggested(arrived, ledger).verdict)
   }
 }
@@ -167,7 +168,7 @@ test "a stranger's match is new only beyond what's promised for those whom its m
   arrived = check_from("Harbor Charitable", amount, memo: "{opening} {chosen.join(" and ")}")
   id = ledger.add_receipt(arrived)
   to_remind = reminders.lists(ledger, known_ties(), helpers.day("2030-01-01")).overdue.to_remind
-  shown = found_for(arrived, ledger).map(it => it.id)
+  shown = found_for(arrived, ledger).map(it => it.open.id)
   expect meant.all(it => shown.has(it)) and not to_remind.any(it => meant.has(it.id))
 
   (before, owed) = (ledger.raised(), meant.sum(it => ledger.pledges[it].outstanding()))
@@ -256,8 +257,8 @@ test "a name in the possessive gives the clues and the suggestion that the plain
     for ending in ["'s", "’s", "'S", "’S"] {
       owner = "{person}{ending}"
       possessive = check_from(payer.replace("*", owner), 250, memo: memo.replace("*", owner))
-      expect found_for(possessive, ledger).map(it => (it.id, it.clues))
-        == found_for(plain, ledger).map(it => (it.id, it.clues))
+      expect found_for(possessive, ledger).map(it => (it.open.id, it.clues))
+        == found_for(plain, ledger).map(it => (it.open.id, it.clues))
       expect suggested(possessive, ledger) == suggested(plain, ledger)
     }
   }
@@ -319,7 +320,7 @@ test "an amount is a clue just when one promise expects it, or all of a donor's 
     })
 
     arrived = check_from("Harbor Charitable", Money.units(cents), "2026-04-10")
-    expect found_for(arrived, ledger).map(it => Int(it.id)).sorted()
+    expect found_for(arrived, ledger).map(it => Int(it.open.id)).sorted()
       == expected.map(it => Int(it.id))
     reason: Reason = if expected.is_empty() { :no_clues } else { :weak_clues }
     expect suggested(arrived, ledger) == Suggestion { verdict: Verdict {}, reason }
@@ -400,8 +401,8 @@ test "a promise under an initial is part of the sum for each donor whom it could
   jo = ledger.add_pledge(terms("Jo Kim", 300))
   either = ledger.add_pledge(terms("J. Kim", 500))
   jan = ledger.add_pledge(terms("Jan Kim", 200))
-  expect found_for(check_from("Harbor", 800), ledger).map(it => it.id) == [jo, either]
-  expect found_for(check_from("Harbor", 700), ledger).map(it => it.id) == [either, jan]
+  expect found_for(check_from("Harbor", 800), ledger).map(it => it.open.id) == [jo, either]
+  expect found_for(check_from("Harbor", 700), ledger).map(it => it.open.id) == [either, jan]
 }
 
 const wordings: List<Text> = [

@@ -4,6 +4,7 @@ import ../desk
 import ../rules/candidates { Candidate }
 import ../rules/clues { Clue }
 import ../rules/draft { Purpose }
+import ../rules/hints { Hint }
 import ../rules/matching { Employee }
 import ../rules/receipt { Receipt }
 import ../rules/suggestion { Reading }
@@ -12,9 +13,7 @@ import ./show
 import ./timeline { Timeline }
 import ./wording
 
-// More cards than this wait behind a button, unless they're in the verdict or were before, were
-// in its items, were held by it before a correction, have a name that it runs together, are a
-// promised match that the memo names, or make up the first sum that the receipt is equal to.
+// More cards than this wait behind a button, unless they're in the verdict or are never hidden.
 const most_shown = 3
 
 pub view Candidates(receipt: Receipt, reading: Reading) {
@@ -25,17 +24,11 @@ pub view Candidates(receipt: Receipt, reading: Reading) {
   live pledges = picked_by_hand(reading.candidates) + reading.candidates
   live shown_employees =
     shortlist(@employees, @shows_all, it => desk.draft.has(:match_for(it.name)))
-  live summed = reading.candidates.filter_map(it => it.sum()).first()?.parts else []
+  live never_hidden = candidates.never_hidden(reading.candidates)
   live shown_pledges = shortlist(
     @pledges,
     @shows_all,
-    it => desk.draft.has(:pledge(it.id))
-      or it.was_linked()
-      or it.was_in_items()
-      or it.was_kept_beside()
-      or it.has_letters_of_name()
-      or it.is_named_match()
-      or @summed.has(it.id),
+    it => desk.draft.has(:pledge(it.open.id)) or @never_hidden.has(it.open.id),
   )
   live hidden = @employees.size + @pledges.size - @shown_employees.size - @shown_pledges.size
 
@@ -48,7 +41,7 @@ pub view Candidates(receipt: Receipt, reading: Reading) {
     if @matches_first {
       <MatchCards employees={@shown_employees} receipt={receipt}/>
     }
-    for candidate in @shown_pledges { <PledgeCard candidate={candidate}/> }
+    for candidate in @shown_pledges key candidate.open.id { <PledgeCard candidate={candidate}/> }
     if not @matches_first {
       <MatchCards employees={@shown_employees} receipt={receipt}/>
     }
@@ -74,17 +67,17 @@ fn shortlist<T: Copy + Owned>(items: [T], shows_all: Bool, must_show: fn(T) -> B
 // The pledges that are in the verdict though no clue points to them.
 fn picked_by_hand(found: [Candidate]) -> List<Candidate> {
   picked = desk.open_pledges.all.filter(
-    it => desk.draft.has(:pledge(it.id)) and not found.any(other => other.id == it.id)
+    it => desk.draft.has(:pledge(it.id)) and not found.any(other => other.open.id == it.id)
   )
-  picked.map(it => it.with_clues([]))
+  picked.map(it => Candidate { open: it, clues: [] })
 }
 
 view PledgeCard(candidate: Candidate) {
-  live pledge = candidate.pledge
+  live pledge = candidate.open.pledge
 
   <article
     class="sheet option"
-    class.linked={desk.draft.has(:pledge(candidate.id))}
+    class.linked={desk.draft.has(:pledge(candidate.open.id))}
     aria-label="Promise by {@pledge.terms.donor.text}"
   >
     <header>
@@ -98,7 +91,7 @@ view PledgeCard(candidate: Candidate) {
         </span>
       }
     </header>
-    <Timeline pledge={@pledge} arriving={desk.draft.verdict().toward(candidate.id)}/>
+    <Timeline pledge={@pledge} arriving={desk.draft.verdict().toward(candidate.open.id)}/>
     <ul class="clues">
       for index, clue in candidate.clues key index {
         <li><Icon name={icon_for(clue)}/>{wording.clue(clue)}</li>
@@ -109,7 +102,7 @@ view PledgeCard(candidate: Candidate) {
         "A match doesn’t pay the employee’s promise. Link this only if it came out of their pay."
       </p>
     }
-    <Buttons purpose={:pledge(candidate.id)} what="{@pledge.terms.donor.text}’s promise"/>
+    <Buttons purpose={:pledge(candidate.open.id)} what="{@pledge.terms.donor.text}’s promise"/>
   </article>
 }
 
@@ -162,12 +155,21 @@ view Buttons(purpose: Purpose, what: Str) {
 
 fn icon_for(clue: Clue) -> icons.Drawing {
   match clue {
-    :payer_is_tied(_) | :payer_resembles(_) | :payer_is_go_between => icons.users
-    :payer_is(_) | :payer_is_anonymous | :resembles_other_name(_) | :has_letters_of(_) => icons.user
+    :payer_is_tied(_) | :payer_resembles(_) => icons.users
+    :payer_is(_) | :payer_is_anonymous => icons.user
     :memo_names(_) | :memo_has_surname | :memo_says_match(_, _) => icons.pen_line
-    :report_says_match(_, _) | :matches_their_gift | :was_in_items(_) => icons.list_tree
+    :report_says_match(_, _) | :matches_their_gift => icons.list_tree
     :amount_is(_) | :amount_is_paid_ahead | :amount_is_sum(_) => icons.equal
-    :was_linked | :was_kept_beside => icons.link
+    :hint(hint) => icon_for_hint(hint)
     :on_schedule(_) => icons.calendar
+  }
+}
+
+fn icon_for_hint(hint: Hint) -> icons.Drawing {
+  match hint {
+    :was_linked | :was_kept_beside => icons.link
+    :was_in_items(_) => icons.list_tree
+    :has_letters_of(_) | :resembles_other_name(_) => icons.user
+    :payer_is_go_between => icons.users
   }
 }

@@ -1,6 +1,7 @@
 // Clues and verdicts, put into words.
 import ../rules/clues { Clue, Reckoning, Sum }
 import ../rules/draft { Problem }
+import ../rules/hints { Hint }
 import ../rules/matching { Employee }
 import ../rules/money { Money }
 import ../rules/names { Likeness }
@@ -14,23 +15,29 @@ pub fn clue(it: Clue) -> Text {
     :payer_is_tied(connection) => of_connection(connection)
     :payer_resembles(connection) => "The payer’s name is a little like {connection.name.text}"
     :payer_is_anonymous => "The payer has no name, so it could be anyone"
-    :payer_is_go_between => "The payer passes on other people’s money, so it could be anyone’s"
     :memo_names(name) => "The memo names {name.text}"
     :memo_has_surname => "The memo has their surname"
     :memo_says_match(employee, _) => "The memo calls it a match for {employee.text}"
     :report_says_match(employee, _) => "The report calls it a match for {employee.text}"
     :matches_their_gift => "The report calls it a match for this donor"
-    :resembles_other_name(name) => "It has some of {name.text}, which is their other name"
-    :has_letters_of(name) => "It has {name.text}, run together with other letters"
     :amount_is(way) => of_reckoning(way)
     :amount_is_paid_ahead => of_reckoning(:due_within_30_days)
     :amount_is_sum(sum) => of_sum(sum)
-    :was_linked => "You linked it to this donor before"
-    :was_in_items(name) => "{name.text} was in its items, before it was put back together"
-    :was_kept_beside => "It held their reminders before a name on a pledge was corrected"
+    :hint(hint) => of_hint(hint)
     :on_schedule(0) => "Arrived on the day that it was due"
     :on_schedule(days) if days > 0 => "Arrived {days.with_noun("day", "days")} after it was due"
     :on_schedule(days) => "Arrived {(-days).with_noun("day", "days")} before it was due"
+  }
+}
+
+fn of_hint(hint: Hint) -> Text {
+  match hint {
+    :was_linked => "You linked it to this donor before"
+    :was_in_items(name) => "{name.text} was in its items, before it was put back together"
+    :has_letters_of(name) => "It has {name.text}, run together with other letters"
+    :resembles_other_name(name) => "It has some of {name.text}, which is their other name"
+    :payer_is_go_between => "The payer passes on other people’s money, so it could be anyone’s"
+    :was_kept_beside => "It held their reminders before a name on a pledge was corrected"
   }
 }
 

@@ -10,11 +10,11 @@ spec fn is_whole_queue(waiting: [Hold], ledger: Ledger, open: OpenPledges) -> Bo
     ledger.entries.get(it.id) is some(entry)
       and entry.is_waiting()
       and candidates.find(entry, open) returns _
-      and it.beside == candidates.find(entry, open).map(shown => shown.id)
+      and it.beside == candidates.find(entry, open).map(shown => shown.open.id)
   }
 }
 
-spec fn holds_none(donor: [Name], waiting: [Hold], open: [OpenPledge]) -> Bool {
+spec fn holds_none(donor: [Name], waiting: [Hold], open: [Frozen<OpenPledge>]) -> Bool {
   every hold in waiting {
     every it in open {
       not (it.pledge.terms.donor.is_among(donor) and hold.beside.has(it.id))
@@ -32,8 +32,8 @@ proof fn holds_follow_the_queue(donor: [Name], waiting: [Hold], ledger: Ledger, 
 proof fn only_the_shown_are_held(
   donor: [Name],
   waiting: [Hold],
-  open: [OpenPledge],
-  shown: [OpenPledge],
+  open: [Frozen<OpenPledge>],
+  shown: [Frozen<OpenPledge>],
 ) {
   require identical(shown, open.filter(it => waiting.any(hold => hold.beside.has(it.id))))
   claim holds_none(donor, waiting, shown) == holds_none(donor, waiting, open)
@@ -68,7 +68,7 @@ proof fn what_might_be_theirs_is_shown(
 }
 
 spec fn is_shown(entry: Entry, donor: [Name], open: OpenPledges) -> Bool {
-  candidates.find(entry, open).any(it => it.pledge.terms.donor.is_among(donor))
+  candidates.find(entry, open).any(it => it.open.pledge.terms.donor.is_among(donor))
 }
 
 proof fn clues_to_one_are_shown(
