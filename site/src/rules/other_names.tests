@@ -8,6 +8,7 @@ import ./pledge { Terms }
 import ./receipt { PledgeId, Receipt }
 import ./names
 import ./matching
+import ./words { words_in }
 
 const her_names: List<Text> = ["Ann Lee", "Ann Smith", "Nan Moss"]
 const one_name: List<Text> = ["Ann Lee", "Ann Lee", "Ann Lee"]
@@ -77,7 +78,7 @@ test "whatever holds her under one name holds her under several" (drawn: Drawn, 
   }
 
   // One word of any of her names is enough, though no promise is under it.
-  [first, last] = names.words_in(her_names[which]) else panic("each name has two words")
+  [first, last] = words_in(her_names[which]) else panic("each name has two words")
   for arrived in [check_from("{first} Pike", 7), check_from("Harbor", 7, memo: "Mrs {last}")] {
     expect held_by(several, arrived) == held_by(one, check_from("Harbor", 7, memo: "Mrs Lee"))
   }

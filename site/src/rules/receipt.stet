@@ -2,6 +2,7 @@
 import ./money { Amount, Fees, Money }
 import ./names { Name }
 import ./pledge { Day }
+import ./words { plain_words_in, words_in }
 
 pub type PledgeId = distinct Int
 pub type ReceiptId = distinct Int
@@ -28,19 +29,19 @@ pub type Memo {
   pub readonly words: List<Text>,
   pub readonly name_words: List<Text>,
 }
-  claim @text.trim() == @text and @own_words == names.words_in(@text)
+  claim @text.trim() == @text and @own_words == words_in(@text)
 
 pub fn Memo.of(written: Str, cells: [Cell] = [], employee: Name? = none) -> Memo {
   claim every word in result.words { result.name_words.has(word) }
   claim every cell in cells {
-    every word in names.words_in(cell.text) { result.words.has(word) }
+    every word in words_in(cell.text) { result.words.has(word) }
   }
 
-  own_words = names.words_in(written.trim())
+  own_words = words_in(written.trim())
   var rest = cells.map(cell => cell.text)
   if employee is some(it) { rest.push("Match for {it.text}") }
-  words = own_words + rest.flat_map(text => names.words_in(text))
-  plain = names.plain_words_in(written) + rest.flat_map(text => names.plain_words_in(text))
+  words = own_words + rest.flat_map(text => words_in(text))
+  plain = plain_words_in(written) + rest.flat_map(text => plain_words_in(text))
   name_words: List<Text> = if plain == words { words } else { words + [""] + plain }
   Memo { text: written.trim(), cells, employee, own_words, words, name_words }
 }

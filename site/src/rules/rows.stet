@@ -2,9 +2,9 @@
 import csv
 import time { Date }
 import unicode
-import ./names
 import ./pledge { Day }
 import ./receipt { Cell }
+import ./words { words_in }
 
 pub type Column =
   | name
@@ -67,7 +67,7 @@ fn as_written(cell: Str) -> Text { csv.unescape_formula(cell.trim()) }
 
 // `headings_of` has commas between a column's headings, and is blank for one that isn't read.
 pub fn find_columns(written: [Text], headings_of: fn(Column) -> Text) -> Places {
-  headings = written.map(heading => names.words_in(heading).join(" "))
+  headings = written.map(heading => words_in(heading).join(" "))
   var places = Places()
   for column in Column.all {
     known_as = headings_of(column)

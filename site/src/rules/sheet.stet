@@ -7,6 +7,7 @@ import ./names { Name }
 import ./pledge { Cadence, InstallmentCount, Terms }
 import ./receipt { Memo, Receipt }
 import ./rows { Column, Places, Reading, Row, Unreadable }
+import ./words { words_in }
 
 pub type Kind = receipts | pledges
 pub type Item = receipt(Receipt) | pledge(Terms)
@@ -76,7 +77,7 @@ fn item_in(row: Row, kind: Kind) -> Item {
 }
 
 fn read_cadence(written: Str) -> Cadence? {
-  match names.words_in(written).join("")[..] {
+  match words_in(written).join("")[..] {
     "monthly" => :monthly
     "quarterly" => :quarterly
     "halfyearly" | "semiannual" | "semiannually" => :half_yearly

@@ -3,13 +3,13 @@ import ./book { Book }
 import ./clues { Clue }
 import ./helpers { book_of, check_from, name, terms, tie, to_match }
 import ./money { Amount }
-import ./names
 import ./officer { is_held }
 import ./receipt { PledgeId, Receipt, Verdict }
 import ./reminders
 import ./suggestion { Suggestion }
 import ./thanks
 import ./ties
+import ./words { words_in }
 
 fn example() -> Book {
   var made = book_of([])
@@ -187,8 +187,8 @@ test "a whole name holds its donor and links nothing, whatever runs on before or
       expect officer.held_by(kept, arrived) == [1]
 
       // A word of the name that stands alone, even respaced or misspelled, is a clue that may link.
-      if names.words_in(known).any(word => names.words_in(written).has(word)) { continue }
-      if name(known).respaced_in(names.words_in(written)).size > 0 { continue }
+      if words_in(known).any(word => words_in(written).has(word)) { continue }
+      if name(known).respaced_in(words_in(written)).size > 0 { continue }
       if name(written).likeness(name(known)) != :unlike { continue }
       it = officer.suggested(kept, arrived)
       expect it.verdict == Verdict {} and it.reason.confidence == :unsure
