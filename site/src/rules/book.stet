@@ -68,7 +68,7 @@ pub fn Book.set_thanked(edit self, id: ReceiptId, person: Name, is_thanked: Bool
   entry = copy (@ledger.entries.get(id) else fail Refusal.gone)
   main = MainNames.of(@ties)
   for name in (entry.verdict?.to_thank else []) + entry.thanked {
-    if main.are_one(name, person) { @ledger.set_thanked(id, name, is_thanked) }
+    if main.have_one_main_name(name, person) { @ledger.set_thanked(id, name, is_thanked) }
   }
 }
 
@@ -100,6 +100,6 @@ pub fn Book.has_pledge_like(self, terms: Terms) -> Bool {
   @ledger.pledges.any((_, it) => {
     it.terms.amount == terms.amount
       and it.terms.matching?.key == terms.matching?.key
-      and it.terms.donor.is_one_of(known_as)
+      and it.terms.donor.is_like_one_of(known_as)
   })
 }

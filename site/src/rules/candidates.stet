@@ -135,7 +135,7 @@ fn owed_by(donor: [Name], ledger: Ledger) -> Map<PledgeId, Pledge> {
       might_be.open_promises(donor, ledger),
     )
 
-    if pledge.outstanding() > 0 and pledge.terms.donor.is_one_of(donor) { theirs[id] = pledge }
+    if pledge.outstanding() > 0 and pledge.terms.donor.is_like_one_of(donor) { theirs[id] = pledge }
   }
 
   theirs

@@ -50,7 +50,7 @@ pub table Hint.is_never_hidden(self) -> Bool {
 pub fn about(open: OpenPledge, entry: Entry, texts: [Text], might_be_payout: Bool) -> List<Hint> {
   known_as = open.donor_names
   var found = List<Hint>()
-  if entry.linked_to.any(name => name.is_one_of(known_as)) { found.push(:was_linked) }
+  if entry.linked_to.any(name => name.is_like_one_of(known_as)) { found.push(:was_linked) }
   if entry.in_items is some(people)
       and among_items(people, open.pledge.terms.donor, open.connections) is some(name) {
     found.push(:was_in_items(name))
@@ -62,7 +62,7 @@ pub fn about(open: OpenPledge, entry: Entry, texts: [Text], might_be_payout: Boo
   }
 
   if might_be_payout { found.push(:payer_is_go_between) }
-  if entry.kept_beside is some(donors) and donors.any(name => name.is_one_of(known_as)) {
+  if entry.kept_beside is some(donors) and donors.any(name => name.is_like_one_of(known_as)) {
     found.push(:was_kept_beside)
   }
 

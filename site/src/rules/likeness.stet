@@ -1,5 +1,39 @@
-// How alike two names are.
+// How alike two names are. To ask "is this the same person?", go by where the names came from:
+//
+// - Both are the officer's, as on pledges, ties and links: `a.is_like(b)`.
+// - One is from a statement or a report: `payer.pays_as(known)`.
+// - The answer merges or drops one of them, as in a list to thank: a guess could lose someone, so
+//   compare each `key`, or ask `MainNames.have_one_main_name` in ties.stet.
+// - One is somewhere in a memo: see mentions.stet.
+//
+// Nothing in this file knows of Ties. To count someone's noted names too, get them from
+// `ties.all_names`, and ask of each. names.tests has a table of how the answers differ.
 part of names
+
+// Whether the two are very likely one donor, as "Dr. E. Whitfield" and "Eleanor Whitfield" are.
+pub fn Name.is_like(self, other: Name) -> Bool { @likeness(other) is :same | :variant }
+
+// Whether this `is_like` any of the names that one donor goes by.
+pub fn Name.is_like_one_of(self, known_as: [Name]) -> Bool {
+  claim result == @is_among(known_as)
+
+  known_as.any(it => @is_like(it))
+}
+
+// The same, for a claim.
+pub spec fn Name.is_among(self, known_as: [Name]) -> Bool {
+  known_as.has(self) or any it in known_as { @is_like(it) }
+}
+
+// Whether this payer `is_like` the other, once it's spaced as that is and read past a possessive.
+// So "J O NEIL" pays as John O'Neil, and "Ann Lee's Fund" as Ann Lee. The payer has to come first.
+pub fn Name.pays_as(self, other: Name) -> Bool { @likeness_as_payer(other) is :same | :variant }
+
+// Like `pays_as`, but it doesn't read past a possessive. It's for asking whether someone is on a
+// list of people already, where Ann Lee's Fund isn't Ann Lee herself.
+pub fn Name.is_like_in_any_spacing(self, other: Name) -> Bool {
+  @likeness_in_any_spacing(other) is :same | :variant
+}
 
 // From the least alike to the most.
 pub type Likeness = unlike | shared_word | shared_surname | variant | same
@@ -92,20 +126,6 @@ fn Name.is_middle_initial(self, word: Text) -> Bool {
   @words.count(it => it == word) > openings.count(it => it == word)
 }
 
-// Whether the two are very likely one donor, as "Dr. E. Whitfield" and "Eleanor Whitfield" are.
-pub fn Name.is_like(self, other: Name) -> Bool { @likeness(other) is :same | :variant }
-
-// Whether this is very likely the donor who goes by all of these.
-pub fn Name.is_one_of(self, known_as: [Name]) -> Bool {
-  claim result == @is_among(known_as)
-
-  known_as.any(it => @is_like(it))
-}
-
-pub spec fn Name.is_among(self, known_as: [Name]) -> Bool {
-  known_as.has(self) or any it in known_as { @is_like(it) }
-}
-
 // This payer's name with the spaces that `other` has, or none if that changes nothing. Its text
 // stays as it was written, so it's for comparing, and not for saving.
 pub fn Name.spaced_as(self, other: Name) -> Name? {
@@ -123,11 +143,6 @@ pub fn Name.spaced_as_one_of(self, known: [Name]) -> Name {
   }
 
   self
-}
-
-// Whether this payer is very likely `other`, however a bank has spaced the name.
-pub fn Name.is_like_in_any_spacing(self, other: Name) -> Bool {
-  @likeness_in_any_spacing(other) is :same | :variant
 }
 
 fn Name.likeness_in_any_spacing(self, other: Name) -> Likeness {
@@ -159,9 +174,6 @@ pub fn Name.likeness_as_payer(self, other: Name) -> Likeness {
   if @possessors.is_empty() { return as_written }
   closer(as_written, @without_possessives(except: other.words).likeness_in_any_spacing(other))
 }
-
-// Whether this payer is very likely `other`.
-pub fn Name.pays_as(self, other: Name) -> Bool { @likeness_as_payer(other) is :same | :variant }
 
 pub fn Name.shares_a_surname_with(self, other: Name) -> Bool {
   @has_family_name_in(other.all_words) or other.has_family_name_in(@all_words)

@@ -38,7 +38,10 @@ pub fn employees(receipt: Receipt, ledger: Ledger, known_ties: [Tie]) -> List<Em
     named_otherwise =
       noted.filter(it => it.is_spelled_out_in(words)).flat_map(it => ties.all_names(known_ties, it))
     for donor in donors(ledger) {
-      if not donor.is_spelled_out_in(words) and not donor.is_one_of(named_otherwise) { continue }
+      if not donor.is_spelled_out_in(words) and not donor.is_like_one_of(named_otherwise) {
+        continue
+      }
+
       if named.any(it => it.is_namesake_of(donor)) { continue }
       is_new = ties.all_names(known_ties, donor).all(name => {
         not receipt.payer.pays_as(name) and not people.any(it => name.is_like_in_any_spacing(it))
@@ -79,14 +82,14 @@ pub fn donors(ledger: Ledger) -> List<Name> {
 fn unmatched(known_as: [Name], ledger: Ledger) -> Money {
   var left: Money = 0
   for _, pledge in ledger.pledges {
-    if pledge.terms.donor.is_one_of(known_as) { left += pledge.paid }
-    if pledge.terms.matching?.is_one_of(known_as) == true { left -= pledge.counted() }
+    if pledge.terms.donor.is_like_one_of(known_as) { left += pledge.paid }
+    if pledge.terms.matching?.is_like_one_of(known_as) == true { left -= pledge.counted() }
   }
 
   for _, entry in ledger.entries {
     verdict = entry.verdict else continue
     if known_as.any(it => entry.receipt.payer.pays_as(it)) { left += entry.new_gift() }
-    left -= verdict.matches.filter(it => it.employee.is_one_of(known_as)).sum(it => it.amount)
+    left -= verdict.matches.filter(it => it.employee.is_like_one_of(known_as)).sum(it => it.amount)
   }
 
   max(left, 0)

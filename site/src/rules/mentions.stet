@@ -1,5 +1,6 @@
-// Finds a name in other text, such as a memo. That's read past a suffix or a middle initial, so it
-// doesn't tell father from son.
+// Finds a name in other text, such as a memo. To ask whether the text names someone, start with
+// `is_mentioned_in`. It reads past a suffix or a middle initial, so it doesn't tell father from
+// son.
 part of names
 
 // The words of this name that some text has, but split or run together.

@@ -47,7 +47,7 @@ spec fn is_same_payer(a: Name, b: Name) -> Bool {
 // Who passed this on, if it's an item of someone else's payout.
 pub spec fn passed_on_by(item: Entry, ledger: Ledger, known_ties: [Tie]) -> Name? {
   payer = ledger.payouts.get(try item.payout)?.entry.receipt.payer else return none
-  if ties.are_one(known_ties, payer, item.receipt.payer) { none } else { payer }
+  if ties.are_one_payer(known_ties, payer, item.receipt.payer) { none } else { payer }
 }
 
 // These include the ones under other forms of the donor's names.

@@ -1,4 +1,5 @@
-import ./helpers { name }
+import ./helpers { name, tie }
+import ./ties { MainNames }
 
 fn likeness(a: Str, b: Str) -> Likeness { name(a).likeness(name(b)) }
 
@@ -64,4 +65,30 @@ test "relatives with similar first names aren't taken for one person" {
   expect likeness("J. Whitfield", "Eleanor J. Whitfield") == :shared_surname
   expect likeness("WHITFIELD E J", "Eleanor Whitfield") == :variant
   expect likeness("Olga Ivanova", "Pavel Ivanov") == :shared_surname
+}
+
+// Which of the ways of asking take these two for one person.
+fn who_agrees(written: Str, known: Str) -> Text {
+  (a, b) = (name(written), name(known))
+  known_ties = [tie("Nan Moss", :other_name, "Ann Lee"), tie("Mrs. John Roy", :spouse, "John Roy")]
+  answers = [
+    ("like", a.is_like(b)),
+    ("spacing", a.is_like_in_any_spacing(b)),
+    ("pays", a.pays_as(b)),
+    ("payer", ties.are_one_payer(known_ties, a, b)),
+    ("main", MainNames.of(known_ties).have_one_main_name(a, b)),
+  ]
+
+  answers.filter(it => it.1).map(it => it.0).join(" ")
+}
+
+test who_agrees {
+  "ANN LEE.", "Ann Lee"       => "like spacing pays payer main"
+  "A. Lee", "Ann Lee"         => "like spacing pays payer"
+  "Mrs. John Roy", "John Roy" => "like spacing pays"
+  "J O NEIL", "John O'Neil"   => "spacing pays payer"
+  "Ann Lee's Fund", "Ann Lee" => "pays payer"
+  "Ann Lee", "Ann Lee's Fund" => "payer"
+  "Nan Moss", "Ann Lee"       => "payer main"
+  "Amy Lee", "Ann Lee"        => ""
 }

@@ -34,7 +34,7 @@ pub fn go_betweens(ledger: Ledger, known_ties: [Tie]) -> List<Name> {
   var found = List<Name>()
   for _, entry in ledger.entries {
     payer = ledger.payout_of(entry)?.payer else continue
-    if not found.has(payer) and not ties.are_one(known_ties, payer, entry.receipt.payer) {
+    if not found.has(payer) and not ties.are_one_payer(known_ties, payer, entry.receipt.payer) {
       found += ties.all_names(known_ties, payer)
         + ties.all_names(known_ties, payer.without_references())
       prove found.has(payer)

@@ -145,7 +145,7 @@ pub fn Entry.has_thanked(self, name: Name) -> Bool { @thanked.any(it => it.key =
 // Whatever it remembered of the donor who `was` on a pledge, it remembers of the one who is `now`.
 // It keeps the old name too, which their other pledges may still have.
 pub fn Entry.follow_correction(edit self, was: Name, now: Name, was_holding: Bool) {
-  if was.is_one_of(@linked_to) { @linked_to = names.without_repeats(@linked_to + [now]) }
+  if was.is_like_one_of(@linked_to) { @linked_to = names.without_repeats(@linked_to + [now]) }
 
   beside = @kept_beside else []
   if was_holding or ((@in_items else []) + beside).any(it => it.pays_as(was)) {

@@ -180,7 +180,7 @@ fn holds(ledger: Ledger, open: OpenPledges) -> List<Hold> {
 fn waiting_from(donor: [Name], waiting: [Hold], open: [Frozen<OpenPledge>]) -> List<ReceiptId> {
   claim result.is_empty() == holds_none(donor, waiting, open)
 
-  theirs = open.filter(it => it.pledge.terms.donor.is_one_of(donor)).map(it => it.id)
+  theirs = open.filter(it => it.pledge.terms.donor.is_like_one_of(donor)).map(it => it.id)
   waiting.filter(it => theirs.any(id => it.beside.has(id))).map(it => it.id)
 }
 

@@ -251,7 +251,8 @@ fn is_theirs(candidate: Candidate, receipt: Receipt, is_payroll: Bool) -> Bool {
 // Whether this is the promise of a match for one employee, when the memo names others.
 fn is_for_another(candidate: Candidate, matched: [Employee]) -> Bool {
   promised_for = candidate.open.pledge.terms.matching else return false
-  matched.any(it => it.is_in_memo) and not matched.any(it => promised_for.is_one_of(it.known_as))
+  matched.any(it => it.is_in_memo)
+    and not matched.any(it => promised_for.is_like_one_of(it.known_as))
 }
 
 // Looks for one expected amount, or several together, that the receipt is equal to.

@@ -35,7 +35,9 @@ pub fn usual_names(
 
 fn add_if_new(edit people: List<Name>, name: Name, known_ties: [Tie]) {
   known_as = ties.all_names(known_ties, name)
-  if not people.any(it => it.is_one_of(known_as) and not ties.tells_apart(known_ties, it, name)) {
+  if not people.any(
+    it => it.is_like_one_of(known_as) and not ties.tells_apart(known_ties, it, name)
+  ) {
     people.push(name)
   }
 }
@@ -107,7 +109,7 @@ pub fn people(ledger: Ledger, main: MainNames, is_thanked: Bool) -> List<Person>
 }
 
 fn has_thanked(entry: Entry, name: Name, main: MainNames) -> Bool {
-  entry.thanked.any(it => main.are_one(it, name))
+  entry.thanked.any(it => main.have_one_main_name(it, name))
 }
 
 fn role(name: Name, receipt: Receipt, verdict: Verdict, ledger: Ledger, main: MainNames) -> Role {
@@ -120,7 +122,10 @@ fn role(name: Name, receipt: Receipt, verdict: Verdict, ledger: Ledger, main: Ma
 
 // A name that's like theirs stands for them only if they aren't thanked under their own.
 fn is_thanked_as(person: Name, name: Name, verdict: Verdict, main: MainNames) -> Bool {
-  if verdict.to_thank.any(it => main.are_one(it, person)) { return main.are_one(name, person) }
+  if verdict.to_thank.any(it => main.have_one_main_name(it, person)) {
+    return main.have_one_main_name(name, person)
+  }
+
   person.is_like_in_any_spacing(name)
 }
 

@@ -95,7 +95,10 @@ pub fn MainNames.of(ties: [Tie]) -> MainNames {
 
 pub fn MainNames.name_for(self, name: Name) -> Name { @by_letters.get(name.letters()) else name }
 
-pub fn MainNames.are_one(self, a: Name, b: Name) -> Bool { @name_for(a).key == @name_for(b).key }
+// Whether Ties notes these very names as one person's. It makes no guess, so they may share a card.
+pub fn MainNames.have_one_main_name(self, a: Name, b: Name) -> Bool {
+  @name_for(a).key == @name_for(b).key
+}
 
 // Each person once, under the first of their names that comes.
 pub fn MainNames.once_each(self, people: [Name]) -> List<Name> {
@@ -104,8 +107,9 @@ pub fn MainNames.once_each(self, people: [Name]) -> List<Name> {
   first.values()
 }
 
-// Whether these are very likely one person's names.
-pub fn are_one(ties: [Tie], a: Name, b: Name) -> Bool {
+// Whether two payers are very likely one, as a payout's and its item's may be. It's `pays_as`
+// either way round, under any of the first one's noted names, unless a tie shows that they're two.
+pub fn are_one_payer(ties: [Tie], a: Name, b: Name) -> Bool {
   all_names(ties, a).any(it => it.pays_as(b) or b.pays_as(it)) and not tells_apart(ties, a, b)
 }
 

@@ -52,7 +52,9 @@ test "two have one main name just when notes of other names lead from one to the
   known = ties_of(drawn)
   main = MainNames.of(known)
   for a in cast.map(name) {
-    for b in cast.map(name) { expect main.are_one(a, b) == all_names(known, a).has(b) }
+    for b in cast.map(name) {
+      expect main.have_one_main_name(a, b) == all_names(known, a).has(b)
+    }
   }
 }
 
