@@ -7,7 +7,7 @@ import ./names { Name }
 import ./pledge { Terms }
 import ./receipt { PledgeId, ReceiptId }
 import ./reminders
-import ./sheet { Item }
+import ./sheet { Record }
 import ./ties { MainNames, Tie }
 
 pub table Currency | code: Str {
@@ -30,7 +30,7 @@ pub data Book {
   ledger: Ledger,
   ties: List<Tie>,
   is_sample: Bool = false,
-  imported: List<Item> = [],
+  imported: List<Record> = [],
 }
 
 pub Book is Json

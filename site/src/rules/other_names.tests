@@ -6,7 +6,6 @@ import ./money { Amount, Money }
 import ./officer { confirm_as_suggested, held, held_by, suggested, to_thank }
 import ./pledge { Terms }
 import ./receipt { PledgeId, Receipt }
-import ./names
 import ./matching
 import ./words { words_in }
 

@@ -27,8 +27,8 @@ data Line { items: List<Receipt>, fee: Balance }
 pub fn read(text: Str, payout: Receipt, is_month_first: Bool) -> Report {
   reading = rows.read(text, is_month_first, places_in, row => line_in(row, payout))
   Report {
-    items: reading.items.flat_map(line => line.items),
-    fees: reading.items.sum(line => Money(line.fee)),
+    items: reading.records.flat_map(line => line.items),
+    fees: reading.records.sum(line => Money(line.fee)),
     problems: reading.problems,
   }
 }

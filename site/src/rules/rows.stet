@@ -23,7 +23,7 @@ pub type Column =
 
 pub type Places = Map<Column, Size>
 
-pub data Reading<T> { items: List<T> = [], problems: List<Text> = [] }
+pub data Reading<T> { records: List<T> = [], problems: List<Text> = [] }
 pub data Unreadable { why: Text }
 
 // `others` has the cells of the columns that aren't read, unless they're blank.
@@ -33,7 +33,7 @@ pub fn read<T: Owned>(
   text: Str,
   is_month_first: Bool,
   places_in: fn([Text]) -> Places fails Unreadable,
-  item_in: fn(Row) -> T fails Unreadable,
+  record_in: fn(Row) -> T fails Unreadable,
 ) -> Reading<T> {
   var reading = Reading<T> {}
   separator = csv.guess_separator(text)
@@ -51,7 +51,7 @@ pub fn read<T: Owned>(
           return Reading { problems: ["Line {reader.line}: {why}"] }
         }
 
-        reading.items.push(item_in(row))
+        reading.records.push(record_in(row))
       } catch e {
         reading.problems.push("Line {reader.line}: {e.why}")
       }

@@ -1,9 +1,4 @@
-import json
-import ./candidates { Candidate }
-import ./helpers { book_of, check_from, name, terms, to_match }
-import ./officer
-import ./reminders
-import ./suggestion { Suggestion }
+import ./helpers { check_from, name, terms }
 
 test "receipts are read by their headings, in any order and with any separator" {
   text = each(
@@ -23,7 +18,7 @@ test "receipts are read by their headings, in any order and with any separator" 
     memo: Memo.of("roof", cells: cells),
   }
 
-  expect read_rows(text, :receipts, true) == Reading { items: [:receipt(expected)] }
+  expect read_rows(text, :receipts, true) == Reading { records: [:receipt(expected)] }
 }
 
 test "the day can come first" {
@@ -34,7 +29,7 @@ test "the day can come first" {
 test "each doubtful row is reported by its line, and the others are kept" {
   text = "Name,Date,Amount\nAnn,2026-01-01,1,250\n,2026-01-01,5\nBo,Monday,5\nCy,2026-01-01,-5\nDi,2026-01-01,5\n"
   reading = read_rows(text, :receipts, true)
-  expect reading.items.size == 1
+  expect reading.records.size == 1
   expect reading.problems == [
     "Line 2: there are more cells than headings.",
     "Line 3: there’s no name.",
@@ -48,37 +43,8 @@ test "a pledge in installments has to say how often they're due" {
   text = "Donor,Amount,First due,Installments,How often,Matching\nAnn,400,2026-01-15,4,Quarterly\nAcme,50,2026-01-15,,,Ann\nBo,9,2026-01-15,3\n"
   reading = read_rows(text, :pledges, true)
   matched = Terms { ..terms("Acme", 50, cadence: :monthly), matching: name("Ann") }
-  expect reading.items == [:pledge(terms("Ann", 400, installments: 4)), :pledge(matched)]
+  expect reading.records == [:pledge(terms("Ann", 400, installments: 4)), :pledge(matched)]
   expect reading.problems.size == 1
-}
-
-test "statements that overlap add each receipt once, but twins within one are both kept" {
-  (ann, bo) = (Item.receipt(check_from("Ann", 5)), Item.receipt(check_from("Bo", 5)))
-  var kept = book_of([])
-  add_to(edit kept, [ann, ann])
-  add_to(edit kept, [ann, bo, ann, ann])
-  expect kept.ledger.entries.values().map(it => it.receipt.payer.text)
-    == ["Ann", "Ann", "Bo", "Ann"]
-}
-
-test "a row that differs in its name, amount, date or memo is another row" {
-  var kept = book_of([])
-  add_to(edit kept, [
-    :receipt(check_from("Ann Lee", 5, memo: "roof")),
-    :pledge(terms("Ann Lee", 5)),
-  ])
-  other = each(
-    Item.receipt(check_from("Amy Lee", 5, memo: "roof")),
-    :receipt(check_from("Ann Lee", 5.01, memo: "roof")),
-    :receipt(check_from("Ann Lee", 5, "2026-01-16", "roof")),
-    :receipt(check_from("Ann Lee", 5)),
-    :pledge(terms("Amy Lee", 5)),
-    :pledge(terms("Ann Lee", 5.01)),
-    :pledge(terms("Ann Lee", 5, "2026-01-16")),
-    :pledge(to_match("Ann Lee", 5, "Bo Park")),
-  )
-
-  expect not_yet_in(kept, [other]) == [other]
 }
 
 test "no text makes the reader panic" (cells: List<Text>, kind: Kind) {
@@ -86,125 +52,10 @@ test "no text makes the reader panic" (cells: List<Text>, kind: Kind) {
   _ = read_rows("name,amount,date,installments\nAnn,5,{cells.join(",")}", kind, false)
 }
 
-test "a statement that drops the apostrophes repeats the same receipt" {
-  var kept = book_of([])
-  add_to(edit kept, [:receipt(check_from("Lee's Bakery", 5, memo: "Ann's pledge"))])
-  expect not_yet_in(kept, [:receipt(check_from("LEES BAKERY", 5, memo: "ANNS PLEDGE"))]).is_empty()
-}
-
-// A row is told apart by these four choices, however it's written.
-data Drawn { is_ann: Bool, is_large: Bool, is_early: Bool, has_detail: Bool }
-
-fn written(row: Drawn, style: u8) -> Text {
-  name = if row.is_ann {
-    ["Zoë O'Neil", " ZOE  ONEIL.", "zoe o’neil"]
-  } else {
-    ["李明", "李明 ", " 李明"]
-  }
-
-  amount = if row.is_large {
-    ["1250", "$1,250.00", "1.250,00"]
-  } else {
-    ["1249.99", "1,249.99", "1249,99"]
-  }
-
-  date = if row.is_early {
-    ["2026-02-03", "2/3/26", "02.03.2026"]
-  } else {
-    ["2026-03-02", "3/2/26", "3-2-2026"]
-  }
-
-  detail = if row.has_detail { ["Bo Park", "BO PARK", " Bo, Park!"] } else { ["", " ", ""] }
-  [name, amount, date, detail].map(it => it[style % 3]).join(";")
-}
-
-type Statement = List<(Drawn, u8)> where it.size <= 6
-type Statements = List<(Kind, Statement)> where it.size <= 5
-
-fn read_statement(kind: Kind, rows: Statement) -> List<Item> {
-  heading = if kind == :receipts { "Memo" } else { "Matching" }
-  lines = rows.map(((row, style)) => written(row, style)).join("\n")
-  reading = read_rows("Name;Amount;Date;{heading}\n{lines}", kind, true)
-  expect reading.problems.is_empty()
-  reading.items
-}
-
-// Keeps the most times that any one sheet has had each row.
-fn note_rows(edit most_seen: Map<(Kind, Drawn), Int>, kind: Kind, rows: Statement) {
-  for (row, _) in rows {
-    edit most = most_seen.get_or_insert((kind, row), 0)
-    most = max(most, rows.count(it => it.0 == row))
-  }
-}
-
-test "a row is kept as often as the fullest sheet has it, across spellings, verdicts and reloads" (
-  sheets: Statements,
-) {
-  var kept = book_of([]), model = Map<(Kind, Drawn), Int>()
-  for (kind, rows) in sheets + sheets {
-    add_to(edit kept, read_statement(kind, rows))
-    note_rows(edit model, kind, rows)
-    for id in kept.ledger.entries.filter((_, it) => it.is_waiting()).keys() {
-      kept.ledger.decide(id, receipt.Verdict {})
-    }
-
-    kept = json.decode<Book>(json.encode(kept))
-    cents = model.map(((_, row), times) => times * if row.is_large { 125_000 } else { 124_999 })
-    expect kept.ledger.raised().units == cents.sum()
-    expect kept.ledger.entries.size + kept.ledger.pledges.size == model.values().sum()
-  }
-}
-
-type Step = bring(Kind, Statement) | correct(u8) | remove(u8)
-type Steps = List<Step> where it.size <= 8
-
-fn rows_in(kept: Book) -> Int { kept.ledger.entries.size + kept.ledger.pledges.size }
-
-// Corrects or removes one of the receipts or pledges.
-fn alter(edit kept: Book, which: u8, is_removal: Bool) {
-  if rows_in(kept) == 0 { return }
-  at = Int(which) % rows_in(kept)
-  if kept.ledger.entries.keys().get(at) is some(found) {
-    id = copy found
-    if is_removal {
-      kept.ledger.remove_receipt(id)
-    } else {
-      kept.ledger.revise_receipt(id, check_from("Cy Wu", 5))
-    }
-  } else {
-    id = kept.ledger.pledges.keys()[at - kept.ledger.entries.size]
-    if is_removal {
-      kept.ledger.remove_pledge(id)
-    } else {
-      kept.ledger.revise_pledge(id, terms("Cy Wu", 5))
-    }
-  }
-}
-
-test "an import adds just the rows that no sheet had before, whatever has become of the others" (
-  steps: Steps,
-) {
-  var kept = book_of([]), most_seen = Map<(Kind, Drawn), Int>()
-  for step in steps + steps {
-    match step {
-      :correct(which) => alter(edit kept, which, false)
-      :remove(which) => alter(edit kept, which, true)
-      :bring(kind, rows) => {
-        (rows_before, seen_before) = (rows_in(kept), most_seen.values().sum())
-        add_to(edit kept, read_statement(kind, rows))
-        note_rows(edit most_seen, kind, rows)
-        expect rows_in(kept) - rows_before == most_seen.values().sum() - seen_before
-      }
-    }
-
-    kept = json.decode<Book>(json.encode(kept))
-  }
-}
-
 test "a pledge falls due on its first due date, and not on the day that it was made" {
   text = "Donor,Date,Amount,First due\nAnn,2026-01-01,100,2028-01-01"
   expected = terms("Ann", 100, "2028-01-01", cadence: :monthly)
-  expect read_rows(text, :pledges, true) == Reading { items: [:pledge(expected)] }
+  expect read_rows(text, :pledges, true) == Reading { records: [:pledge(expected)] }
 }
 
 test "a monthly pledge isn't made due all at once because its installments weren't found" {
@@ -215,8 +66,8 @@ test "a monthly pledge isn't made due all at once because its installments weren
 
 test "a sheet that puts the day first isn't half read with the month first" {
   text = "Name,Date,Amount\nAnn,3/2/2026,5\nBo,13/2/2026,5"
-  expect read_rows(text, :receipts, true).items == []
-  expect read_rows(text, :receipts, false).items.size == 2
+  expect read_rows(text, :receipts, true).records == []
+  expect read_rows(text, :receipts, false).records.size == 2
 }
 
 // Columns that a list of pledges may well have too.
@@ -247,7 +98,7 @@ test "a pledge is read from its own columns, whatever others are among them" (
 
   text = "{columns.map(it => it.0).join(",")}\n{columns.map(it => it.1).join(",")}"
   expected = terms("Ann", 400, "2028-01-15", installments: 4)
-  expect read_rows(text, :pledges, true) == Reading { items: [:pledge(expected)] }
+  expect read_rows(text, :pledges, true) == Reading { records: [:pledge(expected)] }
 }
 
 test "a sheet's dates are all read in one order, or else none is read" (
@@ -263,102 +114,6 @@ test "a sheet's dates are all read in one order, or else none is read" (
   reading = read_rows("Name,Amount,Date\n{rows.join("\n")}", :receipts, is_read_month_first)
   shows_wrong_order =
     is_written_month_first != is_read_month_first and dates.any(it => it.1 % 28 + 1 > 12)
-  expect reading.items.size == if shows_wrong_order { 0 } else { dates.size }
+  expect reading.records.size == if shows_wrong_order { 0 } else { dates.size }
   expect reading.problems.is_empty() != shows_wrong_order
-}
-
-// Some of these head a column that's read when there's no better one, or only for pledges.
-const spare_headings: List<Text> = [
-  "Donor", "Reference", "Memo", "Matching", "Payments", "Frequency", "Total", "", "Ann Lee",
-  "Match",
-]
-
-const spare_cells: List<Text> = [
-  "", " ", "Ann", "Lee's", "Lee, Ann", "Tom Reyes", "Bo", "Park", "Match", "in honor of", "payroll",
-  "plus", "The Giving", "Fund",
-]
-
-type Spares = List<(u8, u8)> where it.size <= 4
-
-fn appeal_with_promises() -> Book {
-  var kept = book_of([])
-  kept.ledger.add_pledge(terms("Ann Lee", 1000, installments: 4))
-  kept.ledger.add_pledge(terms("The Giving Fund", 70))
-  kept.ledger.add_pledge(to_match("Acme", 90, "Bo Park"))
-  kept.add_tie(helpers.tie("Tom Reyes", :spouse, "Ann Lee"))
-  kept.add_tie(helpers.tie("Heron Works", :employer, "Ann Lee"))
-  kept
-}
-
-fn row_from(payer: Str, memo: Str, spares: [(Text, Text)] = []) -> List<Item> {
-  headings = spares.map(it => ";{it.0}").join("")
-  cells = spares.map(it => ";{it.1}").join("")
-  text = "Date;Payer;Amount;Memo{headings}\n2026-02-01;{payer};400;{memo}{cells}"
-  reading = read_rows(text, :receipts, true)
-  expect reading.items.size == 1
-  reading.items
-}
-
-// All that the page makes of a row, once it's been imported and reloaded.
-fn made_of(row: [Item]) -> (List<Candidate>, Suggestion, List<Text>) {
-  var kept = appeal_with_promises()
-  add_to(edit kept, row)
-  kept = json.decode<Book>(json.encode(kept))
-  reading = officer.reading(kept, kept.ledger.entries.values()[0])
-  to_remind = reminders.lists(kept.ledger, kept.ties, helpers.day("2030-01-01")).overdue.to_remind
-  (reading.candidates, reading.suggestion, to_remind.map(it => it.pledge.terms.donor.text))
-}
-
-test "a row's other cells say just what they would after its memo, and don't make it another row" (
-  drawn: Spares,
-  first: u8,
-  is_from_employer: Bool,
-) {
-  spares = drawn.map(((heading, cell)) => {
-    (spare_headings[heading % spare_headings.size], spare_cells[cell % spare_cells.size])
-  })
-
-  payer = if is_from_employer { "Heron Works" } else { "Harbor" }
-  memo = spare_cells[first % spare_cells.size]
-  (wide, narrow) = (row_from(payer, memo, spares: spares), row_from(payer, memo))
-  expect made_of(wide) == made_of(row_from(payer, "{memo} {spares.map(it => it.1).join(" ")}"))
-
-  for (earlier, later) in [(wide, wide), (wide, narrow), (narrow, wide)] {
-    var kept = appeal_with_promises()
-    add_to(edit kept, earlier)
-    expect not_yet_in(kept, later).is_empty()
-    kept.ledger.remove_receipt(kept.ledger.entries.keys()[0])
-    expect not_yet_in(kept, later).is_empty()
-  }
-}
-
-test "an appeal from before the other cells were kept takes no more room, and knows its rows" {
-  older = json.decode<Book>(helpers.older_appeal)
-  expect json.encode(older) == helpers.older_appeal
-  text = "Date,Payer,Branch,Amount,Memo\n2027-02-01,Ann Lee,Leeds,400,Ann's pledge"
-  items = read_rows(text, :receipts, true).items
-  expect items.size == 1 and not_yet_in(older, items).is_empty()
-}
-
-test "a row's other cells are saved just once" {
-  var kept = appeal_with_promises()
-  add_to(edit kept, row_from("Harbor", "", spares: [("Branch", "Leeds")]))
-  expect json.encode(kept).split_text("Leeds").size == 2
-}
-
-test "a receipt that's itemized is still a row that the appeal has, and just one" {
-  var kept = book_of([])
-  deposit = helpers.check_from("Harbor", 97)
-  if each(true, false) {
-    add_to(edit kept, [:receipt(deposit)])
-  } else {
-    kept.ledger.add_receipt(deposit)
-  }
-
-  item = each(helpers.check_from("Ann Lee", 100), deposit)
-  kept.ledger.itemize(kept.ledger.entries.keys()[0], [item], item.amount - deposit.amount)
-  twice: List<Item> = [:receipt(deposit), :receipt(deposit)]
-  expect not_yet_in(kept, twice[..1]).is_empty() and count_altered(kept, twice[..1]) == 0
-  expect not_yet_in(kept, twice).size == 1
-  expect not_yet_in(kept, [:receipt(item)]).is_empty()
 }

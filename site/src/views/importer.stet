@@ -4,7 +4,8 @@ import locale
 import uploads
 import widgets/dialog
 import ../dialogs
-import ../rules/sheet { Item, Kind }
+import ../rules/imports
+import ../rules/sheet { Record, Kind }
 import ../store
 import ./show
 import ./wording
@@ -25,30 +26,29 @@ pub view ImportDialog(kind: Kind, on.close) {
   var is_month_first = locale.is_month_first()
 
   live reading = sheet.read_rows(@text, kind, @is_month_first)
-  live fresh = sheet.not_yet_in(store.book, @reading.items)
+  live sifted = imports.sift(store.book, @reading.records)
+  live fresh = @sifted.fresh
   live doubts = @fresh.filter_map(it => doubt_about(it))
-  live altered = sheet.count_altered(store.book, @reading.items)
-  live repeats = @reading.items.size - @fresh.size - @altered
 
   fn submit() {
-    items = copy @reading.items
+    records = copy @reading.records
     done = "Imported {count(@fresh.size, kind)}"
-    if store.change(done, book => sheet.add_to(edit book, items)) { on.close() }
+    if store.change(done, book => imports.add_to(edit book, records)) { on.close() }
   }
 
   <dialog.AlertDialog aria-label="Import {kind.name}" on.close={on.close()}>
     <form on.submit={submit()}>
       <h2>"Import {kind.name}"</h2>
       <SheetField example={example(kind)} text={edit @text} is_month_first={edit @is_month_first}/>
-      if not @fresh.is_empty() { <Preview items={@fresh}/> }
-      if @repeats > 0 {
+      if not @fresh.is_empty() { <Preview records={@fresh}/> }
+      if @sifted.repeats > 0 {
         <p id="repeats" class="muted">
-          "Leaving out {count(@repeats, kind)} that you have already."
+          "Leaving out {count(@sifted.repeats, kind)} that you have already."
         </p>
       }
-      if @altered > 0 {
+      if @sifted.altered > 0 {
         <p id="altered" class="muted">
-          "Leaving out {count(@altered, kind)} that you imported before, and then corrected or removed."
+          "Leaving out {count(@sifted.altered, kind)} that you imported before, and then corrected or removed."
         </p>
       }
       if not @doubts.is_empty() {
@@ -117,10 +117,10 @@ fn count(number: Int, kind: Kind) -> Text {
   }
 }
 
-view Preview(items: [Item]) {
+view Preview(records: [Record]) {
   <ul class="preview">
-    for index, item in items[..min(items.size, most_previewed)] key index {
-      (name, amount, date) = item.parts()
+    for index, record in records[..min(records.size, most_previewed)] key index {
+      (name, amount, date) = record.parts()
       <li>
         <span>{name.text}</span>
         <span class="muted">{locale.date(date)}</span>
@@ -129,17 +129,17 @@ view Preview(items: [Item]) {
     }
     <li class="sum">
       <span class="muted">
-        if items.size > most_previewed { "and {items.size - most_previewed} more" }
+        if records.size > most_previewed { "and {records.size - most_previewed} more" }
       </span>
       <span class="muted">"In all"</span>
-      <b id="import-sum">{show.sum(items.sum(it => it.parts().1))}</b>
+      <b id="import-sum">{show.sum(records.sum(it => it.parts().1))}</b>
     </li>
   </ul>
 }
 
 // A pledge is counted as soon as it's imported, where a receipt has the queue to go through.
-fn doubt_about(item: Item) -> Text? {
-  :pledge(terms) = item else return none
+fn doubt_about(record: Record) -> Text? {
+  :pledge(terms) = record else return none
   if store.book.has_pledge_like(terms) {
     return "{terms.donor.text}: they have a pledge of {show.sum(terms.amount)} already."
   }
