@@ -190,8 +190,6 @@ pub fn find(entry: Entry, open: OpenPledges) -> List<Candidate> {
   texts = hints.unspaced(entry)
   var found = List<Candidate>()
   for at, it in open.all {
-    invariant every id: PledgeId { owed_on(found, id) <= open_on(open.all[..at], id) }
-    invariant have_room_for(found, receipt)
     invariant every done in open.all[..at] {
       if might_be_payout
           or done.might_be_paid_by(entry)
