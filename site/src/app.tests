@@ -1,4 +1,5 @@
-import test_tabs { css, open_tab }
+import test_tabs { css, open_tab, role }
+import ./views/steps { advice, confirm, figures, import_rows, reminders, text_of, to_thank }
 
 with test_tabs
 
@@ -39,4 +40,46 @@ fn cents(figure: Str) -> Int {
   digits =
     figure.bytes.filter(byte => byte.is_digit()).parse_digits(10) else panic("a figure has digits")
   if figure.has('.') { digits } else { digits * 100 }
+}
+
+test "the example in README.md runs as it's shown" {
+  set_time_limit(120s)
+  tab = open_tab("/")
+  tab.click("Start your own")
+  tab.type(role(:field, "Name"), "Roof")
+  tab.click("Start")
+  tab.click("Pledges")
+  pledges = """
+    Donor,Amount,First due,Installments,How often,Matching
+    Ann Lee,1000,2026-03-01,2,quarterly,
+    Bo Park,600,2026-03-01,,,
+    Cy Wu,250,2026-03-01,,,
+    Northwind Labs,400,2026-04-01,,,Ann Lee
+    """
+  import_rows(tab, pledges, "Import 4 pledges")
+  tab.click("Queue")
+  statement = """
+    Date,Payer,Amount,Memo
+    2026-03-02,Ann Lee,500,
+    2026-03-09,Harbor Charitable,600,Recommended by Bo Park
+    2026-04-06,Northwind Labs,400,Match for Ann Lee
+    2026-04-10,Di Fox,75,
+    """
+  import_rows(tab, statement, "Import 4 receipts")
+  expect figures(tab) == ["$2,250", "$0", "$2,250"]
+  expect reminders(tab) == "listed: Cy Wu | $250; held: Ann Lee | Bo Park | Northwind Labs"
+
+  for expected in [
+    ("Ann Lee", "Old promise | Clear", "Ann Lee"),
+    ("Harbor Charitable", "Old promise | Likely", "Bo Park"),
+    ("Northwind Labs", "Old promise | Clear", "Northwind Labs"),
+    ("Di Fox", "New gift | Clear", ""),
+  ] {
+    expect (text_of(tab, ".slip h2"), advice(tab), text_of(tab, ".linked h3")) == expected
+    confirm(tab)
+  }
+
+  expect figures(tab) == ["$2,325", "$1,575", "$750"]
+  expect reminders(tab) == "listed: Ann Lee | $500 | Cy Wu | $250; held: "
+  expect to_thank(tab) == "Ann Lee | Bo Park | Di Fox | Harbor Charitable | Northwind Labs"
 }
