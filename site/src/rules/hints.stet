@@ -1,5 +1,5 @@
-// A hint is a clue that holds a donor's reminders, and links nothing. It has no weight, so it never
-// makes one promise likelier than another.
+// A hint is a clue that holds a donor's reminders, and links nothing. It adds no weight to a
+// promise.
 import ./candidates { OpenPledge }
 import ./clues { Clue }
 import ./might_be
@@ -31,6 +31,7 @@ pub fn add_to(edit said: List<Clue>, found: [Hint]) {
   }
 }
 
+// The thinner a hint is, the less else there has to be before it's worth saying.
 fn Hint.is_needed_after(self, said: [Clue]) -> Bool {
   match self {
     :was_linked | :was_in_items(_) | :payer_is_go_between => true

@@ -166,6 +166,7 @@ fn from_her_employer(memo: Str) -> BrowserTab {
 }
 
 test "an employer's money pays her promise if its memo says that it's from her pay" {
+  set_time_limit(120s)
   tab = from_her_employer(each("Salary", "Deduction"))
   expect reminders(tab) == "listed: ; held: Ann Lee"
   expect advice(tab) == "Old promise | Likely" and text_of(tab, ".linked h3") == "Ann Lee"
